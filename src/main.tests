@@ -1,0 +1,71 @@
+// These tests run the real main on a simulated network and clock, so a wait takes no time and a
+// race can be repeated.
+import json
+import server/scenarios { checkpoint, send_sigterm, wait, write_bytes }
+import ./protocol { Reply, Town }
+import ./town
+
+fn with_server(scenario: fn()) {
+  scenarios.run(main, settings: ["--listen", "127.0.0.1:8090"], scenario)
+}
+
+// Sends text on the named connection, which stays open, and returns what arrives within a second.
+fn send(connection: Str, text: Str) -> Text {
+  write_bytes(connection, text, 1s).bytes().utf8_lossy()
+}
+
+fn receive(connection: Str) -> Text { send(connection, "") }
+
+fn goodbye(reason: Str) -> Text { `{"type":"goodbye","reason":"` + reason + "\"}\n" }
+
+const map_request: Text = `{"type":"map"}` + "\n"
+
+test "a client can ask for the map, even a few bytes at a time" with scenarios {
+  with_server(() => {
+    expect send("a", map_request[..5]) == ""
+    reply = send("a", map_request[5..])
+    expect reply.starts_with(
+      `{"type":"map","streets":[{"name":"Harbor Road","is_one_way":false,"corners":[{"x":0,"y":0},`
+    )
+    expect json.decode<Reply>(reply) == :map(Town { streets: town.all_streets })
+  })
+}
+
+test "a bad line closes only its own connection" with scenarios {
+  with_server(() => {
+    expect send("b", map_request) != ""
+    bad_line = each("hello", "", `{"type":"fly"}`, `{"type":"map","zoom":2}`)
+    reply = write_bytes("a", "{bad_line}\n{map_request}", 1s)
+    expect reply.bytes().starts_with(`{"type":"goodbye","reason":"bad request: `)
+    expect reply.bytes().utf8_lossy().lines().size == 1
+    expect reply.is_closed()
+    expect send("b", map_request).starts_with(`{"type":"map"`)
+  })
+}
+
+test "a line may have 64 KiB, and no more" with scenarios {
+  with_server(() => {
+    expect send("a", map_request.pad_start(65_537)).starts_with(`{"type":"map"`)
+    expect send("a", map_request.pad_start(65_538)) == goodbye("a line is too long")
+  })
+}
+
+test "a silent client is told why it's dropped" with scenarios {
+  with_server(() => {
+    expect send("a", map_request) != ""
+    wait(61s)
+    expect receive("a") == goodbye("the connection was silent for too long")
+  })
+}
+
+test "a shutdown doesn't wait for an idle client" with scenarios {
+  with_server(() => {
+    expect send("a", map_request) != ""
+    since = checkpoint()
+    send_sigterm()
+    expect receive("a") == goodbye("the server is shutting down")
+    expect since.exit_codes() == [0]
+    elapsed_ms = checkpoint().at - since.at
+    expect elapsed_ms < 3000
+  })
+}
