@@ -6,3 +6,12 @@ pub type Coordinate = Int where -1_000_000 <= it <= 1_000_000
 
 // Meters east and north of the map's origin.
 pub data Position is Json { x: Coordinate, y: Coordinate }
+
+pub fn Position.squared_distance(self, other: Position) -> Size {
+  east = other.x - @x
+  north = other.y - @y
+  east * east + north * north
+}
+
+// This is rounded down.
+pub fn Position.distance(self, other: Position) -> Int { @squared_distance(other).isqrt() }

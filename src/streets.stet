@@ -1,7 +1,101 @@
-// A map of streets.
+// A map of streets, and the shortest legal ways across it.
 import json { Json }
 import ./geometry { Position }
 
 // A street runs straight from each of its corners to the next, and if it's one-way, only in that
 // order. Streets meet where they have a corner at the same position.
 pub data Street is Json { name: Text, is_one_way: Bool, corners: List<Position> }
+
+// An index into a map's lanes.
+pub type LaneId = Size
+
+// One legal direction along one block, which is the part of a street between the corner at index
+// `block` and the next. `start` and `end` index the map's junctions.
+pub data Lane { street: Size, block: Size, start: Size, end: Size, length: Int } where length >= 1
+
+// The shortest way from one junction to another. There's no first lane if they're the same.
+data Way { length: Int, first_lane: LaneId? }
+
+pub type StreetMap {
+  pub readonly streets: List<Street>,
+  pub readonly junctions: List<Position>,
+  pub readonly lanes: List<Lane>,
+  ways: List<List<Way?>>,  // by the junction where the way starts, and then the one where it ends
+}
+
+// This takes time for each triple of junctions, which suits a town and not a country.
+pub fn StreetMap.new(take streets: List<Street>) -> StreetMap {
+  var junctions = List<Position>(), lanes = List<Lane>()
+  for index, street in streets {
+    for block in 0..street.corners.size - 1 {
+      start = find_or_add(edit junctions, street.corners[block])
+      end = find_or_add(edit junctions, street.corners[block + 1])
+      length = junctions[start].distance(junctions[end])
+      lanes.push(Lane { street: index, block, start, end, length })
+      if not street.is_one_way {
+        lanes.push(Lane { street: index, block, start: end, end: start, length })
+      }
+    }
+  }
+
+  ways = shortest_ways(junctions.size, lanes)
+  StreetMap { streets, junctions, lanes, ways }
+}
+
+fn find_or_add(edit junctions: List<Position>, corner: Position) -> Size {
+  if junctions.find(corner) is some(known) { return known }
+  junctions.push(corner)
+  junctions.size - 1
+}
+
+// The Floyd-Warshall algorithm.
+fn shortest_ways(junction_count: Size, lanes: [Lane]) -> List<List<Way?>> {
+  var ways = List.filled_by(junction_count, start => direct_ways(junction_count, lanes, start))
+  for middle in 0..junction_count {
+    for start in 0..junction_count {
+      first = ways[start][middle] else continue
+      for end in 0..junction_count {
+        second = ways[middle][end] else continue
+        keep_shorter(edit ways[start][end], Way { ..first, length: first.length + second.length })
+      }
+    }
+  }
+
+  ways
+}
+
+// Returns the ways from `start` that have at most one lane.
+fn direct_ways(junction_count: Size, lanes: [Lane], start: Size) -> List<Way?> {
+  var ways = List.filled<Way?>(junction_count, none)
+  ways[start] = Way { length: 0, first_lane: none }
+  for id, lane in lanes {
+    if lane.start != start { continue }
+    keep_shorter(edit ways[lane.end], Way { length: lane.length, first_lane: id })
+  }
+
+  ways
+}
+
+fn keep_shorter(edit known: Way?, way: Way) {
+  if known is some(shortest) and shortest.length <= way.length { return }
+  known = way
+}
+
+// Returns the length of the shortest legal way from the end of one lane to the start of another.
+pub fn StreetMap.distance_between(self, from: LaneId, to: LaneId) -> Int? {
+  @ways[@lanes[from].end][@lanes[to].start]?.length
+}
+
+// Returns the lanes of that way, followed by `to`. There has to be a way.
+pub fn StreetMap.lanes_toward(self, from: LaneId, to: LaneId) -> List<LaneId> {
+  goal = @lanes[to].start
+  var path = List<LaneId>(), junction = @lanes[from].end
+  while junction != goal {
+    next = @ways[junction][goal]?.first_lane else panic("no way leads to this lane")
+    path.push(next)
+    junction = @lanes[next].end
+  }
+
+  path.push(to)
+  path
+}

@@ -1,0 +1,67 @@
+import graph
+import ./town
+
+fn StreetMap.describe(self, id: LaneId) -> Text {
+  lane = @lanes[id]
+  "{@streets[lane.street].name} to {@junctions[lane.end].x},{@junctions[lane.end].y}"
+}
+
+fn StreetMap.lane_called(self, description: Str) -> LaneId? {
+  List.filled_by(@lanes.size, id => @describe(id)).find(description)
+}
+
+fn way_in_town(from: Str, to: Str) -> List<Text>? {
+  map = StreetMap(town.all_streets)
+  start = map.lane_called(from) else panic("no lane {from}")
+  end = map.lane_called(to) else panic("no lane {to}")
+  _ = try map.distance_between(start, end)
+  map.lanes_toward(start, end).map(id => map.describe(id))
+}
+
+test "a one-way street has a lane in one direction, and another street has both" {
+  map = StreetMap(town.all_streets)
+  expect map.lane_called("Baker Street to 380,120") is not none
+  expect map.lane_called("Baker Street to 0,110") is none
+  expect map.lane_called("Old Bridge to 380,10") is not none
+  expect map.lane_called("Old Bridge to 540,10") is not none
+}
+
+test "a left turn at the roundabout goes three quarters of the way around" {
+  expect way_in_town("Market Street to 220,230", "North Parade to 250,470") == [
+    "The Circus to 229,209",
+    "The Circus to 250,200",
+    "The Circus to 271,209",
+    "The Circus to 280,230",
+    "The Circus to 271,251",
+    "The Circus to 250,260",
+    "North Parade to 250,345",
+    "North Parade to 250,470",
+  ]
+}
+
+test "the way back to a one-way lane goes around the block" {
+  expect way_in_town("Baker Street to 130,110", "Baker Street to 130,110") == [
+    "Mill Lane to 130,230",
+    "Market Street to 0,230",
+    "West Street to 0,110",
+    "Baker Street to 130,110",
+  ]
+}
+
+expect way_in_town("Ferry Pier to 380,-60", "Island Pier to 460,-280") is none
+
+test "every way in town is joined up, and is as short as Dijkstra's algorithm finds" {
+  map = StreetMap(town.all_streets)
+  edges: List<(Int, Int)> = map.lanes.map(lane => (Int(lane.start), Int(lane.end)))
+  network = graph.Network.from_edges(map.junctions.size, edges) else panic("a bad junction")
+  for from, first in map.lanes {
+    shortest = network.shortest_paths([first.end], map.lanes.map(lane => u32(lane.length)))
+    for to, last in map.lanes {
+      expect map.distance_between(from, to) == shortest.cost(last.start)
+      distance = shortest.cost(last.start) else continue
+      path = map.lanes_toward(from, to).map(id => map.lanes[id])
+      expect path.sum(lane => lane.length) == distance + last.length
+      expect path.map(lane => lane.start) + [last.end] == [first.end] + path.map(lane => lane.end)
+    }
+  }
+}
