@@ -15,3 +15,13 @@ pub fn Position.squared_distance(self, other: Position) -> Size {
 
 // This is rounded down.
 pub fn Position.distance(self, other: Position) -> Int { @squared_distance(other).isqrt() }
+
+// Returns the position that is `parts` out of `whole` of the way along the line to `other`.
+pub fn Position.part_way_to(self, other: Position, parts: Int, whole: Int) -> Position {
+  require 0 <= parts <= whole, whole >= 1
+
+  Position {
+    x: (@x * (whole - parts) + other.x * parts + whole / 2).floor_div(whole),
+    y: (@y * (whole - parts) + other.y * parts + whole / 2).floor_div(whole),
+  }
+}

@@ -6,12 +6,20 @@ import ./geometry { Position }
 // order. Streets meet where they have a corner at the same position.
 pub data Street is Json { name: Text, is_one_way: Bool, corners: List<Position> }
 
-// An index into a map's lanes.
+// Indexes into a map's lanes and spots.
 pub type LaneId = Size
+pub type SpotId = Size
 
 // One legal direction along one block, which is the part of a street between the corner at index
 // `block` and the next. `start` and `end` index the map's junctions.
 pub data Lane { street: Size, block: Size, start: Size, end: Size, length: Int } where length >= 1
+
+pub fn Lane.is_opposite(self, other: Lane) -> Bool { @start == other.end and @end == other.start }
+
+// A place where a vehicle can be, `offset` meters along a lane.
+pub data Spot { lane: LaneId, offset: Int, position: Position }
+
+const max_spot_spacing = 10  // meters
 
 // The shortest way from one junction to another. There's no first lane if they're the same.
 data Way { length: Int, first_lane: LaneId? }
@@ -20,6 +28,7 @@ pub type StreetMap {
   pub readonly streets: List<Street>,
   pub readonly junctions: List<Position>,
   pub readonly lanes: List<Lane>,
+  pub readonly spots: List<Spot>,
   ways: List<List<Way?>>,  // by the junction where the way starts, and then the one where it ends
 }
 
@@ -38,8 +47,25 @@ pub fn StreetMap.new(take streets: List<Street>) -> StreetMap {
     }
   }
 
+  spots = place_spots(junctions, lanes)
   ways = shortest_ways(junctions.size, lanes)
-  StreetMap { streets, junctions, lanes, ways }
+  StreetMap { streets, junctions, lanes, spots, ways }
+}
+
+// Cuts each lane into equal pieces, and puts a spot in the middle of each. None is on a junction,
+// where it would be on several streets at once.
+fn place_spots(junctions: [Position], lanes: [Lane]) -> List<Spot> {
+  var spots = List<Spot>()
+  for id, lane in lanes {
+    count = lane.length.ceil_div(max_spot_spacing)
+    for piece in 0..count {
+      offset = lane.length * (2 * piece + 1) / (2 * count)
+      position = junctions[lane.start].part_way_to(junctions[lane.end], 2 * piece + 1, 2 * count)
+      spots.push(Spot { lane: id, offset, position })
+    }
+  }
+
+  spots
 }
 
 fn find_or_add(edit junctions: List<Position>, corner: Position) -> Size {
@@ -98,4 +124,14 @@ pub fn StreetMap.lanes_toward(self, from: LaneId, to: LaneId) -> List<LaneId> {
 
   path.push(to)
   path
+}
+
+// Returns the spots that are at most `radius` meters away, in the order of their ids.
+pub fn StreetMap.spots_near(self, position: Position, radius: Int) -> List<SpotId> {
+  var near = List<SpotId>()
+  for id, spot in @spots {
+    if spot.position.squared_distance(position) <= radius * radius { near.push(id) }
+  }
+
+  near
 }

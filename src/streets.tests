@@ -65,3 +65,18 @@ test "every way in town is joined up, and is as short as Dijkstra's algorithm fi
     }
   }
 }
+
+test "spots are spread evenly along both lanes of a block" {
+  corners = [Position { x: 0, y: 0 }, Position { x: -24, y: 18 }]
+  map = StreetMap([Street { name: "Short Street", is_one_way: false, corners }])
+  expect map.spots.map(spot => (spot.lane, spot.offset, spot.position.x, spot.position.y)) == [
+    (0, 5, -4, 3),
+    (0, 15, -12, 9),
+    (0, 25, -20, 15),
+    (1, 5, -20, 15),
+    (1, 15, -12, 9),
+    (1, 25, -4, 3),
+  ]
+  expect map.spots_near(Position { x: -4, y: 3 }, 9) == [0, 5]
+  expect map.spots_near(Position { x: -4, y: 3 }, 10) == [0, 1, 4, 5]
+}

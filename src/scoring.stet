@@ -1,0 +1,52 @@
+// How unlikely a route is. A cost is a negative log-likelihood, scaled so that a reading which is
+// d meters from its spot costs d squared. Costs add up along a route, and the lowest total wins.
+import ./geometry { Position }
+import ./streets { Spot, StreetMap }
+
+// A reading is only matched to a spot within this many meters.
+pub const search_radius = 50
+
+// A route can always start again somewhere else, for the price of a detour of a kilometer.
+pub const break_cost = 10_000
+
+const cost_per_meter_of_detour = 10
+const u_turn_cost = 1_500
+const top_speed = 40  // meters per second
+
+pub fn closeness_cost(spot: Spot, reading: Position) -> Size {
+  spot.position.squared_distance(reading)
+}
+
+// Returns how many meters a vehicle can cover between two times, or none if they're out of order.
+pub fn reach(earlier: Int, later: Int) -> i128? {
+  if later < earlier { return none }
+
+  // Times are whole seconds, so up to a second more may have passed.
+  (i128(later) - earlier + 1) * top_speed
+}
+
+// Returns true if a vehicle gets from one spot to the other without leaving its lane.
+pub fn is_straight_ahead(from: Spot, to: Spot) -> Bool {
+  from.lane == to.lane and from.offset <= to.offset
+}
+
+// Returns the cost of the shortest legal drive between two spots, or none if there's no such drive
+// within `max_distance`. People tend to drive directly, so it's the detour that costs.
+pub fn travel_cost(map: StreetMap, from: Spot, to: Spot, max_distance: i128) -> Size? {
+  if is_straight_ahead(from, to) {
+    return if to.offset - from.offset <= max_distance { 0 } else { none }
+  }
+
+  lane = map.lanes[from.lane]
+  rest_of_lane = lane.length - from.offset
+  if map.lanes[to.lane].is_opposite(lane) {
+    // A vehicle may turn around in the middle of a two-way block.
+    return if (to.offset - rest_of_lane).abs() <= max_distance { u_turn_cost } else { none }
+  }
+
+  distance = rest_of_lane + (try map.distance_between(from.lane, to.lane)) + to.offset
+  if distance > max_distance { return none }
+
+  // On a straight road, rounding can make the drive seem a meter shorter than the line.
+  (distance - from.position.distance(to.position)).abs() * cost_per_meter_of_detour
+}

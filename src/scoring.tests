@@ -1,0 +1,51 @@
+import ./town
+
+// Returns the spot in town at a position, on the lane that leads to the junction at `heading`.
+fn spot_at(map: StreetMap, x: Int, y: Int, heading: (Int, Int)) -> Spot {
+  map.spots.first_where(spot => {
+    end = map.junctions[map.lanes[spot.lane].end]
+    spot.position.x == x and spot.position.y == y and (end.x, end.y) == heading
+  }) else panic("no spot at {x},{y}")
+}
+
+test "driving straight on is free, as far as the vehicle can reach" {
+  map = StreetMap(town.all_streets)
+  from = spot_at(map, 105, 0, (130, 0))
+  expect travel_cost(map, from, from, 0) == 0
+  expect travel_cost(map, from, spot_at(map, 125, 0, (130, 0)), 20) == 0
+  expect travel_cost(map, from, spot_at(map, 125, 0, (130, 0)), 19) is none
+  expect travel_cost(map, from, spot_at(map, 145, 0, (250, 0)), 40) == 0
+  expect travel_cost(map, from, spot_at(map, 145, 0, (250, 0)), 39) is none
+}
+
+test "a corner costs its detour, and a U-turn has a price of its own" {
+  map = StreetMap(town.all_streets)
+  from = spot_at(map, 85, 0, (130, 0))
+
+  // The drive is 45 + 45 meters, and the line is 63.
+  expect travel_cost(map, from, spot_at(map, 130, 45, (130, 110)), 90) == 270
+  expect travel_cost(map, from, spot_at(map, 65, 0, (0, 0)), 20) == 1_500
+  expect travel_cost(map, from, spot_at(map, 65, 0, (0, 0)), 19) is none
+}
+
+test "going back along a one-way street means driving around the block" {
+  map = StreetMap(town.all_streets)
+  from = spot_at(map, 65, 110, (130, 110))
+  behind = spot_at(map, 55, 110, (130, 110))
+  expect travel_cost(map, from, behind, 489) is none
+  expect travel_cost(map, from, behind, 490) == 4_800
+}
+
+test "no drive reaches the island" {
+  map = StreetMap(town.all_streets)
+  pier = spot_at(map, 380, -55, (380, -60))
+  expect travel_cost(map, pier, spot_at(map, 460, -235, (460, -280)), 1_000_000) is none
+}
+
+test "reach grows with time, and any two times are safe" {
+  expect reach(7, 7) == 40
+  expect reach(7, 10) == 160
+  expect reach(7, 6) is none
+  expect reach(Int.min_value(), Int.max_value()) == i128(40) << 64
+  expect reach(Int.max_value(), Int.min_value()) is none
+}
