@@ -1,0 +1,79 @@
+import ./town
+
+fn town_map() -> Frozen<StreetMap> { Frozen.of(StreetMap(town.all_streets)) }
+
+// Makes points that are five seconds apart.
+fn track(positions: [(Int, Int)]) -> List<Point> {
+  List.filled_by(positions.size, i => Point { t: 5 * i, x: positions[i].0, y: positions[i].1 })
+}
+
+fn route_of(map: Frozen<StreetMap>, points: [Point]) -> List<Step> {
+  var journey = Journey(map)
+  _ = journey.add_points(points)
+  journey.provisional()
+}
+
+// Lists the streets and breaks of the route in town, without repeats.
+fn streets_of(points: [Point]) -> Text {
+  map = town_map()
+  var names = route_of(map, points).filter_map(step => match step {
+    :enter(lane) => map.streets[map.lanes[lane].street].name
+    :matched(_, _) => none
+    :break_off => "BREAK"
+  })
+
+  names.dedup()
+  names.join(", ")
+}
+
+expect streets_of([]) == ""
+expect streets_of(track([(60, 12)])) == "Harbor Road"
+
+test "a wobble toward a side street doesn't leave the road" {
+  expect streets_of(track([(128, 24)])) == "Mill Lane"
+  expect streets_of(track([(40, -8), (85, 10), (128, 24), (180, -5), (215, 6)])) == "Harbor Road"
+}
+
+test "streets that have no point on them are filled in" {
+  points = [Point { t: 0, x: 170, y: 235 }, Point { t: 20, x: 245, y: 300 }]
+  expect streets_of(points) == "Market Street, The Circus, North Parade"
+}
+
+test "direction decides between two roads that are side by side" {
+  positions = [(821, 400), (819, 350), (822, 300), (818, 250), (820, 210)]
+  expect streets_of(track(positions)) == "Depot Lane"
+  expect streets_of(track(positions.reversed())) == "Station Road"
+}
+
+test "a track that goes the wrong way along a one-way street breaks" {
+  positions = [(670, 420), (670, 360)]
+  expect streets_of(track(positions)) == "Garden Lane"
+  expect streets_of([Point { t: 0, x: 670, y: 60 }, Point { t: 5, x: 670, y: 400 }])
+    == "Garden Lane, BREAK, Garden Lane"
+}
+
+test "crossing the river takes a bridge if there's time, and otherwise a break" {
+  west = Point { t: 0, x: 375, y: 80 }
+  expect streets_of([west, Point { t: 30, x: 520, y: 90 }]) == "River Walk, Old Bridge, Quay Street"
+  expect streets_of([west, Point { t: 1, x: 520, y: 90 }]) == "River Walk, BREAK, Quay Street"
+}
+
+test "a ferry's points are strays, and the route breaks between the piers" {
+  points = track([(380, -30), (382, -58), (405, -120), (430, -170), (458, -240), (460, -265)])
+  var journey = Journey(town_map())
+  expect journey.add_points(points).strays == [2, 3]
+  expect streets_of(points) == "Ferry Pier, BREAK, Island Pier"
+}
+
+test "a stray doesn't break the route, however wild it is" {
+  wild = each(Int.min_value(), -500, 1_000_000, Int.max_value())
+  stray = Point { t: wild, x: wild, y: wild }
+  expect streets_of([Point { t: 0, x: 40, y: 3 }, stray, Point { t: 9, x: 90, y: -4 }])
+    == "Harbor Road"
+}
+
+test "a time that goes backward breaks the route once, and the journey carries on" {
+  var points = track([(20, 0), (50, 0), (80, 0), (110, 0), (170, 0)])
+  points[1].t = Int.max_value()
+  expect streets_of(points) == "Harbor Road, BREAK, Harbor Road"
+}
