@@ -1,5 +1,6 @@
 // Matches one journey's points to streets with the Viterbi algorithm. For each spot that's near the
-// latest point, the cheapest route that ends there survives.
+// latest point, the cheapest route that ends there survives. Every later route extends one of
+// those, so the steps that they all begin with are certain, and are handed out and forgotten.
 import json { Json }
 import ./geometry { Coordinate, Position }
 import ./route { Step }
@@ -9,7 +10,11 @@ import ./streets { SpotId, StreetMap }
 // A location reading: a time in seconds, and meters east and north. Any numbers are accepted.
 pub data Point is Json { t: Int, x: Int, y: Int }
 
-// A possible route, which ends at `spot`. Its cost is relative to the best survivor's.
+// Rivals can tie forever, as when a vehicle is parked, and this bounds the memory that they take.
+pub const max_provisional_steps = 256
+
+// A possible route, which ends at `spot`. `steps` is the part after what's confirmed, and the cost
+// is relative to the best survivor's.
 data Survivor { spot: SpotId, cost: Size, steps: List<Step> }
 
 pub type Journey {
@@ -21,7 +26,8 @@ pub type Journey {
 
 // What some points added to a journey's answer.
 pub data Progress {
-  strays: List<Size> = [],  // the indexes of the points that have no street nearby
+  confirmed: List<Step> = [],  // These follow the steps that were confirmed before.
+  strays: List<Size> = [],     // the indexes of the points that have no street nearby
 }
 
 pub fn Journey.new(take map: Frozen<StreetMap>) -> Journey { Journey { map } }
@@ -36,17 +42,47 @@ pub fn Journey.add_points(edit self, points: [Point]) -> Progress {
 fn Journey.add_point(edit self, point: Point, edit progress: Progress) {
   index = @point_count
   @point_count += 1
-  next = next_survivors(@map.value, @survivors, scoring.reach(@latest_time, point.t), point, index)
+  reach = scoring.reach(@latest_time, point.t)
+  var next = next_survivors(@map.value, @survivors, reach, point, index)
   if next.is_empty() { return progress.strays.push(index) }
 
+  drop_overdue_rivals(edit next)
+  progress.confirmed.append(take_agreed(edit next))
   @survivors = next
   @latest_time = point.t
 }
 
-// Returns the best route so far.
+// Returns the rest of the best route, after what's confirmed. Later points may change it, and if
+// there are none, it's the end of the final route.
 pub fn Journey.provisional(self) -> List<Step> {
   best = @survivors.min_by(survivor => survivor.cost) else return []
   best.steps
+}
+
+// If the best route has too many unconfirmed steps, this drops the survivors that dispute the
+// oldest of them.
+fn drop_overdue_rivals(edit survivors: List<Survivor>) {
+  best = survivors.min_by(survivor => survivor.cost) else return
+  if best.steps.size <= max_provisional_steps { return }
+  overdue = copy best.steps[..best.steps.size - max_provisional_steps]
+  survivors.retain(survivor => shared_size(survivor.steps, overdue) == overdue.size)
+}
+
+// Removes and returns the steps that all of the survivors begin with.
+fn take_agreed(edit survivors: List<Survivor>) -> List<Step> {
+  require not survivors.is_empty()
+
+  var agreed = copy survivors[0].steps
+  for survivor in survivors { agreed.truncate(shared_size(survivor.steps, agreed)) }
+  for edit survivor in survivors { survivor.steps.remove_range(0, agreed.size) }
+  agreed
+}
+
+// Returns how many steps two routes have in common at their start.
+fn shared_size(a: [Step], b: [Step]) -> Size {
+  var size = 0
+  while size < a.size and size < b.size and a[size] == b[size] { size += 1 }
+  size
 }
 
 // One round of the Viterbi algorithm. The result is empty if no street is near the point.

@@ -9,14 +9,13 @@ fn track(positions: [(Int, Int)]) -> List<Point> {
 
 fn route_of(map: Frozen<StreetMap>, points: [Point]) -> List<Step> {
   var journey = Journey(map)
-  _ = journey.add_points(points)
-  journey.provisional()
+  confirmed = journey.add_points(points).confirmed
+  confirmed + journey.provisional()
 }
 
-// Lists the streets and breaks of the route in town, without repeats.
-fn streets_of(points: [Point]) -> Text {
-  map = town_map()
-  var names = route_of(map, points).filter_map(step => match step {
+// Lists the streets and breaks among some steps, without repeats.
+fn street_names(map: StreetMap, steps: [Step]) -> Text {
+  var names = steps.filter_map(step => match step {
     :enter(lane) => map.streets[map.lanes[lane].street].name
     :matched(_, _) => none
     :break_off => "BREAK"
@@ -24,6 +23,11 @@ fn streets_of(points: [Point]) -> Text {
 
   names.dedup()
   names.join(", ")
+}
+
+fn streets_of(points: [Point]) -> Text {
+  map = town_map()
+  street_names(map.value, route_of(map, points))
 }
 
 expect streets_of([]) == ""
@@ -76,4 +80,31 @@ test "a time that goes backward breaks the route once, and the journey carries o
   var points = track([(20, 0), (50, 0), (80, 0), (110, 0), (170, 0)])
   points[1].t = Int.max_value()
   expect streets_of(points) == "Harbor Road, BREAK, Harbor Road"
+}
+
+test "a later point overturns a provisional street, which was never confirmed" {
+  map = town_map()
+  var journey = Journey(map)
+  points = track([(40, -8), (85, 10), (128, 24), (180, -5), (215, 6), (290, 0), (340, 9)])
+  early = journey.add_points(points[..3]).confirmed
+  expect street_names(map.value, early + journey.provisional()) == "Harbor Road, Mill Lane"
+  expect not street_names(map.value, early).contains("Mill Lane")
+
+  later = journey.add_points(points[3..]).confirmed
+  expect street_names(map.value, early + later) == "Harbor Road"
+  expect street_names(map.value, early + later + journey.provisional()) == "Harbor Road"
+}
+
+test "rivals that tie forever hold up only a bounded number of steps" {
+  map = town_map()
+  var journey = Journey(map), confirmed = List<Step>()
+  for t in 0..600 {
+    // This is between two of the bridge's spots, so a vehicle could face either way.
+    confirmed += journey.add_points([Point { t, x: 460, y: 10 }]).confirmed
+    expect journey.provisional().size <= 256
+    expect confirmed.is_empty() == (t < 255)
+  }
+
+  expect confirmed.size + journey.provisional().size == 601
+  expect street_names(map.value, confirmed) == "Old Bridge"
 }
