@@ -6,11 +6,15 @@ import ./streets { Spot, StreetMap }
 // A reading is only matched to a spot within this many meters.
 pub const search_radius = 50
 
-// A route can always start again somewhere else, for the price of a detour of a kilometer.
+// A route can always start again somewhere else, for about the price of a kilometer's detour.
 pub const break_cost = 10_000
 
 const cost_per_meter_of_detour = 10
 const u_turn_cost = 1_500
+
+// Without this, a wobble near a junction would be enough to poke the route into a side street.
+const lane_change_cost = 300
+
 const top_speed = 40  // meters per second
 
 pub fn closeness_cost(spot: Spot, reading: Position) -> Size {
@@ -48,5 +52,6 @@ pub fn travel_cost(map: StreetMap, from: Spot, to: Spot, max_distance: i128) -> 
   if distance > max_distance { return none }
 
   // On a straight road, rounding can make the drive seem a meter shorter than the line.
-  (distance - from.position.distance(to.position)).abs() * cost_per_meter_of_detour
+  detour = (distance - from.position.distance(to.position)).abs()
+  lane_change_cost + detour * cost_per_meter_of_detour
 }

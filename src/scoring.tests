@@ -8,13 +8,13 @@ fn spot_at(map: StreetMap, x: Int, y: Int, heading: (Int, Int)) -> Spot {
   }) else panic("no spot at {x},{y}")
 }
 
-test "driving straight on is free, as far as the vehicle can reach" {
+test "driving straight on only costs at a junction, as far as the vehicle can reach" {
   map = StreetMap(town.all_streets)
   from = spot_at(map, 105, 0, (130, 0))
   expect travel_cost(map, from, from, 0) == 0
   expect travel_cost(map, from, spot_at(map, 125, 0, (130, 0)), 20) == 0
   expect travel_cost(map, from, spot_at(map, 125, 0, (130, 0)), 19) is none
-  expect travel_cost(map, from, spot_at(map, 145, 0, (250, 0)), 40) == 0
+  expect travel_cost(map, from, spot_at(map, 145, 0, (250, 0)), 40) == 300
   expect travel_cost(map, from, spot_at(map, 145, 0, (250, 0)), 39) is none
 }
 
@@ -23,7 +23,7 @@ test "a corner costs its detour, and a U-turn has a price of its own" {
   from = spot_at(map, 85, 0, (130, 0))
 
   // The drive is 45 + 45 meters, and the line is 63.
-  expect travel_cost(map, from, spot_at(map, 130, 45, (130, 110)), 90) == 270
+  expect travel_cost(map, from, spot_at(map, 130, 45, (130, 110)), 90) == 300 + 270
   expect travel_cost(map, from, spot_at(map, 65, 0, (0, 0)), 20) == 1_500
   expect travel_cost(map, from, spot_at(map, 65, 0, (0, 0)), 19) is none
 }
@@ -33,7 +33,7 @@ test "going back along a one-way street means driving around the block" {
   from = spot_at(map, 65, 110, (130, 110))
   behind = spot_at(map, 55, 110, (130, 110))
   expect travel_cost(map, from, behind, 489) is none
-  expect travel_cost(map, from, behind, 490) == 4_800
+  expect travel_cost(map, from, behind, 490) == 300 + 4_800
 }
 
 test "no drive reaches the island" {

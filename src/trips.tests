@@ -1,0 +1,66 @@
+// How well made-up journeys are recovered. The seeds are fixed, so these figures repeat.
+import ./journey { Journey }
+import ./route { Step }
+import ./town
+
+data Quality {
+  true_lanes: Int = 0,
+  missed_lanes: Int = 0,
+  invented_lanes: Int = 0,
+  breaks: Int = 0,
+  points: Int = 0,
+  waiting_points: Int = 0,  // the sum, after each point, of the points that weren't confirmed yet
+}
+
+fn measure(receiver: Receiver) -> Quality {
+  map = Frozen.of(StreetMap(town.all_streets))
+  var rng = random.new(1), quality = Quality {}
+  for _ in 0..100 {
+    trip = drive(map.value, edit rng, receiver)
+    var journey = Journey(map), steps = List<Step>()
+    for point in trip.points {
+      steps += journey.add_points([point]).confirmed
+      quality.waiting_points += journey.provisional().count(step => step is :matched(_, _))
+    }
+
+    steps += journey.provisional()
+    found = steps.filter_map(step => if step is :enter(lane) { lane } else { none })
+    quality.points += trip.points.size
+    quality.true_lanes += trip.lanes.size
+    quality.missed_lanes += trip.lanes.count(lane => not found.has(lane))
+    quality.invented_lanes += found.count(lane => not trip.lanes.has(lane))
+    quality.breaks += steps.count(step => step is :break_off)
+  }
+
+  quality
+}
+
+test "with 10 meters of wobble, 98% of the lanes are right, and nothing breaks" {
+  quality = measure(Receiver { seconds_between_points: each(1, 3) })
+  expect quality.missed_lanes * 50 <= quality.true_lanes
+  expect quality.invented_lanes * 50 <= quality.true_lanes
+  expect quality.breaks == 0
+
+  // On average, fewer than five points are waiting to be confirmed.
+  expect quality.waiting_points < 5 * quality.points
+}
+
+// A trip's last lanes can be missed, if they come after its last point.
+test "with a point only every ten seconds, 94% of the lanes are found" {
+  quality = measure(Receiver { seconds_between_points: 10 })
+  expect quality.missed_lanes * 100 <= quality.true_lanes * 6
+  expect quality.invented_lanes * 50 <= quality.true_lanes
+  expect quality.breaks == 0
+}
+
+test "a perfect receiver's route has no lane that wasn't driven" {
+  expect measure(Receiver { wobble: 0.0 }).invented_lanes == 0
+}
+
+test "a ferry ride has strays and one break" {
+  map = Frozen.of(StreetMap(town.all_streets))
+  var rng = random.new(each(0..20)), journey = Journey(map)
+  progress = journey.add_points(ferry_ride(map.value, edit rng).points)
+  expect not progress.strays.is_empty()
+  expect (progress.confirmed + journey.provisional()).count(step => step is :break_off) == 1
+}
