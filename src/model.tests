@@ -1,0 +1,160 @@
+// Compares the matcher with a slow, plain model of README.md's scoring, on small random maps. The
+// model takes the map's lanes and spots as given, and calls nothing else of the matcher's.
+import graph
+import ./geometry { Position }
+import ./journey { Journey, Point }
+import ./route { Step }
+import ./streets { Spot, Street, StreetMap }
+
+// Corners are on a grid of four by four, so that streets often meet, cross and overlap.
+type GridLine = Int where 0 <= it <= 3
+data Block { from: (GridLine, GridLine), to: (GridLine, GridLine), is_one_way: Bool }
+
+// A reading's time is relative to the one before. It may go backward, or be off the map.
+type Seconds = Int where -1 <= it <= 12
+type Meters = Int where -70 <= it <= 250
+data Reading { after: Seconds, x: Meters, y: Meters, ends_message: Bool }
+
+fn map_of(blocks: [Block]) -> Frozen<StreetMap> {
+  real_blocks = blocks.filter(block => block.from != block.to)
+  Frozen.of(StreetMap(real_blocks.map(block => Street {
+    name: "Any Street",
+    is_one_way: block.is_one_way,
+    corners: [block.from, block.to].map(((x, y)) => Position { x: 60 * x, y: 60 * y }),
+  })))
+}
+
+fn points_of(readings: [Reading]) -> List<Point> {
+  List.filled_by(readings.size, i => Point {
+    t: readings[..=i].sum(reading => Int(reading.after)),
+    x: readings[i].x,
+    y: readings[i].y,
+  })
+}
+
+fn squared_distance(position: Position, x: Int, y: Int) -> Int {
+  (position.x - x).pow(2) + (position.y - y).pow(2)
+}
+
+// The cost of a drive in which `between` meters separate the two spots' lanes, if it's plausible.
+fn drive_cost(map: StreetMap, from: Spot, to: Spot, between: Int?, seconds: Int) -> Int? {
+  first = map.lanes[from.lane]
+  last = map.lanes[to.lane]
+  (meters, cost) = if from.lane == to.lane and to.offset >= from.offset {
+    (to.offset - from.offset, 0)
+  } else if (first.start, first.end) == (last.end, last.start) {
+    ((first.length - from.offset - to.offset).abs(), 1500)
+  } else {
+    driven = first.length - from.offset + (try between) + to.offset
+    line = squared_distance(from.position, to.position.x, to.position.y).isqrt()
+    (driven, 300 + 10 * (driven - line).abs())
+  }
+
+  if seconds >= 0 and meters <= 40 * (seconds + 1) { cost } else { none }
+}
+
+fn is_near(spot: Spot, point: Point) -> Bool {
+  squared_distance(spot.position, point.x, point.y) <= 50 * 50
+}
+
+// The lowest cost of any route, worked out with the whole journey in hand.
+fn lowest_cost(map: StreetMap, points: [Point]) -> Int {
+  edges: List<(Int, Int)> = map.lanes.map(lane => (Int(lane.start), Int(lane.end)))
+  network = graph.Network.from_edges(map.junctions.size, edges) else panic("a bad junction")
+  lengths = map.lanes.map(lane => u32(lane.length))
+  from_lane = map.lanes.map(lane => network.shortest_paths([lane.end], lengths))
+
+  var ends = List<(Spot, Int)>(), time = 0
+  for point in points {
+    near = map.spots.filter(spot => is_near(spot, point))
+    if near.is_empty() { continue }
+    ends = near.map(to => {
+      totals = ends.map(((from, total)) => {
+        between = from_lane[from.lane].cost(map.lanes[to.lane].start)
+        total + min(drive_cost(map, from, to, between, point.t - time) else 10_000, 10_000)
+      })
+
+      (to, (totals.min() else 0) + squared_distance(to.position, point.x, point.y))
+    })
+
+    time = point.t
+  }
+
+  ends.map(((_, total)) => total).min() else 0
+}
+
+// The cost of a route, going by the lanes that it lists.
+fn cost_of(map: StreetMap, points: [Point], steps: [Step]) -> Int {
+  var total = 0, previous: (Spot, Int)? = none, entered = List<Int>()
+  for step in steps {
+    match step {
+      :break_off => {
+        total += 10_000
+        previous = none
+      }
+      :enter(lane) => entered.push(map.lanes[lane].length)
+      :matched(index, id) => {
+        spot = map.spots[id]
+        point = points[index]
+        total += squared_distance(spot.position, point.x, point.y)
+        if previous is some((from, time)) {
+          _ = entered.pop()
+          total += drive_cost(map, from, spot, entered.sum(), point.t - time)
+            else panic("the drive to point {index} isn't plausible")
+        }
+
+        previous = (spot, point.t)
+        entered.clear()
+      }
+    }
+  }
+
+  total
+}
+
+// Returns the final route and the strays.
+fn run(map: Frozen<StreetMap>, messages: [List<Point>]) -> (List<Step>, List<Size>) {
+  var journey = Journey(map), steps = List<Step>(), strays = List<Size>()
+  for points in messages {
+    progress = journey.add_points(points)
+    steps += progress.confirmed
+    strays += progress.strays
+  }
+
+  (steps + journey.provisional(), strays)
+}
+
+test "confirming early loses nothing: the final route is the cheapest of all" (
+  blocks: List<Block>,
+  readings: List<Reading>,
+) {
+  map = map_of(blocks)
+  points = points_of(readings)
+  (steps, _) = run(map, points.map(point => [point]))
+  expect cost_of(map.value, points, steps) == lowest_cost(map.value, points)
+}
+
+test "each point is matched once and in order, unless no street is near it" (
+  blocks: List<Block>,
+  readings: List<Reading>,
+) {
+  map = map_of(blocks)
+  points = points_of(readings)
+  (steps, strays) = run(map, [points])
+  indexes = List.filled_by(points.size, i => Size(i))
+  expect strays == indexes.filter(i => not map.spots.any(spot => is_near(spot, points[i])))
+  expect steps.filter_map(step => if step is :matched(i, _) { i } else { none })
+    == indexes.filter(i => not strays.has(i))
+}
+
+test "how the points are split changes nothing" (blocks: List<Block>, readings: List<Reading>) {
+  map = map_of(blocks)
+  points = points_of(readings)
+  var messages: List<List<Point>> = [[]]
+  for i, point in points {
+    messages[messages.size - 1].push(point)
+    if readings[i].ends_message { messages.push([]) }
+  }
+
+  expect run(map, messages) == run(map, [points])
+}
