@@ -7,7 +7,9 @@ import cores
 import net
 import tasks
 import server/listener
+import ./streets { StreetMap }
 import ./talk
+import ./town
 
 data Options is cli.Cli {
   listen: net.Address,  // where clients connect
@@ -16,6 +18,7 @@ data Options is cli.Cli {
 // The exit code is 2 for a bad option, and 1 for any other failure.
 fn main() {
   Options { listen: address } = cli.read<Options>("snap")
+  map = Frozen.of(StreetMap(town.all_streets))
 
   // Connections share nothing that changes, so every core serves its own.
   cores.each(cores.count(), _ => {
@@ -24,7 +27,7 @@ fn main() {
       address.port,
       talk.options,
       port => Console.line("listening on {address.line_with_port(port)}"),
-      connection => talk.handle_connection(edit connection),
+      connection => talk.handle_connection(edit connection, map),
       talk.send_goodbye,
     )
     if not has_listened { tasks.quit(1) }

@@ -1,7 +1,8 @@
 // These tests run the real main on a simulated network and clock, so a wait takes no time and a
 // race can be repeated.
 import json
-import server/scenarios { checkpoint, send_sigterm, wait, write_bytes }
+import tasks
+import server/scenarios { checkpoint, close, send_sigterm, wait, write_bytes }
 import ./protocol { Reply, Town }
 import ./town
 
@@ -67,5 +68,87 @@ test "a shutdown doesn't wait for an idle client" with scenarios {
     expect since.exit_codes() == [0]
     elapsed_ms = checkpoint().at - since.at
     expect elapsed_ms < 3000
+  })
+}
+
+// Sends one request, and returns its reply without the line's end.
+fn ask(connection: Str, request: Str) -> Text { send(connection, "{request}\n").trim() }
+
+const open_van: Text = `{"type":"open","journey":"van"}`
+const finish_van: Text = `{"type":"finish","journey":"van"}`
+const van_opened: Text = `{"type":"opened","journey":"van"}`
+
+fn van_points(points: Str) -> Text {
+  `{"type":"points","journey":"van","points":[` + points + `]}`
+}
+
+fn van_refused(reason: Str) -> Text {
+  `{"type":"refused","journey":"van","reason":"` + reason + `"}`
+}
+
+test "a journey gets a provisional route, then confirmations, then the rest" with scenarios {
+  pier = `{"type":"street","name":"Ferry Pier","from":{"x":380,"y":10},"to":{"x":380,"y":-60}},`
+    + `{"type":"match","point":0,"at":{"x":380,"y":-25}}`
+  island = `{"type":"street","name":"Island Pier",`
+    + `"from":{"x":460,"y":-230},"to":{"x":460,"y":-280}},`
+    + `{"type":"match","point":3,"at":{"x":460,"y":-245}}`
+  with_server(() => {
+    expect ask("a", open_van) == van_opened
+    expect ask("a", van_points(`{"t":0,"x":376,"y":-24}`))
+      == `{"type":"update","journey":"van","confirmed":[],"provisional":[` + pier + `],"strays":[]}`
+
+    crossing = `{"t":4,"x":383,"y":-56},{"t":20,"x":420,"y":-150},{"t":40,"x":455,"y":-244}`
+    expect ask("a", van_points(crossing))
+      == `{"type":"update","journey":"van","confirmed":[`
+        + pier
+        + `,{"type":"match","point":1,"at":{"x":380,"y":-55}},{"type":"break"}],"provisional":[`
+        + island
+        + `],"strays":[2]}`
+    expect ask("a", finish_van)
+      == `{"type":"finished","journey":"van","confirmed":[` + island + `]}`
+  })
+}
+
+test "a journey belongs to its connection, from open to finish" with scenarios {
+  empty_route = `{"type":"finished","journey":"van","confirmed":[]}`
+  with_server(() => {
+    expect ask("a", van_points("")) == van_refused("not_open")
+    expect ask("a", open_van) == van_opened
+    expect ask("a", van_points(`{"t":0,"x":60,"y":0}`)).contains("Harbor Road")
+    expect ask("a", open_van) == van_refused("already_open")
+    expect ask("b", finish_van) == van_refused("not_open")
+    expect ask("a", finish_van).contains("Harbor Road")
+    expect ask("a", finish_van) == van_refused("not_open")
+
+    // The name can be used again, for a journey that starts afresh.
+    expect ask("a", open_van) == van_opened
+    expect ask("a", finish_van) == empty_route
+
+    expect ask("a", open_van) == van_opened
+    close("a")
+    expect ask("a", finish_van) == van_refused("not_open")
+  })
+}
+
+test "a connection can have 100 journeys open" with scenarios {
+  with_server(() => {
+    opens = List.filled_by(100, i => open_van.replace("van", "{i}")).join("\n")
+    expect ask("a", opens).count("opened") == 100
+    expect ask("a", open_van) == van_refused("too_many_journeys")
+    expect ask("b", open_van) == van_opened
+    expect ask("a", finish_van.replace("van", "7")).contains("finished")
+    expect ask("a", open_van) == van_opened
+  })
+}
+
+test "a bad name or a bad point is a bad request" with scenarios {
+  with_server(() => {
+    request = each(
+      open_van.replace("van", ""),
+      open_van.replace("van", "v".repeat(65)),
+      van_points(`{"t":0,"x":3.5,"y":0}`),
+      van_points(`{"x":3,"y":0}`),
+    )
+    expect ask("a", request).starts_with(`{"type":"goodbye","reason":"bad request: `)
   })
 }

@@ -1,22 +1,61 @@
-// The messages on a connection. Each is one line of JSON, whose "type" names its case.
+// The messages on a connection. Each is one line of JSON, whose "type" names its case, and each
+// request gets one reply.
 import json { Json }
+import ./geometry { Position }
+import ./journey { Point }
 import ./streets { Street }
 
 pub const max_line_size = 64 << 10
 
-pub type Request = map(Empty)
+// The client chooses this, and it only has to be unique among the connection's open journeys.
+pub type JourneyName = Text where 1 <= it.size <= 64
 
-pub data Empty {}
+pub type Request = map | open(Call) | points(Points) | finish(Call)
 
 pub Request is Json { tag = :member("type") }
 
-pub type Reply = map(Town) | goodbye(Goodbye)
+pub data Call { journey: JourneyName }
+pub data Points { journey: JourneyName, points: List<Point> }
+
+pub type Reply =
+  | map(Town)
+  | opened(Call)
+  | update(Update)
+  | finished(Finished)
+  | refused(Refused)
+  | goodbye(Goodbye)
 
 pub Reply is Json { tag = :member("type") }
 
 pub data Town { streets: List<Street> }
 
+pub data Update {
+  journey: JourneyName,
+  confirmed: List<RouteStep>,    // These go after the steps that were confirmed before.
+  provisional: List<RouteStep>,  // These go after those, and replace the last provisional steps.
+  strays: List<Size>,
+}
+
+// `confirmed` is the rest of the route.
+pub data Finished { journey: JourneyName, confirmed: List<RouteStep> }
+
+// The request changed nothing, and the connection stays open.
+pub data Refused { journey: JourneyName, reason: Refusal }
+pub type Refusal = already_open | not_open | too_many_journeys
+
 // The last message before the server closes a connection.
 pub data Goodbye { reason: Text }
+
+// A step of a route, in terms that a client can use without the map.
+pub type RouteStep = street(Block) | matched(Match) | break_off
+
+pub RouteStep is Json {
+  tag = :member("type")
+  matched as "match"
+  break_off as "break"
+}
+
+pub data Block { name: Text, from: Position, to: Position }
+pub data Match { point: Size, at: Position }
 
 pub fn Reply.line(self) -> Text { json.encode(self) + "\n" }

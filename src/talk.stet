@@ -3,16 +3,18 @@ import json
 import net
 import tasks
 import server/listener
-import ./protocol { Goodbye, Reply, Request, Town, max_line_size }
-import ./town
+import ./calls { Calls }
+import ./protocol { Goodbye, Reply, Request, max_line_size }
+import ./streets { StreetMap }
 
 pub const options: listener.Options = listener.Options {
   shutdown_timeout: 4s,
   files_per_connection: 0,
-  limits: tasks.Limits { cpu: :per_slice(10s), memory: (1 << 20) + 16 * max_line_size },
+  limits: tasks.Limits { cpu: :per_slice(10s), memory: 128 << 20 },
 }
 
-pub fn handle_connection(edit connection: listener.Connection) {
+pub fn handle_connection(edit connection: listener.Connection, map: Frozen<StreetMap>) {
+  var open_calls = Calls(map)
   loop {
     connection.mark_idle()  // A shutdown doesn't wait for a connection that is between requests.
     line = connection.read_line(max_line_size)
@@ -22,13 +24,7 @@ pub fn handle_connection(edit connection: listener.Connection) {
       return connection.send(goodbye_line("bad request: {e}"))
     }
 
-    connection.send(answer(request).line())
-  }
-}
-
-fn answer(request: Request) -> Reply {
-  match request {
-    :map(_) => :map(Town { streets: town.all_streets })
+    connection.send(open_calls.answer(request).line())
   }
 }
 
