@@ -1,10 +1,14 @@
 // These tests run the real main on a simulated network and clock, so a wait takes no time and a
 // race can be repeated.
 import json
+import random
 import tasks
 import server/scenarios { checkpoint, close, send_sigterm, wait, write_bytes }
-import ./protocol { Reply, Town }
+import ./geometry { Position }
+import ./journey { Point }
+import ./protocol { Block, Call, Points, Reply, Request, RouteStep, Town }
 import ./town
+import ./trips
 
 fn with_server(scenario: fn()) {
   scenarios.run(main, settings: ["--listen", "127.0.0.1:8090"], scenario)
@@ -150,5 +154,100 @@ test "a bad name or a bad point is a bad request" with scenarios {
       van_points(`{"x":3,"y":0}`),
     )
     expect ask("a", request).starts_with(`{"type":"goodbye","reason":"bad request: `)
+  })
+}
+
+// Sends all of the tracks on one connection, taking turns with `batch_size` points of each, and
+// returns everything that was confirmed for each of them.
+fn final_routes(connection: Str, tracks: [List<Point>], batch_size: Int) -> List<List<RouteStep>> {
+  var requests = List.filled_by(tracks.size, i => Request.open(Call { journey: "{i}" }))
+  for start in 0..(tracks.map(track => track.size).max() else 0) by batch_size {
+    for i, track in tracks {
+      if start >= track.size { continue }
+      points = copy track[start..].first_items(batch_size)
+      requests.push(:points(Points { journey: "{i}", points }))
+    }
+  }
+
+  requests += List.filled_by(tracks.size, i => Request.finish(Call { journey: "{i}" }))
+  var routes = Map<Text, List<RouteStep>>()
+  for request in requests {
+    match json.decode<Reply>(ask(connection, json.encode(request))) {
+      :opened(call) => routes[call.journey] = []
+      :update(update) => routes[update.journey] += update.confirmed
+      :finished(end) => routes[end.journey] += end.confirmed
+      :map(_) | :refused(_) | :goodbye(_) => panic("an unexpected reply")
+    }
+  }
+
+  routes.values()
+}
+
+// The clients all use the same names for their journeys.
+test "clients that interleave and split journeys get the routes that each has alone"
+    with scenarios {
+  map = StreetMap(town.all_streets)
+  var rng = random.new(5)
+  receiver = trips.Receiver { seconds_between_points: 10 }
+  tracks = List.filled_by(3, _ => trips.drive(map, edit rng, receiver).points)
+  with_server(() => {
+    alone = tracks.flat_map(track => final_routes("alone", [track], track.size))
+    together = simulate(only: [], () => tasks.map_index(3, i => {
+      final_routes("client-{i}", tracks[i..] + tracks[..i], 1 + 2 * i)
+    }))
+
+    for i in 0..3 { expect together[i] == alone[i..] + alone[..i] }
+  })
+}
+
+fn is_allowed_by_the_town(block: Block) -> Bool {
+  town.all_streets.any(street => {
+    has_block = any i in 1..street.corners.size {
+      ends = (street.corners[i - 1], street.corners[i])
+      ends == (block.from, block.to) or not street.is_one_way and ends == (block.to, block.from)
+    }
+
+    street.name == block.name and has_block
+  })
+}
+
+// Checks a route as its client sees it, against nothing but the town's list of streets.
+fn expect_drivable(steps: [RouteStep]) {
+  var current: Block? = none, last_match: Position? = none
+  for step in steps {
+    match step {
+      :break_off => current = none
+      :street(block) => {
+        expect is_allowed_by_the_town(block)
+        if current is some(previous) { expect previous.to == block.from }
+        current = block
+        last_match = none
+      }
+      :matched(found) => {
+        block = current else panic("a match isn't on any street")
+        by_way_of_match = block.from.distance(found.at) + found.at.distance(block.to)
+        expect (by_way_of_match - block.from.distance(block.to)).abs() <= 1
+        if last_match is some(earlier) {
+          expect block.from.distance(earlier) <= block.from.distance(found.at)
+        }
+
+        last_match = found.at
+      }
+    }
+  }
+}
+
+test "even a reversed or shuffled track gets a route that can be driven" with scenarios {
+  map = StreetMap(town.all_streets)
+  var rng = random.new(each(0..10))
+  forward = trips.drive(map, edit rng).points
+  backward = forward.reversed().map(point => Point { ..point, t: -point.t })
+  var shuffled = copy forward
+  rng.shuffle(edit shuffled)
+  with_server(() => {
+    for steps in final_routes("a", [forward, backward, shuffled], 7) {
+      expect not steps.is_empty()
+      expect_drivable(steps)
+    }
   })
 }
