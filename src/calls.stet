@@ -1,4 +1,5 @@
 // The journeys that are open on one connection, and the reply to each request.
+import tasks
 import ./journey { Journey }
 import ./protocol { Block, Call, Finished, Match, Points, Refusal, Refused }
 import ./protocol { Reply, Request, RouteStep, Town, Update, JourneyName }
@@ -6,6 +7,9 @@ import ./route { Step }
 import ./streets { StreetMap }
 
 pub const max_journeys = 100
+
+// This is about a millisecond's work, after which the core's other connections get a turn.
+const points_per_turn = 64
 
 pub type Calls { map: Frozen<StreetMap>, journeys: Map<Text, Journey> = Map() }
 
@@ -29,12 +33,19 @@ fn Calls.open(edit self, name: JourneyName) -> Reply {
 
 fn Calls.add_points(edit self, batch: Points) -> Reply {
   edit open = @journeys.get(batch.journey) else return refusal(batch.journey, :not_open)
-  progress = open.add_points(batch.points)
+  var confirmed = List<Step>(), strays = List<Size>()
+  for points in batch.points.chunks(points_per_turn) {
+    progress = open.add_points(points)
+    confirmed += progress.confirmed
+    strays += progress.strays
+    _ = tasks.yield_now()  // Even in a shutdown, a request that has arrived is finished.
+  }
+
   :update(Update {
     journey: batch.journey,
-    confirmed: describe(@map.value, progress.confirmed),
+    confirmed: describe(@map.value, confirmed),
     provisional: describe(@map.value, open.provisional()),
-    strays: progress.strays,
+    strays,
   })
 }
 

@@ -6,7 +6,7 @@ import ./protocol { Call, JourneyName, Points, Reply, Request, RouteStep, Update
 import ./streets { Street }
 
 pub const points_per_message = 2
-const max_reply_size = 1 << 20
+const max_reply_size = 16 << 20
 
 pub data Track { name: JourneyName, points: List<Point> }
 
@@ -56,7 +56,7 @@ pub fn play(
   recordings
 }
 
-fn ask(edit connection: listener.Connection, request: Request) -> Reply {
+pub fn ask(edit connection: listener.Connection, request: Request) -> Reply {
   connection.send(json.encode(request) + "\n")
   json.decode<Reply>(connection.read_line(max_reply_size))
 }

@@ -1,13 +1,18 @@
 // Checks the built server for what a simulation can't show: real sockets, speed and memory.
 // The program's path is in PROGRAM, and a free port is in PORT.
 import exec
+import json
 import net
 import random
 import settings
+import tasks
 import unix
 import server/listener
 import /src/client { Track }
+import /src/journey { Point }
+import /src/protocol { Call, Points, RouteStep }
 import /src/streets { StreetMap }
+import /src/town
 import /src/trips
 
 fn main() {
@@ -19,6 +24,8 @@ fn main() {
   if Exec.stream(server, :output)?.next() is none { panic("the server didn't start") }
 
   play_the_demo(port)
+  play_many_journeys(port)
+  send_the_largest_requests(port)
 
   // On Windows, :term is a kill.
   stopped = exec.stop(server, :term, 10s)
@@ -38,3 +45,50 @@ fn play_the_demo(port: net.Port) {
     + " > [break] > Island Pier > Lighthouse Road"
   if lines.last() != "ferry finished: {route}" { panic("wrong route: {lines}") }
 }
+
+// Eight clients each play the same 100 journeys, all at once.
+fn play_many_journeys(port: net.Port) {
+  map = StreetMap(town.all_streets)
+  var rng = random.new(2)
+  tracks =
+    List.filled_by(100, i => Track { name: "{i}", points: trips.drive(map, edit rng).points })
+  routes = tasks.map_index(8, _ => {
+    socket = net.connect("127.0.0.1", port)
+    var connection = listener.wrap_outgoing(socket.id(), 60s)
+    client.play(edit connection, tracks, _ => {}).map(recording => recording.route)
+  })
+
+  if routes.any(other => other != routes[0]) { panic("clients got different routes") }
+  for i, track in tracks {
+    if match_count(routes[0][i]) != track.points.size { panic("journey {i} lost a point") }
+  }
+}
+
+// A full connection's journeys are all parked where six streets meet and rivals tie, which takes
+// the most memory. Then one crosses the town with each point, which makes the longest reply.
+fn send_the_largest_requests(port: net.Port) {
+  socket = net.connect("127.0.0.1", port)
+  var connection = listener.wrap_outgoing(socket.id(), 60s)
+  parked = List.filled(2_728, Point { t: 0, x: 655, y: 150 })  // These just fit in a line.
+  for i in 0..100 {
+    _ = client.ask(edit connection, :open(Call { journey: "{i}" }))
+    expect_all_matched(edit connection, "{i}", parked[..255])
+  }
+
+  _ = client.ask(edit connection, :finish(Call { journey: "0" }))
+  _ = client.ask(edit connection, :open(Call { journey: "0" }))
+  expect_all_matched(edit connection, "0", parked)
+
+  _ = client.ask(edit connection, :finish(Call { journey: "0" }))
+  _ = client.ask(edit connection, :open(Call { journey: "0" }))
+  crossings = List.filled_by(2_500, i => Point { t: 40 * i, x: i % 2 * 800, y: i % 2 * 460 })
+  expect_all_matched(edit connection, "0", crossings)
+}
+
+fn expect_all_matched(edit connection: listener.Connection, journey: Str, points: [Point]) {
+  reply = client.ask(edit connection, :points(Points { journey, points }))
+  :update(update) = reply else panic("no update: {json.encode(reply)}")
+  if match_count(update.confirmed + update.provisional) != points.size { panic("a point was lost") }
+}
+
+fn match_count(steps: [RouteStep]) -> Int { steps.count(step => step is :matched(_)) }
