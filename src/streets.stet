@@ -31,12 +31,45 @@ pub type StreetMap {
   pub readonly spots: List<Spot>,
   ways: List<List<Way?>>,  // by the junction where the way starts, and then the one where it ends
 }
+  // No lane goes the wrong way along its street.
+  claim every lane in @lanes { is_allowed(@streets, @junctions, lane) }
+  claim every start, row in @ways { all_leave(@lanes, start, row) }
+
+// Whether a lane joins two neighboring corners of its street, in a direction that the street
+// allows.
+pub spec fn is_allowed(streets: [Street], junctions: [Position], lane: Lane) -> Bool {
+  street = streets.get(lane.street) else return false
+  first = street.corners.get(lane.block) else return false
+  second = street.corners.get(lane.block + 1) else return false
+  start = junctions.get(lane.start) else return false
+  end = junctions.get(lane.end) else return false
+  (start == first and end == second) or (not street.is_one_way and start == second and end == first)
+}
+
+// Whether the second lane starts at the junction where the first one ends.
+pub spec fn connects(lanes: [Lane], first: LaneId, second: LaneId) -> Bool {
+  first < lanes.size and second < lanes.size and lanes[first].end == lanes[second].start
+}
+
+spec fn all_leave(lanes: [Lane], start: Int, ways: [Way?]) -> Bool {
+  every way in ways {
+    if way is some(known) and known.first_lane is some(id) {
+      id < lanes.size and lanes[id].start == start
+    }
+  }
+}
 
 // This takes time for each triple of junctions, which suits a town and not a country.
 pub fn StreetMap.new(take streets: List<Street>) -> StreetMap {
+  claim result.streets == old streets
+
   var junctions = List<Position>(), lanes = List<Lane>()
   for index, street in streets {
+    invariant every lane in lanes { is_allowed(streets, junctions, lane) }
+
     for block in 0..street.corners.size - 1 {
+      invariant every lane in lanes { is_allowed(streets, junctions, lane) }
+
       start = find_or_add(edit junctions, street.corners[block])
       end = find_or_add(edit junctions, street.corners[block + 1])
       length = junctions[start].distance(junctions[end])
@@ -76,11 +109,19 @@ fn find_or_add(edit junctions: List<Position>, corner: Position) -> Size {
 
 // The Floyd-Warshall algorithm.
 fn shortest_ways(junction_count: Size, lanes: [Lane]) -> List<List<Way?>> {
+  claim every start, row in result { all_leave(lanes, start, row) }
+
   var ways = List.filled_by(junction_count, start => direct_ways(junction_count, lanes, start))
   for middle in 0..junction_count {
+    invariant every from, row in ways { all_leave(lanes, from, row) }
+
     for start in 0..junction_count {
+      invariant every from, row in ways { all_leave(lanes, from, row) }
+
       first = ways[start][middle] else continue
       for end in 0..junction_count {
+        invariant every from, row in ways { all_leave(lanes, from, row) }
+
         second = ways[middle][end] else continue
         keep_shorter(edit ways[start][end], Way { ..first, length: first.length + second.length })
       }
@@ -92,9 +133,13 @@ fn shortest_ways(junction_count: Size, lanes: [Lane]) -> List<List<Way?>> {
 
 // Returns the ways from `start` that have at most one lane.
 fn direct_ways(junction_count: Size, lanes: [Lane], start: Size) -> List<Way?> {
+  claim all_leave(lanes, start, result)
+
   var ways = List.filled<Way?>(junction_count, none)
   ways[start] = Way { length: 0, first_lane: none }
   for id, lane in lanes {
+    invariant all_leave(lanes, start, ways)
+
     if lane.start != start { continue }
     keep_shorter(edit ways[lane.end], Way { length: lane.length, first_lane: id })
   }
@@ -114,9 +159,18 @@ pub fn StreetMap.distance_between(self, from: LaneId, to: LaneId) -> Int? {
 
 // Returns the lanes of that way, followed by `to`. There has to be a way.
 pub fn StreetMap.lanes_toward(self, from: LaneId, to: LaneId) -> List<LaneId> {
+  claim result.last() == to
+  claim connects(@lanes, from, result[0])
+  claim every i in 1..result.size { connects(@lanes, result[i - 1], result[i]) }
+
   goal = @lanes[to].start
   var path = List<LaneId>(), junction = @lanes[from].end
   while junction != goal {
+    invariant (path.last() else from) < @lanes.size
+      and junction == @lanes[path.last() else from].end
+    invariant path.is_empty() or connects(@lanes, from, path[0])
+    invariant every i in 1..path.size { connects(@lanes, path[i - 1], path[i]) }
+
     next = @ways[junction][goal]?.first_lane else panic("no way leads to this lane")
     path.push(next)
     junction = @lanes[next].end
