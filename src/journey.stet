@@ -3,7 +3,7 @@
 // those, so the steps that they all begin with are certain, and are handed out and forgotten.
 import json { Json }
 import ./geometry { Coordinate, Position }
-import ./route { Step }
+import ./route { Step, ends_at, is_legal }
 import ./scoring
 import ./streets { SpotId, StreetMap }
 
@@ -18,10 +18,28 @@ pub const max_provisional_steps = 256
 data Survivor { spot: SpotId, cost: Size, steps: List<Step> }
 
 pub type Journey {
-  map: Frozen<StreetMap>,
+  pub readonly map: Frozen<StreetMap>,
   survivors: List<Survivor> = [],  // There are none until a point is matched.
   latest_time: Int = 0,            // of the latest point that was matched
   pub readonly point_count: Size = 0,
+  pub readonly confirmed: ProofOnly<List<Step>> = proof_only([]),  // all that was handed out
+}
+  // Every possible route can be driven, from the start of what's confirmed to its own end.
+  claim are_legal(@map.value, @confirmed, @survivors)
+  // Nothing that they all agree on is held back.
+  claim @survivors.is_empty() or disagree_at_once(@survivors)
+
+spec fn are_legal(map: StreetMap, confirmed: [Step], survivors: [Survivor]) -> Bool {
+  (survivors.size > 0 or confirmed.size == 0) and every survivor in survivors {
+    is_legal(map, confirmed + survivor.steps) and ends_at(confirmed + survivor.steps, survivor.spot)
+  }
+}
+
+// Whether there's no step that all of the survivors begin with.
+spec fn disagree_at_once(survivors: [Survivor]) -> Bool {
+  any survivor in survivors {
+    survivor.steps.size == 0 or survivor.steps.first() != survivors[0].steps.first()
+  }
 }
 
 // What some points added to a journey's answer.
@@ -30,12 +48,25 @@ pub data Progress {
   strays: List<Size> = [],     // the indexes of the points that have no street nearby
 }
 
-pub fn Journey.new(take map: Frozen<StreetMap>) -> Journey { Journey { map } }
+pub fn Journey.new(take map: Frozen<StreetMap>) -> Journey {
+  claim result.confirmed.is_empty() and identical(result.map, old map)
+
+  Journey { map }
+}
 
 // Points are always taken one at a time, so it can't matter which of them arrived together.
 pub fn Journey.add_points(edit self, points: [Point]) -> Progress {
+  // What was confirmed stays, and the caller gets exactly what's added to it.
+  claim @confirmed == old @confirmed + result.confirmed
+  claim identical(@map, old @map)
+
   var progress = Progress {}
-  for point in points { @add_point(point, edit progress) }
+  for point in points {
+    invariant @confirmed == old @confirmed + progress.confirmed and identical(@map, old @map)
+
+    @add_point(point, edit progress)
+  }
+
   progress
 }
 
@@ -47,7 +78,9 @@ fn Journey.add_point(edit self, point: Point, edit progress: Progress) {
   if next.is_empty() { return progress.strays.push(index) }
 
   drop_overdue_rivals(edit next)
-  progress.confirmed.append(take_agreed(edit next))
+  agreed = take_agreed(edit next)
+  @confirmed = proof_only(@confirmed + agreed)
+  progress.confirmed.append(agreed)
   @survivors = next
   @latest_time = point.t
 }
@@ -55,6 +88,8 @@ fn Journey.add_point(edit self, point: Point, edit progress: Progress) {
 // Returns the rest of the best route, after what's confirmed. Later points may change it, and if
 // there are none, it's the end of the final route.
 pub fn Journey.provisional(self) -> List<Step> {
+  claim is_legal(@map.value, @confirmed + result)
+
   best = @survivors.min_by(survivor => survivor.cost) else return []
   best.steps
 }
@@ -62,6 +97,9 @@ pub fn Journey.provisional(self) -> List<Step> {
 // If the best route has too many unconfirmed steps, this drops the survivors that dispute the
 // oldest of them.
 fn drop_overdue_rivals(edit survivors: List<Survivor>) {
+  claim every survivor in survivors { (old survivors).has(survivor) }
+  claim survivors.is_empty() == (old survivors).is_empty()
+
   best = survivors.min_by(survivor => survivor.cost) else return
   if best.steps.size <= max_provisional_steps { return }
   overdue = copy best.steps[..best.steps.size - max_provisional_steps]
@@ -71,15 +109,38 @@ fn drop_overdue_rivals(edit survivors: List<Survivor>) {
 // Removes and returns the steps that all of the survivors begin with.
 fn take_agreed(edit survivors: List<Survivor>) -> List<Step> {
   require not survivors.is_empty()
+  claim survivors.size == (old survivors).size
+  claim every i, survivor in survivors {
+    result + survivor.steps == (old survivors)[i].steps and survivor.spot == (old survivors)[i].spot
+  }
+
+  claim disagree_at_once(survivors)
 
   var agreed = copy survivors[0].steps
-  for survivor in survivors { agreed.truncate(shared_size(survivor.steps, agreed)) }
+  spec var shortest = 0  // the survivor that ends, or parts from the first, right after `agreed`
+  for at, survivor in survivors {
+    invariant agreed.is_prefix_of(survivors[0].steps)
+    invariant every i in 0..at { agreed.is_prefix_of(survivors[i].steps) }
+    invariant 0 <= shortest < survivors.size
+    invariant survivors[shortest].steps.size == agreed.size
+      or survivors[shortest].steps.get(agreed.size) != survivors[0].steps.get(agreed.size)
+
+    size = shared_size(survivor.steps, agreed)
+    spec shortest = if size < agreed.size { at } else { shortest }
+    agreed.truncate(size)
+  }
+
   for edit survivor in survivors { survivor.steps.remove_range(0, agreed.size) }
+  prove survivors[shortest].steps.size == 0
+    or survivors[shortest].steps.first() != survivors[0].steps.first()
   agreed
 }
 
 // Returns how many steps two routes have in common at their start.
 fn shared_size(a: [Step], b: [Step]) -> Size {
+  claim result <= a.size and result <= b.size and a[..result] == b[..result]
+  claim result == a.size or result == b.size or a[result] != b[result]
+
   var size = 0
   while size < a.size and size < b.size and a[size] == b[size] { size += 1 }
   size
@@ -93,13 +154,16 @@ fn next_survivors(
   point: Point,
   index: Size,
 ) -> List<Survivor> {
+  claim every survivor in result { carries_on(map, survivors, survivor.steps, survivor.spot) }
+
   position = point.position() else return []
   var next = List<Survivor>()
   for spot in map.spots_near(position, scoring.search_radius) {
+    invariant every survivor in next { carries_on(map, survivors, survivor.steps, survivor.spot) }
+
     arrival = cheapest_arrival(map, survivors, reach, spot)
     cost = arrival.cost + scoring.closeness_cost(map.spots[spot], position)
-    var steps = steps_to(map, survivors, arrival.origin, spot)
-    steps.push(:matched(index, spot))
+    steps = route_to(map, survivors, arrival.origin, spot, index)
     next.push(Survivor { spot, cost, steps })
   }
 
@@ -120,6 +184,8 @@ data Arrival { origin: Origin, cost: Size }
 
 // In a tie, a drive beats a break, and an earlier survivor beats a later one.
 fn cheapest_arrival(map: StreetMap, survivors: [Survivor], reach: i128?, spot: SpotId) -> Arrival {
+  claim (result.origin is :start) == survivors.is_empty()
+
   best = survivors.find_min_by(survivor => survivor.cost)
     else return Arrival { origin: :start, cost: 0 }
   var cheapest = Arrival {
@@ -139,16 +205,42 @@ fn cheapest_arrival(map: StreetMap, survivors: [Survivor], reach: i128?, spot: S
   cheapest
 }
 
-// Returns a route that ends in the spot's lane.
-fn steps_to(map: StreetMap, survivors: [Survivor], origin: Origin, spot: SpotId) -> List<Step> {
-  to = map.spots[spot]
+// Returns the unconfirmed part of a route that ends with a match at the spot.
+fn route_to(
+  map: StreetMap,
+  survivors: [Survivor],
+  origin: Origin,
+  spot: SpotId,
+  index: Size,
+) -> List<Step> {
+  proved require (origin is :start) == survivors.is_empty()
+  claim carries_on(map, survivors, result, spot)
+
+  lane = map.spots[spot].lane
   match origin {
-    :start => [:enter(to.lane)]
-    :break_after(at) => survivors[at].steps + [:break_off, :enter(to.lane)]
-    :drive_from(at) => {
-      from = map.spots[survivors[at].spot]
-      if scoring.is_straight_ahead(from, to) { return survivors[at].steps }
-      survivors[at].steps + map.lanes_toward(from.lane, to.lane).map(lane => Step.enter(lane))
-    }
+    :start => [:enter(lane), :matched(index, spot)]
+    :break_after(at) => survivors[at].steps + [:break_off, :enter(lane), :matched(index, spot)]
+    :drive_from(at) => survivors[at].steps + drive(map, survivors[at].spot, spot, index)
   }
+}
+
+fn drive(map: StreetMap, from: SpotId, to: SpotId, index: Size) -> List<Step> {
+  claim route.can_continue(map, :matched(0, from), result) and ends_at(result, to)
+
+  if scoring.is_straight_ahead(map.spots[from], map.spots[to]) { return [:matched(index, to)] }
+  lanes = map.lanes_toward(map.spots[from].lane, map.spots[to].lane)
+  lanes.map(lane => Step.enter(lane)) + [:matched(index, to)]
+}
+
+// Whether `steps` are the whole of one survivor's, followed by a legal way from its spot to `spot`.
+spec fn carries_on(map: StreetMap, survivors: [Survivor], steps: [Step], spot: SpotId) -> Bool {
+  ends_at(steps, spot)
+    and if survivors.size == 0 {
+      is_legal(map, steps)
+    } else {
+      any parent in survivors {
+        parent.steps.is_prefix_of(steps)
+          and route.can_continue(map, :matched(0, parent.spot), steps[parent.steps.size..])
+      }
+    }
 }

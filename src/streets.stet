@@ -33,6 +33,7 @@ pub type StreetMap {
 }
   // No lane goes the wrong way along its street.
   claim every lane in @lanes { is_allowed(@streets, @junctions, lane) }
+  claim every spot in @spots { spot.lane < @lanes.size }
   claim every start, row in @ways { all_leave(@lanes, start, row) }
 
 // Whether a lane joins two neighboring corners of its street, in a direction that the street
