@@ -17,17 +17,45 @@ pub const max_provisional_steps = 256
 // is relative to the best survivor's.
 data Survivor { spot: SpotId, cost: Size, steps: List<Step> }
 
+// It would take a century of matching to reach this limit, which is that of a list.
+type PointCount = Int where 0 <= it <= Size.max_items()
+
 pub type Journey {
   pub readonly map: Frozen<StreetMap>,
   survivors: List<Survivor> = [],  // There are none until a point is matched.
   latest_time: Int = 0,            // of the latest point that was matched
-  pub readonly point_count: Size = 0,
+  pub readonly point_count: PointCount = 0,
+  pub readonly points: ProofOnly<List<Point>> = proof_only([]),    // all that were added
   pub readonly confirmed: ProofOnly<List<Step>> = proof_only([]),  // all that was handed out
 }
   // Every possible route can be driven, from the start of what's confirmed to its own end.
   claim are_legal(@map.value, @confirmed, @survivors)
   // Nothing that they all agree on is held back.
   claim @survivors.is_empty() or disagree_at_once(@survivors)
+  // The state depends on nothing but the map and the sequence of points.
+  claim @point_count == @points.size
+  claim replay(@map.value, @points)
+    == Replay { survivors: @survivors, latest_time: @latest_time, confirmed: @confirmed }
+
+spec data Replay { survivors: List<Survivor>, latest_time: Int, confirmed: List<Step> }
+
+spec fn replay(map: StreetMap, points: [Point]) -> Replay {
+  point = points.last() else return Replay { survivors: [], latest_time: 0, confirmed: [] }
+  before = replay(map, points[..points.size - 1])
+  round =
+    play_round(map, before.survivors, before.latest_time, point, points.size - 1) else return before
+  Replay {
+    survivors: round.survivors,
+    latest_time: point.t,
+    confirmed: before.confirmed + round.agreed,
+  }
+}
+
+// Two journeys that were given the same points have the same route, however each one's were split.
+pub proof fn splitting_changes_nothing(a: Journey, b: Journey) {
+  require identical(a.map, b.map), a.points == b.points
+  claim a.confirmed == b.confirmed and a.provisional() == b.provisional()
+}
 
 spec fn are_legal(map: StreetMap, confirmed: [Step], survivors: [Survivor]) -> Bool {
   (survivors.size > 0 or confirmed.size == 0) and every survivor in survivors {
@@ -49,7 +77,7 @@ pub data Progress {
 }
 
 pub fn Journey.new(take map: Frozen<StreetMap>) -> Journey {
-  claim result.confirmed.is_empty() and identical(result.map, old map)
+  claim result.points.is_empty() and result.confirmed.is_empty() and identical(result.map, old map)
 
   Journey { map }
 }
@@ -58,10 +86,11 @@ pub fn Journey.new(take map: Frozen<StreetMap>) -> Journey {
 pub fn Journey.add_points(edit self, points: [Point]) -> Progress {
   // What was confirmed stays, and the caller gets exactly what's added to it.
   claim @confirmed == old @confirmed + result.confirmed
-  claim identical(@map, old @map)
+  claim @points == old @points + points and identical(@map, old @map)
 
   var progress = Progress {}
-  for point in points {
+  for at, point in points {
+    invariant @points == old @points + points[..at]
     invariant @confirmed == old @confirmed + progress.confirmed and identical(@map, old @map)
 
     @add_point(point, edit progress)
@@ -71,18 +100,45 @@ pub fn Journey.add_points(edit self, points: [Point]) -> Progress {
 }
 
 fn Journey.add_point(edit self, point: Point, edit progress: Progress) {
-  index = @point_count
-  @point_count += 1
-  reach = scoring.reach(@latest_time, point.t)
-  var next = next_survivors(@map.value, @survivors, reach, point, index)
-  if next.is_empty() { return progress.strays.push(index) }
+  claim @points == old @points + [point] and identical(@map, old @map)
+  claim (old progress.confirmed).is_prefix_of(progress.confirmed)
+  claim @confirmed == old @confirmed + progress.confirmed[(old progress.confirmed).size..]
 
-  drop_overdue_rivals(edit next)
-  agreed = take_agreed(edit next)
+  index = @point_count
+  outcome = play_round(@map.value, @survivors, @latest_time, point, index)
+  @point_count += 1
+  @points = proof_only(@points + [point])
+  Round { survivors, agreed } = take outcome else return progress.strays.push(index)
+  @survivors = survivors
+  @latest_time = point.t
   @confirmed = proof_only(@confirmed + agreed)
   progress.confirmed.append(agreed)
-  @survivors = next
-  @latest_time = point.t
+}
+
+data Round { survivors: List<Survivor>, agreed: List<Step> }
+
+// Works out all that one point changes. Returns none for a stray, which changes nothing.
+fn play_round(
+  map: StreetMap,
+  survivors: [Survivor],
+  latest_time: Int,
+  point: Point,
+  index: Size,
+) -> Round? {
+  // Each new route is an old one with a legal drive or a break added, so none revises anything.
+  claim if result is some(round) {
+    every survivor in round.survivors {
+      carries_on(map, survivors, round.agreed + survivor.steps, survivor.spot)
+    }
+  }
+
+  claim if result is some(round) { disagree_at_once(round.survivors) }
+
+  var next = next_survivors(map, survivors, scoring.reach(latest_time, point.t), point, index)
+  if next.is_empty() { return none }
+  drop_overdue_rivals(edit next)
+  agreed = take_agreed(edit next)
+  Round { survivors: next, agreed }
 }
 
 // Returns the rest of the best route, after what's confirmed. Later points may change it, and if
