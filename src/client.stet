@@ -1,7 +1,7 @@
 // A client that sends several tracks over one connection, a few points of each at a time.
 import json
 import server/listener
-import ./journey { Point }
+import ./geometry { Point }
 import ./protocol { Call, JourneyName, Points, Reply, Request, RouteStep, Update }
 import ./streets { Street }
 

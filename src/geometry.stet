@@ -25,3 +25,11 @@ pub fn Position.part_way_to(self, other: Position, parts: Int, whole: Int) -> Po
     y: (@y * (whole - parts) + other.y * parts + whole / 2).floor_div(whole),
   }
 }
+
+// A location reading: a time in seconds, and meters east and north. Any numbers are accepted.
+pub data Point is Json { t: Int, x: Int, y: Int }
+
+// Returns none for a point that's too far out for any map.
+pub fn Point.position(self) -> Position? {
+  Position { x: try Coordinate.of(@x), y: try Coordinate.of(@y) }
+}

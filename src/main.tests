@@ -4,8 +4,7 @@ import json
 import random
 import tasks
 import server/scenarios { checkpoint, close, send_sigterm, wait, write_bytes }
-import ./geometry { Position }
-import ./journey { Point }
+import ./geometry { Point, Position }
 import ./protocol { Block, Call, Points, Reply, Request, RouteStep, Town }
 import ./town
 import ./trips

@@ -1,8 +1,8 @@
 // Compares the matcher with a slow, plain model of README.md's scoring, on small random maps. The
 // model takes the map's lanes and spots as given, and calls nothing else of the matcher's.
 import graph
-import ./geometry { Position }
-import ./journey { Journey, Point }
+import ./geometry { Point, Position }
+import ./journey { Journey }
 import ./route { Step }
 import ./streets { Spot, Street, StreetMap }
 

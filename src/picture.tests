@@ -1,5 +1,5 @@
 import ./client { Track }
-import ./journey { Point }
+import ./geometry { Point }
 import ./protocol { Match, Update }
 
 fn block(from_x: Int, to_x: Int) -> RouteStep {

@@ -1,8 +1,7 @@
 // The messages on a connection. Each is one line of JSON, whose "type" names its case, and each
 // request gets one reply.
 import json { Json }
-import ./geometry { Position }
-import ./journey { Point }
+import ./geometry { Point, Position }
 import ./streets { Street }
 
 pub const max_line_size = 64 << 10

@@ -1,7 +1,6 @@
 // Makes up journeys through the town, for the demonstration and the tests.
 import random
-import ./geometry { Position }
-import ./journey { Point }
+import ./geometry { Point, Position }
 import ./streets { LaneId, StreetMap }
 
 // `lanes` is where the vehicle really went, and `points` is what its receiver reported.

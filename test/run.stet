@@ -9,7 +9,7 @@ import tasks
 import unix
 import server/listener
 import /src/client { Track }
-import /src/journey { Point }
+import /src/geometry { Point }
 import /src/protocol { Call, Points, RouteStep }
 import /src/streets { StreetMap }
 import /src/town

@@ -1,0 +1,193 @@
+// One round of the Viterbi algorithm. For each spot that's near the latest point, the cheapest
+// route that ends there survives. Every later route extends one of those, so the steps that they
+// all begin with are certain.
+import ./geometry { Point }
+import ./route { Step, ends_at, is_legal }
+import ./scoring
+import ./streets { SpotId, StreetMap }
+
+// Rivals can tie forever, as when a vehicle is parked, and this bounds the memory that they take.
+const max_provisional_steps = 256
+
+// A possible route, which ends at `spot`. `steps` is the part after what's confirmed, and the cost
+// is relative to the best survivor's.
+pub data Survivor { spot: SpotId, cost: Size, steps: List<Step> }
+
+pub data Round { survivors: List<Survivor>, agreed: List<Step> }
+
+// Works out all that one point changes. Returns none for a stray, which changes nothing.
+pub fn play_round(
+  map: StreetMap,
+  survivors: [Survivor],
+  latest_time: Int,
+  point: Point,
+  index: Size,
+) -> Round? {
+  // Each new route is an old one with a legal drive or a break added, so none revises anything.
+  claim if result is some(round) {
+    every survivor in round.survivors {
+      carries_on(map, survivors, round.agreed + survivor.steps, survivor.spot)
+    }
+  }
+
+  claim if result is some(round) { disagree_at_once(round.survivors) }
+
+  var next = next_survivors(map, survivors, scoring.reach(latest_time, point.t), point, index)
+  if next.is_empty() { return none }
+  drop_overdue_rivals(edit next)
+  agreed = take_agreed(edit next)
+  Round { survivors: next, agreed }
+}
+
+// Whether `steps` are the whole of one survivor's, followed by a legal way from its spot to `spot`.
+spec fn carries_on(map: StreetMap, survivors: [Survivor], steps: [Step], spot: SpotId) -> Bool {
+  ends_at(steps, spot)
+    and if survivors.size == 0 {
+      is_legal(map, steps)
+    } else {
+      any parent in survivors {
+        parent.steps.is_prefix_of(steps)
+          and route.can_continue(map, :matched(0, parent.spot), steps[parent.steps.size..])
+      }
+    }
+}
+
+// Whether there's no step that all of the survivors begin with.
+pub spec fn disagree_at_once(survivors: [Survivor]) -> Bool {
+  any survivor in survivors {
+    survivor.steps.size == 0 or survivor.steps.first() != survivors[0].steps.first()
+  }
+}
+
+// Returns a survivor for each spot that's near the point.
+fn next_survivors(
+  map: StreetMap,
+  survivors: [Survivor],
+  reach: i128?,
+  point: Point,
+  index: Size,
+) -> List<Survivor> {
+  claim every survivor in result { carries_on(map, survivors, survivor.steps, survivor.spot) }
+
+  position = point.position() else return []
+  var next = List<Survivor>()
+  for spot in map.spots_near(position, scoring.search_radius) {
+    invariant every survivor in next { carries_on(map, survivors, survivor.steps, survivor.spot) }
+
+    arrival = cheapest_arrival(map, survivors, reach, spot)
+    cost = arrival.cost + scoring.closeness_cost(map.spots[spot], position)
+    steps = route_to(map, survivors, arrival.origin, spot, index)
+    next.push(Survivor { spot, cost, steps })
+  }
+
+  // Only the differences matter, and this keeps costs small however long the journey is.
+  lowest = next.map(survivor => survivor.cost).min() else return []
+  for edit survivor in next { survivor.cost -= lowest }
+  next
+}
+
+// How a route gets to a spot. The numbers are indexes of survivors.
+type Origin = start | drive_from(Size) | break_after(Size)
+data Arrival { origin: Origin, cost: Size }
+
+// In a tie, a drive beats a break, and an earlier survivor beats a later one.
+fn cheapest_arrival(map: StreetMap, survivors: [Survivor], reach: i128?, spot: SpotId) -> Arrival {
+  claim (result.origin is :start) == survivors.is_empty()
+
+  best = survivors.find_min_by(survivor => survivor.cost)
+    else return Arrival { origin: :start, cost: 0 }
+  var cheapest = Arrival {
+    origin: :break_after(best),
+    cost: survivors[best].cost + scoring.break_cost,
+  }
+
+  max_distance = reach else return cheapest
+  for at, survivor in reverse survivors {
+    if survivor.cost > cheapest.cost { continue }
+    travel = scoring.travel_cost(map, map.spots[survivor.spot], map.spots[spot], max_distance)
+      else continue
+    cost = survivor.cost + travel
+    if cost <= cheapest.cost { cheapest = Arrival { origin: :drive_from(at), cost } }
+  }
+
+  cheapest
+}
+
+// Returns the unconfirmed part of a route that ends with a match at the spot.
+fn route_to(
+  map: StreetMap,
+  survivors: [Survivor],
+  origin: Origin,
+  spot: SpotId,
+  index: Size,
+) -> List<Step> {
+  proved require (origin is :start) == survivors.is_empty()
+  claim carries_on(map, survivors, result, spot)
+
+  lane = map.spots[spot].lane
+  match origin {
+    :start => [:enter(lane), :matched(index, spot)]
+    :break_after(at) => survivors[at].steps + [:break_off, :enter(lane), :matched(index, spot)]
+    :drive_from(at) => survivors[at].steps + drive(map, survivors[at].spot, spot, index)
+  }
+}
+
+fn drive(map: StreetMap, from: SpotId, to: SpotId, index: Size) -> List<Step> {
+  claim route.can_continue(map, :matched(0, from), result) and ends_at(result, to)
+
+  if scoring.is_straight_ahead(map.spots[from], map.spots[to]) { return [:matched(index, to)] }
+  lanes = map.lanes_toward(map.spots[from].lane, map.spots[to].lane)
+  lanes.map(lane => Step.enter(lane)) + [:matched(index, to)]
+}
+
+// If the best route has too many unconfirmed steps, this drops the survivors that dispute the
+// oldest of them.
+fn drop_overdue_rivals(edit survivors: List<Survivor>) {
+  claim every survivor in survivors { (old survivors).has(survivor) }
+  claim survivors.is_empty() == (old survivors).is_empty()
+
+  best = survivors.min_by(survivor => survivor.cost) else return
+  if best.steps.size <= max_provisional_steps { return }
+  overdue = copy best.steps[..best.steps.size - max_provisional_steps]
+  survivors.retain(survivor => shared_size(survivor.steps, overdue) == overdue.size)
+}
+
+// Removes and returns the steps that all of the survivors begin with.
+fn take_agreed(edit survivors: List<Survivor>) -> List<Step> {
+  require not survivors.is_empty()
+  claim survivors.size == (old survivors).size
+  claim every i, survivor in survivors {
+    result + survivor.steps == (old survivors)[i].steps and survivor.spot == (old survivors)[i].spot
+  }
+
+  claim disagree_at_once(survivors)
+
+  var agreed = copy survivors[0].steps
+  spec var shortest = 0  // the survivor that ends, or parts from the first, right after `agreed`
+  for at, survivor in survivors {
+    invariant agreed.is_prefix_of(survivors[0].steps)
+    invariant every i in 0..at { agreed.is_prefix_of(survivors[i].steps) }
+    invariant 0 <= shortest < survivors.size
+    invariant survivors[shortest].steps.size == agreed.size
+      or survivors[shortest].steps.get(agreed.size) != survivors[0].steps.get(agreed.size)
+
+    size = shared_size(survivor.steps, agreed)
+    spec shortest = if size < agreed.size { at } else { shortest }
+    agreed.truncate(size)
+  }
+
+  for edit survivor in survivors { survivor.steps.remove_range(0, agreed.size) }
+  prove survivors[shortest].steps.size == 0
+    or survivors[shortest].steps.first() != survivors[0].steps.first()
+  agreed
+}
+
+// Returns how many steps two routes have in common at their start.
+fn shared_size(a: [Step], b: [Step]) -> Size {
+  claim result <= a.size and result <= b.size and a[..result] == b[..result]
+  claim result == a.size or result == b.size or a[result] != b[result]
+
+  var size = 0
+  while size < a.size and size < b.size and a[size] == b[size] { size += 1 }
+  size
+}
