@@ -1,9 +1,9 @@
 // One journey's state. Confirmed steps are handed out and forgotten, so it stays small however long
 // the journey is.
 import ./geometry { Point }
-import ./route { Step, ends_at, is_legal }
+import ./route { Step, ends_at, is_legal, points_in }
 import ./streets { StreetMap }
-import ./viterbi { Round, Survivor, disagree_at_once, play_round }
+import ./viterbi { Round, Survivor, disagree_at_once, is_stray, play_round }
 
 // It would take a century of matching to reach this limit, which is that of a list.
 type PointCount = Int where 0 <= it <= Size.max_items()
@@ -18,12 +18,24 @@ pub type Journey {
 }
   // Every possible route can be driven, from the start of what's confirmed to its own end.
   claim are_legal(@map.value, @confirmed, @survivors)
+  // Each of them matches every point that's near a street, once and in order.
+  claim if @survivors.is_empty() { near_streets(@map.value, @points).is_empty() }
+  claim every survivor in @survivors {
+    points_in(@confirmed + survivor.steps) == near_streets(@map.value, @points)
+  }
   // Nothing that they all agree on is held back.
   claim @survivors.is_empty() or disagree_at_once(@survivors)
   // The state depends on nothing but the map and the sequence of points.
   claim @point_count == @points.size
   claim replay(@map.value, @points)
     == Replay { survivors: @survivors, latest_time: @latest_time, confirmed: @confirmed }
+
+// The indexes of the points that aren't strays.
+pub spec fn near_streets(map: StreetMap, points: [Point]) -> [Int] {
+  point = points.last() else return []
+  before = near_streets(map, points[..points.size - 1])
+  if is_stray(map, point) { before } else { before + [points.size - 1] }
+}
 
 spec data Replay { survivors: List<Survivor>, latest_time: Int, confirmed: List<Step> }
 
@@ -90,6 +102,17 @@ fn Journey.add_point(edit self, point: Point, edit progress: Progress) {
   @point_count += 1
   @points = proof_only(@points + [point])
   Round { survivors, agreed } = take outcome else return progress.strays.push(index)
+  prove every survivor in survivors {
+    points_in(@confirmed + agreed + survivor.steps)
+      == near_streets(@map.value, old @points) + [Int(index)]
+  } by {
+    route.points_in_parts(@confirmed, agreed + survivor.steps)
+    prove @confirmed + agreed + survivor.steps == @confirmed + (agreed + survivor.steps)
+    prove every parent in @survivors {
+      points_in(@confirmed) + points_in(parent.steps) == near_streets(@map.value, old @points)
+    }
+  }
+
   @survivors = survivors
   @latest_time = point.t
   @confirmed = proof_only(@confirmed + agreed)
@@ -100,6 +123,7 @@ fn Journey.add_point(edit self, point: Point, edit progress: Progress) {
 // there are none, it's the end of the final route.
 pub fn Journey.provisional(self) -> List<Step> {
   claim is_legal(@map.value, @confirmed + result)
+  claim points_in(@confirmed + result) == near_streets(@map.value, @points)
 
   best = @survivors.min_by(survivor => survivor.cost) else return []
   best.steps

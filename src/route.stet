@@ -37,7 +37,11 @@ pub spec fn ends_at(steps: [Step], spot: SpotId) -> Bool {
   steps.last() is some(:matched(_, id)) and id == spot
 }
 
-pub proof fn legal_when_continued(map: StreetMap, steps: [Step], more: [Step]) {
-  require is_legal(map, steps), can_continue(map, steps.last() else :break_off, more)
-  claim is_legal(map, steps + more)
+// The indexes of the points that a route matches, in its order.
+pub spec fn points_in(steps: [Step]) -> [Int] {
+  steps.flat_map(step => if step is :matched(point, _) { [Int(point)] } else { [] })
+}
+
+pub proof fn points_in_parts(first: [Step], second: [Step]) {
+  claim points_in(first + second) == points_in(first) + points_in(second)
 }

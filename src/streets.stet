@@ -183,10 +183,20 @@ pub fn StreetMap.lanes_toward(self, from: LaneId, to: LaneId) -> List<LaneId> {
 
 // Returns the spots that are at most `radius` meters away, in the order of their ids.
 pub fn StreetMap.spots_near(self, position: Position, radius: Int) -> List<SpotId> {
+  claim result.is_empty() == not @has_spot_near(position.x, position.y, radius)
+
   var near = List<SpotId>()
   for id, spot in @spots {
     if spot.position.squared_distance(position) <= radius * radius { near.push(id) }
   }
 
   near
+}
+
+pub spec fn StreetMap.has_spot_near(self, x: Int, y: Int, radius: Int) -> Bool {
+  any spot in @spots {
+    east = x - spot.position.x
+    north = y - spot.position.y
+    east * east + north * north <= radius * radius
+  }
 }

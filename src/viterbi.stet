@@ -2,7 +2,7 @@
 // route that ends there survives. Every later route extends one of those, so the steps that they
 // all begin with are certain.
 import ./geometry { Point }
-import ./route { Step, ends_at, is_legal }
+import ./route { Step, ends_at, is_legal, points_in }
 import ./scoring
 import ./streets { SpotId, StreetMap }
 
@@ -26,11 +26,12 @@ pub fn play_round(
   // Each new route is an old one with a legal drive or a break added, so none revises anything.
   claim if result is some(round) {
     every survivor in round.survivors {
-      carries_on(map, survivors, round.agreed + survivor.steps, survivor.spot)
+      carries_on(map, survivors, round.agreed + survivor.steps, survivor.spot, index)
     }
   }
 
   claim if result is some(round) { disagree_at_once(round.survivors) }
+  claim (result is none) == is_stray(map, point)
 
   var next = next_survivors(map, survivors, scoring.reach(latest_time, point.t), point, index)
   if next.is_empty() { return none }
@@ -39,15 +40,27 @@ pub fn play_round(
   Round { survivors: next, agreed }
 }
 
-// Whether `steps` are the whole of one survivor's, followed by a legal way from its spot to `spot`.
-spec fn carries_on(map: StreetMap, survivors: [Survivor], steps: [Step], spot: SpotId) -> Bool {
+pub spec fn is_stray(map: StreetMap, point: Point) -> Bool {
+  point.position() is none or not map.has_spot_near(point.x, point.y, 50)
+}
+
+// Whether `steps` are the whole of one survivor's, followed by a legal way from its spot to `spot`
+// that matches just the point at `index`.
+spec fn carries_on(
+  map: StreetMap,
+  survivors: [Survivor],
+  steps: [Step],
+  spot: SpotId,
+  index: Size,
+) -> Bool {
   ends_at(steps, spot)
     and if survivors.size == 0 {
-      is_legal(map, steps)
+      is_legal(map, steps) and points_in(steps) == [Int(index)]
     } else {
       any parent in survivors {
         parent.steps.is_prefix_of(steps)
           and route.can_continue(map, :matched(0, parent.spot), steps[parent.steps.size..])
+          and points_in(steps) == points_in(parent.steps) + [Int(index)]
       }
     }
 }
@@ -67,12 +80,17 @@ fn next_survivors(
   point: Point,
   index: Size,
 ) -> List<Survivor> {
-  claim every survivor in result { carries_on(map, survivors, survivor.steps, survivor.spot) }
+  claim result.is_empty() == is_stray(map, point)
+  claim every survivor in result {
+    carries_on(map, survivors, survivor.steps, survivor.spot, index)
+  }
 
   position = point.position() else return []
   var next = List<Survivor>()
   for spot in map.spots_near(position, scoring.search_radius) {
-    invariant every survivor in next { carries_on(map, survivors, survivor.steps, survivor.spot) }
+    invariant every survivor in next {
+      carries_on(map, survivors, survivor.steps, survivor.spot, index)
+    }
 
     arrival = cheapest_arrival(map, survivors, reach, spot)
     cost = arrival.cost + scoring.closeness_cost(map.spots[spot], position)
@@ -122,7 +140,7 @@ fn route_to(
   index: Size,
 ) -> List<Step> {
   proved require (origin is :start) == survivors.is_empty()
-  claim carries_on(map, survivors, result, spot)
+  claim carries_on(map, survivors, result, spot, index)
 
   lane = map.spots[spot].lane
   match origin {
@@ -134,6 +152,7 @@ fn route_to(
 
 fn drive(map: StreetMap, from: SpotId, to: SpotId, index: Size) -> List<Step> {
   claim route.can_continue(map, :matched(0, from), result) and ends_at(result, to)
+  claim points_in(result) == [Int(index)]
 
   if scoring.is_straight_ahead(map.spots[from], map.spots[to]) { return [:matched(index, to)] }
   lanes = map.lanes_toward(map.spots[from].lane, map.spots[to].lane)
@@ -145,6 +164,9 @@ fn drive(map: StreetMap, from: SpotId, to: SpotId, index: Size) -> List<Step> {
 fn drop_overdue_rivals(edit survivors: List<Survivor>) {
   claim every survivor in survivors { (old survivors).has(survivor) }
   claim survivors.is_empty() == (old survivors).is_empty()
+  claim if (old survivors).all(survivor => survivor.steps.size <= 256) {
+    survivors == old survivors
+  }
 
   best = survivors.min_by(survivor => survivor.cost) else return
   if best.steps.size <= max_provisional_steps { return }
