@@ -82,12 +82,7 @@ pub fn Journey.add_points(edit self, points: [Point]) -> Progress {
   claim @points == old @points + points and identical(@map, old @map)
 
   var progress = Progress {}
-  for at, point in points {
-    invariant @points == old @points + points[..at]
-    invariant @confirmed == old @confirmed + progress.confirmed and identical(@map, old @map)
-
-    @add_point(point, edit progress)
-  }
+  for point in points { @add_point(point, edit progress) }
 
   progress
 }
@@ -107,7 +102,6 @@ fn Journey.add_point(edit self, point: Point, edit progress: Progress) {
       == near_streets(@map.value, old @points) + [Int(index)]
   } by {
     route.points_in_parts(@confirmed, agreed + survivor.steps)
-    prove @confirmed + agreed + survivor.steps == @confirmed + (agreed + survivor.steps)
     prove every parent in @survivors {
       points_in(@confirmed) + points_in(parent.steps) == near_streets(@map.value, old @points)
     }

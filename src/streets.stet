@@ -69,8 +69,6 @@ pub fn StreetMap.new(take streets: List<Street>) -> StreetMap {
     invariant every lane in lanes { is_allowed(streets, junctions, lane) }
 
     for block in 0..street.corners.size - 1 {
-      invariant every lane in lanes { is_allowed(streets, junctions, lane) }
-
       start = find_or_add(edit junctions, street.corners[block])
       end = find_or_add(edit junctions, street.corners[block + 1])
       length = junctions[start].distance(junctions[end])
@@ -114,15 +112,9 @@ fn shortest_ways(junction_count: Size, lanes: [Lane]) -> List<List<Way?>> {
 
   var ways = List.filled_by(junction_count, start => direct_ways(junction_count, lanes, start))
   for middle in 0..junction_count {
-    invariant every from, row in ways { all_leave(lanes, from, row) }
-
     for start in 0..junction_count {
-      invariant every from, row in ways { all_leave(lanes, from, row) }
-
       first = ways[start][middle] else continue
       for end in 0..junction_count {
-        invariant every from, row in ways { all_leave(lanes, from, row) }
-
         second = ways[middle][end] else continue
         keep_shorter(edit ways[start][end], Way { ..first, length: first.length + second.length })
       }
@@ -139,8 +131,6 @@ fn direct_ways(junction_count: Size, lanes: [Lane], start: Size) -> List<Way?> {
   var ways = List.filled<Way?>(junction_count, none)
   ways[start] = Way { length: 0, first_lane: none }
   for id, lane in lanes {
-    invariant all_leave(lanes, start, ways)
-
     if lane.start != start { continue }
     keep_shorter(edit ways[lane.end], Way { length: lane.length, first_lane: id })
   }
@@ -170,7 +160,6 @@ pub fn StreetMap.lanes_toward(self, from: LaneId, to: LaneId) -> List<LaneId> {
     invariant (path.last() else from) < @lanes.size
       and junction == @lanes[path.last() else from].end
     invariant path.is_empty() or connects(@lanes, from, path[0])
-    invariant every i in 1..path.size { connects(@lanes, path[i - 1], path[i]) }
 
     next = @ways[junction][goal]?.first_lane else panic("no way leads to this lane")
     path.push(next)

@@ -88,10 +88,6 @@ fn next_survivors(
   position = point.position() else return []
   var next = List<Survivor>()
   for spot in map.spots_near(position, scoring.search_radius) {
-    invariant every survivor in next {
-      carries_on(map, survivors, survivor.steps, survivor.spot, index)
-    }
-
     arrival = cheapest_arrival(map, survivors, reach, spot)
     cost = arrival.cost + scoring.closeness_cost(map.spots[spot], position)
     steps = route_to(map, survivors, arrival.origin, spot, index)
@@ -187,9 +183,9 @@ fn take_agreed(edit survivors: List<Survivor>) -> List<Step> {
   var agreed = copy survivors[0].steps
   spec var shortest = 0  // the survivor that ends, or parts from the first, right after `agreed`
   for at, survivor in survivors {
-    invariant agreed.is_prefix_of(survivors[0].steps)
+    // `agreed` only shrinks, so it stays the start of every route that has been seen.
     invariant every i in 0..at { agreed.is_prefix_of(survivors[i].steps) }
-    invariant 0 <= shortest < survivors.size
+    invariant agreed.is_prefix_of(survivors[0].steps)
     invariant survivors[shortest].steps.size == agreed.size
       or survivors[shortest].steps.get(agreed.size) != survivors[0].steps.get(agreed.size)
 
@@ -199,8 +195,6 @@ fn take_agreed(edit survivors: List<Survivor>) -> List<Step> {
   }
 
   for edit survivor in survivors { survivor.steps.remove_range(0, agreed.size) }
-  prove survivors[shortest].steps.size == 0
-    or survivors[shortest].steps.first() != survivors[0].steps.first()
   agreed
 }
 
