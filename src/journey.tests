@@ -56,6 +56,12 @@ test "a track that goes the wrong way along a one-way street breaks" {
     == "Garden Lane, BREAK, Garden Lane"
 }
 
+test "an ordinary drive along a one-way street breaks only if it's the wrong way" {
+  positions = List.filled_by(14, i => (670, 430 - 30 * i))
+  expect streets_of(track(positions)) == "Garden Lane"
+  expect streets_of(track(positions.reversed())).contains("BREAK")
+}
+
 test "crossing the river takes a bridge if there's time, and otherwise a break" {
   west = Point { t: 0, x: 375, y: 80 }
   expect streets_of([west, Point { t: 30, x: 520, y: 90 }]) == "River Walk, Old Bridge, Quay Street"

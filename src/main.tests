@@ -199,6 +199,17 @@ test "clients that interleave and split journeys get the routes that each has al
   })
 }
 
+// The server takes a long message in turns, and this tie lasts until rivals have to be dropped.
+test "a long message gets the same route as short ones, and all of its strays" with scenarios {
+  parked = List.filled_by(400, t => Point { t, x: 460, y: if t % 150 == 0 { 200 } else { 10 } })
+  with_server(() => {
+    expect final_routes("a", [parked], 400) == final_routes("a", [parked], 7)
+    expect ask("a", open_van) == van_opened
+    reply = ask("a", json.encode(Request.points(Points { journey: "van", points: parked })))
+    expect reply.ends_with(`"strays":[0,150,300]}`)
+  })
+}
+
 fn is_allowed_by_the_town(block: Block) -> Bool {
   town.all_streets.any(street => {
     has_block = any i in 1..street.corners.size {
