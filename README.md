@@ -1,8 +1,100 @@
 # Snapping tracks to streets
 
-A TCP server that matches noisy location tracks to the streets of a made-up town.
+A TCP server that matches noisy location tracks to the streets of a made-up town. Many journeys
+share one connection. For each, the server keeps several possible routes with the Viterbi algorithm,
+sends the best as provisional, and confirms a stretch once all of them agree on it.
+
+## Running it
 
     stet build
+    stet build src/demo.stet -o tmp/demo
     tmp/main --listen 127.0.0.1:7070
 
-Each message is one line of JSON. `{"type":"map"}` asks for the town's streets.
+Then, in another terminal:
+
+    tmp/demo --server 127.0.0.1:7070 --picture tmp/journeys.svg
+
+The demo makes up four journeys, plays them over one connection, and prints lines such as
+`ferry confirmed: The Circus (then perhaps South Parade)`. Open the picture in a browser to watch
+the routes grow. `--journeys` and `--seed` make up others. The town is in src/town.stet.
+
+The server has no sign-in or encryption, and saves nothing.
+
+## The protocol
+
+Each message is one line of JSON, and each request gets one reply, in order. You needn't wait for a
+reply before you send more, but keep reading while you do.
+
+| Request's `type` | Its other fields | Reply |
+|-|-|-|
+| `map` | | `map`, with the town's `streets` |
+| `open` | `journey`, a name of your choice | `opened` |
+| `points` | `journey`, `points` | `update`, with `confirmed`, `provisional` and `strays` |
+| `finish` | `journey` | `finished`, whose `confirmed` is the rest of the route |
+
+A point has a time `t` in whole seconds, and `x` and `y` in whole meters east and north. A journey's
+points are numbered from 0. `strays` lists those that have no street nearby, which are left out.
+
+A route is a list of steps. Add each reply's `confirmed` steps to those that you have. The
+`provisional` ones come after them, and each update replaces the last one's.
+
+- `street`: the vehicle drives along one block, in the direction `from` one corner `to` the next.
+- `match`: it was `at` this place on that block for the given `point`.
+- `break`: no plausible legal drive leads to what follows, so the route starts again.
+
+This van takes the ferry:
+
+    > {"type":"open","journey":"van"}
+    < {"type":"opened","journey":"van"}
+    > {"type":"points","journey":"van","points":[{"t":0,"x":376,"y":-24}]}
+    < {"type":"update","journey":"van","confirmed":[],"provisional":[{"type":"street","name":"Ferry Pier","from":{"x":380,"y":10},"to":{"x":380,"y":-60}},{"type":"match","point":0,"at":{"x":380,"y":-25}}],"strays":[]}
+    > {"type":"points","journey":"van","points":[{"t":4,"x":383,"y":-56},{"t":20,"x":420,"y":-150},{"t":40,"x":455,"y":-244}]}
+    < {"type":"update","journey":"van","confirmed":[{"type":"street","name":"Ferry Pier","from":{"x":380,"y":10},"to":{"x":380,"y":-60}},{"type":"match","point":0,"at":{"x":380,"y":-25}},{"type":"match","point":1,"at":{"x":380,"y":-55}},{"type":"break"}],"provisional":[{"type":"street","name":"Island Pier","from":{"x":460,"y":-230},"to":{"x":460,"y":-280}},{"type":"match","point":3,"at":{"x":460,"y":-245}}],"strays":[2]}
+    > {"type":"finish","journey":"van"}
+    < {"type":"finished","journey":"van","confirmed":[{"type":"street","name":"Island Pier","from":{"x":460,"y":-230},"to":{"x":460,"y":-280}},{"type":"match","point":3,"at":{"x":460,"y":-245}}]}
+
+A request may be `refused`, with the `reason` `already_open`, `not_open` or `too_many_journeys`, and
+the connection carries on. A line that isn't a request gets a `goodbye` with a `reason`, and the
+connection closes. A line may have 64 KiB, a name 64 bytes, and a connection 100 open journeys.
+
+## Scoring
+
+Streets have a spot about every 10 meters, in each legal direction. A point can be matched to any
+spot within 50 meters, and the route with the lowest total cost wins.
+
+| For | Cost |
+|-|-|
+| A point that's d meters from its spot | d² |
+| Staying still, or driving on along the same block | 0 |
+| Driving to another block, or around to the same one | 300, and 10 for each meter more than a straight line |
+| A U-turn on a two-way block | 1,500 |
+| A break | 10,000 |
+
+A drive can't be faster than 40 meters a second, allowing one second more than the points' times say.
+
+## What's proved, and what's tested
+
+These are proved of the matcher, for any map and any points, whenever it returns an answer:
+
+- Confirmed steps are only ever added to. Each new possible route is an earlier one with more steps.
+- In the confirmed steps followed by the provisional ones, each street starts where the one before
+  ended, unless there's a break. None goes against a one-way street, and matches never move backward
+  along a block.
+- The same points give the same confirmed and provisional steps, however they were split.
+- The steps that are confirmed are exactly those that all of the surviving routes begin with.
+- The route matches each point that's within 50 meters of a spot, once and in order.
+
+These are only tested:
+
+- The final route is the cheapest, and so has no needless break. That's compared with a plain model
+  on random maps, for journeys that don't reach the limit on provisional steps in NOTES.md.
+- That limit, which routes survive, and where the spots are.
+- Accuracy. On made-up trips with 10 meters of noise and a point every 1 or 3 seconds, 98% of the
+  blocks are right, and on average fewer than five points are waiting to be confirmed.
+- All that's between the matcher and the socket: keeping journeys apart, passing on their points,
+  listing strays and writing steps as JSON. Clients that act at once check the legality and the
+  splitting rules again from their side.
+- The limits, the shutdown, the largest requests and the demo.
+
+Indexes and arithmetic that aren't proved safe are checked at run time, where a failure would end
+only that connection.
