@@ -199,6 +199,20 @@ test "clients that interleave and split journeys get the routes that each has al
   })
 }
 
+// This one is short, so that many more orders of the server's tasks are tried.
+test "clients that use one name at once each get their own street" with scenarios {
+  places = [(`{"t":0,"x":60,"y":0}`, "Harbor Road"), (`{"t":0,"x":460,"y":450}`, "New Bridge")]
+  with_server(() => {
+    replies = simulate(only: [], () => tasks.map_index(2, i => {
+      ask("client-{i}", "{open_van}\n{van_points(places[i].0)}\n{finish_van}")
+    }))
+
+    for i in 0..2 {
+      expect replies[i].count(places[i].1) == 2 and replies[i].count(`"type":"street"`) == 2
+    }
+  })
+}
+
 // The server takes a long message in turns, and this tie lasts until rivals have to be dropped.
 test "a long message gets the same route as short ones, and all of its strays" with scenarios {
   parked = List.filled_by(400, t => Point { t, x: 460, y: if t % 150 == 0 { 200 } else { 10 } })
