@@ -1,6 +1,7 @@
 // Compares the matcher with a slow, plain model of README.md's scoring, on small random maps. The
 // model takes the map's lanes and spots as given, and calls nothing else of the matcher's.
 import graph
+import random
 import ./geometry { Point, Position }
 import ./journey { Journey }
 import ./route { Step }
@@ -132,6 +133,41 @@ test "confirming early loses nothing: the final route is the cheapest of all" (
   points = points_of(readings)
   (steps, _) = run(map, points.map(point => [point]))
   expect cost_of(map.value, points, steps) == lowest_cost(map.value, points)
+}
+
+// The grid is too small for a detour that costs as much as a break, and even the town has few. A
+// street that winds over itself without junctions has detours of every length. The points jump
+// about on it, mostly with time for a long way around, on a clock that passes zero partway.
+test "long detours are weighed against breaks as the model weighs them" {
+  var rng = random.new(each(0..10))
+  corners = List.filled_by(9, i => Position { x: rng.below(500), y: i % 2 * 300 + rng.below(200) })
+  map = Frozen.of(StreetMap([
+    Street { name: "Winding Way", is_one_way: each(false, true), corners },
+  ]))
+  var points = List<Point>(), t = -2_000
+  for _ in 0..100 {
+    Position { x, y } = map.spots[rng.below(map.spots.size)].position
+    t += rng.between(-2, 90)
+    points.push(Point { t, x: x + rng.between(-30, 30), y: y + rng.between(-30, 30) })
+  }
+
+  (steps, _) = run(map, [copy points])
+  expect cost_of(map.value, points, steps) == lowest_cost(map.value, points)
+}
+
+// Two points face each other across a one-way hairpin, and each has just one spot in range. The
+// drive between them costs 300, and 20 for each meter that they are from the bend.
+test "a drive is chosen over a break until it costs more than 10,000" {
+  corners = [(0, 0), (800, 0), (800, 200), (0, 200)].map(((x, y)) => Position { x, y })
+  map = Frozen.of(StreetMap([Street { name: "Hairpin", is_one_way: true, corners }]))
+  start = each(Int.min_value(), -1_000, -30, 0, Int.max_value() - 60)
+  for from_bend in 55..800 by 10 {
+    x = 800 - from_bend
+    points = [Point { t: start, x, y: -50 }, Point { t: start + 60, x, y: 250 }]
+    (steps, _) = run(map, [copy points[..]])
+    expect steps.has(:break_off) == (from_bend > 485)
+    expect cost_of(map.value, points, steps) == 2 * 2_500 + min(300 + 20 * from_bend, 10_000)
+  }
 }
 
 test "each point is matched once and in order, unless no street is near it" (

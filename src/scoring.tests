@@ -46,6 +46,8 @@ test "reach grows with time, and any two times are safe" {
   expect reach(7, 7) == 40
   expect reach(7, 10) == 160
   expect reach(7, 6) is none
+  expect reach(-10, -7) == 160
+  expect reach(-7, -10) is none
   expect reach(Int.min_value(), Int.max_value()) == i128(40) << 64
   expect reach(Int.max_value(), Int.min_value()) is none
 }
