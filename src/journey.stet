@@ -3,7 +3,7 @@
 import ./geometry { Point }
 import ./route { Step, ends_at, is_legal, points_in }
 import ./streets { StreetMap }
-import ./viterbi { Round, Survivor, disagree_at_once, is_stray, play_round }
+import ./viterbi { Round, Survivor, best_steps, disagree_at_once, is_stray, play_round }
 
 // It would take a century of matching to reach this limit, which is that of a list.
 type PointCount = Int where 0 <= it <= Size.max_items()
@@ -25,6 +25,7 @@ pub type Journey {
   }
   // Nothing that they all agree on is held back.
   claim @survivors.is_empty() or disagree_at_once(@survivors)
+  claim best_steps(@survivors).size <= 256
   // The state depends on nothing but the map and the sequence of points.
   claim @point_count == @points.size
   claim replay(@map.value, @points)
@@ -118,6 +119,7 @@ fn Journey.add_point(edit self, point: Point, edit progress: Progress) {
 pub fn Journey.provisional(self) -> List<Step> {
   claim is_legal(@map.value, @confirmed + result)
   claim points_in(@confirmed + result) == near_streets(@map.value, @points)
+  claim result == best_steps(@survivors) and result.size <= 256
 
   best = @survivors.min_by(survivor => survivor.cost) else return []
   best.steps

@@ -114,3 +114,15 @@ test "rivals that tie forever hold up only a bounded number of steps" {
   expect confirmed.size + journey.provisional().size == 601
   expect street_names(map.value, confirmed) == "Old Bridge"
 }
+
+test "the limit drops only the rivals that dispute the oldest step" {
+  var journey = Journey(town_map())
+  parked = List.filled_by(256, t => Point { t, x: 655, y: 150 })
+  expect journey.add_points(parked[..255]).confirmed.is_empty()
+  route = journey.provisional()
+
+  // Rivals that part from the best route at the last two points are left, so those stay in doubt.
+  expect journey.add_points(parked[255..]).confirmed == route[..255]
+  expect journey.provisional().size == 2
+  expect journey.survivors.size > 1
+}

@@ -33,6 +33,14 @@ pub fn play_round(
   claim if result is some(round) { disagree_at_once(round.survivors) }
   claim (result is none) == is_stray(map, point)
 
+  // Only the limit on provisional steps ends a possibility, and the best route keeps within it.
+  claim if result is some(round) {
+    candidates = next_survivors(map, survivors, scoring.reach(latest_time, point.t), point, index)
+    are_rests(round.agreed, round.survivors, within_limit(candidates))
+  }
+
+  claim if result is some(round) { best_steps(round.survivors).size <= 256 }
+
   var next = next_survivors(map, survivors, scoring.reach(latest_time, point.t), point, index)
   if next.is_empty() { return none }
   drop_overdue_rivals(edit next)
@@ -69,6 +77,27 @@ spec fn carries_on(
 pub spec fn disagree_at_once(survivors: [Survivor]) -> Bool {
   any survivor in survivors {
     survivor.steps.size == 0 or survivor.steps.first() != survivors[0].steps.first()
+  }
+}
+
+// The steps of the cheapest survivor, which in a tie is the first.
+pub spec fn best_steps(survivors: [Survivor]) -> [Step] {
+  best = survivors.min_by(survivor => survivor.cost) else return []
+  best.steps
+}
+
+// The candidates that dispute none of the best route's steps, apart from its last 256.
+spec fn within_limit(candidates: [Survivor]) -> [Survivor] {
+  best = best_steps(candidates)
+  candidates.filter(rival => best[..max(best.size - 256, 0)].is_prefix_of(rival.steps))
+}
+
+// Whether `rests` are the same routes as `wholes`, with `agreed` taken off the start of each.
+spec fn are_rests(agreed: [Step], rests: [Survivor], wholes: [Survivor]) -> Bool {
+  rests.size == wholes.size and every i, rest in rests {
+    agreed + rest.steps == wholes[i].steps
+      and rest.spot == wholes[i].spot
+      and rest.cost == wholes[i].cost
   }
 }
 
@@ -160,9 +189,9 @@ fn drive(map: StreetMap, from: SpotId, to: SpotId, index: Size) -> List<Step> {
 fn drop_overdue_rivals(edit survivors: List<Survivor>) {
   claim every survivor in survivors { (old survivors).has(survivor) }
   claim survivors.is_empty() == (old survivors).is_empty()
-  claim if (old survivors).all(survivor => survivor.steps.size <= 256) {
-    survivors == old survivors
-  }
+  claim survivors == within_limit(old survivors)
+  claim best_steps(survivors) == best_steps(old survivors)
+  claim if best_steps(old survivors).size <= 256 { survivors == old survivors }
 
   best = survivors.min_by(survivor => survivor.cost) else return
   if best.steps.size <= max_provisional_steps { return }
@@ -173,11 +202,7 @@ fn drop_overdue_rivals(edit survivors: List<Survivor>) {
 // Removes and returns the steps that all of the survivors begin with.
 fn take_agreed(edit survivors: List<Survivor>) -> List<Step> {
   require not survivors.is_empty()
-  claim survivors.size == (old survivors).size
-  claim every i, survivor in survivors {
-    result + survivor.steps == (old survivors)[i].steps and survivor.spot == (old survivors)[i].spot
-  }
-
+  claim are_rests(result, survivors, old survivors)
   claim disagree_at_once(survivors)
 
   var agreed = copy survivors[0].steps
