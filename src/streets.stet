@@ -1,6 +1,7 @@
 // A map of streets, and the shortest legal ways across it.
 import json { Json }
 import ./geometry { Position }
+import ./ways { Ways, are_shortest, shortest_ways, way_between }
 
 // A street runs straight from each of its corners to the next, and if it's one-way, only in that
 // order. Streets meet where they have a corner at the same position.
@@ -12,29 +13,26 @@ pub type SpotId = Size
 
 // One legal direction along one block, which is the part of a street between the corner at index
 // `block` and the next. `start` and `end` index the map's junctions.
-pub data Lane { street: Size, block: Size, start: Size, end: Size, length: Int } where length >= 1
+pub data Lane { street: Size, block: Size, start: Size, end: Size, length: Size } where length >= 1
 
 pub fn Lane.is_opposite(self, other: Lane) -> Bool { @start == other.end and @end == other.start }
 
 // A place where a vehicle can be, `offset` meters along a lane.
-pub data Spot { lane: LaneId, offset: Int, position: Position }
+pub data Spot { lane: LaneId, offset: Size, position: Position }
 
 const max_spot_spacing = 10  // meters
-
-// The shortest way from one junction to another. There's no first lane if they're the same.
-data Way { length: Int, first_lane: LaneId? }
 
 pub type StreetMap {
   pub readonly streets: List<Street>,
   pub readonly junctions: List<Position>,
   pub readonly lanes: List<Lane>,
   pub readonly spots: List<Spot>,
-  ways: List<List<Way?>>,  // by the junction where the way starts, and then the one where it ends
+  ways: Ways,
 }
   // No lane goes the wrong way along its street.
   claim every lane in @lanes { is_allowed(@streets, @junctions, lane) }
   claim every spot in @spots { spot.lane < @lanes.size }
-  claim every start, row in @ways { all_leave(@lanes, start, row) }
+  claim are_shortest(@junctions.size, @lanes, @ways)
 
 // Whether a lane joins two neighboring corners of its street, in a direction that the street
 // allows.
@@ -52,12 +50,8 @@ pub spec fn connects(lanes: [Lane], first: LaneId, second: LaneId) -> Bool {
   first < lanes.size and second < lanes.size and lanes[first].end == lanes[second].start
 }
 
-spec fn all_leave(lanes: [Lane], start: Int, ways: [Way?]) -> Bool {
-  every way in ways {
-    if way is some(known) and known.first_lane is some(id) {
-      id < lanes.size and lanes[id].start == start
-    }
-  }
+pub spec fn length_of(lanes: [Lane], path: [LaneId]) -> Int {
+  path.sum(id => lanes.get(id)?.length else 0)
 }
 
 // This takes time for each triple of junctions, which suits a town and not a country.
@@ -80,8 +74,7 @@ pub fn StreetMap.new(take streets: List<Street>) -> StreetMap {
   }
 
   spots = place_spots(junctions, lanes)
-  ways = shortest_ways(junctions.size, lanes)
-  StreetMap { streets, junctions, lanes, spots, ways }
+  StreetMap { ways: shortest_ways(junctions.size, lanes), streets, junctions, lanes, spots }
 }
 
 // Cuts each lane into equal pieces, and puts a spot in the middle of each. None is on a junction,
@@ -106,50 +99,33 @@ fn find_or_add(edit junctions: List<Position>, corner: Position) -> Size {
   junctions.size - 1
 }
 
-// The Floyd-Warshall algorithm.
-fn shortest_ways(junction_count: Size, lanes: [Lane]) -> List<List<Way?>> {
-  claim every start, row in result { all_leave(lanes, start, row) }
-
-  var ways = List.filled_by(junction_count, start => direct_ways(junction_count, lanes, start))
-  for middle in 0..junction_count {
-    for start in 0..junction_count {
-      first = ways[start][middle] else continue
-      for end in 0..junction_count {
-        second = ways[middle][end] else continue
-        keep_shorter(edit ways[start][end], Way { ..first, length: first.length + second.length })
-      }
-    }
-  }
-
-  ways
-}
-
-// Returns the ways from `start` that have at most one lane.
-fn direct_ways(junction_count: Size, lanes: [Lane], start: Size) -> List<Way?> {
-  claim all_leave(lanes, start, result)
-
-  var ways = List.filled<Way?>(junction_count, none)
-  ways[start] = Way { length: 0, first_lane: none }
-  for id, lane in lanes {
-    if lane.start != start { continue }
-    keep_shorter(edit ways[lane.end], Way { length: lane.length, first_lane: id })
-  }
-
-  ways
-}
-
-fn keep_shorter(edit known: Way?, way: Way) {
-  if known is some(shortest) and shortest.length <= way.length { return }
-  known = way
-}
-
 // Returns the length of the shortest legal way from the end of one lane to the start of another.
-pub fn StreetMap.distance_between(self, from: LaneId, to: LaneId) -> Int? {
+pub fn StreetMap.distance_between(self, from: LaneId, to: LaneId) -> Size? {
+  require from < @lanes.size, to < @lanes.size
+
   @ways[@lanes[from].end][@lanes[to].start]?.length
 }
 
-// Returns the lanes of that way, followed by `to`. There has to be a way.
+// If any lanes lead from one to the other, `distance_between` finds a way that's no longer.
+pub proof fn no_drive_is_shorter(map: StreetMap, from: LaneId, between: [LaneId], to: LaneId) {
+  require connects(map.lanes, from, between.first() else to)
+  require connects(map.lanes, between.last() else from, to)
+  require every i in 1..between.size { connects(map.lanes, between[i - 1], between[i]) }
+  claim map.distance_between(from, to) is some(distance)
+    and distance <= length_of(map.lanes, between)
+
+  if between.last() is some(last) {
+    no_drive_is_shorter(map, from, between[..between.size - 1], last)
+  }
+}
+
+// Returns the lanes of the shortest way, followed by `to`. There has to be a way.
 pub fn StreetMap.lanes_toward(self, from: LaneId, to: LaneId) -> List<LaneId> {
+  require from < @lanes.size, to < @lanes.size
+  require @distance_between(from, to) is not none
+  claim never panics
+  claim terminates
+  claim @distance_between(from, to) == length_of(@lanes, result[..result.size - 1])
   claim result.last() == to
   claim connects(@lanes, from, result[0])
   claim every i in 1..result.size { connects(@lanes, result[i - 1], result[i]) }
@@ -160,6 +136,9 @@ pub fn StreetMap.lanes_toward(self, from: LaneId, to: LaneId) -> List<LaneId> {
     invariant (path.last() else from) < @lanes.size
       and junction == @lanes[path.last() else from].end
     invariant path.is_empty() or connects(@lanes, from, path[0])
+    invariant way_between(@ways, junction, goal) is some(rest)
+      and @distance_between(from, to) == length_of(@lanes, path) + rest.length
+    decreases way_between(@ways, junction, goal)?.length else 0
 
     next = @ways[junction][goal]?.first_lane else panic("no way leads to this lane")
     path.push(next)
