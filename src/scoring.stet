@@ -18,11 +18,16 @@ const lane_change_cost = 300
 const top_speed = 40  // meters per second
 
 pub fn closeness_cost(spot: Spot, reading: Position) -> Size {
+  claim result == spot.squared_distance_to(reading.x, reading.y)
+
   spot.position.squared_distance(reading)
 }
 
 // Returns how many meters a vehicle can cover between two times, or none if they're out of order.
 pub fn reach(earlier: Int, later: Int) -> i128? {
+  claim (result is none) == (later < earlier)
+  claim if result is some(meters) { meters == 40 * (later - earlier + 1) }
+
   if later < earlier { return none }
 
   // Times are whole seconds, so up to a second more may have passed.
@@ -36,7 +41,10 @@ pub fn is_straight_ahead(from: Spot, to: Spot) -> Bool {
 
 // Returns the cost of the shortest legal drive between two spots, or none if there's no such drive
 // within `max_distance`. People tend to drive directly, so it's the detour that costs.
-pub fn travel_cost(map: StreetMap, from: Spot, to: Spot, max_distance: i128) -> Size? {
+pub fn travel_cost(map: StreetMap, from: Spot, to: Spot, max_distance: i128) -> Int? {
+  require from.lane < map.lanes.size, to.lane < map.lanes.size
+  claim result == price_of_drive(map, from, to, max_distance)
+
   if is_straight_ahead(from, to) {
     return if to.offset - from.offset <= max_distance { 0 } else { none }
   }
@@ -55,3 +63,26 @@ pub fn travel_cost(map: StreetMap, from: Spot, to: Spot, max_distance: i128) -> 
   detour = (distance - from.position.distance(to.position)).abs()
   lane_change_cost + detour * cost_per_meter_of_detour
 }
+
+// README.md's prices for a drive, written out again for the claims.
+pub spec fn price_of_drive(map: StreetMap, from: Spot, to: Spot, max_distance: Int) -> Int? {
+  claim if result is some(price) { price >= 0 }
+
+  first = map.lanes.get(from.lane) else return none
+  last = map.lanes.get(to.lane) else return none
+  if from.lane == to.lane and to.offset >= from.offset {
+    return if to.offset - from.offset <= max_distance { 0 } else { none }
+  }
+
+  if (first.start, first.end) == (last.end, last.start) {
+    meters = difference(first.length, from.offset + to.offset)
+    return if meters <= max_distance { 1_500 } else { none }
+  }
+
+  between = map.distance_between(from.lane, to.lane) else return none
+  driven = first.length - from.offset + between + to.offset
+  if driven > max_distance { return none }
+  300 + 10 * difference(driven, from.position.distance(to.position))
+}
+
+spec fn difference(a: Int, b: Int) -> Int { max(a - b, b - a) }

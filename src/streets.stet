@@ -152,6 +152,10 @@ pub fn StreetMap.lanes_toward(self, from: LaneId, to: LaneId) -> List<LaneId> {
 // Returns the spots that are at most `radius` meters away, in the order of their ids.
 pub fn StreetMap.spots_near(self, position: Position, radius: Int) -> List<SpotId> {
   claim result.is_empty() == not @has_spot_near(position.x, position.y, radius)
+  claim every id in result { @is_near(id, position.x, position.y, radius) }
+  claim every id in 0..@spots.size {
+    if @is_near(id, position.x, position.y, radius) { result.has(id) }
+  }
 
   var near = List<SpotId>()
   for id, spot in @spots {
@@ -162,9 +166,15 @@ pub fn StreetMap.spots_near(self, position: Position, radius: Int) -> List<SpotI
 }
 
 pub spec fn StreetMap.has_spot_near(self, x: Int, y: Int, radius: Int) -> Bool {
-  any spot in @spots {
-    east = x - spot.position.x
-    north = y - spot.position.y
-    east * east + north * north <= radius * radius
-  }
+  any spot in @spots { spot.squared_distance_to(x, y) <= radius * radius }
+}
+
+pub spec fn StreetMap.is_near(self, id: Int, x: Int, y: Int, radius: Int) -> Bool {
+  @spots.get(id) is some(spot) and spot.squared_distance_to(x, y) <= radius * radius
+}
+
+pub spec fn Spot.squared_distance_to(self, x: Int, y: Int) -> Int {
+  east = x - @position.x
+  north = y - @position.y
+  east * east + north * north
 }
