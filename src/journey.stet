@@ -3,7 +3,7 @@
 import ./geometry { Point }
 import ./route { Step, ends_at, is_legal, points_in }
 import ./streets { StreetMap }
-import ./viterbi { Round, Survivor, best_steps, disagree_at_once, is_stray, play_round }
+import ./viterbi { Round, Survivor, best_steps, carries_on, disagree_at_once, is_stray, play_round }
 
 // It would take a century of matching to reach this limit, which is that of a list.
 type PointCount = Int where 0 <= it <= Size.max_items()
@@ -97,7 +97,7 @@ fn Journey.add_point(edit self, point: Point, edit progress: Progress) {
   outcome = play_round(@map.value, @survivors, @latest_time, point, index)
   @point_count += 1
   @points = proof_only(@points + [point])
-  Round { survivors, agreed } = take outcome else return progress.strays.push(index)
+  Round { survivors, agreed, .. } = take outcome else return progress.strays.push(index)
   prove every survivor in survivors {
     points_in(@confirmed + agreed + survivor.steps)
       == near_streets(@map.value, old @points) + [Int(index)]
@@ -108,6 +108,7 @@ fn Journey.add_point(edit self, point: Point, edit progress: Progress) {
     }
   }
 
+  proof round_stays_legal(@map.value, @confirmed, @survivors, agreed, survivors, index)
   @survivors = survivors
   @latest_time = point.t
   @confirmed = proof_only(@confirmed + agreed)
@@ -123,4 +124,33 @@ pub fn Journey.provisional(self) -> List<Step> {
 
   best = @survivors.min_by(survivor => survivor.cost) else return []
   best.steps
+}
+
+proof fn round_stays_legal(
+  map: StreetMap,
+  confirmed: [Step],
+  parents: [Survivor],
+  agreed: [Step],
+  survivors: [Survivor],
+  index: Size,
+) {
+  require are_legal(map, confirmed, parents), survivors.size > 0
+  require every survivor in survivors {
+    carries_on(map, parents, agreed + survivor.steps, survivor.spot, index)
+  }
+
+  claim are_legal(map, confirmed + agreed, survivors)
+
+  prove every survivor in survivors { is_legal(map, confirmed + agreed + survivor.steps) } by {
+    steps = agreed + survivor.steps
+    prove every parent in parents {
+      if parent.steps.is_prefix_of(steps)
+          and route.can_continue(map, :matched(0, parent.spot), steps[parent.steps.size..]) {
+        is_legal(map, confirmed + steps)
+      }
+    } by {
+      route.legal_in_parts(map, confirmed + parent.steps, parent.spot, steps[parent.steps.size..])
+      prove confirmed + steps == confirmed + parent.steps + steps[parent.steps.size..]
+    }
+  }
 }

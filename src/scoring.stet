@@ -1,6 +1,7 @@
 // How unlikely a route is. A cost is a negative log-likelihood, scaled so that a reading which is
 // d meters from its spot costs d squared. Costs add up along a route, and the lowest total wins.
 import ./geometry { Position }
+import ./prices { price_of_drive }
 import ./streets { Spot, StreetMap }
 
 // A reading is only matched to a spot within this many meters.
@@ -63,26 +64,3 @@ pub fn travel_cost(map: StreetMap, from: Spot, to: Spot, max_distance: i128) -> 
   detour = (distance - from.position.distance(to.position)).abs()
   lane_change_cost + detour * cost_per_meter_of_detour
 }
-
-// README.md's prices for a drive, written out again for the claims.
-pub spec fn price_of_drive(map: StreetMap, from: Spot, to: Spot, max_distance: Int) -> Int? {
-  claim if result is some(price) { price >= 0 }
-
-  first = map.lanes.get(from.lane) else return none
-  last = map.lanes.get(to.lane) else return none
-  if from.lane == to.lane and to.offset >= from.offset {
-    return if to.offset - from.offset <= max_distance { 0 } else { none }
-  }
-
-  if (first.start, first.end) == (last.end, last.start) {
-    meters = difference(first.length, from.offset + to.offset)
-    return if meters <= max_distance { 1_500 } else { none }
-  }
-
-  between = map.distance_between(from.lane, to.lane) else return none
-  driven = first.length - from.offset + between + to.offset
-  if driven > max_distance { return none }
-  300 + 10 * difference(driven, from.position.distance(to.position))
-}
-
-spec fn difference(a: Int, b: Int) -> Int { max(a - b, b - a) }

@@ -2,6 +2,9 @@
 // route that ends there survives. Every later route extends one of those, so the steps that they
 // all begin with are certain.
 import ./geometry { Point }
+import ./prices {
+  is_cheapest, is_drive, is_priced, is_shortest, none_arrives_for_less, price_between,
+}
 import ./route { Step, ends_at, is_legal, points_in }
 import ./scoring
 import ./streets { SpotId, StreetMap }
@@ -13,7 +16,8 @@ const max_provisional_steps = 256
 // is relative to the best survivor's.
 pub data Survivor { spot: SpotId, cost: Size, steps: List<Step> }
 
-pub data Round { survivors: List<Survivor>, agreed: List<Step> }
+// `cost` is what the point added to the lowest cost of any route.
+pub data Round { survivors: List<Survivor>, agreed: List<Step>, cost: Size }
 
 // Works out all that one point changes. Returns none for a stray, which changes nothing.
 pub fn play_round(
@@ -35,17 +39,34 @@ pub fn play_round(
 
   // Only the limit on provisional steps ends a possibility, and the best route keeps within it.
   claim if result is some(round) {
-    candidates = next_survivors(map, survivors, scoring.reach(latest_time, point.t), point, index)
-    are_rests(round.agreed, round.survivors, within_limit(candidates))
+    candidates = next_survivors(map, survivors, latest_time, point, index)
+    are_rests(round.agreed, round.cost, round.survivors, within_limit(candidates))
   }
 
   claim if result is some(round) { best_steps(round.survivors).size <= 256 }
+  claim if result is some(round) {
+    covers(map, round.survivors, point)
+      or round.agreed.size + best_steps(round.survivors).size > 256
+  }
 
-  var next = next_survivors(map, survivors, scoring.reach(latest_time, point.t), point, index)
+  claim if result is some(round) { round.survivors.any(survivor => survivor.cost == 0) }
+
+  // Each new route costs what README.md says, and no other gets to its spot for less.
+  claim if result is some(round) {
+    every survivor in round.survivors {
+      steps = round.agreed + survivor.steps
+      cost = round.cost + survivor.cost
+      is_priced(map, survivors, point.t - latest_time, point, index, steps, survivor.spot, cost)
+        and is_cheapest(map, survivors, point.t - latest_time, point, survivor.spot, cost)
+    }
+  }
+
+  var next = next_survivors(map, survivors, latest_time, point, index)
   if next.is_empty() { return none }
   drop_overdue_rivals(edit next)
+  cost = take_lowest_cost(edit next)
   agreed = take_agreed(edit next)
-  Round { survivors: next, agreed }
+  Round { survivors: next, agreed, cost }
 }
 
 pub spec fn is_stray(map: StreetMap, point: Point) -> Bool {
@@ -54,7 +75,7 @@ pub spec fn is_stray(map: StreetMap, point: Point) -> Bool {
 
 // Whether `steps` are the whole of one survivor's, followed by a legal way from its spot to `spot`
 // that matches just the point at `index`.
-spec fn carries_on(
+pub spec fn carries_on(
   map: StreetMap,
   survivors: [Survivor],
   steps: [Step],
@@ -71,6 +92,15 @@ spec fn carries_on(
           and points_in(steps) == points_in(parent.steps) + [Int(index)]
       }
     }
+}
+
+// Whether each spot that's near the point has a survivor.
+pub spec fn covers(map: StreetMap, survivors: [Survivor], point: Point) -> Bool {
+  every spot in 0..map.spots.size {
+    if map.is_near(spot, point.x, point.y, 50) {
+      any survivor in survivors { survivor.spot == spot }
+    }
+  }
 }
 
 // Whether there's no step that all of the survivors begin with.
@@ -92,12 +122,12 @@ spec fn within_limit(candidates: [Survivor]) -> [Survivor] {
   candidates.filter(rival => best[..max(best.size - 256, 0)].is_prefix_of(rival.steps))
 }
 
-// Whether `rests` are the same routes as `wholes`, with `agreed` taken off the start of each.
-spec fn are_rests(agreed: [Step], rests: [Survivor], wholes: [Survivor]) -> Bool {
+// Whether `rests` are the same routes as `wholes`, with `agreed` and `cost` taken off each.
+spec fn are_rests(agreed: [Step], cost: Int, rests: [Survivor], wholes: [Survivor]) -> Bool {
   rests.size == wholes.size and every i, rest in rests {
     agreed + rest.steps == wholes[i].steps
       and rest.spot == wholes[i].spot
-      and rest.cost == wholes[i].cost
+      and cost + rest.cost == wholes[i].cost
   }
 }
 
@@ -105,7 +135,7 @@ spec fn are_rests(agreed: [Step], rests: [Survivor], wholes: [Survivor]) -> Bool
 fn next_survivors(
   map: StreetMap,
   survivors: [Survivor],
-  reach: i128?,
+  latest_time: Int,
   point: Point,
   index: Size,
 ) -> List<Survivor> {
@@ -114,19 +144,33 @@ fn next_survivors(
     carries_on(map, survivors, survivor.steps, survivor.spot, index)
   }
 
+  claim result.is_empty() or covers(map, result, point)
+  claim every survivor in result {
+    seconds = point.t - latest_time
+    is_priced(map, survivors, seconds, point, index, survivor.steps, survivor.spot, survivor.cost)
+      and is_cheapest(map, survivors, seconds, point, survivor.spot, survivor.cost)
+  }
+
   position = point.position() else return []
   var next = List<Survivor>()
   for spot in map.spots_near(position, scoring.search_radius) {
-    arrival = cheapest_arrival(map, survivors, reach, spot)
+    arrival = cheapest_arrival(map, survivors, latest_time, point.t, spot)
     cost = arrival.cost + scoring.closeness_cost(map.spots[spot], position)
     steps = route_to(map, survivors, arrival.origin, spot, index)
     next.push(Survivor { spot, cost, steps })
   }
 
-  // Only the differences matter, and this keeps costs small however long the journey is.
-  lowest = next.map(survivor => survivor.cost).min() else return []
-  for edit survivor in next { survivor.cost -= lowest }
   next
+}
+
+// Only the differences matter, and this keeps costs small however long the journey is.
+fn take_lowest_cost(edit survivors: List<Survivor>) -> Size {
+  claim are_rests([], result, survivors, old survivors)
+  claim survivors.is_empty() or survivors.any(survivor => survivor.cost == 0)
+
+  lowest = survivors.map(survivor => survivor.cost).min() else return 0
+  for edit survivor in survivors { survivor.cost -= lowest }
+  lowest
 }
 
 // How a route gets to a spot. The numbers are indexes of survivors.
@@ -134,8 +178,22 @@ type Origin = start | drive_from(Size) | break_after(Size)
 data Arrival { origin: Origin, cost: Size }
 
 // In a tie, a drive beats a break, and an earlier survivor beats a later one.
-fn cheapest_arrival(map: StreetMap, survivors: [Survivor], reach: i128?, spot: SpotId) -> Arrival {
+fn cheapest_arrival(
+  map: StreetMap,
+  survivors: [Survivor],
+  earlier: Int,
+  later: Int,
+  spot: SpotId,
+) -> Arrival {
   claim (result.origin is :start) == survivors.is_empty()
+  claim match result.origin {
+    :start => result.cost == 0
+    :break_after(at) => survivors.get(at) is some(parent) and result.cost == parent.cost + 10_000
+    :drive_from(at) => survivors.get(at) is some(parent)
+      and price_between(map, parent.spot, spot, later - earlier) == result.cost - parent.cost
+  }
+
+  claim none_arrives_for_less(map, survivors, later - earlier, spot, result.cost)
 
   best = survivors.find_min_by(survivor => survivor.cost)
     else return Arrival { origin: :start, cost: 0 }
@@ -144,7 +202,7 @@ fn cheapest_arrival(map: StreetMap, survivors: [Survivor], reach: i128?, spot: S
     cost: survivors[best].cost + scoring.break_cost,
   }
 
-  max_distance = reach else return cheapest
+  max_distance = scoring.reach(earlier, later) else return cheapest
   for at, survivor in reverse survivors {
     if survivor.cost > cheapest.cost { continue }
     travel = scoring.travel_cost(map, map.spots[survivor.spot], map.spots[spot], max_distance)
@@ -166,6 +224,14 @@ fn route_to(
 ) -> List<Step> {
   proved require (origin is :start) == survivors.is_empty()
   claim carries_on(map, survivors, result, spot, index)
+  claim match origin {
+    :start => is_drive(result, spot, index)
+    :break_after(at) => (survivors[at].steps + [:break_off]).is_prefix_of(result)
+      and is_drive(result[survivors[at].steps.size + 1..], spot, index)
+    :drive_from(at) => survivors[at].steps.is_prefix_of(result)
+      and is_drive(result[survivors[at].steps.size..], spot, index)
+      and is_shortest(map, survivors[at].spot, result[survivors[at].steps.size..], spot)
+  }
 
   lane = map.spots[spot].lane
   match origin {
@@ -178,6 +244,7 @@ fn route_to(
 fn drive(map: StreetMap, from: SpotId, to: SpotId, index: Size) -> List<Step> {
   claim route.can_continue(map, :matched(0, from), result) and ends_at(result, to)
   claim points_in(result) == [Int(index)]
+  claim is_drive(result, to, index) and is_shortest(map, from, result, to)
 
   if scoring.is_straight_ahead(map.spots[from], map.spots[to]) { return [:matched(index, to)] }
   lanes = map.lanes_toward(map.spots[from].lane, map.spots[to].lane)
@@ -202,7 +269,7 @@ fn drop_overdue_rivals(edit survivors: List<Survivor>) {
 // Removes and returns the steps that all of the survivors begin with.
 fn take_agreed(edit survivors: List<Survivor>) -> List<Step> {
   require not survivors.is_empty()
-  claim are_rests(result, survivors, old survivors)
+  claim are_rests(result, 0, survivors, old survivors)
   claim disagree_at_once(survivors)
 
   var agreed = copy survivors[0].steps

@@ -1,0 +1,124 @@
+// README.md's scoring, written out again for the claims. None of this runs, and it mustn't share
+// scoring.stet's constants, or one slip would change both.
+import ./geometry { Point }
+import ./route { Step }
+import ./streets { Spot, SpotId, StreetMap }
+import ./viterbi { Survivor }
+
+// Returns none if there's no plausible drive in that time.
+pub spec fn price_between(map: StreetMap, from: SpotId, to: SpotId, seconds: Int) -> Int? {
+  claim if result is some(price) { price >= 0 }
+
+  first = map.spots.get(from) else return none
+  last = map.spots.get(to) else return none
+  if seconds < 0 { none } else { price_of_drive(map, first, last, 40 * (seconds + 1)) }
+}
+
+pub spec fn price_of_drive(map: StreetMap, from: Spot, to: Spot, max_distance: Int) -> Int? {
+  claim if result is some(price) { price >= 0 }
+
+  first = map.lanes.get(from.lane) else return none
+  last = map.lanes.get(to.lane) else return none
+  if from.lane == to.lane and to.offset >= from.offset {
+    return if to.offset - from.offset <= max_distance { 0 } else { none }
+  }
+
+  if (first.start, first.end) == (last.end, last.start) {
+    meters = difference(first.length, from.offset + to.offset)
+    return if meters <= max_distance { 1_500 } else { none }
+  }
+
+  between = map.distance_between(from.lane, to.lane) else return none
+  driven = first.length - from.offset + between + to.offset
+  if driven > max_distance { return none }
+  300 + 10 * difference(driven, from.position.distance(to.position))
+}
+
+spec fn difference(a: Int, b: Int) -> Int { max(a - b, b - a) }
+
+// Whether `steps` are one survivor's and one more leg, and `cost` is the price of all that.
+pub spec fn is_priced(
+  map: StreetMap,
+  survivors: [Survivor],
+  seconds: Int,
+  point: Point,
+  index: Size,
+  steps: [Step],
+  spot: SpotId,
+  cost: Int,
+) -> Bool {
+  opaque
+  if not map.is_near(spot, point.x, point.y, 50) { return false }
+  travel = cost - map.spots[spot].squared_distance_to(point.x, point.y)
+  if survivors.size == 0 { return travel == 0 and is_drive(steps, spot, index) }
+  any parent in survivors {
+    parent.steps.is_prefix_of(steps)
+      and price_of_leg(map, parent.spot, steps[parent.steps.size..], spot, index, seconds)
+        == travel - parent.cost
+  }
+}
+
+// A leg is a break, or else a plausible drive by the shortest way.
+pub spec fn price_of_leg(
+  map: StreetMap,
+  from: SpotId,
+  leg: [Step],
+  to: SpotId,
+  index: Size,
+  seconds: Int,
+) -> Int? {
+  if leg.first() is some(:break_off) and is_drive(leg[1..], to, index) { return 10_000 }
+  if not is_drive(leg, to, index) or not is_shortest(map, from, leg, to) { return none }
+  price_between(map, from, to, seconds)
+}
+
+// Whether a drive enters no lane if it needn't, and otherwise takes the shortest way to its last.
+pub spec fn is_shortest(map: StreetMap, from: SpotId, drive: [Step], to: SpotId) -> Bool {
+  first = map.spots.get(from) else return false
+  last = map.spots.get(to) else return false
+  if first.lane == last.lane and first.offset <= last.offset { return drive.size == 1 }
+  drive.size >= 2
+    and map.distance_between(first.lane, last.lane)
+      == drive[..drive.size - 2].sum(step => length_entered(map, step))
+}
+
+pub spec fn length_entered(map: StreetMap, step: Step) -> Int {
+  if step is :enter(id) and map.lanes.get(id) is some(lane) { lane.length } else { 0 }
+}
+
+// Whether the steps just enter lanes, and then match the point at `index` to the spot.
+pub spec fn is_drive(steps: [Step], spot: SpotId, index: Size) -> Bool {
+  steps.last() == :matched(index, spot) and every i in 0..steps.size - 1 { steps[i] is :enter(_) }
+}
+
+// Whether no survivor gets to the spot for less than `cost`, by a break or by a drive.
+pub spec fn is_cheapest(
+  map: StreetMap,
+  survivors: [Survivor],
+  seconds: Int,
+  point: Point,
+  spot: SpotId,
+  cost: Int,
+) -> Bool {
+  opaque
+  found = map.spots.get(spot) else return false
+  none_arrives_for_less(
+    map,
+    survivors,
+    seconds,
+    spot,
+    cost - found.squared_distance_to(point.x, point.y),
+  )
+}
+
+pub spec fn none_arrives_for_less(
+  map: StreetMap,
+  survivors: [Survivor],
+  seconds: Int,
+  spot: SpotId,
+  cost: Int,
+) -> Bool {
+  every parent in survivors {
+    cost <= parent.cost + min(price_between(map, parent.spot, spot, seconds) else 10_000, 10_000)
+  }
+}
