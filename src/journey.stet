@@ -1,9 +1,12 @@
 // One journey's state. Confirmed steps are handed out and forgotten, so it stays small however long
 // the journey is.
+import ./bills { Lead, Rival, are_billed, are_unbeaten, bill }
 import ./geometry { Point }
 import ./route { Step, ends_at, is_legal, points_in }
 import ./streets { StreetMap }
-import ./viterbi { Round, Survivor, best_steps, carries_on, disagree_at_once, is_stray, play_round }
+import ./viterbi {
+  Round, Survivor, best_steps, carries_on, covers, disagree_at_once, is_stray, play_round,
+}
 
 // It would take a century of matching to reach this limit, which is that of a list.
 type PointCount = Int where 0 <= it <= Size.max_items()
@@ -15,6 +18,9 @@ pub type Journey {
   pub readonly point_count: PointCount = 0,
   pub readonly points: ProofOnly<List<Point>> = proof_only([]),    // all that were added
   pub readonly confirmed: ProofOnly<List<Step>> = proof_only([]),  // all that was handed out
+  // Whether the limit on provisional steps has ever dropped a possibility.
+  pub readonly has_lost_rival: ProofOnly<Bool> = proof_only(false),
+  lead: ProofOnly<Lead> = proof_only(Lead { cost: 0, time: 0 }),
 }
   // Every possible route can be driven, from the start of what's confirmed to its own end.
   claim are_legal(@map.value, @confirmed, @survivors)
@@ -26,6 +32,12 @@ pub type Journey {
   // Nothing that they all agree on is held back.
   claim @survivors.is_empty() or disagree_at_once(@survivors)
   claim best_steps(@survivors).size <= 256
+  // Each has its true cost, and until a possibility is dropped, no other route does better.
+  claim @lead.time == @latest_time
+    and are_billed(@map.value, @points, @confirmed, @survivors, @lead)
+  claim @survivors.is_empty() or @survivors.any(survivor => survivor.cost == 0)
+  claim @has_lost_rival
+    or are_unbeaten(@map.value, @points, near_streets(@map.value, @points), @survivors, @lead)
   // The state depends on nothing but the map and the sequence of points.
   claim @point_count == @points.size
   claim replay(@map.value, @points)
@@ -33,6 +45,8 @@ pub type Journey {
 
 // The indexes of the points that aren't strays.
 pub spec fn near_streets(map: StreetMap, points: [Point]) -> [Int] {
+  claim every index in result { index < points.size }
+
   point = points.last() else return []
   before = near_streets(map, points[..points.size - 1])
   if is_stray(map, point) { before } else { before + [points.size - 1] }
@@ -58,6 +72,24 @@ pub proof fn splitting_changes_nothing(a: Journey, b: Journey) {
   claim a.confirmed == b.confirmed and a.provisional() == b.provisional()
 }
 
+// Every drive of the final route is plausible, and unless the limit has dropped a possibility, no
+// route that accounts for the same points costs less.
+pub proof fn final_route_is_cheapest(journey: Journey, rival: [Step]) {
+  require points_in(rival) == near_streets(journey.map.value, journey.points)
+  claim bill(journey.map.value, journey.points, journey.confirmed + journey.provisional())
+      is some(ours)
+    and if not journey.has_lost_rival
+        and bill(journey.map.value, journey.points, rival) is some(other) {
+          ours.total <= other.total
+        }
+
+  named = Rival { steps: rival }
+  prove if not journey.has_lost_rival
+      and bill(journey.map.value, journey.points, named.steps) is some(other) {
+    bills.do_as_well(journey.survivors, journey.lead, other)
+  }
+}
+
 spec fn are_legal(map: StreetMap, confirmed: [Step], survivors: [Survivor]) -> Bool {
   (survivors.size > 0 or confirmed.size == 0) and every survivor in survivors {
     is_legal(map, confirmed + survivor.steps) and ends_at(confirmed + survivor.steps, survivor.spot)
@@ -72,7 +104,9 @@ pub data Progress {
 
 pub fn Journey.new(take map: Frozen<StreetMap>) -> Journey {
   claim result.points.is_empty() and result.confirmed.is_empty() and identical(result.map, old map)
+  claim not result.has_lost_rival
 
+  proof bills.start_is_unbeaten(map.value)
   Journey { map }
 }
 
@@ -93,11 +127,35 @@ fn Journey.add_point(edit self, point: Point, edit progress: Progress) {
   claim (old progress.confirmed).is_prefix_of(progress.confirmed)
   claim @confirmed == old @confirmed + progress.confirmed[(old progress.confirmed).size..]
 
+  // A possibility is only dropped if the best route would have over 256 provisional steps.
+  claim @has_lost_rival == old @has_lost_rival
+    or @confirmed.size - (old @confirmed).size + best_steps(@survivors).size > 256
+
+  spec indexes = near_streets(@map.value, @points)
+  proof bills.new_point_changes_no_bill(
+    @map.value, @points, point, indexes, @confirmed, @survivors, @lead,
+  )
   index = @point_count
   outcome = play_round(@map.value, @survivors, @latest_time, point, index)
   @point_count += 1
   @points = proof_only(@points + [point])
-  Round { survivors, agreed, .. } = take outcome else return progress.strays.push(index)
+  round = take outcome else return progress.strays.push(index)
+  proof bills.round_is_billed(@map.value, @points, @confirmed, @survivors, @lead, index, round)
+  @has_lost_rival = proof_only(@has_lost_rival or not covers(@map.value, round.survivors, point))
+  prove if not @has_lost_rival {
+    are_unbeaten(
+      @map.value,
+      @points,
+      indexes + [Int(index)],
+      round.survivors,
+      @lead.after(round, point),
+    )
+  } by {
+    bills.round_is_unbeaten(@map.value, @points, indexes, @survivors, @lead, index, round)
+  }
+
+  @lead = proof_only(@lead.after(round, point))
+  Round { survivors, agreed, .. } = take round
   prove every survivor in survivors {
     points_in(@confirmed + agreed + survivor.steps)
       == near_streets(@map.value, old @points) + [Int(index)]

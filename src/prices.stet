@@ -3,7 +3,7 @@
 import ./geometry { Point }
 import ./route { Step }
 import ./streets { Spot, SpotId, StreetMap }
-import ./viterbi { Survivor }
+import ./viterbi { Round, Survivor }
 
 // Returns none if there's no plausible drive in that time.
 pub spec fn price_between(map: StreetMap, from: SpotId, to: SpotId, seconds: Int) -> Int? {
@@ -35,6 +35,23 @@ pub spec fn price_of_drive(map: StreetMap, from: Spot, to: Spot, max_distance: I
 }
 
 spec fn difference(a: Int, b: Int) -> Int { max(a - b, b - a) }
+
+// Whether each of a round's routes has its true price, and is the cheapest to its spot.
+pub spec fn is_fair(
+  map: StreetMap,
+  parents: [Survivor],
+  latest_time: Int,
+  point: Point,
+  index: Size,
+  round: Round,
+) -> Bool {
+  every survivor in round.survivors {
+    steps = round.agreed + survivor.steps
+    cost = round.cost + survivor.cost
+    is_priced(map, parents, point.t - latest_time, point, index, steps, survivor.spot, cost)
+      and is_cheapest(map, parents, point.t - latest_time, point, survivor.spot, cost)
+  }
+}
 
 // Whether `steps` are one survivor's and one more leg, and `cost` is the price of all that.
 pub spec fn is_priced(

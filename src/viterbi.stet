@@ -3,7 +3,7 @@
 // all begin with are certain.
 import ./geometry { Point }
 import ./prices {
-  is_cheapest, is_drive, is_priced, is_shortest, none_arrives_for_less, price_between,
+  is_cheapest, is_drive, is_fair, is_priced, is_shortest, none_arrives_for_less, price_between,
 }
 import ./route { Step, ends_at, is_legal, points_in }
 import ./scoring
@@ -52,14 +52,7 @@ pub fn play_round(
   claim if result is some(round) { round.survivors.any(survivor => survivor.cost == 0) }
 
   // Each new route costs what README.md says, and no other gets to its spot for less.
-  claim if result is some(round) {
-    every survivor in round.survivors {
-      steps = round.agreed + survivor.steps
-      cost = round.cost + survivor.cost
-      is_priced(map, survivors, point.t - latest_time, point, index, steps, survivor.spot, cost)
-        and is_cheapest(map, survivors, point.t - latest_time, point, survivor.spot, cost)
-    }
-  }
+  claim if result is some(round) { is_fair(map, survivors, latest_time, point, index, round) }
 
   var next = next_survivors(map, survivors, latest_time, point, index)
   if next.is_empty() { return none }

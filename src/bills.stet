@@ -1,0 +1,337 @@
+// What a whole route costs, and why keeping one route for each spot is enough to find the cheapest.
+// None of this runs.
+import ./geometry { Point }
+import ./prices { is_drive, is_fair, is_priced, price_between, price_of_leg }
+import ./route { Step, points_in }
+import ./streets { SpotId, StreetMap }
+import ./viterbi { Round, Survivor, covers }
+
+// `latest` is the route's last match, unless a break has followed it.
+pub spec data Bill { total: Int, latest: Visit? }
+pub spec data Visit { spot: SpotId, time: Int }
+
+// Returns none if a match is more than 50 meters from its point, or a drive isn't plausible.
+pub spec fn bill(map: StreetMap, points: [Point], steps: [Step]) -> Bill? {
+  step = steps.last() else return Bill { total: 0, latest: none }
+  before = bill(map, points, steps[..steps.size - 1]) else return none
+  match step {
+    :enter(_) => before
+    :break_off => Bill { total: before.total + 10_000, latest: none }
+    :matched(index, spot) => with_match(map, before, points.get(index), spot)
+  }
+}
+
+spec fn with_match(map: StreetMap, before: Bill, reading: Point?, spot: SpotId) -> Bill? {
+  point = reading else return none
+  if not map.is_near(spot, point.x, point.y, 50) { return none }
+  latest = Visit { spot, time: point.t }
+  total = before.total + map.spots[spot].squared_distance_to(point.x, point.y)
+  from = before.latest else return Bill { total, latest }
+  drive = price_between(map, from.spot, spot, point.t - from.time) else return none
+  Bill { total: total + drive, latest }
+}
+
+// The cost of the best route so far, and the time of its last match.
+pub spec data Lead { cost: Int, time: Int }
+
+pub spec fn Lead.after(self, round: Round, point: Point) -> Lead {
+  Lead { cost: @cost + round.cost, time: point.t }
+}
+
+// Whether each survivor's `cost` is how much more its whole route costs than the best.
+pub spec fn are_billed(
+  map: StreetMap,
+  points: [Point],
+  confirmed: [Step],
+  survivors: [Survivor],
+  lead: Lead,
+) -> Bool {
+  opaque
+  (survivors.size > 0 or lead.cost == 0) and every survivor in survivors {
+    bill(map, points, confirmed + survivor.steps) == Bill {
+      total: lead.cost + survivor.cost,
+      latest: Visit { spot: survivor.spot, time: lead.time },
+    }
+  }
+}
+
+// Any list of steps at all, however long.
+pub spec data Rival { steps: List<Step> }
+
+// Whether the survivors do as well as any route that matches the points at these indexes.
+pub spec fn are_unbeaten(
+  map: StreetMap,
+  points: [Point],
+  indexes: [Int],
+  survivors: [Survivor],
+  lead: Lead,
+) -> Bool {
+  opaque
+  every rival: Rival {
+    if points_in(rival.steps) == indexes and bill(map, points, rival.steps) is some(other) {
+      do_as_well(survivors, lead, other)
+    }
+  }
+}
+
+// Whether a survivor could go on as a rival with this bill does, and cost no more.
+pub spec fn do_as_well(survivors: [Survivor], lead: Lead, rival: Bill) -> Bool {
+  if survivors.size == 0 { return rival.latest is none and rival.total >= lead.cost }
+  visit = rival.latest else return rival.total >= lead.cost + 10_000
+  visit.time == lead.time and any survivor in survivors {
+    survivor.spot == visit.spot and lead.cost + survivor.cost <= rival.total
+  }
+}
+
+// A route's bill doesn't depend on points that it hasn't got to.
+proof fn later_point_is_free(map: StreetMap, points: [Point], point: Point, steps: [Step]) {
+  require every index in points_in(steps) { index < points.size }
+  claim bill(map, points + [point], steps) == bill(map, points, steps)
+
+  if steps.last() is some(step) {
+    route.points_in_parts(steps[..steps.size - 1], [step])
+    later_point_is_free(map, points, point, steps[..steps.size - 1])
+  }
+}
+
+proof fn lanes_are_free(map: StreetMap, points: [Point], steps: [Step], lanes: [Step]) {
+  require every step in lanes { step is :enter(_) }
+  claim bill(map, points, steps + lanes) == bill(map, points, steps)
+
+  if lanes.size > 0 { lanes_are_free(map, points, steps, lanes[..lanes.size - 1]) }
+}
+
+proof fn drive_is_billed(
+  map: StreetMap,
+  points: [Point],
+  steps: [Step],
+  before: Bill,
+  drive: [Step],
+  spot: SpotId,
+  index: Size,
+) {
+  require bill(map, points, steps) == before, is_drive(drive, spot, index)
+  claim bill(map, points, steps + drive) == with_match(map, before, points.get(index), spot)
+
+  lanes_are_free(map, points, steps, drive[..drive.size - 1])
+}
+
+proof fn leg_is_billed(
+  map: StreetMap,
+  points: [Point],
+  steps: [Step],
+  total: Int,
+  from: Visit,
+  leg: [Step],
+  spot: SpotId,
+  index: Size,
+  price: Int,
+) {
+  require index < points.size, map.is_near(spot, points[index].x, points[index].y, 50)
+  require bill(map, points, steps) == Bill { total, latest: from }
+  require price_of_leg(map, from.spot, leg, spot, index, points[index].t - from.time) == price
+  claim bill(map, points, steps + leg) == Bill {
+    total: total + price + map.spots[spot].squared_distance_to(points[index].x, points[index].y),
+    latest: Visit { spot, time: points[index].t },
+  }
+
+  if leg.first() is some(:break_off) {
+    after_break = Bill { total: total + 10_000, latest: none }
+    drive_is_billed(map, points, steps + [:break_off], after_break, leg[1..], spot, index)
+    prove steps + leg == steps + [:break_off] + leg[1..]
+  } else {
+    drive_is_billed(map, points, steps, Bill { total, latest: from }, leg, spot, index)
+  }
+}
+
+// After a round, each survivor's cost is still that of its whole route.
+pub proof fn round_is_billed(
+  map: StreetMap,
+  points: [Point],
+  confirmed: [Step],
+  parents: [Survivor],
+  lead: Lead,
+  index: Size,
+  round: Round,
+) {
+  require index < points.size, are_billed(map, points, confirmed, parents, lead)
+  require round.survivors.size > 0, parents.size > 0 or confirmed.size == 0
+  require is_fair(map, parents, lead.time, points[index], index, round)
+  claim are_billed(map, points, confirmed + round.agreed, round.survivors, Lead {
+    cost: lead.cost + round.cost,
+    time: points[index].t,
+  })
+
+  point = points[index]
+  prove every survivor in round.survivors {
+    bill(map, points, confirmed + round.agreed + survivor.steps) == Bill {
+      total: lead.cost + round.cost + survivor.cost,
+      latest: Visit { spot: survivor.spot, time: point.t },
+    }
+  } by {
+    steps = round.agreed + survivor.steps
+    spot = survivor.spot
+    prove is_priced(
+      map,
+      parents,
+      point.t - lead.time,
+      point,
+      index,
+      steps,
+      spot,
+      round.cost + survivor.cost,
+    )
+    travel = round.cost + survivor.cost - map.spots[spot].squared_distance_to(point.x, point.y)
+    if parents.first_where(
+      parent => parent.steps.is_prefix_of(steps)
+        and price_of_leg(
+          map,
+          parent.spot,
+          steps[parent.steps.size..],
+          spot,
+          index,
+          point.t - lead.time,
+        ) == travel - parent.cost
+    ) is some(parent) {
+      leg = steps[parent.steps.size..]
+      from = Visit { spot: parent.spot, time: lead.time }
+      leg_is_billed(
+        map,
+        points,
+        confirmed + parent.steps,
+        lead.cost + parent.cost,
+        from,
+        leg,
+        spot,
+        index,
+        travel - parent.cost,
+      )
+      prove confirmed + round.agreed + survivor.steps == confirmed + parent.steps + leg
+    } else {
+      drive_is_billed(map, points, [], Bill { total: 0, latest: none }, steps, spot, index)
+    }
+  }
+}
+
+// Before any match, a rival can only have added breaks.
+proof fn nothing_is_cheaper(map: StreetMap, points: [Point], steps: [Step]) {
+  require points_in(steps).size == 0
+  claim bill(map, points, steps) is some(other) and other.latest is none and other.total >= 0
+
+  if steps.last() is some(step) {
+    route.points_in_parts(steps[..steps.size - 1], [step])
+    nothing_is_cheaper(map, points, steps[..steps.size - 1])
+  }
+}
+
+proof fn rival_is_matched(
+  map: StreetMap,
+  points: [Point],
+  indexes: [Int],
+  parents: [Survivor],
+  lead: Lead,
+  index: Size,
+  round: Round,
+  rival: [Step],
+) {
+  require index < points.size, are_unbeaten(map, points, indexes, parents, lead)
+  require parents.size == 0 or any parent in parents { parent.cost == 0 }
+  require round.survivors.size > 0, covers(map, round.survivors, points[index])
+  require is_fair(map, parents, lead.time, points[index], index, round)
+  require points_in(rival) == indexes + [Int(index)]
+  claim if bill(map, points, rival) is some(other) {
+    do_as_well(round.survivors, lead.after(round, points[index]), other)
+  }
+
+  if rival.last() is some(step) {
+    start = rival[..rival.size - 1]
+    route.points_in_parts(start, [step])
+    if step is :matched(at, spot) {
+      prove at == index and points_in(start) == indexes
+      earlier = Rival { steps: start }
+      prove if bill(map, points, earlier.steps) is some(before) {
+        do_as_well(parents, lead, before)
+      }
+    } else {
+      rival_is_matched(map, points, indexes, parents, lead, index, round, start)
+    }
+  }
+}
+
+// A round that drops no possibility leaves survivors that do as well as any rival.
+pub proof fn round_is_unbeaten(
+  map: StreetMap,
+  points: [Point],
+  indexes: [Int],
+  parents: [Survivor],
+  lead: Lead,
+  index: Size,
+  round: Round,
+) {
+  require index < points.size, are_unbeaten(map, points, indexes, parents, lead)
+  require parents.size == 0 or any parent in parents { parent.cost == 0 }
+  require round.survivors.size > 0, covers(map, round.survivors, points[index])
+  require is_fair(map, parents, lead.time, points[index], index, round)
+  claim are_unbeaten(
+    map,
+    points,
+    indexes + [Int(index)],
+    round.survivors,
+    lead.after(round, points[index]),
+  )
+
+  prove every rival: Rival {
+    if points_in(rival.steps) == indexes + [Int(index)]
+        and bill(map, points, rival.steps) is some(other) {
+      do_as_well(round.survivors, lead.after(round, points[index]), other)
+    }
+  } by {
+    rival_is_matched(map, points, indexes, parents, lead, index, round, rival.steps)
+  }
+}
+
+pub proof fn start_is_unbeaten(map: StreetMap) {
+  claim are_unbeaten(map, [], [], [], Lead { cost: 0, time: 0 })
+
+  prove every rival: Rival {
+    if points_in(rival.steps).size == 0 {
+      bill(map, [], rival.steps) is some(other) and other.latest is none and other.total >= 0
+    }
+  } by {
+    nothing_is_cheaper(map, [], rival.steps)
+  }
+}
+
+// A point that no route has got to yet changes no bill.
+pub proof fn new_point_changes_no_bill(
+  map: StreetMap,
+  points: [Point],
+  point: Point,
+  indexes: [Int],
+  confirmed: [Step],
+  survivors: [Survivor],
+  lead: Lead,
+) {
+  require every index in indexes { index < points.size }
+  require every survivor in survivors { points_in(confirmed + survivor.steps) == indexes }
+  require are_billed(map, points, confirmed, survivors, lead)
+  claim are_billed(map, points + [point], confirmed, survivors, lead)
+  claim if are_unbeaten(map, points, indexes, survivors, lead) {
+    are_unbeaten(map, points + [point], indexes, survivors, lead)
+  }
+
+  prove every survivor in survivors {
+    bill(map, points + [point], confirmed + survivor.steps)
+      == bill(map, points, confirmed + survivor.steps)
+  } by {
+    later_point_is_free(map, points, point, confirmed + survivor.steps)
+  }
+
+  prove every rival: Rival {
+    if points_in(rival.steps) == indexes {
+      bill(map, points + [point], rival.steps) == bill(map, points, rival.steps)
+    }
+  } by {
+    later_point_is_free(map, points, point, rival.steps)
+  }
+}
