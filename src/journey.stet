@@ -5,7 +5,8 @@ import ./geometry { Point }
 import ./route { Step, ends_at, is_legal, points_in }
 import ./streets { StreetMap }
 import ./viterbi {
-  Round, Survivor, best_steps, carries_on, covers, disagree_at_once, is_stray, play_round,
+  Round, Survivor, are_sound, best_steps, carries_on, covers, disagree_at_once, is_stray,
+  play_round,
 }
 
 // It would take a century of matching to reach this limit, which is that of a list.
@@ -35,7 +36,7 @@ pub type Journey {
   // Each has its true cost, and until a possibility is dropped, no other route does better.
   claim @lead.time == @latest_time
     and are_billed(@map.value, @points, @confirmed, @survivors, @lead)
-  claim @survivors.is_empty() or @survivors.any(survivor => survivor.cost == 0)
+  claim are_sound(@map.value, @survivors)
   claim @has_lost_rival
     or are_unbeaten(@map.value, @points, near_streets(@map.value, @points), @survivors, @lead)
   // The state depends on nothing but the map and the sequence of points.
@@ -57,6 +58,7 @@ spec data Replay { survivors: List<Survivor>, latest_time: Int, confirmed: List<
 spec fn replay(map: StreetMap, points: [Point]) -> Replay {
   point = points.last() else return Replay { survivors: [], latest_time: 0, confirmed: [] }
   before = replay(map, points[..points.size - 1])
+  if not are_sound(map, before.survivors) { return before }  // This never happens.
   round =
     play_round(map, before.survivors, before.latest_time, point, points.size - 1) else return before
   Replay {
@@ -115,6 +117,8 @@ pub fn Journey.add_points(edit self, points: [Point]) -> Progress {
   // What was confirmed stays, and the caller gets exactly what's added to it.
   claim @confirmed == old @confirmed + result.confirmed
   claim @points == old @points + points and identical(@map, old @map)
+  claim never panics except [too_many_points]
+  claim terminates
 
   var progress = Progress {}
   for point in points { @add_point(point, edit progress) }
@@ -137,7 +141,7 @@ fn Journey.add_point(edit self, point: Point, edit progress: Progress) {
   )
   index = @point_count
   outcome = play_round(@map.value, @survivors, @latest_time, point, index)
-  @point_count += 1
+  @point_count = PointCount.of(index + 1) else too_many_points()
   @points = proof_only(@points + [point])
   round = take outcome else return progress.strays.push(index)
   proof bills.round_is_billed(@map.value, @points, @confirmed, @survivors, @lead, index, round)
@@ -173,12 +177,16 @@ fn Journey.add_point(edit self, point: Point, edit progress: Progress) {
   progress.confirmed.append(agreed)
 }
 
+fn too_many_points() -> never { panic("a journey has too many points") }
+
 // Returns the rest of the best route, after what's confirmed. Later points may change it, and if
 // there are none, it's the end of the final route.
 pub fn Journey.provisional(self) -> List<Step> {
   claim is_legal(@map.value, @confirmed + result)
   claim points_in(@confirmed + result) == near_streets(@map.value, @points)
   claim result == best_steps(@survivors) and result.size <= 256
+  claim never panics
+  claim terminates
 
   best = @survivors.min_by(survivor => survivor.cost) else return []
   best.steps

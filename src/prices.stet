@@ -28,7 +28,7 @@ pub spec fn price_of_drive(map: StreetMap, from: Spot, to: Spot, max_distance: I
     return if meters <= max_distance { 1_500 } else { none }
   }
 
-  between = map.distance_between(from.lane, to.lane) else return none
+  between = map.way_length(from.lane, to.lane) else return none
   driven = first.length - from.offset + between + to.offset
   if driven > max_distance { return none }
   300 + 10 * difference(driven, from.position.distance(to.position))
@@ -95,7 +95,7 @@ pub spec fn is_shortest(map: StreetMap, from: SpotId, drive: [Step], to: SpotId)
   last = map.spots.get(to) else return false
   if first.lane == last.lane and first.offset <= last.offset { return drive.size == 1 }
   drive.size >= 2
-    and map.distance_between(first.lane, last.lane)
+    and map.way_length(first.lane, last.lane)
       == drive[..drive.size - 2].sum(step => length_entered(map, step))
 }
 

@@ -102,8 +102,15 @@ fn find_or_add(edit junctions: List<Position>, corner: Position) -> Size {
 // Returns the length of the shortest legal way from the end of one lane to the start of another.
 pub fn StreetMap.distance_between(self, from: LaneId, to: LaneId) -> Size? {
   require from < @lanes.size, to < @lanes.size
+  claim result == @way_length(from, to)
 
   @ways[@lanes[from].end][@lanes[to].start]?.length
+}
+
+pub spec fn StreetMap.way_length(self, from: LaneId, to: LaneId) -> Size? {
+  first = @lanes.get(from) else return none
+  last = @lanes.get(to) else return none
+  way_between(@ways, first.end, last.start)?.length
 }
 
 // If any lanes lead from one to the other, `distance_between` finds a way that's no longer.
@@ -111,8 +118,7 @@ pub proof fn no_drive_is_shorter(map: StreetMap, from: LaneId, between: [LaneId]
   require connects(map.lanes, from, between.first() else to)
   require connects(map.lanes, between.last() else from, to)
   require every i in 1..between.size { connects(map.lanes, between[i - 1], between[i]) }
-  claim map.distance_between(from, to) is some(distance)
-    and distance <= length_of(map.lanes, between)
+  claim map.way_length(from, to) is some(distance) and distance <= length_of(map.lanes, between)
 
   if between.last() is some(last) {
     no_drive_is_shorter(map, from, between[..between.size - 1], last)
@@ -150,7 +156,7 @@ pub fn StreetMap.lanes_toward(self, from: LaneId, to: LaneId) -> List<LaneId> {
 }
 
 // Returns the spots that are at most `radius` meters away, in the order of their ids.
-pub fn StreetMap.spots_near(self, position: Position, radius: Int) -> List<SpotId> {
+pub fn StreetMap.spots_near(self, position: Position, radius: u16) -> List<SpotId> {
   claim result.is_empty() == not @has_spot_near(position.x, position.y, radius)
   claim every id in result { @is_near(id, position.x, position.y, radius) }
   claim every id in 0..@spots.size {
@@ -159,7 +165,7 @@ pub fn StreetMap.spots_near(self, position: Position, radius: Int) -> List<SpotI
 
   var near = List<SpotId>()
   for id, spot in @spots {
-    if spot.position.squared_distance(position) <= radius * radius { near.push(id) }
+    if spot.position.squared_distance(position) <= Int(radius) * radius { near.push(id) }
   }
 
   near

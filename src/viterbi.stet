@@ -27,6 +27,11 @@ pub fn play_round(
   point: Point,
   index: Size,
 ) -> Round? {
+  proved require are_sound(map, survivors)
+  claim never panics
+  claim terminates
+  claim if result is some(round) { are_sound(map, round.survivors) }
+
   // Each new route is an old one with a legal drive or a break added, so none revises anything.
   claim if result is some(round) {
     every survivor in round.survivors {
@@ -49,8 +54,6 @@ pub fn play_round(
       or round.agreed.size + best_steps(round.survivors).size > 256
   }
 
-  claim if result is some(round) { round.survivors.any(survivor => survivor.cost == 0) }
-
   // Each new route costs what README.md says, and no other gets to its spot for less.
   claim if result is some(round) { is_fair(map, survivors, latest_time, point, index, round) }
 
@@ -60,6 +63,12 @@ pub fn play_round(
   cost = take_lowest_cost(edit next)
   agreed = take_agreed(edit next)
   Round { survivors: next, agreed, cost }
+}
+
+// Whether the survivors are on the map, and their costs are relative to the best one's.
+pub spec fn are_sound(map: StreetMap, survivors: [Survivor]) -> Bool {
+  (every survivor in survivors { survivor.spot < map.spots.size })
+    and (survivors.size == 0 or any survivor in survivors { survivor.cost == 0 })
 }
 
 pub spec fn is_stray(map: StreetMap, point: Point) -> Bool {
@@ -132,6 +141,8 @@ fn next_survivors(
   point: Point,
   index: Size,
 ) -> List<Survivor> {
+  proved require are_sound(map, survivors)
+  claim never panics
   claim result.is_empty() == is_stray(map, point)
   claim every survivor in result {
     carries_on(map, survivors, survivor.steps, survivor.spot, index)
@@ -178,7 +189,10 @@ fn cheapest_arrival(
   later: Int,
   spot: SpotId,
 ) -> Arrival {
-  claim (result.origin is :start) == survivors.is_empty()
+  proved require are_sound(map, survivors), spot < map.spots.size
+  claim never panics
+  claim result.cost <= 10_000
+  claim can_arrive(map, survivors, result.origin, spot)
   claim match result.origin {
     :start => result.cost == 0
     :break_after(at) => survivors.get(at) is some(parent) and result.cost == parent.cost + 10_000
@@ -215,7 +229,9 @@ fn route_to(
   spot: SpotId,
   index: Size,
 ) -> List<Step> {
-  proved require (origin is :start) == survivors.is_empty()
+  proved require are_sound(map, survivors), spot < map.spots.size
+  proved require can_arrive(map, survivors, origin, spot)
+  claim never panics
   claim carries_on(map, survivors, result, spot, index)
   claim match origin {
     :start => is_drive(result, spot, index)
@@ -235,6 +251,8 @@ fn route_to(
 }
 
 fn drive(map: StreetMap, from: SpotId, to: SpotId, index: Size) -> List<Step> {
+  proved require has_way(map, from, to)
+  claim never panics
   claim route.can_continue(map, :matched(0, from), result) and ends_at(result, to)
   claim points_in(result) == [Int(index)]
   claim is_drive(result, to, index) and is_shortest(map, from, result, to)
@@ -242,6 +260,21 @@ fn drive(map: StreetMap, from: SpotId, to: SpotId, index: Size) -> List<Step> {
   if scoring.is_straight_ahead(map.spots[from], map.spots[to]) { return [:matched(index, to)] }
   lanes = map.lanes_toward(map.spots[from].lane, map.spots[to].lane)
   lanes.map(lane => Step.enter(lane)) + [:matched(index, to)]
+}
+
+spec fn can_arrive(map: StreetMap, survivors: [Survivor], origin: Origin, spot: SpotId) -> Bool {
+  match origin {
+    :start => survivors.size == 0
+    :break_after(at) => at < survivors.size
+    :drive_from(at) => at < survivors.size and has_way(map, survivors[at].spot, spot)
+  }
+}
+
+spec fn has_way(map: StreetMap, from: SpotId, to: SpotId) -> Bool {
+  first = map.spots.get(from) else return false
+  last = map.spots.get(to) else return false
+  (first.lane == last.lane and first.offset <= last.offset)
+    or map.way_length(first.lane, last.lane) is not none
 }
 
 // If the best route has too many unconfirmed steps, this drops the survivors that dispute the
