@@ -1,8 +1,10 @@
 // The journeys that are open on one connection, and the reply to each request.
 import tasks
-import ./journey { Journey }
+import ./geometry { Point }
+import ./journey { Journey, Progress, strays_among }
 import ./protocol { Block, Call, Finished, Match, Points, Refusal, Refused }
 import ./protocol { Reply, Request, RouteStep, Town, Update, JourneyName }
+import ./replies { answers_finish, answers_open, answers_points, as_shown, shows }
 import ./route { Step }
 import ./streets { StreetMap }
 
@@ -12,15 +14,58 @@ pub const max_journeys = 100
 const points_per_turn = 64
 
 pub type Calls { map: Frozen<StreetMap>, journeys: Map<Text, Journey> = Map() }
+  claim @journeys.size <= 100
+  claim every _, open in @journeys { identical(open.map, @map) }
 
-pub fn Calls.new(take map: Frozen<StreetMap>) -> Calls { Calls { map } }
+pub fn Calls.new(take map: Frozen<StreetMap>) -> Calls {
+  claim result.journeys.is_empty() and identical(result.map, old map)
+
+  Calls { map }
+}
 
 pub fn Calls.answer(edit self, request: Request) -> Reply {
+  claim never panics except [journey.too_many_points]
+  claim identical(@map, old @map)
+
+  // Each reply says just what became of the journey that was named, and no other journey changes.
+  claim match request {
+    :map =>
+      result is :map(town) and town.streets == @map.streets and identical(@journeys, old @journeys)
+    :open(call) => are_same_except(call.journey, old @journeys, @journeys)
+      and answers_open(
+        call.journey,
+        (old @journeys).size == 100,
+        (old @journeys).get(call.journey),
+        @journeys.get(call.journey),
+        result,
+      )
+    :points(batch) => are_same_except(batch.journey, old @journeys, @journeys)
+      and answers_points(
+        batch,
+        (old @journeys).get(batch.journey),
+        @journeys.get(batch.journey),
+        result,
+      )
+    :finish(call) => are_same_except(call.journey, old @journeys, @journeys)
+      and answers_finish(
+        call.journey,
+        (old @journeys).get(call.journey),
+        @journeys.get(call.journey),
+        result,
+      )
+  }
+
   match request {
     :map => :map(Town { streets: @map.streets })
     :open(call) => @open(call.journey)
     :points(batch) => @add_points(batch)
     :finish(call) => @finish(call.journey)
+  }
+}
+
+spec fn are_same_except(name: Str, before: Map<Text, Journey>, after: Map<Text, Journey>) -> Bool {
+  every other: Text {
+    other == name or identical(after.get(other), before.get(other))
   }
 }
 
@@ -33,20 +78,35 @@ fn Calls.open(edit self, name: JourneyName) -> Reply {
 
 fn Calls.add_points(edit self, batch: Points) -> Reply {
   edit open = @journeys.get(batch.journey) else return refusal(batch.journey, :not_open)
-  var confirmed = List<Step>(), strays = List<Size>()
-  for points in batch.points.chunks(points_per_turn) {
-    progress = open.add_points(points)
-    confirmed += progress.confirmed
-    strays += progress.strays
+  progress = add_in_turns(edit open, batch.points)
+  :update(Update {
+    journey: batch.journey,
+    confirmed: describe(@map.value, progress.confirmed),
+    provisional: describe(@map.value, open.provisional()),
+    strays: progress.strays,
+  })
+}
+
+// This has the same effect as adding all of the points at once.
+fn add_in_turns(edit open: Journey, points: [Point]) -> Progress {
+  claim open.points == old open.points + points and identical(open.map, old open.map)
+  claim open.confirmed == old open.confirmed + result.confirmed
+  claim result.strays.map(index => Int(index))
+    == strays_among(open.map.value, open.points, (old open.points).size)
+
+  var total = Progress {}
+  for turn in points.chunks(points_per_turn) {
+    invariant open.points + _rest.remaining().flat_map(later => later) == old open.points + points
+
+    spec earlier = open.points
+    progress = open.add_points(turn)
+    proof journey.strays_in_parts(open.map.value, earlier, turn, (old open.points).size)
+    total.confirmed += progress.confirmed
+    total.strays += progress.strays
     _ = tasks.yield_now()  // Even in a shutdown, a request that has arrived is finished.
   }
 
-  :update(Update {
-    journey: batch.journey,
-    confirmed: describe(@map.value, confirmed),
-    provisional: describe(@map.value, open.provisional()),
-    strays,
-  })
+  total
 }
 
 fn Calls.finish(edit self, name: JourneyName) -> Reply {
@@ -59,6 +119,10 @@ fn refusal(name: JourneyName, reason: Refusal) -> Reply {
 }
 
 fn describe(map: StreetMap, steps: [Step]) -> List<RouteStep> {
+  proved require every step in steps { as_shown(map, step) is not none }
+  claim never panics
+  claim shows(map, steps, result)
+
   steps.map(step => describe_step(map, step))
 }
 

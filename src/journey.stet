@@ -53,6 +53,23 @@ pub spec fn near_streets(map: StreetMap, points: [Point]) -> [Int] {
   if is_stray(map, point) { before } else { before + [points.size - 1] }
 }
 
+// The indexes of the strays, from the point at `first` on.
+pub spec fn strays_among(map: StreetMap, points: [Point], first: Int) -> [Int] {
+  if points.size <= max(first, 0) { return [] }
+  before = strays_among(map, points[..points.size - 1], first)
+  if is_stray(map, points[points.size - 1]) { before + [points.size - 1] } else { before }
+}
+
+pub proof fn strays_in_parts(map: StreetMap, earlier: [Point], later: [Point], first: Int) {
+  require 0 <= first <= earlier.size
+  claim strays_among(map, earlier + later, first)
+    == strays_among(map, earlier, first) + strays_among(map, earlier + later, earlier.size)
+
+  if later.size > 0 {
+    strays_in_parts(map, earlier, later[..later.size - 1], first)
+  }
+}
+
 spec data Replay { survivors: List<Survivor>, latest_time: Int, confirmed: List<Step> }
 
 spec fn replay(map: StreetMap, points: [Point]) -> Replay {
@@ -117,6 +134,8 @@ pub fn Journey.add_points(edit self, points: [Point]) -> Progress {
   // What was confirmed stays, and the caller gets exactly what's added to it.
   claim @confirmed == old @confirmed + result.confirmed
   claim @points == old @points + points and identical(@map, old @map)
+  claim result.strays.map(index => Int(index))
+    == strays_among(@map.value, @points, (old @points).size)
   claim never panics except [too_many_points]
   claim terminates
 
@@ -130,6 +149,8 @@ fn Journey.add_point(edit self, point: Point, edit progress: Progress) {
   claim @points == old @points + [point] and identical(@map, old @map)
   claim (old progress.confirmed).is_prefix_of(progress.confirmed)
   claim @confirmed == old @confirmed + progress.confirmed[(old progress.confirmed).size..]
+  claim progress.strays
+    == old progress.strays + if is_stray(@map.value, point) { [old @point_count] } else { [] }
 
   // A possibility is only dropped if the best route would have over 256 provisional steps.
   claim @has_lost_rival == old @has_lost_rival
@@ -177,20 +198,22 @@ fn Journey.add_point(edit self, point: Point, edit progress: Progress) {
   progress.confirmed.append(agreed)
 }
 
-fn too_many_points() -> never { panic("a journey has too many points") }
+pub fn too_many_points() -> never { panic("a journey has too many points") }
 
 // Returns the rest of the best route, after what's confirmed. Later points may change it, and if
 // there are none, it's the end of the final route.
 pub fn Journey.provisional(self) -> List<Step> {
   claim is_legal(@map.value, @confirmed + result)
   claim points_in(@confirmed + result) == near_streets(@map.value, @points)
-  claim result == best_steps(@survivors) and result.size <= 256
+  claim result == @unconfirmed() and result.size <= 256
   claim never panics
   claim terminates
 
   best = @survivors.min_by(survivor => survivor.cost) else return []
   best.steps
 }
+
+pub spec fn Journey.unconfirmed(self) -> [Step] { best_steps(@survivors) }
 
 proof fn round_stays_legal(
   map: StreetMap,

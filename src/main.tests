@@ -112,6 +112,17 @@ test "a journey gets a provisional route, then confirmations, then the rest" wit
   })
 }
 
+test "a message with no points, or only a stray, repeats the provisional steps" with scenarios {
+  with_server(() => {
+    expect ask("a", open_van) == van_opened
+    update = ask("a", van_points(`{"t":0,"x":376,"y":-24}`))
+    expect update.contains(`"confirmed":[],"provisional":[{"type":"street","name":"Ferry Pier"`)
+    expect ask("a", van_points("")) == update
+    expect ask("a", van_points(`{"t":20,"x":420,"y":-150}`))
+      == update.replace(`"strays":[]`, `"strays":[1]`)
+  })
+}
+
 test "a journey belongs to its connection, from open to finish" with scenarios {
   empty_route = `{"type":"finished","journey":"van","confirmed":[]}`
   with_server(() => {
@@ -217,7 +228,10 @@ test "clients that use one name at once each get their own street" with scenario
 test "a long message gets the same route as short ones, and all of its strays" with scenarios {
   parked = List.filled_by(400, t => Point { t, x: 460, y: if t % 150 == 0 { 200 } else { 10 } })
   with_server(() => {
-    expect final_routes("a", [parked], 400) == final_routes("a", [parked], 7)
+    routes = final_routes("a", [parked], 400)
+    expect routes == final_routes("a", [parked], 7)
+    expect routes[0].filter_map(step => if step is :matched(found) { found.point } else { none })
+      == List.filled_by(400, i => Size(i)).filter(i => i % 150 != 0)
     expect ask("a", open_van) == van_opened
     reply = ask("a", json.encode(Request.points(Points { journey: "van", points: parked })))
     expect reply.ends_with(`"strays":[0,150,300]}`)

@@ -1,0 +1,80 @@
+// What the replies have to say about a journey. None of this runs.
+import ./journey { Journey, strays_among }
+import ./protocol { Block, Match, Points, Refusal, Reply, RouteStep }
+import ./route { Step }
+import ./streets { StreetMap }
+
+// Whether `shown` says just what the steps do, in a client's terms.
+pub spec fn shows(map: StreetMap, steps: [Step], shown: [RouteStep]) -> Bool {
+  shown.size == steps.size and every i, step in steps { as_shown(map, step) == shown[i] }
+}
+
+pub spec fn as_shown(map: StreetMap, step: Step) -> RouteStep? {
+  if step is :matched(point, id) {
+    spot = map.spots.get(id) else return none
+    return :matched(Match { point, at: spot.position })
+  }
+
+  :enter(id) = step else return :break_off
+  lane = map.lanes.get(id) else return none
+  street = map.streets.get(lane.street) else return none
+  from = map.junctions.get(lane.start) else return none
+  to = map.junctions.get(lane.end) else return none
+  :street(Block { name: street.name, from, to })
+}
+
+// In these, `before` and `after` are the journey that has the request's name, if there is one.
+pub spec fn answers_open(
+  name: Str,
+  is_full: Bool,
+  before: Journey?,
+  after: Journey?,
+  reply: Reply,
+) -> Bool {
+  if before is not none { return refuses(name, :already_open, before, after, reply) }
+  if is_full {
+    return refuses(name, :too_many_journeys, before, after, reply)
+  }
+
+  reply is :opened(call)
+    and call.journey == name
+    and after is some(new)
+    and new.points.is_empty()
+    and new.confirmed.is_empty()
+    and not new.has_lost_rival
+}
+
+pub spec fn answers_points(batch: Points, before: Journey?, after: Journey?, reply: Reply) -> Bool {
+  was = before else return refuses(batch.journey, :not_open, before, after, reply)
+  now = after else return false
+  :update(update) = reply else return false
+  map = was.map.value
+  update.journey == batch.journey
+    and identical(now.map, was.map)
+    and now.points == was.points + batch.points
+    and was.confirmed.is_prefix_of(now.confirmed)
+    and shows(map, now.confirmed[was.confirmed.size..], update.confirmed)
+    and shows(map, now.unconfirmed(), update.provisional)
+    and update.strays.map(index => Int(index)) == strays_among(map, now.points, was.points.size)
+}
+
+pub spec fn answers_finish(name: Str, before: Journey?, after: Journey?, reply: Reply) -> Bool {
+  was = before else return refuses(name, :not_open, before, after, reply)
+  after is none
+    and reply is :finished(end)
+    and end.journey == name
+    and shows(was.map.value, was.unconfirmed(), end.confirmed)
+}
+
+spec fn refuses(
+  name: Str,
+  reason: Refusal,
+  before: Journey?,
+  after: Journey?,
+  reply: Reply,
+) -> Bool {
+  identical(after, before)
+    and reply is :refused(refused)
+    and refused.journey == name
+    and refused.reason == reason
+}
