@@ -1,8 +1,10 @@
 // What the replies have to say about a journey. None of this runs.
-import ./journey { Journey, strays_among }
+part promises
+
+import ./journey { Journey, near_streets, strays_among }
 import ./protocol { Block, Match, Points, Refusal, Reply, RouteStep }
-import ./route { Step }
-import ./streets { StreetMap }
+import ./route { Step, is_legal, points_in }
+import ./streets { Street, StreetMap }
 
 // Whether `shown` says just what the steps do, in a client's terms.
 pub spec fn shows(map: StreetMap, steps: [Step], shown: [RouteStep]) -> Bool {

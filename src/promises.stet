@@ -1,0 +1,122 @@
+// NOTES.md's rules in a client's terms, which are the map's streets and the steps in its replies.
+// They follow from what `Calls.answer` claims. None of this runs.
+part of replies
+
+// `told` is all the confirmed steps that the client has been sent. Adding an update's to them gives
+// all that's confirmed now, so nothing is revised, repeated or left out.
+pub proof fn updates_add_up(
+  batch: Points,
+  before: Journey,
+  after: Journey,
+  reply: Reply,
+  told: [RouteStep],
+) {
+  require answers_points(batch, before, after, reply),
+    shows(before.map.value, before.confirmed, told)
+  claim reply is :update(update)
+    and shows(after.map.value, after.confirmed, told + update.confirmed)
+}
+
+// `rest` is the latest provisional steps, or those in the `finished` reply.
+pub proof fn route_is_sound(journey: Journey, told: [RouteStep], rest: [RouteStep]) {
+  require is_shown(journey, told, rest)
+  claim is_joined_up(told + rest)
+  claim every step in told + rest {
+    if step is :street(block) {
+      any street in journey.map.streets { allows(street, block) }
+    }
+  }
+
+  claim matched_points(told + rest) == near_streets(journey.map.value, journey.points)
+
+  steps = journey.confirmed + journey.unconfirmed()
+  prove shows(journey.map.value, steps, told + rest)
+  legal_is_joined_up(journey.map.value, steps, told + rest)
+  points_are_shown(journey.map.value, steps, told + rest)
+}
+
+// Journeys that were sent the same points have been told the same steps, however each was split.
+pub proof fn replies_ignore_splitting(
+  a: Journey,
+  a_told: [RouteStep],
+  a_rest: [RouteStep],
+  b: Journey,
+  b_told: [RouteStep],
+  b_rest: [RouteStep],
+) {
+  require is_shown(a, a_told, a_rest), is_shown(b, b_told, b_rest)
+  require identical(a.map, b.map), a.points == b.points
+  claim a_told == b_told and a_rest == b_rest
+}
+
+pub spec fn is_shown(journey: Journey, told: [RouteStep], rest: [RouteStep]) -> Bool {
+  shows(journey.map.value, journey.confirmed, told)
+    and shows(journey.map.value, journey.unconfirmed(), rest)
+}
+
+// The block that the vehicle is on after some steps. There's none at first, or after a break.
+pub spec fn current_block(steps: [RouteStep]) -> Block? {
+  step = steps.last() else return none
+  match step {
+    :street(block) => block
+    :matched(_) => current_block(steps[..steps.size - 1])
+    :break_off => none
+  }
+}
+
+// Whether each block starts where the last ended, unless there was a break, and each match is on
+// one.
+pub spec fn is_joined_up(steps: [RouteStep]) -> Bool {
+  step = steps.last() else return true
+  before = steps[..steps.size - 1]
+  is_joined_up(before) and match step {
+    :street(block) => if current_block(before) is some(previous) {
+      previous.to == block.from
+    } else {
+      true
+    }
+    :matched(_) | :break_off => current_block(before) is not none
+  }
+}
+
+// Whether a block is part of the street, in a direction that the street allows.
+pub spec fn allows(street: Street, block: Block) -> Bool {
+  street.name == block.name and any i in 0..street.corners.size - 1 {
+    ends = (street.corners[i], street.corners[i + 1])
+    ends == (block.from, block.to) or (not street.is_one_way and ends == (block.to, block.from))
+  }
+}
+
+pub spec fn matched_points(steps: [RouteStep]) -> [Int] {
+  steps.flat_map(step => if step is :matched(found) { [Int(found.point)] } else { [] })
+}
+
+proof fn legal_is_joined_up(map: StreetMap, steps: [Step], shown: [RouteStep]) {
+  require is_legal(map, steps), shows(map, steps, shown)
+  claim is_joined_up(shown)
+  claim match steps.last() else :break_off {
+    :enter(lane) => ends_as(map, lane, current_block(shown))
+    :matched(_, spot) =>
+      spot < map.spots.size and ends_as(map, map.spots[spot].lane, current_block(shown))
+    :break_off => current_block(shown) is none
+  }
+
+  if steps.size > 0 {
+    legal_is_joined_up(map, steps[..steps.size - 1], shown[..shown.size - 1])
+  }
+}
+
+spec fn ends_as(map: StreetMap, id: Int, current: Block?) -> Bool {
+  map.lanes.get(id) is some(lane)
+    and current is some(block)
+    and map.junctions.get(lane.end) == block.to
+}
+
+proof fn points_are_shown(map: StreetMap, steps: [Step], shown: [RouteStep]) {
+  require shows(map, steps, shown)
+  claim matched_points(shown) == points_in(steps)
+
+  if steps.size > 0 {
+    points_are_shown(map, steps[..steps.size - 1], shown[..shown.size - 1])
+  }
+}
