@@ -57,4 +57,8 @@ pub RouteStep is Json {
 pub data Block { name: Text, from: Position, to: Position }
 pub data Match { point: Size, at: Position }
 
-pub fn Reply.line(self) -> Text { json.encode(self) + "\n" }
+pub fn Reply.line(self) -> Text {
+  claim result.bytes.last() == '\n' and json.spells(result.bytes[..result.size - 1], self)
+
+  json.encode(self) + "\n"
+}

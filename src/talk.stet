@@ -17,8 +17,33 @@ pub const options: listener.Options = listener.Options {
 }
 
 pub fn handle_connection(edit connection: listener.Connection, map: Frozen<StreetMap>) {
+  // A connection has one set of journeys, and each line that it reads is answered once, as written.
+  claim Calls.new.calls.size <= 1
+  claim before Calls.answer(_, asked) {
+    Calls.answer.calls.size + 1 == listener.Connection.read_line.calls.size
+      and last listener.Connection.read_line returned text
+      and last json.decode_strict<Request>(source) returned decoded
+      and source == text
+      and decoded == asked
+  }
+
+  // Before the next line is read, that answer is sent. All else that's sent is a last goodbye.
+  claim before listener.Connection.read_line(_, _) {
+    listener.Connection.send.calls.size == listener.Connection.read_line.calls.size
+  }
+
+  claim before listener.Connection.send(_, bytes) {
+    json.decode_strict<Request> failed _
+      or (Calls.answer.calls.size == listener.Connection.send.calls.size + 1
+        and last Calls.answer returned reply
+        and bytes == reply.line().bytes)
+  }
+
   var open_calls = Calls(map)
   loop {
+    invariant Calls.answer.calls.size == listener.Connection.read_line.calls.size
+    invariant listener.Connection.send.calls.size == Calls.answer.calls.size
+
     connection.mark_idle()  // A shutdown doesn't wait for a connection that is between requests.
     line = connection.read_line(max_line_size)
 
