@@ -31,6 +31,12 @@ pub type StreetMap {
 }
   // No lane goes the wrong way along its street.
   claim every lane in @lanes { is_allowed(@streets, @junctions, lane) }
+  // No legal direction is left out, and streets that share a corner meet there.
+  claim every index, street in @streets {
+    has_lanes(@lanes, @junctions, index, street, street.corners.size - 1)
+  }
+  claim are_distinct(@junctions)
+  claim every lane in @lanes { is_measured(@junctions, lane) }
   claim every spot in @spots { spot.lane < @lanes.size }
   claim are_shortest(@junctions.size, @lanes, @ways)
 
@@ -43,6 +49,50 @@ pub spec fn is_allowed(streets: [Street], junctions: [Position], lane: Lane) -> 
   start = junctions.get(lane.start) else return false
   end = junctions.get(lane.end) else return false
   (start == first and end == second) or (not street.is_one_way and start == second and end == first)
+}
+
+// Whether each of a street's first blocks has a lane in each direction that the street allows.
+spec fn has_lanes(
+  lanes: [Lane],
+  junctions: [Position],
+  index: Int,
+  street: Street,
+  blocks: Int,
+) -> Bool {
+  opaque
+  every block in 0..min(blocks, street.corners.size - 1) {
+    has_lane(lanes, junctions, index, street.corners[block], street.corners[block + 1])
+      and (street.is_one_way
+        or has_lane(lanes, junctions, index, street.corners[block + 1], street.corners[block]))
+  }
+}
+
+spec fn has_lane(
+  lanes: [Lane],
+  junctions: [Position],
+  street: Int,
+  from: Position,
+  to: Position,
+) -> Bool {
+  any lane in lanes {
+    lane.street == street and junctions.get(lane.start) == from and junctions.get(lane.end) == to
+  }
+}
+
+spec fn are_distinct(junctions: [Position]) -> Bool {
+  opaque
+  every j in 0..junctions.size {
+    every i in 0..j { junctions[i] != junctions[j] }
+  }
+}
+
+// Whether a lane's length is that of the line between its ends, rounded down.
+spec fn is_measured(junctions: [Position], lane: Lane) -> Bool {
+  opaque
+  start = junctions.get(lane.start) else return false
+  end = junctions.get(lane.end) else return false
+  square = (end.x - start.x) * (end.x - start.x) + (end.y - start.y) * (end.y - start.y)
+  lane.length * lane.length <= square < (lane.length + 1) * (lane.length + 1)
 }
 
 // Whether the second lane starts at the junction where the first one ends.
@@ -61,8 +111,15 @@ pub fn StreetMap.new(take streets: List<Street>) -> StreetMap {
   var junctions = List<Position>(), lanes = List<Lane>()
   for index, street in streets {
     invariant every lane in lanes { is_allowed(streets, junctions, lane) }
+    invariant every lane in lanes { is_measured(junctions, lane) }
+    invariant are_distinct(junctions)
+    invariant every i in 0..index {
+      has_lanes(lanes, junctions, i, streets[i], streets[i].corners.size - 1)
+    }
 
     for block in 0..street.corners.size - 1 {
+      invariant has_lanes(lanes, junctions, index, street, block)
+
       start = find_or_add(edit junctions, street.corners[block])
       end = find_or_add(edit junctions, street.corners[block + 1])
       length = junctions[start].distance(junctions[end])
@@ -142,6 +199,7 @@ pub fn StreetMap.lanes_toward(self, from: LaneId, to: LaneId) -> List<LaneId> {
     invariant (path.last() else from) < @lanes.size
       and junction == @lanes[path.last() else from].end
     invariant path.is_empty() or connects(@lanes, from, path[0])
+    invariant every i in 1..path.size { connects(@lanes, path[i - 1], path[i]) }
     invariant way_between(@ways, junction, goal) is some(rest)
       and @distance_between(from, to) == length_of(@lanes, path) + rest.length
     decreases way_between(@ways, junction, goal)?.length else 0

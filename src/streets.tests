@@ -80,3 +80,30 @@ test "spots are spread evenly along both lanes of a block" {
   expect map.spots_near(Position { x: -4, y: 3 }, 9) == [0, 5]
   expect map.spots_near(Position { x: -4, y: 3 }, 10) == [0, 1, 4, 5]
 }
+
+type Meters = Int where -400 <= it <= 400
+
+test "spots lie along their lanes, about 10 meters apart and never on a junction" (
+  x: Meters,
+  y: Meters,
+) {
+  corners = [Position { x: 7, y: -3 }, Position { x: 7 + x, y: y - 3 }]
+
+  // A shorter block has no whole meter between its junctions.
+  if corners[0].distance(corners[1]) < 2 { return }
+  map = StreetMap([Street { name: "Any Street", is_one_way: false, corners }])
+  expect map.lanes.size == 2
+  for id, lane in map.lanes {
+    (start, end) = (map.junctions[lane.start], map.junctions[lane.end])
+    spots = map.spots.filter(spot => spot.lane == id)
+    expect spots.size == (lane.length + 9) / 10
+    for i, spot in spots {
+      // Rounding to whole meters moves a spot a little from the middle of its piece.
+      share = (F64(i) + 0.5) / F64(spots.size)
+      expect (F64(spot.position.x - start.x) - share * F64(end.x - start.x)).abs() < 0.501
+      expect (F64(spot.position.y - start.y) - share * F64(end.y - start.y)).abs() < 0.501
+      expect -0.001 < share * F64(lane.length) - F64(spot.offset) < 1.0
+      expect 0 < spot.offset < lane.length
+    }
+  }
+}
