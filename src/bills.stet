@@ -89,7 +89,6 @@ proof fn later_point_is_free(map: StreetMap, points: [Point], point: Point, step
   claim bill(map, points + [point], steps) == bill(map, points, steps)
 
   if steps.last() is some(step) {
-    route.points_in_parts(steps[..steps.size - 1], [step])
     later_point_is_free(map, points, point, steps[..steps.size - 1])
   }
 }
@@ -138,7 +137,6 @@ proof fn leg_is_billed(
   if leg.first() is some(:break_off) {
     after_break = Bill { total: total + 10_000, latest: none }
     drive_is_billed(map, points, steps + [:break_off], after_break, leg[1..], spot, index)
-    prove steps + leg == steps + [:break_off] + leg[1..]
   } else {
     drive_is_billed(map, points, steps, Bill { total, latest: from }, leg, spot, index)
   }
@@ -171,16 +169,6 @@ pub proof fn round_is_billed(
   } by {
     steps = round.agreed + survivor.steps
     spot = survivor.spot
-    prove is_priced(
-      map,
-      parents,
-      point.t - lead.time,
-      point,
-      index,
-      steps,
-      spot,
-      round.cost + survivor.cost,
-    )
     travel = round.cost + survivor.cost - map.spots[spot].squared_distance_to(point.x, point.y)
     if parents.first_where(
       parent => parent.steps.is_prefix_of(steps)
@@ -213,17 +201,6 @@ pub proof fn round_is_billed(
   }
 }
 
-// Before any match, a rival can only have added breaks.
-proof fn nothing_is_cheaper(map: StreetMap, points: [Point], steps: [Step]) {
-  require points_in(steps).size == 0
-  claim bill(map, points, steps) is some(other) and other.latest is none and other.total >= 0
-
-  if steps.last() is some(step) {
-    route.points_in_parts(steps[..steps.size - 1], [step])
-    nothing_is_cheaper(map, points, steps[..steps.size - 1])
-  }
-}
-
 proof fn rival_is_matched(
   map: StreetMap,
   points: [Point],
@@ -245,7 +222,6 @@ proof fn rival_is_matched(
 
   if rival.last() is some(step) {
     start = rival[..rival.size - 1]
-    route.points_in_parts(start, [step])
     if step is :matched(at, spot) {
       prove at == index and points_in(start) == indexes
       earlier = Rival { steps: start }
@@ -297,8 +273,6 @@ pub proof fn start_is_unbeaten(map: StreetMap) {
     if points_in(rival.steps).size == 0 {
       bill(map, [], rival.steps) is some(other) and other.latest is none and other.total >= 0
     }
-  } by {
-    nothing_is_cheaper(map, [], rival.steps)
   }
 }
 
@@ -325,13 +299,5 @@ pub proof fn new_point_changes_no_bill(
       == bill(map, points, confirmed + survivor.steps)
   } by {
     later_point_is_free(map, points, point, confirmed + survivor.steps)
-  }
-
-  prove every rival: Rival {
-    if points_in(rival.steps) == indexes {
-      bill(map, points + [point], rival.steps) == bill(map, points, rival.steps)
-    }
-  } by {
-    later_point_is_free(map, points, point, rival.steps)
   }
 }

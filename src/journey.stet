@@ -101,12 +101,6 @@ pub proof fn final_route_is_cheapest(journey: Journey, rival: [Step]) {
         and bill(journey.map.value, journey.points, rival) is some(other) {
           ours.total <= other.total
         }
-
-  named = Rival { steps: rival }
-  prove if not journey.has_lost_rival
-      and bill(journey.map.value, journey.points, named.steps) is some(other) {
-    bills.do_as_well(journey.survivors, journey.lead, other)
-  }
 }
 
 spec fn are_legal(map: StreetMap, confirmed: [Step], survivors: [Survivor]) -> Bool {
@@ -229,17 +223,4 @@ proof fn round_stays_legal(
   }
 
   claim are_legal(map, confirmed + agreed, survivors)
-
-  prove every survivor in survivors { is_legal(map, confirmed + agreed + survivor.steps) } by {
-    steps = agreed + survivor.steps
-    prove every parent in parents {
-      if parent.steps.is_prefix_of(steps)
-          and route.can_continue(map, :matched(0, parent.spot), steps[parent.steps.size..]) {
-        is_legal(map, confirmed + steps)
-      }
-    } by {
-      route.legal_in_parts(map, confirmed + parent.steps, parent.spot, steps[parent.steps.size..])
-      prove confirmed + steps == confirmed + parent.steps + steps[parent.steps.size..]
-    }
-  }
 }

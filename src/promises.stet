@@ -30,7 +30,6 @@ pub proof fn route_is_sound(journey: Journey, told: [RouteStep], rest: [RouteSte
   claim matched_points(told + rest) == near_streets(journey.map.value, journey.points)
 
   steps = journey.confirmed + journey.unconfirmed()
-  prove shows(journey.map.value, steps, told + rest)
   legal_is_joined_up(journey.map.value, steps, told + rest)
   points_are_shown(journey.map.value, steps, told + rest)
 }

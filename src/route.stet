@@ -45,8 +45,3 @@ pub spec fn points_in(steps: [Step]) -> [Int] {
 pub proof fn points_in_parts(first: [Step], second: [Step]) {
   claim points_in(first + second) == points_in(first) + points_in(second)
 }
-
-pub proof fn legal_in_parts(map: StreetMap, first: [Step], spot: SpotId, second: [Step]) {
-  require is_legal(map, first), ends_at(first, spot), can_continue(map, :matched(0, spot), second)
-  claim is_legal(map, first + second)
-}

@@ -66,6 +66,8 @@ pub fn shortest_ways(junction_count: Size, lanes: [Lane]) -> Ways {
   var ways = List.filled_by(junction_count, start => direct_ways(junction_count, lanes, start))
   for middle in 0..junction_count {
     invariant can_be_followed(junction_count, lanes, ways)
+
+    // Each pass rules out shortcuts through one more junction.
     invariant have_no_shortcut(junction_count, ways, middle)
 
     spec before = ways
@@ -112,7 +114,6 @@ fn take_shortcuts(edit ways: Ways, middle: Size) {
 
   count = ways.size
   for start in 0..count {
-    invariant is_square(count, ways)
     invariant every i in 0..start {
       every j in 0..count { is_improved(old ways, i, middle, j, ways[i][j]) }
     }
@@ -120,14 +121,10 @@ fn take_shortcuts(edit ways: Ways, middle: Size) {
     invariant every i in start..count { ways[i] == (old ways)[i] }
 
     first = ways[start][middle] else continue
-    spec earlier = ways
     for end in 0..count {
-      invariant is_square(count, ways)
-      invariant every i in 0..count { i == start or ways[i] == earlier[i] }
       invariant every j in 0..end { is_improved(old ways, start, middle, j, ways[start][j]) }
       invariant every j in end..count { ways[start][j] == (old ways)[start][j] }
 
-      prove ways[middle][end] == (old ways)[middle][end]
       second = ways[middle][end] else continue
       keep_shorter(edit ways[start][end], Way { ..first, length: first.length + second.length })
     }
