@@ -201,7 +201,9 @@ pub proof fn round_is_billed(
   }
 }
 
-proof fn rival_is_matched(
+// A rival's match of this point extends a route that some parent did as well as. So the survivor at
+// the same spot does as well as the rival.
+proof fn rival_gains_nothing(
   map: StreetMap,
   points: [Point],
   indexes: [Int],
@@ -229,7 +231,7 @@ proof fn rival_is_matched(
         do_as_well(parents, lead, before)
       }
     } else {
-      rival_is_matched(map, points, indexes, parents, lead, index, round, start)
+      rival_gains_nothing(map, points, indexes, parents, lead, index, round, start)
     }
   }
 }
@@ -244,25 +246,25 @@ pub proof fn round_is_unbeaten(
   index: Size,
   round: Round,
 ) {
-  require index < points.size, are_unbeaten(map, points, indexes, parents, lead)
+  require index < points.size, round.survivors.size > 0
   require parents.size == 0 or any parent in parents { parent.cost == 0 }
-  require round.survivors.size > 0, covers(map, round.survivors, points[index])
   require is_fair(map, parents, lead.time, points[index], index, round)
-  claim are_unbeaten(
-    map,
-    points,
-    indexes + [Int(index)],
-    round.survivors,
-    lead.after(round, points[index]),
-  )
+
+  spec next = lead.after(round, points[index])
+  spec applies = are_unbeaten(map, points, indexes, parents, lead)
+    and covers(map, round.survivors, points[index])
+  claim if applies {
+    are_unbeaten(map, points, indexes + [Int(index)], round.survivors, next)
+  }
 
   prove every rival: Rival {
-    if points_in(rival.steps) == indexes + [Int(index)]
+    if applies
+        and points_in(rival.steps) == indexes + [Int(index)]
         and bill(map, points, rival.steps) is some(other) {
-      do_as_well(round.survivors, lead.after(round, points[index]), other)
+      do_as_well(round.survivors, next, other)
     }
   } by {
-    rival_is_matched(map, points, indexes, parents, lead, index, round, rival.steps)
+    rival_gains_nothing(map, points, indexes, parents, lead, index, round, rival.steps)
   }
 }
 

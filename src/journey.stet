@@ -32,6 +32,7 @@ pub type Journey {
   }
   // Nothing that they all agree on is held back.
   claim @survivors.is_empty() or disagree_at_once(@survivors)
+  // The provisional route keeps within its limit.
   claim best_steps(@survivors).size <= 256
   // Each has its true cost, and until a possibility is dropped, no other route does better.
   claim @lead.time == @latest_time
@@ -160,29 +161,15 @@ fn Journey.add_point(edit self, point: Point, edit progress: Progress) {
   @points = proof_only(@points + [point])
   round = take outcome else return progress.strays.push(index)
   proof bills.round_is_billed(@map.value, @points, @confirmed, @survivors, @lead, index, round)
+  proof bills.round_is_unbeaten(@map.value, @points, indexes, @survivors, @lead, index, round)
   @has_lost_rival = proof_only(@has_lost_rival or not covers(@map.value, round.survivors, point))
-  prove if not @has_lost_rival {
-    are_unbeaten(
-      @map.value,
-      @points,
-      indexes + [Int(index)],
-      round.survivors,
-      @lead.after(round, point),
-    )
-  } by {
-    bills.round_is_unbeaten(@map.value, @points, indexes, @survivors, @lead, index, round)
-  }
-
   @lead = proof_only(@lead.after(round, point))
   Round { survivors, agreed, .. } = take round
   prove every survivor in survivors {
-    points_in(@confirmed + agreed + survivor.steps)
-      == near_streets(@map.value, old @points) + [Int(index)]
+    points_in(@confirmed + agreed + survivor.steps) == indexes + [Int(index)]
   } by {
     route.points_in_parts(@confirmed, agreed + survivor.steps)
-    prove every parent in @survivors {
-      points_in(@confirmed) + points_in(parent.steps) == near_streets(@map.value, old @points)
-    }
+    prove every parent in @survivors { points_in(@confirmed) + points_in(parent.steps) == indexes }
   }
 
   proof round_stays_legal(@map.value, @confirmed, @survivors, agreed, survivors, index)
@@ -192,6 +179,7 @@ fn Journey.add_point(edit self, point: Point, edit progress: Progress) {
   progress.confirmed.append(agreed)
 }
 
+// This is the one panic that the claims allow.
 pub fn too_many_points() -> never { panic("a journey has too many points") }
 
 // Returns the rest of the best route, after what's confirmed. Later points may change it, and if

@@ -27,7 +27,7 @@ pub fn handle_connection(edit connection: listener.Connection, map: Frozen<Stree
       and decoded == asked
   }
 
-  // Before the next line is read, that answer is sent. All else that's sent is a last goodbye.
+  // That answer is sent before the next line is read. Nothing else is, until a line is bad.
   claim before listener.Connection.read_line(_, _) {
     listener.Connection.send.calls.size == listener.Connection.read_line.calls.size
   }
