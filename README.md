@@ -71,30 +71,60 @@ spot within 50 meters, and the route with the lowest total cost wins.
 | A break | 10,000 |
 
 A drive can't be faster than 40 meters a second, allowing one second more than the points' times say.
+It takes the shortest legal way, and it's chosen over a break that would cost the same.
 
 ## What's proved, and what's tested
 
-These are proved of the matcher, for any map and any points, whenever it returns an answer:
+These are proved of the replies on a connection, for any map and any requests (src/calls.stet,
+src/replies.stet and src/promises.stet):
 
-- Confirmed steps are only ever added to. Each new possible route is an earlier one with more steps.
-- In the confirmed steps followed by the provisional ones, each street starts where the one before
-  ended, unless there's a break. None goes against a one-way street, and matches never move backward
-  along a block.
+- An update's confirmed steps are just those that come after the ones already sent, so none is
+  revised or repeated. Its provisional steps, or a `finished` reply's, are the rest of the best route.
+- In the confirmed steps followed by that rest, each block starts where the one before ended, unless
+  there's a break. Each is a block of the street that it names, and none goes against a one-way street.
+- That route matches each point that's within 50 meters of a spot, once, in order and by its own
+  number. Each other point is listed as a stray, in the reply to the message that brought it.
 - The same points give the same confirmed and provisional steps, however they were split.
+- A request changes no journey but the one that it names. It's refused in just the three cases above,
+  and then changes nothing.
+- Each line that's decoded as a request is answered once, and that answer is handed to the connection
+  as one line of JSON before the next line is read (src/talk.stet and src/protocol.stet).
+
+These are proved of the matcher, whose steps those replies show (src/journey.stet and
+src/viterbi.stet):
+
 - The steps that are confirmed are exactly those that all of the surviving routes begin with.
-- The route matches each point that's within 50 meters of a spot, once and in order.
+- Each spot near the latest matched point has a surviving route, unless that route disputes a step of
+  the best one that's before its last 256. So no other is dropped, and at most 256 steps are
+  provisional.
+- Every drive is within the speed limit and takes the shortest legal way, and matches never move
+  backward along a block.
+- The final route is the cheapest of all that match the same points to the map's spots, at the prices
+  above, and so has no needless break. This stops holding for a journey once the limit of 256 has
+  dropped one of its routes. The claims have their own copy of the prices, in src/prices.stet.
+- The map has a lane of the right length for each legal direction of each block, streets meet where
+  they share a corner, and a way is found whenever there is one (src/streets.stet and src/ways.stet).
+- Matching always ends, and working out a reply never panics, unless a journey passes 2^48 points.
+
+The proofs assume that memory and time don't run out. A connection that passes its limit on either is
+ended, with its journeys. `stet prove` also lists the assumption that the code which a claim calls
+returns. That's because the claim about splitting runs the matcher again on a journey's points.
 
 These are only tested:
 
-- The final route is the cheapest, and so has no needless break. That's compared with a plain model
-  on random maps, for journeys that don't reach the limit on provisional steps in NOTES.md.
-- That limit, which routes survive, and where the spots are.
+- Where the spots are. The proofs take them as given, so a map with none would keep every rule above
+  by calling each point a stray.
+- That a drive wins a tie with a break. Nothing fixes which of two other equally cheap routes wins,
+  except that it's the same each time.
 - Accuracy. On made-up trips with 10 meters of noise and a point every 1 or 3 seconds, 98% of the
   blocks are right, and on average fewer than five points are waiting to be confirmed.
-- All that's between the matcher and the socket: keeping journeys apart, passing on their points,
-  listing strays and writing steps as JSON. Clients that act at once check the legality and the
-  splitting rules again from their side.
-- The limits, the shutdown, the largest requests and the demo.
+- Which lines count as requests, the names in the JSON, and the goodbyes.
+- That connections don't affect each other. They share only the map, which can't change, and tests
+  have several clients act at once.
+- The limits on lines and names, the shutdown, the largest requests and the demo.
 
-Indexes and arithmetic that aren't proved safe are checked at run time, where a failure would end
-only that connection.
+A plain model checks the cheapest route a second way, on random maps that include long detours.
+
+Building the map isn't proved to succeed, but the town's is built before the server listens. There,
+and in the code that reads and writes a connection, what isn't proved safe is checked at run time. A
+failure on a connection would end only that one.
