@@ -79,9 +79,11 @@ These are proved of the replies on a connection, for any map and any requests (s
 src/replies.stet and src/promises.stet):
 
 - An update's confirmed steps are just those that come after the ones already sent, so none is
-  revised or repeated. Its provisional steps, or a `finished` reply's, are the rest of the best route.
+  revised or repeated. Its provisional steps, or a `finished` reply's, are the rest of the best
+  route.
 - In the confirmed steps followed by that rest, each block starts where the one before ended, unless
-  there's a break. Each is a block of the street that it names, and none goes against a one-way street.
+  there's a break. Each is a block of the street that it names, and none goes against a one-way
+  street.
 - That route matches each point that's within 50 meters of a spot, once, in order and by its own
   number. Each other point is listed as a stray, in the reply to the message that brought it.
 - The same points give the same confirmed and provisional steps, however they were split.

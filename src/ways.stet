@@ -65,6 +65,7 @@ pub fn shortest_ways(junction_count: Size, lanes: [Lane]) -> Ways {
 
   var ways = List.filled_by(junction_count, start => direct_ways(junction_count, lanes, start))
   for middle in 0..junction_count {
+    // Between passes, each way's first lane leads to the start of a shorter way.
     invariant can_be_followed(junction_count, lanes, ways)
 
     // Each pass rules out shortcuts through one more junction.
