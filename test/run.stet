@@ -64,8 +64,8 @@ fn play_many_journeys(port: net.Port) {
   }
 }
 
-// A full connection's journeys are all parked where six streets meet and rivals tie, which takes
-// the most memory. Then one crosses the town with each point, which makes the longest reply.
+// A full connection's journeys are all parked where six streets meet and rivals tie. Then one fills
+// a line, and one crosses the town with each point, which makes the longest reply.
 fn send_the_largest_requests(port: net.Port) {
   socket = net.connect("127.0.0.1", port)
   var connection = listener.wrap_outgoing(socket.id(), 60s)

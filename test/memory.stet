@@ -1,0 +1,65 @@
+// Checks that a server has the memory for all of the clients that it lets in, even if each sends
+// the heaviest journeys that we know. The program's path is in PROGRAM, and a free port is in PORT.
+import exec
+import json
+import net
+import settings
+import tasks
+import server/listener
+import /src/client
+import /src/geometry { Point }
+import /src/protocol { Call, Goodbye, Points }
+
+// A gigabyte is enough for eight connections, and the listener may let in two more.
+const promised_connections = 8
+const client_count = 12
+
+fn main() {
+  program = Env.get("PROGRAM") else panic("PROGRAM isn't set")
+  port = settings.port("PORT") else panic("PORT isn't set")
+  command = exec.any_program(program, ["--listen", "127.0.0.1:{port}"])
+  limit = exec.EnvVar { name: "STET_MEMORY", value: "1G" }
+  start = exec.Start { output: :pipe, error: :inherit, settings: [limit] }
+  :started(server) = exec.start(command, start) else panic("the server didn't start")
+  if Exec.stream(server, :output)?.next() is none { panic("the server didn't start") }
+
+  // They all stay open until the end.
+  sockets = List.filled_by(client_count, _ => net.connect("127.0.0.1", port))
+  were_served = tasks.map_index(client_count, i => fill_connection(sockets[i].id()))
+  served = were_served.count(was_served => was_served)
+  if not (promised_connections <= served < client_count) { panic("{served} clients were served") }
+  _ = exec.stop(server, :term, 10s)
+}
+
+// Returns false if the server says that it's full.
+fn fill_connection(socket: net.ConnId) -> Bool {
+  var connection = listener.wrap_outgoing(socket, 60s)
+  greeting = client.ask(edit connection, :map)
+  if greeting == :goodbye(Goodbye { reason: "the server is full" }) { return false }
+  for i in 0..100 {
+    _ = client.ask(edit connection, :open(Call { journey: "{i}" }))
+    send_points(edit connection, "{i}", circling_points())
+  }
+
+  // Crossing the town with each point makes the longest reply.
+  crossings =
+    List.filled_by(2_400, i => Point { t: 1_000 + 40 * i, x: i % 2 * 800, y: i % 2 * 460 })
+  send_points(edit connection, "0", crossings)
+  true
+}
+
+// These jump around the junction where six blocks meet. The best route stays just within its limit
+// of 256 provisional steps, while its rivals have up to 589. A search found nothing heavier.
+fn circling_points() -> List<Point> {
+  lap = [
+    Point { t: 0, x: 657, y: 143 },
+    Point { t: 1, x: 707, y: 178 },
+    Point { t: 6, x: 627, y: 122 },
+  ]
+  List.filled_by(256, i => Point { ..lap[i % 3], t: i / 3 * 9 + lap[i % 3].t })
+}
+
+fn send_points(edit connection: listener.Connection, journey: Str, points: [Point]) {
+  reply = client.ask(edit connection, :points(Points { journey, points }))
+  if reply is not :update(_) { panic("no update: {json.encode(reply)}") }
+}
