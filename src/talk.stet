@@ -16,6 +16,9 @@ pub const options: listener.Options = listener.Options {
   limits: tasks.Limits { cpu: :per_slice(10s), memory: 128 << 20 },
 }
 
+// The listener lets in as many connections as fit, so none may use the memory of another.
+claim options.limits.memory <= options.memory_per_connection
+
 pub fn handle_connection(edit connection: listener.Connection, map: Frozen<StreetMap>) {
   // A connection has one set of journeys, and each line that it reads is answered once, as written.
   claim Calls.new.calls.size <= 1
