@@ -7,13 +7,15 @@ import ./calls { Calls }
 import ./protocol { Goodbye, Reply, Request, max_line_size }
 import ./streets { StreetMap }
 
-// A journey usually takes a few kilobytes. But one that's parked at a large junction, where rivals
-// tie, takes half a megabyte, and all of a connection's journeys could be like that.
+// A journey usually takes a few kilobytes. But one that lingers at a large junction, where rivals
+// tie, can take half a megabyte, and a connection can have 100 like that (test/memory.stet).
+const memory_per_connection = 64 << 20
+
 pub const options: listener.Options = listener.Options {
   shutdown_timeout: 4s,
   files_per_connection: 0,
-  memory_per_connection: 64 << 20,
-  limits: tasks.Limits { cpu: :per_slice(10s), memory: 128 << 20 },
+  memory_per_connection,
+  limits: tasks.Limits { cpu: :per_slice(10s), memory: memory_per_connection },
 }
 
 // The listener lets in as many connections as fit, so none may use the memory of another.

@@ -245,9 +245,21 @@ fn route_to(
   lane = map.spots[spot].lane
   match origin {
     :start => [:enter(lane), :matched(index, spot)]
-    :break_after(at) => survivors[at].steps + [:break_off, :enter(lane), :matched(index, spot)]
-    :drive_from(at) => survivors[at].steps + drive(map, survivors[at].spot, spot, index)
+    :break_after(at) =>
+      joined(survivors[at].steps, [:break_off, :enter(lane), :matched(index, spot)])
+    :drive_from(at) => joined(survivors[at].steps, drive(map, survivors[at].spot, spot, index))
   }
+}
+
+// Unlike `+`, this leaves no spare room. These lists are nearly all of a journey's memory.
+fn joined(earlier: [Step], leg: [Step]) -> List<Step> {
+  claim result == earlier + leg
+
+  var steps = List<Step>()
+  steps.reserve_exact(earlier.size + leg.size)
+  steps.extend(earlier)
+  steps.extend(leg)
+  steps
 }
 
 fn drive(map: StreetMap, from: SpotId, to: SpotId, index: Size) -> List<Step> {
