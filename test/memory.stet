@@ -10,32 +10,50 @@ import /src/client
 import /src/geometry { Point }
 import /src/protocol { Call, Goodbye, Points }
 
-// A gigabyte is enough for eight connections, and the listener may let in two more.
-const promised_connections = 8
 const client_count = 12
 
 fn main() {
+  serve_heavy_clients("1G", 8)
+  serve_heavy_clients("256M", 2)
+}
+
+// Has each client call `visit`, all at once, and returns how many of them the server let in.
+fn count_served<E>(
+  memory: Literal,
+  cores: Literal,
+  visit: concurrent fn(edit listener.Connection) fails E,
+) -> Int {
   program = Env.get("PROGRAM") else panic("PROGRAM isn't set")
   port = settings.port("PORT") else panic("PORT isn't set")
   command = exec.any_program(program, ["--listen", "127.0.0.1:{port}"])
-  limit = exec.EnvVar { name: "STET_MEMORY", value: "1G" }
-  start = exec.Start { output: :pipe, error: :inherit, settings: [limit] }
+  machine: List<exec.EnvVar> = [
+    exec.EnvVar { name: "STET_MEMORY", value: "{memory}" },
+    exec.EnvVar { name: "STET_CORES", value: "{cores}" },
+  ]
+  start = exec.Start { output: :pipe, error: :inherit, settings: machine }
   :started(server) = exec.start(command, start) else panic("the server didn't start")
   if Exec.stream(server, :output)?.next() is none { panic("the server didn't start") }
 
   // They all stay open until the end.
   sockets = List.filled_by(client_count, _ => net.connect("127.0.0.1", port))
-  were_served = tasks.map_index(client_count, i => fill_connection(sockets[i].id()))
-  served = were_served.count(was_served => was_served)
-  if not (promised_connections <= served < client_count) { panic("{served} clients were served") }
+  were_served = tasks.map_index(client_count, i => {
+    var connection = listener.wrap_outgoing(sockets[i].id(), 60s)
+    greeting = client.ask(edit connection, :map)
+    if greeting == :goodbye(Goodbye { reason: "the server is full" }) { return false }
+    visit(edit connection)
+    true
+  })
+
   _ = exec.stop(server, :term, 10s)
+  were_served.count(was_served => was_served)
 }
 
-// Returns false if the server says that it's full.
-fn fill_connection(socket: net.ConnId) -> Bool {
-  var connection = listener.wrap_outgoing(socket, 60s)
-  greeting = client.ask(edit connection, :map)
-  if greeting == :goodbye(Goodbye { reason: "the server is full" }) { return false }
+fn serve_heavy_clients(memory: Literal, room: Int) {
+  served = count_served(memory, "4", (edit connection) => fill_connection(edit connection))
+  if not (room <= served < client_count) { panic("{served} clients were served") }
+}
+
+fn fill_connection(edit connection: listener.Connection) {
   for i in 0..100 {
     _ = client.ask(edit connection, :open(Call { journey: "{i}" }))
     send_points(edit connection, "{i}", circling_points())
@@ -45,7 +63,6 @@ fn fill_connection(socket: net.ConnId) -> Bool {
   crossings =
     List.filled_by(2_400, i => Point { t: 1_000 + 40 * i, x: i % 2 * 800, y: i % 2 * 460 })
   send_points(edit connection, "0", crossings)
-  true
 }
 
 // These jump around the junction where six blocks meet. The best route stays just within its limit
