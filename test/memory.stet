@@ -13,6 +13,10 @@ import /src/protocol { Call, Goodbye, Points }
 const client_count = 12
 
 fn main() {
+  expect_room_for("128M", 1)
+  expect_room_for("256M", 2)
+  expect_room_for("700M", 5)
+  expect_room_for("1G", 8)
   serve_heavy_clients("1G", 8)
   serve_heavy_clients("256M", 2)
 }
@@ -48,9 +52,20 @@ fn count_served<E>(
   were_served.count(was_served => was_served)
 }
 
+// Half of the memory is for connections, at 64 MiB each, however many cores there are.
+fn expect_room_for(memory: Literal, room: Int) {
+  core_counts: List<Literal> = ["1", "3", "16"]
+  for cores in core_counts {
+    served = count_served(memory, cores, _ => {})
+    if served != room {
+      panic("{memory} and {cores} cores served {served} clients, not {room}")
+    }
+  }
+}
+
 fn serve_heavy_clients(memory: Literal, room: Int) {
   served = count_served(memory, "4", (edit connection) => fill_connection(edit connection))
-  if not (room <= served < client_count) { panic("{served} clients were served") }
+  if served != room { panic("{served} clients were served") }
 }
 
 fn fill_connection(edit connection: listener.Connection) {
