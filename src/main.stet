@@ -20,12 +20,17 @@ fn main() {
   Options { listen: address } = cli.read<Options>("snap")
   map = Frozen.of(StreetMap(town.all_streets))
 
+  // By default, the listener lets in a few more clients than there's memory for, and at least one
+  // on each core.
+  room = talk.options.effective_max_connections()
+  options = listener.Options { ..talk.options, max_connections: room }
+
   // Connections share nothing that changes, so every core serves its own.
-  cores.each(cores.count(), _ => {
+  cores.each(min(cores.count(), room), _ => {
     has_listened = listener.serve(
       address.host,
       address.port,
-      talk.options,
+      options,
       port => Console.line("listening on {address.line_with_port(port)}"),
       connection => talk.handle_connection(edit connection, map),
       talk.send_goodbye,
