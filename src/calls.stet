@@ -13,7 +13,8 @@ pub const max_journeys = 100
 // This is about a millisecond's work, after which the core's other connections get a turn.
 const points_per_turn = 64
 
-pub type Calls { map: Frozen<StreetMap>, journeys: Map<Text, Journey> = Map() }
+// This can't be copied, so a connection can't go back to a state from before one of its replies.
+pub unique type Calls { map: Frozen<StreetMap>, journeys: Map<Text, Journey> = Map() }
   claim @journeys.size <= 100
   claim every _, open in @journeys { identical(open.map, @map) }
 

@@ -44,6 +44,16 @@ pub fn handle_connection(edit connection: listener.Connection, map: Frozen<Stree
         and bytes == reply.line().bytes)
   }
 
+  // It never hangs up on a good request. It only ends after a bad line, or a failure to read or
+  // send, and not before it has tried to reply to each line that it read.
+  claim if succeeds {
+    json.decode_strict<Request> failed _
+  } else {
+    listener.Connection.read_line failed _ or listener.Connection.send failed _
+  }
+
+  claim after listener.Connection.read_line(_, _) returned _ { listener.Connection.send called }
+
   var open_calls = Calls(map)
   loop {
     invariant Calls.answer.calls.size == listener.Connection.read_line.calls.size
