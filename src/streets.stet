@@ -38,6 +38,9 @@ pub type StreetMap {
   claim are_distinct(@junctions)
   claim every lane in @lanes { is_measured(@junctions, lane) }
   claim every spot in @spots { spot.lane < @lanes.size }
+  // Each spot is on its lane, and no part of a lane is far from one.
+  claim every spot in @spots { is_on_lane(@junctions, @lanes, spot) }
+  claim every id, lane in @lanes { has_spots(@spots, id, lane.length) }
   claim are_shortest(@junctions.size, @lanes, @ways)
 
 // Whether a lane joins two neighboring corners of its street, in a direction that the street
@@ -95,6 +98,30 @@ spec fn is_measured(junctions: [Position], lane: Lane) -> Bool {
   lane.length * lane.length <= square < (lane.length + 1) * (lane.length + 1)
 }
 
+// Whether a spot's position is `offset` meters along its lane, to within 2 meters east and north.
+spec fn is_on_lane(junctions: [Position], lanes: [Lane], spot: Spot) -> Bool {
+  opaque
+  lane = lanes.get(spot.lane) else return false
+  start = junctions.get(lane.start) else return false
+  end = junctions.get(lane.end) else return false
+  spot.offset < lane.length
+    and is_share(spot.position.x - start.x, end.x - start.x, spot.offset, lane.length)
+    and is_share(spot.position.y - start.y, end.y - start.y, spot.offset, lane.length)
+}
+
+// Whether `moved` is within 2 of `span * offset / length`.
+spec fn is_share(moved: Int, span: Int, offset: Int, length: Int) -> Bool {
+  (moved - 2) * length <= span * offset <= (moved + 2) * length
+}
+
+// Whether each of a lane's first meters, up to `last`, is at most 5 meters from one of its spots.
+spec fn has_spots(spots: [Spot], lane: Int, last: Int) -> Bool {
+  opaque
+  every meter in 0..=last {
+    any spot in spots { spot.lane == lane and meter - 5 <= spot.offset <= meter + 5 }
+  }
+}
+
 // Whether the second lane starts at the junction where the first one ends.
 pub spec fn connects(lanes: [Lane], first: LaneId, second: LaneId) -> Bool {
   first < lanes.size and second < lanes.size and lanes[first].end == lanes[second].start
@@ -137,17 +164,89 @@ pub fn StreetMap.new(take streets: List<Street>) -> StreetMap {
 // Cuts each lane into equal pieces, and puts a spot in the middle of each. None is on a junction,
 // where it would be on several streets at once.
 fn place_spots(junctions: [Position], lanes: [Lane]) -> List<Spot> {
+  proved require every lane in lanes { is_measured(junctions, lane) }
+  claim every spot in result { is_on_lane(junctions, lanes, spot) }
+  claim every id, lane in lanes { has_spots(result, id, lane.length) }
+
   var spots = List<Spot>()
   for id, lane in lanes {
+    invariant every spot in spots { is_on_lane(junctions, lanes, spot) }
+    invariant every i in 0..id { has_spots(spots, i, lanes[i].length) }
+
     count = lane.length.ceil_div(max_spot_spacing)
     for piece in 0..count {
+      invariant every spot in spots { is_on_lane(junctions, lanes, spot) }
+      invariant every i in 0..id { has_spots(spots, i, lanes[i].length) }
+      invariant piece == 0 or has_spots(spots, id, lane.length * piece / count)
+
       offset = lane.length * (2 * piece + 1) / (2 * count)
-      position = junctions[lane.start].part_way_to(junctions[lane.end], 2 * piece + 1, 2 * count)
+      (start, end) = (junctions[lane.start], junctions[lane.end])
+      position = start.part_way_to(end, 2 * piece + 1, 2 * count)
+      proof middle_is_near_ends(lane.length, piece, count)
+      proof part_way_is_on_line(start, end, lane.length, 2 * piece + 1, 2 * count)
       spots.push(Spot { lane: id, offset, position })
     }
   }
 
   spots
+}
+
+proof fn middle_is_near_ends(length: Int, piece: Int, count: Int) {
+  require 0 <= piece < count, 1 <= length <= 10 * count
+
+  spec offset = length * (2 * piece + 1) / (2 * count)
+  claim offset < length
+  claim offset - 5 <= length * piece / count and length * (piece + 1) / count <= offset + 5
+}
+
+proof fn part_way_is_on_line(
+  start: Position,
+  end: Position,
+  length: Size,
+  parts: Size,
+  whole: Size,
+) {
+  require parts <= whole, whole >= 1
+  require start.squared_distance(end) < (length + 1) * (length + 1)
+
+  spec position = start.part_way_to(end, parts, whole)
+  claim is_share(position.x - start.x, end.x - start.x, length * parts / whole, length)
+  claim is_share(position.y - start.y, end.y - start.y, length * parts / whole, length)
+
+  rounding_is_small(
+    position.x - start.x,
+    end.x - start.x,
+    length * parts / whole,
+    length,
+    parts,
+    whole,
+  )
+  rounding_is_small(
+    position.y - start.y,
+    end.y - start.y,
+    length * parts / whole,
+    length,
+    parts,
+    whole,
+  )
+}
+
+// `moved` and `offset` are the same share of `span` and of `length`, each rounded by at most 1.
+proof fn rounding_is_small(
+  moved: Int,
+  span: Int,
+  offset: Int,
+  length: Int,
+  parts: Int,
+  whole: Int,
+) {
+  require whole >= 1, -length <= span <= length
+  require -whole <= moved * whole - span * parts <= whole
+  require -whole <= offset * whole - length * parts <= whole
+  claim is_share(moved, span, offset, length)
+
+  prove -whole * length <= (moved * whole - span * parts) * length <= whole * length
+  prove -whole * length <= (offset * whole - length * parts) * span <= whole * length
 }
 
 fn find_or_add(edit junctions: List<Position>, corner: Position) -> Size {
