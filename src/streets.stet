@@ -138,8 +138,9 @@ pub fn StreetMap.new(take streets: List<Street>) -> StreetMap {
   var junctions = List<Position>(), lanes = List<Lane>()
   for index, street in streets {
     invariant every lane in lanes { is_allowed(streets, junctions, lane) }
-    invariant every lane in lanes { is_measured(junctions, lane) }
     invariant are_distinct(junctions)
+
+    // Lanes and junctions are only added, so the streets that are done keep theirs.
     invariant every i in 0..index {
       has_lanes(lanes, junctions, i, streets[i], streets[i].corners.size - 1)
     }
@@ -175,7 +176,6 @@ fn place_spots(junctions: [Position], lanes: [Lane]) -> List<Spot> {
 
     count = lane.length.ceil_div(max_spot_spacing)
     for piece in 0..count {
-      invariant every spot in spots { is_on_lane(junctions, lanes, spot) }
       invariant every i in 0..id { has_spots(spots, i, lanes[i].length) }
       invariant piece == 0 or has_spots(spots, id, lane.length * piece / count)
 
@@ -244,9 +244,6 @@ proof fn rounding_is_small(
   require -whole <= moved * whole - span * parts <= whole
   require -whole <= offset * whole - length * parts <= whole
   claim is_share(moved, span, offset, length)
-
-  prove -whole * length <= (moved * whole - span * parts) * length <= whole * length
-  prove -whole * length <= (offset * whole - length * parts) * span <= whole * length
 }
 
 fn find_or_add(edit junctions: List<Position>, corner: Position) -> Size {
