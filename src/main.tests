@@ -155,12 +155,21 @@ test "a connection can have 100 journeys open" with scenarios {
   })
 }
 
+test "a name may have 1 to 64 bytes, of any characters" with scenarios {
+  name = each("v", "v".repeat(64), "é".repeat(32), `\n\"`)
+  with_server(() => {
+    expect ask("a", open_van.replace("van", name)) == van_opened.replace("van", name)
+  })
+}
+
 test "a bad name or a bad point is a bad request" with scenarios {
   with_server(() => {
     request = each(
       open_van.replace("van", ""),
       open_van.replace("van", "v".repeat(65)),
+      open_van.replace("van", "é".repeat(33)),
       van_points(`{"t":0,"x":3.5,"y":0}`),
+      van_points(`{"t":0,"x":3.0,"y":0}`),
       van_points(`{"x":3,"y":0}`),
     )
     expect ask("a", request).starts_with(`{"type":"goodbye","reason":"bad request: `)

@@ -28,6 +28,16 @@ test "a corner costs its detour, and a U-turn has a price of its own" {
   expect travel_cost(map, from, spot_at(map, 65, 0, (0, 0)), 19) is none
 }
 
+test "a longer drive only turns around at a junction, and pays just its detour" {
+  map = StreetMap(town.all_streets)
+  from = spot_at(map, 145, 0, (250, 0))
+  behind = spot_at(map, 115, 0, (0, 0))
+
+  // The drive is 105 + 120 + 15 meters, and the line is 30.
+  expect travel_cost(map, from, behind, 240) == 300 + 2_100
+  expect travel_cost(map, from, behind, 239) is none
+}
+
 test "going back along a one-way street means driving around the block" {
   map = StreetMap(town.all_streets)
   from = spot_at(map, 65, 110, (130, 110))

@@ -50,6 +50,21 @@ test "the way back to a one-way lane goes around the block" {
 
 expect way_in_town("Ferry Pier to 380,-60", "Island Pier to 460,-280") is none
 
+// A corner that's off by a meter would leave two streets unjoined, though they'd seem to meet.
+test "no two of the town's junctions nearly meet, and only the water cuts a lane off" {
+  map = StreetMap(town.all_streets)
+  for i, junction in map.junctions {
+    for other in map.junctions[..i] { expect junction.distance(other) >= 20 }
+  }
+
+  on_island = map.lanes.map(lane => map.junctions[lane.start].y < -200)
+  for from in 0..map.lanes.size {
+    for to in 0..map.lanes.size {
+      expect (map.distance_between(from, to) is none) == (on_island[from] != on_island[to])
+    }
+  }
+}
+
 test "every way in town is joined up, and is as short as Dijkstra's algorithm finds" {
   map = StreetMap(town.all_streets)
   edges: List<(Int, Int)> = map.lanes.map(lane => (Int(lane.start), Int(lane.end)))
