@@ -4,7 +4,24 @@
 - **What if the possibilities never agree?** A vehicle that's parked on a two-way street could be
   facing either way for hours. SPEC.md confirms a stretch only on agreement, and a server can't hold
   an unlimited backlog. So when the provisional route would pass 256 steps, the possibilities that
-  disagree with its oldest steps stop surviving, and the rest then agree.
+  disagree with its oldest steps stop surviving, and the rest then agree. That can confirm the wrong
+  street. Park for 300 points at (815, 375), between Station Road and Depot Lane, and then drive
+  down Depot Lane: Station Road is confirmed, and a detour or a break follows. After 200 points the
+  route is just Depot Lane. The alternative is to refuse a journey's points once it reaches the
+  limit.
+- **Should a stopped vehicle be allowed to drift backward?** Matches only move forward, so the noise
+  of a long stop is read as U-turns, or as laps of the roundabout. With 10 meters of noise and a
+  point each second, about 1% of one-minute stops gain blocks that weren't driven, 17% of
+  four-minute ones, and most that last an hour. The alternative is to let a match slip back a little
+  along its block.
+- **Should turning around cost the same everywhere?** On a longer drive, it's free at a junction and
+  impossible elsewhere. A vehicle that turns in mid-block and leaves it before its next point is
+  judged as if it had driven to the far end, which can invent blocks or, at high speed, cause a
+  break. With exact readings, that's under 1% of such turns. The alternative is to price turns in
+  the ways.
+- **How many clients should it serve?** Each connection has room for 100 of the heaviest journeys,
+  so a gigabyte serves eight, and eight that do almost nothing can keep the rest out. The
+  alternative is to allow fewer journeys on each.
 - **Which streets?** SPEC.md names no map, so the server has one made-up town. Positions are whole
   meters east and north, and times are whole seconds.
 
@@ -24,12 +41,14 @@
   it. Equal times are fine. A stray's time is ignored.
 - A stray doesn't break the route by itself. The drive is judged between the points around it.
 - A wild reading that lands near some other street is matched there, with a detour or breaks.
-- A route begins and ends partway along its first and last blocks. Where a block is followed by its
-  own reverse and then a match, the vehicle turned around without driving on to the junction.
+- A route begins and ends partway along its first and last blocks. Where the only step between two
+  matches is the reverse of the first one's block, the vehicle turned around somewhere on that
+  block. Any other block is driven to its end before the next is entered, unless there's a break.
 - A journey ends with its connection, and can't be resumed. Its name can be used again once it has
   finished.
 - A refused `open` leaves the journey that already has that name as it was.
-- An unknown field or a fractional number makes a line a bad request, which ends all of the
-  connection's journeys.
-- A connection that's silent for a minute, or open during a shutdown, gets a `goodbye` and is closed,
-  even if it has open journeys.
+- An unknown field, or a number with a point or an exponent (even `3.0`), makes a line a bad
+  request, which ends all of the connection's journeys.
+- A last line that has no line ending gets no reply.
+- A connection that's silent for a minute, or open during a shutdown, gets a `goodbye` and is
+  closed, even if it has open journeys.

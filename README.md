@@ -18,7 +18,8 @@ The demo makes up four journeys, plays them over one connection, and prints line
 `ferry confirmed: The Circus (then perhaps South Parade)`. Open the picture in a browser to watch
 the routes grow. `--journeys` and `--seed` make up others. The town is in src/town.stet.
 
-The server has no sign-in or encryption, and saves nothing.
+The server has no sign-in or encryption, and saves nothing. It takes one connection for each 128 MB
+of memory, so eight on a gigabyte, and tells any further client that it's full.
 
 ## The protocol
 
@@ -40,7 +41,7 @@ A route is a list of steps. Add each reply's `confirmed` steps to those that you
 
 - `street`: the vehicle drives along one block, in the direction `from` one corner `to` the next.
 - `match`: it was `at` this place on that block for the given `point`.
-- `break`: no plausible legal drive leads to what follows, so the route starts again.
+- `break`: the scoring below finds no plausible drive to what follows, so the route starts again.
 
 This van takes the ferry:
 
@@ -67,11 +68,13 @@ spot within 50 meters, and the route with the lowest total cost wins.
 | A point that's d meters from its spot | d² |
 | Staying still, or driving on along the same block | 0 |
 | Driving to another block, or around to the same one | 300, and 10 for each meter more than a straight line |
-| A U-turn on a two-way block | 1,500 |
+| A U-turn between two matches on the same two-way block | 1,500 |
 | A break | 10,000 |
 
-A drive can't be faster than 40 meters a second, allowing one second more than the points' times say.
-It takes the shortest legal way, and it's chosen over a break that would cost the same.
+A drive can't be faster than 40 meters a second, allowing one second more than the points' times
+say. It's chosen over a break that would cost the same. A drive to another block, or around to the
+same one, goes to the end of its block and takes the shortest legal way from there. So it can only
+turn around at a junction, where that costs no more than the detour.
 
 ## What's proved, and what's tested
 
@@ -85,44 +88,53 @@ src/replies.stet and src/promises.stet):
   there's a break. Each is a block of the street that it names, and none goes against a one-way
   street.
 - That route matches each point that's within 50 meters of a spot, once, in order and by its own
-  number. Each other point is listed as a stray, in the reply to the message that brought it.
+  number. Each other point is listed as a stray, in the reply to the message that brought it. So is
+  any with a coordinate beyond 1,000 km, where maps end.
 - The same points give the same confirmed and provisional steps, however they were split.
-- A request changes no journey but the one that it names. It's refused in just the three cases above,
-  and then changes nothing.
-- Each line that's decoded as a request is answered once, and that answer is handed to the connection
-  as one line of JSON before the next line is read (src/talk.stet and src/protocol.stet).
+- A request changes no journey but the one that it names. It's refused in just the three cases
+  above, and then changes nothing.
+- Each line that's decoded as a request is answered once, and that answer is handed to the
+  connection as one line of JSON before the next line is read. The handler only hangs up after a bad
+  line, or when reading or sending fails (src/talk.stet and src/protocol.stet).
 
 These are proved of the matcher, whose steps those replies show (src/journey.stet and
 src/viterbi.stet):
 
 - The steps that are confirmed are exactly those that all of the surviving routes begin with.
-- Each spot near the latest matched point has a surviving route, unless that route disputes a step of
-  the best one that's before its last 256. So no other is dropped, and at most 256 steps are
+- Each spot near the latest matched point has a surviving route, unless that route disputes a step
+  of the best one that's before its last 256. So no other is dropped, and at most 256 steps are
   provisional.
-- Every drive is within the speed limit and takes the shortest legal way, and matches never move
-  backward along a block.
-- The final route is the cheapest of all that match the same points to the map's spots, at the prices
-  above, and so has no needless break. This stops holding for a journey once the limit of 256 has
-  dropped one of its routes. The claims have their own copy of the prices, in src/prices.stet.
+- Every drive is within the speed limit and takes the shortest legal way from the end of its first
+  block, and matches never move backward along a block.
+- The final route is the cheapest of all that match the same points to the map's spots, at the
+  prices above. This stops holding for a journey once the limit of 256 has dropped one of its
+  routes. The claims have their own copy of the prices, in src/prices.stet.
 - The map has a lane of the right length for each legal direction of each block, streets meet where
-  they share a corner, and a way is found whenever there is one (src/streets.stet and src/ways.stet).
+  they share a corner, and a way is found whenever there is one (src/streets.stet and
+  src/ways.stet).
+- Each meter of each lane has a spot within 5 meters along it. A spot's position is that place on
+  its lane, to within 2 meters east and north.
 - Matching always ends, and working out a reply never panics, unless a journey passes 2^48 points.
 
-The proofs assume that memory and time don't run out. A connection that passes its limit on either is
-ended, with its journeys. `stet prove` also lists the assumption that the code which a claim calls
-returns. That's because the claim about splitting runs the matcher again on a journey's points.
+The proofs assume that memory and time don't run out. A connection that passes its limit on either
+is ended, with its journeys. Its limit on memory is proved to be no more than is set aside for it.
+`stet prove` also lists the assumption that the code which a claim calls returns. That's because the
+claim about splitting runs the matcher again on a journey's points.
 
 These are only tested:
 
-- Where the spots are. The proofs take them as given, so a map with none would keep every rule above
-  by calling each point a stray.
+- That spots are evenly spread and never on a junction, and that the town's streets join up.
 - That a drive wins a tie with a break. Nothing fixes which of two other equally cheap routes wins,
   except that it's the same each time.
 - Accuracy. On made-up trips with 10 meters of noise and a point every 1 or 3 seconds, 98% of the
-  blocks are right, and on average fewer than five points are waiting to be confirmed.
+  blocks are right, and on average fewer than five points are waiting to be confirmed. Those trips
+  never stop or turn around. NOTES.md says how trips that do fare.
 - Which lines count as requests, the names in the JSON, and the goodbyes.
 - That connections don't affect each other. They share only the map, which can't change, and tests
   have several clients act at once.
+- That the server lets in only the connections that it has memory for, and that 100 journeys fit in
+  a connection's 64 MiB. The heaviest that we know take about 50 (test/memory.stet). No claim bounds
+  the length of the best route's rivals, so there may be heavier ones.
 - The limits on lines and names, the shutdown, the largest requests and the demo.
 
 A plain model checks the cheapest route a second way, on random maps that include long detours.
