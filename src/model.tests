@@ -11,6 +11,10 @@ import ./streets { Spot, Street, StreetMap }
 type GridLine = Int where 0 <= it <= 3
 data Block { from: (GridLine, GridLine), to: (GridLine, GridLine), is_one_way: Bool }
 
+// A round's work is the square of the spots in range, so hundreds of overlapping blocks take
+// minutes.
+type Blocks = List<Block> where it.size <= 40
+
 // A reading's time is relative to the one before. It may go backward, or be off the map.
 type Seconds = Int where -1 <= it <= 12
 type Meters = Int where -70 <= it <= 250
@@ -126,7 +130,7 @@ fn run(map: Frozen<StreetMap>, messages: [List<Point>]) -> (List<Step>, List<Siz
 }
 
 test "confirming early loses nothing: the final route is the cheapest of all" (
-  blocks: List<Block>,
+  blocks: Blocks,
   readings: List<Reading>,
 ) {
   map = map_of(blocks)
@@ -171,7 +175,7 @@ test "a drive is chosen over a break until it costs more than 10,000" {
 }
 
 test "each point is matched once and in order, unless no street is near it" (
-  blocks: List<Block>,
+  blocks: Blocks,
   readings: List<Reading>,
 ) {
   map = map_of(blocks)
@@ -183,7 +187,7 @@ test "each point is matched once and in order, unless no street is near it" (
     == indexes.filter(i => not strays.has(i))
 }
 
-test "how the points are split changes nothing" (blocks: List<Block>, readings: List<Reading>) {
+test "how the points are split changes nothing" (blocks: Blocks, readings: List<Reading>) {
   map = map_of(blocks)
   points = points_of(readings)
   var messages: List<List<Point>> = [[]]
