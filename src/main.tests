@@ -298,3 +298,56 @@ test "even a reversed or shuffled track gets a route that can be driven" with sc
     }
   })
 }
+
+fn reading(t: Int, x: Int, y: Int) -> List<Point> { [Point { t, x, y }] }
+
+fn each_second(first: Int, last: Int, x: Int, y: Int) -> List<Point> {
+  List.filled_by(last - first + 1, i => Point { t: first + i, x, y })
+}
+
+// Returns a new journey's final route, which has to be the same however its points are split.
+fn route_for(points: List<Point>) -> List<RouteStep> {
+  routes = final_routes("a", [points], points.size)
+  for batch_size in [1, 7] { expect final_routes("a", [points], batch_size) == routes }
+  routes[0]
+}
+
+// Lists every step but the matches.
+fn blocks_of(steps: [RouteStep]) -> List<Text> {
+  steps.filter_map(step => match step {
+    :street(Block { name, from, to }) => "{name} {from.x},{from.y} to {to.x},{to.y}"
+    :matched(_) => none
+    :break_off => "BREAK"
+  })
+}
+
+fn matches_of(steps: [RouteStep]) -> List<Position> {
+  steps.filter_map(step => if step is :matched(found) { found.at } else { none })
+}
+
+test "a stop whose readings drift backward makes no U-turn" with scenarios {
+  stop = each_second(6, 45, 85, 0) + each_second(46, 85, 65, 0)
+  with_server(() => {
+    steps = route_for(reading(0, 25, 0) + stop + reading(90, 115, 0))
+    expect blocks_of(steps) == ["Harbor Road 0,0 to 130,0"]
+    expect matches_of(steps)[1..=80] == List.filled(80, Position { x: 85, y: 0 })
+  })
+}
+
+test "a stop on a one-way street makes no break" with scenarios {
+  stop = each_second(6, 65, 85, 110) + each_second(66, 125, 65, 110)
+  with_server(() => {
+    steps = route_for(reading(0, 25, 110) + stop + reading(130, 115, 110))
+    expect blocks_of(steps) == ["Baker Street 0,110 to 130,110"]
+    expect matches_of(steps)[1..=120] == List.filled(120, Position { x: 85, y: 110 })
+  })
+}
+
+test "a stop at a junction doesn't go up the side street" with scenarios {
+  stop = each_second(6, 35, 245, 0) + each_second(36, 55, 250, 24)
+  with_server(() => {
+    steps = route_for(reading(0, 185, 0) + stop + reading(62, 305, 4))
+    expect blocks_of(steps) == ["Harbor Road 130,0 to 250,0", "Harbor Road 250,0 to 380,10"]
+    expect matches_of(steps)[1..=50] == List.filled(50, Position { x: 245, y: 0 })
+  })
+}
