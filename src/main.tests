@@ -351,3 +351,42 @@ test "a stop at a junction doesn't go up the side street" with scenarios {
     expect matches_of(steps)[1..=50] == List.filled(50, Position { x: 245, y: 0 })
   })
 }
+
+// Drives to (85, 0) on Harbor Road by t = 6, has these points, and drives on along the same block.
+// Returns each match's x.
+fn matched_xs(between: List<Point>) -> List<Int> {
+  steps = route_for(reading(0, 25, 0) + reading(6, 85, 0) + between + reading(30, 115, 0))
+  expect blocks_of(steps) == ["Harbor Road 0,0 to 130,0"]
+  matches_of(steps).map(at => Int(at.x))
+}
+
+fn copies(count: Int, x: Int) -> List<Point> { List.filled(count, Point { t: 26, x, y: 0 }) }
+
+// What `matched_xs` returns if all of the `count` matches between its first and last are at x.
+fn all_at(x: Int, count: Int) -> List<Int> { [25] + List.filled(count, x) + [115] }
+
+test "a point stands if one that's 20 seconds earlier is within 25 meters" with scenarios {
+  with_server(() => {
+    expect matched_xs(reading(26, 65, 0)) == [25, 85, 85, 115]
+    expect matched_xs(reading(25, 65, 0)) == [25, 75, 75, 115]
+    expect matched_xs(reading(26, 60, 0)) == [25, 85, 85, 115]
+    expect matched_xs(reading(26, 59, 0)) == [25, 75, 75, 115]
+  })
+}
+
+test "only the last 60 matched points can make a point stand" with scenarios {
+  with_server(() => {
+    expect matched_xs(copies(59, 80) + reading(26, 65, 0)) == all_at(85, 61)
+    expect matched_xs(copies(59, 80) + reading(26, 80, -200) + reading(26, 65, 0)) == all_at(85, 61)
+    expect matched_xs(copies(60, 80) + reading(26, 65, 0)) == all_at(75, 62)
+  })
+}
+
+test "a standing point pays 10 more to stay than at its nearest spot, and may move on"
+    with scenarios {
+  with_server(() => {
+    expect matched_xs(copies(9, 75)) == all_at(85, 10)
+    expect matched_xs(copies(11, 75)) == all_at(75, 12)
+    expect matched_xs(reading(26, 95, 0)) == [25, 85, 95, 115]
+  })
+}

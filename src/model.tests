@@ -6,6 +6,7 @@ import ./geometry { Point, Position }
 import ./journey { Journey }
 import ./route { Step }
 import ./streets { Spot, Street, StreetMap }
+import ./town
 
 // Corners are on a grid of four by four, so that streets often meet, cross and overlap.
 type GridLine = Int where 0 <= it <= 3
@@ -62,6 +63,25 @@ fn is_near(spot: Spot, point: Point) -> Bool {
   squared_distance(spot.position, point.x, point.y) <= 50 * 50
 }
 
+// `matched` is all the points before this one, apart from strays.
+fn is_standing(matched: [Point], point: Point) -> Bool {
+  matched.last_items(60).any(earlier => {
+    (earlier.x - point.x).pow(2) + (earlier.y - point.y).pow(2) <= 25 * 25
+      and point.t - earlier.t >= 20
+  })
+}
+
+// The most that a point costs if it stays. Only a standing point has such a limit.
+fn staying_limit(map: StreetMap, matched: [Point], point: Point) -> Int? {
+  if not is_standing(matched, point) { return none }
+  map.spots.map(spot => squared_distance(spot.position, point.x, point.y) + 10).min()
+}
+
+fn match_cost(spot: Spot, point: Point, stays: Bool, limit: Int?) -> Int {
+  cost = squared_distance(spot.position, point.x, point.y)
+  if stays and limit is some(most) { min(cost, most) } else { cost }
+}
+
 // The lowest cost of any route, worked out with the whole journey in hand.
 fn lowest_cost(map: StreetMap, points: [Point]) -> Int {
   edges: List<(Int, Int)> = map.lanes.map(lane => (Int(lane.start), Int(lane.end)))
@@ -69,20 +89,25 @@ fn lowest_cost(map: StreetMap, points: [Point]) -> Int {
   lengths = map.lanes.map(lane => u32(lane.length))
   from_lane = map.lanes.map(lane => network.shortest_paths([lane.end], lengths))
 
-  var ends = List<(Spot, Int)>(), time = 0
+  var ends = List<(Spot, Int)>(), time = 0, matched = List<Point>()
   for point in points {
     near = map.spots.filter(spot => is_near(spot, point))
     if near.is_empty() { continue }
+    limit = staying_limit(map, matched, point)
     ends = near.map(to => {
+      afresh = squared_distance(to.position, point.x, point.y)
       totals = ends.map(((from, total)) => {
         between = from_lane[from.lane].cost(map.lanes[to.lane].start)
-        total + min(drive_cost(map, from, to, between, point.t - time) else 10_000, 10_000)
+        by_break = total + 10_000 + afresh
+        drive = drive_cost(map, from, to, between, point.t - time) else return by_break
+        min(total + drive + match_cost(to, point, from == to, limit), by_break)
       })
 
-      (to, (totals.min() else 0) + squared_distance(to.position, point.x, point.y))
+      (to, totals.min() else afresh)
     })
 
     time = point.t
+    matched.push(point)
   }
 
   ends.map(((_, total)) => total).min() else 0
@@ -90,7 +115,7 @@ fn lowest_cost(map: StreetMap, points: [Point]) -> Int {
 
 // The cost of a route, going by the lanes that it lists.
 fn cost_of(map: StreetMap, points: [Point], steps: [Step]) -> Int {
-  var total = 0, previous: (Spot, Int)? = none, entered = List<Int>()
+  var total = 0, previous: (Spot, Int)? = none, entered = List<Int>(), matched = List<Point>()
   for step in steps {
     match step {
       :break_off => {
@@ -101,7 +126,8 @@ fn cost_of(map: StreetMap, points: [Point], steps: [Step]) -> Int {
       :matched(index, id) => {
         spot = map.spots[id]
         point = points[index]
-        total += squared_distance(spot.position, point.x, point.y)
+        stays = entered.is_empty() and previous is some((from, _)) and from == spot
+        total += match_cost(spot, point, stays, staying_limit(map, matched, point))
         if previous is some((from, time)) {
           _ = entered.pop()
           total += drive_cost(map, from, spot, entered.sum(), point.t - time)
@@ -110,6 +136,7 @@ fn cost_of(map: StreetMap, points: [Point], steps: [Step]) -> Int {
 
         previous = (spot, point.t)
         entered.clear()
+        matched.push(point)
       }
     }
   }
@@ -136,6 +163,24 @@ test "confirming early loses nothing: the final route is the cheapest of all" (
   map = map_of(blocks)
   points = points_of(readings)
   (steps, _) = run(map, points.map(point => [point]))
+  expect cost_of(map.value, points, steps) == lowest_cost(map.value, points)
+}
+
+// Readings that are drawn from the whole map seldom stand. These wander around one place in town,
+// at anything from four a second to one in five seconds, with a few strays and earlier times.
+test "a stop is priced as the model prices it" (seed: u16) {
+  map = Frozen.of(StreetMap(town.all_streets))
+  var rng = random.new(seed), points = List<Point>(), clock = -50  // in quarter seconds
+  Position { x, y } = map.spots[rng.below(map.spots.size)].position
+  pace = [1, 2, 4, 20][rng.below(4)]
+  spread = rng.between(5, 45)
+  for _ in 0..90 {
+    clock += if rng.chance(0.02) { -rng.below(100) } else { rng.between(0, 2 * pace) }
+    north = if rng.chance(0.05) { 2_000 } else { rng.between(-spread, spread) }
+    points.push(Point { t: clock / 4, x: x + rng.between(-spread, spread), y: y + north })
+  }
+
+  (steps, _) = run(map, [points])
   expect cost_of(map.value, points, steps) == lowest_cost(map.value, points)
 }
 
