@@ -9,11 +9,6 @@
   down Depot Lane: Station Road is confirmed, and a detour or a break follows. After 200 points the
   route is just Depot Lane. The alternative is to refuse a journey's points once it reaches the
   limit.
-- **Should a stopped vehicle be allowed to drift backward?** Matches only move forward, so the noise
-  of a long stop is read as U-turns, or as laps of the roundabout. With 10 meters of noise and a
-  point each second, about 1% of one-minute stops gain blocks that weren't driven, 17% of
-  four-minute ones, and most that last an hour. The alternative is to let a match slip back a little
-  along its block.
 - **Should turning around cost the same everywhere?** On a longer drive, it's free at a junction and
   impossible elsewhere. A vehicle that turns in mid-block and leaves it before its next point is
   judged as if it had driven to the far end, which can invent blocks or, at high speed, cause a
@@ -29,14 +24,14 @@
 1. A stretch that I was told is confirmed is never revised.
 2. Each street of my route begins where the one before it ended, or I'm told of a break.
 3. My route never goes the wrong way along a one-way street.
-4. I get the same final route however I split my points into messages.
+4. I get the same final route however I split my points into messages, even during a stop.
 5. A stretch is confirmed as soon as all the surviving possibilities agree on it, and no sooner.
-6. My final route is the best one by closeness and plausible travel, and accounts for each of my
-   points once.
+6. My final route accounts for each of my points once. It's the cheapest at README.md's prices,
+   including a standing point's, until the limit of 256 provisional steps drops a possibility.
 7. Other journeys, on my connection or another, never change my answers.
+8. My matches never move backward along a block.
 
 ## Other rules
-- Rule 6's "best" can give way once the limit of 256 provisional steps has dropped a possibility.
 - A point whose time is earlier than the last matched point's causes a break, and is matched after
   it. Equal times are fine. A stray's time is ignored.
 - A stray doesn't break the route by itself. The drive is judged between the points around it.

@@ -1,8 +1,10 @@
 // What a whole route costs, and why keeping one route for each spot is enough to find the cheapest.
 // None of this runs.
 import ./geometry { Point }
-import ./prices { is_drive, is_fair, is_priced, price_between, price_of_leg }
-import ./route { Step, points_in }
+import ./prices {
+  is_drive, is_fair, is_priced, price_between, price_of_leg, price_of_match, stands,
+}
+import ./route { Step, ends_at, points_in }
 import ./streets { SpotId, StreetMap }
 import ./viterbi { Round, Survivor, covers }
 
@@ -13,19 +15,28 @@ pub spec data Visit { spot: SpotId, time: Int }
 // Returns none if a match is more than 50 meters from its point, or a drive isn't plausible.
 pub spec fn bill(map: StreetMap, points: [Point], steps: [Step]) -> Bill? {
   step = steps.last() else return Bill { total: 0, latest: none }
-  before = bill(map, points, steps[..steps.size - 1]) else return none
+  start = steps[..steps.size - 1]
+  before = bill(map, points, start) else return none
   match step {
     :enter(_) => before
     :break_off => Bill { total: before.total + 10_000, latest: none }
-    :matched(index, spot) => with_match(map, before, points.get(index), spot)
+    :matched(index, spot) => with_match(map, points, before, index, spot, ends_at(start, spot))
   }
 }
 
-spec fn with_match(map: StreetMap, before: Bill, reading: Point?, spot: SpotId) -> Bill? {
-  point = reading else return none
+spec fn with_match(
+  map: StreetMap,
+  points: [Point],
+  before: Bill,
+  index: Size,
+  spot: SpotId,
+  stays: Bool,
+) -> Bill? {
+  point = points.get(index) else return none
   if not map.is_near(spot, point.x, point.y, 50) { return none }
   latest = Visit { spot, time: point.t }
-  total = before.total + map.spots[spot].squared_distance_to(point.x, point.y)
+  total =
+    before.total + price_of_match(map, map.spots[spot], point, stays and stands(map, points, index))
   from = before.latest else return Bill { total, latest }
   drive = price_between(map, from.spot, spot, point.t - from.time) else return none
   Bill { total: total + drive, latest }
@@ -110,7 +121,8 @@ proof fn drive_is_billed(
   index: Size,
 ) {
   require bill(map, points, steps) == before, is_drive(drive, spot, index)
-  claim bill(map, points, steps + drive) == with_match(map, before, points.get(index), spot)
+  claim bill(map, points, steps + drive)
+    == with_match(map, points, before, index, spot, drive.size == 1 and ends_at(steps, spot))
 
   lanes_are_free(map, points, steps, drive[..drive.size - 1])
 }

@@ -3,7 +3,44 @@
 import ./geometry { Point }
 import ./route { Step }
 import ./streets { Spot, SpotId, StreetMap }
-import ./viterbi { Round, Survivor }
+import ./viterbi { Round, Survivor, is_stray }
+
+pub spec fn stands(map: StreetMap, points: [Point], index: Int) -> Bool {
+  opaque
+  point = points.get(index) else return false
+  any earlier in last_matched(map, points[..index]) { shows_standing(earlier, point) }
+}
+
+pub spec fn last_matched(map: StreetMap, points: [Point]) -> [Point] {
+  matched = points.filter(point => not is_stray(map, point))
+  matched[max(matched.size - 60, 0)..]
+}
+
+pub spec fn shows_standing(earlier: Point, point: Point) -> Bool {
+  east = point.x - earlier.x
+  north = point.y - earlier.y
+  east * east + north * north <= 25 * 25 and earlier.t + 20 <= point.t
+}
+
+pub spec fn price_of_match(
+  map: StreetMap,
+  spot: Spot,
+  point: Point,
+  stands_and_stays: Bool,
+) -> Int {
+  full_price = spot.squared_distance_to(point.x, point.y)
+  if stands_and_stays and nearest_square(map, point) is some(nearest) {
+    min(full_price, nearest + 10)
+  } else {
+    full_price
+  }
+}
+
+// The square of a point's distance from the nearest spot of any street.
+pub spec fn nearest_square(map: StreetMap, point: Point) -> Int? {
+  opaque
+  map.spots.map(spot => spot.squared_distance_to(point.x, point.y)).min()
+}
 
 // Returns none if there's no plausible drive in that time.
 pub spec fn price_between(map: StreetMap, from: SpotId, to: SpotId, seconds: Int) -> Int? {
