@@ -140,11 +140,18 @@ proof fn leg_is_billed(
 ) {
   require index < points.size, map.is_near(spot, points[index].x, points[index].y, 50)
   require bill(map, points, steps) == Bill { total, latest: from }
-  require price_of_leg(map, from.spot, leg, spot, index, points[index].t - from.time) == price
-  claim bill(map, points, steps + leg) == Bill {
-    total: total + price + map.spots[spot].squared_distance_to(points[index].x, points[index].y),
-    latest: Visit { spot, time: points[index].t },
-  }
+  require price_of_leg(
+    map,
+    from.spot,
+    leg,
+    spot,
+    points[index].t - from.time,
+    points[index],
+    stands(map, points, index),
+    index,
+  ) == price
+  claim bill(map, points, steps + leg)
+    == Bill { total: total + price, latest: Visit { spot, time: points[index].t } }
 
   if leg.first() is some(:break_off) {
     after_break = Bill { total: total + 10_000, latest: none }
@@ -166,7 +173,7 @@ pub proof fn round_is_billed(
 ) {
   require index < points.size, are_billed(map, points, confirmed, parents, lead)
   require round.survivors.size > 0, parents.size > 0 or confirmed.size == 0
-  require is_fair(map, parents, lead.time, points[index], index, round)
+  require is_fair(map, parents, lead.time, points[index], stands(map, points, index), index, round)
   claim are_billed(map, points, confirmed + round.agreed, round.survivors, Lead {
     cost: lead.cost + round.cost,
     time: points[index].t,
@@ -181,7 +188,7 @@ pub proof fn round_is_billed(
   } by {
     steps = round.agreed + survivor.steps
     spot = survivor.spot
-    travel = round.cost + survivor.cost - map.spots[spot].squared_distance_to(point.x, point.y)
+    cost = round.cost + survivor.cost
     if parents.first_where(
       parent => parent.steps.is_prefix_of(steps)
         and price_of_leg(
@@ -189,9 +196,11 @@ pub proof fn round_is_billed(
           parent.spot,
           steps[parent.steps.size..],
           spot,
-          index,
           point.t - lead.time,
-        ) == travel - parent.cost
+          point,
+          stands(map, points, index),
+          index,
+        ) == cost - parent.cost
     ) is some(parent) {
       leg = steps[parent.steps.size..]
       from = Visit { spot: parent.spot, time: lead.time }
@@ -204,7 +213,7 @@ pub proof fn round_is_billed(
         leg,
         spot,
         index,
-        travel - parent.cost,
+        cost - parent.cost,
       )
       prove confirmed + round.agreed + survivor.steps == confirmed + parent.steps + leg
     } else {
@@ -228,7 +237,7 @@ proof fn rival_gains_nothing(
   require index < points.size, are_unbeaten(map, points, indexes, parents, lead)
   require parents.size == 0 or any parent in parents { parent.cost == 0 }
   require round.survivors.size > 0, covers(map, round.survivors, points[index])
-  require is_fair(map, parents, lead.time, points[index], index, round)
+  require is_fair(map, parents, lead.time, points[index], stands(map, points, index), index, round)
   require points_in(rival) == indexes + [Int(index)]
   claim if bill(map, points, rival) is some(other) {
     do_as_well(round.survivors, lead.after(round, points[index]), other)
@@ -260,7 +269,7 @@ pub proof fn round_is_unbeaten(
 ) {
   require index < points.size, round.survivors.size > 0
   require parents.size == 0 or any parent in parents { parent.cost == 0 }
-  require is_fair(map, parents, lead.time, points[index], index, round)
+  require is_fair(map, parents, lead.time, points[index], stands(map, points, index), index, round)
 
   spec next = lead.after(round, points[index])
   spec applies = are_unbeaten(map, points, indexes, parents, lead)

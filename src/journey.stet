@@ -2,7 +2,9 @@
 // the journey is.
 import ./bills { Lead, Rival, are_billed, are_unbeaten, bill }
 import ./geometry { Point }
+import ./prices { last_matched, stands }
 import ./route { Step, ends_at, is_legal, points_in }
+import ./standing
 import ./streets { StreetMap }
 import ./viterbi {
   Round, Survivor, are_sound, best_steps, carries_on, covers, disagree_at_once, is_stray,
@@ -16,6 +18,7 @@ pub type Journey {
   pub readonly map: Frozen<StreetMap>,
   survivors: List<Survivor> = [],  // There are none until a point is matched.
   latest_time: Int = 0,            // of the latest point that was matched
+  recent: List<Point> = [],        // the matched points that can make the next one stand
   pub readonly point_count: PointCount = 0,
   pub readonly points: ProofOnly<List<Point>> = proof_only([]),    // all that were added
   pub readonly confirmed: ProofOnly<List<Step>> = proof_only([]),  // all that was handed out
@@ -40,6 +43,8 @@ pub type Journey {
   claim are_sound(@map.value, @survivors)
   claim @has_lost_rival
     or are_unbeaten(@map.value, @points, near_streets(@map.value, @points), @survivors, @lead)
+  // A stray is never remembered, and nothing but its age makes a matched point forgotten.
+  claim @recent == last_matched(@map.value, @points)
   // The state depends on nothing but the map and the sequence of points.
   claim @point_count == @points.size
   claim replay(@map.value, @points)
@@ -77,8 +82,10 @@ spec fn replay(map: StreetMap, points: [Point]) -> Replay {
   point = points.last() else return Replay { survivors: [], latest_time: 0, confirmed: [] }
   before = replay(map, points[..points.size - 1])
   if not are_sound(map, before.survivors) { return before }  // This never happens.
-  round =
-    play_round(map, before.survivors, before.latest_time, point, points.size - 1) else return before
+  index = points.size - 1
+  is_standing = stands(map, points, index)
+  round = play_round(map, before.survivors, before.latest_time, point, is_standing, index)
+    else return before
   Replay {
     survivors: round.survivors,
     latest_time: point.t,
@@ -156,7 +163,8 @@ fn Journey.add_point(edit self, point: Point, edit progress: Progress) {
     @map.value, @points, point, indexes, @confirmed, @survivors, @lead,
   )
   index = @point_count
-  outcome = play_round(@map.value, @survivors, @latest_time, point, index)
+  is_standing = standing.is_standing(@recent, point)
+  outcome = play_round(@map.value, @survivors, @latest_time, point, is_standing, index)
   @point_count = PointCount.of(index + 1) else too_many_points()
   @points = proof_only(@points + [point])
   round = take outcome else return progress.strays.push(index)
@@ -175,6 +183,7 @@ fn Journey.add_point(edit self, point: Point, edit progress: Progress) {
   proof round_stays_legal(@map.value, @confirmed, @survivors, agreed, survivors, index)
   @survivors = survivors
   @latest_time = point.t
+  standing.remember(edit @recent, point)
   @confirmed = proof_only(@confirmed + agreed)
   progress.confirmed.append(agreed)
 }

@@ -126,3 +126,32 @@ test "the limit drops only the rivals that dispute the oldest step" {
   expect journey.provisional().size == 2
   expect journey.survivors.size > 1
 }
+
+// Whether the last of these points is standing.
+fn ends_standing(points: [(Int, Int, Int)]) -> Bool {
+  readings = points.map(((t, x, y)) => Point { t, x, y })
+  var journey = Journey(town_map())
+  _ = journey.add_points(readings[..readings.size - 1])
+  standing.is_standing(journey.recent, readings[readings.size - 1])
+}
+
+test "a stray makes no point stand, even one that's right beside it" {
+  expect ends_standing([(0, 85, -50), (20, 85, -45)])
+  expect not ends_standing([(0, 85, -51), (20, 85, -45)])
+}
+
+test "standing goes by the readings, and not their spots" {
+  expect not ends_standing([(0, 85, -13), (20, 85, 13)])
+  expect ends_standing([(0, 65, 45), (20, 80, 65)])
+}
+
+test "a point can stand after a break, or after a time that goes backward" {
+  expect ends_standing([(0, 85, 0), (5, 460, -260), (20, 85, 0)])
+  expect ends_standing([(0, 85, 0), (99, 85, 0), (20, 85, 0)])
+  expect not ends_standing([(99, 85, 0), (20, 85, 0)])
+}
+
+test "any two times can be compared for standing" {
+  expect ends_standing([(Int.min_value(), 85, 0), (Int.max_value(), 85, 0)])
+  expect not ends_standing([(Int.max_value(), 85, 0), (Int.min_value(), 85, 0)])
+}

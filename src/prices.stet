@@ -79,14 +79,16 @@ pub spec fn is_fair(
   parents: [Survivor],
   latest_time: Int,
   point: Point,
+  is_standing: Bool,
   index: Size,
   round: Round,
 ) -> Bool {
+  seconds = point.t - latest_time
   every survivor in round.survivors {
     steps = round.agreed + survivor.steps
     cost = round.cost + survivor.cost
-    is_priced(map, parents, point.t - latest_time, point, index, steps, survivor.spot, cost)
-      and is_cheapest(map, parents, point.t - latest_time, point, survivor.spot, cost)
+    is_priced(map, parents, seconds, point, is_standing, index, steps, survivor.spot, cost)
+      and is_cheapest(map, parents, seconds, point, is_standing, survivor.spot, cost)
   }
 }
 
@@ -96,6 +98,7 @@ pub spec fn is_priced(
   survivors: [Survivor],
   seconds: Int,
   point: Point,
+  is_standing: Bool,
   index: Size,
   steps: [Step],
   spot: SpotId,
@@ -103,27 +106,43 @@ pub spec fn is_priced(
 ) -> Bool {
   opaque
   if not map.is_near(spot, point.x, point.y, 50) { return false }
-  travel = cost - map.spots[spot].squared_distance_to(point.x, point.y)
-  if survivors.size == 0 { return travel == 0 and is_drive(steps, spot, index) }
+  if survivors.size == 0 {
+    return cost == price_of_match(map, map.spots[spot], point, false)
+      and is_drive(steps, spot, index)
+  }
+
   any parent in survivors {
     parent.steps.is_prefix_of(steps)
-      and price_of_leg(map, parent.spot, steps[parent.steps.size..], spot, index, seconds)
-        == travel - parent.cost
+      and price_of_leg(
+        map,
+        parent.spot,
+        steps[parent.steps.size..],
+        spot,
+        seconds,
+        point,
+        is_standing,
+        index,
+      ) == cost - parent.cost
   }
 }
 
-// A leg is a break, or else a plausible drive by the shortest way.
+// A leg is a break, or else a plausible drive by the shortest way, and it ends with a match.
 pub spec fn price_of_leg(
   map: StreetMap,
   from: SpotId,
   leg: [Step],
   to: SpotId,
-  index: Size,
   seconds: Int,
+  point: Point,
+  is_standing: Bool,
+  index: Size,
 ) -> Int? {
-  if leg.first() is some(:break_off) and is_drive(leg[1..], to, index) { return 10_000 }
+  spot = map.spots.get(to) else return none
+  closeness = price_of_match(map, spot, point, is_standing and from == to and leg.size == 1)
+  if leg.first() is some(:break_off) and is_drive(leg[1..], to, index) { return 10_000 + closeness }
   if not is_drive(leg, to, index) or not is_shortest(map, from, leg, to) { return none }
-  price_between(map, from, to, seconds)
+  travel = price_between(map, from, to, seconds) else return none
+  travel + closeness
 }
 
 // Whether a drive enters no lane if it needn't, and otherwise takes the shortest way to its last.
@@ -151,28 +170,17 @@ pub spec fn is_cheapest(
   survivors: [Survivor],
   seconds: Int,
   point: Point,
+  is_standing: Bool,
   spot: SpotId,
   cost: Int,
 ) -> Bool {
   opaque
   found = map.spots.get(spot) else return false
-  none_arrives_for_less(
-    map,
-    survivors,
-    seconds,
-    spot,
-    cost - found.squared_distance_to(point.x, point.y),
-  )
-}
-
-pub spec fn none_arrives_for_less(
-  map: StreetMap,
-  survivors: [Survivor],
-  seconds: Int,
-  spot: SpotId,
-  cost: Int,
-) -> Bool {
   every parent in survivors {
-    cost <= parent.cost + min(price_between(map, parent.spot, spot, seconds) else 10_000, 10_000)
+    closeness = price_of_match(map, found, point, is_standing and parent.spot == spot)
+    cost <= parent.cost + 10_000 + price_of_match(map, found, point, false)
+      and if price_between(map, parent.spot, spot, seconds) is some(travel) {
+        cost <= parent.cost + travel + closeness
+      }
   }
 }

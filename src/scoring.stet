@@ -16,12 +16,21 @@ const u_turn_cost = 1_500
 // Without this, a wobble near a junction would be enough to poke the route into a side street.
 const lane_change_cost = 300
 
+// However far a standing vehicle's readings wander, each is only this much evidence that it moved.
+const drift_cost = 10
+
 const top_speed = 40  // meters per second
 
 pub fn closeness_cost(spot: Spot, reading: Position) -> Size {
   claim result == spot.squared_distance_to(reading.x, reading.y)
 
   spot.position.squared_distance(reading)
+}
+
+// Returns what a standing point costs if it stays, given its closeness costs at that spot and at
+// the nearest one.
+pub fn standing_cost(closeness: Size, nearest: Size) -> Size {
+  min(closeness, nearest + drift_cost)
 }
 
 // Returns how many meters a vehicle can cover between two times, or none if they're out of order.

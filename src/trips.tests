@@ -65,33 +65,36 @@ test "a ferry ride has strays and one break" {
   expect (progress.confirmed + journey.provisional()).count(step => step is :break_off) == 1
 }
 
-// Makes up a trip with a point each second, which waits somewhere in its middle half.
-fn trip_with_stop(map: StreetMap, edit rng: random.Rng, seconds: Int) -> Trip {
-  Trip { lanes, points } = drive(map, edit rng, Receiver { seconds_between_points: 1, wobble: 0.0 })
-  stop = rng.between(points.size / 4, points.size * 3 / 4)
-  exact = points[..stop] + List.filled(seconds, points[stop]) + points[stop..]
-  Trip {
-    lanes,
-    points: List.filled_by(exact.size, t => Point {
-      t,
-      x: exact[t].x + noise(edit rng, Receiver {}),
-      y: exact[t].y + noise(edit rng, Receiver {}),
-    }),
-  }
+// Returns a noisy reading of each place, a second apart.
+fn readings_of(exact: [Point], edit rng: random.Rng) -> List<Point> {
+  List.filled_by(exact.size, t => Point {
+    t,
+    x: exact[t].x + noise(edit rng, Receiver {}),
+    y: exact[t].y + noise(edit rng, Receiver {}),
+  })
 }
 
-test "with 10 meters of wobble, 90% of trips that stop get no lane that wasn't driven" {
+fn unbroken_lanes(map: Frozen<StreetMap>, points: [Point]) -> List<LaneId> {
+  var journey = Journey(map)
+  steps = journey.add_points(points).confirmed + journey.provisional()
+  expect not steps.has(:break_off)
+  steps.filter_map(step => if step is :enter(lane) { lane } else { none })
+}
+
+// Each trip has a point a second, and waits somewhere in its middle half. A wrong lane is the
+// stop's fault unless the trip gets it without the stop's points too.
+test "with 10 meters of wobble, 90% of stops add no lane that wasn't driven" {
   set_time_limit(120s)
   map = Frozen.of(StreetMap(town.all_streets))
   seconds = each(60, 600)
   var rng = random.new(1), wrong_trips = 0
   for _ in 0..30 {
-    trip = trip_with_stop(map.value, edit rng, seconds)
-    var journey = Journey(map)
-    steps = journey.add_points(trip.points).confirmed + journey.provisional()
-    found = steps.filter_map(step => if step is :enter(lane) { lane } else { none })
-    if found.any(lane => not trip.lanes.has(lane)) { wrong_trips += 1 }
-    expect not steps.has(:break_off)
+    trip = drive(map.value, edit rng, Receiver { seconds_between_points: 1, wobble: 0.0 })
+    start = rng.between(trip.points.size / 4, trip.points.size * 3 / 4)
+    stop = List.filled(seconds, trip.points[start])
+    points = readings_of(trip.points[..start] + stop + trip.points[start..], edit rng)
+    excused = trip.lanes + unbroken_lanes(map, points[..start] + points[start + seconds..])
+    if unbroken_lanes(map, points).any(lane => not excused.has(lane)) { wrong_trips += 1 }
   }
 
   expect wrong_trips <= 3

@@ -2,9 +2,7 @@
 // route that ends there survives. Every later route extends one of those, so the steps that they
 // all begin with are certain.
 import ./geometry { Point }
-import ./prices {
-  is_cheapest, is_drive, is_fair, is_priced, is_shortest, none_arrives_for_less, price_between,
-}
+import ./prices { is_cheapest, is_drive, is_fair, is_priced, is_shortest, price_between }
 import ./route { Step, ends_at, is_legal, points_in }
 import ./scoring
 import ./streets { SpotId, StreetMap }
@@ -25,6 +23,7 @@ pub fn play_round(
   survivors: [Survivor],
   latest_time: Int,
   point: Point,
+  is_standing: Bool,
   index: Size,
 ) -> Round? {
   proved require are_sound(map, survivors)
@@ -44,7 +43,7 @@ pub fn play_round(
 
   // Only the limit on provisional steps ends a possibility, and the best route keeps within it.
   claim if result is some(round) {
-    candidates = next_survivors(map, survivors, latest_time, point, index)
+    candidates = next_survivors(map, survivors, latest_time, point, is_standing, index)
     are_rests(round.agreed, round.cost, round.survivors, within_limit(candidates))
   }
 
@@ -55,9 +54,11 @@ pub fn play_round(
   }
 
   // Each new route costs what README.md says, and no other gets to its spot for less.
-  claim if result is some(round) { is_fair(map, survivors, latest_time, point, index, round) }
+  claim if result is some(round) {
+    is_fair(map, survivors, latest_time, point, is_standing, index, round)
+  }
 
-  var next = next_survivors(map, survivors, latest_time, point, index)
+  var next = next_survivors(map, survivors, latest_time, point, is_standing, index)
   if next.is_empty() { return none }
   drop_overdue_rivals(edit next)
   cost = take_lowest_cost(edit next)
@@ -139,6 +140,7 @@ fn next_survivors(
   survivors: [Survivor],
   latest_time: Int,
   point: Point,
+  is_standing: Bool,
   index: Size,
 ) -> List<Survivor> {
   proved require are_sound(map, survivors)
@@ -151,17 +153,23 @@ fn next_survivors(
   claim result.is_empty() or covers(map, result, point)
   claim every survivor in result {
     seconds = point.t - latest_time
-    is_priced(map, survivors, seconds, point, index, survivor.steps, survivor.spot, survivor.cost)
-      and is_cheapest(map, survivors, seconds, point, survivor.spot, survivor.cost)
+    is_priced(
+      map, survivors, seconds, point, is_standing, index, survivor.steps, survivor.spot,
+      survivor.cost,
+    ) and is_cheapest(map, survivors, seconds, point, is_standing, survivor.spot, survivor.cost)
   }
 
   position = point.position() else return []
+  near = map.spots_near(position, scoring.search_radius)
+  nearest = near.map(spot => scoring.closeness_cost(map.spots[spot], position)).min() else return []
   var next = List<Survivor>()
-  for spot in map.spots_near(position, scoring.search_radius) {
-    arrival = cheapest_arrival(map, survivors, latest_time, point.t, spot)
-    cost = arrival.cost + scoring.closeness_cost(map.spots[spot], position)
+  for spot in near {
+    moving = scoring.closeness_cost(map.spots[spot], position)
+    staying = if is_standing { scoring.standing_cost(moving, nearest) } else { moving }
+    arrival =
+      cheapest_arrival(map, survivors, latest_time, point.t, spot, MatchCost { moving, staying })
     steps = route_to(map, survivors, arrival.origin, spot, index)
-    next.push(Survivor { spot, cost, steps })
+    next.push(Survivor { spot, cost: arrival.cost, steps })
   }
 
   next
@@ -181,6 +189,10 @@ fn take_lowest_cost(edit survivors: List<Survivor>) -> Size {
 type Origin = start | drive_from(Size) | break_after(Size)
 data Arrival { origin: Origin, cost: Size }
 
+// What a point costs at a spot. `staying` is for a route that's there already, and takes no step
+// before this match.
+data MatchCost { moving: Size, staying: Size }
+
 // In a tie, a drive beats a break, and an earlier survivor beats a later one.
 fn cheapest_arrival(
   map: StreetMap,
@@ -188,37 +200,55 @@ fn cheapest_arrival(
   earlier: Int,
   later: Int,
   spot: SpotId,
+  match_cost: MatchCost,
 ) -> Arrival {
-  proved require are_sound(map, survivors), spot < map.spots.size
+  proved require are_sound(map, survivors), spot < map.spots.size, match_cost.moving <= 50 * 50
   claim never panics
-  claim result.cost <= 10_000
   claim can_arrive(map, survivors, result.origin, spot)
   claim match result.origin {
-    :start => result.cost == 0
-    :break_after(at) => survivors.get(at) is some(parent) and result.cost == parent.cost + 10_000
+    :start => result.cost == match_cost.moving
+    :break_after(at) =>
+      survivors.get(at) is some(parent) and result.cost == parent.cost + 10_000 + match_cost.moving
     :drive_from(at) => survivors.get(at) is some(parent)
-      and price_between(map, parent.spot, spot, later - earlier) == result.cost - parent.cost
+      and price_by_drive(map, parent, later - earlier, spot, match_cost) == result.cost
   }
 
-  claim none_arrives_for_less(map, survivors, later - earlier, spot, result.cost)
+  claim every parent in survivors {
+    result.cost <= parent.cost + 10_000 + match_cost.moving
+      and if price_by_drive(map, parent, later - earlier, spot, match_cost) is some(price) {
+        result.cost <= price
+      }
+  }
 
   best = survivors.find_min_by(survivor => survivor.cost)
-    else return Arrival { origin: :start, cost: 0 }
+    else return Arrival { origin: :start, cost: match_cost.moving }
   var cheapest = Arrival {
     origin: :break_after(best),
-    cost: survivors[best].cost + scoring.break_cost,
+    cost: survivors[best].cost + scoring.break_cost + match_cost.moving,
   }
 
   max_distance = scoring.reach(earlier, later) else return cheapest
   for at, survivor in reverse survivors {
-    if survivor.cost > cheapest.cost { continue }
+    closeness = if survivor.spot == spot { match_cost.staying } else { match_cost.moving }
+    if survivor.cost + closeness > cheapest.cost { continue }
     travel = scoring.travel_cost(map, map.spots[survivor.spot], map.spots[spot], max_distance)
       else continue
-    cost = survivor.cost + travel
+    cost = survivor.cost + closeness + travel
     if cost <= cheapest.cost { cheapest = Arrival { origin: :drive_from(at), cost } }
   }
 
   cheapest
+}
+
+spec fn price_by_drive(
+  map: StreetMap,
+  parent: Survivor,
+  seconds: Int,
+  spot: SpotId,
+  match_cost: MatchCost,
+) -> Int? {
+  travel = price_between(map, parent.spot, spot, seconds) else return none
+  parent.cost + travel + if parent.spot == spot { match_cost.staying } else { match_cost.moving }
 }
 
 // Returns the unconfirmed part of a route that ends with a match at the spot.

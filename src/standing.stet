@@ -1,0 +1,27 @@
+// A point is standing if the vehicle was in about the same place a while before it.
+import ./geometry { Point }
+import ./prices { shows_standing }
+
+const remembered_points = 60
+const max_drift = 25  // meters
+const min_seconds = 20
+
+// `recent` is the latest points that a journey has matched, with the oldest first.
+pub fn remember(edit recent: List<Point>, point: Point) {
+  recent.push(point)
+  if recent.size > remembered_points { recent.remove(0) }
+}
+
+pub fn is_standing(recent: [Point], point: Point) -> Bool {
+  proved require every earlier in recent { earlier.position() is not none }
+  claim if point.position() is not none {
+    result == any earlier in recent { shows_standing(earlier, point) }
+  }
+
+  position = point.position() else return false
+  recent.any(earlier => {
+    i128(point.t) - earlier.t >= min_seconds
+      and earlier.position() is some(place)
+      and place.squared_distance(position) <= max_drift * max_drift
+  })
+}
