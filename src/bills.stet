@@ -139,7 +139,7 @@ proof fn leg_is_billed(
   price: Int,
 ) {
   require index < points.size, map.is_near(spot, points[index].x, points[index].y, 50)
-  require bill(map, points, steps) == Bill { total, latest: from }
+  require bill(map, points, steps) == Bill { total, latest: from }, ends_at(steps, from.spot)
   require price_of_leg(
     map,
     from.spot,
@@ -173,6 +173,7 @@ pub proof fn round_is_billed(
 ) {
   require index < points.size, are_billed(map, points, confirmed, parents, lead)
   require round.survivors.size > 0, parents.size > 0 or confirmed.size == 0
+  require every parent in parents { ends_at(confirmed + parent.steps, parent.spot) }
   require is_fair(map, parents, lead.time, points[index], stands(map, points, index), index, round)
   claim are_billed(map, points, confirmed + round.agreed, round.survivors, Lead {
     cost: lead.cost + round.cost,
@@ -250,6 +251,7 @@ proof fn rival_gains_nothing(
       earlier = Rival { steps: start }
       prove if bill(map, points, earlier.steps) is some(before) {
         do_as_well(parents, lead, before)
+          and if ends_at(start, spot) { before.latest?.spot == spot }
       }
     } else {
       rival_gains_nothing(map, points, indexes, parents, lead, index, round, start)

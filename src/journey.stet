@@ -164,6 +164,7 @@ fn Journey.add_point(edit self, point: Point, edit progress: Progress) {
   )
   index = @point_count
   is_standing = standing.is_standing(@recent, point)
+  prove is_stray(@map.value, point) or is_standing == stands(@map.value, @points + [point], index)
   outcome = play_round(@map.value, @survivors, @latest_time, point, is_standing, index)
   @point_count = PointCount.of(index + 1) else too_many_points()
   @points = proof_only(@points + [point])

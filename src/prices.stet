@@ -28,18 +28,30 @@ pub spec fn price_of_match(
   point: Point,
   stands_and_stays: Bool,
 ) -> Int {
+  opaque
+
+  claim result <= spot.squared_distance_to(point.x, point.y)
+  claim stands_and_stays or result == spot.squared_distance_to(point.x, point.y)
+
   full_price = spot.squared_distance_to(point.x, point.y)
-  if stands_and_stays and nearest_square(map, point) is some(nearest) {
+  if stands_and_stays and nearest_square(map.spots, point) is some(nearest) {
     min(full_price, nearest + 10)
   } else {
     full_price
   }
 }
 
-// The square of a point's distance from the nearest spot of any street.
-pub spec fn nearest_square(map: StreetMap, point: Point) -> Int? {
-  opaque
-  map.spots.map(spot => spot.squared_distance_to(point.x, point.y)).min()
+// The square of a point's distance from the nearest of the spots.
+pub spec fn nearest_square(spots: [Spot], point: Point) -> Int? {
+  claim (result is none) == (spots.size == 0)
+  claim if result is some(nearest) {
+    (every spot in spots { nearest <= spot.squared_distance_to(point.x, point.y) })
+      and any spot in spots { nearest == spot.squared_distance_to(point.x, point.y) }
+  }
+
+  last = spots.last() else return none
+  square = last.squared_distance_to(point.x, point.y)
+  min(square, nearest_square(spots[..spots.size - 1], point) else square)
 }
 
 // Returns none if there's no plausible drive in that time.

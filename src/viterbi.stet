@@ -162,13 +162,28 @@ fn next_survivors(
   position = point.position() else return []
   near = map.spots_near(position, scoring.search_radius)
   nearest = near.map(spot => scoring.closeness_cost(map.spots[spot], position)).min() else return []
+  prove prices.nearest_square(map.spots, point) == nearest
   var next = List<Survivor>()
   for spot in near {
     moving = scoring.closeness_cost(map.spots[spot], position)
     staying = if is_standing { scoring.standing_cost(moving, nearest) } else { moving }
+    prove moving == prices.price_of_match(map, map.spots[spot], point, false)
+    prove staying == prices.price_of_match(map, map.spots[spot], point, is_standing)
     arrival =
       cheapest_arrival(map, survivors, latest_time, point.t, spot, MatchCost { moving, staying })
     steps = route_to(map, survivors, arrival.origin, spot, index)
+    prove is_priced(
+      map,
+      survivors,
+      point.t - latest_time,
+      point,
+      is_standing,
+      index,
+      steps,
+      spot,
+      arrival.cost,
+    )
+    prove is_cheapest(map, survivors, point.t - latest_time, point, is_standing, spot, arrival.cost)
     next.push(Survivor { spot, cost: arrival.cost, steps })
   }
 
