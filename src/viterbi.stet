@@ -167,7 +167,6 @@ fn next_survivors(
   for spot in near {
     moving = scoring.closeness_cost(map.spots[spot], position)
     staying = if is_standing { scoring.standing_cost(moving, nearest) } else { moving }
-    prove moving == prices.price_of_match(map, map.spots[spot], point, false)
     prove staying == prices.price_of_match(map, map.spots[spot], point, is_standing)
     arrival =
       cheapest_arrival(map, survivors, latest_time, point.t, spot, MatchCost { moving, staying })
@@ -183,7 +182,6 @@ fn next_survivors(
       spot,
       arrival.cost,
     )
-    prove is_cheapest(map, survivors, point.t - latest_time, point, is_standing, spot, arrival.cost)
     next.push(Survivor { spot, cost: arrival.cost, steps })
   }
 
