@@ -1,0 +1,90 @@
+// Checks that on one core, long requests don't hold up another client. It goes by the order of the
+// replies, and not by how long they take. The program's path is in PROGRAM, and a free port is in
+// PORT.
+import exec
+import json
+import net
+import settings
+import tasks
+import server/listener
+import /src/client
+import /src/geometry { Point }
+import /src/protocol { Call, Points, Request }
+
+const busy_clients = 7
+const lines_each = 10
+
+// A run is the maps that arrive with no update between them.
+type Tally { updates: Int = 0, run: Int = 0, longest: Int = 0 }
+
+fn Tally.add_map(edit self) { @run += 1 }
+
+// The run before the first update doesn't count, since the server may have been idle for it.
+fn Tally.add_update(edit self) {
+  if @updates > 0 { @longest = max(@longest, @run) }
+  @updates += 1
+  @run = 0
+}
+
+fn Tally.are_all_in(self) -> Bool { @updates == busy_clients * lines_each }
+
+fn Tally.longest_run(self) -> Int { @longest }
+
+shared port Replies = Tally { add_map, add_update, are_all_in, longest_run }
+
+fn main() {
+  program = Env.get("PROGRAM") else panic("PROGRAM isn't set")
+  port = settings.port("PORT") else panic("PORT isn't set")
+  command = exec.any_program(program, ["--listen", "127.0.0.1:{port}"])
+  machine: List<exec.EnvVar> = [
+    exec.EnvVar { name: "STET_MEMORY", value: "1G" },
+    exec.EnvVar { name: "STET_CORES", value: "1" },
+  ]
+  start = exec.Start { output: :pipe, error: :inherit, settings: machine }
+  :started(server) = exec.start(command, start) else panic("the server didn't start")
+  if Exec.stream(server, :output)?.next() is none { panic("the server didn't start") }
+
+  with Replies = Tally {} {
+    _ = tasks.all(
+      () => tasks.map_index(busy_clients, _ => keep_the_server_busy(port)),
+      () => keep_asking_for_the_map(port),
+    )
+
+    // A client that waited for a line to be done would get about one map for each update.
+    run = Replies.longest_run()
+    if run < 5 { panic("at most {run} maps were sent between two updates") }
+  }
+
+  _ = exec.stop(server, :term, 10s)
+}
+
+fn keep_the_server_busy(port: net.Port) {
+  socket = net.connect("127.0.0.1", port)
+  var connection = listener.wrap_outgoing(socket.id(), 60s)
+  _ = client.ask(edit connection, :open(Call { journey: "van" }))
+  _ = tasks.all(() => read_updates(edit connection), () => send_long_lines(socket))
+}
+
+fn send_long_lines(socket: net.Conn) {
+  points = List.filled(2_500, Point { t: 0, x: 670, y: 150 })
+  line = json.encode(Request.points(Points { journey: "van", points })) + "\n"
+  var connection = listener.wrap_outgoing(socket.id(), 60s)
+  connection.send(line.repeat(lines_each))
+  connection.flush()
+}
+
+fn read_updates(edit connection: listener.Connection) {
+  for _ in 0..lines_each {
+    if not connection.read_line(1 << 20).starts_with(`{"type":"update"`) { panic("no update") }
+    Replies.add_update()
+  }
+}
+
+fn keep_asking_for_the_map(port: net.Port) {
+  socket = net.connect("127.0.0.1", port)
+  var connection = listener.wrap_outgoing(socket.id(), 60s)
+  while not Replies.are_all_in() {
+    _ = client.fetch_streets(edit connection)
+    Replies.add_map()
+  }
+}
