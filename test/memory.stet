@@ -8,7 +8,7 @@ import tasks
 import server/listener
 import /src/client
 import /src/geometry { Point }
-import /src/protocol { Call, Goodbye, Points }
+import /src/protocol { Call, Goodbye, Points, Update }
 
 const client_count = 12
 
@@ -71,27 +71,26 @@ fn serve_heavy_clients(memory: Literal, room: Int) {
 fn fill_connection(edit connection: listener.Connection) {
   for i in 0..100 {
     _ = client.ask(edit connection, :open(Call { journey: "{i}" }))
-    send_points(edit connection, "{i}", circling_points())
+    update = send_points(edit connection, "{i}", circling_points())
+    if update.provisional.size != 256 { panic("these points no longer make a heavy journey") }
   }
 
   // Crossing the town with each point makes the longest reply.
   crossings =
     List.filled_by(2_400, i => Point { t: 1_000 + 40 * i, x: i % 2 * 800, y: i % 2 * 460 })
-  send_points(edit connection, "0", crossings)
+  _ = send_points(edit connection, "0", crossings)
 }
 
-// These jump around the junction where six blocks meet. The best route stays just within its limit
-// of 256 provisional steps, while its rivals have up to 589. A search found nothing heavier.
+// These jump around the junction where six blocks meet, four to a second, so that none is standing.
+// The best route stays just within its limit of 256 provisional steps, while its rivals have about
+// 500. A search found nothing that's 1% heavier.
 fn circling_points() -> List<Point> {
-  lap = [
-    Point { t: 0, x: 657, y: 143 },
-    Point { t: 1, x: 707, y: 178 },
-    Point { t: 6, x: 627, y: 122 },
-  ]
-  List.filled_by(256, i => Point { ..lap[i % 3], t: i / 3 * 9 + lap[i % 3].t })
+  lap = [(656, 80), (704, 154), (703, 127), (676, 151)]
+  List.filled_by(256, i => Point { t: (i + 3) / 4, x: lap[i % 4].0, y: lap[i % 4].1 })
 }
 
-fn send_points(edit connection: listener.Connection, journey: Str, points: [Point]) {
+fn send_points(edit connection: listener.Connection, journey: Str, points: [Point]) -> Update {
   reply = client.ask(edit connection, :points(Points { journey, points }))
-  if reply is not :update(_) { panic("no update: {json.encode(reply)}") }
+  :update(update) = reply else panic("no update: {json.encode(reply)}")
+  update
 }
