@@ -1,24 +1,7 @@
 # Notes
 
 ## Open questions
-- **What if the possibilities never agree?** A vehicle that's parked on a two-way street could be
-  facing either way for hours. SPEC.md confirms a stretch only on agreement, and a server can't hold
-  an unlimited backlog. So when the provisional route would pass 256 steps, the possibilities that
-  disagree with its oldest steps stop surviving, and the rest then agree. That can confirm the wrong
-  street. Park for 300 points at (815, 375), between Station Road and Depot Lane, and then drive
-  down Depot Lane: Station Road is confirmed, and a detour or a break follows. After 200 points the
-  route is just Depot Lane. The alternative is to refuse a journey's points once it reaches the
-  limit.
-- **Should turning around cost the same everywhere?** On a longer drive, it's free at a junction and
-  impossible elsewhere. A vehicle that turns in mid-block and leaves it before its next point is
-  judged as if it had driven to the far end, which can invent blocks or, at high speed, cause a
-  break. With exact readings, that's under 1% of such turns. The alternative is to price turns in
-  the ways.
-- **How many clients should it serve?** Each connection has room for 100 of the heaviest journeys,
-  so a gigabyte serves eight, and eight that do almost nothing can keep the rest out. The
-  alternative is to allow fewer journeys on each.
-- **Which streets?** SPEC.md names no map, so the server has one made-up town. Positions are whole
-  meters east and north, and times are whole seconds.
+None.
 
 ## Rules that must always hold
 1. A stretch that I was told is confirmed is never revised.
@@ -32,6 +15,12 @@
 8. My matches never move backward along a block.
 
 ## Other rules
+- When the provisional route would pass 256 steps, the possibilities that disagree with its oldest
+  steps stop surviving, and the rest then agree. No point is refused for that, but after a long tie
+  it can confirm the wrong street. Park for 300 points at (815, 375), between Station Road and Depot
+  Lane, and then drive down Depot Lane: Station Road is confirmed. After 200, it's just Depot Lane.
+- A vehicle that turns around in mid-block and leaves the block before its next point is judged as
+  if it had driven to the far end. That can invent blocks or, at high speed, cause a break.
 - A point whose time is earlier than the last matched point's causes a break, and is matched after
   it. Equal times are fine. A stray's time is ignored.
 - A stray doesn't break the route by itself. The drive is judged between the points around it.
@@ -41,6 +30,8 @@
   block. Any other block is driven to its end before the next is entered, unless there's a break.
 - A journey ends with its connection, and can't be resumed. Its name can be used again once it has
   finished.
+- A nearly idle connection takes as much room as a busy one, so eight of them can fill a server that
+  has a gigabyte.
 - A refused `open` leaves the journey that already has that name as it was.
 - An unknown field, or a number with a point or an exponent (even `3.0`), makes a line a bad
   request, which ends all of the connection's journeys.

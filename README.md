@@ -66,6 +66,7 @@ spot within 50 meters, and the route with the lowest total cost wins.
 | For | Cost |
 |-|-|
 | A point that's d meters from its spot | d² |
+| A standing point that stays, and is n meters from the nearest spot of any street | d² or n² + 10, whichever is less |
 | Staying still, or driving on along the same block | 0 |
 | Driving to another block, or around to the same one | 300, and 10 for each meter more than a straight line |
 | A U-turn between two matches on the same two-way block | 1,500 |
@@ -75,6 +76,39 @@ A drive can't be faster than 40 meters a second, allowing one second more than t
 say. It's chosen over a break that would cost the same. A drive to another block, or around to the
 same one, goes to the end of its block and takes the shortest legal way from there. So it can only
 turn around at a junction, where that costs no more than the detour.
+
+### Stops
+
+A point is **standing** if any of the last 60 points that its journey matched before it is both
+within 25 meters of it and at least 20 seconds earlier. That goes by the readings, and not their
+spots. Strays don't count, and messages, confirmations and breaks make no difference.
+
+A point **stays** if it's matched to the very spot of the match before it, with no step between
+them. So a standing vehicle's readings can wander at little cost, and it may still move on.
+
+This is how many made-up trips got a false U-turn, with one stop, a point a second and 10 meters of
+noise. Drifting noise keeps 95% of its error from one second to the next.
+
+| Stop | Noise | Without the rule | With it |
+|-|-|-|-|
+| 4 minutes | fresh each second | 19% | 0.1% |
+| 10 minutes | fresh each second | 58% | 5% |
+| 1 hour | fresh each second | 88% | 17% |
+| 1 minute | drifting | 26% | 7% |
+| 10 minutes | drifting | 95% | 29% |
+
+The rule falls short in these ways:
+
+- It doesn't help in a stop's first 20 seconds. At four points a second or more it doesn't help at
+  all, since 60 points then span less than 20 seconds.
+- Each point that stays can pay 10 extra, which adds up. Readings that settle behind a vehicle for
+  over 300 points outweigh two U-turns.
+- A reading that's over 25 meters from all the earlier ones pays in full, and one that's over 50
+  from the vehicle's spot can't be matched there.
+- Rival routes stay close in cost, so a stop's matches can be slow to be confirmed. In a long one,
+  the limit of 256 provisional steps can confirm the wrong spot, and a U-turn or a break may follow.
+- A short, slow drive looks like a stop, and so does coming back to a place within 60 points. Its
+  matches can lag behind, and a real turn or a few meters up a side street can be missed.
 
 ## What's proved, and what's tested
 
@@ -108,7 +142,8 @@ src/viterbi.stet):
   block, and matches never move backward along a block.
 - The final route is the cheapest of all that match the same points to the map's spots, at the
   prices above. This stops holding for a journey once the limit of 256 has dropped one of its
-  routes. The claims have their own copy of the prices, in src/prices.stet.
+  routes. The claims have their own copy of the prices, and of which points are standing, in
+  src/prices.stet.
 - The map has a lane of the right length for each legal direction of each block, streets meet where
   they share a corner, and a way is found whenever there is one (src/streets.stet and
   src/ways.stet).
@@ -128,12 +163,15 @@ These are only tested:
   except that it's the same each time.
 - Accuracy. On made-up trips with 10 meters of noise and a point every 1 or 3 seconds, 98% of the
   blocks are right, and on average fewer than five points are waiting to be confirmed. Those trips
-  never stop or turn around. NOTES.md says how trips that do fare.
+  never stop or turn around. On others, at least 90% of one-minute and ten-minute stops add no wrong
+  block. The table under "Stops" was measured once, on 300 to 1,000 trips a row, and isn't a test.
 - Which lines count as requests, the names in the JSON, and the goodbyes.
 - That connections don't affect each other. They share only the map, which can't change, and tests
   have several clients act at once.
+- That long requests don't hold up other clients. A request offers its core to the others after
+  every 64 points (src/turns.tests and test/turns.stet).
 - That the server lets in only the connections that it has memory for, and that 100 journeys fit in
-  a connection's 64 MiB. The heaviest that we know take about 50 (test/memory.stet). No claim bounds
+  a connection's 64 MiB. The heaviest that we know take about 55 (test/memory.stet). No claim bounds
   the length of the best route's rivals, so there may be heavier ones.
 - The limits on lines and names, the shutdown, the largest requests and the demo.
 
