@@ -5,6 +5,7 @@ import ./route { Step }
 import ./streets { Spot, SpotId, StreetMap }
 import ./viterbi { Round, Survivor, is_stray }
 
+// Whether the point at `index` is standing, given all of its journey's points.
 pub spec fn stands(map: StreetMap, points: [Point], index: Int) -> Bool {
   opaque
   point = points.get(index) else return false

@@ -217,6 +217,7 @@ fn cheapest_arrival(
 ) -> Arrival {
   proved require are_sound(map, survivors), spot < map.spots.size, match_cost.moving <= 50 * 50
   claim never panics
+  claim result.cost <= 10_000 + match_cost.moving
   claim can_arrive(map, survivors, result.origin, spot)
   claim match result.origin {
     :start => result.cost == match_cost.moving
