@@ -9,10 +9,12 @@ None.
 3. My route never goes the wrong way along a one-way street.
 4. I get the same final route however I split my points into messages, even during a stop.
 5. A stretch is confirmed as soon as all the surviving possibilities agree on it, and no sooner.
-6. My final route accounts for each of my points once. It's the cheapest at README.md's prices,
-   including a standing point's, until the limit of 256 provisional steps drops a possibility.
+6. My final route is the cheapest at README.md's prices, including those of skips, standing and
+   accuracy, until the limit of 256 provisional steps drops a possibility.
 7. Other journeys, on my connection or another, never change my answers.
-8. My matches never move backward along a block.
+8. My matches never move backward along a block, even with skips between them.
+9. Each of my points is matched, skipped or listed as a stray, exactly once.
+10. I never get more skips in a row than I allowed. Only a match ends a row.
 
 ## Other rules
 - When the provisional route would pass 256 steps, the possibilities that disagree with its oldest
@@ -21,10 +23,14 @@ None.
   Lane, and then drive down Depot Lane: Station Road is confirmed. After 200, it's just Depot Lane.
 - A vehicle that turns around in mid-block and leaves the block before its next point is judged as
   if it had driven to the far end. That can invent blocks or, at high speed, cause a break.
-- A point whose time is earlier than the last matched point's causes a break, and is matched after
-  it. Equal times are fine. A stray's time is ignored.
-- A stray doesn't break the route by itself. The drive is judged between the points around it.
-- A wild reading that lands near some other street is matched there, with a detour or breaks.
+- Matching a point whose time is earlier than the last matched point's takes a break. Equal times
+  are fine. A stray's time is ignored, and a skipped point's only matters for standing.
+- A stray doesn't break the route by itself. The drive is judged between the matches around it.
+- A wild reading that lands near some other street is matched there, with a detour or breaks, unless
+  the journey may skip it and that's cheaper.
+- Skipping the latest points is a possibility like any other, so a journey that may skip waits a few
+  more points for each confirmation.
+- A `max_skips` of null is a bad request, though an `accuracy` of null is fine.
 - A route begins and ends partway along its first and last blocks. Where the only step between two
   matches is the reverse of the first one's block, the vehicle turned around somewhere on that
   block. Any other block is driven to its end before the next is entered, unless there's a break.
