@@ -32,8 +32,9 @@ pub fn Position.part_way_to(self, other: Position, parts: Int, whole: Int) -> Po
   }
 }
 
-// A location reading: a time in seconds, and meters east and north. Any numbers are accepted.
-pub data Point is Json { t: Int, x: Int, y: Int }
+// A location reading: a time in seconds, meters east and north, and how many meters its receiver
+// says that it may be off. Any numbers are accepted.
+pub data Point is Json { t: Int, x: Int, y: Int, accuracy: Int? = none }
 
 // Returns none for a point that's too far out for any map.
 pub fn Point.position(self) -> Position? {

@@ -171,6 +171,8 @@ test "a bad name or a bad point is a bad request" with scenarios {
       van_points(`{"t":0,"x":3.5,"y":0}`),
       van_points(`{"t":0,"x":3.0,"y":0}`),
       van_points(`{"x":3,"y":0}`),
+      van_points(`{"t":0,"x":3,"y":0,"accuracy":7.5}`),
+      van_points(`{"t":0,"x":3,"y":0,"accuracy":"7"}`),
     )
     expect ask("a", request).starts_with(`{"type":"goodbye","reason":"bad request: `)
   })
@@ -388,5 +390,18 @@ test "a standing point pays 10 more to stay than at its nearest spot, and may mo
     expect matched_xs(copies(9, 75)) == all_at(85, 10)
     expect matched_xs(copies(11, 75)) == all_at(75, 12)
     expect matched_xs(reading(26, 95, 0)) == [25, 85, 95, 115]
+  })
+}
+
+fn rated(t: Int, x: Int, y: Int, accuracy: Int) -> List<Point> { [Point { t, x, y, accuracy }] }
+
+test "of two points that disagree, the more accurate one decides" with scenarios {
+  (first, second, x) = each((10, 10, 75), (10, 30, 85), (30, 10, 65), (50, 500, 75))
+  with_server(() => {
+    steps = route_for(
+      reading(0, 25, 0) + rated(6, 85, 0, first) + rated(7, 65, 0, second) + reading(30, 115, 0)
+    )
+    expect blocks_of(steps) == ["Harbor Road 0,0 to 130,0"]
+    expect matches_of(steps).map(at => Int(at.x)) == [25, x, x, 115]
   })
 }

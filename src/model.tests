@@ -19,7 +19,8 @@ type Blocks = List<Block> where it.size <= 40
 // A reading's time is relative to the one before. It may go backward, or be off the map.
 type Seconds = Int where -1 <= it <= 12
 type Meters = Int where -70 <= it <= 250
-data Reading { after: Seconds, x: Meters, y: Meters, ends_message: Bool }
+type Accuracy = Int where -2 <= it <= 60
+data Reading { after: Seconds, x: Meters, y: Meters, accuracy: Accuracy?, ends_message: Bool }
 
 fn map_of(blocks: [Block]) -> Frozen<StreetMap> {
   real_blocks = blocks.filter(block => block.from != block.to)
@@ -35,6 +36,7 @@ fn points_of(readings: [Reading]) -> List<Point> {
     t: readings[..=i].sum(reading => Int(reading.after)),
     x: readings[i].x,
     y: readings[i].y,
+    accuracy: readings[i].accuracy,
   })
 }
 
@@ -63,6 +65,17 @@ fn is_near(spot: Spot, point: Point) -> Bool {
   squared_distance(spot.position, point.x, point.y) <= 50 * 50
 }
 
+fn closeness(spot: Spot, point: Point) -> Int {
+  accuracy = match point.accuracy else 0 {
+    1..=4 => 5
+    given if given > 50 => 50
+    given if given > 0 => given
+    else => 10
+  }
+
+  100 * squared_distance(spot.position, point.x, point.y) / accuracy.pow(2)
+}
+
 // `matched` is all the points before this one, apart from strays.
 fn is_standing(matched: [Point], point: Point) -> Bool {
   matched.last_items(60).any(earlier => {
@@ -74,11 +87,11 @@ fn is_standing(matched: [Point], point: Point) -> Bool {
 // The most that a point costs if it stays. Only a standing point has such a limit.
 fn staying_limit(map: StreetMap, matched: [Point], point: Point) -> Int? {
   if not is_standing(matched, point) { return none }
-  map.spots.map(spot => squared_distance(spot.position, point.x, point.y) + 10).min()
+  map.spots.map(spot => closeness(spot, point) + 10).min()
 }
 
 fn match_cost(spot: Spot, point: Point, stays: Bool, limit: Int?) -> Int {
-  cost = squared_distance(spot.position, point.x, point.y)
+  cost = closeness(spot, point)
   if stays and limit is some(most) { min(cost, most) } else { cost }
 }
 
@@ -95,7 +108,7 @@ fn lowest_cost(map: StreetMap, points: [Point]) -> Int {
     if near.is_empty() { continue }
     limit = staying_limit(map, matched, point)
     ends = near.map(to => {
-      afresh = squared_distance(to.position, point.x, point.y)
+      afresh = closeness(to, point)
       totals = ends.map(((from, total)) => {
         between = from_lane[from.lane].cost(map.lanes[to.lane].start)
         by_break = total + 10_000 + afresh
@@ -168,16 +181,19 @@ test "confirming early loses nothing: the final route is the cheapest of all" (
 
 // Readings that are drawn from the whole map seldom stand. These wander around one place in town,
 // at anything from four a second to one in five seconds, with a few strays and earlier times.
+// Half of the stops have an accuracy for each point.
 test "a stop is priced as the model prices it" (seed: u16) {
   map = Frozen.of(StreetMap(town.all_streets))
   var rng = random.new(seed), points = List<Point>(), clock = -50  // in quarter seconds
   Position { x, y } = map.spots[rng.below(map.spots.size)].position
   pace = [1, 2, 4, 20][rng.below(4)]
   spread = rng.between(5, 45)
+  has_accuracy = rng.chance(0.5)
   for _ in 0..90 {
     clock += if rng.chance(0.02) { -rng.below(100) } else { rng.between(0, 2 * pace) }
     north = if rng.chance(0.05) { 2_000 } else { rng.between(-spread, spread) }
-    points.push(Point { t: clock / 4, x: x + rng.between(-spread, spread), y: y + north })
+    accuracy: Int? = if has_accuracy { rng.between(-2, 60) } else { none }
+    points.push(Point { t: clock / 4, x: x + rng.between(-spread, spread), y: y + north, accuracy })
   }
 
   (steps, _) = run(map, [points])

@@ -31,15 +31,30 @@ pub spec fn price_of_match(
 ) -> Int {
   opaque
 
-  claim result <= spot.squared_distance_to(point.x, point.y)
-  claim stands_and_stays or result == spot.squared_distance_to(point.x, point.y)
+  claim result <= full_price(spot, point)
+  claim stands_and_stays or result == full_price(spot, point)
 
-  full_price = spot.squared_distance_to(point.x, point.y)
   if stands_and_stays and nearest_square(map.spots, point) is some(nearest) {
-    min(full_price, nearest + 10)
+    min(full_price(spot, point), scaled(nearest, counted_accuracy(point)) + 10)
   } else {
-    full_price
+    full_price(spot, point)
   }
+}
+
+pub spec fn full_price(spot: Spot, point: Point) -> Int {
+  scaled(spot.squared_distance_to(point.x, point.y), counted_accuracy(point))
+}
+
+pub spec fn counted_accuracy(point: Point) -> Int {
+  given = point.accuracy else return 10
+  if given <= 0 { 10 } else if given <= 4 { 5 } else if given > 50 { 50 } else { given }
+}
+
+// What the square of a distance costs at an accuracy.
+pub spec fn scaled(square: Int, accuracy: Int) -> Int {
+  require accuracy >= 5
+
+  100 * square / (accuracy * accuracy)
 }
 
 // The square of a point's distance from the nearest of the spots.

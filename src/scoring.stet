@@ -1,6 +1,6 @@
-// How unlikely a route is. A cost is a negative log-likelihood, scaled so that a reading which is
+// How unlikely a route is. A cost is a negative log-likelihood, scaled so that an ordinary reading
 // d meters from its spot costs d squared. Costs add up along a route, and the lowest total wins.
-import ./geometry { Position }
+import ./geometry { Point, Position }
 import ./prices { price_of_drive }
 import ./streets { Spot, StreetMap }
 
@@ -21,10 +21,26 @@ const drift_cost = 10
 
 const top_speed = 40  // meters per second
 
-pub fn closeness_cost(spot: Spot, reading: Position) -> Size {
-  claim result == spot.squared_distance_to(reading.x, reading.y)
+pub type Accuracy = Int where 5 <= it <= 50  // meters
 
-  spot.position.squared_distance(reading)
+const ordinary_accuracy = 10
+
+// A receiver that doesn't know its accuracy leaves it out, or sends zero or less.
+pub fn accuracy_of(point: Point) -> Accuracy {
+  claim result == prices.counted_accuracy(point)
+
+  if point.accuracy is some(meters) and meters > 0 {
+    meters.clamp(5, 50)
+  } else {
+    ordinary_accuracy
+  }
+}
+
+pub fn closeness_cost(spot: Spot, reading: Position, accuracy: Accuracy) -> Size {
+  claim result == prices.scaled(spot.squared_distance_to(reading.x, reading.y), accuracy)
+
+  spot.position.squared_distance(reading) * ordinary_accuracy * ordinary_accuracy
+    / (accuracy * accuracy)
 }
 
 // Returns what a standing point costs if it stays, given its closeness costs at that spot and at

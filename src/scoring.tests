@@ -61,3 +61,24 @@ test "reach grows with time, and any two times are safe" {
   expect reach(Int.min_value(), Int.max_value()) == i128(40) << 64
   expect reach(Int.max_value(), Int.min_value()) is none
 }
+
+test "an accuracy counts as 5 to 50, or as 10 if it's unknown" {
+  known = [(1, 5), (4, 5), (5, 5), (6, 6), (50, 50), (51, 50), (Int.max_value(), 50)]
+  for (accuracy, counted) in known {
+    expect accuracy_of(Point { t: 0, x: 0, y: 0, accuracy }) == counted
+  }
+
+  unknown: List<Int?> = [none, 0, -1, Int.min_value()]
+  for accuracy in unknown {
+    expect accuracy_of(Point { t: 0, x: 0, y: 0, accuracy }) == 10
+  }
+}
+
+test "closeness is scaled by the accuracy, and rounded down" {
+  spot = spot_at(StreetMap(town.all_streets), 65, 0, (130, 0))
+  reading = Position { x: 65, y: -45 }
+  expect closeness_cost(spot, reading, 10) == 2_025
+  expect closeness_cost(spot, reading, 11) == 1_673
+  expect closeness_cost(spot, reading, 5) == 8_100
+  expect closeness_cost(spot, reading, 50) == 81
+}

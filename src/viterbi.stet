@@ -161,12 +161,15 @@ fn next_survivors(
 
   position = point.position() else return []
   near = map.spots_near(position, scoring.search_radius)
-  nearest = near.map(spot => scoring.closeness_cost(map.spots[spot], position)).min() else return []
-  prove prices.nearest_square(map.spots, point) == nearest
+  accuracy = scoring.accuracy_of(point)
+  nearest = near.min_by(spot => map.spots[spot].position.squared_distance(position)) else return []
+  prove prices.nearest_square(map.spots, point)
+    == map.spots[nearest].squared_distance_to(point.x, point.y)
+  lowest = scoring.closeness_cost(map.spots[nearest], position, accuracy)
   var next = List<Survivor>()
   for spot in near {
-    moving = scoring.closeness_cost(map.spots[spot], position)
-    staying = if is_standing { scoring.standing_cost(moving, nearest) } else { moving }
+    moving = scoring.closeness_cost(map.spots[spot], position, accuracy)
+    staying = if is_standing { scoring.standing_cost(moving, lowest) } else { moving }
     prove staying == prices.price_of_match(map, map.spots[spot], point, is_standing)
     arrival =
       cheapest_arrival(map, survivors, latest_time, point.t, spot, MatchCost { moving, staying })
@@ -215,7 +218,7 @@ fn cheapest_arrival(
   spot: SpotId,
   match_cost: MatchCost,
 ) -> Arrival {
-  proved require are_sound(map, survivors), spot < map.spots.size, match_cost.moving <= 50 * 50
+  proved require are_sound(map, survivors), spot < map.spots.size, match_cost.moving <= 10_000
   claim never panics
   claim result.cost <= 10_000 + match_cost.moving
   claim can_arrive(map, survivors, result.origin, spot)
