@@ -6,11 +6,10 @@ import ./prices {
 }
 import ./route { Step, ends_at, points_in }
 import ./streets { SpotId, StreetMap }
-import ./viterbi { Round, Survivor, covers }
+import ./viterbi { Ending, Round, Survivor, Visit, covers, has_ending }
 
 // `latest` is the route's last match, unless a break has followed it.
 pub spec data Bill { total: Int, latest: Visit? }
-pub spec data Visit { spot: SpotId, time: Int }
 
 // Returns none if a match is more than 50 meters from its point, or a drive isn't plausible.
 pub spec fn bill(map: StreetMap, points: [Point], steps: [Step]) -> Bill? {
@@ -42,12 +41,10 @@ spec fn with_match(
   Bill { total: total + drive, latest }
 }
 
-// The cost of the best route so far, and the time of its last match.
-pub spec data Lead { cost: Int, time: Int }
+// The cost of the best route so far.
+pub spec data Lead { cost: Int }
 
-pub spec fn Lead.after(self, round: Round, point: Point) -> Lead {
-  Lead { cost: @cost + round.cost, time: point.t }
-}
+pub spec fn Lead.after(self, round: Round) -> Lead { Lead { cost: @cost + round.cost } }
 
 // Whether each survivor's `cost` is how much more its whole route costs than the best.
 pub spec fn are_billed(
@@ -58,11 +55,9 @@ pub spec fn are_billed(
   lead: Lead,
 ) -> Bool {
   opaque
-  (survivors.size > 0 or lead.cost == 0) and every survivor in survivors {
-    bill(map, points, confirmed + survivor.steps) == Bill {
-      total: lead.cost + survivor.cost,
-      latest: Visit { spot: survivor.spot, time: lead.time },
-    }
+  every survivor in survivors {
+    bill(map, points, confirmed + survivor.steps)
+      == Bill { total: lead.cost + survivor.cost, latest: survivor.ending.latest }
   }
 }
 
@@ -87,10 +82,10 @@ pub spec fn are_unbeaten(
 
 // Whether a survivor could go on as a rival with this bill does, and cost no more.
 pub spec fn do_as_well(survivors: [Survivor], lead: Lead, rival: Bill) -> Bool {
-  if survivors.size == 0 { return rival.latest is none and rival.total >= lead.cost }
-  visit = rival.latest else return rival.total >= lead.cost + 10_000
-  visit.time == lead.time and any survivor in survivors {
-    survivor.spot == visit.spot and lead.cost + survivor.cost <= rival.total
+  any survivor in survivors {
+    cost = lead.cost + survivor.cost
+    (survivor.ending.latest == rival.latest and cost <= rival.total)
+      or (rival.latest is none and cost + 10_000 <= rival.total)
   }
 }
 
@@ -132,32 +127,25 @@ proof fn leg_is_billed(
   points: [Point],
   steps: [Step],
   total: Int,
-  from: Visit,
+  from: Ending,
   leg: [Step],
-  spot: SpotId,
+  to: Ending,
   index: Size,
   price: Int,
 ) {
-  require index < points.size, map.is_near(spot, points[index].x, points[index].y, 50)
-  require bill(map, points, steps) == Bill { total, latest: from }, ends_at(steps, from.spot)
-  require price_of_leg(
-    map,
-    from.spot,
-    leg,
-    spot,
-    points[index].t - from.time,
-    points[index],
-    stands(map, points, index),
-    index,
-  ) == price
-  claim bill(map, points, steps + leg)
-    == Bill { total: total + price, latest: Visit { spot, time: points[index].t } }
+  require index < points.size, has_ending(steps, from)
+  require bill(map, points, steps) == Bill { total, latest: from.latest }
+  require price_of_leg(map, from, leg, to, points[index], stands(map, points, index), index)
+    == price
+  claim bill(map, points, steps + leg) == Bill { total: total + price, latest: to.latest }
 
-  if leg.first() is some(:break_off) {
-    after_break = Bill { total: total + 10_000, latest: none }
-    drive_is_billed(map, points, steps + [:break_off], after_break, leg[1..], spot, index)
-  } else {
-    drive_is_billed(map, points, steps, Bill { total, latest: from }, leg, spot, index)
+  if to.latest is some(Visit { spot, .. }) {
+    if leg.first() is some(:break_off) {
+      after_break = Bill { total: total + 10_000, latest: none }
+      drive_is_billed(map, points, steps + [:break_off], after_break, leg[1..], spot, index)
+    } else {
+      drive_is_billed(map, points, steps, Bill { total, latest: from.latest }, leg, spot, index)
+    }
   }
 }
 
@@ -172,53 +160,42 @@ pub proof fn round_is_billed(
   round: Round,
 ) {
   require index < points.size, are_billed(map, points, confirmed, parents, lead)
-  require round.survivors.size > 0, parents.size > 0 or confirmed.size == 0
-  require every parent in parents { ends_at(confirmed + parent.steps, parent.spot) }
-  require is_fair(map, parents, lead.time, points[index], stands(map, points, index), index, round)
-  claim are_billed(map, points, confirmed + round.agreed, round.survivors, Lead {
-    cost: lead.cost + round.cost,
-    time: points[index].t,
-  })
+  require every parent in parents { has_ending(confirmed + parent.steps, parent.ending) }
+  require is_fair(map, parents, points[index], stands(map, points, index), index, round)
+  claim are_billed(map, points, confirmed + round.agreed, round.survivors, lead.after(round))
 
   point = points[index]
   prove every survivor in round.survivors {
-    bill(map, points, confirmed + round.agreed + survivor.steps) == Bill {
-      total: lead.cost + round.cost + survivor.cost,
-      latest: Visit { spot: survivor.spot, time: point.t },
-    }
+    bill(map, points, confirmed + round.agreed + survivor.steps)
+      == Bill { total: lead.cost + round.cost + survivor.cost, latest: survivor.ending.latest }
   } by {
     steps = round.agreed + survivor.steps
-    spot = survivor.spot
     cost = round.cost + survivor.cost
     if parents.first_where(
       parent => parent.steps.is_prefix_of(steps)
         and price_of_leg(
           map,
-          parent.spot,
+          parent.ending,
           steps[parent.steps.size..],
-          spot,
-          point.t - lead.time,
+          survivor.ending,
           point,
           stands(map, points, index),
           index,
         ) == cost - parent.cost
     ) is some(parent) {
       leg = steps[parent.steps.size..]
-      from = Visit { spot: parent.spot, time: lead.time }
       leg_is_billed(
         map,
         points,
         confirmed + parent.steps,
         lead.cost + parent.cost,
-        from,
+        parent.ending,
         leg,
-        spot,
+        survivor.ending,
         index,
         cost - parent.cost,
       )
       prove confirmed + round.agreed + survivor.steps == confirmed + parent.steps + leg
-    } else {
-      drive_is_billed(map, points, [], Bill { total: 0, latest: none }, steps, spot, index)
     }
   }
 }
@@ -236,12 +213,11 @@ proof fn rival_gains_nothing(
   rival: [Step],
 ) {
   require index < points.size, are_unbeaten(map, points, indexes, parents, lead)
-  require parents.size == 0 or any parent in parents { parent.cost == 0 }
-  require round.survivors.size > 0, covers(map, round.survivors, points[index])
-  require is_fair(map, parents, lead.time, points[index], stands(map, points, index), index, round)
+  require covers(map, round.survivors, points[index])
+  require is_fair(map, parents, points[index], stands(map, points, index), index, round)
   require points_in(rival) == indexes + [Int(index)]
   claim if bill(map, points, rival) is some(other) {
-    do_as_well(round.survivors, lead.after(round, points[index]), other)
+    do_as_well(round.survivors, lead.after(round), other)
   }
 
   if rival.last() is some(step) {
@@ -269,11 +245,10 @@ pub proof fn round_is_unbeaten(
   index: Size,
   round: Round,
 ) {
-  require index < points.size, round.survivors.size > 0
-  require parents.size == 0 or any parent in parents { parent.cost == 0 }
-  require is_fair(map, parents, lead.time, points[index], stands(map, points, index), index, round)
+  require index < points.size
+  require is_fair(map, parents, points[index], stands(map, points, index), index, round)
 
-  spec next = lead.after(round, points[index])
+  spec next = lead.after(round)
   spec applies = are_unbeaten(map, points, indexes, parents, lead)
     and covers(map, round.survivors, points[index])
   claim if applies {
@@ -292,7 +267,7 @@ pub proof fn round_is_unbeaten(
 }
 
 pub proof fn start_is_unbeaten(map: StreetMap) {
-  claim are_unbeaten(map, [], [], [], Lead { cost: 0, time: 0 })
+  claim are_unbeaten(map, [], [], [Survivor {}], Lead { cost: 0 })
 
   prove every rival: Rival {
     if points_in(rival.steps).size == 0 {

@@ -3,12 +3,12 @@
 import ./bills { Lead, Rival, are_billed, are_unbeaten, bill }
 import ./geometry { Point }
 import ./prices { last_matched, stands }
-import ./route { Step, ends_at, is_legal, points_in }
+import ./route { Step, is_legal, points_in }
 import ./standing
 import ./streets { StreetMap }
 import ./viterbi {
-  Round, Survivor, are_sound, best_steps, carries_on, covers, disagree_at_once, is_stray,
-  play_round,
+  Round, Survivor, are_sound, best_steps, carries_on, covers, disagree_at_once, has_ending,
+  is_stray, play_round,
 }
 
 // It would take a century of matching to reach this limit, which is that of a list.
@@ -16,30 +16,27 @@ type PointCount = Int where 0 <= it <= Size.max_items()
 
 pub type Journey {
   pub readonly map: Frozen<StreetMap>,
-  survivors: List<Survivor> = [],  // There are none until a point is matched.
-  latest_time: Int = 0,            // of the latest point that was matched
-  recent: List<Point> = [],        // the matched points that can make the next one stand
+  survivors: List<Survivor> = [Survivor {}],
+  recent: List<Point> = [],  // the matched points that can make the next one stand
   pub readonly point_count: PointCount = 0,
   pub readonly points: ProofOnly<List<Point>> = proof_only([]),    // all that were added
   pub readonly confirmed: ProofOnly<List<Step>> = proof_only([]),  // all that was handed out
   // Whether the limit on provisional steps has ever dropped a possibility.
   pub readonly has_lost_rival: ProofOnly<Bool> = proof_only(false),
-  lead: ProofOnly<Lead> = proof_only(Lead { cost: 0, time: 0 }),
+  lead: ProofOnly<Lead> = proof_only(Lead { cost: 0 }),
 }
   // Every possible route can be driven, from the start of what's confirmed to its own end.
   claim are_legal(@map.value, @confirmed, @survivors)
   // Each of them matches every point that's near a street, once and in order.
-  claim if @survivors.is_empty() { near_streets(@map.value, @points).is_empty() }
   claim every survivor in @survivors {
     points_in(@confirmed + survivor.steps) == near_streets(@map.value, @points)
   }
   // Nothing that they all agree on is held back.
-  claim @survivors.is_empty() or disagree_at_once(@survivors)
+  claim disagree_at_once(@survivors)
   // The provisional route keeps within its limit.
   claim best_steps(@survivors).size <= 256
   // Each has its true cost, and until a possibility is dropped, no other route does better.
-  claim @lead.time == @latest_time
-    and are_billed(@map.value, @points, @confirmed, @survivors, @lead)
+  claim are_billed(@map.value, @points, @confirmed, @survivors, @lead)
   claim are_sound(@map.value, @survivors)
   claim @has_lost_rival
     or are_unbeaten(@map.value, @points, near_streets(@map.value, @points), @survivors, @lead)
@@ -47,8 +44,7 @@ pub type Journey {
   claim @recent == last_matched(@map.value, @points)
   // The state depends on nothing but the map and the sequence of points.
   claim @point_count == @points.size
-  claim replay(@map.value, @points)
-    == Replay { survivors: @survivors, latest_time: @latest_time, confirmed: @confirmed }
+  claim replay(@map.value, @points) == Replay { survivors: @survivors, confirmed: @confirmed }
 
 // The indexes of the points that aren't strays.
 pub spec fn near_streets(map: StreetMap, points: [Point]) -> [Int] {
@@ -76,21 +72,16 @@ pub proof fn strays_in_parts(map: StreetMap, earlier: [Point], later: [Point], f
   }
 }
 
-spec data Replay { survivors: List<Survivor>, latest_time: Int, confirmed: List<Step> }
+spec data Replay { survivors: List<Survivor>, confirmed: List<Step> }
 
 spec fn replay(map: StreetMap, points: [Point]) -> Replay {
-  point = points.last() else return Replay { survivors: [], latest_time: 0, confirmed: [] }
+  point = points.last() else return Replay { survivors: [Survivor {}], confirmed: [] }
   before = replay(map, points[..points.size - 1])
   if not are_sound(map, before.survivors) { return before }  // This never happens.
   index = points.size - 1
   is_standing = stands(map, points, index)
-  round = play_round(map, before.survivors, before.latest_time, point, is_standing, index)
-    else return before
-  Replay {
-    survivors: round.survivors,
-    latest_time: point.t,
-    confirmed: before.confirmed + round.agreed,
-  }
+  round = play_round(map, before.survivors, point, is_standing, index) else return before
+  Replay { survivors: round.survivors, confirmed: before.confirmed + round.agreed }
 }
 
 // Two journeys that were given the same points have the same route, however each one's were split.
@@ -112,8 +103,9 @@ pub proof fn final_route_is_cheapest(journey: Journey, rival: [Step]) {
 }
 
 spec fn are_legal(map: StreetMap, confirmed: [Step], survivors: [Survivor]) -> Bool {
-  (survivors.size > 0 or confirmed.size == 0) and every survivor in survivors {
-    is_legal(map, confirmed + survivor.steps) and ends_at(confirmed + survivor.steps, survivor.spot)
+  every survivor in survivors {
+    is_legal(map, confirmed + survivor.steps)
+      and has_ending(confirmed + survivor.steps, survivor.ending)
   }
 }
 
@@ -165,14 +157,14 @@ fn Journey.add_point(edit self, point: Point, edit progress: Progress) {
   index = @point_count
   is_standing = standing.is_standing(@recent, point)
   prove is_stray(@map.value, point) or is_standing == stands(@map.value, @points + [point], index)
-  outcome = play_round(@map.value, @survivors, @latest_time, point, is_standing, index)
+  outcome = play_round(@map.value, @survivors, point, is_standing, index)
   @point_count = PointCount.of(index + 1) else too_many_points()
   @points = proof_only(@points + [point])
   round = take outcome else return progress.strays.push(index)
   proof bills.round_is_billed(@map.value, @points, @confirmed, @survivors, @lead, index, round)
   proof bills.round_is_unbeaten(@map.value, @points, indexes, @survivors, @lead, index, round)
   @has_lost_rival = proof_only(@has_lost_rival or not covers(@map.value, round.survivors, point))
-  @lead = proof_only(@lead.after(round, point))
+  @lead = proof_only(@lead.after(round))
   Round { survivors, agreed, .. } = take round
   prove every survivor in survivors {
     points_in(@confirmed + agreed + survivor.steps) == indexes + [Int(index)]
@@ -183,7 +175,6 @@ fn Journey.add_point(edit self, point: Point, edit progress: Progress) {
 
   proof round_stays_legal(@map.value, @confirmed, @survivors, agreed, survivors, index)
   @survivors = survivors
-  @latest_time = point.t
   standing.remember(edit @recent, point)
   @confirmed = proof_only(@confirmed + agreed)
   progress.confirmed.append(agreed)
@@ -215,9 +206,9 @@ proof fn round_stays_legal(
   survivors: [Survivor],
   index: Size,
 ) {
-  require are_legal(map, confirmed, parents), survivors.size > 0
+  require are_legal(map, confirmed, parents)
   require every survivor in survivors {
-    carries_on(map, parents, agreed + survivor.steps, survivor.spot, index)
+    carries_on(map, parents, agreed + survivor.steps, survivor.ending, index)
   }
 
   claim are_legal(map, confirmed + agreed, survivors)

@@ -3,7 +3,7 @@
 import ./geometry { Point }
 import ./route { Step }
 import ./streets { Spot, SpotId, StreetMap }
-import ./viterbi { Round, Survivor, is_stray }
+import ./viterbi { Ending, Round, Survivor, is_stray }
 
 // Whether the point at `index` is standing, given all of its journey's points.
 pub spec fn stands(map: StreetMap, points: [Point], index: Int) -> Bool {
@@ -101,22 +101,25 @@ pub spec fn price_of_drive(map: StreetMap, from: Spot, to: Spot, max_distance: I
 
 spec fn difference(a: Int, b: Int) -> Int { max(a - b, b - a) }
 
+// A route's first match needs no break.
+pub spec fn price_of_restart(ending: Ending) -> Int {
+  if ending.latest is none { 0 } else { 10_000 }
+}
+
 // Whether each of a round's routes has its true price, and is the cheapest to its spot.
 pub spec fn is_fair(
   map: StreetMap,
   parents: [Survivor],
-  latest_time: Int,
   point: Point,
   is_standing: Bool,
   index: Size,
   round: Round,
 ) -> Bool {
-  seconds = point.t - latest_time
   every survivor in round.survivors {
     steps = round.agreed + survivor.steps
     cost = round.cost + survivor.cost
-    is_priced(map, parents, seconds, point, is_standing, index, steps, survivor.spot, cost)
-      and is_cheapest(map, parents, seconds, point, is_standing, survivor.spot, cost)
+    is_priced(map, parents, point, is_standing, index, steps, survivor.ending, cost)
+      and is_cheapest(map, parents, point, is_standing, survivor.ending, cost)
   }
 }
 
@@ -124,29 +127,21 @@ pub spec fn is_fair(
 pub spec fn is_priced(
   map: StreetMap,
   survivors: [Survivor],
-  seconds: Int,
   point: Point,
   is_standing: Bool,
   index: Size,
   steps: [Step],
-  spot: SpotId,
+  ending: Ending,
   cost: Int,
 ) -> Bool {
   opaque
-  if not map.is_near(spot, point.x, point.y, 50) { return false }
-  if survivors.size == 0 {
-    return cost == price_of_match(map, map.spots[spot], point, false)
-      and is_drive(steps, spot, index)
-  }
-
   any parent in survivors {
     parent.steps.is_prefix_of(steps)
       and price_of_leg(
         map,
-        parent.spot,
+        parent.ending,
         steps[parent.steps.size..],
-        spot,
-        seconds,
+        ending,
         point,
         is_standing,
         index,
@@ -154,22 +149,29 @@ pub spec fn is_priced(
   }
 }
 
-// A leg is a break, or else a plausible drive by the shortest way, and it ends with a match.
+// A leg is a start, a break, or else a plausible drive by the shortest way, and it ends with a
+// match.
 pub spec fn price_of_leg(
   map: StreetMap,
-  from: SpotId,
+  from: Ending,
   leg: [Step],
-  to: SpotId,
-  seconds: Int,
+  to: Ending,
   point: Point,
   is_standing: Bool,
   index: Size,
 ) -> Int? {
-  spot = map.spots.get(to) else return none
-  closeness = price_of_match(map, spot, point, is_standing and from == to and leg.size == 1)
-  if leg.first() is some(:break_off) and is_drive(leg[1..], to, index) { return 10_000 + closeness }
-  if not is_drive(leg, to, index) or not is_shortest(map, from, leg, to) { return none }
-  travel = price_between(map, from, to, seconds) else return none
+  spot = to.latest?.spot else return none
+  if to != Ending.at(spot, point.t) or not map.is_near(spot, point.x, point.y, 50) { return none }
+  stays = from.latest?.spot == spot and leg.size == 1
+  closeness = price_of_match(map, map.spots[spot], point, is_standing and stays)
+  if leg.first() is some(:break_off) and is_drive(leg[1..], spot, index) {
+    return 10_000 + closeness
+  }
+
+  if not is_drive(leg, spot, index) { return none }
+  start = from.latest else return closeness
+  if not is_shortest(map, start.spot, leg, spot) { return none }
+  travel = price_between(map, start.spot, spot, point.t - start.time) else return none
   travel + closeness
 }
 
@@ -192,23 +194,26 @@ pub spec fn is_drive(steps: [Step], spot: SpotId, index: Size) -> Bool {
   steps.last() == :matched(index, spot) and every i in 0..steps.size - 1 { steps[i] is :enter(_) }
 }
 
-// Whether no survivor gets to the spot for less than `cost`, by a break or by a drive.
+// Whether no survivor gets to the ending's spot for less than `cost`, afresh or by a drive.
 pub spec fn is_cheapest(
   map: StreetMap,
   survivors: [Survivor],
-  seconds: Int,
   point: Point,
   is_standing: Bool,
-  spot: SpotId,
+  ending: Ending,
   cost: Int,
 ) -> Bool {
   opaque
+  spot = ending.latest?.spot else return false
   found = map.spots.get(spot) else return false
   every parent in survivors {
-    closeness = price_of_match(map, found, point, is_standing and parent.spot == spot)
-    cost <= parent.cost + 10_000 + price_of_match(map, found, point, false)
-      and if price_between(map, parent.spot, spot, seconds) is some(travel) {
-        cost <= parent.cost + travel + closeness
-      }
+    cost <= parent.cost + price_of_restart(parent.ending) + price_of_match(map, found, point, false)
+      and if parent.ending.latest is some(from)
+          and price_between(map, from.spot, spot, point.t - from.time) is some(travel) {
+            cost
+              <= parent.cost
+                + travel
+                + price_of_match(map, found, point, is_standing and from.spot == spot)
+          }
   }
 }

@@ -2,17 +2,26 @@
 // route that ends there survives. Every later route extends one of those, so the steps that they
 // all begin with are certain.
 import ./geometry { Point }
-import ./prices { is_cheapest, is_drive, is_fair, is_priced, is_shortest, price_between }
-import ./route { Step, ends_at, is_legal, points_in }
+import ./prices {
+  is_cheapest, is_drive, is_fair, is_priced, is_shortest, price_between, price_of_restart,
+}
+import ./route { Step, points_in }
 import ./scoring
 import ./streets { SpotId, StreetMap }
 
 // Rivals can tie forever, as when a vehicle is parked, and this bounds the memory that they take.
 const max_provisional_steps = 256
 
-// A possible route, which ends at `spot`. `steps` is the part after what's confirmed, and the cost
-// is relative to the best survivor's.
-pub data Survivor { spot: SpotId, cost: Size, steps: List<Step> }
+pub data Visit { spot: SpotId, time: Int }
+
+// All that the way on from a route depends on. `latest` is its last match, if it has one.
+pub data Ending { latest: Visit? = none }
+
+pub fn Ending.at(spot: SpotId, time: Int) -> Ending { Ending { latest: Visit { spot, time } } }
+
+// A possible route. `steps` is the part after what's confirmed, and the cost is relative to the
+// best survivor's. A journey begins with just the empty route.
+pub data Survivor { ending: Ending = Ending {}, cost: Size = 0, steps: List<Step> = [] }
 
 // `cost` is what the point added to the lowest cost of any route.
 pub data Round { survivors: List<Survivor>, agreed: List<Step>, cost: Size }
@@ -21,7 +30,6 @@ pub data Round { survivors: List<Survivor>, agreed: List<Step>, cost: Size }
 pub fn play_round(
   map: StreetMap,
   survivors: [Survivor],
-  latest_time: Int,
   point: Point,
   is_standing: Bool,
   index: Size,
@@ -34,7 +42,7 @@ pub fn play_round(
   // Each new route is an old one with a legal drive or a break added, so none revises anything.
   claim if result is some(round) {
     every survivor in round.survivors {
-      carries_on(map, survivors, round.agreed + survivor.steps, survivor.spot, index)
+      carries_on(map, survivors, round.agreed + survivor.steps, survivor.ending, index)
     }
   }
 
@@ -43,7 +51,7 @@ pub fn play_round(
 
   // Only the limit on provisional steps ends a possibility, and the best route keeps within it.
   claim if result is some(round) {
-    candidates = next_survivors(map, survivors, latest_time, point, is_standing, index)
+    candidates = next_survivors(map, survivors, point, is_standing, index)
     are_rests(round.agreed, round.cost, round.survivors, within_limit(candidates))
   }
 
@@ -54,11 +62,9 @@ pub fn play_round(
   }
 
   // Each new route costs what README.md says, and no other gets to its spot for less.
-  claim if result is some(round) {
-    is_fair(map, survivors, latest_time, point, is_standing, index, round)
-  }
+  claim if result is some(round) { is_fair(map, survivors, point, is_standing, index, round) }
 
-  var next = next_survivors(map, survivors, latest_time, point, is_standing, index)
+  var next = next_survivors(map, survivors, point, is_standing, index)
   if next.is_empty() { return none }
   drop_overdue_rivals(edit next)
   cost = take_lowest_cost(edit next)
@@ -68,40 +74,49 @@ pub fn play_round(
 
 // Whether the survivors are on the map, and their costs are relative to the best one's.
 pub spec fn are_sound(map: StreetMap, survivors: [Survivor]) -> Bool {
-  (every survivor in survivors { survivor.spot < map.spots.size })
-    and (survivors.size == 0 or any survivor in survivors { survivor.cost == 0 })
+  (any survivor in survivors { survivor.cost == 0 }) and every survivor in survivors {
+    if survivor.ending.latest is some(visit) { visit.spot < map.spots.size }
+  }
 }
 
 pub spec fn is_stray(map: StreetMap, point: Point) -> Bool {
   point.position() is none or not map.has_spot_near(point.x, point.y, 50)
 }
 
-// Whether `steps` are the whole of one survivor's, followed by a legal way from its spot to `spot`
-// that matches just the point at `index`.
+// Whether a whole route ends as `ending` says.
+pub spec fn has_ending(steps: [Step], ending: Ending) -> Bool {
+  if ending.latest is some(visit) { route.ends_at(steps, visit.spot) } else { steps.size == 0 }
+}
+
+// Whether `steps` are the whole of one survivor's, followed by a legal leg for the point at
+// `index`.
 pub spec fn carries_on(
   map: StreetMap,
   survivors: [Survivor],
   steps: [Step],
-  spot: SpotId,
+  ending: Ending,
   index: Size,
 ) -> Bool {
-  ends_at(steps, spot)
-    and if survivors.size == 0 {
-      is_legal(map, steps) and points_in(steps) == [Int(index)]
-    } else {
-      any parent in survivors {
-        parent.steps.is_prefix_of(steps)
-          and route.can_continue(map, :matched(0, parent.spot), steps[parent.steps.size..])
-          and points_in(steps) == points_in(parent.steps) + [Int(index)]
-      }
-    }
+  any parent in survivors {
+    parent.steps.is_prefix_of(steps)
+      and is_leg(map, parent.ending, steps[parent.steps.size..], ending, index)
+  }
+}
+
+// Whether the steps lead legally from one ending to the other, and match just the point at `index`.
+pub spec fn is_leg(map: StreetMap, from: Ending, leg: [Step], to: Ending, index: Size) -> Bool {
+  visit = to.latest else return false
+  previous: Step = if from.latest is some(start) { :matched(0, start.spot) } else { :break_off }
+  route.can_continue(map, previous, leg)
+    and leg.last() == :matched(index, visit.spot)
+    and points_in(leg) == [Int(index)]
 }
 
 // Whether each spot that's near the point has a survivor.
 pub spec fn covers(map: StreetMap, survivors: [Survivor], point: Point) -> Bool {
   every spot in 0..map.spots.size {
     if map.is_near(spot, point.x, point.y, 50) {
-      any survivor in survivors { survivor.spot == spot }
+      any survivor in survivors { survivor.ending == Ending.at(spot, point.t) }
     }
   }
 }
@@ -129,7 +144,7 @@ spec fn within_limit(candidates: [Survivor]) -> [Survivor] {
 spec fn are_rests(agreed: [Step], cost: Int, rests: [Survivor], wholes: [Survivor]) -> Bool {
   rests.size == wholes.size and every i, rest in rests {
     agreed + rest.steps == wholes[i].steps
-      and rest.spot == wholes[i].spot
+      and rest.ending == wholes[i].ending
       and cost + rest.cost == wholes[i].cost
   }
 }
@@ -138,7 +153,6 @@ spec fn are_rests(agreed: [Step], cost: Int, rests: [Survivor], wholes: [Survivo
 fn next_survivors(
   map: StreetMap,
   survivors: [Survivor],
-  latest_time: Int,
   point: Point,
   is_standing: Bool,
   index: Size,
@@ -147,16 +161,14 @@ fn next_survivors(
   claim never panics
   claim result.is_empty() == is_stray(map, point)
   claim every survivor in result {
-    carries_on(map, survivors, survivor.steps, survivor.spot, index)
+    carries_on(map, survivors, survivor.steps, survivor.ending, index)
   }
 
   claim result.is_empty() or covers(map, result, point)
   claim every survivor in result {
-    seconds = point.t - latest_time
     is_priced(
-      map, survivors, seconds, point, is_standing, index, survivor.steps, survivor.spot,
-      survivor.cost,
-    ) and is_cheapest(map, survivors, seconds, point, is_standing, survivor.spot, survivor.cost)
+      map, survivors, point, is_standing, index, survivor.steps, survivor.ending, survivor.cost,
+    ) and is_cheapest(map, survivors, point, is_standing, survivor.ending, survivor.cost)
   }
 
   position = point.position() else return []
@@ -171,21 +183,11 @@ fn next_survivors(
     moving = scoring.closeness_cost(map.spots[spot], position, accuracy)
     staying = if is_standing { scoring.standing_cost(moving, lowest) } else { moving }
     prove staying == prices.price_of_match(map, map.spots[spot], point, is_standing)
-    arrival =
-      cheapest_arrival(map, survivors, latest_time, point.t, spot, MatchCost { moving, staying })
-    steps = route_to(map, survivors, arrival.origin, spot, index)
-    prove is_priced(
-      map,
-      survivors,
-      point.t - latest_time,
-      point,
-      is_standing,
-      index,
-      steps,
-      spot,
-      arrival.cost,
-    )
-    next.push(Survivor { spot, cost: arrival.cost, steps })
+    arrival = cheapest_arrival(map, survivors, point.t, spot, MatchCost { moving, staying })
+    steps = joined(survivors[arrival.parent].steps, leg_to(map, arrival.approach, spot, index))
+    ending = Ending.at(spot, point.t)
+    prove is_priced(map, survivors, point, is_standing, index, steps, ending, arrival.cost)
+    next.push(Survivor { ending, cost: arrival.cost, steps })
   }
 
   next
@@ -201,9 +203,10 @@ fn take_lowest_cost(edit survivors: List<Survivor>) -> Size {
   lowest
 }
 
-// How a route gets to a spot. The numbers are indexes of survivors.
-type Origin = start | drive_from(Size) | break_after(Size)
-data Arrival { origin: Origin, cost: Size }
+// How a route gets to a spot from the survivor at the index `parent`. It starts there if that has
+// no match yet.
+type Approach = start | drive_from(SpotId) | break_off
+data Arrival { parent: Size, approach: Approach, cost: Size }
 
 // What a point costs at a spot. `staying` is for a route that's there already, and takes no step
 // before this match.
@@ -213,45 +216,52 @@ data MatchCost { moving: Size, staying: Size }
 fn cheapest_arrival(
   map: StreetMap,
   survivors: [Survivor],
-  earlier: Int,
-  later: Int,
+  time: Int,
   spot: SpotId,
   match_cost: MatchCost,
 ) -> Arrival {
   proved require are_sound(map, survivors), spot < map.spots.size, match_cost.moving <= 10_000
   claim never panics
   claim result.cost <= 10_000 + match_cost.moving
-  claim can_arrive(map, survivors, result.origin, spot)
-  claim match result.origin {
-    :start => result.cost == match_cost.moving
-    :break_after(at) =>
-      survivors.get(at) is some(parent) and result.cost == parent.cost + 10_000 + match_cost.moving
-    :drive_from(at) => survivors.get(at) is some(parent)
-      and price_by_drive(map, parent, later - earlier, spot, match_cost) == result.cost
-  }
+  claim survivors.get(result.parent) is some(parent)
+    and can_arrive(map, parent.ending, result.approach, spot)
+    and if result.approach is :drive_from(_) {
+      price_by_drive(map, parent, time, spot, match_cost) == result.cost
+    } else {
+      result.cost == parent.cost + price_of_restart(parent.ending) + match_cost.moving
+    }
 
   claim every parent in survivors {
-    result.cost <= parent.cost + 10_000 + match_cost.moving
-      and if price_by_drive(map, parent, later - earlier, spot, match_cost) is some(price) {
+    result.cost <= parent.cost + price_of_restart(parent.ending) + match_cost.moving
+      and if price_by_drive(map, parent, time, spot, match_cost) is some(price) {
         result.cost <= price
       }
   }
 
-  best = survivors.find_min_by(survivor => survivor.cost)
-    else return Arrival { origin: :start, cost: match_cost.moving }
+  // If the best route has no match yet, the loop finds that it needs no break.
+  best = survivors.find_min_by(survivor => survivor.cost) else panic("a journey has no route")
   var cheapest = Arrival {
-    origin: :break_after(best),
+    parent: best,
+    approach: :break_off,
     cost: survivors[best].cost + scoring.break_cost + match_cost.moving,
   }
 
-  max_distance = scoring.reach(earlier, later) else return cheapest
-  for at, survivor in reverse survivors {
-    closeness = if survivor.spot == spot { match_cost.staying } else { match_cost.moving }
+  for parent, survivor in reverse survivors {
+    from = survivor.ending.latest else {
+      cost = survivor.cost + match_cost.moving
+      if cost <= cheapest.cost { cheapest = Arrival { parent, approach: :start, cost } }
+      continue
+    }
+
+    closeness = if from.spot == spot { match_cost.staying } else { match_cost.moving }
     if survivor.cost + closeness > cheapest.cost { continue }
-    travel = scoring.travel_cost(map, map.spots[survivor.spot], map.spots[spot], max_distance)
-      else continue
+    max_distance = scoring.reach(from.time, time) else continue
+    travel =
+      scoring.travel_cost(map, map.spots[from.spot], map.spots[spot], max_distance) else continue
     cost = survivor.cost + closeness + travel
-    if cost <= cheapest.cost { cheapest = Arrival { origin: :drive_from(at), cost } }
+    if cost <= cheapest.cost {
+      cheapest = Arrival { parent, approach: :drive_from(from.spot), cost }
+    }
   }
 
   cheapest
@@ -260,41 +270,36 @@ fn cheapest_arrival(
 spec fn price_by_drive(
   map: StreetMap,
   parent: Survivor,
-  seconds: Int,
+  time: Int,
   spot: SpotId,
   match_cost: MatchCost,
 ) -> Int? {
-  travel = price_between(map, parent.spot, spot, seconds) else return none
-  parent.cost + travel + if parent.spot == spot { match_cost.staying } else { match_cost.moving }
+  from = parent.ending.latest else return none
+  travel = price_between(map, from.spot, spot, time - from.time) else return none
+  parent.cost + travel + if from.spot == spot { match_cost.staying } else { match_cost.moving }
 }
 
-// Returns the unconfirmed part of a route that ends with a match at the spot.
-fn route_to(
-  map: StreetMap,
-  survivors: [Survivor],
-  origin: Origin,
-  spot: SpotId,
-  index: Size,
-) -> List<Step> {
-  proved require are_sound(map, survivors), spot < map.spots.size
-  proved require can_arrive(map, survivors, origin, spot)
+// Returns the steps that lead on from a route to a match at the spot.
+fn leg_to(map: StreetMap, approach: Approach, spot: SpotId, index: Size) -> List<Step> {
+  proved require spot < map.spots.size
+  proved require if approach is :drive_from(from) { has_way(map, from, spot) }
   claim never panics
-  claim carries_on(map, survivors, result, spot, index)
-  claim match origin {
-    :start => is_drive(result, spot, index)
-    :break_after(at) => (survivors[at].steps + [:break_off]).is_prefix_of(result)
-      and is_drive(result[survivors[at].steps.size + 1..], spot, index)
-    :drive_from(at) => survivors[at].steps.is_prefix_of(result)
-      and is_drive(result[survivors[at].steps.size..], spot, index)
-      and is_shortest(map, survivors[at].spot, result[survivors[at].steps.size..], spot)
+  claim points_in(result) == [Int(index)]
+  claim match approach {
+    :start => is_drive(result, spot, index) and route.can_continue(map, :break_off, result)
+    :break_off => result.first() == :break_off
+      and is_drive(result[1..], spot, index)
+      and route.can_continue(map, :break_off, result[1..])
+    :drive_from(from) => is_drive(result, spot, index)
+      and is_shortest(map, from, result, spot)
+      and route.can_continue(map, :matched(0, from), result)
   }
 
   lane = map.spots[spot].lane
-  match origin {
+  match approach {
     :start => [:enter(lane), :matched(index, spot)]
-    :break_after(at) =>
-      joined(survivors[at].steps, [:break_off, :enter(lane), :matched(index, spot)])
-    :drive_from(at) => joined(survivors[at].steps, drive(map, survivors[at].spot, spot, index))
+    :break_off => [:break_off, :enter(lane), :matched(index, spot)]
+    :drive_from(from) => drive(map, from, spot, index)
   }
 }
 
@@ -312,7 +317,7 @@ fn joined(earlier: [Step], leg: [Step]) -> List<Step> {
 fn drive(map: StreetMap, from: SpotId, to: SpotId, index: Size) -> List<Step> {
   proved require has_way(map, from, to)
   claim never panics
-  claim route.can_continue(map, :matched(0, from), result) and ends_at(result, to)
+  claim route.can_continue(map, :matched(0, from), result)
   claim points_in(result) == [Int(index)]
   claim is_drive(result, to, index) and is_shortest(map, from, result, to)
 
@@ -321,11 +326,11 @@ fn drive(map: StreetMap, from: SpotId, to: SpotId, index: Size) -> List<Step> {
   lanes.map(lane => Step.enter(lane)) + [:matched(index, to)]
 }
 
-spec fn can_arrive(map: StreetMap, survivors: [Survivor], origin: Origin, spot: SpotId) -> Bool {
-  match origin {
-    :start => survivors.size == 0
-    :break_after(at) => at < survivors.size
-    :drive_from(at) => at < survivors.size and has_way(map, survivors[at].spot, spot)
+spec fn can_arrive(map: StreetMap, ending: Ending, approach: Approach, spot: SpotId) -> Bool {
+  match approach {
+    :start => ending.latest is none
+    :break_off => ending.latest is not none
+    :drive_from(from) => ending.latest?.spot == from and has_way(map, from, spot)
   }
 }
 
