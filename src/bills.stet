@@ -1,12 +1,12 @@
-// What a whole route costs, and why keeping one route for each spot is enough to find the cheapest.
-// None of this runs.
+// What a whole route costs, and why keeping one route for each ending is enough to find the
+// cheapest. None of this runs.
 import ./geometry { Point }
 import ./prices {
   is_drive, is_fair, is_priced, price_between, price_of_leg, price_of_match, stands,
 }
-import ./route { Step, ends_at, points_in }
+import ./route { Step, ends_at, last_row, longest_row, points_in }
 import ./streets { SpotId, StreetMap }
-import ./viterbi { Ending, Round, Survivor, Visit, covers, has_ending }
+import ./viterbi { Ending, Round, Survivor, Visit, has_ending, keeps_all }
 
 // `latest` is the route's last match, unless a break has followed it.
 pub spec data Bill { total: Int, latest: Visit? }
@@ -18,6 +18,7 @@ pub spec fn bill(map: StreetMap, points: [Point], steps: [Step]) -> Bill? {
   before = bill(map, points, start) else return none
   match step {
     :enter(_) => before
+    :skipped(_) => Bill { ..before, total: before.total + 2_000 }
     :break_off => Bill { total: before.total + 10_000, latest: none }
     :matched(index, spot) => with_match(map, points, before, index, spot, ends_at(start, spot))
   }
@@ -64,28 +65,34 @@ pub spec fn are_billed(
 // Any list of steps at all, however long.
 pub spec data Rival { steps: List<Step> }
 
-// Whether the survivors do as well as any route that matches the points at these indexes.
+// Whether the survivors do as well as any route that accounts for the points at these indexes, and
+// keeps to the limit on skips.
 pub spec fn are_unbeaten(
   map: StreetMap,
   points: [Point],
   indexes: [Int],
+  max_skips: Int,
   survivors: [Survivor],
   lead: Lead,
 ) -> Bool {
   opaque
   every rival: Rival {
-    if points_in(rival.steps) == indexes and bill(map, points, rival.steps) is some(other) {
-      do_as_well(survivors, lead, other)
+    if points_in(rival.steps) == indexes
+        and longest_row(rival.steps) <= max_skips
+        and bill(map, points, rival.steps) is some(other) {
+      do_as_well(survivors, lead, other, last_row(rival.steps))
     }
   }
 }
 
-// Whether a survivor could go on as a rival with this bill does, and cost no more.
-pub spec fn do_as_well(survivors: [Survivor], lead: Lead, rival: Bill) -> Bool {
+// Whether a survivor could go on as a rival does, and cost no more. `skips` is how many
+// points the rival has skipped since its last match.
+pub spec fn do_as_well(survivors: [Survivor], lead: Lead, rival: Bill, skips: Int) -> Bool {
   any survivor in survivors {
     cost = lead.cost + survivor.cost
-    (survivor.ending.latest == rival.latest and cost <= rival.total)
-      or (rival.latest is none and cost + 10_000 <= rival.total)
+    survivor.ending.skips == skips
+      and ((survivor.ending.latest == rival.latest and cost <= rival.total)
+        or (rival.latest is none and cost + 10_000 <= rival.total))
   }
 }
 
@@ -206,18 +213,19 @@ proof fn rival_gains_nothing(
   map: StreetMap,
   points: [Point],
   indexes: [Int],
+  max_skips: Int,
   parents: [Survivor],
   lead: Lead,
   index: Size,
   round: Round,
   rival: [Step],
 ) {
-  require index < points.size, are_unbeaten(map, points, indexes, parents, lead)
-  require covers(map, round.survivors, points[index])
+  require index < points.size, are_unbeaten(map, points, indexes, max_skips, parents, lead)
+  require keeps_all(map, parents, max_skips, points[index], round)
   require is_fair(map, parents, points[index], stands(map, points, index), index, round)
-  require points_in(rival) == indexes + [Int(index)]
+  require points_in(rival) == indexes + [Int(index)], longest_row(rival) <= max_skips
   claim if bill(map, points, rival) is some(other) {
-    do_as_well(round.survivors, lead.after(round), other)
+    do_as_well(round.survivors, lead.after(round), other, last_row(rival))
   }
 
   if rival.last() is some(step) {
@@ -226,11 +234,11 @@ proof fn rival_gains_nothing(
       prove at == index and points_in(start) == indexes
       earlier = Rival { steps: start }
       prove if bill(map, points, earlier.steps) is some(before) {
-        do_as_well(parents, lead, before)
+        do_as_well(parents, lead, before, last_row(start))
           and if ends_at(start, spot) { before.latest?.spot == spot }
       }
     } else {
-      rival_gains_nothing(map, points, indexes, parents, lead, index, round, start)
+      rival_gains_nothing(map, points, indexes, max_skips, parents, lead, index, round, start)
     }
   }
 }
@@ -240,6 +248,7 @@ pub proof fn round_is_unbeaten(
   map: StreetMap,
   points: [Point],
   indexes: [Int],
+  max_skips: Int,
   parents: [Survivor],
   lead: Lead,
   index: Size,
@@ -249,25 +258,26 @@ pub proof fn round_is_unbeaten(
   require is_fair(map, parents, points[index], stands(map, points, index), index, round)
 
   spec next = lead.after(round)
-  spec applies = are_unbeaten(map, points, indexes, parents, lead)
-    and covers(map, round.survivors, points[index])
+  spec applies = are_unbeaten(map, points, indexes, max_skips, parents, lead)
+    and keeps_all(map, parents, max_skips, points[index], round)
   claim if applies {
-    are_unbeaten(map, points, indexes + [Int(index)], round.survivors, next)
+    are_unbeaten(map, points, indexes + [Int(index)], max_skips, round.survivors, next)
   }
 
   prove every rival: Rival {
     if applies
         and points_in(rival.steps) == indexes + [Int(index)]
+        and longest_row(rival.steps) <= max_skips
         and bill(map, points, rival.steps) is some(other) {
-      do_as_well(round.survivors, next, other)
+      do_as_well(round.survivors, next, other, last_row(rival.steps))
     }
   } by {
-    rival_gains_nothing(map, points, indexes, parents, lead, index, round, rival.steps)
+    rival_gains_nothing(map, points, indexes, max_skips, parents, lead, index, round, rival.steps)
   }
 }
 
-pub proof fn start_is_unbeaten(map: StreetMap) {
-  claim are_unbeaten(map, [], [], [Survivor {}], Lead { cost: 0 })
+pub proof fn start_is_unbeaten(map: StreetMap, max_skips: Int) {
+  claim are_unbeaten(map, [], [], max_skips, [Survivor {}], Lead { cost: 0 })
 
   prove every rival: Rival {
     if points_in(rival.steps).size == 0 {
@@ -282,6 +292,7 @@ pub proof fn new_point_changes_no_bill(
   points: [Point],
   point: Point,
   indexes: [Int],
+  max_skips: Int,
   confirmed: [Step],
   survivors: [Survivor],
   lead: Lead,
@@ -290,8 +301,8 @@ pub proof fn new_point_changes_no_bill(
   require every survivor in survivors { points_in(confirmed + survivor.steps) == indexes }
   require are_billed(map, points, confirmed, survivors, lead)
   claim are_billed(map, points + [point], confirmed, survivors, lead)
-  claim if are_unbeaten(map, points, indexes, survivors, lead) {
-    are_unbeaten(map, points + [point], indexes, survivors, lead)
+  claim if are_unbeaten(map, points, indexes, max_skips, survivors, lead) {
+    are_unbeaten(map, points + [point], indexes, max_skips, survivors, lead)
   }
 
   prove every survivor in survivors {

@@ -3,7 +3,7 @@ import tasks
 import ./geometry { Point }
 import ./journey { Journey, Progress, strays_among }
 import ./protocol { Block, Call, Finished, Match, Points, Refusal, Refused }
-import ./protocol { Reply, Request, RouteStep, Town, Update, JourneyName }
+import ./protocol { Reply, Request, RouteStep, Skip, Town, Update, JourneyName }
 import ./replies { answers_finish, answers_open, answers_points, as_shown, shows }
 import ./route { Step }
 import ./streets { StreetMap }
@@ -138,6 +138,7 @@ fn describe_step(map: StreetMap, step: Step) -> RouteStep {
       })
     }
     :matched(point, spot) => :matched(Match { point, at: map.spots[spot].position })
+    :skipped(point) => :skipped(Skip { point })
     :break_off => :break_off
   }
 }

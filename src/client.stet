@@ -77,7 +77,7 @@ fn news(route: [RouteStep], update: Update) -> Text? {
 fn street_names(steps: [RouteStep]) -> List<Text> {
   var names = steps.filter_map(step => match step {
     :street(block) => block.name
-    :matched(_) => none
+    :matched(_) | :skipped(_) => none
     :break_off => "[break]"
   })
 

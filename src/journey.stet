@@ -2,13 +2,13 @@
 // the journey is.
 import ./bills { Lead, Rival, are_billed, are_unbeaten, bill }
 import ./geometry { Point }
-import ./prices { last_matched, stands }
-import ./route { Step, is_legal, points_in }
+import ./prices { last_near_streets, stands }
+import ./route { MaxSkips, Step, is_legal, longest_row, points_in }
 import ./standing
 import ./streets { StreetMap }
 import ./viterbi {
-  Round, Survivor, are_sound, best_steps, carries_on, covers, disagree_at_once, has_ending,
-  is_stray, play_round,
+  Round, Survivor, are_sound, best_steps, carries_on, disagree_at_once, has_ending, is_stray,
+  keeps_all, play_round,
 }
 
 // It would take a century of matching to reach this limit, which is that of a list.
@@ -16,8 +16,9 @@ type PointCount = Int where 0 <= it <= Size.max_items()
 
 pub type Journey {
   pub readonly map: Frozen<StreetMap>,
+  pub readonly max_skips: MaxSkips,
   survivors: List<Survivor> = [Survivor {}],
-  recent: List<Point> = [],  // the matched points that can make the next one stand
+  recent: List<Point> = [],  // the points that can make the next one stand
   pub readonly point_count: PointCount = 0,
   pub readonly points: ProofOnly<List<Point>> = proof_only([]),    // all that were added
   pub readonly confirmed: ProofOnly<List<Step>> = proof_only([]),  // all that was handed out
@@ -25,9 +26,10 @@ pub type Journey {
   pub readonly has_lost_rival: ProofOnly<Bool> = proof_only(false),
   lead: ProofOnly<Lead> = proof_only(Lead { cost: 0 }),
 }
-  // Every possible route can be driven, from the start of what's confirmed to its own end.
-  claim are_legal(@map.value, @confirmed, @survivors)
-  // Each of them matches every point that's near a street, once and in order.
+  // Every possible route can be driven, from the start of what's confirmed to its own end, and
+  // has no more skips in a row than are allowed.
+  claim are_legal(@map.value, @max_skips, @confirmed, @survivors)
+  // Each of them matches or skips every point that's near a street, once and in order.
   claim every survivor in @survivors {
     points_in(@confirmed + survivor.steps) == near_streets(@map.value, @points)
   }
@@ -37,14 +39,22 @@ pub type Journey {
   claim best_steps(@survivors).size <= 256
   // Each has its true cost, and until a possibility is dropped, no other route does better.
   claim are_billed(@map.value, @points, @confirmed, @survivors, @lead)
-  claim are_sound(@map.value, @survivors)
+  claim are_sound(@map.value, @max_skips, @survivors)
   claim @has_lost_rival
-    or are_unbeaten(@map.value, @points, near_streets(@map.value, @points), @survivors, @lead)
-  // A stray is never remembered, and nothing but its age makes a matched point forgotten.
-  claim @recent == last_matched(@map.value, @points)
-  // The state depends on nothing but the map and the sequence of points.
+    or are_unbeaten(
+      @map.value,
+      @points,
+      near_streets(@map.value, @points),
+      @max_skips,
+      @survivors,
+      @lead,
+    )
+  // A stray is never remembered, and nothing but its age makes another point forgotten.
+  claim @recent == last_near_streets(@map.value, @points)
+  // The state depends on nothing but the map, the limit on skips and the sequence of points.
   claim @point_count == @points.size
-  claim replay(@map.value, @points) == Replay { survivors: @survivors, confirmed: @confirmed }
+  claim replay(@map.value, @max_skips, @points)
+    == Replay { survivors: @survivors, confirmed: @confirmed }
 
 // The indexes of the points that aren't strays.
 pub spec fn near_streets(map: StreetMap, points: [Point]) -> [Int] {
@@ -74,26 +84,27 @@ pub proof fn strays_in_parts(map: StreetMap, earlier: [Point], later: [Point], f
 
 spec data Replay { survivors: List<Survivor>, confirmed: List<Step> }
 
-spec fn replay(map: StreetMap, points: [Point]) -> Replay {
+spec fn replay(map: StreetMap, max_skips: MaxSkips, points: [Point]) -> Replay {
   point = points.last() else return Replay { survivors: [Survivor {}], confirmed: [] }
-  before = replay(map, points[..points.size - 1])
-  if not are_sound(map, before.survivors) { return before }  // This never happens.
+  before = replay(map, max_skips, points[..points.size - 1])
+  if not are_sound(map, max_skips, before.survivors) { return before }  // This never happens.
   index = points.size - 1
   is_standing = stands(map, points, index)
-  round = play_round(map, before.survivors, point, is_standing, index) else return before
+  round = play_round(map, before.survivors, max_skips, point, is_standing, index) else return before
   Replay { survivors: round.survivors, confirmed: before.confirmed + round.agreed }
 }
 
 // Two journeys that were given the same points have the same route, however each one's were split.
 pub proof fn splitting_changes_nothing(a: Journey, b: Journey) {
-  require identical(a.map, b.map), a.points == b.points
+  require identical(a.map, b.map), a.max_skips == b.max_skips, a.points == b.points
   claim a.confirmed == b.confirmed and a.provisional() == b.provisional()
 }
 
 // Every drive of the final route is plausible, and unless the limit has dropped a possibility, no
-// route that accounts for the same points costs less.
+// route that accounts for the same points, within the same limit on skips, costs less.
 pub proof fn final_route_is_cheapest(journey: Journey, rival: [Step]) {
   require points_in(rival) == near_streets(journey.map.value, journey.points)
+  require longest_row(rival) <= journey.max_skips
   claim bill(journey.map.value, journey.points, journey.confirmed + journey.provisional())
       is some(ours)
     and if not journey.has_lost_rival
@@ -102,9 +113,15 @@ pub proof fn final_route_is_cheapest(journey: Journey, rival: [Step]) {
         }
 }
 
-spec fn are_legal(map: StreetMap, confirmed: [Step], survivors: [Survivor]) -> Bool {
+spec fn are_legal(
+  map: StreetMap,
+  max_skips: Int,
+  confirmed: [Step],
+  survivors: [Survivor],
+) -> Bool {
   every survivor in survivors {
     is_legal(map, confirmed + survivor.steps)
+      and longest_row(confirmed + survivor.steps) <= max_skips
       and has_ending(confirmed + survivor.steps, survivor.ending)
   }
 }
@@ -115,19 +132,21 @@ pub data Progress {
   strays: List<Size> = [],     // the indexes of the points that have no street nearby
 }
 
-pub fn Journey.new(take map: Frozen<StreetMap>) -> Journey {
+pub fn Journey.new(take map: Frozen<StreetMap>, max_skips: MaxSkips = 0) -> Journey {
   claim result.points.is_empty() and result.confirmed.is_empty() and identical(result.map, old map)
-  claim not result.has_lost_rival
+  claim result.max_skips == max_skips and not result.has_lost_rival
 
-  proof bills.start_is_unbeaten(map.value)
-  Journey { map }
+  proof bills.start_is_unbeaten(map.value, max_skips)
+  Journey { map, max_skips }
 }
 
 // Points are always taken one at a time, so it can't matter which of them arrived together.
 pub fn Journey.add_points(edit self, points: [Point]) -> Progress {
   // What was confirmed stays, and the caller gets exactly what's added to it.
   claim @confirmed == old @confirmed + result.confirmed
-  claim @points == old @points + points and identical(@map, old @map)
+  claim @points == old @points + points
+    and identical(@map, old @map)
+    and @max_skips == old @max_skips
   claim result.strays.map(index => Int(index))
     == strays_among(@map.value, @points, (old @points).size)
   claim never panics except [too_many_points]
@@ -140,7 +159,9 @@ pub fn Journey.add_points(edit self, points: [Point]) -> Progress {
 }
 
 fn Journey.add_point(edit self, point: Point, edit progress: Progress) {
-  claim @points == old @points + [point] and identical(@map, old @map)
+  claim @points == old @points + [point]
+    and identical(@map, old @map)
+    and @max_skips == old @max_skips
   claim (old progress.confirmed).is_prefix_of(progress.confirmed)
   claim @confirmed == old @confirmed + progress.confirmed[(old progress.confirmed).size..]
   claim progress.strays
@@ -152,18 +173,21 @@ fn Journey.add_point(edit self, point: Point, edit progress: Progress) {
 
   spec indexes = near_streets(@map.value, @points)
   proof bills.new_point_changes_no_bill(
-    @map.value, @points, point, indexes, @confirmed, @survivors, @lead,
+    @map.value, @points, point, indexes, @max_skips, @confirmed, @survivors, @lead,
   )
   index = @point_count
   is_standing = standing.is_standing(@recent, point)
   prove is_stray(@map.value, point) or is_standing == stands(@map.value, @points + [point], index)
-  outcome = play_round(@map.value, @survivors, point, is_standing, index)
+  outcome = play_round(@map.value, @survivors, @max_skips, point, is_standing, index)
   @point_count = PointCount.of(index + 1) else too_many_points()
   @points = proof_only(@points + [point])
   round = take outcome else return progress.strays.push(index)
   proof bills.round_is_billed(@map.value, @points, @confirmed, @survivors, @lead, index, round)
-  proof bills.round_is_unbeaten(@map.value, @points, indexes, @survivors, @lead, index, round)
-  @has_lost_rival = proof_only(@has_lost_rival or not covers(@map.value, round.survivors, point))
+  proof bills.round_is_unbeaten(
+    @map.value, @points, indexes, @max_skips, @survivors, @lead, index, round,
+  )
+  @has_lost_rival =
+    proof_only(@has_lost_rival or not keeps_all(@map.value, @survivors, @max_skips, point, round))
   @lead = proof_only(@lead.after(round))
   Round { survivors, agreed, .. } = take round
   prove every survivor in survivors {
@@ -173,7 +197,7 @@ fn Journey.add_point(edit self, point: Point, edit progress: Progress) {
     prove every parent in @survivors { points_in(@confirmed) + points_in(parent.steps) == indexes }
   }
 
-  proof round_stays_legal(@map.value, @confirmed, @survivors, agreed, survivors, index)
+  proof round_stays_legal(@map.value, @max_skips, @confirmed, @survivors, agreed, survivors, index)
   @survivors = survivors
   standing.remember(edit @recent, point)
   @confirmed = proof_only(@confirmed + agreed)
@@ -187,6 +211,7 @@ pub fn too_many_points() -> never { panic("a journey has too many points") }
 // there are none, it's the end of the final route.
 pub fn Journey.provisional(self) -> List<Step> {
   claim is_legal(@map.value, @confirmed + result)
+  claim longest_row(@confirmed + result) <= @max_skips
   claim points_in(@confirmed + result) == near_streets(@map.value, @points)
   claim result == @unconfirmed() and result.size <= 256
   claim never panics
@@ -200,16 +225,17 @@ pub spec fn Journey.unconfirmed(self) -> [Step] { best_steps(@survivors) }
 
 proof fn round_stays_legal(
   map: StreetMap,
+  max_skips: Int,
   confirmed: [Step],
   parents: [Survivor],
   agreed: [Step],
   survivors: [Survivor],
   index: Size,
 ) {
-  require are_legal(map, confirmed, parents)
+  require are_legal(map, max_skips, confirmed, parents), are_sound(map, max_skips, survivors)
   require every survivor in survivors {
     carries_on(map, parents, agreed + survivor.steps, survivor.ending, index)
   }
 
-  claim are_legal(map, confirmed + agreed, survivors)
+  claim are_legal(map, max_skips, confirmed + agreed, survivors)
 }

@@ -17,7 +17,7 @@ fn route_of(map: Frozen<StreetMap>, points: [Point]) -> List<Step> {
 fn street_names(map: StreetMap, steps: [Step]) -> Text {
   var names = steps.filter_map(step => match step {
     :enter(lane) => map.streets[map.lanes[lane].street].name
-    :matched(_, _) => none
+    :matched(_, _) | :skipped(_) => none
     :break_off => "BREAK"
   })
 

@@ -266,6 +266,7 @@ fn expect_drivable(steps: [RouteStep]) {
   for step in steps {
     match step {
       :break_off => current = none
+      :skipped(_) => {}
       :street(block) => {
         expect is_allowed_by_the_town(block)
         if current is some(previous) { expect previous.to == block.from }
@@ -318,7 +319,7 @@ fn route_for(points: List<Point>) -> List<RouteStep> {
 fn blocks_of(steps: [RouteStep]) -> List<Text> {
   steps.filter_map(step => match step {
     :street(Block { name, from, to }) => "{name} {from.x},{from.y} to {to.x},{to.y}"
-    :matched(_) => none
+    :matched(_) | :skipped(_) => none
     :break_off => "BREAK"
   })
 }

@@ -4,7 +4,7 @@ import graph
 import random
 import ./geometry { Point, Position }
 import ./journey { Journey }
-import ./route { Step }
+import ./route { MaxSkips, Step }
 import ./streets { Spot, Street, StreetMap }
 import ./town
 
@@ -76,17 +76,17 @@ fn closeness(spot: Spot, point: Point) -> Int {
   100 * squared_distance(spot.position, point.x, point.y) / accuracy.pow(2)
 }
 
-// `matched` is all the points before this one, apart from strays.
-fn is_standing(matched: [Point], point: Point) -> Bool {
-  matched.last_items(60).any(earlier => {
+// `before` is all the points before this one, apart from strays.
+fn is_standing(before: [Point], point: Point) -> Bool {
+  before.last_items(60).any(earlier => {
     (earlier.x - point.x).pow(2) + (earlier.y - point.y).pow(2) <= 25 * 25
       and point.t - earlier.t >= 20
   })
 }
 
 // The most that a point costs if it stays. Only a standing point has such a limit.
-fn staying_limit(map: StreetMap, matched: [Point], point: Point) -> Int? {
-  if not is_standing(matched, point) { return none }
+fn staying_limit(map: StreetMap, before: [Point], point: Point) -> Int? {
+  if not is_standing(before, point) { return none }
   map.spots.map(spot => closeness(spot, point) + 10).min()
 }
 
@@ -95,52 +95,62 @@ fn match_cost(spot: Spot, point: Point, stays: Bool, limit: Int?) -> Int {
   if stays and limit is some(most) { min(cost, most) } else { cost }
 }
 
-// The lowest cost of any route, worked out with the whole journey in hand.
-fn lowest_cost(map: StreetMap, points: [Point]) -> Int {
+// The lowest cost of any route, worked out with the whole journey in hand. Each match is the
+// route's first, or follows an earlier point's, and the points that it passes over are skipped.
+fn lowest_cost(map: StreetMap, points: [Point], max_skips: Int) -> Int {
   edges: List<(Int, Int)> = map.lanes.map(lane => (Int(lane.start), Int(lane.end)))
   network = graph.Network.from_edges(map.junctions.size, edges) else panic("a bad junction")
   lengths = map.lanes.map(lane => u32(lane.length))
   from_lane = map.lanes.map(lane => network.shortest_paths([lane.end], lengths))
 
-  var ends = List<(Spot, Int)>(), time = 0, matched = List<Point>()
-  for point in points {
-    near = map.spots.filter(spot => is_near(spot, point))
-    if near.is_empty() { continue }
-    limit = staying_limit(map, matched, point)
-    ends = near.map(to => {
+  kept = points.filter(point => map.spots.any(spot => is_near(spot, point)))
+  var ends = List<List<(Spot, Int)>>()  // the lowest cost of getting to each point's spots
+  var finals: List<Int> = if kept.size <= max_skips { [2_000 * kept.size] } else { [] }
+  for i, point in kept {
+    limit = staying_limit(map, kept[..i], point)
+    lowest = map.spots.filter(spot => is_near(spot, point)).map(to => {
       afresh = closeness(to, point)
-      totals = ends.map(((from, total)) => {
-        between = from_lane[from.lane].cost(map.lanes[to.lane].start)
-        by_break = total + 10_000 + afresh
-        drive = drive_cost(map, from, to, between, point.t - time) else return by_break
-        min(total + drive + match_cost(to, point, from == to, limit), by_break)
-      })
+      var totals: List<Int> = if i <= max_skips { [2_000 * i + afresh] } else { [] }
+      for j in max(i - 1 - max_skips, 0)..i {
+        for (from, earlier) in ends[j] {
+          total = earlier + 2_000 * (i - 1 - j)
+          totals.push(total + 10_000 + afresh)
+          between = from_lane[from.lane].cost(map.lanes[to.lane].start)
+          drive = drive_cost(map, from, to, between, point.t - kept[j].t) else continue
+          totals.push(total + drive + match_cost(to, point, from == to, limit))
+        }
+      }
 
-      (to, totals.min() else afresh)
+      (to, totals.min() else panic("no route matches point {i}"))
     })
 
-    time = point.t
-    matched.push(point)
+    rest = kept.size - 1 - i
+    if rest <= max_skips { finals += lowest.map(((_, total)) => total + 2_000 * rest) }
+    ends.push(lowest)
   }
 
-  ends.map(((_, total)) => total).min() else 0
+  finals.min() else panic("there's no route")
 }
 
 // The cost of a route, going by the lanes that it lists.
 fn cost_of(map: StreetMap, points: [Point], steps: [Step]) -> Int {
-  var total = 0, previous: (Spot, Int)? = none, entered = List<Int>(), matched = List<Point>()
+  var total = 0, previous: (Spot, Int)? = none, entered = List<Int>(), before = List<Point>()
   for step in steps {
     match step {
       :break_off => {
         total += 10_000
         previous = none
       }
+      :skipped(index) => {
+        total += 2_000
+        before.push(points[index])
+      }
       :enter(lane) => entered.push(map.lanes[lane].length)
       :matched(index, id) => {
         spot = map.spots[id]
         point = points[index]
         stays = entered.is_empty() and previous is some((from, _)) and from == spot
-        total += match_cost(spot, point, stays, staying_limit(map, matched, point))
+        total += match_cost(spot, point, stays, staying_limit(map, before, point))
         if previous is some((from, time)) {
           _ = entered.pop()
           total += drive_cost(map, from, spot, entered.sum(), point.t - time)
@@ -149,7 +159,7 @@ fn cost_of(map: StreetMap, points: [Point], steps: [Step]) -> Int {
 
         previous = (spot, point.t)
         entered.clear()
-        matched.push(point)
+        before.push(point)
       }
     }
   }
@@ -158,8 +168,12 @@ fn cost_of(map: StreetMap, points: [Point], steps: [Step]) -> Int {
 }
 
 // Returns the final route and the strays.
-fn run(map: Frozen<StreetMap>, messages: [List<Point>]) -> (List<Step>, List<Size>) {
-  var journey = Journey(map), steps = List<Step>(), strays = List<Size>()
+fn run(
+  map: Frozen<StreetMap>,
+  messages: [List<Point>],
+  max_skips: MaxSkips = 0,
+) -> (List<Step>, List<Size>) {
+  var journey = Journey(map, max_skips), steps = List<Step>(), strays = List<Size>()
   for points in messages {
     progress = journey.add_points(points)
     steps += progress.confirmed
@@ -172,17 +186,18 @@ fn run(map: Frozen<StreetMap>, messages: [List<Point>]) -> (List<Step>, List<Siz
 test "confirming early loses nothing: the final route is the cheapest of all" (
   blocks: Blocks,
   readings: List<Reading>,
+  max_skips: MaxSkips,
 ) {
   map = map_of(blocks)
   points = points_of(readings)
-  (steps, _) = run(map, points.map(point => [point]))
-  expect cost_of(map.value, points, steps) == lowest_cost(map.value, points)
+  (steps, _) = run(map, points.map(point => [point]), max_skips)
+  expect cost_of(map.value, points, steps) == lowest_cost(map.value, points, max_skips)
 }
 
 // Readings that are drawn from the whole map seldom stand. These wander around one place in town,
 // at anything from four a second to one in five seconds, with a few strays and earlier times.
 // Half of the stops have an accuracy for each point.
-test "a stop is priced as the model prices it" (seed: u16) {
+test "a stop is priced as the model prices it" (seed: u16, max_skips: MaxSkips) {
   map = Frozen.of(StreetMap(town.all_streets))
   var rng = random.new(seed), points = List<Point>(), clock = -50  // in quarter seconds
   Position { x, y } = map.spots[rng.below(map.spots.size)].position
@@ -196,8 +211,8 @@ test "a stop is priced as the model prices it" (seed: u16) {
     points.push(Point { t: clock / 4, x: x + rng.between(-spread, spread), y: y + north, accuracy })
   }
 
-  (steps, _) = run(map, [points])
-  expect cost_of(map.value, points, steps) == lowest_cost(map.value, points)
+  (steps, _) = run(map, [points], max_skips)
+  expect cost_of(map.value, points, steps) == lowest_cost(map.value, points, max_skips)
 }
 
 // The grid is too small for a detour that costs as much as a break, and even the town has few. A
@@ -216,8 +231,9 @@ test "long detours are weighed against breaks as the model weighs them" {
     points.push(Point { t, x: x + rng.between(-30, 30), y: y + rng.between(-30, 30) })
   }
 
-  (steps, _) = run(map, [copy points])
-  expect cost_of(map.value, points, steps) == lowest_cost(map.value, points)
+  max_skips: MaxSkips = each(0, 2)
+  (steps, _) = run(map, [copy points], max_skips)
+  expect cost_of(map.value, points, steps) == lowest_cost(map.value, points, max_skips)
 }
 
 // Two points face each other across a one-way hairpin, and each has just one spot in range. The
@@ -235,20 +251,31 @@ test "a drive is chosen over a break until it costs more than 10,000" {
   }
 }
 
-test "each point is matched once and in order, unless no street is near it" (
+test "each point is matched or skipped once and in order, unless no street is near it" (
   blocks: Blocks,
   readings: List<Reading>,
+  max_skips: MaxSkips,
 ) {
   map = map_of(blocks)
   points = points_of(readings)
-  (steps, strays) = run(map, [points])
+  (steps, strays) = run(map, [points], max_skips)
   indexes = List.filled_by(points.size, i => Size(i))
   expect strays == indexes.filter(i => not map.spots.any(spot => is_near(spot, points[i])))
-  expect steps.filter_map(step => if step is :matched(i, _) { i } else { none })
+  expect steps.filter_map(step => if step is :matched(i, _) | :skipped(i) { i } else { none })
     == indexes.filter(i => not strays.has(i))
+
+  // Each row of skips is within the limit, and comes before any street or break.
+  for row in steps.split_where(step => step is :matched(_, _)) {
+    skips = row.count(step => step is :skipped(_))
+    expect skips <= max_skips and row[..skips].all(step => step is :skipped(_))
+  }
 }
 
-test "how the points are split changes nothing" (blocks: Blocks, readings: List<Reading>) {
+test "how the points are split changes nothing" (
+  blocks: Blocks,
+  readings: List<Reading>,
+  max_skips: MaxSkips,
+) {
   map = map_of(blocks)
   points = points_of(readings)
   var messages: List<List<Point>> = [[]]
@@ -257,5 +284,5 @@ test "how the points are split changes nothing" (blocks: Blocks, readings: List<
     if readings[i].ends_message { messages.push([]) }
   }
 
-  expect run(map, messages) == run(map, [points])
+  expect run(map, messages, max_skips) == run(map, [points], max_skips)
 }

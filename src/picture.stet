@@ -108,6 +108,7 @@ fn legs(steps: [RouteStep]) -> List<List<Position>> {
   for step in steps {
     match step {
       :break_off => leg.clear()
+      :skipped(_) => {}
       :street(block) => entered.push(block)
       :matched(found) => {
         if not leg.is_empty() and not is_u_turn(previous_block, entered) {

@@ -3,18 +3,18 @@
 import ./geometry { Point }
 import ./route { Step }
 import ./streets { Spot, SpotId, StreetMap }
-import ./viterbi { Ending, Round, Survivor, is_stray }
+import ./viterbi { Ending, Round, Survivor, is_one_skip_on, is_stray }
 
 // Whether the point at `index` is standing, given all of its journey's points.
 pub spec fn stands(map: StreetMap, points: [Point], index: Int) -> Bool {
   opaque
   point = points.get(index) else return false
-  any earlier in last_matched(map, points[..index]) { shows_standing(earlier, point) }
+  any earlier in last_near_streets(map, points[..index]) { shows_standing(earlier, point) }
 }
 
-pub spec fn last_matched(map: StreetMap, points: [Point]) -> [Point] {
-  matched = points.filter(point => not is_stray(map, point))
-  matched[max(matched.size - 60, 0)..]
+pub spec fn last_near_streets(map: StreetMap, points: [Point]) -> [Point] {
+  near = points.filter(point => not is_stray(map, point))
+  near[max(near.size - 60, 0)..]
 }
 
 pub spec fn shows_standing(earlier: Point, point: Point) -> Bool {
@@ -106,7 +106,7 @@ pub spec fn price_of_restart(ending: Ending) -> Int {
   if ending.latest is none { 0 } else { 10_000 }
 }
 
-// Whether each of a round's routes has its true price, and is the cheapest to its spot.
+// Whether each of a round's routes has its true price, and each match is the cheapest to its spot.
 pub spec fn is_fair(
   map: StreetMap,
   parents: [Survivor],
@@ -119,7 +119,8 @@ pub spec fn is_fair(
     steps = round.agreed + survivor.steps
     cost = round.cost + survivor.cost
     is_priced(map, parents, point, is_standing, index, steps, survivor.ending, cost)
-      and is_cheapest(map, parents, point, is_standing, survivor.ending, cost)
+      and (survivor.ending.skips > 0
+        or is_cheapest(map, parents, point, is_standing, survivor.ending, cost))
   }
 }
 
@@ -149,8 +150,8 @@ pub spec fn is_priced(
   }
 }
 
-// A leg is a start, a break, or else a plausible drive by the shortest way, and it ends with a
-// match.
+// A leg is one skip, or else it ends with a match, after a start, a break or a plausible drive by
+// the shortest way.
 pub spec fn price_of_leg(
   map: StreetMap,
   from: Ending,
@@ -160,6 +161,10 @@ pub spec fn price_of_leg(
   is_standing: Bool,
   index: Size,
 ) -> Int? {
+  if leg == [:skipped(index)] {
+    return if is_one_skip_on(from, to) { 2_000 } else { none }
+  }
+
   spot = to.latest?.spot else return none
   if to != Ending.at(spot, point.t) or not map.is_near(spot, point.x, point.y, 50) { return none }
   stays = from.latest?.spot == spot and leg.size == 1

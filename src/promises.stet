@@ -27,7 +27,7 @@ pub proof fn route_is_sound(journey: Journey, told: [RouteStep], rest: [RouteSte
     }
   }
 
-  claim matched_points(told + rest) == near_streets(journey.map.value, journey.points)
+  claim listed_points(told + rest) == near_streets(journey.map.value, journey.points)
 
   steps = journey.confirmed + journey.unconfirmed()
   legal_is_joined_up(journey.map.value, steps, told + rest)
@@ -44,7 +44,7 @@ pub proof fn replies_ignore_splitting(
   b_rest: [RouteStep],
 ) {
   require is_shown(a, a_told, a_rest), is_shown(b, b_told, b_rest)
-  require identical(a.map, b.map), a.points == b.points
+  require identical(a.map, b.map), a.max_skips == b.max_skips, a.points == b.points
   claim a_told == b_told and a_rest == b_rest
 }
 
@@ -58,13 +58,13 @@ pub spec fn current_block(steps: [RouteStep]) -> Block? {
   step = steps.last() else return none
   match step {
     :street(block) => block
-    :matched(_) => current_block(steps[..steps.size - 1])
+    :matched(_) | :skipped(_) => current_block(steps[..steps.size - 1])
     :break_off => none
   }
 }
 
-// Whether each block starts where the last ended, unless there was a break, and each match is on
-// one.
+// Whether each block starts where the last ended, unless there was a break, each match is on
+// one, and nothing comes between a skip and the match or skip before it.
 pub spec fn is_joined_up(steps: [RouteStep]) -> Bool {
   step = steps.last() else return true
   before = steps[..steps.size - 1]
@@ -75,6 +75,7 @@ pub spec fn is_joined_up(steps: [RouteStep]) -> Bool {
       true
     }
     :matched(_) | :break_off => current_block(before) is not none
+    :skipped(_) => before.last() is none | some(:matched(_) | :skipped(_))
   }
 }
 
@@ -86,18 +87,22 @@ pub spec fn allows(street: Street, block: Block) -> Bool {
   }
 }
 
-pub spec fn matched_points(steps: [RouteStep]) -> [Int] {
-  steps.flat_map(step => if step is :matched(found) { [Int(found.point)] } else { [] })
+// The points that are matched or skipped, in the route's order.
+pub spec fn listed_points(steps: [RouteStep]) -> [Int] {
+  steps.flat_map(step => match step {
+    :matched(Match { point, .. }) | :skipped(Skip { point }) => [Int(point)]
+    :street(_) | :break_off => []
+  })
 }
 
 proof fn legal_is_joined_up(map: StreetMap, steps: [Step], shown: [RouteStep]) {
   require is_legal(map, steps), shows(map, steps, shown)
   claim is_joined_up(shown)
-  claim match steps.last() else :break_off {
+  claim match route.last_move(steps) else :break_off {
     :enter(lane) => ends_as(map, lane, current_block(shown))
     :matched(_, spot) =>
       spot < map.spots.size and ends_as(map, map.spots[spot].lane, current_block(shown))
-    :break_off => current_block(shown) is none
+    :skipped(_) | :break_off => current_block(shown) is none
   }
 
   if steps.size > 0 {
@@ -113,7 +118,7 @@ spec fn ends_as(map: StreetMap, id: Int, current: Block?) -> Bool {
 
 proof fn points_are_shown(map: StreetMap, steps: [Step], shown: [RouteStep]) {
   require shows(map, steps, shown)
-  claim matched_points(shown) == points_in(steps)
+  claim listed_points(shown) == points_in(steps)
 
   if steps.size > 0 {
     points_are_shown(map, steps[..steps.size - 1], shown[..shown.size - 1])

@@ -46,16 +46,18 @@ pub type Refusal = already_open | not_open | too_many_journeys
 pub data Goodbye { reason: Text }
 
 // A step of a route, in terms that a client can use without the map.
-pub type RouteStep = street(Block) | matched(Match) | break_off
+pub type RouteStep = street(Block) | matched(Match) | skipped(Skip) | break_off
 
 pub RouteStep is Json {
   tag = :member("type")
   matched as "match"
+  skipped as "skip"
   break_off as "break"
 }
 
 pub data Block { name: Text, from: Position, to: Position }
 pub data Match { point: Size, at: Position }
+pub data Skip { point: Size }
 
 pub fn Reply.line(self) -> Text {
   claim result.bytes.last() == '\n' and json.spells(result.bytes[..result.size - 1], self)

@@ -2,7 +2,7 @@
 part promises
 
 import ./journey { Journey, near_streets, strays_among }
-import ./protocol { Block, Match, Points, Refusal, Reply, RouteStep }
+import ./protocol { Block, Match, Points, Refusal, Reply, RouteStep, Skip }
 import ./route { Step, is_legal, points_in }
 import ./streets { Street, StreetMap }
 
@@ -17,6 +17,7 @@ pub spec fn as_shown(map: StreetMap, step: Step) -> RouteStep? {
     return :matched(Match { point, at: spot.position })
   }
 
+  if step is :skipped(point) { return :skipped(Skip { point }) }
   :enter(id) = step else return :break_off
   lane = map.lanes.get(id) else return none
   street = map.streets.get(lane.street) else return none

@@ -4,11 +4,44 @@ import ./streets { LaneId, SpotId, StreetMap }
 pub type Step =
   | enter(lane: LaneId)                 // The vehicle drives into a lane.
   | matched(point: Size, spot: SpotId)  // It was here for the point with this index.
+  | skipped(point: Size)                // The point with this index isn't believed.
   | break_off                           // No plausible drive leads on to the next step.
 
-// A route starts as it does after a break, by entering any lane.
-pub spec fn is_legal(map: StreetMap, steps: [Step]) -> Bool { can_continue(map, :break_off, steps) }
+// How many points in a row a route may skip.
+pub type MaxSkips = Int where 0 <= it <= 3
 
+// A route starts as it does after a break, by entering any lane. Skips come straight after a match,
+// or at the very start, and the route goes on as if they weren't there.
+pub spec fn is_legal(map: StreetMap, steps: [Step]) -> Bool {
+  step = steps.last() else return true
+  before = steps[..steps.size - 1]
+  is_legal(map, before)
+    and if step is :skipped(_) {
+      last_move(before) is none | some(:matched(_, _))
+    } else {
+      may_follow(map, last_move(before) else :break_off, step)
+    }
+}
+
+// The last step that isn't a skip.
+pub spec fn last_move(steps: [Step]) -> Step? {
+  step = steps.last() else return none
+  if step is :skipped(_) { last_move(steps[..steps.size - 1]) } else { step }
+}
+
+// How many skips there are after the last match.
+pub spec fn last_row(steps: [Step]) -> Int {
+  step = steps.last() else return 0
+  if step is :matched(_, _) { return 0 }
+  last_row(steps[..steps.size - 1]) + if step is :skipped(_) { 1 } else { 0 }
+}
+
+// The most skips that there are with no match between them.
+pub spec fn longest_row(steps: [Step]) -> Int {
+  if steps.size == 0 { 0 } else { max(longest_row(steps[..steps.size - 1]), last_row(steps)) }
+}
+
+// This and `may_follow` are for steps that have no skip among them.
 pub spec fn can_continue(map: StreetMap, previous: Step, steps: [Step]) -> Bool {
   (steps.size == 0 or may_follow(map, previous, steps[0]))
     and every i in 1..steps.size { may_follow(map, steps[i - 1], steps[i]) }
@@ -16,15 +49,17 @@ pub spec fn can_continue(map: StreetMap, previous: Step, steps: [Step]) -> Bool 
 
 pub spec fn may_follow(map: StreetMap, previous: Step, next: Step) -> Bool {
   match next {
+    :skipped(_) => false
     :break_off => previous is :matched(_, _)
     :enter(lane) => match previous {
+      :skipped(_) => false
       :break_off => lane < map.lanes.size
       :enter(before) => streets.connects(map.lanes, before, lane)
       :matched(_, id) =>
         id < map.spots.size and streets.connects(map.lanes, map.spots[id].lane, lane)
     }
     :matched(_, id) => id < map.spots.size and match previous {
-      :break_off => false
+      :skipped(_) | :break_off => false
       :enter(lane) => map.spots[id].lane == lane
       :matched(_, before) => before < map.spots.size
         and map.spots[before].lane == map.spots[id].lane
@@ -34,12 +69,16 @@ pub spec fn may_follow(map: StreetMap, previous: Step, next: Step) -> Bool {
 }
 
 pub spec fn ends_at(steps: [Step], spot: SpotId) -> Bool {
-  steps.last() is some(:matched(_, id)) and id == spot
+  last_move(steps) is some(:matched(_, id)) and id == spot
 }
 
-// The indexes of the points that a route matches, in its order.
+// The indexes of the points that a route matches or skips, in its order.
 pub spec fn points_in(steps: [Step]) -> [Int] {
-  steps.flat_map(step => if step is :matched(point, _) { [Int(point)] } else { [] })
+  steps.flat_map(step => if step is :matched(point, _) | :skipped(point) {
+    [Int(point)]
+  } else {
+    []
+  })
 }
 
 pub proof fn points_in_parts(first: [Step], second: [Step]) {

@@ -10,6 +10,9 @@ pub const search_radius = 50
 // A route can always start again somewhere else, for about the price of a kilometer's detour.
 pub const break_cost = 10_000
 
+// At the ordinary accuracy, a reading is worth doubting once it's about 45 meters from its spot.
+pub const skip_cost = 2_000
+
 const cost_per_meter_of_detour = 10
 const u_turn_cost = 1_500
 

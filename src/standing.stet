@@ -6,7 +6,8 @@ const remembered_points = 60
 const max_drift = 25  // meters
 const min_seconds = 20
 
-// `recent` is the latest points that a journey has matched, with the oldest first.
+// `recent` is the latest points that weren't strays, whether matched or skipped, with the oldest
+// first.
 pub fn remember(edit recent: List<Point>, point: Point) {
   recent.push(point)
   if recent.size > remembered_points { recent.remove(0) }

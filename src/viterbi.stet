@@ -1,11 +1,11 @@
 // One round of the Viterbi algorithm. For each spot that's near the latest point, the cheapest
-// route that ends there survives. Every later route extends one of those, so the steps that they
-// all begin with are certain.
+// route that ends there survives, and so does each earlier survivor that may skip the point. Every
+// later route extends one of those, so the steps that they all begin with are certain.
 import ./geometry { Point }
 import ./prices {
   is_cheapest, is_drive, is_fair, is_priced, is_shortest, price_between, price_of_restart,
 }
-import ./route { Step, points_in }
+import ./route { MaxSkips, Step, last_move, last_row, points_in }
 import ./scoring
 import ./streets { SpotId, StreetMap }
 
@@ -14,8 +14,9 @@ const max_provisional_steps = 256
 
 pub data Visit { spot: SpotId, time: Int }
 
-// All that the way on from a route depends on. `latest` is its last match, if it has one.
-pub data Ending { latest: Visit? = none }
+// All that the way on from a route depends on: its last match, if it has one, and how many points
+// it has skipped since.
+pub data Ending { latest: Visit? = none, skips: Size = 0 }
 
 pub fn Ending.at(spot: SpotId, time: Int) -> Ending { Ending { latest: Visit { spot, time } } }
 
@@ -30,16 +31,18 @@ pub data Round { survivors: List<Survivor>, agreed: List<Step>, cost: Size }
 pub fn play_round(
   map: StreetMap,
   survivors: [Survivor],
+  max_skips: MaxSkips,
   point: Point,
   is_standing: Bool,
   index: Size,
 ) -> Round? {
-  proved require are_sound(map, survivors)
+  proved require are_sound(map, max_skips, survivors)
   claim never panics
   claim terminates
-  claim if result is some(round) { are_sound(map, round.survivors) }
+  claim if result is some(round) { are_sound(map, max_skips, round.survivors) }
 
-  // Each new route is an old one with a legal drive or a break added, so none revises anything.
+  // Each new route is an old one with a legal drive, a break or a skip added, so none revises
+  // anything.
   claim if result is some(round) {
     every survivor in round.survivors {
       carries_on(map, survivors, round.agreed + survivor.steps, survivor.ending, index)
@@ -51,20 +54,20 @@ pub fn play_round(
 
   // Only the limit on provisional steps ends a possibility, and the best route keeps within it.
   claim if result is some(round) {
-    candidates = next_survivors(map, survivors, point, is_standing, index)
+    candidates = next_survivors(map, survivors, max_skips, point, is_standing, index)
     are_rests(round.agreed, round.cost, round.survivors, within_limit(candidates))
   }
 
   claim if result is some(round) { best_steps(round.survivors).size <= 256 }
   claim if result is some(round) {
-    covers(map, round.survivors, point)
+    keeps_all(map, survivors, max_skips, point, round)
       or round.agreed.size + best_steps(round.survivors).size > 256
   }
 
   // Each new route costs what README.md says, and no other gets to its spot for less.
   claim if result is some(round) { is_fair(map, survivors, point, is_standing, index, round) }
 
-  var next = next_survivors(map, survivors, point, is_standing, index)
+  var next = next_survivors(map, survivors, max_skips, point, is_standing, index)
   if next.is_empty() { return none }
   drop_overdue_rivals(edit next)
   cost = take_lowest_cost(edit next)
@@ -72,10 +75,13 @@ pub fn play_round(
   Round { survivors: next, agreed, cost }
 }
 
-// Whether the survivors are on the map, and their costs are relative to the best one's.
-pub spec fn are_sound(map: StreetMap, survivors: [Survivor]) -> Bool {
+// Whether the survivors are on the map, keep to the limit on skips, and have costs that are
+// relative to the best one's. Any match is within a break and the worst closeness of that.
+pub spec fn are_sound(map: StreetMap, max_skips: Int, survivors: [Survivor]) -> Bool {
   (any survivor in survivors { survivor.cost == 0 }) and every survivor in survivors {
-    if survivor.ending.latest is some(visit) { visit.spot < map.spots.size }
+    survivor.ending.skips <= max_skips
+      and survivor.cost <= 20_000 + 2_000 * survivor.ending.skips
+      and if survivor.ending.latest is some(visit) { visit.spot < map.spots.size }
   }
 }
 
@@ -85,7 +91,12 @@ pub spec fn is_stray(map: StreetMap, point: Point) -> Bool {
 
 // Whether a whole route ends as `ending` says.
 pub spec fn has_ending(steps: [Step], ending: Ending) -> Bool {
-  if ending.latest is some(visit) { route.ends_at(steps, visit.spot) } else { steps.size == 0 }
+  last_row(steps) == ending.skips
+    and if ending.latest is some(visit) {
+      route.ends_at(steps, visit.spot)
+    } else {
+      last_move(steps) is none
+    }
 }
 
 // Whether `steps` are the whole of one survivor's, followed by a legal leg for the point at
@@ -103,13 +114,48 @@ pub spec fn carries_on(
   }
 }
 
-// Whether the steps lead legally from one ending to the other, and match just the point at `index`.
+// Whether the steps lead legally from one ending to the other, and match or skip just the point at
+// `index`.
 pub spec fn is_leg(map: StreetMap, from: Ending, leg: [Step], to: Ending, index: Size) -> Bool {
+  if to.skips > 0 { return leg == [:skipped(index)] and is_one_skip_on(from, to) }
   visit = to.latest else return false
   previous: Step = if from.latest is some(start) { :matched(0, start.spot) } else { :break_off }
   route.can_continue(map, previous, leg)
     and leg.last() == :matched(index, visit.spot)
     and points_in(leg) == [Int(index)]
+}
+
+pub spec fn is_one_skip_on(from: Ending, to: Ending) -> Bool {
+  to.latest == from.latest and to.skips == from.skips + 1
+}
+
+// Whether a round has dropped no possibility.
+pub spec fn keeps_all(
+  map: StreetMap,
+  parents: [Survivor],
+  max_skips: Int,
+  point: Point,
+  round: Round,
+) -> Bool {
+  covers(map, round.survivors, point) and has_skips(parents, max_skips, round.survivors, round.cost)
+}
+
+// Whether each parent that may skip the point has a survivor that does. `spent` has been taken off
+// the survivors' costs.
+pub spec fn has_skips(
+  parents: [Survivor],
+  max_skips: Int,
+  survivors: [Survivor],
+  spent: Int,
+) -> Bool {
+  every parent in parents {
+    if parent.ending.skips < max_skips {
+      any survivor in survivors {
+        is_one_skip_on(parent.ending, survivor.ending)
+          and spent + survivor.cost == parent.cost + 2_000
+      }
+    }
+  }
 }
 
 // Whether each spot that's near the point has a survivor.
@@ -149,15 +195,44 @@ spec fn are_rests(agreed: [Step], cost: Int, rests: [Survivor], wholes: [Survivo
   }
 }
 
-// Returns a survivor for each spot that's near the point.
+// The matches come first, so that one wins a tie with a skip.
 fn next_survivors(
+  map: StreetMap,
+  survivors: [Survivor],
+  max_skips: MaxSkips,
+  point: Point,
+  is_standing: Bool,
+  index: Size,
+) -> List<Survivor> {
+  proved require are_sound(map, max_skips, survivors)
+  claim never panics
+
+  var next = match_point(map, survivors, point, is_standing, index)
+  if next.is_empty() { return next }  // A stray is never skipped.
+  for survivor in survivors {
+    if survivor.ending.skips < max_skips { next.push(skip_point(survivor, index)) }
+  }
+
+  next
+}
+
+fn skip_point(parent: Survivor, index: Size) -> Survivor {
+  Survivor {
+    ending: Ending { ..parent.ending, skips: parent.ending.skips + 1 },
+    cost: parent.cost + scoring.skip_cost,
+    steps: joined(parent.steps, [:skipped(index)]),
+  }
+}
+
+// Returns a survivor for each spot that's near the point.
+fn match_point(
   map: StreetMap,
   survivors: [Survivor],
   point: Point,
   is_standing: Bool,
   index: Size,
 ) -> List<Survivor> {
-  proved require are_sound(map, survivors)
+  proved require are_sound(map, 3, survivors)
   claim never panics
   claim result.is_empty() == is_stray(map, point)
   claim every survivor in result {
@@ -220,7 +295,7 @@ fn cheapest_arrival(
   spot: SpotId,
   match_cost: MatchCost,
 ) -> Arrival {
-  proved require are_sound(map, survivors), spot < map.spots.size, match_cost.moving <= 10_000
+  proved require are_sound(map, 3, survivors), spot < map.spots.size, match_cost.moving <= 10_000
   claim never panics
   claim result.cost <= 10_000 + match_cost.moving
   claim survivors.get(result.parent) is some(parent)
