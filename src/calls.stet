@@ -2,7 +2,7 @@
 import tasks
 import ./geometry { Point }
 import ./journey { Journey, Progress, strays_among }
-import ./protocol { Block, Call, Finished, Match, Points, Refusal, Refused }
+import ./protocol { Block, Call, Finished, Match, Open, Points, Refusal, Refused }
 import ./protocol { Reply, Request, RouteStep, Skip, Town, Update, JourneyName }
 import ./replies { answers_finish, answers_open, answers_points, as_shown, shows }
 import ./route { Step }
@@ -10,7 +10,8 @@ import ./streets { StreetMap }
 
 pub const max_journeys = 100
 
-// This is about a millisecond's work, after which the core's other connections get a turn.
+// This is about a millisecond's work, after which the core's other connections get a turn. Each
+// skip that's allowed adds as many survivors again, so a journey that may skip gets fewer.
 const points_per_turn = 64
 
 // This can't be copied, so a connection can't go back to a state from before one of its replies.
@@ -34,7 +35,7 @@ pub fn Calls.answer(edit self, request: Request) -> Reply {
       result is :map(town) and town.streets == @map.streets and identical(@journeys, old @journeys)
     :open(call) => are_same_except(call.journey, old @journeys, @journeys)
       and answers_open(
-        call.journey,
+        call,
         (old @journeys).size == 100,
         (old @journeys).get(call.journey),
         @journeys.get(call.journey),
@@ -58,7 +59,7 @@ pub fn Calls.answer(edit self, request: Request) -> Reply {
 
   match request {
     :map => :map(Town { streets: @map.streets })
-    :open(call) => @open(call.journey)
+    :open(call) => @open(call)
     :points(batch) => @add_points(batch)
     :finish(call) => @finish(call.journey)
   }
@@ -70,10 +71,11 @@ spec fn are_same_except(name: Str, before: Map<Text, Journey>, after: Map<Text, 
   }
 }
 
-fn Calls.open(edit self, name: JourneyName) -> Reply {
+fn Calls.open(edit self, call: Open) -> Reply {
+  name = call.journey
   if @journeys.has(name) { return refusal(name, :already_open) }
   if @journeys.size >= max_journeys { return refusal(name, :too_many_journeys) }
-  @journeys[name] = Journey(@map)
+  @journeys[name] = Journey(@map, call.max_skips)
   :opened(Call { journey: name })
 }
 
@@ -91,12 +93,13 @@ fn Calls.add_points(edit self, batch: Points) -> Reply {
 // This has the same effect as adding all of the points at once.
 fn add_in_turns(edit open: Journey, points: [Point]) -> Progress {
   claim open.points == old open.points + points and identical(open.map, old open.map)
+  claim open.max_skips == old open.max_skips
   claim open.confirmed == old open.confirmed + result.confirmed
   claim result.strays.map(index => Int(index))
     == strays_among(open.map.value, open.points, (old open.points).size)
 
   var total = Progress {}
-  for turn in points.chunks(points_per_turn) {
+  for turn in points.chunks(points_per_turn / (open.max_skips + 1)) {
     invariant open.points + _rest.remaining().flat_map(later => later) == old open.points + points
 
     spec earlier = open.points

@@ -2,7 +2,7 @@
 import json
 import server/listener
 import ./geometry { Point }
-import ./protocol { Call, JourneyName, Points, Reply, Request, RouteStep, Update }
+import ./protocol { Call, JourneyName, Open, Points, Reply, Request, RouteStep, Update }
 import ./streets { Street }
 
 pub const points_per_message = 2
@@ -28,7 +28,7 @@ pub fn play(
   report: fn(Str),
 ) -> List<Recording> {
   for track in tracks {
-    reply = ask(edit connection, :open(Call { journey: track.name }))
+    reply = ask(edit connection, :open(Open { journey: track.name }))
     if reply is not :opened(_) { fail unexpected(reply) }
   }
 

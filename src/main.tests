@@ -5,7 +5,8 @@ import random
 import tasks
 import server/scenarios { checkpoint, close, send_sigterm, wait, write_bytes }
 import ./geometry { Point, Position }
-import ./protocol { Block, Call, Points, Reply, Request, RouteStep, Town }
+import ./protocol { Block, Call, Open, Points, Reply, Request, RouteStep, Town }
+import ./route { MaxSkips }
 import ./town
 import ./trips
 
@@ -180,8 +181,13 @@ test "a bad name or a bad point is a bad request" with scenarios {
 
 // Sends all of the tracks on one connection, taking turns with `batch_size` points of each, and
 // returns everything that was confirmed for each of them.
-fn final_routes(connection: Str, tracks: [List<Point>], batch_size: Int) -> List<List<RouteStep>> {
-  var requests = List.filled_by(tracks.size, i => Request.open(Call { journey: "{i}" }))
+fn final_routes(
+  connection: Str,
+  tracks: [List<Point>],
+  batch_size: Int,
+  max_skips: MaxSkips = 0,
+) -> List<List<RouteStep>> {
+  var requests = List.filled_by(tracks.size, i => Request.open(Open { journey: "{i}", max_skips }))
   for start in 0..(tracks.map(track => track.size).max() else 0) by batch_size {
     for i, track in tracks {
       if start >= track.size { continue }
@@ -295,9 +301,11 @@ test "even a reversed or shuffled track gets a route that can be driven" with sc
   var shuffled = copy forward
   rng.shuffle(edit shuffled)
   with_server(() => {
-    for steps in final_routes("a", [forward, backward, shuffled], 7) {
-      expect not steps.is_empty()
-      expect_drivable(steps)
+    for max_skips in [MaxSkips(0), 3] {
+      for steps in final_routes("a", [forward, backward, shuffled], 7, max_skips) {
+        expect not steps.is_empty()
+        expect_drivable(steps)
+      }
     }
   })
 }
@@ -309,13 +317,16 @@ fn each_second(first: Int, last: Int, x: Int, y: Int) -> List<Point> {
 }
 
 // Returns a new journey's final route, which has to be the same however its points are split.
-fn route_for(points: List<Point>) -> List<RouteStep> {
-  routes = final_routes("a", [points], points.size)
-  for batch_size in [1, 7] { expect final_routes("a", [points], batch_size) == routes }
+fn route_for(points: List<Point>, max_skips: MaxSkips = 0) -> List<RouteStep> {
+  routes = final_routes("a", [points], points.size, max_skips)
+  for batch_size in [1, 7] {
+    expect final_routes("a", [points], batch_size, max_skips) == routes
+  }
+
   routes[0]
 }
 
-// Lists every step but the matches.
+// Lists the streets and the breaks.
 fn blocks_of(steps: [RouteStep]) -> List<Text> {
   steps.filter_map(step => match step {
     :street(Block { name, from, to }) => "{name} {from.x},{from.y} to {to.x},{to.y}"
@@ -377,7 +388,7 @@ test "a point stands if one that's 20 seconds earlier is within 25 meters" with 
   })
 }
 
-test "only the last 60 matched points can make a point stand" with scenarios {
+test "only the last 60 points that weren't strays can make a point stand" with scenarios {
   with_server(() => {
     expect matched_xs(copies(59, 80) + reading(26, 65, 0)) == all_at(85, 61)
     expect matched_xs(copies(59, 80) + reading(26, 80, -200) + reading(26, 65, 0)) == all_at(85, 61)
@@ -404,5 +415,155 @@ test "of two points that disagree, the more accurate one decides" with scenarios
     )
     expect blocks_of(steps) == ["Harbor Road 0,0 to 130,0"]
     expect matches_of(steps).map(at => Int(at.x)) == [25, x, x, 115]
+  })
+}
+
+fn open_van_with(max_skips: Str) -> Text {
+  open_van.replace("}", `,"max_skips":` + max_skips + "}")
+}
+
+test "max_skips is a whole number from 0 to 3, and only an open has it" with scenarios {
+  request = each(
+    open_van_with("4"),
+    open_van_with("-1"),
+    open_van_with(`"1"`),
+    open_van_with("1.0"),
+    open_van_with("null"),
+    open_van_with("1").replace("open", "finish"),
+  )
+  with_server(() => {
+    expect ask("a", request).starts_with(`{"type":"goodbye","reason":"bad request: `)
+    for max_skips in 0..=3 {
+      expect ask("{max_skips}", open_van_with("{max_skips}")) == van_opened
+    }
+  })
+}
+
+fn track(points: [(Int, Int, Int)]) -> List<Point> { points.map(((t, x, y)) => Point { t, x, y }) }
+
+// Writes out a route, with just the number of each point that's matched at its own position.
+fn outline(points: [Point], steps: [RouteStep]) -> Text {
+  steps
+    .map(step => match step {
+      :matched(found) => {
+        point = points[found.point]
+        if point.position() == found.at {
+          "{found.point}"
+        } else {
+          "{found.point} at {found.at.x},{found.at.y}"
+        }
+      }
+      :skipped(skip) => "skip {skip.point}"
+      :street(_) | :break_off => blocks_of([step]).join("")
+    })
+    .join("; ")
+}
+
+fn outline_for(points: List<Point>, max_skips: MaxSkips) -> Text {
+  outline(points, route_for(points, max_skips))
+}
+
+const harbor: Text = "Harbor Road 0,0 to 130,0"
+const market: Text = "Market Street 0,230 to 130,230"
+
+test "a wild reading is skipped, ahead of the street that leads to the next match" with scenarios {
+  points = track([(0, 85, 0), (1, 95, 0), (2, 65, 110), (4, 165, 0), (5, 175, 0)])
+  rest = "Harbor Road 130,0 to 250,0; 3; 4"
+  with_server(() => {
+    expect outline_for(points, 1) == "{harbor}; 0; 1; skip 2; {rest}"
+    expect outline_for(points, 0)
+      == "{harbor}; 0; 1; BREAK; Baker Street 0,110 to 130,110; 2; BREAK; {rest}"
+
+    message = json.encode(Request.points(Points { journey: "van", points }))
+    expect ask("a", "{open_van}\n{message}") == ask("b", "{open_van_with("0")}\n{message}")
+  })
+}
+
+const along_harbor: List<Point> = track([(0, 15, 0), (1, 25, 0), (2, 35, 0), (3, 45, 0)])
+
+test "a later point takes back provisional skips" with scenarios {
+  points = along_harbor + track([(4, 55, 230), (5, 65, 230), (6, 75, 230), (7, 85, 230)])
+  doubted = "{harbor}; 0; 1; 2; 3; skip 4; skip 5; skip 6"
+  with_server(() => {
+    expect ask("b", open_van_with("3")) == van_opened
+    message = json.encode(Request.points(Points { journey: "van", points: points[..7] }))
+    :update(update) = json.decode<Reply>(ask("b", message)) else panic("no update")
+    expect outline(points, update.confirmed + update.provisional) == doubted
+    expect not update.confirmed.any(step => step is :skipped(_))
+
+    expect outline_for(points[..7], 3) == doubted
+    expect outline_for(points, 3) == "{harbor}; 0; 1; 2; 3; BREAK; {market}; 4; 5; 6; 7"
+  })
+}
+
+test "a stray neither adds to a row of skips nor ends one" with scenarios {
+  points = along_harbor
+    + track([(4, 65, 230), (5, 65, -200), (6, 75, 230)])
+    + track([(7, 85, 0), (8, 95, 0), (9, 105, 0), (10, 115, 0)])
+  with_server(() => {
+    expect outline_for(points, 2) == "{harbor}; 0; 1; 2; 3; skip 4; skip 6; 7; 8; 9; 10"
+    expect outline_for(points, 1)
+      == "{harbor}; 0; 1; 2; 3; BREAK; {market}; 4; 6; BREAK; {harbor}; 7; 8; 9; 10"
+  })
+}
+
+test "a skipped point's time doesn't affect the drive" with scenarios {
+  t = each(3, 9_999, Int.min_value(), Int.max_value())
+  points = track([(10, 25, 0), (11, 35, 0), (t, 45, 0), (13, 55, 0), (14, 65, 0)])
+  with_server(() => {
+    expect outline_for(points, 1) == "{harbor}; 0; 1; skip 2; 3; 4"
+  })
+}
+
+test "a route may begin with a skip" with scenarios {
+  points = track([(0, 65, 230), (1, 25, 0), (2, 35, 0), (3, 45, 0)])
+  with_server(() => { expect outline_for(points, 1) == "skip 0; {harbor}; 1; 2; 3" })
+}
+
+// Returns the update and the last reply for a journey that may skip its one point, which is south
+// of (65, 0). `fields` is the rest of the point.
+fn replies_for_one_point(fields: Str) -> (Text, Text) {
+  expect ask("a", open_van_with("1")) == van_opened
+  (ask("a", van_points(`{"t":0,"x":65,` + fields + "}")), ask("a", finish_van))
+}
+
+test "a lone point is skipped if matching it costs over 2,000" with scenarios {
+  with_server(() => {
+    for fields in [`"y":-44`, `"y":-45,"accuracy":11`, `"y":-22,"accuracy":1`] {
+      (_, end) = replies_for_one_point(fields)
+      expect end.contains(`"confirmed":[{"type":"street","name":"Harbor Road"`)
+      expect end.ends_with(`}},{"type":"match","point":0,"at":{"x":65,"y":0}}]}`)
+    }
+
+    unknown = ["0", "-1", "null"].map(accuracy => `"y":-45,"accuracy":` + accuracy)
+    for fields in unknown + [`"y":-45`, `"y":-23,"accuracy":1`] {
+      (_, end) = replies_for_one_point(fields)
+      expect end == `{"type":"finished","journey":"van","confirmed":[{"type":"skip","point":0}]}`
+    }
+
+    expect replies_for_one_point(`"y":-51,"accuracy":500`)
+      == (
+        `{"type":"update","journey":"van","confirmed":[],"provisional":[],"strays":[0]}`,
+        `{"type":"finished","journey":"van","confirmed":[]}`,
+      )
+  })
+}
+
+// This is `matched_xs` for a journey that has to skip its one point at y = 230, and no other.
+fn matched_xs_around_skip(between: List<Point>) -> List<Int> {
+  points = reading(0, 25, 0) + reading(6, 85, 0) + between + reading(30, 115, 0)
+  steps = route_for(points, 1)
+  expect blocks_of(steps) == [harbor]
+  expect steps.filter_map(step => if step is :skipped(skip) { points[skip.point].y } else { none })
+    == [230]
+  matches_of(steps).map(at => Int(at.x))
+}
+
+test "a standing point stays across a skip, which counts among the last 60 points" with scenarios {
+  ending = track([(26, 65, 230), (26, 65, 0)])
+  with_server(() => {
+    expect matched_xs_around_skip(track([(25, 65, 230), (26, 65, 0)])) == [25, 85, 85, 115]
+    expect matched_xs_around_skip(copies(58, 80) + ending) == all_at(85, 60)
+    expect matched_xs_around_skip(copies(59, 80) + ending) == all_at(75, 61)
   })
 }

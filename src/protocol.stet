@@ -2,6 +2,7 @@
 // request gets one reply.
 import json { Json }
 import ./geometry { Point, Position }
+import ./route { MaxSkips }
 import ./streets { Street }
 
 pub const max_line_size = 64 << 10
@@ -9,10 +10,11 @@ pub const max_line_size = 64 << 10
 // The client chooses this, and it only has to be unique among the connection's open journeys.
 pub type JourneyName = Text where 1 <= it.size <= 64
 
-pub type Request = map | open(Call) | points(Points) | finish(Call)
+pub type Request = map | open(Open) | points(Points) | finish(Call)
 
 pub Request is Json { tag = :member("type") }
 
+pub data Open { journey: JourneyName, max_skips: MaxSkips = 0 }
 pub data Call { journey: JourneyName }
 pub data Points { journey: JourneyName, points: List<Point> }
 

@@ -2,7 +2,7 @@
 part promises
 
 import ./journey { Journey, near_streets, strays_among }
-import ./protocol { Block, Match, Points, Refusal, Reply, RouteStep, Skip }
+import ./protocol { Block, Match, Open, Points, Refusal, Reply, RouteStep, Skip }
 import ./route { Step, is_legal, points_in }
 import ./streets { Street, StreetMap }
 
@@ -28,12 +28,13 @@ pub spec fn as_shown(map: StreetMap, step: Step) -> RouteStep? {
 
 // In these, `before` and `after` are the journey that has the request's name, if there is one.
 pub spec fn answers_open(
-  name: Str,
+  asked: Open,
   is_full: Bool,
   before: Journey?,
   after: Journey?,
   reply: Reply,
 ) -> Bool {
+  name = asked.journey
   if before is not none { return refuses(name, :already_open, before, after, reply) }
   if is_full {
     return refuses(name, :too_many_journeys, before, after, reply)
@@ -42,6 +43,7 @@ pub spec fn answers_open(
   reply is :opened(call)
     and call.journey == name
     and after is some(new)
+    and new.max_skips == asked.max_skips
     and new.points.is_empty()
     and new.confirmed.is_empty()
     and not new.has_lost_rival
@@ -54,6 +56,7 @@ pub spec fn answers_points(batch: Points, before: Journey?, after: Journey?, rep
   map = was.map.value
   update.journey == batch.journey
     and identical(now.map, was.map)
+    and now.max_skips == was.max_skips
     and now.points == was.points + batch.points
     and was.confirmed.is_prefix_of(now.confirmed)
     and shows(map, now.confirmed[was.confirmed.size..], update.confirmed)

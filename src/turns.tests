@@ -2,7 +2,8 @@
 import tasks
 import ./calls { Calls }
 import ./geometry { Point }
-import ./protocol { Call, Points }
+import ./protocol { Open, Points }
+import ./route { MaxSkips }
 import ./streets { StreetMap }
 import ./town
 
@@ -23,16 +24,17 @@ fn keep_asking_for_the_map(map: Frozen<StreetMap>) {
 
 // In a test, a task that offers up the core always loses it, however briefly it has run. So this
 // counts turns, and doesn't depend on the machine's speed.
-test "another client is answered for every 64 points of a long request"
+test "another client is answered for every 64 points of a long request, or fewer if it may skip"
     with MapReplies = Counter {} {
   map = Frozen.of(StreetMap(town.all_streets))
+  (max_skips, points_per_turn): (MaxSkips, Int) = each((0, 64), (3, 16))
   var calls = Calls(map)
-  _ = calls.answer(:open(Call { journey: "van" }))
+  _ = calls.answer(:open(Open { journey: "van", max_skips }))
   points = List.filled(2_500, Point { t: 0, x: 670, y: 150 })
   reply = tasks.cancel_when(
     () => calls.answer(:points(Points { journey: "van", points })),
     () => keep_asking_for_the_map(map),
   )
   expect reply is :update(_)
-  expect MapReplies.count() >= 2_500 / 64
+  expect MapReplies.count() >= 2_500 / points_per_turn
 }

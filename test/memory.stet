@@ -8,7 +8,7 @@ import tasks
 import server/listener
 import /src/client
 import /src/geometry { Point }
-import /src/protocol { Call, Goodbye, Points, Update }
+import /src/protocol { Goodbye, Open, Points, Update }
 
 const client_count = 12
 
@@ -70,7 +70,7 @@ fn serve_heavy_clients(memory: Literal, room: Int) {
 
 fn fill_connection(edit connection: listener.Connection) {
   for i in 0..100 {
-    _ = client.ask(edit connection, :open(Call { journey: "{i}" }))
+    _ = client.ask(edit connection, :open(Open { journey: "{i}" }))
     update = send_points(edit connection, "{i}", circling_points())
     if update.provisional.size != 256 { panic("these points no longer make a heavy journey") }
   }

@@ -10,7 +10,7 @@ import unix
 import server/listener
 import /src/client { Track }
 import /src/geometry { Point }
-import /src/protocol { Call, Points, RouteStep }
+import /src/protocol { Call, Open, Points, RouteStep }
 import /src/streets { StreetMap }
 import /src/town
 import /src/trips
@@ -71,16 +71,16 @@ fn send_the_largest_requests(port: net.Port) {
   var connection = listener.wrap_outgoing(socket.id(), 60s)
   parked = List.filled(2_728, Point { t: 0, x: 655, y: 150 })  // These just fit in a line.
   for i in 0..100 {
-    _ = client.ask(edit connection, :open(Call { journey: "{i}" }))
+    _ = client.ask(edit connection, :open(Open { journey: "{i}" }))
     expect_all_matched(edit connection, "{i}", parked[..255])
   }
 
   _ = client.ask(edit connection, :finish(Call { journey: "0" }))
-  _ = client.ask(edit connection, :open(Call { journey: "0" }))
+  _ = client.ask(edit connection, :open(Open { journey: "0" }))
   expect_all_matched(edit connection, "0", parked)
 
   _ = client.ask(edit connection, :finish(Call { journey: "0" }))
-  _ = client.ask(edit connection, :open(Call { journey: "0" }))
+  _ = client.ask(edit connection, :open(Open { journey: "0" }))
   crossings = List.filled_by(2_500, i => Point { t: 40 * i, x: i % 2 * 800, y: i % 2 * 460 })
   expect_all_matched(edit connection, "0", crossings)
 }

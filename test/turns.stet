@@ -9,7 +9,7 @@ import tasks
 import server/listener
 import /src/client
 import /src/geometry { Point }
-import /src/protocol { Call, Points, Request }
+import /src/protocol { Open, Points, Request }
 
 const busy_clients = 7
 const lines_each = 10
@@ -61,7 +61,7 @@ fn main() {
 fn keep_the_server_busy(port: net.Port) {
   socket = net.connect("127.0.0.1", port)
   var connection = listener.wrap_outgoing(socket.id(), 60s)
-  _ = client.ask(edit connection, :open(Call { journey: "van" }))
+  _ = client.ask(edit connection, :open(Open { journey: "van" }))
   _ = tasks.all(() => read_updates(edit connection), () => send_long_lines(socket))
 }
 
