@@ -57,7 +57,7 @@ pub spec fn are_billed(
 ) -> Bool {
   opaque
   every survivor in survivors {
-    bill(map, points, confirmed + survivor.steps)
+    bill(map, points, confirmed + survivor.steps())
       == Bill { total: lead.cost + survivor.cost, latest: survivor.ending.latest }
   }
 }
@@ -167,34 +167,34 @@ pub proof fn round_is_billed(
   round: Round,
 ) {
   require index < points.size, are_billed(map, points, confirmed, parents, lead)
-  require every parent in parents { has_ending(confirmed + parent.steps, parent.ending) }
+  require every parent in parents { has_ending(confirmed + parent.steps(), parent.ending) }
   require is_fair(map, parents, points[index], stands(map, points, index), index, round)
   claim are_billed(map, points, confirmed + round.agreed, round.survivors, lead.after(round))
 
   point = points[index]
   prove every survivor in round.survivors {
-    bill(map, points, confirmed + round.agreed + survivor.steps)
+    bill(map, points, confirmed + round.agreed + survivor.steps())
       == Bill { total: lead.cost + round.cost + survivor.cost, latest: survivor.ending.latest }
   } by {
-    steps = round.agreed + survivor.steps
+    steps = round.agreed + survivor.steps()
     cost = round.cost + survivor.cost
     if parents.first_where(
-      parent => parent.steps.is_prefix_of(steps)
+      parent => parent.steps().is_prefix_of(steps)
         and price_of_leg(
           map,
           parent.ending,
-          steps[parent.steps.size..],
+          steps[parent.steps().size..],
           survivor.ending,
           point,
           stands(map, points, index),
           index,
         ) == cost - parent.cost
     ) is some(parent) {
-      leg = steps[parent.steps.size..]
+      leg = steps[parent.steps().size..]
       leg_is_billed(
         map,
         points,
-        confirmed + parent.steps,
+        confirmed + parent.steps(),
         lead.cost + parent.cost,
         parent.ending,
         leg,
@@ -202,7 +202,7 @@ pub proof fn round_is_billed(
         index,
         cost - parent.cost,
       )
-      prove confirmed + round.agreed + survivor.steps == confirmed + parent.steps + leg
+      prove confirmed + round.agreed + survivor.steps() == confirmed + parent.steps() + leg
     }
   }
 }
@@ -298,7 +298,7 @@ pub proof fn new_point_changes_no_bill(
   lead: Lead,
 ) {
   require every index in indexes { index < points.size }
-  require every survivor in survivors { points_in(confirmed + survivor.steps) == indexes }
+  require every survivor in survivors { points_in(confirmed + survivor.steps()) == indexes }
   require are_billed(map, points, confirmed, survivors, lead)
   claim are_billed(map, points + [point], confirmed, survivors, lead)
   claim if are_unbeaten(map, points, indexes, max_skips, survivors, lead) {
@@ -306,9 +306,9 @@ pub proof fn new_point_changes_no_bill(
   }
 
   prove every survivor in survivors {
-    bill(map, points + [point], confirmed + survivor.steps)
-      == bill(map, points, confirmed + survivor.steps)
+    bill(map, points + [point], confirmed + survivor.steps())
+      == bill(map, points, confirmed + survivor.steps())
   } by {
-    later_point_is_free(map, points, point, confirmed + survivor.steps)
+    later_point_is_free(map, points, point, confirmed + survivor.steps())
   }
 }

@@ -31,7 +31,7 @@ pub type Journey {
   claim are_legal(@map.value, @max_skips, @confirmed, @survivors)
   // Each of them matches or skips every point that's near a street, once and in order.
   claim every survivor in @survivors {
-    points_in(@confirmed + survivor.steps) == near_streets(@map.value, @points)
+    points_in(@confirmed + survivor.steps()) == near_streets(@map.value, @points)
   }
   // Nothing that they all agree on is held back.
   claim disagree_at_once(@survivors)
@@ -120,9 +120,9 @@ spec fn are_legal(
   survivors: [Survivor],
 ) -> Bool {
   every survivor in survivors {
-    is_legal(map, confirmed + survivor.steps)
-      and longest_row(confirmed + survivor.steps) <= max_skips
-      and has_ending(confirmed + survivor.steps, survivor.ending)
+    is_legal(map, confirmed + survivor.steps())
+      and longest_row(confirmed + survivor.steps()) <= max_skips
+      and has_ending(confirmed + survivor.steps(), survivor.ending)
   }
 }
 
@@ -191,10 +191,12 @@ fn Journey.add_point(edit self, point: Point, edit progress: Progress) {
   @lead = proof_only(@lead.after(round))
   Round { survivors, agreed, .. } = take round
   prove every survivor in survivors {
-    points_in(@confirmed + agreed + survivor.steps) == indexes + [Int(index)]
+    points_in(@confirmed + agreed + survivor.steps()) == indexes + [Int(index)]
   } by {
-    route.points_in_parts(@confirmed, agreed + survivor.steps)
-    prove every parent in @survivors { points_in(@confirmed) + points_in(parent.steps) == indexes }
+    route.points_in_parts(@confirmed, agreed + survivor.steps())
+    prove every parent in @survivors {
+      points_in(@confirmed) + points_in(parent.steps()) == indexes
+    }
   }
 
   proof round_stays_legal(@map.value, @max_skips, @confirmed, @survivors, agreed, survivors, index)
@@ -218,7 +220,7 @@ pub fn Journey.provisional(self) -> List<Step> {
   claim terminates
 
   best = @survivors.min_by(survivor => survivor.cost) else return []
-  best.steps
+  best.trail.first_steps(best.trail.size())
 }
 
 pub spec fn Journey.unconfirmed(self) -> [Step] { best_steps(@survivors) }
@@ -234,7 +236,7 @@ proof fn round_stays_legal(
 ) {
   require are_legal(map, max_skips, confirmed, parents), are_sound(map, max_skips, survivors)
   require every survivor in survivors {
-    carries_on(map, parents, agreed + survivor.steps, survivor.ending, index)
+    carries_on(map, parents, agreed + survivor.steps(), survivor.ending, index)
   }
 
   claim are_legal(map, max_skips, confirmed + agreed, survivors)

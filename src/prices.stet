@@ -116,7 +116,7 @@ pub spec fn is_fair(
   round: Round,
 ) -> Bool {
   every survivor in round.survivors {
-    steps = round.agreed + survivor.steps
+    steps = round.agreed + survivor.steps()
     cost = round.cost + survivor.cost
     is_priced(map, parents, point, is_standing, index, steps, survivor.ending, cost)
       and (survivor.ending.skips > 0
@@ -137,11 +137,11 @@ pub spec fn is_priced(
 ) -> Bool {
   opaque
   any parent in survivors {
-    parent.steps.is_prefix_of(steps)
+    parent.steps().is_prefix_of(steps)
       and price_of_leg(
         map,
         parent.ending,
-        steps[parent.steps.size..],
+        steps[parent.steps().size..],
         ending,
         point,
         is_standing,

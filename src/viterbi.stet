@@ -8,6 +8,7 @@ import ./prices {
 import ./route { MaxSkips, Step, last_move, last_row, points_in }
 import ./scoring
 import ./streets { SpotId, StreetMap }
+import ./trail { Trail }
 
 // Rivals can tie forever, as when a vehicle is parked, and this bounds the memory that they take.
 const max_provisional_steps = 256
@@ -20,9 +21,11 @@ pub data Ending { latest: Visit? = none, skips: Size = 0 }
 
 pub fn Ending.at(spot: SpotId, time: Int) -> Ending { Ending { latest: Visit { spot, time } } }
 
-// A possible route. `steps` is the part after what's confirmed, and the cost is relative to the
+// A possible route. `trail` is the part after what's confirmed, and the cost is relative to the
 // best survivor's. A journey begins with just the empty route.
-pub data Survivor { ending: Ending = Ending {}, cost: Size = 0, steps: List<Step> = [] }
+pub data Survivor { ending: Ending = Ending {}, cost: Size = 0, trail: Trail = Trail() }
+
+pub spec fn Survivor.steps(self) -> [Step] { @trail.steps() }
 
 // `cost` is what the point added to the lowest cost of any route.
 pub data Round { survivors: List<Survivor>, agreed: List<Step>, cost: Size }
@@ -45,7 +48,7 @@ pub fn play_round(
   // anything.
   claim if result is some(round) {
     every survivor in round.survivors {
-      carries_on(map, survivors, round.agreed + survivor.steps, survivor.ending, index)
+      carries_on(map, survivors, round.agreed + survivor.steps(), survivor.ending, index)
     }
   }
 
@@ -109,8 +112,8 @@ pub spec fn carries_on(
   index: Size,
 ) -> Bool {
   any parent in survivors {
-    parent.steps.is_prefix_of(steps)
-      and is_leg(map, parent.ending, steps[parent.steps.size..], ending, index)
+    parent.steps().is_prefix_of(steps)
+      and is_leg(map, parent.ending, steps[parent.steps().size..], ending, index)
   }
 }
 
@@ -170,26 +173,26 @@ pub spec fn covers(map: StreetMap, survivors: [Survivor], point: Point) -> Bool 
 // Whether there's no step that all of the survivors begin with.
 pub spec fn disagree_at_once(survivors: [Survivor]) -> Bool {
   any survivor in survivors {
-    survivor.steps.size == 0 or survivor.steps.first() != survivors[0].steps.first()
+    survivor.steps().size == 0 or survivor.steps().first() != survivors[0].steps().first()
   }
 }
 
 // The steps of the cheapest survivor, which in a tie is the first.
 pub spec fn best_steps(survivors: [Survivor]) -> [Step] {
   best = survivors.min_by(survivor => survivor.cost) else return []
-  best.steps
+  best.steps()
 }
 
 // The candidates that dispute none of the best route's steps, apart from its last 256.
 spec fn within_limit(candidates: [Survivor]) -> [Survivor] {
   best = best_steps(candidates)
-  candidates.filter(rival => best[..max(best.size - 256, 0)].is_prefix_of(rival.steps))
+  candidates.filter(rival => best[..max(best.size - 256, 0)].is_prefix_of(rival.steps()))
 }
 
 // Whether `rests` are the same routes as `wholes`, with `agreed` and `cost` taken off each.
 spec fn are_rests(agreed: [Step], cost: Int, rests: [Survivor], wholes: [Survivor]) -> Bool {
   rests.size == wholes.size and every i, rest in rests {
-    agreed + rest.steps == wholes[i].steps
+    agreed + rest.steps() == wholes[i].steps()
       and rest.ending == wholes[i].ending
       and cost + rest.cost == wholes[i].cost
   }
@@ -220,7 +223,7 @@ fn skip_point(parent: Survivor, index: Size) -> Survivor {
   Survivor {
     ending: Ending { ..parent.ending, skips: parent.ending.skips + 1 },
     cost: parent.cost + scoring.skip_cost,
-    steps: joined(parent.steps, [:skipped(index)]),
+    trail: parent.trail.followed_by([:skipped(index)]),
   }
 }
 
@@ -236,13 +239,20 @@ fn match_point(
   claim never panics
   claim result.is_empty() == is_stray(map, point)
   claim every survivor in result {
-    carries_on(map, survivors, survivor.steps, survivor.ending, index)
+    carries_on(map, survivors, survivor.steps(), survivor.ending, index)
   }
 
   claim result.is_empty() or covers(map, result, point)
   claim every survivor in result {
     is_priced(
-      map, survivors, point, is_standing, index, survivor.steps, survivor.ending, survivor.cost,
+      map,
+      survivors,
+      point,
+      is_standing,
+      index,
+      survivor.steps(),
+      survivor.ending,
+      survivor.cost,
     ) and is_cheapest(map, survivors, point, is_standing, survivor.ending, survivor.cost)
   }
 
@@ -259,10 +269,10 @@ fn match_point(
     staying = if is_standing { scoring.standing_cost(moving, lowest) } else { moving }
     prove staying == prices.price_of_match(map, map.spots[spot], point, is_standing)
     arrival = cheapest_arrival(map, survivors, point.t, spot, MatchCost { moving, staying })
-    steps = joined(survivors[arrival.parent].steps, leg_to(map, arrival.approach, spot, index))
+    trail = survivors[arrival.parent].trail.followed_by(leg_to(map, arrival.approach, spot, index))
     ending = Ending.at(spot, point.t)
-    prove is_priced(map, survivors, point, is_standing, index, steps, ending, arrival.cost)
-    next.push(Survivor { ending, cost: arrival.cost, steps })
+    prove is_priced(map, survivors, point, is_standing, index, trail.steps(), ending, arrival.cost)
+    next.push(Survivor { ending, cost: arrival.cost, trail })
   }
 
   next
@@ -378,17 +388,6 @@ fn leg_to(map: StreetMap, approach: Approach, spot: SpotId, index: Size) -> List
   }
 }
 
-// Unlike `+`, this leaves no spare room. These lists are nearly all of a journey's memory.
-fn joined(earlier: [Step], leg: [Step]) -> List<Step> {
-  claim result == earlier + leg
-
-  var steps = List<Step>()
-  steps.reserve_exact(earlier.size + leg.size)
-  steps.extend(earlier)
-  steps.extend(leg)
-  steps
-}
-
 fn drive(map: StreetMap, from: SpotId, to: SpotId, index: Size) -> List<Step> {
   proved require has_way(map, from, to)
   claim never panics
@@ -426,9 +425,9 @@ fn drop_overdue_rivals(edit survivors: List<Survivor>) {
   claim if best_steps(old survivors).size <= 256 { survivors == old survivors }
 
   best = survivors.min_by(survivor => survivor.cost) else return
-  if best.steps.size <= max_provisional_steps { return }
-  overdue = copy best.steps[..best.steps.size - max_provisional_steps]
-  survivors.retain(survivor => shared_size(survivor.steps, overdue) == overdue.size)
+  if best.trail.size() <= max_provisional_steps { return }
+  overdue = best.trail.first_steps(best.trail.size() - max_provisional_steps)
+  survivors.retain(survivor => survivor.trail.shared_size(overdue) == overdue.size)
 }
 
 // Removes and returns the steps that all of the survivors begin with.
@@ -437,30 +436,20 @@ fn take_agreed(edit survivors: List<Survivor>) -> List<Step> {
   claim are_rests(result, 0, survivors, old survivors)
   claim disagree_at_once(survivors)
 
-  var agreed = copy survivors[0].steps
+  var agreed = survivors[0].trail.first_steps(survivors[0].trail.size())
   spec var shortest = 0  // the survivor that ends, or parts from the first, right after `agreed`
   for at, survivor in survivors {
     // `agreed` only shrinks, so it stays the start of every route that has been seen.
-    invariant every i in 0..at { agreed.is_prefix_of(survivors[i].steps) }
-    invariant agreed.is_prefix_of(survivors[0].steps)
-    invariant survivors[shortest].steps.size == agreed.size
-      or survivors[shortest].steps.get(agreed.size) != survivors[0].steps.get(agreed.size)
+    invariant every i in 0..at { agreed.is_prefix_of(survivors[i].steps()) }
+    invariant agreed.is_prefix_of(survivors[0].steps())
+    invariant survivors[shortest].steps().size == agreed.size
+      or survivors[shortest].steps().get(agreed.size) != survivors[0].steps().get(agreed.size)
 
-    size = shared_size(survivor.steps, agreed)
+    size = survivor.trail.shared_size(agreed)
     spec shortest = if size < agreed.size { at } else { shortest }
     agreed.truncate(size)
   }
 
-  for edit survivor in survivors { survivor.steps.remove_range(0, agreed.size) }
+  for edit survivor in survivors { survivor.trail.remove_first(agreed.size) }
   agreed
-}
-
-// Returns how many steps two routes have in common at their start.
-fn shared_size(a: [Step], b: [Step]) -> Size {
-  claim result <= a.size and result <= b.size and a[..result] == b[..result]
-  claim result == a.size or result == b.size or a[result] != b[result]
-
-  var size = 0
-  while size < a.size and size < b.size and a[size] == b[size] { size += 1 }
-  size
 }

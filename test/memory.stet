@@ -9,16 +9,23 @@ import server/listener
 import /src/client
 import /src/geometry { Point }
 import /src/protocol { Goodbye, Open, Points, Update }
+import /src/route { MaxSkips }
 
 const client_count = 12
+
+// What each journey is sent. If its rivals are still tied, it has all 256 provisional steps.
+data Load { max_skips: MaxSkips, points: List<Point>, is_tied: Bool }
 
 fn main() {
   expect_room_for("128M", 1)
   expect_room_for("256M", 2)
   expect_room_for("700M", 5)
   expect_room_for("1G", 8)
-  serve_heavy_clients("1G", 8)
-  serve_heavy_clients("256M", 2)
+  serve_heavy_clients("1G", 8, Load { max_skips: 0, points: circling_points(), is_tied: true })
+  serve_heavy_clients("256M", 2, Load { max_skips: 0, points: circling_points(), is_tied: true })
+  serve_heavy_clients("1G", 8, Load { max_skips: 3, points: circling_points(), is_tied: false })
+  serve_heavy_clients("1G", 8, Load { max_skips: 3, points: parked_points(600), is_tied: false })
+  serve_heavy_clients("256M", 2, Load { max_skips: 3, points: parked_points(255), is_tied: true })
 }
 
 // Has each client call `visit`, all at once, and returns how many of them the server let in.
@@ -63,16 +70,19 @@ fn expect_room_for(memory: Literal, room: Int) {
   }
 }
 
-fn serve_heavy_clients(memory: Literal, room: Int) {
-  served = count_served(memory, "4", (edit connection) => fill_connection(edit connection))
+fn serve_heavy_clients(memory: Literal, room: Int, load: Load) {
+  served = count_served(memory, "4", (edit connection) => fill_connection(edit connection, load))
   if served != room { panic("{served} clients were served") }
 }
 
-fn fill_connection(edit connection: listener.Connection) {
+fn fill_connection(edit connection: listener.Connection, load: Load) {
   for i in 0..100 {
-    _ = client.ask(edit connection, :open(Open { journey: "{i}" }))
-    update = send_points(edit connection, "{i}", circling_points())
-    if update.provisional.size != 256 { panic("these points no longer make a heavy journey") }
+    _ = client.ask(edit connection, :open(Open { journey: "{i}", max_skips: load.max_skips }))
+    update = send_points(edit connection, "{i}", load.points)
+    if update.provisional.size > 256 { panic("too many steps are provisional") }
+    if load.is_tied and update.provisional.size != 256 {
+      panic("these points no longer make a heavy journey")
+    }
   }
 
   // Crossing the town with each point makes the longest reply.
@@ -82,11 +92,15 @@ fn fill_connection(edit connection: listener.Connection) {
 }
 
 // These jump around the junction where six blocks meet, four to a second, so that none is standing.
-// The best route stays just within its limit of 256 provisional steps, while its rivals have about
-// 500. A search found nothing that's 1% heavier.
+// Without skips, the best route stays just within its limit of 256 provisional steps, while its
+// rivals have about 500.
 fn circling_points() -> List<Point> {
   lap = [(656, 80), (704, 154), (703, 127), (676, 151)]
   List.filled_by(256, i => Point { t: (i + 3) / 4, x: lap[i % 4].0, y: lap[i % 4].1 })
+}
+
+fn parked_points(count: Size) -> List<Point> {
+  List.filled_by(count, t => Point { t, x: 670, y: 150 })
 }
 
 fn send_points(edit connection: listener.Connection, journey: Str, points: [Point]) -> Update {
