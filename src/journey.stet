@@ -6,9 +6,10 @@ import ./prices { last_near_streets, stands }
 import ./route { MaxSkips, Step, is_legal, longest_row, points_in }
 import ./standing
 import ./streets { StreetMap }
+import ./trail { Backlog }
 import ./viterbi {
-  Round, Survivor, are_sound, best_steps, carries_on, disagree_at_once, has_ending, is_stray,
-  keeps_all, play_round,
+  Round, Survivor, are_held, are_sound, best_steps, carries_on, disagree_at_once, has_ending,
+  is_stray, keeps_all, play_round,
 }
 
 // It would take a century of matching to reach this limit, which is that of a list.
@@ -17,6 +18,7 @@ type PointCount = Int where 0 <= it <= Size.max_items()
 pub type Journey {
   pub readonly map: Frozen<StreetMap>,
   pub readonly max_skips: MaxSkips,
+  backlog: Backlog = Backlog {},
   survivors: List<Survivor> = [Survivor {}],
   recent: List<Point> = [],  // the points that can make the next one stand
   pub readonly point_count: PointCount = 0,
@@ -37,6 +39,8 @@ pub type Journey {
   claim disagree_at_once(@survivors)
   // The provisional route keeps within its limit.
   claim best_steps(@survivors).size <= 256
+  // However many steps a rival has, it's stored as at most 256 choices.
+  claim are_held(@map.value, @backlog, @survivors) and @backlog.points.size <= 256
   // Each has its true cost, and until a possibility is dropped, no other route does better.
   claim are_billed(@map.value, @points, @confirmed, @survivors, @lead)
   claim are_sound(@map.value, @max_skips, @survivors)
@@ -54,7 +58,7 @@ pub type Journey {
   // The state depends on nothing but the map, the limit on skips and the sequence of points.
   claim @point_count == @points.size
   claim replay(@map.value, @max_skips, @points)
-    == Replay { survivors: @survivors, confirmed: @confirmed }
+    == Replay { backlog: @backlog, survivors: @survivors, confirmed: @confirmed }
 
 // The indexes of the points that aren't strays.
 pub spec fn near_streets(map: StreetMap, points: [Point]) -> [Int] {
@@ -82,16 +86,25 @@ pub proof fn strays_in_parts(map: StreetMap, earlier: [Point], later: [Point], f
   }
 }
 
-spec data Replay { survivors: List<Survivor>, confirmed: List<Step> }
+spec data Replay { backlog: Backlog, survivors: List<Survivor>, confirmed: List<Step> }
 
 spec fn replay(map: StreetMap, max_skips: MaxSkips, points: [Point]) -> Replay {
-  point = points.last() else return Replay { survivors: [Survivor {}], confirmed: [] }
+  point = points.last()
+    else return Replay { backlog: Backlog {}, survivors: [Survivor {}], confirmed: [] }
   before = replay(map, max_skips, points[..points.size - 1])
-  if not are_sound(map, max_skips, before.survivors) { return before }  // This never happens.
+  can_play = are_sound(map, max_skips, before.survivors)
+    and are_held(map, before.backlog, before.survivors)
+    and before.backlog.points.size <= 256
+  if not can_play { return before }  // This never happens.
   index = points.size - 1
   is_standing = stands(map, points, index)
-  round = play_round(map, before.survivors, max_skips, point, is_standing, index) else return before
-  Replay { survivors: round.survivors, confirmed: before.confirmed + round.agreed }
+  round = play_round(map, before.backlog, before.survivors, max_skips, point, is_standing, index)
+    else return before
+  Replay {
+    backlog: round.backlog,
+    survivors: round.survivors,
+    confirmed: before.confirmed + round.agreed,
+  }
 }
 
 // Two journeys that were given the same points have the same route, however each one's were split.
@@ -178,7 +191,7 @@ fn Journey.add_point(edit self, point: Point, edit progress: Progress) {
   index = @point_count
   is_standing = standing.is_standing(@recent, point)
   prove is_stray(@map.value, point) or is_standing == stands(@map.value, @points + [point], index)
-  outcome = play_round(@map.value, @survivors, @max_skips, point, is_standing, index)
+  outcome = play_round(@map.value, @backlog, @survivors, @max_skips, point, is_standing, index)
   @point_count = PointCount.of(index + 1) else too_many_points()
   @points = proof_only(@points + [point])
   round = take outcome else return progress.strays.push(index)
@@ -189,7 +202,7 @@ fn Journey.add_point(edit self, point: Point, edit progress: Progress) {
   @has_lost_rival =
     proof_only(@has_lost_rival or not keeps_all(@map.value, @survivors, @max_skips, point, round))
   @lead = proof_only(@lead.after(round))
-  Round { survivors, agreed, .. } = take round
+  Round { backlog, survivors, agreed, .. } = take round
   prove every survivor in survivors {
     points_in(@confirmed + agreed + survivor.steps()) == indexes + [Int(index)]
   } by {
@@ -200,6 +213,7 @@ fn Journey.add_point(edit self, point: Point, edit progress: Progress) {
   }
 
   proof round_stays_legal(@map.value, @max_skips, @confirmed, @survivors, agreed, survivors, index)
+  @backlog = backlog
   @survivors = survivors
   standing.remember(edit @recent, point)
   @confirmed = proof_only(@confirmed + agreed)
@@ -220,7 +234,7 @@ pub fn Journey.provisional(self) -> List<Step> {
   claim terminates
 
   best = @survivors.min_by(survivor => survivor.cost) else return []
-  best.trail.first_steps(best.trail.size())
+  @backlog.first_steps(@map.value, best.trail, best.trail.size)
 }
 
 pub spec fn Journey.unconfirmed(self) -> [Step] { best_steps(@survivors) }

@@ -127,6 +127,19 @@ test "the limit drops only the rivals that dispute the oldest step" {
   expect journey.survivors.size > 1
 }
 
+test "the streets toward a point can be confirmed before its match, and aren't repeated" {
+  map = town_map()
+  var journey = Journey(map)
+
+  // These are only near Baker Street, and the second is near more than one of its spots.
+  early = journey.add_points([Point { t: 0, x: 65, y: 160 }, Point { t: 20, x: 315, y: 166 }])
+  expect early.confirmed is [:enter(_), :matched(0, _), :enter(_), :enter(_)]
+  expect journey.provisional() is [:matched(1, _)]
+
+  later = journey.add_points([Point { t: 40, x: 375, y: 120 }])
+  expect (later.confirmed + journey.provisional()) is [:matched(1, _), :matched(2, _)]
+}
+
 // Whether the last of these points is standing.
 fn ends_standing(points: [(Int, Int, Int)]) -> Bool {
   readings = points.map(((t, x, y)) => Point { t, x, y })

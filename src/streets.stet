@@ -22,11 +22,16 @@ pub data Spot { lane: LaneId, offset: Size, position: Position }
 
 const max_spot_spacing = 10  // meters
 
+// This many would take some 40 GB. It lets a route keep a spot's id in four bytes.
+pub const max_spots = 1 << 30
+
+type Spots = List<Spot> where it.size <= max_spots
+
 pub type StreetMap {
   pub readonly streets: List<Street>,
   pub readonly junctions: List<Position>,
   pub readonly lanes: List<Lane>,
-  pub readonly spots: List<Spot>,
+  pub readonly spots: Spots,
   ways: Ways,
 }
   // No lane goes the wrong way along its street.

@@ -8,7 +8,7 @@ import ./protocol { Goodbye, Reply, Request, max_line_size }
 import ./streets { StreetMap }
 
 // A journey usually takes a few kilobytes. But one that lingers at a large junction, where rivals
-// tie, can take half a megabyte, and a connection can have 100 like that (test/memory.stet).
+// tie, can take a third of a megabyte, and a connection can have 100 like that (test/memory.stet).
 const memory_per_connection = 64 << 20
 
 pub const options: listener.Options = listener.Options {

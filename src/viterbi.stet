@@ -2,13 +2,12 @@
 // route that ends there survives, and so does each earlier survivor that may skip the point. Every
 // later route extends one of those, so the steps that they all begin with are certain.
 import ./geometry { Point }
-import ./prices {
-  is_cheapest, is_drive, is_fair, is_priced, is_shortest, price_between, price_of_restart,
-}
+import ./legs { Choice, is_possible }
+import ./prices { is_cheapest, is_fair, is_priced, price_between, price_of_restart }
 import ./route { MaxSkips, Step, last_move, last_row, points_in }
 import ./scoring
 import ./streets { SpotId, StreetMap }
-import ./trail { Trail }
+import ./trail { Backlog, Trail, last_spot }
 
 // Rivals can tie forever, as when a vehicle is parked, and this bounds the memory that they take.
 const max_provisional_steps = 256
@@ -23,16 +22,17 @@ pub fn Ending.at(spot: SpotId, time: Int) -> Ending { Ending { latest: Visit { s
 
 // A possible route. `trail` is the part after what's confirmed, and the cost is relative to the
 // best survivor's. A journey begins with just the empty route.
-pub data Survivor { ending: Ending = Ending {}, cost: Size = 0, trail: Trail = Trail() }
+pub data Survivor { ending: Ending = Ending {}, cost: Size = 0, trail: Trail = Trail {} }
 
-pub spec fn Survivor.steps(self) -> [Step] { @trail.steps() }
+pub spec fn Survivor.steps(self) -> [Step] { @trail.steps }
 
 // `cost` is what the point added to the lowest cost of any route.
-pub data Round { survivors: List<Survivor>, agreed: List<Step>, cost: Size }
+pub data Round { backlog: Backlog, survivors: List<Survivor>, agreed: List<Step>, cost: Size }
 
 // Works out all that one point changes. Returns none for a stray, which changes nothing.
 pub fn play_round(
   map: StreetMap,
+  backlog: Backlog,
   survivors: [Survivor],
   max_skips: MaxSkips,
   point: Point,
@@ -40,9 +40,11 @@ pub fn play_round(
   index: Size,
 ) -> Round? {
   proved require are_sound(map, max_skips, survivors)
+  proved require are_held(map, backlog, survivors), backlog.points.size <= 256
   claim never panics
   claim terminates
   claim if result is some(round) { are_sound(map, max_skips, round.survivors) }
+  claim if result is some(round) { are_held(map, round.backlog, round.survivors) }
 
   // Each new route is an old one with a legal drive, a break or a skip added, so none revises
   // anything.
@@ -72,10 +74,11 @@ pub fn play_round(
 
   var next = next_survivors(map, survivors, max_skips, point, is_standing, index)
   if next.is_empty() { return none }
-  drop_overdue_rivals(edit next)
+  var next_backlog = backlog.with_point(index)
+  drop_overdue_rivals(map, next_backlog, edit next)
   cost = take_lowest_cost(edit next)
-  agreed = take_agreed(edit next)
-  Round { survivors: next, agreed, cost }
+  agreed = take_agreed(map, edit next_backlog, edit next)
+  Round { backlog: next_backlog, survivors: next, agreed, cost }
 }
 
 // Whether the survivors are on the map, keep to the limit on skips, and have costs that are
@@ -85,6 +88,14 @@ pub spec fn are_sound(map: StreetMap, max_skips: Int, survivors: [Survivor]) -> 
     survivor.ending.skips <= max_skips
       and survivor.cost <= 20_000 + 2_000 * survivor.ending.skips
       and if survivor.ending.latest is some(visit) { visit.spot < map.spots.size }
+  }
+}
+
+// Whether the survivors' choices stand for their steps, and lead to their endings.
+pub spec fn are_held(map: StreetMap, backlog: Backlog, survivors: [Survivor]) -> Bool {
+  every survivor in survivors {
+    backlog.holds(map, survivor.trail)
+      and last_spot(backlog.from, survivor.trail.choices) == survivor.ending.latest?.spot
   }
 }
 
@@ -213,17 +224,17 @@ fn next_survivors(
   var next = match_point(map, survivors, point, is_standing, index)
   if next.is_empty() { return next }  // A stray is never skipped.
   for survivor in survivors {
-    if survivor.ending.skips < max_skips { next.push(skip_point(survivor, index)) }
+    if survivor.ending.skips < max_skips { next.push(skip_point(map, survivor, index)) }
   }
 
   next
 }
 
-fn skip_point(parent: Survivor, index: Size) -> Survivor {
+fn skip_point(map: StreetMap, parent: Survivor, index: Size) -> Survivor {
   Survivor {
     ending: Ending { ..parent.ending, skips: parent.ending.skips + 1 },
     cost: parent.cost + scoring.skip_cost,
-    trail: parent.trail.followed_by([:skipped(index)]),
+    trail: parent.trail.followed_by(map, parent.ending.latest?.spot, Choice.skip(), index),
   }
 }
 
@@ -269,9 +280,10 @@ fn match_point(
     staying = if is_standing { scoring.standing_cost(moving, lowest) } else { moving }
     prove staying == prices.price_of_match(map, map.spots[spot], point, is_standing)
     arrival = cheapest_arrival(map, survivors, point.t, spot, MatchCost { moving, staying })
-    trail = survivors[arrival.parent].trail.followed_by(leg_to(map, arrival.approach, spot, index))
+    parent = survivors[arrival.parent]
+    trail = parent.trail.followed_by(map, parent.ending.latest?.spot, arrival.choice, index)
     ending = Ending.at(spot, point.t)
-    prove is_priced(map, survivors, point, is_standing, index, trail.steps(), ending, arrival.cost)
+    prove is_priced(map, survivors, point, is_standing, index, trail.steps, ending, arrival.cost)
     next.push(Survivor { ending, cost: arrival.cost, trail })
   }
 
@@ -288,10 +300,8 @@ fn take_lowest_cost(edit survivors: List<Survivor>) -> Size {
   lowest
 }
 
-// How a route gets to a spot from the survivor at the index `parent`. It starts there if that has
-// no match yet.
-type Approach = start | drive_from(SpotId) | break_off
-data Arrival { parent: Size, approach: Approach, cost: Size }
+// How a route gets to a spot from the survivor at the index `parent`.
+data Arrival { parent: Size, choice: Choice, cost: Size }
 
 // What a point costs at a spot. `staying` is for a route that's there already, and takes no step
 // before this match.
@@ -309,8 +319,9 @@ fn cheapest_arrival(
   claim never panics
   claim result.cost <= 10_000 + match_cost.moving
   claim survivors.get(result.parent) is some(parent)
-    and can_arrive(map, parent.ending, result.approach, spot)
-    and if result.approach is :drive_from(_) {
+    and result.choice.spot() == spot
+    and is_possible(map, parent.ending.latest?.spot, result.choice)
+    and if parent.ending.latest is not none and not result.choice.has_break() {
       price_by_drive(map, parent, time, spot, match_cost) == result.cost
     } else {
       result.cost == parent.cost + price_of_restart(parent.ending) + match_cost.moving
@@ -327,14 +338,17 @@ fn cheapest_arrival(
   best = survivors.find_min_by(survivor => survivor.cost) else panic("a journey has no route")
   var cheapest = Arrival {
     parent: best,
-    approach: :break_off,
+    choice: Choice.match_at(spot, has_break: true),
     cost: survivors[best].cost + scoring.break_cost + match_cost.moving,
   }
 
   for parent, survivor in reverse survivors {
     from = survivor.ending.latest else {
       cost = survivor.cost + match_cost.moving
-      if cost <= cheapest.cost { cheapest = Arrival { parent, approach: :start, cost } }
+      if cost <= cheapest.cost {
+        cheapest = Arrival { parent, choice: Choice.match_at(spot), cost }
+      }
+
       continue
     }
 
@@ -345,7 +359,7 @@ fn cheapest_arrival(
       scoring.travel_cost(map, map.spots[from.spot], map.spots[spot], max_distance) else continue
     cost = survivor.cost + closeness + travel
     if cost <= cheapest.cost {
-      cheapest = Arrival { parent, approach: :drive_from(from.spot), cost }
+      cheapest = Arrival { parent, choice: Choice.match_at(spot), cost }
     }
   }
 
@@ -364,60 +378,10 @@ spec fn price_by_drive(
   parent.cost + travel + if from.spot == spot { match_cost.staying } else { match_cost.moving }
 }
 
-// Returns the steps that lead on from a route to a match at the spot.
-fn leg_to(map: StreetMap, approach: Approach, spot: SpotId, index: Size) -> List<Step> {
-  proved require spot < map.spots.size
-  proved require if approach is :drive_from(from) { has_way(map, from, spot) }
-  claim never panics
-  claim points_in(result) == [Int(index)]
-  claim match approach {
-    :start => is_drive(result, spot, index) and route.can_continue(map, :break_off, result)
-    :break_off => result.first() == :break_off
-      and is_drive(result[1..], spot, index)
-      and route.can_continue(map, :break_off, result[1..])
-    :drive_from(from) => is_drive(result, spot, index)
-      and is_shortest(map, from, result, spot)
-      and route.can_continue(map, :matched(0, from), result)
-  }
-
-  lane = map.spots[spot].lane
-  match approach {
-    :start => [:enter(lane), :matched(index, spot)]
-    :break_off => [:break_off, :enter(lane), :matched(index, spot)]
-    :drive_from(from) => drive(map, from, spot, index)
-  }
-}
-
-fn drive(map: StreetMap, from: SpotId, to: SpotId, index: Size) -> List<Step> {
-  proved require has_way(map, from, to)
-  claim never panics
-  claim route.can_continue(map, :matched(0, from), result)
-  claim points_in(result) == [Int(index)]
-  claim is_drive(result, to, index) and is_shortest(map, from, result, to)
-
-  if scoring.is_straight_ahead(map.spots[from], map.spots[to]) { return [:matched(index, to)] }
-  lanes = map.lanes_toward(map.spots[from].lane, map.spots[to].lane)
-  lanes.map(lane => Step.enter(lane)) + [:matched(index, to)]
-}
-
-spec fn can_arrive(map: StreetMap, ending: Ending, approach: Approach, spot: SpotId) -> Bool {
-  match approach {
-    :start => ending.latest is none
-    :break_off => ending.latest is not none
-    :drive_from(from) => ending.latest?.spot == from and has_way(map, from, spot)
-  }
-}
-
-spec fn has_way(map: StreetMap, from: SpotId, to: SpotId) -> Bool {
-  first = map.spots.get(from) else return false
-  last = map.spots.get(to) else return false
-  (first.lane == last.lane and first.offset <= last.offset)
-    or map.way_length(first.lane, last.lane) is not none
-}
-
 // If the best route has too many unconfirmed steps, this drops the survivors that dispute the
 // oldest of them.
-fn drop_overdue_rivals(edit survivors: List<Survivor>) {
+fn drop_overdue_rivals(map: StreetMap, backlog: Backlog, edit survivors: List<Survivor>) {
+  proved require are_held(map, backlog, survivors)
   claim every survivor in survivors { (old survivors).has(survivor) }
   claim survivors.is_empty() == (old survivors).is_empty()
   claim survivors == within_limit(old survivors)
@@ -425,31 +389,71 @@ fn drop_overdue_rivals(edit survivors: List<Survivor>) {
   claim if best_steps(old survivors).size <= 256 { survivors == old survivors }
 
   best = survivors.min_by(survivor => survivor.cost) else return
-  if best.trail.size() <= max_provisional_steps { return }
-  overdue = best.trail.first_steps(best.trail.size() - max_provisional_steps)
-  survivors.retain(survivor => survivor.trail.shared_size(overdue) == overdue.size)
+  if best.trail.size <= max_provisional_steps { return }
+  overdue = backlog.first_steps(map, best.trail, best.trail.size - max_provisional_steps)
+  survivors.retain(survivor => {
+    survivor.trail.size >= overdue.size
+      and backlog.first_steps(map, survivor.trail, overdue.size) == overdue
+  })
 }
 
-// Removes and returns the steps that all of the survivors begin with.
-fn take_agreed(edit survivors: List<Survivor>) -> List<Step> {
-  require not survivors.is_empty()
+// Removes and returns the steps that all of the survivors begin with. Those are the legs of the
+// choices that they share, and the start of the next leg.
+fn take_agreed(
+  map: StreetMap,
+  edit backlog: Backlog,
+  edit survivors: List<Survivor>,
+) -> List<Step> {
+  proved require not survivors.is_empty(), are_held(map, backlog, survivors)
+  claim are_held(map, backlog, survivors)
   claim are_rests(result, 0, survivors, old survivors)
   claim disagree_at_once(survivors)
 
-  var agreed = survivors[0].trail.first_steps(survivors[0].trail.size())
-  spec var shortest = 0  // the survivor that ends, or parts from the first, right after `agreed`
-  for at, survivor in survivors {
-    // `agreed` only shrinks, so it stays the start of every route that has been seen.
-    invariant every i in 0..at { agreed.is_prefix_of(survivors[i].steps()) }
-    invariant agreed.is_prefix_of(survivors[0].steps())
-    invariant survivors[shortest].steps().size == agreed.size
-      or survivors[shortest].steps().get(agreed.size) != survivors[0].steps().get(agreed.size)
-
-    size = survivor.trail.shared_size(agreed)
-    spec shortest = if size < agreed.size { at } else { shortest }
-    agreed.truncate(size)
+  settled = shared_choices(survivors)
+  var agreed = backlog.spell(map, settled)
+  backlog.settle(settled)
+  lead_in = shared_lead_in(map, backlog, survivors, settled.size)
+  agreed.extend(lead_in)
+  agreed.remove_range(0, backlog.lead_in.size)
+  backlog.lead_in = lead_in
+  for edit survivor in survivors {
+    survivor.trail.choices.remove_range(0, settled.size)
+    survivor.trail.size -= agreed.size
+    survivor.trail.steps = proof_only(survivor.trail.steps[agreed.size..])
   }
 
-  for edit survivor in survivors { survivor.trail.remove_first(agreed.size) }
   agreed
+}
+
+fn shared_choices(survivors: [Survivor]) -> List<Choice> {
+  proved require not survivors.is_empty()
+
+  first = survivors[0].trail.choices
+  var size = first.size
+  for survivor in survivors { size = shared_size(first[..size], survivor.trail.choices) }
+  copy first[..size]
+}
+
+// Returns the steps that begin the leg of each survivor's choice at `at`, which is for the
+// backlog's first point.
+fn shared_lead_in(map: StreetMap, backlog: Backlog, survivors: [Survivor], at: Size) -> List<Step> {
+  index = backlog.points.first() else return []
+  var steps = legs.leg_of(map, backlog.from, survivors[0].trail.choices[at], index)
+  for survivor in survivors {
+    leg = legs.leg_of(map, backlog.from, survivor.trail.choices[at], index)
+    steps.truncate(shared_size(steps, leg))
+    if steps.is_empty() { break }
+  }
+
+  steps
+}
+
+// Returns how many items two lists have in common at their start.
+fn shared_size<T: Equal>(a: [T], b: [T]) -> Size {
+  claim result <= a.size and result <= b.size and a[..result] == b[..result]
+  claim result == a.size or result == b.size or a[result] != b[result]
+
+  var size = 0
+  while size < a.size and size < b.size and a[size] == b[size] { size += 1 }
+  size
 }

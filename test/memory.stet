@@ -13,19 +13,26 @@ import /src/route { MaxSkips }
 
 const client_count = 12
 
-// What each journey is sent. If its rivals are still tied, it has all 256 provisional steps.
-data Load { max_skips: MaxSkips, points: List<Point>, is_tied: Bool }
+// What each journey is sent. If its rivals should still be tied after that, `tied_steps` is how
+// many steps are provisional.
+data Load { max_skips: MaxSkips, points: List<Point>, tied_steps: Int? = none }
 
 fn main() {
   expect_room_for("128M", 1)
   expect_room_for("256M", 2)
   expect_room_for("700M", 5)
   expect_room_for("1G", 8)
-  serve_heavy_clients("1G", 8, Load { max_skips: 0, points: circling_points(), is_tied: true })
-  serve_heavy_clients("256M", 2, Load { max_skips: 0, points: circling_points(), is_tied: true })
-  serve_heavy_clients("1G", 8, Load { max_skips: 3, points: circling_points(), is_tied: false })
-  serve_heavy_clients("1G", 8, Load { max_skips: 3, points: parked_points(600), is_tied: false })
-  serve_heavy_clients("256M", 2, Load { max_skips: 3, points: parked_points(255), is_tied: true })
+  serve_heavy_clients("1G", 8, Load { max_skips: 0, points: circling_points(), tied_steps: 256 })
+  serve_heavy_clients("256M", 2, Load { max_skips: 0, points: circling_points(), tied_steps: 256 })
+  serve_heavy_clients("1G", 8, Load { max_skips: 3, points: circling_points() })
+  serve_heavy_clients("1G", 8, Load { max_skips: 3, points: parked_points(670, 600) })
+  serve_heavy_clients("256M", 2, Load {
+    max_skips: 3,
+    points: parked_points(665, 255),
+    tied_steps: 256,
+  })
+
+  serve_heavy_clients("256M", 2, Load { max_skips: 3, points: hopping_points(), tied_steps: 255 })
 }
 
 // Has each client call `visit`, all at once, and returns how many of them the server let in.
@@ -80,7 +87,7 @@ fn fill_connection(edit connection: listener.Connection, load: Load) {
     _ = client.ask(edit connection, :open(Open { journey: "{i}", max_skips: load.max_skips }))
     update = send_points(edit connection, "{i}", load.points)
     if update.provisional.size > 256 { panic("too many steps are provisional") }
-    if load.is_tied and update.provisional.size != 256 {
+    if load.tied_steps is some(count) and update.provisional.size != count {
       panic("these points no longer make a heavy journey")
     }
   }
@@ -99,8 +106,16 @@ fn circling_points() -> List<Point> {
   List.filled_by(256, i => Point { t: (i + 3) / 4, x: lap[i % 4].0, y: lap[i % 4].1 })
 }
 
-fn parked_points(count: Size) -> List<Point> {
-  List.filled_by(count, t => Point { t, x: 670, y: 150 })
+// No place in town has more spots near it than (665, 150), which has 54.
+fn parked_points(x: Int, count: Size) -> List<Point> {
+  List.filled_by(count, t => Point { t, x, y: 150 })
+}
+
+// These go round four junctions that are far apart. A route stays at one and skips the other three,
+// so nearly every rival has steps of its own.
+fn hopping_points() -> List<Point> {
+  lap = [(670, 132), (250, 230), (820, 289), (380, 10)]
+  List.filled_by(254, t => Point { t, x: lap[t % 4].0, y: lap[t % 4].1, accuracy: 36 })
 }
 
 fn send_points(edit connection: listener.Connection, journey: Str, points: [Point]) -> Update {
