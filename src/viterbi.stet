@@ -334,36 +334,50 @@ fn cheapest_arrival(
       }
   }
 
-  // If the best route has no match yet, the loop finds that it needs no break.
-  best = survivors.find_min_by(survivor => survivor.cost) else panic("a journey has no route")
+  best = survivors.find_where(survivor => survivor.cost == 0) else panic("a journey has no route")
   var cheapest = Arrival {
     parent: best,
     choice: Choice.match_at(spot, has_break: true),
-    cost: survivors[best].cost + scoring.break_cost + match_cost.moving,
+    cost: scoring.break_cost + match_cost.moving,
   }
 
-  for parent, survivor in reverse survivors {
-    from = survivor.ending.latest else {
-      cost = survivor.cost + match_cost.moving
-      if cost <= cheapest.cost {
-        cheapest = Arrival { parent, choice: Choice.match_at(spot), cost }
-      }
-
-      continue
-    }
-
-    closeness = if from.spot == spot { match_cost.staying } else { match_cost.moving }
-    if survivor.cost + closeness > cheapest.cost { continue }
-    max_distance = scoring.reach(from.time, time) else continue
-    travel =
-      scoring.travel_cost(map, map.spots[from.spot], map.spots[spot], max_distance) else continue
-    cost = survivor.cost + closeness + travel
-    if cost <= cheapest.cost {
-      cheapest = Arrival { parent, choice: Choice.match_at(spot), cost }
-    }
+  // Trying the best survivor first lets the loop pass over most of the others.
+  try_parent(map, survivors, best, time, spot, match_cost, edit cheapest)
+  for parent in reverse 0..survivors.size {
+    try_parent(map, survivors, parent, time, spot, match_cost, edit cheapest)
   }
 
   cheapest
+}
+
+// Replaces `cheapest` if the survivor at `parent` gets to the spot for no more, without a break.
+inline fn try_parent(
+  map: StreetMap,
+  survivors: [Survivor],
+  parent: Size,
+  time: Int,
+  spot: SpotId,
+  match_cost: MatchCost,
+  edit cheapest: Arrival,
+) {
+  survivor = survivors[parent]
+  closeness = if survivor.ending.latest?.spot == spot {
+    match_cost.staying
+  } else {
+    match_cost.moving
+  }
+
+  var cost = survivor.cost + closeness
+  if cost > cheapest.cost { return }
+  if survivor.ending.latest is some(from) {
+    max_distance = scoring.reach(from.time, time) else return
+    cost += scoring.travel_cost(map, map.spots[from.spot], map.spots[spot], max_distance)
+      else return
+  }
+
+  if cost <= cheapest.cost {
+    cheapest = Arrival { parent, choice: Choice.match_at(spot), cost }
+  }
 }
 
 spec fn price_by_drive(
