@@ -13,6 +13,10 @@ pub spec data Bill { total: Int, latest: Visit? }
 
 // Returns none if a match is more than 50 meters from its point, or a drive isn't plausible.
 pub spec fn bill(map: StreetMap, points: [Point], steps: [Step]) -> Bill? {
+  claim if result is some(found) and route.last_move(steps) is some(:matched(_, spot)) {
+    found.latest?.spot == spot
+  }
+
   step = steps.last() else return Bill { total: 0, latest: none }
   start = steps[..steps.size - 1]
   before = bill(map, points, start) else return none
@@ -146,7 +150,7 @@ proof fn leg_is_billed(
     == price
   claim bill(map, points, steps + leg) == Bill { total: total + price, latest: to.latest }
 
-  if to.latest is some(Visit { spot, .. }) {
+  if leg != [:skipped(index)] and to.latest is some(Visit { spot, .. }) {
     if leg.first() is some(:break_off) {
       after_break = Bill { total: total + 10_000, latest: none }
       drive_is_billed(map, points, steps + [:break_off], after_break, leg[1..], spot, index)
@@ -236,6 +240,12 @@ proof fn rival_gains_nothing(
       prove if bill(map, points, earlier.steps) is some(before) {
         do_as_well(parents, lead, before, last_row(start))
           and if ends_at(start, spot) { before.latest?.spot == spot }
+      }
+    } else if step is :skipped(at) {
+      prove at == index and points_in(start) == indexes
+      earlier = Rival { steps: start }
+      prove if bill(map, points, earlier.steps) is some(before) {
+        do_as_well(parents, lead, before, last_row(start))
       }
     } else {
       rival_gains_nothing(map, points, indexes, max_skips, parents, lead, index, round, start)

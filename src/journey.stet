@@ -8,8 +8,8 @@ import ./standing
 import ./streets { StreetMap }
 import ./trail { Backlog }
 import ./viterbi {
-  Round, Survivor, are_held, are_sound, best_steps, carries_on, disagree_at_once, has_ending,
-  is_stray, keeps_all, play_round,
+  Ending, Round, Survivor, are_held, are_sound, best_steps, carries_on, disagree_at_once,
+  has_ending, is_leg, is_stray, keeps_all, play_round,
 }
 
 // It would take a century of matching to reach this limit, which is that of a list.
@@ -203,16 +203,9 @@ fn Journey.add_point(edit self, point: Point, edit progress: Progress) {
     proof_only(@has_lost_rival or not keeps_all(@map.value, @survivors, @max_skips, point, round))
   @lead = proof_only(@lead.after(round))
   Round { backlog, survivors, agreed, .. } = take round
-  prove every survivor in survivors {
-    points_in(@confirmed + agreed + survivor.steps()) == indexes + [Int(index)]
-  } by {
-    route.points_in_parts(@confirmed, agreed + survivor.steps())
-    prove every parent in @survivors {
-      points_in(@confirmed) + points_in(parent.steps()) == indexes
-    }
-  }
-
-  proof round_stays_legal(@map.value, @max_skips, @confirmed, @survivors, agreed, survivors, index)
+  proof round_stays_legal(
+    @map.value, @max_skips, @confirmed, @survivors, agreed, survivors, indexes, index,
+  )
   @backlog = backlog
   @survivors = survivors
   standing.remember(edit @recent, point)
@@ -246,12 +239,55 @@ proof fn round_stays_legal(
   parents: [Survivor],
   agreed: [Step],
   survivors: [Survivor],
+  indexes: [Int],
   index: Size,
 ) {
+  require every parent in parents { points_in(confirmed + parent.steps()) == indexes }
   require are_legal(map, max_skips, confirmed, parents), are_sound(map, max_skips, survivors)
   require every survivor in survivors {
     carries_on(map, parents, agreed + survivor.steps(), survivor.ending, index)
   }
 
   claim are_legal(map, max_skips, confirmed + agreed, survivors)
+  claim every survivor in survivors {
+    points_in(confirmed + agreed + survivor.steps()) == indexes + [Int(index)]
+  }
+
+  prove every survivor in survivors {
+    is_legal(map, confirmed + agreed + survivor.steps())
+      and longest_row(confirmed + agreed + survivor.steps()) <= max_skips
+      and has_ending(confirmed + agreed + survivor.steps(), survivor.ending)
+      and points_in(confirmed + agreed + survivor.steps()) == indexes + [Int(index)]
+  } by {
+    steps = agreed + survivor.steps()
+    if parents.first_where(
+      parent => parent.steps().is_prefix_of(steps)
+        and is_leg(map, parent.ending, steps[parent.steps().size..], survivor.ending, index)
+    ) is some(parent) {
+      leg = steps[parent.steps().size..]
+      leg_stays_legal(map, confirmed + parent.steps(), parent.ending, leg, survivor.ending, index)
+      prove confirmed + agreed + survivor.steps() == confirmed + parent.steps() + leg
+    }
+  }
+}
+
+proof fn leg_stays_legal(
+  map: StreetMap,
+  steps: [Step],
+  from: Ending,
+  leg: [Step],
+  to: Ending,
+  index: Size,
+) {
+  require is_legal(map, steps), has_ending(steps, from), is_leg(map, from, leg, to, index)
+  claim is_legal(map, steps + leg) and has_ending(steps + leg, to)
+  claim longest_row(steps + leg) == max(longest_row(steps), to.skips)
+  claim points_in(steps + leg) == points_in(steps) + [Int(index)]
+
+  if to.skips == 0 {
+    previous: Step = if from.latest is some(start) { :matched(0, start.spot) } else { :break_off }
+    route.moves_stay_legal(map, steps, previous, leg)
+  } else {
+    prove (steps + leg)[..steps.size] == steps
+  }
 }

@@ -63,6 +63,23 @@ pub fn leg_of(map: StreetMap, from: SpotId?, choice: Choice, index: Size) -> Lis
   drive(map, start, spot, index)
 }
 
+// This is `leg_of` for claims. It's empty if there's no such leg, or no list could hold it.
+pub spec fn leg_for(map: StreetMap, from: SpotId?, choice: Choice, index: Size) -> [Step] {
+  claim result.size <= Size.max_items()
+
+  if is_possible(map, from, choice) and leg_of(map, from, choice, index) returns _ {
+    leg_of(map, from, choice, index)
+  } else {
+    []
+  }
+}
+
+// A leg's last step is its only match or skip, so no leg begins with the whole of another.
+pub proof fn legs_part(map: StreetMap, from: SpotId?, a: Choice, b: Choice, index: Size) {
+  require leg_for(map, from, a, index).size > 0
+  claim if leg_for(map, from, a, index).is_prefix_of(leg_for(map, from, b, index)) { a == b }
+}
+
 fn drive(map: StreetMap, from: SpotId, to: SpotId, index: Size) -> List<Step> {
   proved require has_way(map, from, to)
   claim never panics

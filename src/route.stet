@@ -13,6 +13,10 @@ pub type MaxSkips = Int where 0 <= it <= 3
 // A route starts as it does after a break, by entering any lane. Skips come straight after a match,
 // or at the very start, and the route goes on as if they weren't there.
 pub spec fn is_legal(map: StreetMap, steps: [Step]) -> Bool {
+  claim if result {
+    every step in steps { is_on_map(map, step) }
+  }
+
   step = steps.last() else return true
   before = steps[..steps.size - 1]
   is_legal(map, before)
@@ -23,14 +27,26 @@ pub spec fn is_legal(map: StreetMap, steps: [Step]) -> Bool {
     }
 }
 
+pub spec fn is_on_map(map: StreetMap, step: Step) -> Bool {
+  match step {
+    :enter(lane) => lane < map.lanes.size
+    :matched(_, spot) => spot < map.spots.size
+    :skipped(_) | :break_off => true
+  }
+}
+
 // The last step that isn't a skip.
 pub spec fn last_move(steps: [Step]) -> Step? {
+  claim result is not some(:skipped(_))
+
   step = steps.last() else return none
   if step is :skipped(_) { last_move(steps[..steps.size - 1]) } else { step }
 }
 
 // How many skips there are after the last match.
 pub spec fn last_row(steps: [Step]) -> Int {
+  claim result >= 0
+
   step = steps.last() else return 0
   if step is :matched(_, _) { return 0 }
   last_row(steps[..steps.size - 1]) + if step is :skipped(_) { 1 } else { 0 }
@@ -38,6 +54,8 @@ pub spec fn last_row(steps: [Step]) -> Int {
 
 // The most skips that there are with no match between them.
 pub spec fn longest_row(steps: [Step]) -> Int {
+  claim result >= last_row(steps)
+
   if steps.size == 0 { 0 } else { max(longest_row(steps[..steps.size - 1]), last_row(steps)) }
 }
 
@@ -65,6 +83,23 @@ pub spec fn may_follow(map: StreetMap, previous: Step, next: Step) -> Bool {
         and map.spots[before].lane == map.spots[id].lane
         and map.spots[before].offset <= map.spots[id].offset
     }
+  }
+}
+
+// Steps that have no skip, and can follow a legal route, keep it legal and make no row longer.
+pub proof fn moves_stay_legal(map: StreetMap, steps: [Step], previous: Step, moves: [Step]) {
+  require is_legal(map, steps), can_continue(map, previous, moves)
+  require match last_move(steps) else :break_off {
+    :matched(_, spot) => previous == :matched(0, spot)
+    other => previous == other
+  }
+
+  claim is_legal(map, steps + moves) and longest_row(steps + moves) == longest_row(steps)
+  claim if moves.size > 0 { last_move(steps + moves) == moves.last() }
+
+  if moves.size > 0 {
+    moves_stay_legal(map, steps, previous, moves[..moves.size - 1])
+    prove (steps + moves)[..steps.size + moves.size - 1] == steps + moves[..moves.size - 1]
   }
 }
 

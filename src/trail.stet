@@ -1,6 +1,6 @@
 // The unconfirmed parts of a journey's routes. There can be hundreds of those, so each keeps just a
 // choice for each point, and its steps are only spelled out when they're needed.
-import ./legs { Choice, is_possible, leg_of }
+import ./legs { Choice, is_possible, leg_for, leg_of }
 import ./route { Step }
 import ./streets { SpotId, StreetMap }
 
@@ -18,10 +18,12 @@ pub data Trail {
   steps: ProofOnly<List<Step>> = proof_only([]),
 }
 
-// Whether the trail's choices stand for just its steps.
+// Whether the trail's choices stand for just its steps. In the middle of a round, there can be one
+// point more than the limit on provisional steps allows.
 pub spec fn Backlog.holds(self, map: StreetMap, trail: Trail) -> Bool {
-  are_possible(map, @from, trail.choices)
-    and trail.choices.size == @points.size <= trail.size == trail.steps.size
+  are_possible(map, @from, @points, trail.choices)
+    and trail.choices.size == @points.size <= 257
+    and @points.size <= trail.size == trail.steps.size
     and spelled(map, @from, @points, trail.choices) == @lead_in + trail.steps
 }
 
@@ -31,53 +33,102 @@ pub spec fn last_spot(from: SpotId?, choices: [Choice]) -> SpotId? {
   choice.spot() else last_spot(from, choices[..choices.size - 1])
 }
 
-pub spec fn are_possible(map: StreetMap, from: SpotId?, choices: [Choice]) -> Bool {
-  choice = choices.last() else return true
-  before = choices[..choices.size - 1]
-  are_possible(map, from, before) and is_possible(map, last_spot(from, before), choice)
-}
-
-pub spec fn spelled(map: StreetMap, from: SpotId?, points: [Size], choices: [Choice]) -> [Step] {
-  require are_possible(map, from, choices), points.size == choices.size
-  claim choices.size <= result.size <= choices.size * Size.max_items()
+// Whether there's a choice for each point, and each has a leg.
+pub spec fn are_possible(map: StreetMap, from: SpotId?, points: [Size], choices: [Choice]) -> Bool {
+  claim if result { points.size == choices.size }
 
   last = choices.size - 1
-  if last < 0 { return [] }
-  spelled(map, from, points[..last], choices[..last])
-    + leg_of(map, last_spot(from, choices[..last]), choices[last], points[last])
+  if last < 0 or points.size != choices.size { return points.size == choices.size }
+  are_possible(map, from, points[..last], choices[..last])
+    and leg_for(map, last_spot(from, choices[..last]), choices[last], points[last]).size > 0
 }
 
-// `from` is the spot of the trail's last match, and `index` is that of the next point.
-pub fn Trail.followed_by(
-  self,
+// The legs of some choices, one for each of the points.
+pub spec fn spelled(map: StreetMap, from: SpotId?, points: [Size], choices: [Choice]) -> [Step] {
+  claim result.size <= choices.size * Size.max_items()
+  claim if are_possible(map, from, points, choices) { choices.size <= result.size }
+
+  last = choices.size - 1
+  if last < 0 or points.size != choices.size { return [] }
+  spelled(map, from, points[..last], choices[..last])
+    + leg_for(map, last_spot(from, choices[..last]), choices[last], points[last])
+}
+
+pub proof fn spelled_in_parts(
   map: StreetMap,
   from: SpotId?,
-  choice: Choice,
-  index: Size,
-) -> Trail {
-  proved require is_possible(map, from, choice), @size <= 256 * Size.max_items()
+  points: [Size],
+  choices: [Choice],
+  at: Int,
+) {
+  require are_possible(map, from, points, choices), 0 <= at <= choices.size
 
-  leg = leg_of(map, from, choice, index)
-  var choices = List<Choice>()
-  choices.reserve_exact(@choices.size + 1)  // Unlike `+`, this leaves no spare room.
-  choices.extend(@choices)
-  choices.push(choice)
-  Trail { choices, size: @size + leg.size, steps: proof_only(@steps + leg) }
+  spec middle = last_spot(from, choices[..at])
+  claim are_possible(map, from, points[..at], choices[..at])
+    and are_possible(map, middle, points[at..], choices[at..])
+  claim last_spot(middle, choices[at..]) == last_spot(from, choices)
+  claim spelled(map, from, points, choices)
+    == spelled(map, from, points[..at], choices[..at])
+      + spelled(map, middle, points[at..], choices[at..])
+
+  last = choices.size - 1
+  if at <= last {
+    spelled_in_parts(map, from, points[..last], choices[..last], at)
+    prove choices[..last][..at] == choices[..at] and points[..last][..at] == points[..at]
+    prove choices[at..][..last - at] == choices[..last][at..]
+      and points[at..][..last - at] == points[..last][at..]
+  }
 }
 
 pub fn Backlog.with_point(self, index: Size) -> Backlog {
   Backlog { ..self, points: @points + [index] }
 }
 
+// Returns the trail with a choice added for the next point, which is at `index`.
+pub fn Backlog.extend(self, map: StreetMap, trail: Trail, choice: Choice, index: Size) -> Trail {
+  spec from = last_spot(@from, trail.choices)
+  proved require @holds(map, trail), @points.size <= 256, is_possible(map, from, choice)
+  claim never panics
+  claim @with_point(index).holds(map, result)
+  claim last_spot(@from, result.choices) == (choice.spot() else from)
+  claim result.steps == trail.steps + leg_for(map, from, choice, index) and result.size > trail.size
+
+  leg = leg_of(map, @spot_after(trail.choices), choice, index)
+  var choices = List<Choice>()
+  choices.reserve_exact(trail.choices.size + 1)  // Unlike `+`, this leaves no spare room.
+  choices.extend(trail.choices)
+  choices.push(choice)
+  prove choices[..trail.choices.size] == trail.choices
+    and (@points + [index])[..@points.size] == @points
+  Trail { choices, size: trail.size + leg.size, steps: proof_only(trail.steps + leg) }
+}
+
+fn Backlog.spot_after(self, choices: [Choice]) -> SpotId? {
+  claim result == last_spot(@from, choices)
+
+  for at, choice in reverse choices {
+    invariant last_spot(@from, choices[..at]) == last_spot(@from, choices)
+
+    if choice.spot() is some(spot) { return spot }
+  }
+
+  @from
+}
+
 // Returns the legs of some choices for the first points, including the lead-in.
 pub fn Backlog.spell(self, map: StreetMap, choices: [Choice]) -> List<Step> {
-  proved require are_possible(map, @from, choices), choices.size <= @points.size
+  proved require choices.size <= @points.size,
+    are_possible(map, @from, @points[..choices.size], choices)
+  claim never panics
   claim result == spelled(map, @from, @points[..choices.size], choices)
 
-  var steps = List<Step>(), from = @from
+  var steps = List<Step>()
   for at, choice in choices {
-    steps.append(leg_of(map, from, choice, @points[at]))
-    from = choice.spot() else from
+    invariant steps == spelled(map, @from, @points[..at], choices[..at])
+
+    proof spelled_in_parts(map, @from, @points[..choices.size], choices, at + 1)
+    prove choices[..at + 1][..at] == choices[..at] and @points[..at + 1][..at] == @points[..at]
+    steps.append(leg_of(map, @spot_after(choices[..at]), choice, @points[at]))
   }
 
   steps
@@ -85,11 +136,21 @@ pub fn Backlog.spell(self, map: StreetMap, choices: [Choice]) -> List<Step> {
 
 pub fn Backlog.first_steps(self, map: StreetMap, trail: Trail, count: Int) -> List<Step> {
   proved require @holds(map, trail), 0 <= count <= trail.size
+  claim never panics
   claim result == trail.steps[..count]
 
   // Each choice has at least one step.
   end = @lead_in.size + count
-  copy @spell(map, trail.choices.first_items(end))[@lead_in.size..end]
+  enough = min(end, trail.choices.size)
+  proof spelled_in_parts(map, @from, @points, trail.choices, enough)
+  copy @spell(map, trail.choices[..enough])[@lead_in.size..end]
+}
+
+pub fn Backlog.begins_with(self, map: StreetMap, trail: Trail, steps: [Step]) -> Bool {
+  proved require @holds(map, trail)
+  claim result == steps.is_prefix_of(trail.steps)
+
+  steps.size <= trail.size and @first_steps(map, trail, steps.size) == steps
 }
 
 // Drops the first points, once every trail has made these choices for them.
@@ -97,6 +158,41 @@ pub fn Backlog.settle(edit self, choices: [Choice]) {
   proved require choices.size <= @points.size
   claim @from == last_spot(old @from, choices) and @points == (old @points)[choices.size..]
 
-  for choice in choices { @from = choice.spot() else @from }
+  @from = @spot_after(choices)
   @points.remove_range(0, choices.size)
+}
+
+// These are for a trail whose first `settled` choices are for points that the backlog has dropped.
+pub spec fn Backlog.has_rest(self, map: StreetMap, trail: Trail, settled: Size) -> Bool {
+  settled <= trail.choices.size and are_possible(map, @from, @points, trail.choices[settled..])
+}
+
+pub spec fn Backlog.rest(self, map: StreetMap, trail: Trail, settled: Size) -> [Step] {
+  spelled(map, @from, @points, trail.choices[min(settled, trail.choices.size)..])
+}
+
+pub proof fn rest_begins_with_leg(backlog: Backlog, map: StreetMap, trail: Trail, settled: Size) {
+  require backlog.has_rest(map, trail, settled), backlog.points.size > 0
+
+  spec leg = leg_for(map, backlog.from, trail.choices[settled], backlog.points[0])
+  spec rest = backlog.rest(map, trail, settled)
+  claim leg.size > 0 and leg.is_prefix_of(rest) and leg.size + backlog.points.size - 1 <= rest.size
+
+  spelled_in_parts(map, backlog.from, backlog.points, trail.choices[settled..], 1)
+}
+
+// Confirming `legs` and a longer lead-in takes just what they add off the front of a trail's steps.
+pub proof fn lead_in_moves(
+  lead_in: [Step],
+  steps: [Step],
+  legs: [Step],
+  next: [Step],
+  rest: [Step],
+) {
+  require lead_in + steps == legs + rest,
+    next.is_prefix_of(rest),
+    lead_in.size <= legs.size + next.size
+
+  spec agreed = (legs + next)[lead_in.size..]
+  claim agreed.is_prefix_of(steps) and rest == next + steps[agreed.size..]
 }

@@ -2,8 +2,8 @@
 // route that ends there survives, and so does each earlier survivor that may skip the point. Every
 // later route extends one of those, so the steps that they all begin with are certain.
 import ./geometry { Point }
-import ./legs { Choice, is_possible }
-import ./prices { is_cheapest, is_fair, is_priced, price_between, price_of_restart }
+import ./legs { Choice, is_possible, leg_for, leg_of }
+import ./prices { is_cheapest, is_fair, is_priced, price_between, price_of_leg, price_of_restart }
 import ./route { MaxSkips, Step, last_move, last_row, points_in }
 import ./scoring
 import ./streets { SpotId, StreetMap }
@@ -59,7 +59,7 @@ pub fn play_round(
 
   // Only the limit on provisional steps ends a possibility, and the best route keeps within it.
   claim if result is some(round) {
-    candidates = next_survivors(map, survivors, max_skips, point, is_standing, index)
+    candidates = next_survivors(map, backlog, survivors, max_skips, point, is_standing, index)
     are_rests(round.agreed, round.cost, round.survivors, within_limit(candidates))
   }
 
@@ -72,7 +72,7 @@ pub fn play_round(
   // Each new route costs what README.md says, and no other gets to its spot for less.
   claim if result is some(round) { is_fair(map, survivors, point, is_standing, index, round) }
 
-  var next = next_survivors(map, survivors, max_skips, point, is_standing, index)
+  var next = next_survivors(map, backlog, survivors, max_skips, point, is_standing, index)
   if next.is_empty() { return none }
   var next_backlog = backlog.with_point(index)
   drop_overdue_rivals(map, next_backlog, edit next)
@@ -81,22 +81,27 @@ pub fn play_round(
   Round { backlog: next_backlog, survivors: next, agreed, cost }
 }
 
-// Whether the survivors are on the map, keep to the limit on skips, and have costs that are
-// relative to the best one's. Any match is within a break and the worst closeness of that.
+// Whether the survivors are in bounds, and their costs are relative to the best one's.
 pub spec fn are_sound(map: StreetMap, max_skips: Int, survivors: [Survivor]) -> Bool {
-  (any survivor in survivors { survivor.cost == 0 }) and every survivor in survivors {
-    survivor.ending.skips <= max_skips
-      and survivor.cost <= 20_000 + 2_000 * survivor.ending.skips
-      and if survivor.ending.latest is some(visit) { visit.spot < map.spots.size }
-  }
+  (any survivor in survivors { survivor.cost == 0 })
+    and every survivor in survivors { is_in_bounds(map, max_skips, survivor) }
 }
 
-// Whether the survivors' choices stand for their steps, and lead to their endings.
+// A match costs at most a break and the worst closeness more than the best route.
+pub spec fn is_in_bounds(map: StreetMap, max_skips: Int, survivor: Survivor) -> Bool {
+  survivor.ending.skips <= max_skips
+    and survivor.cost <= 20_000 + 2_000 * survivor.ending.skips
+    and if survivor.ending.latest is some(visit) { visit.spot < map.spots.size }
+}
+
 pub spec fn are_held(map: StreetMap, backlog: Backlog, survivors: [Survivor]) -> Bool {
-  every survivor in survivors {
-    backlog.holds(map, survivor.trail)
-      and last_spot(backlog.from, survivor.trail.choices) == survivor.ending.latest?.spot
-  }
+  every survivor in survivors { is_held(map, backlog, survivor) }
+}
+
+// Whether a survivor's choices stand for its steps, and lead to its ending.
+pub spec fn is_held(map: StreetMap, backlog: Backlog, survivor: Survivor) -> Bool {
+  backlog.holds(map, survivor.trail)
+    and last_spot(backlog.from, survivor.trail.choices) == survivor.ending.latest?.spot
 }
 
 pub spec fn is_stray(map: StreetMap, point: Point) -> Bool {
@@ -212,6 +217,7 @@ spec fn are_rests(agreed: [Step], cost: Int, rests: [Survivor], wholes: [Survivo
 // The matches come first, so that one wins a tie with a skip.
 fn next_survivors(
   map: StreetMap,
+  backlog: Backlog,
   survivors: [Survivor],
   max_skips: MaxSkips,
   point: Point,
@@ -219,52 +225,117 @@ fn next_survivors(
   index: Size,
 ) -> List<Survivor> {
   proved require are_sound(map, max_skips, survivors)
+  proved require are_held(map, backlog, survivors), backlog.points.size <= 256
   claim never panics
+  claim result.is_empty() == is_stray(map, point)
+  claim result.is_empty()
+    or (covers(map, result, point) and has_skips(survivors, max_skips, result, 0))
+  claim every survivor in result {
+    is_in_bounds(map, max_skips, survivor)
+      and is_held(map, backlog.with_point(index), survivor)
+      and is_child(
+        map,
+        survivors,
+        point,
+        is_standing,
+        index,
+        survivor.steps(),
+        survivor.ending,
+        survivor.cost,
+      )
+  }
 
-  var next = match_point(map, survivors, point, is_standing, index)
+  var next = match_point(map, backlog, survivors, point, is_standing, index)
   if next.is_empty() { return next }  // A stray is never skipped.
-  for survivor in survivors {
-    if survivor.ending.skips < max_skips { next.push(skip_point(map, survivor, index)) }
+  for at, parent in survivors {
+    invariant not next.is_empty() and covers(map, next, point)
+    invariant has_skips(survivors[..at], max_skips, next, 0)
+
+    if parent.ending.skips >= max_skips { continue }
+    ending = Ending { ..parent.ending, skips: parent.ending.skips + 1 }
+    cost = parent.cost + scoring.skip_cost
+    trail = backlog.extend(map, parent.trail, Choice.skip(), index)
+    proof leg_makes_child(
+      map,
+      survivors,
+      parent,
+      [:skipped(index)],
+      ending,
+      point,
+      is_standing,
+      index,
+      cost,
+    )
+    next.push(Survivor { ending, cost, trail })
   }
 
   next
 }
 
-fn skip_point(map: StreetMap, parent: Survivor, index: Size) -> Survivor {
-  Survivor {
-    ending: Ending { ..parent.ending, skips: parent.ending.skips + 1 },
-    cost: parent.cost + scoring.skip_cost,
-    trail: parent.trail.followed_by(map, parent.ending.latest?.spot, Choice.skip(), index),
-  }
+// Whether a route is a survivor's with a legal leg added, at its true price, and if that's a match,
+// no other gets to its spot for less.
+spec fn is_child(
+  map: StreetMap,
+  parents: [Survivor],
+  point: Point,
+  is_standing: Bool,
+  index: Size,
+  steps: [Step],
+  ending: Ending,
+  cost: Int,
+) -> Bool {
+  carries_on(map, parents, steps, ending, index)
+    and is_priced(map, parents, point, is_standing, index, steps, ending, cost)
+    and (ending.skips > 0 or is_cheapest(map, parents, point, is_standing, ending, cost))
+}
+
+proof fn leg_makes_child(
+  map: StreetMap,
+  parents: [Survivor],
+  parent: Survivor,
+  leg: [Step],
+  ending: Ending,
+  point: Point,
+  is_standing: Bool,
+  index: Size,
+  cost: Int,
+) {
+  require parents.has(parent), is_leg(map, parent.ending, leg, ending, index)
+  require price_of_leg(map, parent.ending, leg, ending, point, is_standing, index)
+    == cost - parent.cost
+  claim carries_on(map, parents, parent.steps() + leg, ending, index)
+  claim is_priced(map, parents, point, is_standing, index, parent.steps() + leg, ending, cost)
+
+  prove (parent.steps() + leg)[parent.steps().size..] == leg
 }
 
 // Returns a survivor for each spot that's near the point.
 fn match_point(
   map: StreetMap,
+  backlog: Backlog,
   survivors: [Survivor],
   point: Point,
   is_standing: Bool,
   index: Size,
 ) -> List<Survivor> {
   proved require are_sound(map, 3, survivors)
+  proved require are_held(map, backlog, survivors), backlog.points.size <= 256
   claim never panics
   claim result.is_empty() == is_stray(map, point)
-  claim every survivor in result {
-    carries_on(map, survivors, survivor.steps(), survivor.ending, index)
-  }
-
   claim result.is_empty() or covers(map, result, point)
   claim every survivor in result {
-    is_priced(
-      map,
-      survivors,
-      point,
-      is_standing,
-      index,
-      survivor.steps(),
-      survivor.ending,
-      survivor.cost,
-    ) and is_cheapest(map, survivors, point, is_standing, survivor.ending, survivor.cost)
+    is_in_bounds(map, 0, survivor)
+      and is_held(map, backlog.with_point(index), survivor)
+      and is_child(
+        map,
+        survivors,
+        point,
+        is_standing,
+        index,
+        survivor.steps(),
+        survivor.ending,
+        survivor.cost,
+      )
   }
 
   position = point.position() else return []
@@ -275,24 +346,70 @@ fn match_point(
     == map.spots[nearest].squared_distance_to(point.x, point.y)
   lowest = scoring.closeness_cost(map.spots[nearest], position, accuracy)
   var next = List<Survivor>()
-  for spot in near {
+  for at, spot in near {
+    invariant next.size == at and every i in 0..at { next[i].ending == Ending.at(near[i], point.t) }
+
     moving = scoring.closeness_cost(map.spots[spot], position, accuracy)
     staying = if is_standing { scoring.standing_cost(moving, lowest) } else { moving }
+    prove moving == prices.price_of_match(map, map.spots[spot], point, false)
     prove staying == prices.price_of_match(map, map.spots[spot], point, is_standing)
-    arrival = cheapest_arrival(map, survivors, point.t, spot, MatchCost { moving, staying })
-    parent = survivors[arrival.parent]
-    trail = parent.trail.followed_by(map, parent.ending.latest?.spot, arrival.choice, index)
-    ending = Ending.at(spot, point.t)
-    prove is_priced(map, survivors, point, is_standing, index, trail.steps, ending, arrival.cost)
-    next.push(Survivor { ending, cost: arrival.cost, trail })
+    next.push(
+      survivor_at(map, backlog, survivors, point, proof_only(is_standing), index, spot, MatchCost {
+        moving,
+        staying,
+      })
+    )
   }
 
   next
 }
 
+fn survivor_at(
+  map: StreetMap,
+  backlog: Backlog,
+  survivors: [Survivor],
+  point: Point,
+  is_standing: ProofOnly<Bool>,
+  index: Size,
+  spot: SpotId,
+  match_cost: MatchCost,
+) -> Survivor {
+  proved require are_sound(map, 3, survivors)
+  proved require are_held(map, backlog, survivors), backlog.points.size <= 256
+  proved require map.is_near(spot, point.x, point.y, 50), match_cost.moving <= 10_000
+  proved require match_cost.moving == prices.price_of_match(map, map.spots[spot], point, false)
+  proved require match_cost.staying
+    == prices.price_of_match(map, map.spots[spot], point, is_standing)
+  claim never panics
+  claim result.ending == Ending.at(spot, point.t) and is_in_bounds(map, 0, result)
+  claim is_held(map, backlog.with_point(index), result)
+  claim is_child(
+    map,
+    survivors,
+    point,
+    is_standing,
+    index,
+    result.steps(),
+    result.ending,
+    result.cost,
+  )
+
+  arrival = cheapest_arrival(map, survivors, point.t, spot, match_cost)
+  parent = survivors[arrival.parent]
+  trail = backlog.extend(map, parent.trail, arrival.choice, index)
+  ending = Ending.at(spot, point.t)
+  spec leg = leg_for(map, parent.ending.latest?.spot, arrival.choice, index)
+  prove leg.size > 0
+  proof leg_makes_child(
+    map, survivors, parent, leg, ending, point, is_standing, index, arrival.cost,
+  )
+  Survivor { ending, cost: arrival.cost, trail }
+}
+
 // Only the differences matter, and this keeps costs small however long the journey is.
 fn take_lowest_cost(edit survivors: List<Survivor>) -> Size {
   claim are_rests([], result, survivors, old survivors)
+  claim every i, survivor in survivors { survivor.trail == (old survivors)[i].trail }
   claim survivors.is_empty() or survivors.any(survivor => survivor.cost == 0)
 
   lowest = survivors.map(survivor => survivor.cost).min() else return 0
@@ -405,10 +522,12 @@ fn drop_overdue_rivals(map: StreetMap, backlog: Backlog, edit survivors: List<Su
   best = survivors.min_by(survivor => survivor.cost) else return
   if best.trail.size <= max_provisional_steps { return }
   overdue = backlog.first_steps(map, best.trail, best.trail.size - max_provisional_steps)
-  survivors.retain(survivor => {
-    survivor.trail.size >= overdue.size
-      and backlog.first_steps(map, survivor.trail, overdue.size) == overdue
-  })
+  for at, survivor in take replace(edit survivors, []) {
+    invariant survivors
+      == (old survivors)[..at].filter(rival => overdue.is_prefix_of(rival.steps()))
+
+    if backlog.begins_with(map, survivor.trail, overdue) { survivors.push(survivor) }
+  }
 }
 
 // Removes and returns the steps that all of the survivors begin with. Those are the legs of the
@@ -423,40 +542,167 @@ fn take_agreed(
   claim are_rests(result, 0, survivors, old survivors)
   claim disagree_at_once(survivors)
 
+  spec before = backlog
   settled = shared_choices(survivors)
+  proof trail.spelled_in_parts(
+    map,
+    backlog.from,
+    backlog.points,
+    survivors[0].trail.choices,
+    settled.size,
+  )
   var agreed = backlog.spell(map, settled)
+  spec settled_legs = agreed
   backlog.settle(settled)
-  lead_in = shared_lead_in(map, backlog, survivors, settled.size)
-  agreed.extend(lead_in)
-  agreed.remove_range(0, backlog.lead_in.size)
-  backlog.lead_in = lead_in
-  for edit survivor in survivors {
-    survivor.trail.choices.remove_range(0, settled.size)
-    survivor.trail.size -= agreed.size
-    survivor.trail.steps = proof_only(survivor.trail.steps[agreed.size..])
+  prove every survivor in survivors {
+    backlog.has_rest(map, survivor.trail, settled.size)
+      and last_spot(backlog.from, survivor.trail.choices[settled.size..])
+        == survivor.ending.latest?.spot
+      and before.lead_in + survivor.steps()
+        == settled_legs + backlog.rest(map, survivor.trail, settled.size)
+  } by {
+    trail.spelled_in_parts(map, before.from, before.points, survivor.trail.choices, settled.size)
   }
 
+  lead_in = shared_lead_in(map, backlog, survivors, settled.size)
+  prove backlog.lead_in.size <= settled_legs.size + lead_in.size by {
+    prove every survivor in survivors {
+      if before.lead_in.size > settled_legs.size + lead_in.size {
+        backlog.rest(map, survivor.trail, settled.size).get(lead_in.size)
+          == before.lead_in[settled_legs.size + lead_in.size]
+      }
+    }
+  }
+
+  agreed.extend(lead_in)
+  agreed.remove_range(0, backlog.lead_in.size)
+  prove every survivor in survivors {
+    agreed.is_prefix_of(survivor.steps())
+      and backlog.rest(map, survivor.trail, settled.size)
+        == lead_in + survivor.steps()[agreed.size..]
+  } by {
+    trail.lead_in_moves(
+      before.lead_in,
+      survivor.steps(),
+      settled_legs,
+      lead_in,
+      backlog.rest(map, survivor.trail, settled.size),
+    )
+  }
+
+  remove_first(edit survivors, settled.size, agreed.size)
+  backlog.lead_in = lead_in
   agreed
+}
+
+fn remove_first(edit survivors: List<Survivor>, choices: Size, steps: Size) {
+  proved require every survivor in survivors {
+    choices <= survivor.trail.choices.size and steps <= survivor.trail.size == survivor.steps().size
+  }
+
+  claim survivors.size == (old survivors).size and every i, survivor in survivors {
+    was = (old survivors)[i]
+    survivor.ending == was.ending
+      and survivor.cost == was.cost
+      and survivor.trail.choices == was.trail.choices[choices..]
+      and survivor.trail.size == was.trail.size - steps
+      and survivor.steps() == was.steps()[steps..]
+  }
+
+  for edit survivor in survivors {
+    survivor.trail.choices.remove_range(0, choices)
+    survivor.trail.size -= steps
+    survivor.trail.steps = proof_only(survivor.trail.steps[steps..])
+  }
 }
 
 fn shared_choices(survivors: [Survivor]) -> List<Choice> {
   proved require not survivors.is_empty()
+  claim every survivor in survivors { result.is_prefix_of(survivor.trail.choices) }
+  claim any survivor in survivors {
+    survivor.trail.choices.size == result.size
+      or survivor.trail.choices.get(result.size) != survivors[0].trail.choices.get(result.size)
+  }
 
   first = survivors[0].trail.choices
   var size = first.size
-  for survivor in survivors { size = shared_size(first[..size], survivor.trail.choices) }
+  spec var shortest = 0  // the survivor that ends, or parts from the first, right after `size`
+  for at, survivor in survivors {
+    invariant size <= first.size
+      and every i in 0..at { first[..size].is_prefix_of(survivors[i].trail.choices) }
+    invariant survivors[shortest].trail.choices.size == size
+      or survivors[shortest].trail.choices.get(size) != first.get(size)
+
+    shared = shared_size(first[..size], survivor.trail.choices)
+    spec shortest = if shared < size { at } else { shortest }
+    size = shared
+  }
+
   copy first[..size]
 }
 
 // Returns the steps that begin the leg of each survivor's choice at `at`, which is for the
 // backlog's first point.
 fn shared_lead_in(map: StreetMap, backlog: Backlog, survivors: [Survivor], at: Size) -> List<Step> {
+  proved require not survivors.is_empty()
+  proved require every survivor in survivors { backlog.has_rest(map, survivor.trail, at) }
+  proved require backlog.points.is_empty()
+    or any survivor in survivors { survivor.trail.choices[at] != survivors[0].trail.choices[at] }
+  claim never panics
+  claim every survivor in survivors {
+    rest = backlog.rest(map, survivor.trail, at)
+    result.is_prefix_of(rest) and result.size + backlog.points.size <= rest.size
+  }
+
+  claim any survivor in survivors {
+    rest = backlog.rest(map, survivor.trail, at)
+    rest.size == result.size
+      or rest.get(result.size) != backlog.rest(map, survivors[0].trail, at).get(result.size)
+  }
+
   index = backlog.points.first() else return []
-  var steps = legs.leg_of(map, backlog.from, survivors[0].trail.choices[at], index)
-  for survivor in survivors {
-    leg = legs.leg_of(map, backlog.from, survivor.trail.choices[at], index)
-    steps.truncate(shared_size(steps, leg))
+  spec firsts =
+    survivors.map(survivor => leg_for(map, backlog.from, survivor.trail.choices[at], index))
+  prove every i, survivor in survivors {
+    rest = backlog.rest(map, survivor.trail, at)
+    firsts[i].size > 0
+      and firsts[i].is_prefix_of(rest)
+      and firsts[i].size + backlog.points.size - 1 <= rest.size
+  } by {
+    trail.rest_begins_with_leg(backlog, map, survivor.trail, at)
+  }
+
+  var steps = leg_of(map, backlog.from, survivors[0].trail.choices[at], index)
+
+  // the survivor whose leg ends, or parts from the first, right after `steps`
+  spec var shortest = 0
+  for seen, survivor in survivors {
+    // `steps` only shrinks, so it stays the start of every leg that has been seen.
+    invariant steps.is_prefix_of(firsts[0]) and every i in 0..seen { steps.is_prefix_of(firsts[i]) }
+    invariant firsts[shortest].size == steps.size
+      or firsts[shortest].get(steps.size) != firsts[0].get(steps.size)
+
+    size = shared_size(steps, leg_of(map, backlog.from, survivor.trail.choices[at], index))
+    spec shortest = if size < steps.size { seen } else { shortest }
+    steps.truncate(size)
     if steps.is_empty() { break }
+  }
+
+  // The choices differ, so this isn't the whole of any leg.
+  prove every i in 0..survivors.size { steps.size < firsts[i].size } by {
+    prove every j in 0..survivors.size {
+      if steps.size == firsts[i].size {
+        survivors[j].trail.choices[at] == survivors[i].trail.choices[at]
+      }
+    } by {
+      legs.legs_part(
+        map,
+        backlog.from,
+        survivors[i].trail.choices[at],
+        survivors[j].trail.choices[at],
+        index,
+      )
+    }
   }
 
   steps
