@@ -34,7 +34,27 @@ pub proof fn route_is_sound(journey: Journey, told: [RouteStep], rest: [RouteSte
   points_are_shown(journey.map.value, steps, told + rest)
 }
 
-// Journeys that were sent the same points have been told the same steps, however each was split.
+// However a route is cut up, a stretch that has no match has no more skips than were allowed.
+pub proof fn skips_are_limited(journey: Journey, told: [RouteStep], rest: [RouteStep]) {
+  require is_shown(journey, told, rest)
+  claim every end in 0..=told.size + rest.size {
+    has_short_rows((told + rest)[..end], journey.max_skips)
+  }
+
+  steps = journey.confirmed + journey.unconfirmed()
+  rows_are_shown(journey.map.value, steps, told + rest)
+}
+
+// Whether each stretch that runs to the end of the steps has a match, or at most `limit` skips.
+pub spec fn has_short_rows(steps: [RouteStep], limit: Int) -> Bool {
+  every start in 0..=steps.size {
+    steps[start..].any(step => step is :matched(_))
+      or steps[start..].count(step => step is :skipped(_)) <= limit
+  }
+}
+
+// Journeys with the same limit on skips that were sent the same points have been told the same
+// steps, however each was split.
 pub proof fn replies_ignore_splitting(
   a: Journey,
   a_told: [RouteStep],
@@ -122,5 +142,18 @@ proof fn points_are_shown(map: StreetMap, steps: [Step], shown: [RouteStep]) {
 
   if steps.size > 0 {
     points_are_shown(map, steps[..steps.size - 1], shown[..shown.size - 1])
+  }
+}
+
+proof fn rows_are_shown(map: StreetMap, steps: [Step], shown: [RouteStep]) {
+  require shows(map, steps, shown)
+  claim has_short_rows(shown, route.last_row(steps))
+  claim every end in 0..=shown.size { has_short_rows(shown[..end], route.longest_row(steps)) }
+
+  last = steps.size - 1
+  if last >= 0 {
+    rows_are_shown(map, steps[..last], shown[..last])
+    prove every start in 0..=last { shown[start..] == shown[..last][start..] + [shown[last]] }
+    prove every end in 0..=last { shown[..last][..end] == shown[..end] }
   }
 }
