@@ -3,12 +3,13 @@ import json
 import server/listener
 import ./geometry { Point }
 import ./protocol { Call, JourneyName, Open, Points, Reply, Request, RouteStep, Update }
+import ./route { MaxSkips }
 import ./streets { Street }
 
 pub const points_per_message = 2
 const max_reply_size = 16 << 20
 
-pub data Track { name: JourneyName, points: List<Point> }
+pub data Track { name: JourneyName, points: List<Point>, max_skips: MaxSkips = 0 }
 
 // All that the server said about a track. `route` is the final one.
 pub data Recording { track: Track, updates: List<Update> = [], route: List<RouteStep> = [] }
@@ -21,14 +22,15 @@ pub fn fetch_streets(edit connection: listener.Connection) -> List<Street> {
   town.streets
 }
 
-// Calls `report` with a line about each reply that confirms a new street or a break.
+// Calls `report` with a line about each reply that confirms a new street or a break, and one
+// for each skip that's confirmed.
 pub fn play(
   edit connection: listener.Connection,
   tracks: [Track],
   report: fn(Str),
 ) -> List<Recording> {
   for track in tracks {
-    reply = ask(edit connection, :open(Open { journey: track.name }))
+    reply = ask(edit connection, :open(Open { journey: track.name, max_skips: track.max_skips }))
     if reply is not :opened(_) { fail unexpected(reply) }
   }
 
@@ -41,6 +43,7 @@ pub fn play(
       reply = ask(edit connection, :points(Points { journey: recording.track.name, points }))
       :update(update) = reply else fail unexpected(reply)
       if news(recording.route, update) is some(line) { report(line) }
+      for line in skip_news(recording.track, update.confirmed) { report(line) }
       recording.route += update.confirmed
       recording.updates.push(update)
     }
@@ -49,6 +52,7 @@ pub fn play(
   for edit recording in recordings {
     reply = ask(edit connection, :finish(Call { journey: recording.track.name }))
     :finished(end) = reply else fail unexpected(reply)
+    for line in skip_news(recording.track, end.confirmed) { report(line) }
     recording.route += end.confirmed
     report("{end.journey} finished: {street_names(recording.route).join(" > ")}")
   }
@@ -71,6 +75,17 @@ fn news(route: [RouteStep], update: Update) -> Text? {
   line = "{update.journey} confirmed: {certain[known..].join(" > ")}"
   guess = street_names(route + update.confirmed + update.provisional)[certain.size..].join(" > ")
   if guess.is_empty() { line } else { "{line} (then perhaps {guess})" }
+}
+
+fn skip_news(track: Track, confirmed: [RouteStep]) -> List<Text> {
+  skipped_points(confirmed).map(index => {
+    point = track.points[index]
+    "{track.name} skipped point {index}, at ({point.x}, {point.y})"
+  })
+}
+
+pub fn skipped_points(steps: [RouteStep]) -> List<Size> {
+  steps.filter_map(step => if step is :skipped(skip) { skip.point } else { none })
 }
 
 // Names the streets and the breaks, without repeating a street for each of its blocks.

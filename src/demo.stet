@@ -1,7 +1,8 @@
 // demo --server HOST:PORT [--journeys N] [--seed N] [--picture FILE]
 //
 // Makes up noisy journeys, has the server match them all over one connection, and prints what it
-// confirms. The first journey takes the ferry, so its route has a break.
+// confirms. The first journey takes the ferry, so its route has a break. The others are vans, and
+// each has a wild reading that it may skip.
 import cli
 import io
 import net
@@ -41,7 +42,9 @@ fn make_tracks(map: StreetMap, count: JourneyCount, seed: Int) -> List<Track> {
     Track { name: "ferry", points: trips.ferry_ride(map, edit rng).points },
   ]
   for number in 1..count {
-    tracks.push(Track { name: "van-{number}", points: trips.drive(map, edit rng).points })
+    var trip = trips.drive(map, edit rng)
+    trip.add_wild_reading(map)
+    tracks.push(Track { name: "van-{number}", points: trip.points, max_skips: 1 })
   }
 
   tracks

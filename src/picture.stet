@@ -1,8 +1,8 @@
 // Draws recorded journeys as an animated SVG, with one frame for each round of messages. A viewer
 // that doesn't animate shows the final routes.
 import markup
-import ./client { Recording, points_per_message }
-import ./geometry { Position }
+import ./client { Recording, points_per_message, skipped_points }
+import ./geometry { Point, Position }
 import ./protocol { Block, RouteStep }
 import ./streets { Street }
 
@@ -19,7 +19,8 @@ pub fn draw(streets: [Street], recordings: [Recording]) -> Html {
   """
     <svg xmlns="http://www.w3.org/2000/svg" viewBox="{left} {top} {width} {height}" font-family="sans-serif">
     <rect x="{left}" y="{top}" width="{width}" height="{height}" fill="#f6f3ec"/>
-    <text x="{left + margin}" y="{top + 30}" font-size="15" fill="#444">Dots are readings. A dashed route is provisional, and a solid one is confirmed.</text>
+    <text x="{left + margin}" y="{top + 22}" font-size="15" fill="#444">Dots are readings, and one is crossed out once it's confirmed as skipped.</text>
+    <text x="{left + margin}" y="{top + 41}" font-size="15" fill="#444">A dashed route is provisional, and a solid one is confirmed.</text>
     <g fill="none" stroke-linecap="round" stroke-linejoin="round">
     {roads}
     {journeys}
@@ -70,11 +71,24 @@ fn draw_journey(recording: Recording, number: Size) -> Html {
     certain = legs(route)
     shapes.push(solid_line(certain[drawn..], frame))
     shapes.push(dashed_line(legs(copy route + update.provisional)[certain.size..], frame))
+    shapes += crosses(recording.track.points, update.confirmed, frame)
   }
 
   shapes.push(solid_line(legs(recording.route)[legs(route).size..], recording.updates.size))
+  shapes += crosses(recording.track.points, recording.route[route.size..], recording.updates.size)
   """
     <g stroke="{color}" stroke-width="3" transform="translate({shift} {shift})"><title>{recording.track.name}</title>{shapes}</g>
+    """
+}
+
+// Crosses out each reading that the steps skip.
+fn crosses(points: [Point], steps: [RouteStep], frame: Int) -> List<Html> {
+  skipped_points(steps).map(index => cross(points[index], frame))
+}
+
+fn cross(point: Point, frame: Int) -> Html {
+  """
+    <path d="M-7 -7L7 7M-7 7L7 -7" transform="translate({point.x} {-point.y})">{shown_from(frame)}</path>
     """
 }
 

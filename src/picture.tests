@@ -1,6 +1,6 @@
 import ./client { Track }
 import ./geometry { Point }
-import ./protocol { Match, Update }
+import ./protocol { Match, Skip, Update }
 
 fn block(from_x: Int, to_x: Int) -> RouteStep {
   :street(Block { name: "Elm", from: Position { x: from_x, y: 7 }, to: Position { x: to_x, y: 7 } })
@@ -34,4 +34,22 @@ test "a provisional stretch shows for one frame, and is solid once it's confirme
   expect svg.contains(
     `<path d="M20 -7L30 -7"><set attributeName='visibility' to='hidden' begin='0ms' dur='1200ms'/>`
   )
+}
+
+test "a reading is crossed out once its skip is confirmed, and not for a provisional one" {
+  skips = List.filled_by(3, point => RouteStep.skipped(Skip { point }))
+  recording = Recording {
+    track: Track { name: "van", points: List.filled_by(3, t => Point { t, x: 10 * t, y: 9 }) },
+    updates: [
+      Update { journey: "van", confirmed: skips[..1], provisional: skips[1..], strays: [] },
+    ],
+    route: [skips[0], block(0, 50), at(10), skips[2]],
+  }
+
+  svg = draw([], [recording]).text()
+  hidden_for = `"><set attributeName='visibility' to='hidden' begin='0ms' dur=`
+  expect svg.contains("translate(0 -9){hidden_for}'600ms'")
+  expect svg.contains("translate(20 -9){hidden_for}'1200ms'")
+  expect svg.count("M-7 -7L7 7") == 2
+  expect svg.contains("crossed out once")
 }

@@ -13,6 +13,9 @@ pub data Receiver {
 
 const min_drive = 500  // meters
 
+// At half of this, driving there and turning around is often cheaper than a skip.
+const min_wild_jump = 200  // meters
+
 // Drives the shortest way between two random lanes that are well apart.
 pub fn drive(map: StreetMap, edit rng: random.Rng, receiver: Receiver = Receiver {}) -> Trip {
   loop {
@@ -29,6 +32,17 @@ pub fn ferry_ride(map: StreetMap, edit rng: random.Rng) -> Trip {
   mainland = lanes_between(map, "Market Street", "Ferry Pier")
   island = lanes_between(map, "Island Pier", "Lighthouse Road")
   follow(map, mainland + island, edit rng, Receiver {})
+}
+
+// Moves the middle reading to the nearest street that's well away from the whole trip. It has to
+// land near a street, or it would just be a stray.
+pub fn Trip.add_wild_reading(edit self, map: StreetMap) {
+  middle = @points.size / 2
+  readings = @points.map(point => point.position() else panic("a trip is off the map"))
+  places = map.spots.map(spot => spot.position)
+  far = places.filter(place => readings.all(reading => reading.distance(place) >= min_wild_jump))
+  wild = far.min_by(place => place.distance(readings[middle])) else panic("no street is far enough")
+  @points[middle] = Point { ..@points[middle], x: wild.x, y: wild.y }
 }
 
 fn lanes_between(map: StreetMap, from: Str, to: Str) -> List<LaneId> {

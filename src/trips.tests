@@ -65,6 +65,18 @@ test "a ferry ride has strays and one break" {
   expect (progress.confirmed + journey.provisional()).count(step => step is :break_off) == 1
 }
 
+test "a van skips its wild reading and no other, and its route doesn't break" {
+  map = Frozen.of(StreetMap(town.all_streets))
+  var rng = random.new(1)
+  for _ in 0..100 {
+    var trip = drive(map.value, edit rng), journey = Journey(map, max_skips: 1)
+    trip.add_wild_reading(map.value)
+    steps = journey.add_points(trip.points).confirmed + journey.provisional()
+    expect steps.filter(step => step is :skipped(_) | :break_off)
+      == [:skipped(trip.points.size / 2)]
+  }
+}
+
 // Returns a noisy reading of each place, a second apart.
 fn readings_of(exact: [Point], edit rng: random.Rng) -> List<Point> {
   List.filled_by(exact.size, t => Point {

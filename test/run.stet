@@ -44,6 +44,16 @@ fn play_the_demo(port: net.Port) {
   route = "Market Street > The Circus > South Parade > Baker Street > River Walk > Ferry Pier"
     + " > [break] > Island Pier > Lighthouse Road"
   if lines.last() != "ferry finished: {route}" { panic("wrong route: {lines}") }
+
+  // The second wild reading is the van's last, so only the finish confirms its skip.
+  var trip = trips.drive(map, edit rng)
+  trip.add_wild_reading(map)
+  middle = trip.points.size / 2
+  wild = trip.points[middle]
+  van = Track { name: "van", points: trip.points + [wild], max_skips: 1 }
+  _ = client.play(edit connection, [van], line => lines.push(line))
+  skips = [middle, trip.points.size].map(i => "van skipped point {i}, at ({wild.x}, {wild.y})")
+  if lines.filter(line => line.contains("skipped")) != skips { panic("wrong skips: {lines}") }
 }
 
 // Eight clients each play the same 100 journeys, all at once.
