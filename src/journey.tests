@@ -127,6 +127,22 @@ test "the limit drops only the rivals that dispute the oldest step" {
   expect journey.survivors.size > 1
 }
 
+test "skips count toward the limit on provisional steps, and are confirmed like other steps" {
+  var journey = Journey(town_map(), max_skips: 1), confirmed = List<Step>()
+  for t in 0..600 {
+    // The vehicle could face either way on the bridge, and every third reading is on the island.
+    confirmed += journey.add_points([
+      Point { t, x: 460, y: if t % 3 == 1 { -260 } else { 10 } },
+    ]).confirmed
+    expect journey.provisional().size <= 256
+    expect confirmed.is_empty() == (t < 255)
+  }
+
+  expect confirmed.has(:skipped(1))
+  expect (confirmed + journey.provisional()).filter(step => step is :skipped(_) | :break_off)
+    == List.filled_by(200, i => Step.skipped(3 * i + 1))
+}
+
 test "the streets toward a point can be confirmed before its match, and aren't repeated" {
   map = town_map()
   var journey = Journey(map)

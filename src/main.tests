@@ -567,3 +567,16 @@ test "a standing point stays across a skip, which counts among the last 60 point
     expect matched_xs_around_skip(copies(59, 80) + ending) == all_at(75, 61)
   })
 }
+
+// README.md gives these as the ways in which skipping falls short.
+test "a skip can cut a real detour, or drop the few points beyond a real break" with scenarios {
+  detour = track([(0, 25, 0), (30, 65, 230), (60, 115, 0)])
+  landing = track([(0, 380, -5), (2, 380, -15), (4, 380, -25), (40, 460, -245), (44, 460, -265)])
+  with_server(() => {
+    expect outline_for(detour, 0).contains("Market Street")
+      and not outline_for(detour, 0).contains("BREAK")
+    expect outline_for(detour, 1) == "{harbor}; 0; skip 1; 2"
+    expect outline_for(landing, 1).contains("BREAK; Island Pier")
+    expect outline_for(landing, 2) == "Ferry Pier 380,10 to 380,-60; 0; 1; 2; skip 3; skip 4"
+  })
+}

@@ -10,7 +10,8 @@ import unix
 import server/listener
 import /src/client { Track }
 import /src/geometry { Point }
-import /src/protocol { Call, Open, Points, RouteStep }
+import /src/protocol { Call, Open, Points, RouteStep, Update }
+import /src/route { MaxSkips }
 import /src/streets { StreetMap }
 import /src/town
 import /src/trips
@@ -25,7 +26,8 @@ fn main() {
 
   play_the_demo(port)
   play_many_journeys(port)
-  send_the_largest_requests(port)
+  send_the_largest_requests(port, max_skips: 0)
+  send_the_largest_requests(port, max_skips: 3)
 
   // On Windows, :term is a kill.
   stopped = exec.stop(server, :term, 10s)
@@ -76,29 +78,38 @@ fn play_many_journeys(port: net.Port) {
 
 // A full connection's journeys are all parked where six streets meet and rivals tie. Then one fills
 // a line, and one crosses the town with each point, which makes the longest reply.
-fn send_the_largest_requests(port: net.Port) {
+fn send_the_largest_requests(port: net.Port, max_skips: MaxSkips) {
   socket = net.connect("127.0.0.1", port)
   var connection = listener.wrap_outgoing(socket.id(), 60s)
   parked = List.filled(2_728, Point { t: 0, x: 655, y: 150 })  // These just fit in a line.
   for i in 0..100 {
-    _ = client.ask(edit connection, :open(Open { journey: "{i}" }))
+    _ = client.ask(edit connection, :open(Open { journey: "{i}", max_skips }))
     expect_all_matched(edit connection, "{i}", parked[..255])
   }
 
   _ = client.ask(edit connection, :finish(Call { journey: "0" }))
-  _ = client.ask(edit connection, :open(Open { journey: "0" }))
+  _ = client.ask(edit connection, :open(Open { journey: "0", max_skips }))
   expect_all_matched(edit connection, "0", parked)
 
   _ = client.ask(edit connection, :finish(Call { journey: "0" }))
-  _ = client.ask(edit connection, :open(Open { journey: "0" }))
+  _ = client.ask(edit connection, :open(Open { journey: "0", max_skips }))
   crossings = List.filled_by(2_500, i => Point { t: 40 * i, x: i % 2 * 800, y: i % 2 * 460 })
-  expect_all_matched(edit connection, "0", crossings)
+  update = send_points(edit connection, "0", crossings)
+  steps = update.confirmed + update.provisional
+  skips = client.skipped_points(steps).size
+  if match_count(steps) + skips != crossings.size { panic("a point was lost") }
+  if max_skips == 0 and skips > 0 { panic("a point was skipped") }
 }
 
 fn expect_all_matched(edit connection: listener.Connection, journey: Str, points: [Point]) {
+  update = send_points(edit connection, journey, points)
+  if match_count(update.confirmed + update.provisional) != points.size { panic("a point was lost") }
+}
+
+fn send_points(edit connection: listener.Connection, journey: Str, points: [Point]) -> Update {
   reply = client.ask(edit connection, :points(Points { journey, points }))
   :update(update) = reply else panic("no update: {json.encode(reply)}")
-  if match_count(update.confirmed + update.provisional) != points.size { panic("a point was lost") }
+  update
 }
 
 fn match_count(steps: [RouteStep]) -> Int { steps.count(step => step is :matched(_)) }
