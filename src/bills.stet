@@ -206,13 +206,12 @@ pub proof fn round_is_billed(
         index,
         cost - parent.cost,
       )
-      prove confirmed + round.agreed + survivor.steps() == confirmed + parent.steps() + leg
     }
   }
 }
 
-// A rival's match of this point extends a route that some parent did as well as. So the survivor at
-// the same spot does as well as the rival.
+// A rival's match or skip of this point extends a route that some parent did as well as. So the
+// survivor at the same spot, or that parent's own skip, does as well as the rival.
 proof fn rival_gains_nothing(
   map: StreetMap,
   points: [Point],
@@ -241,13 +240,7 @@ proof fn rival_gains_nothing(
         do_as_well(parents, lead, before, last_row(start))
           and if ends_at(start, spot) { before.latest?.spot == spot }
       }
-    } else if step is :skipped(at) {
-      prove at == index and points_in(start) == indexes
-      earlier = Rival { steps: start }
-      prove if bill(map, points, earlier.steps) is some(before) {
-        do_as_well(parents, lead, before, last_row(start))
-      }
-    } else {
+    } else if step is not :skipped(_) {
       rival_gains_nothing(map, points, indexes, max_skips, parents, lead, index, round, start)
     }
   }

@@ -287,7 +287,5 @@ proof fn leg_stays_legal(
   if to.skips == 0 {
     previous: Step = if from.latest is some(start) { :matched(0, start.spot) } else { :break_off }
     route.moves_stay_legal(map, steps, previous, leg)
-  } else {
-    prove (steps + leg)[..steps.size] == steps
   }
 }

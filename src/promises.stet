@@ -151,9 +151,5 @@ proof fn rows_are_shown(map: StreetMap, steps: [Step], shown: [RouteStep]) {
   claim every end in 0..=shown.size { has_short_rows(shown[..end], route.longest_row(steps)) }
 
   last = steps.size - 1
-  if last >= 0 {
-    rows_are_shown(map, steps[..last], shown[..last])
-    prove every start in 0..=last { shown[start..] == shown[..last][start..] + [shown[last]] }
-    prove every end in 0..=last { shown[..last][..end] == shown[..end] }
-  }
+  if last >= 0 { rows_are_shown(map, steps[..last], shown[..last]) }
 }

@@ -99,7 +99,6 @@ pub proof fn moves_stay_legal(map: StreetMap, steps: [Step], previous: Step, mov
 
   if moves.size > 0 {
     moves_stay_legal(map, steps, previous, moves[..moves.size - 1])
-    prove (steps + moves)[..steps.size + moves.size - 1] == steps + moves[..moves.size - 1]
   }
 }
 

@@ -11,7 +11,8 @@ pub data Backlog {
   lead_in: List<Step> = [],  // the steps of the first point's leg that are confirmed already
 }
 
-// `choices` has one for each of the backlog's points, and `size` counts the unconfirmed steps.
+// `choices` has one for each of the backlog's points, and `size` counts the unconfirmed steps. Only
+// claims have the `steps` themselves.
 pub data Trail {
   choices: List<Choice> = [],
   size: Int = 0,
@@ -74,9 +75,6 @@ pub proof fn spelled_in_parts(
   last = choices.size - 1
   if at <= last {
     spelled_in_parts(map, from, points[..last], choices[..last], at)
-    prove choices[..last][..at] == choices[..at] and points[..last][..at] == points[..at]
-    prove choices[at..][..last - at] == choices[..last][at..]
-      and points[at..][..last - at] == points[..last][at..]
   }
 }
 
@@ -98,17 +96,13 @@ pub fn Backlog.extend(self, map: StreetMap, trail: Trail, choice: Choice, index:
   choices.reserve_exact(trail.choices.size + 1)  // Unlike `+`, this leaves no spare room.
   choices.extend(trail.choices)
   choices.push(choice)
-  prove choices[..trail.choices.size] == trail.choices
-    and (@points + [index])[..@points.size] == @points
   Trail { choices, size: trail.size + leg.size, steps: proof_only(trail.steps + leg) }
 }
 
 fn Backlog.spot_after(self, choices: [Choice]) -> SpotId? {
   claim result == last_spot(@from, choices)
 
-  for at, choice in reverse choices {
-    invariant last_spot(@from, choices[..at]) == last_spot(@from, choices)
-
+  for choice in reverse choices {
     if choice.spot() is some(spot) { return spot }
   }
 
@@ -127,7 +121,6 @@ pub fn Backlog.spell(self, map: StreetMap, choices: [Choice]) -> List<Step> {
     invariant steps == spelled(map, @from, @points[..at], choices[..at])
 
     proof spelled_in_parts(map, @from, @points[..choices.size], choices, at + 1)
-    prove choices[..at + 1][..at] == choices[..at] and @points[..at + 1][..at] == @points[..at]
     steps.append(leg_of(map, @spot_after(choices[..at]), choice, @points[at]))
   }
 
@@ -179,20 +172,4 @@ pub proof fn rest_begins_with_leg(backlog: Backlog, map: StreetMap, trail: Trail
   claim leg.size > 0 and leg.is_prefix_of(rest) and leg.size + backlog.points.size - 1 <= rest.size
 
   spelled_in_parts(map, backlog.from, backlog.points, trail.choices[settled..], 1)
-}
-
-// Confirming `legs` and a longer lead-in takes just what they add off the front of a trail's steps.
-pub proof fn lead_in_moves(
-  lead_in: [Step],
-  steps: [Step],
-  legs: [Step],
-  next: [Step],
-  rest: [Step],
-) {
-  require lead_in + steps == legs + rest,
-    next.is_prefix_of(rest),
-    lead_in.size <= legs.size + next.size
-
-  spec agreed = (legs + next)[lead_in.size..]
-  claim agreed.is_prefix_of(steps) and rest == next + steps[agreed.size..]
 }

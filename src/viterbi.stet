@@ -247,10 +247,7 @@ fn next_survivors(
 
   var next = match_point(map, backlog, survivors, point, is_standing, index)
   if next.is_empty() { return next }  // A stray is never skipped.
-  for at, parent in survivors {
-    invariant not next.is_empty() and covers(map, next, point)
-    invariant has_skips(survivors[..at], max_skips, next, 0)
-
+  for parent in survivors {
     if parent.ending.skips >= max_skips { continue }
     ending = Ending { ..parent.ending, skips: parent.ending.skips + 1 }
     cost = parent.cost + scoring.skip_cost
@@ -305,8 +302,6 @@ proof fn leg_makes_child(
     == cost - parent.cost
   claim carries_on(map, parents, parent.steps() + leg, ending, index)
   claim is_priced(map, parents, point, is_standing, index, parent.steps() + leg, ending, cost)
-
-  prove (parent.steps() + leg)[parent.steps().size..] == leg
 }
 
 // Returns a survivor for each spot that's near the point.
@@ -399,7 +394,6 @@ fn survivor_at(
   trail = backlog.extend(map, parent.trail, arrival.choice, index)
   ending = Ending.at(spot, point.t)
   spec leg = leg_for(map, parent.ending.latest?.spot, arrival.choice, index)
-  prove leg.size > 0
   proof leg_makes_child(
     map, survivors, parent, leg, ending, point, is_standing, index, arrival.cost,
   )
@@ -565,29 +559,12 @@ fn take_agreed(
   }
 
   lead_in = shared_lead_in(map, backlog, survivors, settled.size)
-  prove backlog.lead_in.size <= settled_legs.size + lead_in.size by {
-    prove every survivor in survivors {
-      if before.lead_in.size > settled_legs.size + lead_in.size {
-        backlog.rest(map, survivor.trail, settled.size).get(lead_in.size)
-          == before.lead_in[settled_legs.size + lead_in.size]
-      }
-    }
-  }
-
   agreed.extend(lead_in)
   agreed.remove_range(0, backlog.lead_in.size)
   prove every survivor in survivors {
     agreed.is_prefix_of(survivor.steps())
       and backlog.rest(map, survivor.trail, settled.size)
         == lead_in + survivor.steps()[agreed.size..]
-  } by {
-    trail.lead_in_moves(
-      before.lead_in,
-      survivor.steps(),
-      settled_legs,
-      lead_in,
-      backlog.rest(map, survivor.trail, settled.size),
-    )
   }
 
   remove_first(edit survivors, settled.size, agreed.size)
@@ -626,18 +603,7 @@ fn shared_choices(survivors: [Survivor]) -> List<Choice> {
 
   first = survivors[0].trail.choices
   var size = first.size
-  spec var shortest = 0  // the survivor that ends, or parts from the first, right after `size`
-  for at, survivor in survivors {
-    invariant size <= first.size
-      and every i in 0..at { first[..size].is_prefix_of(survivors[i].trail.choices) }
-    invariant survivors[shortest].trail.choices.size == size
-      or survivors[shortest].trail.choices.get(size) != first.get(size)
-
-    shared = shared_size(first[..size], survivor.trail.choices)
-    spec shortest = if shared < size { at } else { shortest }
-    size = shared
-  }
-
+  for survivor in survivors { size = shared_size(first[..size], survivor.trail.choices) }
   copy first[..size]
 }
 
@@ -674,7 +640,7 @@ fn shared_lead_in(map: StreetMap, backlog: Backlog, survivors: [Survivor], at: S
 
   var steps = leg_of(map, backlog.from, survivors[0].trail.choices[at], index)
 
-  // the survivor whose leg ends, or parts from the first, right after `steps`
+  // This is the survivor whose leg ends, or parts from the first, right after `steps`.
   spec var shortest = 0
   for seen, survivor in survivors {
     // `steps` only shrinks, so it stays the start of every leg that has been seen.
