@@ -15,8 +15,10 @@ Then, in another terminal:
     tmp/demo --server 127.0.0.1:7070 --picture tmp/journeys.svg
 
 The demo makes up four journeys, plays them over one connection, and prints lines such as
-`ferry confirmed: The Circus (then perhaps South Parade)`. Open the picture in a browser to watch
-the routes grow. `--journeys` and `--seed` make up others. The town is in src/town.stet.
+`ferry confirmed: The Circus (then perhaps South Parade)`. Each van has a wild reading, which gets a
+line such as `van-1 skipped point 16, at (175, 470)`. Open the picture in a browser to watch the
+routes grow, and the skipped readings be crossed out. `--journeys` and `--seed` make up others. The
+town is in src/town.stet.
 
 The server has no sign-in or encryption, and saves nothing. It takes one connection for each 128 MB
 of memory, so eight on a gigabyte, and tells any further client that it's full.
@@ -29,18 +31,20 @@ reply before you send more, but keep reading while you do.
 | Request's `type` | Its other fields | Reply |
 |-|-|-|
 | `map` | | `map`, with the town's `streets` |
-| `open` | `journey`, a name of your choice | `opened` |
+| `open` | `journey`, a name of your choice, and optionally `max_skips` | `opened` |
 | `points` | `journey`, `points` | `update`, with `confirmed`, `provisional` and `strays` |
 | `finish` | `journey` | `finished`, whose `confirmed` is the rest of the route |
 
-A point has a time `t` in whole seconds, and `x` and `y` in whole meters east and north. A journey's
-points are numbered from 0. `strays` lists those that have no street nearby, which are left out.
+A point has a time `t` in whole seconds, and `x` and `y` in whole meters east and north. It may have
+an `accuracy` too. A journey's points are numbered from 0. `strays` lists those that have no street
+nearby, which are left out.
 
 A route is a list of steps. Add each reply's `confirmed` steps to those that you have. The
 `provisional` ones come after them, and each update replaces the last one's.
 
 - `street`: the vehicle drives along one block, in the direction `from` one corner `to` the next.
 - `match`: it was `at` this place on that block for the given `point`.
+- `skip`: the route doesn't believe the given `point`, which only happens with `max_skips`.
 - `break`: the scoring below finds no plausible drive to what follows, so the route starts again.
 
 This van takes the ferry:
@@ -65,11 +69,12 @@ spot within 50 meters, and the route with the lowest total cost wins.
 
 | For | Cost |
 |-|-|
-| A point that's d meters from its spot | d² |
-| A standing point that stays, and is n meters from the nearest spot of any street | d² or n² + 10, whichever is less |
+| A point that's d meters from its spot | d², scaled by its accuracy |
+| A standing point that stays, and is n meters from the nearest spot of any street | d² or n² + 10, whichever is less, with both squares scaled |
 | Staying still, or driving on along the same block | 0 |
 | Driving to another block, or around to the same one | 300, and 10 for each meter more than a straight line |
 | A U-turn between two matches on the same two-way block | 1,500 |
+| A skip | 2,000 |
 | A break | 10,000 |
 
 A drive can't be faster than 40 meters a second, allowing one second more than the points' times
@@ -77,14 +82,64 @@ say. It's chosen over a break that would cost the same. A drive to another block
 same one, goes to the end of its block and takes the shortest legal way from there. So it can only
 turn around at a junction, where that costs no more than the detour.
 
+### Accuracy
+
+A point's `accuracy` is a whole number of meters. From 1 to 4 counts as 5, and over 50 as 50. If
+it's left out, null, zero or negative, it counts as 10.
+
+With an accuracy of a, a square d² is scaled to 100 × d² / a², rounded down. So 20 meters off costs
+1,600 at an accuracy of 5, 400 at 10, and 16 at 50. Accuracy changes no other price, nor the 50
+meters for a match, nor the 25 for standing.
+
+### Skips
+
+`max_skips` is a whole number from 0 to 3, and 0 if it's left out. Any other value is a bad request.
+The journey's route may skip a point instead of matching it, but never more than that many in a row.
+
+- Only a match ends a row. A route may begin or end with skips, or have nothing else.
+- A stray is never skipped, and neither adds to a row nor ends one.
+- A skip comes straight after the match or skip before it, ahead of any street or break that leads
+  to the next match.
+- A drive or a break is judged between the matches on either side, by those two points' times.
+- A skip is provisional or confirmed like any other step, and counts toward the limit of 256
+  provisional steps. Later points can take back a provisional one.
+
+This van's second reading jumps to Baker Street, which would otherwise take two breaks:
+
+    > {"type":"open","journey":"van","max_skips":1}
+    < {"type":"opened","journey":"van"}
+    > {"type":"points","journey":"van","points":[{"t":0,"x":85,"y":0},{"t":1,"x":65,"y":110},{"t":2,"x":105,"y":8,"accuracy":20}]}
+    < {"type":"update","journey":"van","confirmed":[],"provisional":[{"type":"street","name":"Harbor Road","from":{"x":0,"y":0},"to":{"x":130,"y":0}},{"type":"match","point":0,"at":{"x":85,"y":0}},{"type":"skip","point":1},{"type":"match","point":2,"at":{"x":105,"y":0}}],"strays":[]}
+
+This is how many made-up trips went wrong, with a point a second. Unless a row says otherwise, they
+have 10 meters of noise.
+
+| Trouble | Harm | No skips | `max_skips` 1 |
+|-|-|-|-|
+| One reading 80 to 200 meters off | a break | 50% | 0% |
+| Two points swapped | a break | 100% | 0% |
+| 20 meters of noise | a false U-turn | 50% | 21% |
+| The same, with an `accuracy` of 20 | a false U-turn | 30% | 8% |
+
+Skipping falls short in these ways:
+
+- With points 30 seconds apart, it can cut a real detour. If a van drives around a block and has
+  only one reading there, skipping that is cheaper than the drive.
+- It can drop a journey's few points before or after a real break, since even three skips cost less
+  than a break. With `max_skips` 2, a ferry ride that ends two points after landing never lands.
+- A U-turn costs less than a skip. So a wild reading that a vehicle had time to drive to can still
+  be matched, with a false U-turn.
+- Confirmations come a few points later, and with `max_skips` 3 a point takes two or three times the
+  work.
+
 ### Stops
 
-A point is **standing** if any of the last 60 points that its journey matched before it is both
-within 25 meters of it and at least 20 seconds earlier. That goes by the readings, and not their
-spots. Strays don't count, and messages, confirmations and breaks make no difference.
+A point is **standing** if any of its journey's last 60 points before it is both within 25 meters of
+it and at least 20 seconds earlier. That goes by the readings, and not their spots. Strays don't
+count among the 60, but skipped points do. Messages, confirmations and breaks make no difference.
 
-A point **stays** if it's matched to the very spot of the match before it, with no step between
-them. So a standing vehicle's readings can wander at little cost, and it may still move on.
+A point **stays** if it's matched to the very spot of the match before it, with nothing but skips
+between them. So a standing vehicle's readings can wander at little cost, and it may still move on.
 
 This is how many made-up trips got a false U-turn, with one stop, a point a second and 10 meters of
 noise. Drifting noise keeps 95% of its error from one second to the next.
@@ -121,10 +176,13 @@ src/replies.stet and src/promises.stet):
 - In the confirmed steps followed by that rest, each block starts where the one before ended, unless
   there's a break. Each is a block of the street that it names, and none goes against a one-way
   street.
-- That route matches each point that's within 50 meters of a spot, once, in order and by its own
-  number. Each other point is listed as a stray, in the reply to the message that brought it. So is
-  any with a coordinate beyond 1,000 km, where maps end.
-- The same points give the same confirmed and provisional steps, however they were split.
+- That route matches or skips each point that's within 50 meters of a spot, once, in order and by
+  its own number. Each other point is listed as a stray, in the reply to the message that brought
+  it. So is any with a coordinate beyond 1,000 km, where maps end.
+- It never has more skips without a match between them than the `open` allowed. Each skip comes
+  straight after a match or a skip, or begins the route.
+- The same points and `max_skips` give the same confirmed and provisional steps, however the points
+  were split.
 - A request changes no journey but the one that it names. It's refused in just the three cases
   above, and then changes nothing.
 - Each line that's decoded as a request is answered once, and that answer is handed to the
@@ -135,15 +193,17 @@ These are proved of the matcher, whose steps those replies show (src/journey.ste
 src/viterbi.stet):
 
 - The steps that are confirmed are exactly those that all of the surviving routes begin with.
-- Each spot near the latest matched point has a surviving route, unless that route disputes a step
-  of the best one that's before its last 256. So no other is dropped, and at most 256 steps are
-  provisional.
+- After a point that isn't a stray, a route survives for each spot near it, and for each earlier
+  survivor that may skip it, unless that route disputes a step of the best one that's before its
+  last 256. So no other is dropped, and at most 256 steps are provisional.
+- However many steps a rival route has, it's stored as at most 256 choices, one for each unconfirmed
+  point, and those stand for just its steps (src/trail.stet).
 - Every drive is within the speed limit and takes the shortest legal way from the end of its first
   block, and matches never move backward along a block.
-- The final route is the cheapest of all that match the same points to the map's spots, at the
-  prices above. This stops holding for a journey once the limit of 256 has dropped one of its
-  routes. The claims have their own copy of the prices, and of which points are standing, in
-  src/prices.stet.
+- The final route is the cheapest of all that match the same points to the map's spots or skip them,
+  within the same `max_skips` and at the prices above. This stops holding for a journey once the
+  limit of 256 has dropped one of its routes. The claims have their own copy of the prices, of how
+  an accuracy counts, and of which points are standing, in src/prices.stet and src/bills.stet.
 - The map has a lane of the right length for each legal direction of each block, streets meet where
   they share a corner, and a way is found whenever there is one (src/streets.stet and
   src/ways.stet).
@@ -154,25 +214,28 @@ src/viterbi.stet):
 The proofs assume that memory and time don't run out. A connection that passes its limit on either
 is ended, with its journeys. Its limit on memory is proved to be no more than is set aside for it.
 `stet prove` also lists the assumption that the code which a claim calls returns. That's because the
-claim about splitting runs the matcher again on a journey's points.
+claims run parts of the matcher again, as the one about splitting does on a journey's points.
 
 These are only tested:
 
 - That spots are evenly spread and never on a junction, and that the town's streets join up.
 - That a drive wins a tie with a break. Nothing fixes which of two other equally cheap routes wins,
   except that it's the same each time.
-- Accuracy. On made-up trips with 10 meters of noise and a point every 1 or 3 seconds, 98% of the
+- How good routes are. On made-up trips with 10 meters of noise and a point every 1 or 3 seconds, 98% of the
   blocks are right, and on average fewer than five points are waiting to be confirmed. Those trips
   never stop or turn around. On others, at least 90% of one-minute and ten-minute stops add no wrong
-  block. The table under "Stops" was measured once, on 300 to 1,000 trips a row, and isn't a test.
-- Which lines count as requests, the names in the JSON, and the goodbyes.
+  block. The demo's vans skip their wild readings. The tables under "Skips" and "Stops" were
+  measured once, on 300 to 1,000 trips a row, and aren't tests.
+- Which lines count as requests, including the values of `max_skips`, the names in the JSON, and the
+  goodbyes.
 - That connections don't affect each other. They share only the map, which can't change, and tests
   have several clients act at once.
 - That long requests don't hold up other clients. A request offers its core to the others after
-  every 64 points (src/turns.tests and test/turns.stet).
+  every 64 points, or as few as 16 if it may skip (src/turns.tests and test/turns.stet).
 - That the server lets in only the connections that it has memory for, and that 100 journeys fit in
-  a connection's 64 MiB. The heaviest that we know take about 55 (test/memory.stet). No claim bounds
-  the length of the best route's rivals, so there may be heavier ones.
+  a connection's 64 MiB. A route's choices take a kilobyte at most. No place in town is near more
+  than 54 spots, so with three skips a journey has at most 216 routes, though no claim says so. The
+  heaviest 100 that we know take about 35 MB (test/memory.stet).
 - The limits on lines and names, the shutdown, the largest requests and the demo.
 
 A plain model checks the cheapest route a second way, on random maps that include long detours.
