@@ -221,11 +221,11 @@ These are only tested:
 - That spots are evenly spread and never on a junction, and that the town's streets join up.
 - That a drive wins a tie with a break. Nothing fixes which of two other equally cheap routes wins,
   except that it's the same each time.
-- How good routes are. On made-up trips with 10 meters of noise and a point every 1 or 3 seconds, 98% of the
-  blocks are right, and on average fewer than five points are waiting to be confirmed. Those trips
-  never stop or turn around. On others, at least 90% of one-minute and ten-minute stops add no wrong
-  block. The demo's vans skip their wild readings. The tables under "Skips" and "Stops" were
-  measured once, on 300 to 1,000 trips a row, and aren't tests.
+- How good routes are. On made-up trips with 10 meters of noise and a point every 1 or 3 seconds,
+  98% of the blocks are right, and on average fewer than five points are waiting to be confirmed.
+  Those trips never stop or turn around. On others, at least 90% of one-minute and ten-minute stops
+  add no wrong block. The demo's vans skip their wild readings. The tables under "Skips" and "Stops"
+  were measured once, on 300 to 1,000 trips a row, and aren't tests.
 - Which lines count as requests, including the values of `max_skips`, the names in the JSON, and the
   goodbyes.
 - That connections don't affect each other. They share only the map, which can't change, and tests
