@@ -1,7 +1,11 @@
 # Notes
 
 ## Open questions
-None.
+- Should a precise match be allowed to move backward? The place nearest a reading can be behind the
+  match before it: (0, 28, 0) and then (1, 22, 0) share the spot at (25, 0), and would be at x = 28
+  and then 22. That breaks rule 8, which the ticket for `precise` doesn't lift. So for now, places
+  behind that match are left out, and both are at 28. The price is that a stopped vehicle's matches
+  creep forward with its noise, up to 5 meters past their spot, and stay there.
 
 ## Rules that must always hold
 1. A stretch that I was told is confirmed is never revised.
@@ -12,9 +16,13 @@ None.
 6. My final route is the cheapest at README.md's prices, including those of skips, standing and
    accuracy, until the limit of 256 provisional steps drops a possibility.
 7. Other journeys, on my connection or another, never change my answers.
-8. My matches never move backward along a block, even with skips between them.
+8. My matches never move backward along a block, even with skips between them, and even if my
+   journey is precise.
 9. Each of my points is matched, skipped or listed as a stray, exactly once.
 10. I never get more skips in a row than I allowed. Only a match ends a row.
+11. Each match of my precise journey is at a place on its block, within 5 meters of its spot. Of
+    those that rule 8 allows, it's the nearest to my reading, and in a tie the first on the block.
+12. `precise` changes nothing but the `at` of my matches. Without it, each match is at its spot.
 
 ## Other rules
 - When the provisional route would pass 256 steps, the possibilities that disagree with its oldest
@@ -30,7 +38,7 @@ None.
   the journey may skip it and that's cheaper.
 - Skipping the latest points is a possibility like any other, so a journey that may skip waits a few
   more points for each confirmation.
-- A `max_skips` of null is a bad request, though an `accuracy` of null is fine.
+- A `max_skips` or `precise` of null is a bad request, though an `accuracy` of null is fine.
 - A route begins and ends partway along its first and last blocks. Where the only step between two
   matches is the reverse of the first one's block, the vehicle turned around somewhere on that
   block. Any other block is driven to its end before the next is entered, unless there's a break.
