@@ -6,6 +6,7 @@ import ./protocol { Block, Call, Finished, Match, Open, Points, Refusal, Refused
 import ./protocol { Reply, Request, RouteStep, Skip, Town, Update, JourneyName }
 import ./replies { answers_finish, answers_open, answers_points, as_shown, shows }
 import ./route { Step }
+import ./slider { Slider }
 import ./streets { StreetMap }
 
 pub const max_journeys = 100
@@ -14,10 +15,13 @@ pub const max_journeys = 100
 // skip that's allowed adds as many survivors again, so a journey that may skip gets fewer.
 const points_per_turn = 64
 
+// Only a precise journey has a slider, which is at the end of its confirmed steps.
+pub type OpenJourney { pub readonly journey: Journey, pub readonly slider: Slider? }
+
 // This can't be copied, so a connection can't go back to a state from before one of its replies.
-pub unique type Calls { map: Frozen<StreetMap>, journeys: Map<Text, Journey> = Map() }
+pub unique type Calls { map: Frozen<StreetMap>, journeys: Map<Text, OpenJourney> = Map() }
   claim @journeys.size <= 100
-  claim every _, open in @journeys { identical(open.map, @map) }
+  claim every _, open in @journeys { identical(open.journey.map, @map) }
 
 pub fn Calls.new(take map: Frozen<StreetMap>) -> Calls {
   claim result.journeys.is_empty() and identical(result.map, old map)
@@ -65,7 +69,11 @@ pub fn Calls.answer(edit self, request: Request) -> Reply {
   }
 }
 
-spec fn are_same_except(name: Str, before: Map<Text, Journey>, after: Map<Text, Journey>) -> Bool {
+spec fn are_same_except(
+  name: Str,
+  before: Map<Text, OpenJourney>,
+  after: Map<Text, OpenJourney>,
+) -> Bool {
   every other: Text {
     other == name or identical(after.get(other), before.get(other))
   }
@@ -75,19 +83,33 @@ fn Calls.open(edit self, call: Open) -> Reply {
   name = call.journey
   if @journeys.has(name) { return refusal(name, :already_open) }
   if @journeys.size >= max_journeys { return refusal(name, :too_many_journeys) }
-  @journeys[name] = Journey(@map, call.max_skips)
+  slider: Slider? = if call.precise { Slider {} } else { none }
+  @journeys[name] = OpenJourney { journey: Journey(@map, call.max_skips), slider }
   :opened(Call { journey: name })
 }
 
 fn Calls.add_points(edit self, batch: Points) -> Reply {
   edit open = @journeys.get(batch.journey) else return refusal(batch.journey, :not_open)
-  progress = add_in_turns(edit open, batch.points)
-  :update(Update {
-    journey: batch.journey,
-    confirmed: describe(@map.value, progress.confirmed),
-    provisional: describe(@map.value, open.provisional()),
-    strays: progress.strays,
-  })
+  :update(open.add_points(batch))
+}
+
+fn OpenJourney.add_points(edit self, batch: Points) -> Update {
+  first = @journey.point_count
+  progress = add_in_turns(edit @journey, batch.points)
+  var confirmed = describe(@journey.map.value, progress.confirmed)
+  if edit @slider is some(slider) {
+    slider.remember(batch.points, first, progress.strays)
+    slider = slider.slide(@journey.map.value, progress.confirmed, edit confirmed)
+  }
+
+  Update { journey: batch.journey, confirmed, provisional: @provisional(), strays: progress.strays }
+}
+
+fn OpenJourney.provisional(self) -> List<RouteStep> {
+  steps = @journey.provisional()
+  var shown = describe(@journey.map.value, steps)
+  if @slider is some(slider) { _ = slider.slide(@journey.map.value, steps, edit shown) }
+  shown
 }
 
 // This has the same effect as adding all of the points at once.
@@ -115,7 +137,7 @@ fn add_in_turns(edit open: Journey, points: [Point]) -> Progress {
 
 fn Calls.finish(edit self, name: JourneyName) -> Reply {
   ended = @journeys.swap_remove(name) else return refusal(name, :not_open)
-  :finished(Finished { journey: name, confirmed: describe(@map.value, ended.provisional()) })
+  :finished(Finished { journey: name, confirmed: ended.provisional() })
 }
 
 fn refusal(name: JourneyName, reason: Refusal) -> Reply {

@@ -5,7 +5,7 @@ import random
 import tasks
 import server/scenarios { checkpoint, close, send_sigterm, wait, write_bytes }
 import ./geometry { Point, Position }
-import ./protocol { Block, Call, Open, Points, Reply, Request, RouteStep, Town }
+import ./protocol { Block, Call, Open, Points, Reply, Request, RouteStep, Town, Update }
 import ./route { MaxSkips }
 import ./town
 import ./trips
@@ -186,8 +186,10 @@ fn final_routes(
   tracks: [List<Point>],
   batch_size: Int,
   max_skips: MaxSkips = 0,
+  precise: Bool = false,
 ) -> List<List<RouteStep>> {
-  var requests = List.filled_by(tracks.size, i => Request.open(Open { journey: "{i}", max_skips }))
+  var requests =
+    List.filled_by(tracks.size, i => Request.open(Open { journey: "{i}", max_skips, precise }))
   for start in 0..(tracks.map(track => track.size).max() else 0) by batch_size {
     for i, track in tracks {
       if start >= track.size { continue }
@@ -317,10 +319,14 @@ fn each_second(first: Int, last: Int, x: Int, y: Int) -> List<Point> {
 }
 
 // Returns a new journey's final route, which has to be the same however its points are split.
-fn route_for(points: List<Point>, max_skips: MaxSkips = 0) -> List<RouteStep> {
-  routes = final_routes("a", [points], points.size, max_skips)
+fn route_for(
+  points: List<Point>,
+  max_skips: MaxSkips = 0,
+  precise: Bool = false,
+) -> List<RouteStep> {
+  routes = final_routes("a", [points], points.size, max_skips, precise)
   for batch_size in [1, 7] {
-    expect final_routes("a", [points], batch_size, max_skips) == routes
+    expect final_routes("a", [points], batch_size, max_skips, precise) == routes
   }
 
   routes[0]
@@ -578,5 +584,112 @@ test "a skip can cut a real detour, or drop the few points beyond a real break" 
     expect outline_for(detour, 1) == "{harbor}; 0; skip 1; 2"
     expect outline_for(landing, 1).contains("BREAK; Island Pier")
     expect outline_for(landing, 2) == "Ferry Pier 380,10 to 380,-60; 0; 1; 2; skip 3; skip 4"
+  })
+}
+
+fn open_van_as(precise: Str) -> Text { open_van.replace("}", `,"precise":` + precise + "}") }
+
+test "precise is true or false, and only an open has it" with scenarios {
+  request = each(
+    open_van_as("1"),
+    open_van_as(`"true"`),
+    open_van_as("null"),
+    open_van_as("true").replace("open", "finish"),
+  )
+  with_server(() => {
+    expect ask("a", request).starts_with(`{"type":"goodbye","reason":"bad request: `)
+    for precise in ["true", "false"] { expect ask(precise, open_van_as(precise)) == van_opened }
+  })
+}
+
+fn precise_outline(points: List<Point>, max_skips: MaxSkips = 0) -> Text {
+  outline(points, route_for(points, max_skips, precise: true))
+}
+
+fn update_for(connection: Str, journey: Str, points: [Point]) -> Update {
+  reply = ask(connection, json.encode(Request.points(Points { journey, points })))
+  :update(update) = json.decode<Reply>(reply) else panic("no update")
+  update
+}
+
+const walk: List<Point> =
+  track([(0, 21, 3), (1, 23, -2), (2, 26, 4), (3, 29, 0), (4, 32, 1), (5, 38, -3)])
+
+test "a precise journey's matches slide toward their readings" with scenarios {
+  with_server(() => {
+    expect precise_outline(walk)
+      == "{harbor}; 0 at 21,0; 1 at 23,0; 2 at 26,0; 3; 4 at 32,0; 5 at 38,0"
+  })
+}
+
+test "another journey stays at its spots, beside a precise one" with scenarios {
+  open_other = each(open_van, open_van_as("false")).replace("van", "other")
+  with_server(() => {
+    expect ask("a", open_van_as("true")) == van_opened
+    expect ask("a", open_van) == van_refused("already_open")
+    expect ask("a", open_other).contains("opened")
+    for (name, xs) in [("other", [25, 25, 25, 25, 35, 35]), ("van", [21, 23, 26, 29, 32, 38])] {
+      update = update_for("a", name, walk)
+      expect matches_of(update.confirmed + update.provisional).map(at => Int(at.x)) == xs
+    }
+
+    // The name doesn't stay precise.
+    expect ask("a", finish_van).contains("finished")
+    expect ask("a", open_van) == van_opened
+    expect matches_of(update_for("a", "van", walk[..1]).provisional) == [Position { x: 25, y: 0 }]
+  })
+}
+
+test "a match slides at most 5 meters from its spot, provisional or not" with scenarios {
+  points = track([(0, 22, 0), (0, 73, 0)])
+  with_server(() => {
+    expect precise_outline(points) == "{harbor}; 0; 1 at 70,0"
+    expect ask("b", open_van_as("true")) == van_opened
+    expect outline(points, update_for("b", "van", points).provisional) == "{harbor}; 0; 1 at 70,0"
+  })
+}
+
+test "a match slides no further than its block's corner, and starts afresh after a break"
+    with scenarios {
+  points = track([(0, 376, -24), (4, 383, -66), (20, 420, -150), (40, 455, -244), (44, 462, -268)])
+  with_server(() => {
+    expect precise_outline(points)
+      == "Ferry Pier 380,10 to 380,-60; 0 at 380,-24; 1 at 380,-60; BREAK; "
+        + "Island Pier 460,-230 to 460,-280; 3 at 460,-244; 4 at 460,-268"
+    expect ask("b", open_van_as("true")) == van_opened
+    expect update_for("b", "van", points).strays == [2]
+  })
+}
+
+test "each match slides toward its own reading, after a skip or a stray and at any accuracy"
+    with scenarios {
+  points = track([(0, 82, 2), (1, 65, 110), (2, 65, -200), (3, 112, -3), (5, 141, 4)])
+    + rated(7, 168, 0, 30)
+  with_server(() => {
+    expect precise_outline(points, 1)
+      == "{harbor}; 0 at 82,0; skip 1; 3 at 112,0; Harbor Road 130,0 to 250,0; 4 at 141,0; 5"
+  })
+}
+
+test "a place is rounded north from a half, and the first of two wins a tie" with scenarios {
+  with_server(() => {
+    expect precise_outline(track([(0, 166, 112), (2, 190, 120), (4, 214, 110)]))
+      == "Baker Street 130,110 to 250,115; 0; 1 at 190,113; 2 at 213,113"
+    expect precise_outline(track([(0, 810, 452), (2, 821, 440)]))
+      == "Depot Lane 800,460 to 830,430; 0 at 809,451; 1 at 820,440"
+  })
+}
+
+test "a precise match waits for a reading that's behind the last match, even across a skip"
+    with scenarios {
+  with_server(() => {
+    expect precise_outline(track([(0, 28, 0), (1, 22, 0), (2, 29, 0), (3, 45, 0)]))
+      == "{harbor}; 0; 1 at 28,0; 2; 3"
+    expect precise_outline(track([(0, 15, 0), (1, 28, 0), (2, 65, 230), (3, 22, 0), (4, 45, 0)]), 1)
+      == "{harbor}; 0; 1; skip 2; 3 at 28,0; 4"
+
+    // Here the first match is confirmed before the readings that it holds back have arrived.
+    steps = route_for(reading(0, 28, 110) + each_second(1, 300, 22, 110), precise: true)
+    expect matches_of(steps) == List.filled(301, Position { x: 28, y: 110 })
   })
 }

@@ -6,15 +6,15 @@ part of replies
 // all that's confirmed now, so nothing is revised, repeated or left out.
 pub proof fn updates_add_up(
   batch: Points,
-  before: Journey,
-  after: Journey,
+  before: OpenJourney,
+  after: OpenJourney,
   reply: Reply,
   told: [RouteStep],
 ) {
   require answers_points(batch, before, after, reply),
-    shows(before.map.value, before.confirmed, told)
+    shows(before.journey.map.value, before.journey.confirmed, told)
   claim reply is :update(update)
-    and shows(after.map.value, after.confirmed, told + update.confirmed)
+    and shows(after.journey.map.value, after.journey.confirmed, told + update.confirmed)
 }
 
 // `rest` is the latest provisional steps, or those in the `finished` reply.

@@ -14,7 +14,7 @@ pub type Request = map | open(Open) | points(Points) | finish(Call)
 
 pub Request is Json { tag = :member("type") }
 
-pub data Open { journey: JourneyName, max_skips: MaxSkips = 0 }
+pub data Open { journey: JourneyName, max_skips: MaxSkips = 0, precise: Bool = false }
 pub data Call { journey: JourneyName }
 pub data Points { journey: JourneyName, points: List<Point> }
 

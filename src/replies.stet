@@ -1,6 +1,7 @@
 // What the replies have to say about a journey. None of this runs.
 part promises
 
+import ./calls { OpenJourney }
 import ./journey { Journey, near_streets, strays_among }
 import ./protocol { Block, Match, Open, Points, Refusal, Reply, RouteStep, Skip }
 import ./route { Step, is_legal, points_in }
@@ -30,8 +31,8 @@ pub spec fn as_shown(map: StreetMap, step: Step) -> RouteStep? {
 pub spec fn answers_open(
   asked: Open,
   is_full: Bool,
-  before: Journey?,
-  after: Journey?,
+  before: OpenJourney?,
+  after: OpenJourney?,
   reply: Reply,
 ) -> Bool {
   name = asked.journey
@@ -43,15 +44,20 @@ pub spec fn answers_open(
   reply is :opened(call)
     and call.journey == name
     and after is some(new)
-    and new.max_skips == asked.max_skips
-    and new.points.is_empty()
-    and new.confirmed.is_empty()
-    and not new.has_lost_rival
+    and new.journey.max_skips == asked.max_skips
+    and new.journey.points.is_empty()
+    and new.journey.confirmed.is_empty()
+    and not new.journey.has_lost_rival
 }
 
-pub spec fn answers_points(batch: Points, before: Journey?, after: Journey?, reply: Reply) -> Bool {
-  was = before else return refuses(batch.journey, :not_open, before, after, reply)
-  now = after else return false
+pub spec fn answers_points(
+  batch: Points,
+  before: OpenJourney?,
+  after: OpenJourney?,
+  reply: Reply,
+) -> Bool {
+  was = before?.journey else return refuses(batch.journey, :not_open, before, after, reply)
+  now = after?.journey else return false
   :update(update) = reply else return false
   map = was.map.value
   update.journey == batch.journey
@@ -64,8 +70,13 @@ pub spec fn answers_points(batch: Points, before: Journey?, after: Journey?, rep
     and update.strays.map(index => Int(index)) == strays_among(map, now.points, was.points.size)
 }
 
-pub spec fn answers_finish(name: Str, before: Journey?, after: Journey?, reply: Reply) -> Bool {
-  was = before else return refuses(name, :not_open, before, after, reply)
+pub spec fn answers_finish(
+  name: Str,
+  before: OpenJourney?,
+  after: OpenJourney?,
+  reply: Reply,
+) -> Bool {
+  was = before?.journey else return refuses(name, :not_open, before, after, reply)
   after is none
     and reply is :finished(end)
     and end.journey == name
@@ -75,8 +86,8 @@ pub spec fn answers_finish(name: Str, before: Journey?, after: Journey?, reply: 
 spec fn refuses(
   name: Str,
   reason: Refusal,
-  before: Journey?,
-  after: Journey?,
+  before: OpenJourney?,
+  after: OpenJourney?,
   reply: Reply,
 ) -> Bool {
   identical(after, before)
