@@ -303,8 +303,8 @@ test "even a reversed or shuffled track gets a route that can be driven" with sc
   var shuffled = copy forward
   rng.shuffle(edit shuffled)
   with_server(() => {
-    for max_skips in [MaxSkips(0), 3] {
-      for steps in final_routes("a", [forward, backward, shuffled], 7, max_skips) {
+    for (max_skips, precise) in [(MaxSkips(0), false), (3, false), (0, true), (3, true)] {
+      for steps in final_routes("a", [forward, backward, shuffled], 7, max_skips, precise) {
         expect not steps.is_empty()
         expect_drivable(steps)
       }
