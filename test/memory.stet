@@ -15,7 +15,12 @@ const client_count = 12
 
 // What each journey is sent. If its rivals should still be tied after that, `tied_steps` is how
 // many steps are provisional.
-data Load { max_skips: MaxSkips, points: List<Point>, tied_steps: Int? = none }
+data Load {
+  max_skips: MaxSkips,
+  points: List<Point>,
+  tied_steps: Int? = none,
+  precise: Bool = false,
+}
 
 fn main() {
   expect_room_for("128M", 1)
@@ -33,6 +38,14 @@ fn main() {
   })
 
   serve_heavy_clients("256M", 2, Load { max_skips: 3, points: hopping_points(), tied_steps: 255 })
+
+  // A precise journey keeps its unconfirmed readings as well.
+  serve_heavy_clients("256M", 2, Load {
+    max_skips: 3,
+    points: parked_points(665, 255),
+    tied_steps: 256,
+    precise: true,
+  })
 }
 
 // Has each client call `visit`, all at once, and returns how many of them the server let in.
@@ -84,7 +97,8 @@ fn serve_heavy_clients(memory: Literal, room: Int, load: Load) {
 
 fn fill_connection(edit connection: listener.Connection, load: Load) {
   for i in 0..100 {
-    _ = client.ask(edit connection, :open(Open { journey: "{i}", max_skips: load.max_skips }))
+    open = Open { journey: "{i}", max_skips: load.max_skips, precise: load.precise }
+    _ = client.ask(edit connection, :open(open))
     update = send_points(edit connection, "{i}", load.points)
     if update.provisional.size > 256 { panic("too many steps are provisional") }
     if load.tied_steps is some(count) and update.provisional.size != count {

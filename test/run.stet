@@ -26,8 +26,10 @@ fn main() {
 
   play_the_demo(port)
   play_many_journeys(port)
-  send_the_largest_requests(port, max_skips: 0)
-  send_the_largest_requests(port, max_skips: 3)
+  for precise in [false, true] {
+    send_the_largest_requests(port, max_skips: 0, precise: precise)
+    send_the_largest_requests(port, max_skips: 3, precise: precise)
+  }
 
   // On Windows, :term is a kill.
   stopped = exec.stop(server, :term, 10s)
@@ -78,21 +80,21 @@ fn play_many_journeys(port: net.Port) {
 
 // A full connection's journeys are all parked where six streets meet and rivals tie. Then one fills
 // a line, and one crosses the town with each point, which makes the longest reply.
-fn send_the_largest_requests(port: net.Port, max_skips: MaxSkips) {
+fn send_the_largest_requests(port: net.Port, max_skips: MaxSkips, precise: Bool) {
   socket = net.connect("127.0.0.1", port)
   var connection = listener.wrap_outgoing(socket.id(), 60s)
   parked = List.filled(2_728, Point { t: 0, x: 655, y: 150 })  // These just fit in a line.
   for i in 0..100 {
-    _ = client.ask(edit connection, :open(Open { journey: "{i}", max_skips }))
+    _ = client.ask(edit connection, :open(Open { journey: "{i}", max_skips, precise }))
     expect_all_matched(edit connection, "{i}", parked[..255])
   }
 
   _ = client.ask(edit connection, :finish(Call { journey: "0" }))
-  _ = client.ask(edit connection, :open(Open { journey: "0", max_skips }))
+  _ = client.ask(edit connection, :open(Open { journey: "0", max_skips, precise }))
   expect_all_matched(edit connection, "0", parked)
 
   _ = client.ask(edit connection, :finish(Call { journey: "0" }))
-  _ = client.ask(edit connection, :open(Open { journey: "0", max_skips }))
+  _ = client.ask(edit connection, :open(Open { journey: "0", max_skips, precise }))
   crossings = List.filled_by(2_500, i => Point { t: 40 * i, x: i % 2 * 800, y: i % 2 * 460 })
   update = send_points(edit connection, "0", crossings)
   steps = update.confirmed + update.provisional
