@@ -1,6 +1,6 @@
 // A map of streets, and the shortest legal ways across it.
 import json { Json }
-import ./geometry { Position }
+import ./geometry { Position, are_in_order }
 import ./ways { Ways, are_shortest, shortest_ways, way_between }
 
 // A street runs straight from each of its corners to the next, and if it's one-way, only in that
@@ -46,6 +46,9 @@ pub type StreetMap {
   // Each spot is on its lane, and no part of a lane is far from one.
   claim every spot in @spots { is_on_lane(@junctions, @lanes, spot) }
   claim every id, lane in @lanes { has_spots(@spots, id, lane.length) }
+  // Spots and the places at whole offsets come in the same order on the ground as along the lane.
+  claim every spot in @spots { is_between_places(@junctions, @lanes, spot) }
+  claim are_sorted(@spots)
   claim are_shortest(@junctions.size, @lanes, @ways)
 
 // Whether a lane joins two neighboring corners of its street, in a direction that the street
@@ -95,7 +98,7 @@ spec fn are_distinct(junctions: [Position]) -> Bool {
 }
 
 // Whether a lane's length is that of the line between its ends, rounded down.
-spec fn is_measured(junctions: [Position], lane: Lane) -> Bool {
+pub spec fn is_measured(junctions: [Position], lane: Lane) -> Bool {
   opaque
   start = junctions.get(lane.start) else return false
   end = junctions.get(lane.end) else return false
@@ -104,7 +107,7 @@ spec fn is_measured(junctions: [Position], lane: Lane) -> Bool {
 }
 
 // Whether a spot's position is `offset` meters along its lane, to within 2 meters east and north.
-spec fn is_on_lane(junctions: [Position], lanes: [Lane], spot: Spot) -> Bool {
+pub spec fn is_on_lane(junctions: [Position], lanes: [Lane], spot: Spot) -> Bool {
   opaque
   lane = lanes.get(spot.lane) else return false
   start = junctions.get(lane.start) else return false
@@ -115,8 +118,35 @@ spec fn is_on_lane(junctions: [Position], lanes: [Lane], spot: Spot) -> Bool {
 }
 
 // Whether `moved` is within 2 of `span * offset / length`.
-spec fn is_share(moved: Int, span: Int, offset: Int, length: Int) -> Bool {
+pub spec fn is_share(moved: Int, span: Int, offset: Int, length: Int) -> Bool {
   (moved - 2) * length <= span * offset <= (moved + 2) * length
+}
+
+// Whether a spot is between the place at its offset and the next.
+pub spec fn is_between_places(junctions: [Position], lanes: [Lane], spot: Spot) -> Bool {
+  opaque
+  lane = lanes.get(spot.lane) else return false
+  start = junctions.get(lane.start) else return false
+  end = junctions.get(lane.end) else return false
+  spot.offset < lane.length
+    and are_in_order(start, end, start.part_way_to(end, spot.offset, lane.length), spot.position)
+    and are_in_order(
+      start,
+      end,
+      spot.position,
+      start.part_way_to(end, spot.offset + 1, lane.length),
+    )
+}
+
+pub spec fn are_sorted(spots: [Spot]) -> Bool {
+  opaque
+  every j in 0..spots.size {
+    every i in 0..j { is_before(spots[i], spots[j].lane, spots[j].offset) }
+  }
+}
+
+spec fn is_before(spot: Spot, lane: Int, offset: Int) -> Bool {
+  spot.lane < lane or (spot.lane == lane and spot.offset < offset)
 }
 
 // Whether each of a lane's first meters, up to `last`, is at most 5 meters from one of its spots.
@@ -173,22 +203,48 @@ fn place_spots(junctions: [Position], lanes: [Lane]) -> List<Spot> {
   proved require every lane in lanes { is_measured(junctions, lane) }
   claim every spot in result { is_on_lane(junctions, lanes, spot) }
   claim every id, lane in lanes { has_spots(result, id, lane.length) }
+  claim every spot in result { is_between_places(junctions, lanes, spot) }
+  claim are_sorted(result)
 
   var spots = List<Spot>()
   for id, lane in lanes {
     invariant every spot in spots { is_on_lane(junctions, lanes, spot) }
     invariant every i in 0..id { has_spots(spots, i, lanes[i].length) }
+    invariant every spot in spots { is_between_places(junctions, lanes, spot) }
+    invariant are_sorted(spots) and every spot in spots { spot.lane < id }
 
     count = lane.length.ceil_div(max_spot_spacing)
     for piece in 0..count {
       invariant every i in 0..id { has_spots(spots, i, lanes[i].length) }
       invariant piece == 0 or has_spots(spots, id, lane.length * piece / count)
+      invariant every spot in spots { is_between_places(junctions, lanes, spot) }
+      invariant are_sorted(spots)
+      invariant every spot in spots {
+        is_before(spot, id, lane.length * (2 * piece + 1) / (2 * count))
+      }
 
       offset = lane.length * (2 * piece + 1) / (2 * count)
       (start, end) = (junctions[lane.start], junctions[lane.end])
       position = start.part_way_to(end, 2 * piece + 1, 2 * count)
       proof middle_is_near_ends(lane.length, piece, count)
       proof part_way_is_on_line(start, end, lane.length, 2 * piece + 1, 2 * count)
+      proof middles_are_apart(lane.length, piece, count)
+      proof geometry.part_ways_are_in_order(
+        start,
+        end,
+        offset,
+        lane.length,
+        2 * piece + 1,
+        2 * count,
+      )
+      proof geometry.part_ways_are_in_order(
+        start,
+        end,
+        2 * piece + 1,
+        2 * count,
+        offset + 1,
+        lane.length,
+      )
       spots.push(Spot { lane: id, offset, position })
     }
   }
@@ -202,6 +258,11 @@ proof fn middle_is_near_ends(length: Int, piece: Int, count: Int) {
   spec offset = length * (2 * piece + 1) / (2 * count)
   claim offset < length
   claim offset - 5 <= length * piece / count and length * (piece + 1) / count <= offset + 5
+}
+
+proof fn middles_are_apart(length: Int, piece: Int, count: Int) {
+  require 0 <= piece < count <= length
+  claim length * (2 * piece + 1) / (2 * count) < length * (2 * (piece + 1) + 1) / (2 * count)
 }
 
 proof fn part_way_is_on_line(
