@@ -1,6 +1,7 @@
 // README.md's rule for precise matches, written out again for the claims. None of this runs, and it
 // mustn't share places.stet's constants or arithmetic, or one slip would change both.
-import ./geometry { Position, is_rounded }
+import ./geometry { Point, Position, are_in_order, is_rounded }
+import ./route { Step, is_legal, last_move, points_in }
 import ./streets { Spot, StreetMap }
 
 // A block in one direction. Its places are numbered from 0 to `length`.
@@ -71,6 +72,124 @@ pub spec fn Course.nearest(self, spot: Position, x: Int, y: Int, first: Int, las
   earlier = @nearest(spot, x, y, first, last - 1)
   if not @is_close(last, spot) { return earlier }
   if earlier is some(best) and @square(best, x, y) <= @square(last, x, y) { best } else { last }
+}
+
+// The number of the place that a precise route has got to on its current block. A match takes the
+// nearest one that isn't behind that.
+pub spec fn last_place(map: StreetMap, points: [Point], steps: [Step]) -> Int {
+  step = steps.last() else return 0
+  before = last_place(map, points, steps[..steps.size - 1])
+  match step {
+    :enter(_) | :break_off => 0
+    :skipped(_) => before
+    :matched(index, id) => next_place(map, id, points.get(index), before) else before
+  }
+}
+
+pub spec fn next_place(map: StreetMap, id: Int, reading: Point?, earliest: Int) -> Int? {
+  spot = map.spots.get(id) else return none
+  course = course_of(map, spot) else return none
+  point = reading else return none
+  course.nearest(spot.position, point.x, point.y, earliest, course.length)
+}
+
+// Whether `at` is the right place for the last of a precise route's steps, if that's a match.
+pub spec fn is_placed(map: StreetMap, points: [Point], steps: [Step], at: Position) -> Bool {
+  :matched(_, id) = steps.last() else return true
+  spot = map.spots.get(id) else return false
+  course = course_of(map, spot) else return false
+  course.has_place(last_place(map, points, steps), at)
+}
+
+pub spec fn are_known(points: [Point], steps: [Step]) -> Bool {
+  every index in points_in(steps) { 0 <= index < points.size }
+}
+
+pub proof fn later_points_move_nothing(
+  map: StreetMap,
+  points: [Point],
+  later: [Point],
+  steps: [Step],
+) {
+  require are_known(points, steps)
+  claim every end in 0..steps.size + 1 {
+    last_place(map, points + later, steps[..end]) == last_place(map, points, steps[..end])
+  }
+
+  claim last_place(map, points + later, steps) == last_place(map, points, steps)
+
+  if steps.size > 0 {
+    later_points_move_nothing(map, points, later, steps[..steps.size - 1])
+  }
+}
+
+// However far the matches before it have slid, a match still has a close place that isn't behind
+// them.
+pub proof fn match_has_place(map: StreetMap, points: [Point], steps: [Step]) {
+  require is_legal(map, steps), are_known(points, steps)
+  claim if steps.last() is some(:matched(index, id)) {
+    next_place(map, id, points.get(index), last_place(map, points, steps[..steps.size - 1]))
+      is not none
+  }
+
+  claim if last_move(steps) is some(:matched(_, id)) {
+    map.spots.get(id) is some(spot)
+      and course_of(map, spot) is some(course)
+      and course.is_close(last_place(map, points, steps), spot.position)
+  } else {
+    last_place(map, points, steps) == 0
+  }
+
+  if steps.size > 0 {
+    before = steps[..steps.size - 1]
+    match_has_place(map, points, before)
+    if steps.last() is some(:matched(_, id)) {
+      close_places(map, map.spots[id], 0)
+      if last_move(before) is some(:matched(_, previous)) {
+        later_spot_is_closer(map, previous, id, last_place(map, points, before))
+      }
+    }
+  }
+}
+
+// A place that's beyond two spots of a lane, and close to the earlier one, is close to both.
+proof fn later_spot_is_closer(map: StreetMap, earlier: Size, later: Size, number: Int) {
+  require earlier < map.spots.size, later < map.spots.size
+
+  spec first = map.spots[earlier]
+  spec second = map.spots[later]
+
+  require first.lane == second.lane, first.offset <= second.offset
+
+  claim if course_of(map, second) is some(course)
+      and number > second.offset
+      and course.is_close(number, first.position) {
+    course.is_close(number, second.position)
+  }
+
+  prove streets.are_sorted(map.spots)
+  prove first.offset < second.offset or earlier == later
+  if course_of(map, second) is some(course)
+      and first.offset < second.offset < number <= course.length {
+    Course { from, to, .. } = course
+    length = map.lanes[first.lane].length
+    prove streets.is_measured(map.junctions, map.lanes[first.lane])
+    prove length <= 3_000_000
+    prove streets.is_between_places(map.junctions, map.lanes, first)
+    prove streets.is_between_places(map.junctions, map.lanes, second)
+    geometry.part_ways_are_in_order(from, to, first.offset + 1, length, second.offset, length)
+    geometry.part_ways_are_in_order(from, to, second.offset + 1, length, number, length)
+    part_way_is_place(from, to, number, length)
+    place = from.part_way_to(to, number, length)
+    prove are_in_order(from, to, first.position, second.position)
+    middle_is_nearer(first.position.x, second.position.x, place.x)
+    middle_is_nearer(first.position.y, second.position.y, place.y)
+  }
+}
+
+proof fn middle_is_nearer(far: Int, middle: Int, goal: Int) {
+  require far <= middle <= goal or far >= middle >= goal
+  claim (middle - goal) * (middle - goal) <= (far - goal) * (far - goal)
 }
 
 pub proof fn part_way_is_place(from: Position, to: Position, number: Size, length: Size) {
