@@ -4,10 +4,11 @@ import ./geometry { Point }
 import ./journey { Journey, Progress, strays_among }
 import ./protocol { Block, Call, Finished, Match, Open, Points, Refusal, Refused }
 import ./protocol { Reply, Request, RouteStep, Skip, Town, Update, JourneyName }
-import ./replies { answers_finish, answers_open, answers_points, as_shown, shows }
+import ./replies { answers_finish, answers_open, answers_points, as_shown, is_update, shows, tells }
 import ./route { Step }
 import ./slider { Slider }
 import ./streets { StreetMap }
+import ./slides
 
 pub const max_journeys = 100
 
@@ -17,6 +18,12 @@ const points_per_turn = 64
 
 // Only a precise journey has a slider, which is at the end of its confirmed steps.
 pub type OpenJourney { pub readonly journey: Journey, pub readonly slider: Slider? }
+  claim if @slider is some(slider) {
+    slider.is_after(@journey.map.value, @journey.points, @journey.confirmed)
+      and slider.readings.size <= 256
+  }
+
+pub spec fn OpenJourney.is_precise(self) -> Bool { @slider is not none }
 
 // This can't be copied, so a connection can't go back to a state from before one of its replies.
 pub unique type Calls { map: Frozen<StreetMap>, journeys: Map<Text, OpenJourney> = Map() }
@@ -94,21 +101,52 @@ fn Calls.add_points(edit self, batch: Points) -> Reply {
 }
 
 fn OpenJourney.add_points(edit self, batch: Points) -> Update {
+  claim is_update(batch, old self, self, result)
+
+  spec was = @journey
   first = @journey.point_count
   progress = add_in_turns(edit @journey, batch.points)
   var confirmed = describe(@journey.map.value, progress.confirmed)
   if edit @slider is some(slider) {
-    slider.remember(batch.points, first, progress.strays)
-    slider = slider.slide(@journey.map.value, progress.confirmed, edit confirmed)
+    map = @journey.map.value
+    proof slider_moves_on(was, @journey, batch.points)
+    slider.remember(batch.points, first, progress.strays, proof_only(was))
+    slider = slider.slide(
+      map,
+      progress.confirmed,
+      edit confirmed,
+      @journey.points,
+      proof_only(was.confirmed),
+    )
   }
 
   Update { journey: batch.journey, confirmed, provisional: @provisional(), strays: progress.strays }
 }
 
+proof fn slider_moves_on(was: Journey, now: Journey, points: [Point]) {
+  require identical(now.map, was.map), now.points == was.points + points
+
+  spec map = now.map.value
+  claim slides.last_place(map, now.points, was.confirmed)
+    == slides.last_place(map, was.points, was.confirmed)
+  claim route.is_legal(map, now.confirmed)
+  claim route.points_in(now.confirmed).is_prefix_of(journey.near_streets(map, now.points))
+  claim journey.near_streets(map, now.points).size - route.points_in(now.confirmed).size <= 256
+
+  journey.confirmed_is_sound(was)
+  journey.confirmed_is_sound(now)
+  slides.later_points_move_nothing(map, was.points, points, was.confirmed)
+}
+
 fn OpenJourney.provisional(self) -> List<RouteStep> {
+  claim tells(self, @journey.confirmed, @journey.unconfirmed(), result)
+
   steps = @journey.provisional()
   var shown = describe(@journey.map.value, steps)
-  if @slider is some(slider) { _ = slider.slide(@journey.map.value, steps, edit shown) }
+  if @slider is some(slider) {
+    _ = slider.slide(@journey.map.value, steps, edit shown, @journey.points, @journey.confirmed)
+  }
+
   shown
 }
 

@@ -62,7 +62,7 @@ pub type Journey {
 
 // The indexes of the points that aren't strays.
 pub spec fn near_streets(map: StreetMap, points: [Point]) -> [Int] {
-  claim every index in result { index < points.size }
+  claim every index in result { 0 <= index < points.size }
 
   point = points.last() else return []
   before = near_streets(map, points[..points.size - 1])
@@ -231,6 +231,20 @@ pub fn Journey.provisional(self) -> List<Step> {
 }
 
 pub spec fn Journey.unconfirmed(self) -> [Step] { best_steps(@survivors) }
+
+// What's confirmed is a legal route by itself, and accounts for all but the last 256 points at
+// most.
+pub proof fn confirmed_is_sound(journey: Journey) {
+  spec indexes = near_streets(journey.map.value, journey.points)
+  claim is_legal(journey.map.value, journey.confirmed)
+  claim points_in(journey.confirmed).is_prefix_of(indexes)
+  claim every index in points_in(journey.confirmed) { 0 <= index < journey.points.size }
+  claim indexes.size - points_in(journey.confirmed).size <= 256
+
+  route.start_is_legal(journey.map.value, journey.confirmed, journey.unconfirmed())
+  route.points_in_parts(journey.confirmed, journey.unconfirmed())
+  route.points_are_few(journey.unconfirmed())
+}
 
 proof fn round_stays_legal(
   map: StreetMap,

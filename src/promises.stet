@@ -12,14 +12,31 @@ pub proof fn updates_add_up(
   told: [RouteStep],
 ) {
   require answers_points(batch, before, after, reply),
-    shows(before.journey.map.value, before.journey.confirmed, told)
+    tells(before, [], before.journey.confirmed, told)
   claim reply is :update(update)
-    and shows(after.journey.map.value, after.journey.confirmed, told + update.confirmed)
+    and tells(after, [], after.journey.confirmed, told + update.confirmed)
+
+  was = before.journey
+  journey.confirmed_is_sound(was)
+  slides.later_points_move_nothing(was.map.value, was.points, batch.points, was.confirmed)
+  if reply is :update(update) {
+    prove tells(after, [], was.confirmed, told)
+    parts_add_up(
+      after,
+      was.confirmed,
+      after.journey.confirmed[was.confirmed.size..],
+      told,
+      update.confirmed,
+    )
+  }
 }
 
 // `rest` is the latest provisional steps, or those in the `finished` reply.
-pub proof fn route_is_sound(journey: Journey, told: [RouteStep], rest: [RouteStep]) {
-  require is_shown(journey, told, rest)
+pub proof fn route_is_sound(open: OpenJourney, told: [RouteStep], rest: [RouteStep]) {
+  spec journey = open.journey
+
+  require is_shown(open, told, rest)
+
   claim is_joined_up(told + rest)
   claim every step in told + rest {
     if step is :street(block) {
@@ -35,8 +52,11 @@ pub proof fn route_is_sound(journey: Journey, told: [RouteStep], rest: [RouteSte
 }
 
 // However a route is cut up, a stretch that has no match has no more skips than were allowed.
-pub proof fn skips_are_limited(journey: Journey, told: [RouteStep], rest: [RouteStep]) {
-  require is_shown(journey, told, rest)
+pub proof fn skips_are_limited(open: OpenJourney, told: [RouteStep], rest: [RouteStep]) {
+  spec journey = open.journey
+
+  require is_shown(open, told, rest)
+
   claim every end in 0..=told.size + rest.size {
     has_short_rows((told + rest)[..end], journey.max_skips)
   }
@@ -53,24 +73,28 @@ pub spec fn has_short_rows(steps: [RouteStep], limit: Int) -> Bool {
   }
 }
 
-// Journeys with the same limit on skips that were sent the same points have been told the same
+// Journeys with the same options that were sent the same points have been told the same
 // steps, however each was split.
 pub proof fn replies_ignore_splitting(
-  a: Journey,
+  a: OpenJourney,
   a_told: [RouteStep],
   a_rest: [RouteStep],
-  b: Journey,
+  b: OpenJourney,
   b_told: [RouteStep],
   b_rest: [RouteStep],
 ) {
   require is_shown(a, a_told, a_rest), is_shown(b, b_told, b_rest)
-  require identical(a.map, b.map), a.max_skips == b.max_skips, a.points == b.points
+  require have_same_input(a.journey, b.journey), a.is_precise() == b.is_precise()
   claim a_told == b_told and a_rest == b_rest
 }
 
-pub spec fn is_shown(journey: Journey, told: [RouteStep], rest: [RouteStep]) -> Bool {
-  shows(journey.map.value, journey.confirmed, told)
-    and shows(journey.map.value, journey.unconfirmed(), rest)
+pub spec fn have_same_input(a: Journey, b: Journey) -> Bool {
+  identical(a.map, b.map) and a.max_skips == b.max_skips and a.points == b.points
+}
+
+pub spec fn is_shown(open: OpenJourney, told: [RouteStep], rest: [RouteStep]) -> Bool {
+  tells(open, [], open.journey.confirmed, told)
+    and tells(open, open.journey.confirmed, open.journey.unconfirmed(), rest)
 }
 
 // The block that the vehicle is on after some steps. There's none at first, or after a break.
@@ -115,8 +139,19 @@ pub spec fn listed_points(steps: [RouteStep]) -> [Int] {
   })
 }
 
+proof fn parts_add_up(
+  open: OpenJourney,
+  passed: [Step],
+  steps: [Step],
+  told: [RouteStep],
+  shown: [RouteStep],
+) {
+  require tells(open, [], passed, told), tells(open, passed, steps, shown)
+  claim tells(open, [], passed + steps, told + shown)
+}
+
 proof fn legal_is_joined_up(map: StreetMap, steps: [Step], shown: [RouteStep]) {
-  require is_legal(map, steps), shows(map, steps, shown)
+  require is_legal(map, steps), resembles(map, steps, shown)
   claim is_joined_up(shown)
   claim match route.last_move(steps) else :break_off {
     :enter(lane) => ends_as(map, lane, current_block(shown))
@@ -137,7 +172,7 @@ spec fn ends_as(map: StreetMap, id: Int, current: Block?) -> Bool {
 }
 
 proof fn points_are_shown(map: StreetMap, steps: [Step], shown: [RouteStep]) {
-  require shows(map, steps, shown)
+  require resembles(map, steps, shown)
   claim listed_points(shown) == points_in(steps)
 
   if steps.size > 0 {
@@ -146,7 +181,7 @@ proof fn points_are_shown(map: StreetMap, steps: [Step], shown: [RouteStep]) {
 }
 
 proof fn rows_are_shown(map: StreetMap, steps: [Step], shown: [RouteStep]) {
-  require shows(map, steps, shown)
+  require resembles(map, steps, shown)
   claim has_short_rows(shown, route.last_row(steps))
   claim every end in 0..=shown.size { has_short_rows(shown[..end], route.longest_row(steps)) }
 

@@ -2,14 +2,51 @@
 part promises
 
 import ./calls { OpenJourney }
+import ./geometry { Point }
 import ./journey { Journey, near_streets, strays_among }
-import ./protocol { Block, Match, Open, Points, Refusal, Reply, RouteStep, Skip }
+import ./protocol { Block, Match, Open, Points, Refusal, Reply, RouteStep, Skip, Update }
 import ./route { Step, is_legal, points_in }
+import ./slides { is_placed }
 import ./streets { Street, StreetMap }
 
-// Whether `shown` says just what the steps do, in a client's terms.
+// Whether `shown` is what a journey's client has to be told of the steps that follow `passed`.
+pub spec fn tells(open: OpenJourney, passed: [Step], steps: [Step], shown: [RouteStep]) -> Bool {
+  map = open.journey.map.value
+  resembles(map, steps, shown)
+    and if open.is_precise() {
+      are_placed(map, open.journey.points, passed, steps, shown)
+    } else {
+      shows(map, steps, shown)
+    }
+}
+
+// Whether `shown` says just what the steps do, in a client's terms, with each match at its spot.
 pub spec fn shows(map: StreetMap, steps: [Step], shown: [RouteStep]) -> Bool {
   shown.size == steps.size and every i, step in steps { as_shown(map, step) == shown[i] }
+}
+
+// This is `shows`, wherever the matches are.
+pub spec fn resembles(map: StreetMap, steps: [Step], shown: [RouteStep]) -> Bool {
+  shown.size == steps.size and every i, step in steps {
+    as_shown(map, step) is some(plain) and are_alike(plain, shown[i])
+  }
+}
+
+// Whether two steps differ in nothing but a match's `at`.
+pub spec fn are_alike(a: RouteStep, b: RouteStep) -> Bool {
+  if a is :matched(first) and b is :matched(second) { first.point == second.point } else { a == b }
+}
+
+pub spec fn are_placed(
+  map: StreetMap,
+  points: [Point],
+  passed: [Step],
+  steps: [Step],
+  shown: [RouteStep],
+) -> Bool {
+  shown.size == steps.size and every i, step in shown {
+    if step is :matched(found) { is_placed(map, points, passed + steps[..i + 1], found.at) }
+  }
 }
 
 pub spec fn as_shown(map: StreetMap, step: Step) -> RouteStep? {
@@ -45,6 +82,7 @@ pub spec fn answers_open(
     and call.journey == name
     and after is some(new)
     and new.journey.max_skips == asked.max_skips
+    and new.is_precise() == asked.precise
     and new.journey.points.is_empty()
     and new.journey.confirmed.is_empty()
     and not new.journey.has_lost_rival
@@ -56,17 +94,28 @@ pub spec fn answers_points(
   after: OpenJourney?,
   reply: Reply,
 ) -> Bool {
-  was = before?.journey else return refuses(batch.journey, :not_open, before, after, reply)
-  now = after?.journey else return false
-  :update(update) = reply else return false
+  was = before else return refuses(batch.journey, :not_open, before, after, reply)
+  now = after else return false
+  reply is :update(update) and is_update(batch, was, now, update)
+}
+
+pub spec fn is_update(
+  batch: Points,
+  before: OpenJourney,
+  after: OpenJourney,
+  update: Update,
+) -> Bool {
+  was = before.journey
+  now = after.journey
   map = was.map.value
   update.journey == batch.journey
     and identical(now.map, was.map)
+    and after.is_precise() == before.is_precise()
     and now.max_skips == was.max_skips
     and now.points == was.points + batch.points
     and was.confirmed.is_prefix_of(now.confirmed)
-    and shows(map, now.confirmed[was.confirmed.size..], update.confirmed)
-    and shows(map, now.unconfirmed(), update.provisional)
+    and tells(after, was.confirmed, now.confirmed[was.confirmed.size..], update.confirmed)
+    and tells(after, now.confirmed, now.unconfirmed(), update.provisional)
     and update.strays.map(index => Int(index)) == strays_among(map, now.points, was.points.size)
 }
 
@@ -76,11 +125,11 @@ pub spec fn answers_finish(
   after: OpenJourney?,
   reply: Reply,
 ) -> Bool {
-  was = before?.journey else return refuses(name, :not_open, before, after, reply)
+  was = before else return refuses(name, :not_open, before, after, reply)
   after is none
     and reply is :finished(end)
     and end.journey == name
-    and shows(was.map.value, was.unconfirmed(), end.confirmed)
+    and tells(was, was.journey.confirmed, was.journey.unconfirmed(), end.confirmed)
 }
 
 spec fn refuses(

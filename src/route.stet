@@ -102,6 +102,13 @@ pub proof fn moves_stay_legal(map: StreetMap, steps: [Step], previous: Step, mov
   }
 }
 
+pub proof fn start_is_legal(map: StreetMap, start: [Step], rest: [Step]) {
+  require is_legal(map, start + rest)
+  claim is_legal(map, start)
+
+  if rest.size > 0 { start_is_legal(map, start, rest[..rest.size - 1]) }
+}
+
 pub spec fn ends_at(steps: [Step], spot: SpotId) -> Bool {
   last_move(steps) is some(:matched(_, id)) and id == spot
 }
@@ -113,6 +120,12 @@ pub spec fn points_in(steps: [Step]) -> [Int] {
   } else {
     []
   })
+}
+
+pub proof fn points_are_few(steps: [Step]) {
+  claim points_in(steps).size <= steps.size
+
+  if steps.size > 0 { points_are_few(steps[..steps.size - 1]) }
 }
 
 pub proof fn points_in_parts(first: [Step], second: [Step]) {

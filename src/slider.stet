@@ -1,10 +1,14 @@
 // Slides a precise journey's matches from their spots toward their readings. It only follows the
 // matcher's steps, so it can't affect a route.
 import ./geometry { Point, Position }
+import ./journey { Journey, near_streets, strays_among }
 import ./places { nearest_place }
 import ./protocol { Match, RouteStep }
-import ./route { Step }
+import ./replies { are_placed, resembles }
+import ./route { Step, is_legal, points_in }
+import ./slides { are_known, last_place }
 import ./streets { StreetMap }
+import ./viterbi { is_stray }
 
 // What it takes to carry on from partway along a route.
 pub data Slider {
@@ -12,20 +16,93 @@ pub data Slider {
   earliest: Size = 0,             // the place of the last match on this block, or else its start
 }
 
-// `strays` has indexes in the whole journey, where the first of these points is at `first`.
-pub fn Slider.remember(edit self, points: [Point], first: Size, strays: [Size]) {
+// Whether this is the slider for what follows the `passed` steps, in a journey with these points.
+pub spec fn Slider.is_after(self, map: StreetMap, points: [Point], passed: [Step]) -> Bool {
+  readings = near_readings(map, points)
+  used = points_in(passed).size
+  used <= readings.size
+    and @readings == readings[used..]
+    and @earliest == last_place(map, points, passed)
+}
+
+// The positions of the points that aren't strays.
+pub spec fn near_readings(map: StreetMap, points: [Point]) -> [Position] {
+  claim result.size == near_streets(map, points).size
+  claim every i, index in near_streets(map, points) {
+    0 <= index < points.size and points[index].position() == result[i]
+  }
+
+  point = points.last() else return []
+  before = near_readings(map, points[..points.size - 1])
+  if not is_stray(map, point) and point.position() is some(at) { before + [at] } else { before }
+}
+
+// `strays` has indexes in the whole journey, where the first of these points is at `first`. `was`
+// is the journey before them.
+pub fn Slider.remember(
+  edit self,
+  points: [Point],
+  first: Size,
+  strays: [Size],
+  was: ProofOnly<Journey>,
+) {
+  spec map = was.map.value
+  spec earlier = was.points
+  proved require first == earlier.size, first + points.size <= Size.max_items()
+  proved require strays.map(index => Int(index)) == strays_among(map, earlier + points, first)
+  claim never panics
+  claim @earliest == old @earliest
+  claim (old @readings).is_prefix_of(@readings)
+  claim near_readings(map, earlier + points)
+    == near_readings(map, earlier) + @readings[(old @readings).size..]
+
+  proof strays_are_listed(map, earlier + points, first)
   left_out = Set.of(strays)
   for i, point in points {
+    invariant (old @readings).is_prefix_of(@readings)
+    invariant near_readings(map, earlier + points[..i])
+      == near_readings(map, earlier) + @readings[(old @readings).size..]
+
+    prove left_out.has(first + i) == is_stray(map, point)
     if left_out.has(first + i) { continue }
     @readings.push(point.position() else panic("a point off the map isn't a stray"))
   }
 }
 
+proof fn strays_are_listed(map: StreetMap, points: [Point], first: Size) {
+  claim every index: Int {
+    strays_among(map, points, first).has(index)
+      == (first <= index < points.size and is_stray(map, points[index]))
+  }
+
+  if points.size > 0 { strays_are_listed(map, points[..points.size - 1], first) }
+}
+
 // Moves the matches in `shown`, which describes the route's next steps. Returns the slider for the
 // steps after those.
-pub fn Slider.slide(self, map: StreetMap, steps: [Step], edit shown: [RouteStep]) -> Slider {
+pub fn Slider.slide(
+  self,
+  map: StreetMap,
+  steps: [Step],
+  edit shown: [RouteStep],
+  points: ProofOnly<List<Point>>,
+  passed: ProofOnly<List<Step>>,
+) -> Slider {
+  proved require @is_after(map, points, passed), resembles(map, steps, shown)
+  proved require is_legal(map, passed + steps),
+    points_in(passed + steps).is_prefix_of(near_streets(map, points))
+  claim never panics
+  claim resembles(map, steps, shown) and are_placed(map, points, passed, steps, shown)
+  claim result.is_after(map, points, passed + steps)
+
   var used = 0, earliest = @earliest
   for i, step in steps {
+    invariant used == points_in(steps[..i]).size <= @readings.size
+    invariant earliest == last_place(map, points, passed + steps[..i])
+    invariant resembles(map, steps, shown)
+      and are_placed(map, points, passed, steps[..i], shown[..i])
+
+    proof step_is_ready(map, points, passed, steps, i)
     match step {
       :enter(_) | :break_off => earliest = 0
       :skipped(_) => used += 1
@@ -41,4 +118,36 @@ pub fn Slider.slide(self, map: StreetMap, steps: [Step], edit shown: [RouteStep]
 
   // A copy has no spare room, so a long message leaves no memory behind.
   Slider { readings: copy @readings[used..], earliest }
+}
+
+// The step at `i` has its own reading next in line, and if it's a match, there's a place for it.
+proof fn step_is_ready(map: StreetMap, points: [Point], passed: [Step], steps: [Step], i: Size) {
+  require i < steps.size, is_legal(map, passed + steps)
+  require points_in(passed + steps).is_prefix_of(near_streets(map, points))
+
+  spec next = points_in(passed).size + points_in(steps[..i]).size
+  claim if steps[i] is :matched(index, _) | :skipped(index) {
+    index < points.size
+      and next < near_readings(map, points).size
+      and points[index].position() == near_readings(map, points)[next]
+  }
+
+  claim if steps[i] is :matched(index, id) {
+    id < map.spots.size
+      and slides.next_place(
+        map,
+        id,
+        points.get(index),
+        last_place(map, points, passed + steps[..i]),
+      ) is not none
+  }
+
+  so_far = passed + steps[..i + 1]
+  prove passed + steps == so_far + steps[i + 1..]
+  route.start_is_legal(map, so_far, steps[i + 1..])
+  route.points_in_parts(so_far, steps[i + 1..])
+  route.points_in_parts(passed, steps[..i + 1])
+  prove near_readings(map, points).size == near_streets(map, points).size
+  prove are_known(points, so_far)
+  slides.match_has_place(map, points, so_far)
 }
