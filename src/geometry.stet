@@ -82,7 +82,7 @@ pub proof fn part_ways_are_in_order(
   rounding_keeps_order(start.y, end.y, first.y, first_parts, first_whole, second.y, parts, whole)
 }
 
-proof fn rounding_keeps_order(
+pub proof fn rounding_keeps_order(
   start: Int,
   end: Int,
   first: Int,

@@ -154,9 +154,9 @@ proof fn legal_is_joined_up(map: StreetMap, steps: [Step], shown: [RouteStep]) {
   require is_legal(map, steps), resembles(map, steps, shown)
   claim is_joined_up(shown)
   claim match route.last_move(steps) else :break_off {
-    :enter(lane) => ends_as(map, lane, current_block(shown))
+    :enter(lane) => is_block_of(map, lane, current_block(shown))
     :matched(_, spot) =>
-      spot < map.spots.size and ends_as(map, map.spots[spot].lane, current_block(shown))
+      spot < map.spots.size and is_block_of(map, map.spots[spot].lane, current_block(shown))
     :skipped(_) | :break_off => current_block(shown) is none
   }
 
@@ -165,9 +165,10 @@ proof fn legal_is_joined_up(map: StreetMap, steps: [Step], shown: [RouteStep]) {
   }
 }
 
-spec fn ends_as(map: StreetMap, id: Int, current: Block?) -> Bool {
+spec fn is_block_of(map: StreetMap, id: Int, current: Block?) -> Bool {
   map.lanes.get(id) is some(lane)
     and current is some(block)
+    and map.junctions.get(lane.start) == block.from
     and map.junctions.get(lane.end) == block.to
 }
 

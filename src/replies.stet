@@ -1,12 +1,12 @@
 // What the replies have to say about a journey. None of this runs.
-part promises
+part promises, positions
 
 import ./calls { OpenJourney }
-import ./geometry { Point }
+import ./geometry { Point, Position, are_in_order }
 import ./journey { Journey, near_streets, strays_among }
 import ./protocol { Block, Match, Open, Points, Refusal, Reply, RouteStep, Skip, Update }
 import ./route { Step, is_legal, points_in }
-import ./slides { is_placed }
+import ./slides { Course, course_of, is_placed, last_place }
 import ./streets { Street, StreetMap }
 
 // Whether `shown` is what a journey's client has to be told of the steps that follow `passed`.

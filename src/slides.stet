@@ -187,6 +187,28 @@ proof fn later_spot_is_closer(map: StreetMap, earlier: Size, later: Size, number
   }
 }
 
+pub proof fn places_are_in_order(
+  course: Course,
+  first: Int,
+  second: Int,
+  a: Position,
+  b: Position,
+) {
+  require course.length >= 1,
+    course.has_place(first, a),
+    course.has_place(second, b),
+    first <= second
+  claim are_in_order(course.from, course.to, a, b)
+
+  Course { from, to, length } = course
+  rounded_is_share(a.x, from.x, to.x, first, length)
+  rounded_is_share(a.y, from.y, to.y, first, length)
+  rounded_is_share(b.x, from.x, to.x, second, length)
+  rounded_is_share(b.y, from.y, to.y, second, length)
+  geometry.rounding_keeps_order(from.x, to.x, a.x, first, length, b.x, second, length)
+  geometry.rounding_keeps_order(from.y, to.y, a.y, first, length, b.y, second, length)
+}
+
 proof fn middle_is_nearer(far: Int, middle: Int, goal: Int) {
   require far <= middle <= goal or far >= middle >= goal
   claim (middle - goal) * (middle - goal) <= (far - goal) * (far - goal)
