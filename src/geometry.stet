@@ -22,9 +22,13 @@ pub fn Position.distance(self, other: Position) -> Int {
   @squared_distance(other).isqrt()
 }
 
+// No two positions are this many meters apart.
+pub const max_parts = 3_000_000
+
 // Returns the position that is `parts` out of `whole` of the way along the line to `other`.
 pub fn Position.part_way_to(self, other: Position, parts: Int, whole: Int) -> Position {
-  require 0 <= parts <= whole, whole >= 1
+  require 0 <= parts <= whole, 1 <= whole <= max_parts
+  claim never panics
 
   Position {
     x: (@x * (whole - parts) + other.x * parts + whole / 2).floor_div(whole),
@@ -53,7 +57,7 @@ pub spec fn is_rounded(value: Int, start: Int, end: Int, parts: Int, whole: Int)
 }
 
 pub proof fn part_way_is_rounded(start: Position, end: Position, parts: Size, whole: Size) {
-  require parts <= whole, whole >= 1
+  require parts <= whole, 1 <= whole <= max_parts
 
   spec position = start.part_way_to(end, parts, whole)
   claim is_rounded(position.x, start.x, end.x, parts, whole)
@@ -69,7 +73,8 @@ pub proof fn part_ways_are_in_order(
   parts: Size,
   whole: Size,
 ) {
-  require first_parts <= first_whole, first_whole >= 1, parts <= whole, whole >= 1
+  require first_parts <= first_whole, 1 <= first_whole <= max_parts
+  require parts <= whole, 1 <= whole <= max_parts
   require first_parts * whole <= parts * first_whole
 
   spec first = start.part_way_to(end, first_parts, first_whole)

@@ -28,7 +28,7 @@ pub fn nearest_place(map: StreetMap, spot: Spot, reading: Position, earliest: Si
   first = max(earliest, spot.offset - search_span)
   last = min(lane.length, spot.offset + search_span)
   spec course = Course { from: start, to: end, length: lane.length }
-  prove course_of(map, spot) == course and spot.offset < lane.length <= 3_000_000
+  prove course_of(map, spot) == course and spot.offset < lane.length <= geometry.max_parts
   prove every number in 0..lane.length + 1 {
     if course.is_close(number, spot.position) { spot.offset - 10 <= number <= spot.offset + 10 }
   } by {

@@ -174,7 +174,7 @@ proof fn later_spot_is_closer(map: StreetMap, earlier: Size, later: Size, number
     Course { from, to, .. } = course
     length = map.lanes[first.lane].length
     prove streets.is_measured(map.junctions, map.lanes[first.lane])
-    prove length <= 3_000_000
+    prove length <= geometry.max_parts
     prove streets.is_between_places(map.junctions, map.lanes, first)
     prove streets.is_between_places(map.junctions, map.lanes, second)
     geometry.part_ways_are_in_order(from, to, first.offset + 1, length, second.offset, length)
@@ -215,7 +215,7 @@ proof fn middle_is_nearer(far: Int, middle: Int, goal: Int) {
 }
 
 pub proof fn part_way_is_place(from: Position, to: Position, number: Size, length: Size) {
-  require number <= length, length >= 1
+  require number <= length, 1 <= length <= geometry.max_parts
   claim Course { from, to, length }.has_place(number, from.part_way_to(to, number, length))
 
   geometry.part_way_is_rounded(from, to, number, length)

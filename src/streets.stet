@@ -1,6 +1,6 @@
 // A map of streets, and the shortest legal ways across it.
 import json { Json }
-import ./geometry { Position, are_in_order }
+import ./geometry { Position, are_in_order, max_parts }
 import ./ways { Ways, are_shortest, shortest_ways, way_between }
 
 // A street runs straight from each of its corners to the next, and if it's one-way, only in that
@@ -128,7 +128,7 @@ pub spec fn is_between_places(junctions: [Position], lanes: [Lane], spot: Spot) 
   lane = lanes.get(spot.lane) else return false
   start = junctions.get(lane.start) else return false
   end = junctions.get(lane.end) else return false
-  spot.offset < lane.length
+  spot.offset < lane.length <= max_parts
     and are_in_order(start, end, start.part_way_to(end, spot.offset, lane.length), spot.position)
     and are_in_order(
       start,
@@ -272,7 +272,7 @@ proof fn part_way_is_on_line(
   parts: Size,
   whole: Size,
 ) {
-  require parts <= whole, whole >= 1
+  require parts <= whole, 1 <= whole <= max_parts
   require start.squared_distance(end) < (length + 1) * (length + 1)
 
   spec position = start.part_way_to(end, parts, whole)
