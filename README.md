@@ -31,7 +31,7 @@ reply before you send more, but keep reading while you do.
 | Request's `type` | Its other fields | Reply |
 |-|-|-|
 | `map` | | `map`, with the town's `streets` |
-| `open` | `journey`, a name of your choice, and optionally `max_skips` | `opened` |
+| `open` | `journey`, a name of your choice, and optionally `max_skips` and `precise` | `opened` |
 | `points` | `journey`, `points` | `update`, with `confirmed`, `provisional` and `strays` |
 | `finish` | `journey` | `finished`, whose `confirmed` is the rest of the route |
 
@@ -43,7 +43,8 @@ A route is a list of steps. Add each reply's `confirmed` steps to those that you
 `provisional` ones come after them, and each update replaces the last one's.
 
 - `street`: the vehicle drives along one block, in the direction `from` one corner `to` the next.
-- `match`: it was `at` this place on that block for the given `point`.
+- `match`: it was `at` this position on that block for the given `point`. That's one of the spots
+  described below, unless the journey is precise.
 - `skip`: the route doesn't believe the given `point`, which only happens with `max_skips`.
 - `break`: the scoring below finds no plausible drive to what follows, so the route starts again.
 
@@ -61,6 +62,33 @@ This van takes the ferry:
 A request may be `refused`, with the `reason` `already_open`, `not_open` or `too_many_journeys`, and
 the connection carries on. A line that isn't a request gets a `goodbye` with a `reason`, and the
 connection closes. A line may have 64 KiB, a name 64 bytes, and a connection 100 open journeys.
+
+### Precise matches
+
+`precise` is true or false, and false if it's left out. Any other value is a bad request. In a
+precise journey, each match's `at` slides along its block, from its spot toward its point's reading.
+
+- A block that's L meters long, rounded down, has L + 1 **places**, evenly spaced from its `from`
+  corner to its `to` corner, both included. Each is rounded to the nearest whole meters, with halves
+  going east or north.
+- Of the block's places that are within 5 meters of the match's spot, in a straight line, `at` is
+  the one nearest the reading. Exactly 5 counts as within.
+- Of two that are equally near, it's the one that comes first from the `from` corner.
+- Matches never move backward along a block. So places that are behind the last match are left out,
+  unless a street or a break has come since.
+
+This goes for provisional and confirmed matches alike, whatever the point's `accuracy`. Routes are
+still priced, chosen and confirmed by their spots, so nothing else in a reply changes.
+
+Without `precise`, all three of this walker's matches would be at the spot (25, 0):
+
+    > {"type":"open","journey":"walk","precise":true}
+    < {"type":"opened","journey":"walk"}
+    > {"type":"points","journey":"walk","points":[{"t":0,"x":21,"y":3},{"t":1,"x":23,"y":-2},{"t":2,"x":26,"y":4}]}
+    < {"type":"update","journey":"walk","confirmed":[],"provisional":[{"type":"street","name":"Harbor Road","from":{"x":0,"y":0},"to":{"x":130,"y":0}},{"type":"match","point":0,"at":{"x":21,"y":0}},{"type":"match","point":1,"at":{"x":23,"y":0}},{"type":"match","point":2,"at":{"x":26,"y":0}}],"strays":[]}
+
+If the next reading were (24, 0), its match would wait at (26, 0). So noisy readings still make a
+slow journey pause now and then, and a stopped one creeps up to 5 meters past its spot.
 
 ## Scoring
 
@@ -168,7 +196,7 @@ The rule falls short in these ways:
 ## What's proved, and what's tested
 
 These are proved of the replies on a connection, for any map and any requests (src/calls.stet,
-src/replies.stet and src/promises.stet):
+src/replies.stet, src/promises.stet and src/positions.stet):
 
 - An update's confirmed steps are just those that come after the ones already sent, so none is
   revised or repeated. Its provisional steps, or a `finished` reply's, are the rest of the best
@@ -181,8 +209,13 @@ src/replies.stet and src/promises.stet):
   it. So is any with a coordinate beyond 1,000 km, where maps end.
 - It never has more skips without a match between them than the `open` allowed. Each skip comes
   straight after a match or a skip, or begins the route.
-- The same points and `max_skips` give the same confirmed and provisional steps, however the points
-  were split.
+- The same points, `max_skips` and `precise` give the same confirmed and provisional steps, however
+  the points were split.
+- `precise` changes nothing but the `at` of matches. Without it, each match is at its spot.
+- With it, each match is at a place on its block, within 5 meters of its spot, and never behind the
+  match before it on that block. Of those places it's the nearest to its own reading, and in a tie
+  the first. The claims have their own copy of the rule, in src/slides.stet.
+- Between requests, a precise journey keeps at most 256 readings for that.
 - A request changes no journey but the one that it names. It's refused in just the three cases
   above, and then changes nothing.
 - Each line that's decoded as a request is answered once, and that answer is handed to the
@@ -207,7 +240,7 @@ src/viterbi.stet):
 - The map has a lane of the right length for each legal direction of each block, streets meet where
   they share a corner, and a way is found whenever there is one (src/streets.stet and
   src/ways.stet).
-- Each meter of each lane has a spot within 5 meters along it. A spot's position is that place on
+- Each meter of each lane has a spot within 5 meters along it. A spot's position is that far along
   its lane, to within 2 meters east and north.
 - Matching always ends, and working out a reply never panics, unless a journey passes 2^48 points.
 
@@ -226,8 +259,8 @@ These are only tested:
   Those trips never stop or turn around. On others, at least 90% of one-minute and ten-minute stops
   add no wrong block. The demo's vans skip their wild readings. The tables under "Skips" and "Stops"
   were measured once, on 300 to 1,000 trips a row, and aren't tests.
-- Which lines count as requests, including the values of `max_skips`, the names in the JSON, and the
-  goodbyes.
+- Which lines count as requests, including the values of `max_skips` and `precise`, the names in the
+  JSON, and the goodbyes.
 - That connections don't affect each other. They share only the map, which can't change, and tests
   have several clients act at once.
 - That long requests don't hold up other clients. A request offers its core to the others after
@@ -239,6 +272,7 @@ These are only tested:
 - The limits on lines and names, the shutdown, the largest requests and the demo.
 
 A plain model checks the cheapest route a second way, on random maps that include long detours.
+Another works out a precise journey's replies from those of one that isn't (src/slider.tests).
 
 Building the map isn't proved to succeed, but the town's is built before the server listens. There,
 and in the code that reads and writes a connection, what isn't proved safe is checked at run time. A
