@@ -133,7 +133,6 @@ proof fn slider_moves_on(was: Journey, now: Journey, points: [Point]) {
   claim route.points_in(now.confirmed).is_prefix_of(journey.near_streets(map, now.points))
   claim journey.near_streets(map, now.points).size - route.points_in(now.confirmed).size <= 256
 
-  journey.confirmed_is_sound(was)
   journey.confirmed_is_sound(now)
   slides.later_points_move_nothing(map, was.points, points, was.confirmed)
 }

@@ -81,13 +81,14 @@ pub proof fn part_ways_are_in_order(
   spec second = start.part_way_to(end, parts, whole)
   claim are_in_order(start, end, first, second)
 
+  // Both are rounded in the same way.
   part_way_is_rounded(start, end, first_parts, first_whole)
   part_way_is_rounded(start, end, parts, whole)
   rounding_keeps_order(start.x, end.x, first.x, first_parts, first_whole, second.x, parts, whole)
   rounding_keeps_order(start.y, end.y, first.y, first_parts, first_whole, second.y, parts, whole)
 }
 
-pub proof fn rounding_keeps_order(
+proof fn rounding_keeps_order(
   start: Int,
   end: Int,
   first: Int,

@@ -242,7 +242,6 @@ pub proof fn confirmed_is_sound(journey: Journey) {
   claim indexes.size - points_in(journey.confirmed).size <= 256
 
   route.start_is_legal(journey.map.value, journey.confirmed, journey.unconfirmed())
-  route.points_in_parts(journey.confirmed, journey.unconfirmed())
   route.points_are_few(journey.unconfirmed())
 }
 

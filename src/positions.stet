@@ -13,7 +13,6 @@ pub proof fn precise_matches_are_nearest(open: OpenJourney, told: [RouteStep], r
     ends_at_nearest(journey.map.value, journey.points, steps[..end], (told + rest)[..end])
   }
 
-  parts_add_up(open, journey.confirmed, journey.unconfirmed(), told, rest)
   placed_are_sound(journey.map.value, journey.points, steps, told + rest)
 }
 
@@ -23,7 +22,6 @@ pub proof fn precise_matches_move_forward(open: OpenJourney, told: [RouteStep], 
   claim moves_forward(told + rest)
 
   journey = open.journey
-  parts_add_up(open, journey.confirmed, journey.unconfirmed(), told, rest)
   placed_are_sound(
     journey.map.value,
     journey.points,
@@ -108,7 +106,6 @@ proof fn placed_are_sound(map: StreetMap, points: [Point], steps: [Step], shown:
   if steps[last] is :matched(_, id)
       and shown[last] is :matched(found)
       and course_of(map, map.spots[id]) is some(course) {
-    prove is_placed(map, points, steps, found.at)
     prove streets.is_measured(map.junctions, map.lanes[map.spots[id].lane])
     prove course.length == course.from.distance(course.to)
     if last_match(shown[..last]) is some(previous) {
@@ -122,6 +119,4 @@ proof fn placed_are_sound(map: StreetMap, points: [Point], steps: [Step], shown:
       )
     }
   }
-
-  prove ends_at_nearest(map, points, steps, shown)
 }

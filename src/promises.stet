@@ -20,7 +20,6 @@ pub proof fn updates_add_up(
   journey.confirmed_is_sound(was)
   slides.later_points_move_nothing(was.map.value, was.points, batch.points, was.confirmed)
   if reply is :update(update) {
-    prove tells(after, [], was.confirmed, told)
     parts_add_up(
       after,
       was.confirmed,

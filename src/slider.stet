@@ -60,8 +60,6 @@ pub fn Slider.remember(
   left_out = Set.of(strays)
   for i, point in points {
     invariant (old @readings).is_prefix_of(@readings)
-    invariant near_readings(map, earlier + points[..i])
-      == near_readings(map, earlier) + @readings[(old @readings).size..]
 
     prove left_out.has(first + i) == is_stray(map, point)
     if left_out.has(first + i) { continue }
@@ -99,6 +97,8 @@ pub fn Slider.slide(
   for i, step in steps {
     invariant used == points_in(steps[..i]).size <= @readings.size
     invariant earliest == last_place(map, points, passed + steps[..i])
+
+    // The matches so far are in their places, and nothing else has changed.
     invariant resembles(map, steps, shown)
       and are_placed(map, points, passed, steps[..i], shown[..i])
 
@@ -143,11 +143,9 @@ proof fn step_is_ready(map: StreetMap, points: [Point], passed: [Step], steps: [
   }
 
   so_far = passed + steps[..i + 1]
-  prove passed + steps == so_far + steps[i + 1..]
   route.start_is_legal(map, so_far, steps[i + 1..])
   route.points_in_parts(so_far, steps[i + 1..])
   route.points_in_parts(passed, steps[..i + 1])
   prove near_readings(map, points).size == near_streets(map, points).size
-  prove are_known(points, so_far)
   slides.match_has_place(map, points, so_far)
 }

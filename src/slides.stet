@@ -167,14 +167,12 @@ proof fn later_spot_is_closer(map: StreetMap, earlier: Size, later: Size, number
     course.is_close(number, second.position)
   }
 
-  prove streets.are_sorted(map.spots)
+  // A lane's spots all have different offsets, so there's a place between these two.
   prove first.offset < second.offset or earlier == later
   if course_of(map, second) is some(course)
       and first.offset < second.offset < number <= course.length {
     Course { from, to, .. } = course
     length = map.lanes[first.lane].length
-    prove streets.is_measured(map.junctions, map.lanes[first.lane])
-    prove length <= geometry.max_parts
     prove streets.is_between_places(map.junctions, map.lanes, first)
     prove streets.is_between_places(map.junctions, map.lanes, second)
     geometry.part_ways_are_in_order(from, to, first.offset + 1, length, second.offset, length)
@@ -205,8 +203,6 @@ pub proof fn places_are_in_order(
   rounded_is_share(a.y, from.y, to.y, first, length)
   rounded_is_share(b.x, from.x, to.x, second, length)
   rounded_is_share(b.y, from.y, to.y, second, length)
-  geometry.rounding_keeps_order(from.x, to.x, a.x, first, length, b.x, second, length)
-  geometry.rounding_keeps_order(from.y, to.y, a.y, first, length, b.y, second, length)
 }
 
 proof fn middle_is_nearer(far: Int, middle: Int, goal: Int) {
@@ -219,9 +215,6 @@ pub proof fn part_way_is_place(from: Position, to: Position, number: Size, lengt
   claim Course { from, to, length }.has_place(number, from.part_way_to(to, number, length))
 
   geometry.part_way_is_rounded(from, to, number, length)
-  position = from.part_way_to(to, number, length)
-  rounded_is_share(position.x, from.x, to.x, number, length)
-  rounded_is_share(position.y, from.y, to.y, number, length)
 }
 
 proof fn rounded_is_share(value: Int, from: Int, to: Int, number: Int, length: Int) {
@@ -238,11 +231,10 @@ pub proof fn close_places(map: StreetMap, spot: Spot, number: Int) {
 
   if course_of(map, spot) is some(course) {
     Course { from, to, length } = course
+
+    // The block's longer span bounds the number, and that may be either one.
     rounded_is_share(course.x(number), from.x, to.x, number, length)
     rounded_is_share(course.y(number), from.y, to.y, number, length)
-    rounded_is_share(course.x(spot.offset), from.x, to.x, spot.offset, length)
-    rounded_is_share(course.y(spot.offset), from.y, to.y, spot.offset, length)
-    prove streets.is_measured(map.junctions, map.lanes[spot.lane])
     prove streets.is_on_lane(map.junctions, map.lanes, spot)
     gaps_are_alike(from.x, to.x, spot.position.x, spot.offset, course.x(number), number, length)
     gaps_are_alike(from.y, to.y, spot.position.y, spot.offset, course.y(number), number, length)

@@ -172,7 +172,6 @@ pub fn StreetMap.new(take streets: List<Street>) -> StreetMap {
 
   var junctions = List<Position>(), lanes = List<Lane>()
   for index, street in streets {
-    invariant every lane in lanes { is_allowed(streets, junctions, lane) }
     invariant are_distinct(junctions)
 
     // Lanes and junctions are only added, so the streets that are done keep theirs.
@@ -181,8 +180,6 @@ pub fn StreetMap.new(take streets: List<Street>) -> StreetMap {
     }
 
     for block in 0..street.corners.size - 1 {
-      invariant has_lanes(lanes, junctions, index, street, block)
-
       start = find_or_add(edit junctions, street.corners[block])
       end = find_or_add(edit junctions, street.corners[block + 1])
       length = junctions[start].distance(junctions[end])
@@ -209,8 +206,6 @@ fn place_spots(junctions: [Position], lanes: [Lane]) -> List<Spot> {
   var spots = List<Spot>()
   for id, lane in lanes {
     invariant every spot in spots { is_on_lane(junctions, lanes, spot) }
-    invariant every i in 0..id { has_spots(spots, i, lanes[i].length) }
-    invariant every spot in spots { is_between_places(junctions, lanes, spot) }
     invariant are_sorted(spots) and every spot in spots { spot.lane < id }
 
     count = lane.length.ceil_div(max_spot_spacing)
@@ -218,7 +213,6 @@ fn place_spots(junctions: [Position], lanes: [Lane]) -> List<Spot> {
       invariant every i in 0..id { has_spots(spots, i, lanes[i].length) }
       invariant piece == 0 or has_spots(spots, id, lane.length * piece / count)
       invariant every spot in spots { is_between_places(junctions, lanes, spot) }
-      invariant are_sorted(spots)
       invariant every spot in spots {
         is_before(spot, id, lane.length * (2 * piece + 1) / (2 * count))
       }
@@ -228,7 +222,6 @@ fn place_spots(junctions: [Position], lanes: [Lane]) -> List<Spot> {
       position = start.part_way_to(end, 2 * piece + 1, 2 * count)
       proof middle_is_near_ends(lane.length, piece, count)
       proof part_way_is_on_line(start, end, lane.length, 2 * piece + 1, 2 * count)
-      proof middles_are_apart(lane.length, piece, count)
       proof geometry.part_ways_are_in_order(
         start,
         end,
@@ -258,11 +251,6 @@ proof fn middle_is_near_ends(length: Int, piece: Int, count: Int) {
   spec offset = length * (2 * piece + 1) / (2 * count)
   claim offset < length
   claim offset - 5 <= length * piece / count and length * (piece + 1) / count <= offset + 5
-}
-
-proof fn middles_are_apart(length: Int, piece: Int, count: Int) {
-  require 0 <= piece < count <= length
-  claim length * (2 * piece + 1) / (2 * count) < length * (2 * (piece + 1) + 1) / (2 * count)
 }
 
 proof fn part_way_is_on_line(
