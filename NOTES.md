@@ -39,9 +39,10 @@
 - Skipping the latest points is a possibility like any other, so a journey that may skip waits a few
   more points for each confirmation.
 - A `max_skips` or `precise` of null is a bad request, though an `accuracy` of null is fine.
-- A route begins and ends partway along its first and last blocks. Where the only step between two
-  matches is the reverse of the first one's block, the vehicle turned around somewhere on that
-  block. Any other block is driven to its end before the next is entered, unless there's a break.
+- A route begins and ends partway along its first and last blocks, though a precise match can be
+  right on a corner. Where the only step between two matches is the reverse of the first one's
+  block, the vehicle turned around somewhere on that block. Any other block is driven to its end
+  before the next is entered, unless there's a break.
 - A journey ends with its connection, and can't be resumed. Its name can be used again once it has
   finished.
 - A nearly idle connection takes as much room as a busy one, so eight of them can fill a server that
