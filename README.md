@@ -201,9 +201,9 @@ src/replies.stet, src/promises.stet and src/positions.stet):
 - An update's confirmed steps are just those that come after the ones already sent, so none is
   revised or repeated. Its provisional steps, or a `finished` reply's, are the rest of the best
   route.
-- In the confirmed steps followed by that rest, each block starts where the one before ended, unless
-  there's a break. Each is a block of the street that it names, and none goes against a one-way
-  street.
+- In the whole route, confirmed and provisional, each block starts where the one before ended,
+  unless there's a break. Each is a block of the street that it names, and none goes against a
+  one-way street.
 - That route matches or skips each point that's within 50 meters of a spot, once, in order and by
   its own number. Each other point is listed as a stray, in the reply to the message that brought
   it. So is any with a coordinate beyond 1,000 km, where maps end.
@@ -214,40 +214,43 @@ src/replies.stet, src/promises.stet and src/positions.stet):
 - `precise` changes nothing but the `at` of matches. Without it, each match is at its spot.
 - With it, each match is at a place on its block, within 5 meters of its spot, and never behind the
   match before it on that block. Of those places it's the nearest to its own reading, and in a tie
-  the first. The claims have their own copy of the rule, in src/slides.stet.
-- Between requests, a precise journey keeps at most 256 readings for that.
+  the first (src/slides.stet). "Behind" goes by the route's direction, which may not be the
+  traveler's. So a match can stand still while perfect readings move.
+- Between requests, a precise journey keeps at most 256 extra readings.
 - A request changes no journey but the one that it names. It's refused in just the three cases
   above, and then changes nothing.
-- Each line that's decoded as a request is answered once, and that answer is handed to the
-  connection as one line of JSON before the next line is read. The handler only hangs up after a bad
-  line, or when reading or sending fails (src/talk.stet and src/protocol.stet).
+- Each request is answered once, with one line of JSON, before the next is read. The server only
+  hangs up after a bad line, or when reading or sending fails (src/talk.stet and src/protocol.stet).
+  A minute's silence or a shutdown counts as a failure to read, even if journeys are open.
 
 These are proved of the matcher, whose steps those replies show (src/journey.stet and
 src/viterbi.stet):
 
 - The steps that are confirmed are exactly those that all of the surviving routes begin with.
-- After a point that isn't a stray, a route survives for each spot near it, and for each earlier
-  survivor that may skip it, unless that route disputes a step of the best one that's before its
-  last 256. So no other is dropped, and at most 256 steps are provisional.
-- However many steps a rival route has, it's stored as at most 256 choices, one for each unconfirmed
-  point, and those stand for just its steps (src/trail.stet).
-- Every drive is within the speed limit and takes the shortest legal way from the end of its first
-  block, and matches never move backward along a block.
-- The final route is the cheapest of all that match the same points to the map's spots or skip them,
-  within the same `max_skips` and at the prices above. This stops holding for a journey once the
-  limit of 256 has dropped one of its routes. The claims have their own copy of the prices, of how
-  an accuracy counts, and of which points are standing, in src/prices.stet and src/bills.stet.
-- The map has a lane of the right length for each legal direction of each block, streets meet where
+- After a point that isn't a stray, a route survives for each spot near it, and so does each earlier
+  route that may skip it. Only the limit in the next rule drops any of those.
+- At most 256 steps are provisional. The best route's older steps are confirmed even if it's tied
+  with another, and the routes that disagree with them are dropped. No reply says that this has
+  happened.
+- Each surviving route is stored, with no loss, as at most 256 choices of a match or a skip
+  (src/trail.stet).
+- Every drive from one spot to the next is within the speed limit and takes the shortest legal way
+  from the end of its first block, and matches never move backward along a block. A precise match
+  can be 5 meters from its spot, so a speed worked out from two of those can be over the limit.
+- Unless the limit of 256 has dropped one of a journey's routes, its final route is the cheapest
+  that its points and `max_skips` allow, at the prices above. Those include accuracy and standing
+  (src/prices.stet and src/bills.stet).
+- The map has each block in each of its legal directions, with the right length. Streets meet where
   they share a corner, and a way is found whenever there is one (src/streets.stet and
   src/ways.stet).
-- Each meter of each lane has a spot within 5 meters along it. A spot's position is that far along
-  its lane, to within 2 meters east and north.
+- In each legal direction, no part of a block is more than 5 meters along it from a spot. Rounding
+  moves a spot by at most 2 meters in each coordinate.
 - Matching always ends, and working out a reply never panics, unless a journey passes 2^48 points.
 
 The proofs assume that memory and time don't run out. A connection that passes its limit on either
-is ended, with its journeys. Its limit on memory is proved to be no more than is set aside for it.
-`stet prove` also lists the assumption that the code which a claim calls returns. That's because the
-claims run parts of the matcher again, as the one about splitting does on a journey's points.
+is ended with its journeys, and gets no `goodbye`. Its limit on memory is proved to be no more than
+is set aside for it. Some claims, such as the one about splitting, run parts of the matcher again,
+and they assume that those parts return.
 
 These are only tested:
 
