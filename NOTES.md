@@ -1,11 +1,7 @@
 # Notes
 
 ## Open questions
-- Should a precise match be allowed to move backward? The place nearest a reading can be behind the
-  match before it: (0, 28, 0) and then (1, 22, 0) share the spot at (25, 0), and would be at x = 28
-  and then 22. That breaks rule 8, which the ticket for `precise` doesn't lift. So for now, places
-  behind that match are left out, and both are at 28. The price is that a stopped vehicle's matches
-  creep forward with its noise, up to 5 meters past their spot, and stay there.
+None.
 
 ## Rules that must always hold
 1. A stretch that I was told is confirmed is never revised.
