@@ -693,3 +693,48 @@ test "a precise match waits for a reading that's behind the last match, even acr
     expect matches_of(steps) == List.filled(301, Position { x: 28, y: 110 })
   })
 }
+
+fn open_journey(connection: Str, journey: Str, max_skips: MaxSkips = 0, precise: Bool = false) {
+  reply = ask(connection, json.encode(Request.open(Open { journey, max_skips, precise })))
+  expect json.decode<Reply>(reply) == :opened(Call { journey })
+}
+
+fn rest_of(connection: Str, journey: Str) -> List<RouteStep> {
+  reply = ask(connection, json.encode(Request.finish(Call { journey })))
+  :finished(end) = json.decode<Reply>(reply) else panic("not finished")
+  end.confirmed
+}
+
+// Sends a line that has to be refused as a bad request for the journey, and returns the detail.
+fn detail_for(connection: Str, line: Str, journey: Str = "van") -> Text {
+  reply = ask(connection, line)
+  start = `{"type":"refused","journey":` + json.quote(journey) + `,"reason":"bad_request","detail":`
+  expect reply.starts_with(start)
+  json.parse(reply).at("detail").text(min: 1)
+}
+
+test "one bad value is refused, and its journey and the others carry on" with scenarios {
+  vans = track([(2, 45, 0), (3, 55, 0)])
+  others = track([(0, 25, 0), (1, 35, 0)])
+  with_server(() => {
+    for journey in ["van", "other"] { open_journey("a", journey) }
+    early = update_for("a", "other", others[..1]).confirmed
+    bad_points = van_points(`{"t":0,"x":25,"y":0},{"t":1,"x":35,"y":0,"accuracy":4.5}`)
+    expect detail_for("a", bad_points).contains("accuracy")
+
+    van = update_for("a", "van", vans).confirmed
+    later = update_for("a", "other", others[1..]).confirmed
+    expect outline(vans, van + rest_of("a", "van")) == "{harbor}; 0; 1"
+    expect outline(others, early + later + rest_of("a", "other")) == "{harbor}; 0; 1"
+  })
+}
+
+test "a bad request is refused as that, even if its journey isn't open" with scenarios {
+  with_server(() => {
+    expect detail_for("a", open_van_with("4")).contains("max_skips")
+    expect detail_for("a", open_van_as("null")).contains("precise")
+    expect detail_for("a", van_points(`{"t":0,"x":3.0,"y":0}`)).contains("points[0].x")
+    expect detail_for("a", finish_van.replace("}", `,"zoom":2}`)).contains("zoom")
+    expect ask("a", finish_van) == van_refused("not_open")
+  })
+}
