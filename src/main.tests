@@ -738,3 +738,96 @@ test "a bad request is refused as that, even if its journey isn't open" with sce
     expect ask("a", finish_van) == van_refused("not_open")
   })
 }
+
+// No field may have any of these values.
+const bad_values: List<Text> = [
+  "4.5",
+  "3.0",
+  "1e2",
+  "1e999",
+  "9".repeat(30),
+  `"7"`,
+  `"\ud83d"`,
+  "[[]]",
+  `{"a":1}`,
+]
+
+// Writes an object's fields in a random order. Their values are JSON already.
+fn shuffled_object(edit rng: random.Rng, take fields: List<(Text, Text)>) -> Text {
+  rng.shuffle(edit fields)
+  `{` + fields.map(((name, value)) => "{json.quote(name)}:{value}").join(",") + `}`
+}
+
+// Gives one of the named fields a bad value, or adds an unknown one, or leaves out one of `fields`.
+fn spoil(
+  edit rng: random.Rng,
+  take fields: List<(Text, Text)>,
+  names: [Str],
+) -> List<(Text, Text)> {
+  if not fields.is_empty() and rng.chance(0.2) {
+    _ = fields.remove(rng.below(fields.size))
+    return fields
+  }
+
+  name = names.get(rng.below(names.size + 1)) else "zoom"
+  fields.retain(field => field.0 != name)
+  fields.push((name, bad_values[rng.below(bad_values.size)]))
+  fields
+}
+
+// Makes up a request that has a good type and name, and a fault anywhere else.
+fn spoiled_request(edit rng: random.Rng, journey: Str) -> Text {
+  good_point = `{"t":0,"x":65,"y":230}`
+  (kind, fields) = match rng.below(4) {
+    0 => ("open", spoil(edit rng, [], ["max_skips", "precise"]))
+    1 => ("finish", spoil(edit rng, [], []))
+    2 => ("points", spoil(edit rng, [("points", "[{good_point}]")], ["points"]))
+    else => {
+      point = spoil(edit rng, [("t", "1"), ("x", "75"), ("y", "230")], ["t", "x", "y", "accuracy"])
+      ("points", [("points", "[{good_point},{shuffled_object(edit rng, point)}]")])
+    }
+  }
+
+  shuffled_object(edit rng, fields + [("type", json.quote(kind)), ("journey", json.quote(journey))])
+}
+
+// Both connections get the same good requests, and one has a bad request before each.
+test "any bad request for a journey is refused, and changes no later reply" with scenarios {
+  var rng = random.new(each(0..10))
+  names: List<Text> = ["van", "é".repeat(32), "\n\""]
+  with_server(() => {
+    for t in 0..40 {
+      spoiled = names[rng.below(names.size)]
+      _ = detail_for("faulty", spoiled_request(edit rng, spoiled), spoiled)
+
+      journey = names[rng.below(names.size)]
+      request: Request = match rng.below(8) {
+        0 | 1 => :open(Open { journey, max_skips: rng.below(4), precise: rng.chance(0.5) })
+        2 => :finish(Call { journey })
+        else => :points(Points { journey, points: reading(t, 7 * t, 3) })
+      }
+
+      expect ask("faulty", json.encode(request)) == ask("clean", json.encode(request))
+    }
+  })
+}
+
+test "a bad line that isn't a request for a journey gets a goodbye" with scenarios {
+  line = each(
+    `{"type":"open"}`,
+    `{"journey":"c"}`,
+    `{"type":"open","journey":""}`,
+    `{"type":"open","journey":7}`,
+    `{"type":"open","journey":"\ud83d"}`,
+    `{"type":"fly","journey":"c"}`,
+    `{"type":"map","journey":"c"}`,
+    `{"type":"open","journey":"c","max_skips":NaN}`,
+    `{"type":"open","journey":"c"} x`,
+    `[{"type":"open","journey":"c"}]`,
+  )
+  with_server(() => {
+    reply = write_bytes("a", "{line}\n", 1s)
+    expect reply.bytes().starts_with(`{"type":"goodbye","reason":"bad request: `)
+    expect reply.is_closed()
+  })
+}
