@@ -19,6 +19,7 @@ None.
 11. Each match of my precise journey is at a place on its block, within 5 meters of its spot. Of
     those that rule 8 allows, it's the nearest to my reading, and in a tie the first on the block.
 12. `precise` changes nothing but the `at` of my matches. Without it, each match is at its spot.
+13. A refused request changes no journey, and my connection carries on.
 
 ## Other rules
 - When the provisional route would pass 256 steps, the possibilities that disagree with its oldest
@@ -45,7 +46,7 @@ None.
   has a gigabyte.
 - A refused `open` leaves the journey that already has that name as it was.
 - An unknown field, or a number with a point or an exponent (even `3.0`), makes a line a bad
-  request, which ends all of the connection's journeys.
+  request. Its `detail` tells of just one fault, even if it has several.
 - A last line that has no line ending gets no reply.
 - A connection that's silent for a minute, or open during a shutdown, gets a `goodbye` and is
   closed, even if it has open journeys.

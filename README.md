@@ -59,9 +59,20 @@ This van takes the ferry:
     > {"type":"finish","journey":"van"}
     < {"type":"finished","journey":"van","confirmed":[{"type":"street","name":"Island Pier","from":{"x":460,"y":-230},"to":{"x":460,"y":-280}},{"type":"match","point":3,"at":{"x":460,"y":-245}}]}
 
-A request may be `refused`, with the `reason` `already_open`, `not_open` or `too_many_journeys`, and
-the connection carries on. A line that isn't a request gets a `goodbye` with a `reason`, and the
-connection closes. A line may have 64 KiB, a name 64 bytes, and a connection 100 open journeys.
+A request may be `refused`, with the `reason` `bad_request`, `already_open`, `not_open` or
+`too_many_journeys`. It then changes nothing, none of its points gets a number, and the connection
+carries on.
+
+`bad_request` is for a JSON object that has a good `journey` name and a `type` of `open`, `points`
+or `finish`, but is wrong in some other way. It comes ahead of the other reasons, and it alone has a
+`detail`, which says what's wrong:
+
+    > {"type":"points","journey":"van","points":[{"t":0,"x":25,"y":0,"accuracy":4.5}]}
+    < {"type":"refused","journey":"van","reason":"bad_request","detail":"\"points[0].accuracy\": must be a whole number"}
+
+Any other line that isn't a request gets a `goodbye` with a `reason`, and the connection closes. One
+that repeats a field, or nests too deeply to read, may get either reply. A line may have 64 KiB, a
+name 64 bytes, and a connection 100 open journeys.
 
 ### Precise matches
 
@@ -217,11 +228,12 @@ src/replies.stet, src/promises.stet and src/positions.stet):
   the first (src/slides.stet). "Behind" goes by the route's direction, which may not be the
   traveler's. So a match can stand still while perfect readings move.
 - Between requests, a precise journey keeps at most 256 extra readings.
-- A request changes no journey but the one that it names. It's refused in just the three cases
-  above, and then changes nothing.
+- A request changes no journey but the one that it names, and a refused one changes none. One that
+  isn't a bad request is refused in just the other three cases above.
 - Each request is answered once, with one line of JSON, before the next is read. The server only
-  hangs up after a bad line, or when reading or sending fails (src/talk.stet and src/protocol.stet).
-  A minute's silence or a shutdown counts as a failure to read, even if journeys are open.
+  hangs up after a bad line in which it finds no journey to refuse, or when reading or sending fails
+  (src/talk.stet and src/protocol.stet). A minute's silence or a shutdown counts as a failure to
+  read, even if journeys are open.
 
 These are proved of the matcher, whose steps those replies show (src/journey.stet and
 src/viterbi.stet):
@@ -263,7 +275,7 @@ These are only tested:
   add no wrong block. The demo's vans skip their wild readings. The tables under "Skips" and "Stops"
   were measured once, on 300 to 1,000 trips a row, and aren't tests.
 - Which lines count as requests, including the values of `max_skips` and `precise`, the names in the
-  JSON, and the goodbyes.
+  JSON, and the goodbyes. So are which bad lines are refused instead, and their `detail`.
 - That connections don't affect each other. They share only the map, which can't change, and tests
   have several clients act at once.
 - That long requests don't hold up other clients. A request offers its core to the others after

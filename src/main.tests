@@ -163,19 +163,27 @@ test "a name may have 1 to 64 bytes, of any characters" with scenarios {
   })
 }
 
-test "a bad name or a bad point is a bad request" with scenarios {
+test "a bad name gets a goodbye" with scenarios {
   with_server(() => {
     request = each(
       open_van.replace("van", ""),
       open_van.replace("van", "v".repeat(65)),
       open_van.replace("van", "é".repeat(33)),
+    )
+    expect ask("a", request).starts_with(`{"type":"goodbye","reason":"bad request: `)
+  })
+}
+
+test "a bad point is a bad request" with scenarios {
+  with_server(() => {
+    request = each(
       van_points(`{"t":0,"x":3.5,"y":0}`),
       van_points(`{"t":0,"x":3.0,"y":0}`),
       van_points(`{"x":3,"y":0}`),
       van_points(`{"t":0,"x":3,"y":0,"accuracy":7.5}`),
       van_points(`{"t":0,"x":3,"y":0,"accuracy":"7"}`),
     )
-    expect ask("a", request).starts_with(`{"type":"goodbye","reason":"bad request: `)
+    expect detail_for("a", request).contains("points[0].")
   })
 }
 
@@ -438,7 +446,7 @@ test "max_skips is a whole number from 0 to 3, and only an open has it" with sce
     open_van_with("1").replace("open", "finish"),
   )
   with_server(() => {
-    expect ask("a", request).starts_with(`{"type":"goodbye","reason":"bad request: `)
+    expect detail_for("a", request).contains("max_skips")
     for max_skips in 0..=3 {
       expect ask("{max_skips}", open_van_with("{max_skips}")) == van_opened
     }
@@ -597,7 +605,7 @@ test "precise is true or false, and only an open has it" with scenarios {
     open_van_as("true").replace("open", "finish"),
   )
   with_server(() => {
-    expect ask("a", request).starts_with(`{"type":"goodbye","reason":"bad request: `)
+    expect detail_for("a", request).contains("precise")
     for precise in ["true", "false"] { expect ask(precise, open_van_as(precise)) == van_opened }
   })
 }

@@ -18,6 +18,19 @@ pub data Open { journey: JourneyName, max_skips: MaxSkips = 0, precise: Bool = f
 pub data Call { journey: JourneyName }
 pub data Points { journey: JourneyName, points: List<Point> }
 
+// As much of a request for a journey as it takes to refuse one.
+type Heading = open(Call) | points(Call) | finish(Call)
+
+Heading is Json { tag = :member("type") }
+
+// Returns the journey that a line is a request for, whatever is wrong with its other fields.
+pub fn journey_named_in(line: [u8]) -> JourneyName? {
+  heading = json.decode_strict<Heading>(line, ignores_unknown_names: true) catch _ { return none }
+  match heading {
+    :open(call) | :points(call) | :finish(call) => call.journey
+  }
+}
+
 pub type Reply =
   | map(Town)
   | opened(Call)
@@ -40,9 +53,9 @@ pub data Update {
 // `confirmed` is the rest of the route.
 pub data Finished { journey: JourneyName, confirmed: List<RouteStep> }
 
-// The request changed nothing, and the connection stays open.
-pub data Refused { journey: JourneyName, reason: Refusal }
-pub type Refusal = already_open | not_open | too_many_journeys
+// The request changed nothing, and the connection stays open. Only a bad request has a `detail`.
+pub data Refused { journey: JourneyName, reason: Refusal, detail: Text? = none }
+pub type Refusal = bad_request | already_open | not_open | too_many_journeys
 
 // The last message before the server closes a connection.
 pub data Goodbye { reason: Text }

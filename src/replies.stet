@@ -143,4 +143,5 @@ spec fn refuses(
     and reply is :refused(refused)
     and refused.journey == name
     and refused.reason == reason
+    and refused.detail is none
 }

@@ -4,7 +4,7 @@ import net
 import tasks
 import server/listener
 import ./calls { Calls }
-import ./protocol { Goodbye, Reply, Request, max_line_size }
+import ./protocol { Goodbye, JourneyName, Refused, Reply, Request, journey_named_in, max_line_size }
 import ./streets { StreetMap }
 
 // A journey usually takes a few kilobytes. But one that lingers at a large junction, where rivals
@@ -24,30 +24,28 @@ claim options.limits.memory <= options.memory_per_connection
 pub fn handle_connection(edit connection: listener.Connection, map: Frozen<StreetMap>) {
   // A connection has one set of journeys, and each line that it reads is answered once, as written.
   claim Calls.new.calls.size <= 1
-  claim before Calls.answer(_, asked) {
-    Calls.answer.calls.size + 1 == listener.Connection.read_line.calls.size
+  claim never uses Calls.answer except [reply_to]
+  claim before reply_to(_, asked) {
+    reply_to.calls.size + 1 == listener.Connection.read_line.calls.size
       and last listener.Connection.read_line returned text
-      and last json.decode_strict<Request>(source) returned decoded
-      and source == text
-      and decoded == asked
+      and asked == text
   }
 
-  // That answer is sent before the next line is read. Nothing else is, until a line is bad.
+  // That answer is sent before the next line is read, and nothing else is.
   claim before listener.Connection.read_line(_, _) {
     listener.Connection.send.calls.size == listener.Connection.read_line.calls.size
   }
 
   claim before listener.Connection.send(_, bytes) {
-    json.decode_strict<Request> failed _
-      or (Calls.answer.calls.size == listener.Connection.send.calls.size + 1
-        and last Calls.answer returned reply
-        and bytes == reply.line().bytes)
+    reply_to.calls.size == listener.Connection.send.calls.size + 1
+      and last reply_to returned reply
+      and bytes == reply.line().bytes
   }
 
-  // It never hangs up on a good request. It only ends after a bad line, or a failure to read or
-  // send, and not before it has tried to reply to each line that it read.
+  // It only ends after a goodbye, or a failure to read or send, and not before it has tried to
+  // reply to each line that it read.
   claim if succeeds {
-    json.decode_strict<Request> failed _
+    last reply_to returned :goodbye(_)
   } else {
     listener.Connection.read_line failed _ or listener.Connection.send failed _
   }
@@ -56,19 +54,45 @@ pub fn handle_connection(edit connection: listener.Connection, map: Frozen<Stree
 
   var open_calls = Calls(map)
   loop {
-    invariant Calls.answer.calls.size == listener.Connection.read_line.calls.size
-    invariant listener.Connection.send.calls.size == Calls.answer.calls.size
+    invariant reply_to.calls.size == listener.Connection.read_line.calls.size
+    invariant listener.Connection.send.calls.size == reply_to.calls.size
 
     connection.mark_idle()  // A shutdown doesn't wait for a connection that is between requests.
-    line = connection.read_line(max_line_size)
-
-    // A bad line closes the connection, since the client may be speaking some other protocol.
-    request = json.decode_strict<Request>(line) catch e {
-      return connection.send(goodbye_line("bad request: {e}"))
-    }
-
-    connection.send(open_calls.answer(request).line())
+    reply = reply_to(edit open_calls, connection.read_line(max_line_size))
+    connection.send(reply.line())
+    if reply is :goodbye(_) { return }
   }
+}
+
+fn reply_to(edit open_calls: Calls, line: [u8]) -> Reply {
+  // A good request gets the journeys' answer. A bad line changes no journey, and is refused if it
+  // names one.
+  claim before json.decode_strict<Request>(source, _, _) { source == line }
+  claim before Calls.answer(_, asked) {
+    Calls.answer never called
+      and last json.decode_strict<Request> returned decoded
+      and decoded == asked
+  }
+
+  claim if json.decode_strict<Request> failed _ {
+    identical(open_calls, old open_calls)
+      and if journey_named_in(line) is some(name) {
+        result is :refused(Refused { journey, reason: :bad_request, detail: some(_) })
+          and journey == name
+      } else {
+        result is :goodbye(_)
+      }
+  } else {
+    last Calls.answer returned answer and result == answer and result is not :goodbye(_)
+  }
+
+  request = json.decode_strict<Request>(line) catch e {
+    // A client that names no journey may be speaking some other protocol.
+    journey = journey_named_in(line) else return :goodbye(Goodbye { reason: "bad request: {e}" })
+    return :refused(Refused { journey, reason: :bad_request, detail: e.public_message() })
+  }
+
+  open_calls.answer(request)
 }
 
 // The listener calls this whenever a connection ends, unless handle_connection returned normally.
@@ -81,7 +105,5 @@ pub fn send_goodbye(socket: net.Conn, reason: listener.EndReason) {
     :stopped(_) | :closed | :aborted => return
   }
 
-  _ = Net.write(socket, goodbye_line(explanation))
+  _ = Net.write(socket, Reply.goodbye(Goodbye { reason: explanation }).line())
 }
-
-fn goodbye_line(reason: Str) -> Text { Reply.goodbye(Goodbye { reason }).line() }
