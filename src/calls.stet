@@ -130,8 +130,8 @@ proof fn slider_moves_on(was: Journey, now: Journey, points: [Point]) {
   claim slides.last_place(map, now.points, was.confirmed)
     == slides.last_place(map, was.points, was.confirmed)
   claim route.is_legal(map, now.confirmed)
-  claim route.points_in(now.confirmed).is_prefix_of(journey.near_streets(map, now.points))
-  claim journey.near_streets(map, now.points).size - route.points_in(now.confirmed).size <= 256
+  claim route.points_in(now.confirmed).is_prefix_of(journey.kept_indexes(map, now.points))
+  claim journey.kept_indexes(map, now.points).size - route.points_in(now.confirmed).size <= 256
 
   journey.confirmed_is_sound(now)
   slides.later_points_move_nothing(map, was.points, points, was.confirmed)

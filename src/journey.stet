@@ -2,14 +2,14 @@
 // the journey is.
 import ./bills { Lead, Rival, are_billed, are_unbeaten, bill }
 import ./geometry { Point }
-import ./prices { last_near_streets, stands }
+import ./prices { last_kept, stands }
 import ./route { MaxSkips, Step, is_legal, longest_row, points_in }
 import ./standing
 import ./streets { StreetMap }
 import ./trail { Backlog }
 import ./viterbi {
   Ending, Round, Survivor, are_held, are_sound, best_steps, carries_on, disagree_at_once,
-  has_ending, is_leg, is_stray, keeps_all, play_round,
+  has_ending, is_leg, is_off_streets, keeps_all, play_round,
 }
 
 // It would take a century of matching to reach this limit, which is that of a list.
@@ -33,7 +33,7 @@ pub type Journey {
   claim are_legal(@map.value, @max_skips, @confirmed, @survivors)
   // Each of them matches or skips every point that's near a street, once and in order.
   claim every survivor in @survivors {
-    points_in(@confirmed + survivor.steps()) == near_streets(@map.value, @points)
+    points_in(@confirmed + survivor.steps()) == kept_indexes(@map.value, @points)
   }
   // Nothing that they all agree on is held back.
   claim disagree_at_once(@survivors)
@@ -48,32 +48,32 @@ pub type Journey {
     or are_unbeaten(
       @map.value,
       @points,
-      near_streets(@map.value, @points),
+      kept_indexes(@map.value, @points),
       @max_skips,
       @survivors,
       @lead,
     )
   // A stray is never remembered, and nothing but its age makes another point forgotten.
-  claim @recent == last_near_streets(@map.value, @points)
+  claim @recent == last_kept(@map.value, @points)
   // The state depends on nothing but the map, the limit on skips and the sequence of points.
   claim @point_count == @points.size
   claim replay(@map.value, @max_skips, @points)
     == Replay { backlog: @backlog, survivors: @survivors, confirmed: @confirmed }
 
 // The indexes of the points that aren't strays.
-pub spec fn near_streets(map: StreetMap, points: [Point]) -> [Int] {
+pub spec fn kept_indexes(map: StreetMap, points: [Point]) -> [Int] {
   claim every index in result { 0 <= index < points.size }
 
   point = points.last() else return []
-  before = near_streets(map, points[..points.size - 1])
-  if is_stray(map, point) { before } else { before + [points.size - 1] }
+  before = kept_indexes(map, points[..points.size - 1])
+  if is_off_streets(map, point) { before } else { before + [points.size - 1] }
 }
 
 // The indexes of the strays, from the point at `first` on.
 pub spec fn strays_among(map: StreetMap, points: [Point], first: Int) -> [Int] {
   if points.size <= max(first, 0) { return [] }
   before = strays_among(map, points[..points.size - 1], first)
-  if is_stray(map, points[points.size - 1]) { before + [points.size - 1] } else { before }
+  if is_off_streets(map, points[points.size - 1]) { before + [points.size - 1] } else { before }
 }
 
 pub proof fn strays_in_parts(map: StreetMap, earlier: [Point], later: [Point], first: Int) {
@@ -116,7 +116,7 @@ pub proof fn splitting_changes_nothing(a: Journey, b: Journey) {
 // Every drive of the final route is plausible, and unless the limit has dropped a possibility, no
 // route that accounts for the same points, within the same limit on skips, costs less.
 pub proof fn final_route_is_cheapest(journey: Journey, rival: [Step]) {
-  require points_in(rival) == near_streets(journey.map.value, journey.points)
+  require points_in(rival) == kept_indexes(journey.map.value, journey.points)
   require longest_row(rival) <= journey.max_skips
   claim bill(journey.map.value, journey.points, journey.confirmed + journey.provisional())
       is some(ours)
@@ -178,19 +178,20 @@ fn Journey.add_point(edit self, point: Point, edit progress: Progress) {
   claim (old progress.confirmed).is_prefix_of(progress.confirmed)
   claim @confirmed == old @confirmed + progress.confirmed[(old progress.confirmed).size..]
   claim progress.strays
-    == old progress.strays + if is_stray(@map.value, point) { [old @point_count] } else { [] }
+    == old progress.strays + if is_off_streets(@map.value, point) { [old @point_count] } else { [] }
 
   // A possibility is only dropped if the best route would have over 256 provisional steps.
   claim @has_lost_rival == old @has_lost_rival
     or @confirmed.size - (old @confirmed).size + best_steps(@survivors).size > 256
 
-  spec indexes = near_streets(@map.value, @points)
+  spec indexes = kept_indexes(@map.value, @points)
   proof bills.new_point_changes_no_bill(
     @map.value, @points, point, indexes, @max_skips, @confirmed, @survivors, @lead,
   )
   index = @point_count
   is_standing = standing.is_standing(@recent, point)
-  prove is_stray(@map.value, point) or is_standing == stands(@map.value, @points + [point], index)
+  prove is_off_streets(@map.value, point)
+    or is_standing == stands(@map.value, @points + [point], index)
   outcome = play_round(@map.value, @backlog, @survivors, @max_skips, point, is_standing, index)
   @point_count = PointCount.of(index + 1) else too_many_points()
   @points = proof_only(@points + [point])
@@ -221,7 +222,7 @@ pub fn too_many_points() -> never { panic("a journey has too many points") }
 pub fn Journey.provisional(self) -> List<Step> {
   claim is_legal(@map.value, @confirmed + result)
   claim longest_row(@confirmed + result) <= @max_skips
-  claim points_in(@confirmed + result) == near_streets(@map.value, @points)
+  claim points_in(@confirmed + result) == kept_indexes(@map.value, @points)
   claim result == @unconfirmed() and result.size <= 256
   claim never panics
   claim terminates
@@ -235,7 +236,7 @@ pub spec fn Journey.unconfirmed(self) -> [Step] { best_steps(@survivors) }
 // What's confirmed is a legal route by itself, and accounts for all but the last 256 points at
 // most.
 pub proof fn confirmed_is_sound(journey: Journey) {
-  spec indexes = near_streets(journey.map.value, journey.points)
+  spec indexes = kept_indexes(journey.map.value, journey.points)
   claim is_legal(journey.map.value, journey.confirmed)
   claim points_in(journey.confirmed).is_prefix_of(indexes)
   claim every index in points_in(journey.confirmed) { 0 <= index < journey.points.size }

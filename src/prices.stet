@@ -3,17 +3,17 @@
 import ./geometry { Point }
 import ./route { Step }
 import ./streets { Spot, SpotId, StreetMap }
-import ./viterbi { Ending, Round, Survivor, is_one_skip_on, is_stray }
+import ./viterbi { Ending, Round, Survivor, is_one_skip_on, is_off_streets }
 
 // Whether the point at `index` is standing, given all of its journey's points.
 pub spec fn stands(map: StreetMap, points: [Point], index: Int) -> Bool {
   opaque
   point = points.get(index) else return false
-  any earlier in last_near_streets(map, points[..index]) { shows_standing(earlier, point) }
+  any earlier in last_kept(map, points[..index]) { shows_standing(earlier, point) }
 }
 
-pub spec fn last_near_streets(map: StreetMap, points: [Point]) -> [Point] {
-  near = points.filter(point => not is_stray(map, point))
+pub spec fn last_kept(map: StreetMap, points: [Point]) -> [Point] {
+  near = points.filter(point => not is_off_streets(map, point))
   near[max(near.size - 60, 0)..]
 }
 

@@ -43,7 +43,7 @@ pub proof fn route_is_sound(open: OpenJourney, told: [RouteStep], rest: [RouteSt
     }
   }
 
-  claim listed_points(told + rest) == near_streets(journey.map.value, journey.points)
+  claim listed_points(told + rest) == kept_indexes(journey.map.value, journey.points)
 
   steps = journey.confirmed + journey.unconfirmed()
   legal_is_joined_up(journey.map.value, steps, told + rest)

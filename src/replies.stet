@@ -3,7 +3,7 @@ part promises, positions
 
 import ./calls { OpenJourney }
 import ./geometry { Point, Position, are_in_order }
-import ./journey { Journey, near_streets, strays_among }
+import ./journey { Journey, kept_indexes, strays_among }
 import ./protocol { Block, Match, Open, Points, Refusal, Reply, RouteStep, Skip, Update }
 import ./route { Step, is_legal, points_in }
 import ./slides { Course, course_of, is_placed, last_place }

@@ -1,14 +1,14 @@
 // Slides a precise journey's matches from their spots toward their readings. It only follows the
 // matcher's steps, so it can't affect a route.
 import ./geometry { Point, Position }
-import ./journey { Journey, near_streets, strays_among }
+import ./journey { Journey, kept_indexes, strays_among }
 import ./places { nearest_place }
 import ./protocol { Match, RouteStep }
 import ./replies { are_placed, resembles }
 import ./route { Step, is_legal, points_in }
 import ./slides { are_known, last_place }
 import ./streets { StreetMap }
-import ./viterbi { is_stray }
+import ./viterbi { is_off_streets }
 
 // What it takes to carry on from partway along a route.
 pub data Slider {
@@ -18,7 +18,7 @@ pub data Slider {
 
 // Whether this is the slider for what follows the `passed` steps, in a journey with these points.
 pub spec fn Slider.is_after(self, map: StreetMap, points: [Point], passed: [Step]) -> Bool {
-  readings = near_readings(map, points)
+  readings = kept_readings(map, points)
   used = points_in(passed).size
   used <= readings.size
     and @readings == readings[used..]
@@ -26,15 +26,19 @@ pub spec fn Slider.is_after(self, map: StreetMap, points: [Point], passed: [Step
 }
 
 // The positions of the points that aren't strays.
-pub spec fn near_readings(map: StreetMap, points: [Point]) -> [Position] {
-  claim result.size == near_streets(map, points).size
-  claim every i, index in near_streets(map, points) {
+pub spec fn kept_readings(map: StreetMap, points: [Point]) -> [Position] {
+  claim result.size == kept_indexes(map, points).size
+  claim every i, index in kept_indexes(map, points) {
     0 <= index < points.size and points[index].position() == result[i]
   }
 
   point = points.last() else return []
-  before = near_readings(map, points[..points.size - 1])
-  if not is_stray(map, point) and point.position() is some(at) { before + [at] } else { before }
+  before = kept_readings(map, points[..points.size - 1])
+  if not is_off_streets(map, point) and point.position() is some(at) {
+    before + [at]
+  } else {
+    before
+  }
 }
 
 // `strays` has indexes in the whole journey, where the first of these points is at `first`. `was`
@@ -53,15 +57,15 @@ pub fn Slider.remember(
   claim never panics
   claim @earliest == old @earliest
   claim (old @readings).is_prefix_of(@readings)
-  claim near_readings(map, earlier + points)
-    == near_readings(map, earlier) + @readings[(old @readings).size..]
+  claim kept_readings(map, earlier + points)
+    == kept_readings(map, earlier) + @readings[(old @readings).size..]
 
   proof strays_are_listed(map, earlier + points, first)
   left_out = Set.of(strays)
   for i, point in points {
     invariant (old @readings).is_prefix_of(@readings)
 
-    prove left_out.has(first + i) == is_stray(map, point)
+    prove left_out.has(first + i) == is_off_streets(map, point)
     if left_out.has(first + i) { continue }
     @readings.push(point.position() else panic("a point off the map isn't a stray"))
   }
@@ -70,7 +74,7 @@ pub fn Slider.remember(
 proof fn strays_are_listed(map: StreetMap, points: [Point], first: Size) {
   claim every index: Int {
     strays_among(map, points, first).has(index)
-      == (first <= index < points.size and is_stray(map, points[index]))
+      == (first <= index < points.size and is_off_streets(map, points[index]))
   }
 
   if points.size > 0 { strays_are_listed(map, points[..points.size - 1], first) }
@@ -88,7 +92,7 @@ pub fn Slider.slide(
 ) -> Slider {
   proved require @is_after(map, points, passed), resembles(map, steps, shown)
   proved require is_legal(map, passed + steps),
-    points_in(passed + steps).is_prefix_of(near_streets(map, points))
+    points_in(passed + steps).is_prefix_of(kept_indexes(map, points))
   claim never panics
   claim resembles(map, steps, shown) and are_placed(map, points, passed, steps, shown)
   claim result.is_after(map, points, passed + steps)
@@ -123,13 +127,13 @@ pub fn Slider.slide(
 // The step at `i` has its own reading next in line, and if it's a match, there's a place for it.
 proof fn step_is_ready(map: StreetMap, points: [Point], passed: [Step], steps: [Step], i: Size) {
   require i < steps.size, is_legal(map, passed + steps)
-  require points_in(passed + steps).is_prefix_of(near_streets(map, points))
+  require points_in(passed + steps).is_prefix_of(kept_indexes(map, points))
 
   spec next = points_in(passed).size + points_in(steps[..i]).size
   claim if steps[i] is :matched(index, _) | :skipped(index) {
     index < points.size
-      and next < near_readings(map, points).size
-      and points[index].position() == near_readings(map, points)[next]
+      and next < kept_readings(map, points).size
+      and points[index].position() == kept_readings(map, points)[next]
   }
 
   claim if steps[i] is :matched(index, id) {
@@ -146,6 +150,6 @@ proof fn step_is_ready(map: StreetMap, points: [Point], passed: [Step], steps: [
   route.start_is_legal(map, so_far, steps[i + 1..])
   route.points_in_parts(so_far, steps[i + 1..])
   route.points_in_parts(passed, steps[..i + 1])
-  prove near_readings(map, points).size == near_streets(map, points).size
+  prove kept_readings(map, points).size == kept_indexes(map, points).size
   slides.match_has_place(map, points, so_far)
 }

@@ -57,7 +57,7 @@ pub fn play_round(
   }
 
   claim if result is some(round) { disagree_at_once(round.survivors) }
-  claim (result is none) == is_stray(map, point)
+  claim (result is none) == is_off_streets(map, point)
 
   // Only the limit on provisional steps ends a possibility, and the best route keeps within it.
   claim if result is some(round) {
@@ -106,7 +106,7 @@ pub spec fn is_held(map: StreetMap, backlog: Backlog, survivor: Survivor) -> Boo
     and last_spot(backlog.from, survivor.trail.choices) == survivor.ending.latest?.spot
 }
 
-pub spec fn is_stray(map: StreetMap, point: Point) -> Bool {
+pub spec fn is_off_streets(map: StreetMap, point: Point) -> Bool {
   point.position() is none or not map.has_spot_near(point.x, point.y, 50)
 }
 
@@ -229,7 +229,7 @@ fn next_survivors(
   proved require are_sound(map, max_skips, survivors)
   proved require are_held(map, backlog, survivors), backlog.points.size <= 256
   claim never panics
-  claim result.is_empty() == is_stray(map, point)
+  claim result.is_empty() == is_off_streets(map, point)
   claim result.is_empty()
     or (covers(map, result, point) and has_skips(survivors, max_skips, result, 0))
   claim every survivor in result {
@@ -318,7 +318,7 @@ fn match_point(
   proved require are_sound(map, 3, survivors)
   proved require are_held(map, backlog, survivors), backlog.points.size <= 256
   claim never panics
-  claim result.is_empty() == is_stray(map, point)
+  claim result.is_empty() == is_off_streets(map, point)
   claim result.is_empty() or covers(map, result, point)
   claim every survivor in result {
     is_in_bounds(map, 0, survivor)
