@@ -839,3 +839,48 @@ test "a bad line that isn't a request for a journey gets a goodbye" with scenari
     expect reply.is_closed()
   })
 }
+
+// Returns a new journey's strays, and the outline of its final route.
+fn outcome_for(
+  points: List<Point>,
+  max_skips: MaxSkips = 0,
+  precise: Bool = false,
+) -> (List<Size>, Text) {
+  open_journey("a", "van", max_skips, precise)
+  update = update_for("a", "van", points)
+  steps = update.confirmed + rest_of("a", "van")
+  expect steps == route_for(points, max_skips, precise)
+  (update.strays, outline(points, steps))
+}
+
+const short_drive: List<Point> = track([(0, 25, 0), (1, 35, 0), (2, 45, 0)])
+
+test "points that are sent twice are strays, unless their time is the last one's" with scenarios {
+  with_server(() => {
+    expect outcome_for(short_drive + short_drive + reading(3, 55, 0), each(0, 3))
+      == ([3, 4], "{harbor}; 0; 1; 2; 5; 6")
+  })
+}
+
+test "a resent point has the same time and position, at any accuracy" with scenarios {
+  with_server(() => {
+    expect outcome_for(short_drive + rated(1, 35, 0, 20)) == ([3], "{harbor}; 0; 1; 2")
+    for other in [reading(1, 36, 0), reading(1, 35, 1)] {
+      expect outcome_for(short_drive + other)
+        == ([], "{harbor}; 0; 1; 2; BREAK; {harbor}; 3 at 35,0")
+    }
+
+    expect outcome_for(short_drive + reading(0, 35, 0))
+      == ([], "{harbor}; 0; 1; 2; BREAK; {harbor}; 3")
+  })
+}
+
+test "only the last 60 points that weren't strays are known when they're resent" with scenarios {
+  first = reading(0, 25, 0)
+  with_server(() => {
+    (strays, whole) = outcome_for(first + each_second(1, 59, 35, 0) + first + first)
+    expect strays == [60, 61] and not whole.contains("BREAK")
+    (no_strays, broken) = outcome_for(first + each_second(1, 60, 35, 0) + first)
+    expect no_strays.is_empty() and broken.ends_with("60; BREAK; {harbor}; 61")
+  })
+}
