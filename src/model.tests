@@ -16,11 +16,21 @@ data Block { from: (GridLine, GridLine), to: (GridLine, GridLine), is_one_way: B
 // minutes.
 type Blocks = List<Block> where it.size <= 40
 
-// A reading's time is relative to the one before. It may go backward, or be off the map.
+// A reading's time is relative to the one before. It may go backward, or be off the map. It may be
+// followed by a copy of the point that's `resends` before it.
 type Seconds = Int where -1 <= it <= 12
 type Meters = Int where -70 <= it <= 250
 type Accuracy = Int where -2 <= it <= 60
-data Reading { after: Seconds, x: Meters, y: Meters, accuracy: Accuracy?, ends_message: Bool }
+type PointsBack = Int where 0 <= it <= 5
+
+data Reading {
+  after: Seconds,
+  x: Meters,
+  y: Meters,
+  accuracy: Accuracy?,
+  resends: PointsBack?,
+  ends_message: Bool,
+}
 
 fn map_of(blocks: [Block]) -> Frozen<StreetMap> {
   real_blocks = blocks.filter(block => block.from != block.to)
@@ -32,12 +42,16 @@ fn map_of(blocks: [Block]) -> Frozen<StreetMap> {
 }
 
 fn points_of(readings: [Reading]) -> List<Point> {
-  List.filled_by(readings.size, i => Point {
-    t: readings[..=i].sum(reading => Int(reading.after)),
-    x: readings[i].x,
-    y: readings[i].y,
-    accuracy: readings[i].accuracy,
-  })
+  var points = List<Point>(), t = 0
+  for reading in readings {
+    t += reading.after
+    points.push(Point { t, x: reading.x, y: reading.y, accuracy: reading.accuracy })
+    if reading.resends is some(back) and back < points.size {
+      points.push(points[points.size - 1 - back])
+    }
+  }
+
+  points
 }
 
 fn squared_distance(position: Position, x: Int, y: Int) -> Int {
@@ -63,6 +77,18 @@ fn drive_cost(map: StreetMap, from: Spot, to: Spot, between: Int?, seconds: Int)
 
 fn is_near(spot: Spot, point: Point) -> Bool {
   squared_distance(spot.position, point.x, point.y) <= 50 * 50
+}
+
+// The indexes of the points that aren't strays.
+fn kept_indexes(map: StreetMap, points: [Point]) -> List<Size> {
+  var kept = List<Size>()
+  for i, point in points {
+    recent = kept.last_items(60).map(j => (points[j].t, points[j].x, points[j].y))
+    is_resent = recent.has((point.t, point.x, point.y)) and point.t < recent[recent.size - 1].0
+    if not is_resent and map.spots.any(spot => is_near(spot, point)) { kept.push(i) }
+  }
+
+  kept
 }
 
 fn closeness(spot: Spot, point: Point) -> Int {
@@ -103,7 +129,7 @@ fn lowest_cost(map: StreetMap, points: [Point], max_skips: Int) -> Int {
   lengths = map.lanes.map(lane => u32(lane.length))
   from_lane = map.lanes.map(lane => network.shortest_paths([lane.end], lengths))
 
-  kept = points.filter(point => map.spots.any(spot => is_near(spot, point)))
+  kept = kept_indexes(map, points).map(i => points[i])
   var ends = List<List<(Spot, Int)>>()  // the lowest cost of getting to each point's spots
   var finals: List<Int> = if kept.size <= max_skips { [2_000 * kept.size] } else { [] }
   for i, point in kept {
@@ -195,8 +221,8 @@ test "confirming early loses nothing: the final route is the cheapest of all" (
 }
 
 // Readings that are drawn from the whole map seldom stand. These wander around one place in town,
-// at anything from four a second to one in five seconds, with a few strays and earlier times.
-// Half of the stops have an accuracy for each point.
+// at anything from four a second to one in five seconds, with a few strays, resends and earlier
+// times. Half of the stops have an accuracy for each point.
 test "a stop is priced as the model prices it" (seed: u16, max_skips: MaxSkips) {
   map = Frozen.of(StreetMap(town.all_streets))
   var rng = random.new(seed), points = List<Point>(), clock = -50  // in quarter seconds
@@ -209,6 +235,7 @@ test "a stop is priced as the model prices it" (seed: u16, max_skips: MaxSkips) 
     north = if rng.chance(0.05) { 2_000 } else { rng.between(-spread, spread) }
     accuracy: Int? = if has_accuracy { rng.between(-2, 60) } else { none }
     points.push(Point { t: clock / 4, x: x + rng.between(-spread, spread), y: y + north, accuracy })
+    if rng.chance(0.1) { points.push(points[rng.below(points.size)]) }
   }
 
   (steps, _) = run(map, [points], max_skips)
@@ -251,7 +278,7 @@ test "a drive is chosen over a break until it costs more than 10,000" {
   }
 }
 
-test "each point is matched or skipped once and in order, unless no street is near it" (
+test "each point is matched or skipped once and in order, unless it's a stray" (
   blocks: Blocks,
   readings: List<Reading>,
   max_skips: MaxSkips,
@@ -260,7 +287,8 @@ test "each point is matched or skipped once and in order, unless no street is ne
   points = points_of(readings)
   (steps, strays) = run(map, [points], max_skips)
   indexes = List.filled_by(points.size, i => Size(i))
-  expect strays == indexes.filter(i => not map.spots.any(spot => is_near(spot, points[i])))
+  kept = kept_indexes(map.value, points)
+  expect strays == indexes.filter(i => not kept.has(i))
   expect steps.filter_map(step => if step is :matched(i, _) | :skipped(i) { i } else { none })
     == indexes.filter(i => not strays.has(i))
 
@@ -281,7 +309,7 @@ test "how the points are split changes nothing" (
   var messages: List<List<Point>> = [[]]
   for i, point in points {
     messages[messages.size - 1].push(point)
-    if readings[i].ends_message { messages.push([]) }
+    if readings[i % readings.size].ends_message { messages.push([]) }
   }
 
   expect run(map, messages, max_skips) == run(map, [points], max_skips)
