@@ -20,6 +20,8 @@ None.
     those that rule 8 allows, it's the nearest to my reading, and in a tie the first on the block.
 12. `precise` changes nothing but the `at` of my matches. Without it, each match is at its spot.
 13. A refused request changes no journey, and my connection carries on.
+14. A stray of any kind changes nothing in my route but the numbers of later points, however I split
+    my messages.
 
 ## Other rules
 - When the provisional route would pass 256 steps, the possibilities that disagree with its oldest
@@ -29,7 +31,9 @@ None.
 - A vehicle that turns around in mid-block and leaves the block before its next point is judged as
   if it had driven to the far end. That can invent blocks or, at high speed, cause a break.
 - Matching a point whose time is earlier than the last matched point's takes a break. Equal times
-  are fine. A stray's time is ignored, and a skipped point's only matters for standing.
+  are fine. A stray's time is ignored, and a skipped point's only matters for standing and resends.
+- A skipped point counts among the last 60, so a copy of it can be a stray. If it's the last of
+  them, its time is the one that a resent point's has to be earlier than.
 - A stray doesn't break the route by itself. The drive is judged between the matches around it.
 - A wild reading that lands near some other street is matched there, with a detour or breaks, unless
   the journey may skip it and that's cheaper.

@@ -36,8 +36,8 @@ reply before you send more, but keep reading while you do.
 | `finish` | `journey` | `finished`, whose `confirmed` is the rest of the route |
 
 A point has a time `t` in whole seconds, and `x` and `y` in whole meters east and north. It may have
-an `accuracy` too. A journey's points are numbered from 0. `strays` lists those that have no street
-nearby, which are left out.
+an `accuracy` too. A journey's points are numbered from 0. `strays` lists those that are left out,
+as "Strays" below describes.
 
 A route is a list of steps. Add each reply's `confirmed` steps to those that you have. The
 `provisional` ones come after them, and each update replaces the last one's.
@@ -73,6 +73,16 @@ or `finish`, but is wrong in some other way. It comes ahead of the other reasons
 Any other line that isn't a request gets a `goodbye` with a `reason`, and the connection closes. One
 that repeats a field, or nests too deeply to read, may get either reply. A line may have 64 KiB, a
 name 64 bytes, and a connection 100 open journeys.
+
+### Strays
+
+A stray gets a number, and changes nothing else in its journey. A point is a stray if:
+
+- It has no street nearby, which means no spot within 50 meters.
+- It's resent. That is, it has the `t`, `x` and `y` of one of its journey's last 60 points that
+  weren't strays, and its time is earlier than that of the last of those. Its `accuracy` makes no
+  difference to that. So a copy of the latest point isn't a stray, and a resend of more than 60
+  points can still make a break.
 
 ### Precise matches
 
@@ -215,9 +225,9 @@ src/replies.stet, src/promises.stet and src/positions.stet):
 - In the whole route, confirmed and provisional, each block starts where the one before ended,
   unless there's a break. Each is a block of the street that it names, and none goes against a
   one-way street.
-- That route matches or skips each point that's within 50 meters of a spot, once, in order and by
-  its own number. Each other point is listed as a stray, in the reply to the message that brought
-  it. So is any with a coordinate beyond 1,000 km, where maps end.
+- That route matches or skips each point that isn't a stray, once, in order and by its own number.
+  Each stray is listed in the reply to the message that brought it. The strays are just those under
+  "Strays", and any point with a coordinate beyond 1,000 km, where maps end.
 - It never has more skips without a match between them than the `open` allowed. Each skip comes
   straight after a match or a skip, or begins the route.
 - The same points, `max_skips` and `precise` give the same confirmed and provisional steps, however
@@ -239,6 +249,7 @@ These are proved of the matcher, whose steps those replies show (src/journey.ste
 src/viterbi.stet):
 
 - The steps that are confirmed are exactly those that all of the surviving routes begin with.
+- A stray leaves the surviving routes, their costs and the last 60 points as they were.
 - After a point that isn't a stray, a route survives for each spot near it, and so does each earlier
   route that may skip it. Only the limit in the next rule drops any of those.
 - At most 256 steps are provisional. The best route's older steps are confirmed even if it's tied
@@ -267,6 +278,8 @@ and they assume that those parts return.
 These are only tested:
 
 - That spots are evenly spread and never on a junction, and that the town's streets join up.
+- That strays only renumber the rest of a route, since a point's number affects nothing else
+  (src/strays.tests).
 - That a drive wins a tie with a break. Nothing fixes which of two other equally cheap routes wins,
   except that it's the same each time.
 - How good routes are. On made-up trips with 10 meters of noise and a point every 1 or 3 seconds,

@@ -2,14 +2,15 @@
 // the journey is.
 import ./bills { Lead, Rival, are_billed, are_unbeaten, bill }
 import ./geometry { Point }
-import ./prices { last_kept, stands }
+import ./prices { stands }
 import ./route { MaxSkips, Step, is_legal, longest_row, points_in }
 import ./standing
+import ./strays { is_ignored, is_stray, last_kept }
 import ./streets { StreetMap }
 import ./trail { Backlog }
 import ./viterbi {
   Ending, Round, Survivor, are_held, are_sound, best_steps, carries_on, disagree_at_once,
-  has_ending, is_leg, is_off_streets, keeps_all, play_round,
+  has_ending, is_leg, keeps_all, play_round,
 }
 
 // It would take a century of matching to reach this limit, which is that of a list.
@@ -20,7 +21,7 @@ pub type Journey {
   pub readonly max_skips: MaxSkips,
   backlog: Backlog = Backlog {},
   survivors: List<Survivor> = [Survivor {}],
-  recent: List<Point> = [],  // the points that can make the next one stand
+  recent: List<Point> = [],  // the points that can make the next one stand, or show it to be resent
   pub readonly point_count: PointCount = 0,
   pub readonly points: ProofOnly<List<Point>> = proof_only([]),    // all that were added
   pub readonly confirmed: ProofOnly<List<Step>> = proof_only([]),  // all that was handed out
@@ -66,14 +67,15 @@ pub spec fn kept_indexes(map: StreetMap, points: [Point]) -> [Int] {
 
   point = points.last() else return []
   before = kept_indexes(map, points[..points.size - 1])
-  if is_off_streets(map, point) { before } else { before + [points.size - 1] }
+  if is_stray(map, points[..points.size - 1], point) { before } else { before + [points.size - 1] }
 }
 
 // The indexes of the strays, from the point at `first` on.
 pub spec fn strays_among(map: StreetMap, points: [Point], first: Int) -> [Int] {
   if points.size <= max(first, 0) { return [] }
-  before = strays_among(map, points[..points.size - 1], first)
-  if is_off_streets(map, points[points.size - 1]) { before + [points.size - 1] } else { before }
+  last = points.size - 1
+  before = strays_among(map, points[..last], first)
+  if is_stray(map, points[..last], points[last]) { before + [last] } else { before }
 }
 
 pub proof fn strays_in_parts(map: StreetMap, earlier: [Point], later: [Point], first: Int) {
@@ -92,6 +94,7 @@ spec fn replay(map: StreetMap, max_skips: MaxSkips, points: [Point]) -> Replay {
   point = points.last()
     else return Replay { backlog: Backlog {}, survivors: [Survivor {}], confirmed: [] }
   before = replay(map, max_skips, points[..points.size - 1])
+  if is_stray(map, points[..points.size - 1], point) { return before }
   can_play = are_sound(map, max_skips, before.survivors)
     and are_held(map, before.backlog, before.survivors)
     and before.backlog.points.size <= 256
@@ -142,7 +145,7 @@ spec fn are_legal(
 // What some points added to a journey's answer.
 pub data Progress {
   confirmed: List<Step> = [],  // These follow the steps that were confirmed before.
-  strays: List<Size> = [],     // the indexes of the points that have no street nearby
+  strays: List<Size> = [],     // the indexes of the points that are left out
 }
 
 pub fn Journey.new(take map: Frozen<StreetMap>, max_skips: MaxSkips = 0) -> Journey {
@@ -178,7 +181,16 @@ fn Journey.add_point(edit self, point: Point, edit progress: Progress) {
   claim (old progress.confirmed).is_prefix_of(progress.confirmed)
   claim @confirmed == old @confirmed + progress.confirmed[(old progress.confirmed).size..]
   claim progress.strays
-    == old progress.strays + if is_off_streets(@map.value, point) { [old @point_count] } else { [] }
+    == old progress.strays
+      + if is_stray(@map.value, old @points, point) { [old @point_count] } else { [] }
+
+  // A stray changes nothing but the count of points.
+  claim if is_stray(@map.value, old @points, point) {
+    @backlog == old @backlog
+      and @survivors == old @survivors
+      and @recent == old @recent
+      and @confirmed == old @confirmed
+  }
 
   // A possibility is only dropped if the best route would have over 256 provisional steps.
   claim @has_lost_rival == old @has_lost_rival
@@ -190,9 +202,14 @@ fn Journey.add_point(edit self, point: Point, edit progress: Progress) {
   )
   index = @point_count
   is_standing = standing.is_standing(@recent, point)
-  prove is_off_streets(@map.value, point)
+  prove is_stray(@map.value, @points, point)
     or is_standing == stands(@map.value, @points + [point], index)
-  outcome = play_round(@map.value, @backlog, @survivors, @max_skips, point, is_standing, index)
+  outcome = if is_ignored(@recent, point) {
+    none
+  } else {
+    play_round(@map.value, @backlog, @survivors, @max_skips, point, is_standing, index)
+  }
+
   @point_count = PointCount.of(index + 1) else too_many_points()
   @points = proof_only(@points + [point])
   round = take outcome else return progress.strays.push(index)

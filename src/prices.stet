@@ -2,19 +2,15 @@
 // scoring.stet's constants, or one slip would change both.
 import ./geometry { Point }
 import ./route { Step }
+import ./strays { last_kept }
 import ./streets { Spot, SpotId, StreetMap }
-import ./viterbi { Ending, Round, Survivor, is_one_skip_on, is_off_streets }
+import ./viterbi { Ending, Round, Survivor, is_one_skip_on }
 
 // Whether the point at `index` is standing, given all of its journey's points.
 pub spec fn stands(map: StreetMap, points: [Point], index: Int) -> Bool {
   opaque
   point = points.get(index) else return false
   any earlier in last_kept(map, points[..index]) { shows_standing(earlier, point) }
-}
-
-pub spec fn last_kept(map: StreetMap, points: [Point]) -> [Point] {
-  near = points.filter(point => not is_off_streets(map, point))
-  near[max(near.size - 60, 0)..]
 }
 
 pub spec fn shows_standing(earlier: Point, point: Point) -> Bool {

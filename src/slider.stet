@@ -7,8 +7,8 @@ import ./protocol { Match, RouteStep }
 import ./replies { are_placed, resembles }
 import ./route { Step, is_legal, points_in }
 import ./slides { are_known, last_place }
+import ./strays { is_stray }
 import ./streets { StreetMap }
-import ./viterbi { is_off_streets }
 
 // What it takes to carry on from partway along a route.
 pub data Slider {
@@ -34,7 +34,7 @@ pub spec fn kept_readings(map: StreetMap, points: [Point]) -> [Position] {
 
   point = points.last() else return []
   before = kept_readings(map, points[..points.size - 1])
-  if not is_off_streets(map, point) and point.position() is some(at) {
+  if not is_stray(map, points[..points.size - 1], point) and point.position() is some(at) {
     before + [at]
   } else {
     before
@@ -65,7 +65,7 @@ pub fn Slider.remember(
   for i, point in points {
     invariant (old @readings).is_prefix_of(@readings)
 
-    prove left_out.has(first + i) == is_off_streets(map, point)
+    prove left_out.has(first + i) == is_stray(map, earlier + points[..i], point)
     if left_out.has(first + i) { continue }
     @readings.push(point.position() else panic("a point off the map isn't a stray"))
   }
@@ -74,7 +74,7 @@ pub fn Slider.remember(
 proof fn strays_are_listed(map: StreetMap, points: [Point], first: Size) {
   claim every index: Int {
     strays_among(map, points, first).has(index)
-      == (first <= index < points.size and is_off_streets(map, points[index]))
+      == (first <= index < points.size and is_stray(map, points[..index], points[index]))
   }
 
   if points.size > 0 { strays_are_listed(map, points[..points.size - 1], first) }

@@ -54,7 +54,8 @@ fn play_the_demo(port: net.Port) {
   trip.add_wild_reading(map)
   middle = trip.points.size / 2
   wild = trip.points[middle]
-  van = Track { name: "van", points: trip.points + [wild], max_skips: 1 }
+  again = Point { ..wild, t: wild.t + 1 }  // An exact copy would be a stray.
+  van = Track { name: "van", points: trip.points + [again], max_skips: 1 }
   _ = client.play(edit connection, [van], line => lines.push(line))
   skips = [middle, trip.points.size].map(i => "van skipped point {i}, at ({wild.x}, {wild.y})")
   if lines.filter(line => line.contains("skipped")) != skips { panic("wrong skips: {lines}") }
