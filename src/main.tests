@@ -884,3 +884,29 @@ test "only the last 60 points that weren't strays are known when they're resent"
     expect no_strays.is_empty() and broken.ends_with("60; BREAK; {harbor}; 61")
   })
 }
+
+fn walk_with_jump(accuracy: Int) -> List<Point> {
+  track([(0, 0, 15), (10, 0, 25)]) + rated(20, 0, 225, accuracy) + track([(30, 0, 45), (40, 0, 55)])
+}
+
+test "a point with an accuracy of over 100 is a stray" with scenarios {
+  max_skips: MaxSkips = each(0, 3)
+  with_server(() => {
+    for accuracy in [101, 5_000, Int.max_value()] {
+      expect outcome_for(walk_with_jump(accuracy), max_skips)
+        == ([2], "West Street 0,0 to 0,110; 0; 1; 3; 4")
+    }
+
+    (strays, believed) = outcome_for(walk_with_jump(100), max_skips)
+    expect strays.is_empty() and believed.contains("; 2; ")
+  })
+}
+
+test "a precise journey's matches slide to their own readings, past every kind of stray"
+    with scenarios {
+  points = walk[..2] + walk[..1] + rated(2, 90, 0, 101) + track([(3, 29, 0), (4, 38, 1)])
+  with_server(() => {
+    expect outcome_for(points, precise: true)
+      == ([2, 3], "{harbor}; 0 at 21,0; 1 at 23,0; 4; 5 at 38,0")
+  })
+}
