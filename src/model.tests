@@ -20,7 +20,7 @@ type Blocks = List<Block> where it.size <= 40
 // followed by a copy of the point that's `resends` before it.
 type Seconds = Int where -1 <= it <= 12
 type Meters = Int where -70 <= it <= 250
-type Accuracy = Int where -2 <= it <= 60
+type Accuracy = Int where -2 <= it <= 110
 type PointsBack = Int where 0 <= it <= 5
 
 data Reading {
@@ -85,7 +85,9 @@ fn kept_indexes(map: StreetMap, points: [Point]) -> List<Size> {
   for i, point in points {
     recent = kept.last_items(60).map(j => (points[j].t, points[j].x, points[j].y))
     is_resent = recent.has((point.t, point.x, point.y)) and point.t < recent[recent.size - 1].0
-    if not is_resent and map.spots.any(spot => is_near(spot, point)) { kept.push(i) }
+    is_worthless = point.accuracy is some(meters) and meters >= 101
+    if is_resent or is_worthless { continue }
+    if map.spots.any(spot => is_near(spot, point)) { kept.push(i) }
   }
 
   kept
@@ -233,7 +235,7 @@ test "a stop is priced as the model prices it" (seed: u16, max_skips: MaxSkips) 
   for _ in 0..90 {
     clock += if rng.chance(0.02) { -rng.below(100) } else { rng.between(0, 2 * pace) }
     north = if rng.chance(0.05) { 2_000 } else { rng.between(-spread, spread) }
-    accuracy: Int? = if has_accuracy { rng.between(-2, 60) } else { none }
+    accuracy: Int? = if has_accuracy { rng.between(-2, 110) } else { none }
     points.push(Point { t: clock / 4, x: x + rng.between(-spread, spread), y: y + north, accuracy })
     if rng.chance(0.1) { points.push(points[rng.below(points.size)]) }
   }

@@ -2,7 +2,7 @@
 // a trip, and compare its replies with those of the trip alone.
 import random
 import ./calls { Calls }
-import ./geometry { Point }
+import ./geometry { Point, Position }
 import ./protocol { Match, Open, Points, RouteStep, Skip, Update }
 import ./route { MaxSkips }
 import ./streets { StreetMap }
@@ -17,10 +17,14 @@ fn make_trip(map: StreetMap, edit rng: random.Rng) -> List<Point> {
 }
 
 // Makes up points that are all strays, if they follow the part of a trip that's `done`.
-fn make_strays(edit rng: random.Rng, done: [Point]) -> List<Point> {
-  match rng.below(2) {
+fn make_strays(map: StreetMap, edit rng: random.Rng, done: [Point]) -> List<Point> {
+  match rng.below(3) {
     0 => [Point { t: rng.between(-300, 300), x: rng.below(800), y: 2_000 }]
-    else => done[..done.size - 1].last_items(rng.below(60))
+    1 => {
+      Position { x, y } = map.spots[rng.below(map.spots.size)].position
+      [Point { t: rng.between(-300, 300), x, y, accuracy: 100 + (1 << rng.below(20)) }]
+    }
+    else => done[..max(done.size - 1, 0)].last_items(rng.below(60))
   }
 }
 
@@ -58,15 +62,16 @@ test "strays of any kind only renumber a route" (seed: u16, max_skips: MaxSkips,
   map = Frozen.of(StreetMap(town.all_streets))
   var rng = random.new(seed), feed = List<Point>(), numbers = List<Size>(), strays = List<Size>()
   trip = make_trip(map.value, edit rng)
-  for i, point in trip {
-    numbers.push(feed.size)
-    feed.push(point)
+  for i in 0..=trip.size {
     while rng.chance(0.1) {
-      for stray in make_strays(edit rng, trip[..=i]) {
+      for stray in make_strays(map.value, edit rng, trip[..i]) {
         strays.push(feed.size)
         feed.push(stray)
       }
     }
+
+    numbers.push(feed.size)
+    feed.push(trip.get(i) else break)
   }
 
   open = Open { journey: "van", max_skips, precise }
