@@ -79,6 +79,7 @@ name 64 bytes, and a connection 100 open journeys.
 A stray gets a number, and changes nothing else in its journey. A point is a stray if:
 
 - It has no street nearby, which means no spot within 50 meters.
+- Its `accuracy` is over 100.
 - It's resent. That is, it has the `t`, `x` and `y` of one of its journey's last 60 points that
   weren't strays, and its time is earlier than that of the last of those. Its `accuracy` makes no
   difference to that. So a copy of the latest point isn't a stray, and a resend of more than 60
@@ -133,8 +134,8 @@ turn around at a junction, where that costs no more than the detour.
 
 ### Accuracy
 
-A point's `accuracy` is a whole number of meters. From 1 to 4 counts as 5, and over 50 as 50. If
-it's left out, null, zero or negative, it counts as 10.
+A point's `accuracy` is a whole number of meters. From 1 to 4 counts as 5, and 51 to 100 as 50. If
+it's left out, null, zero or negative, it counts as 10. Over 100 makes the point a stray.
 
 With an accuracy of a, a square d² is scaled to 100 × d² / a², rounded down. So 20 meters off costs
 1,600 at an accuracy of 5, 400 at 10, and 16 at 50. Accuracy changes no other price, nor the 50

@@ -422,7 +422,7 @@ test "a standing point pays 10 more to stay than at its nearest spot, and may mo
 fn rated(t: Int, x: Int, y: Int, accuracy: Int) -> List<Point> { [Point { t, x, y, accuracy }] }
 
 test "of two points that disagree, the more accurate one decides" with scenarios {
-  (first, second, x) = each((10, 10, 75), (10, 30, 85), (30, 10, 65), (50, 500, 75))
+  (first, second, x) = each((10, 10, 75), (10, 30, 85), (30, 10, 65), (50, 100, 75))
   with_server(() => {
     steps = route_for(
       reading(0, 25, 0) + rated(6, 85, 0, first) + rated(7, 65, 0, second) + reading(30, 115, 0)
@@ -555,7 +555,7 @@ test "a lone point is skipped if matching it costs over 2,000" with scenarios {
       expect end == `{"type":"finished","journey":"van","confirmed":[{"type":"skip","point":0}]}`
     }
 
-    expect replies_for_one_point(`"y":-51,"accuracy":500`)
+    expect replies_for_one_point(`"y":-51,"accuracy":100`)
       == (
         `{"type":"update","journey":"van","confirmed":[],"provisional":[],"strays":[0]}`,
         `{"type":"finished","journey":"van","confirmed":[]}`,

@@ -3,6 +3,8 @@ import ./geometry { Point }
 import ./streets { StreetMap }
 import ./viterbi { is_off_streets }
 
+const max_accuracy = 100  // meters
+
 // `earlier` is all of the journey's points before this one.
 pub spec fn is_stray(map: StreetMap, earlier: [Point], point: Point) -> Bool {
   is_stray_after(map, last_kept(map, earlier), point)
@@ -25,8 +27,9 @@ spec fn is_stray_after(map: StreetMap, recent: [Point], point: Point) -> Bool {
   is_off_streets(map, point) or tells_nothing(recent, point)
 }
 
+// Whether a point says that it's worthless, or is resent.
 pub spec fn tells_nothing(recent: [Point], point: Point) -> Bool {
-  any kept in recent {
+  (point.accuracy else 0) > 100 or any kept in recent {
     (kept.t, kept.x, kept.y) == (point.t, point.x, point.y) and kept.t < recent[recent.size - 1].t
   }
 }
@@ -36,6 +39,7 @@ pub spec fn tells_nothing(recent: [Point], point: Point) -> Bool {
 pub fn is_ignored(recent: [Point], point: Point) -> Bool {
   claim result == tells_nothing(recent, point)
 
+  if point.accuracy is some(meters) and meters > max_accuracy { return true }
   latest = recent.last() else return false
   point.t < latest.t
     and recent.any(kept => kept.t == point.t and kept.x == point.x and kept.y == point.y)
