@@ -910,3 +910,27 @@ test "a precise journey's matches slide to their own readings, past every kind o
       == ([2, 3], "{harbor}; 0 at 21,0; 1 at 23,0; 4; 5 at 38,0")
   })
 }
+
+fn reply_to_points(connection: Str, points: [Point]) -> Text {
+  ask(connection, json.encode(Request.points(Points { journey: "van", points })))
+}
+
+test "an update says that it's forced if a long wait confirmed a guess" with scenarios {
+  parked = each_second(0, 255, 95, 0)
+  westward = List.filled_by(8, i => Point { t: 256 + i, x: 85 - 10 * i, y: 0 })
+  with_server(() => {
+    open_journey("a", "van")
+    expect reply_to_points("a", parked[..255]).ends_with(`"strays":[]}`)
+    reply = reply_to_points("a", parked[255..])
+    expect reply.ends_with(`"strays":[],"forced":true}`)
+    :update(update) = json.decode<Reply>(reply) else panic("no update")
+    expect blocks_of(update.confirmed) == [harbor] and matches_of(update.confirmed).size == 254
+    expect update.provisional is [:matched(_), :matched(_)]
+    expect reply_to_points("a", []).ends_with(`"strays":[]}`)
+    expect reply_to_points("a", westward).ends_with(`"strays":[]}`)
+
+    open_journey("b", "van")
+    expect reply_to_points("b", parked + westward).ends_with(`"forced":true}`)
+    for connection in ["a", "b"] { expect not ask(connection, finish_van).contains("forced") }
+  })
+}
