@@ -87,6 +87,45 @@ pub proof fn replies_ignore_splitting(
   claim a_told == b_told and a_rest == b_rest
 }
 
+// If none of a journey's updates was forced, no route for the same points, within the same limit on
+// skips, costs less than its own.
+pub proof fn unforced_route_is_cheapest(
+  states: [OpenJourney],
+  batches: [Points],
+  updates: [Update],
+  rival: [Step],
+) {
+  require is_never_forced(states, batches, updates)
+
+  spec ended = states[updates.size].journey
+  spec map = ended.map.value
+
+  require points_in(rival) == kept_indexes(map, ended.points), longest_row(rival) <= ended.max_skips
+
+  claim bill(map, ended.points, ended.confirmed + ended.unconfirmed()) is some(ours)
+    and if bill(map, ended.points, rival) is some(other) { ours.total <= other.total }
+
+  no_rival_is_lost(states, batches, updates, updates.size)
+  journey.final_route_is_cheapest(ended, rival)
+}
+
+// `states` is a journey as it was opened, and then after each of its updates.
+pub spec fn is_never_forced(states: [OpenJourney], batches: [Points], updates: [Update]) -> Bool {
+  states.size == updates.size + 1
+    and batches.size == updates.size
+    and not states[0].journey.has_lost_rival
+    and every i, update in updates {
+      is_update(batches[i], states[i], states[i + 1], update) and not update.forced
+    }
+}
+
+proof fn no_rival_is_lost(states: [OpenJourney], batches: [Points], updates: [Update], at: Int) {
+  require is_never_forced(states, batches, updates), 0 <= at < states.size
+  claim not states[at].journey.has_lost_rival
+
+  if at > 0 { no_rival_is_lost(states, batches, updates, at - 1) }
+}
+
 pub spec fn have_same_input(a: Journey, b: Journey) -> Bool {
   identical(a.map, b.map) and a.max_skips == b.max_skips and a.points == b.points
 }

@@ -48,7 +48,10 @@ pub data Update {
   confirmed: List<RouteStep>,    // These go after the steps that were confirmed before.
   provisional: List<RouteStep>,  // These go after those, and replace the last provisional steps.
   strays: List<Size>,
+  forced: Bool = false,  // The limit on provisional steps dropped a route at one of these points.
 }
+
+pub Update is Json { omits_defaults = true }
 
 // `confirmed` is the rest of the route.
 pub data Finished { journey: JourneyName, confirmed: List<RouteStep> }

@@ -1,11 +1,12 @@
 // What the replies have to say about a journey. None of this runs.
 part promises, positions
 
+import ./bills { bill }
 import ./calls { OpenJourney }
 import ./geometry { Point, Position, are_in_order }
 import ./journey { Journey, kept_indexes, strays_among }
 import ./protocol { Block, Match, Open, Points, Refusal, Reply, RouteStep, Skip, Update }
-import ./route { Step, is_legal, points_in }
+import ./route { Step, is_legal, longest_row, points_in }
 import ./slides { Course, course_of, is_placed, last_place }
 import ./streets { Street, StreetMap }
 
