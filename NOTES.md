@@ -9,8 +9,8 @@ None.
 3. My route never goes the wrong way along a one-way street.
 4. I get the same final route however I split my points into messages, even during a stop.
 5. A stretch is confirmed as soon as all the surviving possibilities agree on it, and no sooner.
-6. My final route is the cheapest at README.md's prices, including those of skips, standing and
-   accuracy, until the limit of 256 provisional steps drops a possibility.
+6. If none of my journey's updates said `forced`, my final route is the cheapest at README.md's
+   prices, including those of skips, standing and accuracy.
 7. Other journeys, on my connection or another, never change my answers.
 8. My matches never move backward along a block, even with skips between them, and even if my
    journey is precise.
@@ -28,6 +28,7 @@ None.
   steps stop surviving, and the rest then agree. No point is refused for that, but after a long tie
   it can confirm the wrong street. Park for 300 points at (815, 375), between Station Road and Depot
   Lane, and then drive down Depot Lane: Station Road is confirmed. After 200, it's just Depot Lane.
+- `forced` only says that a route was dropped. The one that's confirmed may still be right.
 - A vehicle that turns around in mid-block and leaves the block before its next point is judged as
   if it had driven to the far end. That can invent blocks or, at high speed, cause a break.
 - Matching a point whose time is earlier than the last matched point's takes a break. Equal times

@@ -32,7 +32,7 @@ reply before you send more, but keep reading while you do.
 |-|-|-|
 | `map` | | `map`, with the town's `streets` |
 | `open` | `journey`, a name of your choice, and optionally `max_skips` and `precise` | `opened` |
-| `points` | `journey`, `points` | `update`, with `confirmed`, `provisional` and `strays` |
+| `points` | `journey`, `points` | `update`, with `confirmed`, `provisional`, `strays` and sometimes `forced` |
 | `finish` | `journey` | `finished`, whose `confirmed` is the rest of the route |
 
 A point has a time `t` in whole seconds, and `x` and `y` in whole meters east and north. It may have
@@ -84,6 +84,16 @@ A stray gets a number, and changes nothing else in its journey. A point is a str
   weren't strays, and its time is earlier than that of the last of those. Its `accuracy` makes no
   difference to that. So a copy of the latest point isn't a stray, and a resend of more than 60
   points can still make a break.
+
+### Forced updates
+
+At most 256 steps are provisional. When a long tie would pass that, as it can while a vehicle is
+parked, the routes that dispute the best one's oldest steps are dropped. What's then confirmed is a
+guess, and may be followed by a U-turn or a break that never happened.
+
+An update has `"forced":true` if that limit dropped a surviving route at any of its message's
+points. Otherwise the field is left out, and no other reply has it. If none of a journey's updates
+was forced, its final route is the cheapest.
 
 ### Precise matches
 
@@ -233,6 +243,9 @@ src/replies.stet, src/promises.stet and src/positions.stet):
   straight after a match or a skip, or begins the route.
 - The same points, `max_skips` and `precise` give the same confirmed and provisional steps, however
   the points were split.
+- An update is `forced` just when the limit of 256 dropped a route at one of its points. If none of
+  a journey's was, its final route is the cheapest that its points and `max_skips` allow, at the
+  prices above. Those include accuracy and standing (src/prices.stet and src/bills.stet).
 - `precise` changes nothing but the `at` of matches. Without it, each match is at its spot.
 - With it, each match is at a place on its block, within 5 meters of its spot, and never behind the
   match before it on that block. Of those places it's the nearest to its own reading, and in a tie
@@ -254,16 +267,12 @@ src/viterbi.stet):
 - After a point that isn't a stray, a route survives for each spot near it, and so does each earlier
   route that may skip it. Only the limit in the next rule drops any of those.
 - At most 256 steps are provisional. The best route's older steps are confirmed even if it's tied
-  with another, and the routes that disagree with them are dropped. No reply says that this has
-  happened.
+  with another, and the routes that disagree with them are dropped.
 - Each surviving route is stored, with no loss, as at most 256 choices of a match or a skip
   (src/trail.stet).
 - Every drive from one spot to the next is within the speed limit and takes the shortest legal way
   from the end of its first block, and matches never move backward along a block. A precise match
   can be 5 meters from its spot, so a speed worked out from two of those can be over the limit.
-- Unless the limit of 256 has dropped one of a journey's routes, its final route is the cheapest
-  that its points and `max_skips` allow, at the prices above. Those include accuracy and standing
-  (src/prices.stet and src/bills.stet).
 - The map has each block in each of its legal directions, with the right length. Streets meet where
   they share a corner, and a way is found whenever there is one (src/streets.stet and
   src/ways.stet).

@@ -120,7 +120,13 @@ fn OpenJourney.add_points(edit self, batch: Points) -> Update {
     )
   }
 
-  Update { journey: batch.journey, confirmed, provisional: @provisional(), strays: progress.strays }
+  Update {
+    journey: batch.journey,
+    confirmed,
+    provisional: @provisional(),
+    strays: progress.strays,
+    forced: progress.is_forced,
+  }
 }
 
 proof fn slider_moves_on(was: Journey, now: Journey, points: [Point]) {
@@ -156,6 +162,8 @@ fn add_in_turns(edit open: Journey, points: [Point]) -> Progress {
   claim open.confirmed == old open.confirmed + result.confirmed
   claim result.strays.map(index => Int(index))
     == strays_among(open.map.value, open.points, (old open.points).size)
+  claim open.forced_rounds >= old open.forced_rounds
+    and result.is_forced == (open.forced_rounds > old open.forced_rounds)
 
   var total = Progress {}
   for turn in points.chunks(points_per_turn / (open.max_skips + 1)) {
@@ -166,6 +174,7 @@ fn add_in_turns(edit open: Journey, points: [Point]) -> Progress {
     proof journey.strays_in_parts(open.map.value, earlier, turn, (old open.points).size)
     total.confirmed += progress.confirmed
     total.strays += progress.strays
+    total.is_forced = total.is_forced or progress.is_forced
     _ = tasks.yield_now()  // Even in a shutdown, a request that has arrived is finished.
   }
 

@@ -10,7 +10,7 @@ import ./streets { StreetMap }
 import ./trail { Backlog }
 import ./viterbi {
   Ending, Round, Survivor, are_held, are_sound, best_steps, carries_on, disagree_at_once,
-  has_ending, is_leg, keeps_all, play_round,
+  has_ending, is_leg, play_round,
 }
 
 // It would take a century of matching to reach this limit, which is that of a list.
@@ -25,8 +25,8 @@ pub type Journey {
   pub readonly point_count: PointCount = 0,
   pub readonly points: ProofOnly<List<Point>> = proof_only([]),    // all that were added
   pub readonly confirmed: ProofOnly<List<Step>> = proof_only([]),  // all that was handed out
-  // Whether the limit on provisional steps has ever dropped a possibility.
-  pub readonly has_lost_rival: ProofOnly<Bool> = proof_only(false),
+  // At how many points the limit on provisional steps has dropped a possibility.
+  pub readonly forced_rounds: ProofOnly<Size> = proof_only(0),
   lead: ProofOnly<Lead> = proof_only(Lead { cost: 0 }),
 }
   // Every possible route can be driven, from the start of what's confirmed to its own end, and
@@ -45,7 +45,7 @@ pub type Journey {
   // Each has its true cost, and until a possibility is dropped, no other route does better.
   claim are_billed(@map.value, @points, @confirmed, @survivors, @lead)
   claim are_sound(@map.value, @max_skips, @survivors)
-  claim @has_lost_rival
+  claim @forced_rounds > 0
     or are_unbeaten(
       @map.value,
       @points,
@@ -57,9 +57,13 @@ pub type Journey {
   // A stray is never remembered, and nothing but its age makes another point forgotten.
   claim @recent == last_kept(@map.value, @points)
   // The state depends on nothing but the map, the limit on skips and the sequence of points.
-  claim @point_count == @points.size
-  claim replay(@map.value, @max_skips, @points)
-    == Replay { backlog: @backlog, survivors: @survivors, confirmed: @confirmed }
+  claim @forced_rounds <= @point_count == @points.size
+  claim replay(@map.value, @max_skips, @points) == Replay {
+    backlog: @backlog,
+    survivors: @survivors,
+    confirmed: @confirmed,
+    forced_rounds: @forced_rounds,
+  }
 
 // The indexes of the points that aren't strays.
 pub spec fn kept_indexes(map: StreetMap, points: [Point]) -> [Int] {
@@ -88,11 +92,21 @@ pub proof fn strays_in_parts(map: StreetMap, earlier: [Point], later: [Point], f
   }
 }
 
-spec data Replay { backlog: Backlog, survivors: List<Survivor>, confirmed: List<Step> }
+spec data Replay {
+  backlog: Backlog,
+  survivors: List<Survivor>,
+  confirmed: List<Step>,
+  forced_rounds: Int,
+}
 
 spec fn replay(map: StreetMap, max_skips: MaxSkips, points: [Point]) -> Replay {
-  point = points.last()
-    else return Replay { backlog: Backlog {}, survivors: [Survivor {}], confirmed: [] }
+  point = points.last() else return Replay {
+    backlog: Backlog {},
+    survivors: [Survivor {}],
+    confirmed: [],
+    forced_rounds: 0,
+  }
+
   before = replay(map, max_skips, points[..points.size - 1])
   if is_stray(map, points[..points.size - 1], point) { return before }
   can_play = are_sound(map, max_skips, before.survivors)
@@ -107,6 +121,7 @@ spec fn replay(map: StreetMap, max_skips: MaxSkips, points: [Point]) -> Replay {
     backlog: round.backlog,
     survivors: round.survivors,
     confirmed: before.confirmed + round.agreed,
+    forced_rounds: before.forced_rounds + if round.is_forced { 1 } else { 0 },
   }
 }
 
@@ -123,7 +138,7 @@ pub proof fn final_route_is_cheapest(journey: Journey, rival: [Step]) {
   require longest_row(rival) <= journey.max_skips
   claim bill(journey.map.value, journey.points, journey.confirmed + journey.provisional())
       is some(ours)
-    and if not journey.has_lost_rival
+    and if journey.forced_rounds == 0
         and bill(journey.map.value, journey.points, rival) is some(other) {
           ours.total <= other.total
         }
@@ -146,11 +161,12 @@ spec fn are_legal(
 pub data Progress {
   confirmed: List<Step> = [],  // These follow the steps that were confirmed before.
   strays: List<Size> = [],     // the indexes of the points that are left out
+  is_forced: Bool = false,     // whether the limit on provisional steps dropped a possibility
 }
 
 pub fn Journey.new(take map: Frozen<StreetMap>, max_skips: MaxSkips = 0) -> Journey {
   claim result.points.is_empty() and result.confirmed.is_empty() and identical(result.map, old map)
-  claim result.max_skips == max_skips and not result.has_lost_rival
+  claim result.max_skips == max_skips and result.forced_rounds == 0
 
   proof bills.start_is_unbeaten(map.value, max_skips)
   Journey { map, max_skips }
@@ -165,6 +181,8 @@ pub fn Journey.add_points(edit self, points: [Point]) -> Progress {
     and @max_skips == old @max_skips
   claim result.strays.map(index => Int(index))
     == strays_among(@map.value, @points, (old @points).size)
+  claim @forced_rounds >= old @forced_rounds
+    and result.is_forced == (@forced_rounds > old @forced_rounds)
   claim never panics except [too_many_points]
   claim terminates
 
@@ -183,6 +201,8 @@ fn Journey.add_point(edit self, point: Point, edit progress: Progress) {
   claim progress.strays
     == old progress.strays
       + if is_stray(@map.value, old @points, point) { [old @point_count] } else { [] }
+  claim @forced_rounds >= old @forced_rounds
+    and progress.is_forced == (old progress.is_forced or @forced_rounds > old @forced_rounds)
 
   // A stray changes nothing but the count of points.
   claim if is_stray(@map.value, old @points, point) {
@@ -193,7 +213,7 @@ fn Journey.add_point(edit self, point: Point, edit progress: Progress) {
   }
 
   // A possibility is only dropped if the best route would have over 256 provisional steps.
-  claim @has_lost_rival == old @has_lost_rival
+  claim @forced_rounds == old @forced_rounds
     or @confirmed.size - (old @confirmed).size + best_steps(@survivors).size > 256
 
   spec indexes = kept_indexes(@map.value, @points)
@@ -217,8 +237,11 @@ fn Journey.add_point(edit self, point: Point, edit progress: Progress) {
   proof bills.round_is_unbeaten(
     @map.value, @points, indexes, @max_skips, @survivors, @lead, index, round,
   )
-  @has_lost_rival =
-    proof_only(@has_lost_rival or not keeps_all(@map.value, @survivors, @max_skips, point, round))
+  if round.is_forced {
+    @forced_rounds = proof_only(@forced_rounds + 1)
+    progress.is_forced = true
+  }
+
   @lead = proof_only(@lead.after(round))
   Round { backlog, survivors, agreed, .. } = take round
   proof round_stays_legal(

@@ -1,3 +1,5 @@
+import ./geometry { Position }
+import ./streets { Street }
 import ./town
 
 fn town_map() -> Frozen<StreetMap> { Frozen.of(StreetMap(town.all_streets)) }
@@ -125,6 +127,14 @@ test "the limit drops only the rivals that dispute the oldest step" {
   expect journey.add_points(parked[255..]).confirmed == route[..255]
   expect journey.provisional().size == 2
   expect journey.survivors.size > 1
+}
+
+test "passing the limit forces nothing if no rival disputes the oldest steps" {
+  corners = List.filled_by(301, i => Position { x: 20 * i, y: 0 })
+  var journey = Journey(Frozen.of(StreetMap([Street { name: "Long", is_one_way: true, corners }])))
+  progress = journey.add_points([Point { t: 0, x: 5, y: 0 }, Point { t: 600, x: 5_995, y: 0 }])
+  expect progress.confirmed.size + journey.provisional().size > 256
+  expect not progress.is_forced
 }
 
 test "skips count toward the limit on provisional steps, and are confirmed like other steps" {

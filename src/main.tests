@@ -261,7 +261,7 @@ test "a long message gets the same route as short ones, and all of its strays" w
       == List.filled_by(400, i => Size(i)).filter(i => i % 150 != 0)
     expect ask("a", open_van) == van_opened
     reply = ask("a", json.encode(Request.points(Points { journey: "van", points: parked })))
-    expect reply.ends_with(`"strays":[0,150,300]}`)
+    expect reply.ends_with(`"strays":[0,150,300],"forced":true}`)
   })
 }
 

@@ -113,7 +113,7 @@ pub proof fn unforced_route_is_cheapest(
 pub spec fn is_never_forced(states: [OpenJourney], batches: [Points], updates: [Update]) -> Bool {
   states.size == updates.size + 1
     and batches.size == updates.size
-    and not states[0].journey.has_lost_rival
+    and states[0].journey.forced_rounds == 0
     and every i, update in updates {
       is_update(batches[i], states[i], states[i + 1], update) and not update.forced
     }
@@ -121,7 +121,7 @@ pub spec fn is_never_forced(states: [OpenJourney], batches: [Points], updates: [
 
 proof fn no_rival_is_lost(states: [OpenJourney], batches: [Points], updates: [Update], at: Int) {
   require is_never_forced(states, batches, updates), 0 <= at < states.size
-  claim not states[at].journey.has_lost_rival
+  claim states[at].journey.forced_rounds == 0
 
   if at > 0 { no_rival_is_lost(states, batches, updates, at - 1) }
 }

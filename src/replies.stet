@@ -86,7 +86,7 @@ pub spec fn answers_open(
     and new.is_precise() == asked.precise
     and new.journey.points.is_empty()
     and new.journey.confirmed.is_empty()
-    and not new.journey.has_lost_rival
+    and new.journey.forced_rounds == 0
 }
 
 pub spec fn answers_points(
@@ -118,6 +118,7 @@ pub spec fn is_update(
     and tells(after, was.confirmed, now.confirmed[was.confirmed.size..], update.confirmed)
     and tells(after, now.confirmed, now.unconfirmed(), update.provisional)
     and update.strays.map(index => Int(index)) == strays_among(map, now.points, was.points.size)
+    and update.forced == (now.forced_rounds != was.forced_rounds)
 }
 
 pub spec fn answers_finish(

@@ -45,6 +45,7 @@ fn total_update(
     total.confirmed += update.confirmed
     total.provisional = update.provisional
     total.strays += update.strays
+    total.forced = total.forced or update.forced
   }
 
   total

@@ -28,10 +28,17 @@ pub data Survivor { ending: Ending = Ending {}, cost: Size = 0, trail: Trail = T
 
 pub spec fn Survivor.steps(self) -> [Step] { @trail.steps }
 
-// `cost` is what the point added to the lowest cost of any route.
-pub data Round { backlog: Backlog, survivors: List<Survivor>, agreed: List<Step>, cost: Size }
+// `cost` is what the point added to the lowest cost of any route. A round is forced if the limit
+// on provisional steps dropped a route.
+pub data Round {
+  backlog: Backlog,
+  survivors: List<Survivor>,
+  agreed: List<Step>,
+  cost: Size,
+  is_forced: Bool,
+}
 
-// Works out all that one point changes. Returns none for a stray, which changes nothing.
+// Works out all that one point changes. Returns none if no street is near it.
 pub fn play_round(
   map: StreetMap,
   backlog: Backlog,
@@ -63,12 +70,16 @@ pub fn play_round(
   claim if result is some(round) {
     candidates = next_survivors(map, backlog, survivors, max_skips, point, is_standing, index)
     are_rests(round.agreed, round.cost, round.survivors, within_limit(candidates))
+      and round.is_forced == (round.survivors.size < candidates.size)
   }
 
   claim if result is some(round) { best_steps(round.survivors).size <= 256 }
   claim if result is some(round) {
-    keeps_all(map, survivors, max_skips, point, round)
-      or round.agreed.size + best_steps(round.survivors).size > 256
+    if round.is_forced {
+      round.agreed.size + best_steps(round.survivors).size > 256
+    } else {
+      keeps_all(map, survivors, max_skips, point, round)
+    }
   }
 
   // Each new route costs what README.md says, and no other gets to its spot for less.
@@ -77,10 +88,12 @@ pub fn play_round(
   var next = next_survivors(map, backlog, survivors, max_skips, point, is_standing, index)
   if next.is_empty() { return none }
   var next_backlog = backlog.with_point(index)
-  drop_overdue_rivals(map, next_backlog, edit next)
+  is_forced = drop_overdue_rivals(map, next_backlog, edit next)
+  spec wholes = next
   cost = take_lowest_cost(edit next)
   agreed = take_agreed(map, edit next_backlog, edit next)
-  Round { backlog: next_backlog, survivors: next, agreed, cost }
+  proof overdue_steps_are_agreed(agreed, cost, next, wholes)
+  Round { backlog: next_backlog, survivors: next, agreed, cost, is_forced }
 }
 
 // Whether the survivors are in bounds, and their costs are relative to the best one's.
@@ -214,6 +227,22 @@ spec fn are_rests(agreed: [Step], cost: Int, rests: [Survivor], wholes: [Survivo
       and rest.ending == wholes[i].ending
       and cost + rest.cost == wholes[i].cost
   }
+}
+
+// Once no route disputes the best one's overdue steps, those are among the steps that are agreed.
+proof fn overdue_steps_are_agreed(
+  agreed: [Step],
+  cost: Int,
+  rests: [Survivor],
+  wholes: [Survivor],
+) {
+  spec best = best_steps(wholes)
+
+  require are_rests(agreed, cost, rests, wholes), disagree_at_once(rests)
+  require every whole in wholes { best[..max(best.size - 256, 0)].is_prefix_of(whole.steps()) }
+
+  claim agreed + best_steps(rests) == best
+  claim agreed.size >= best.size - 256
 }
 
 // The matches come first, so that one wins a tie with a skip.
@@ -506,17 +535,19 @@ spec fn price_by_drive(
 }
 
 // If the best route has too many unconfirmed steps, this drops the survivors that dispute the
-// oldest of them.
-fn drop_overdue_rivals(map: StreetMap, backlog: Backlog, edit survivors: List<Survivor>) {
+// oldest of them. Returns whether there were any.
+fn drop_overdue_rivals(map: StreetMap, backlog: Backlog, edit survivors: List<Survivor>) -> Bool {
   proved require are_held(map, backlog, survivors)
   claim every survivor in survivors { (old survivors).has(survivor) }
   claim survivors.is_empty() == (old survivors).is_empty()
   claim survivors == within_limit(old survivors)
   claim best_steps(survivors) == best_steps(old survivors)
-  claim if best_steps(old survivors).size <= 256 { survivors == old survivors }
+  claim result == (survivors.size < (old survivors).size)
+  claim if result { best_steps(old survivors).size > 256 } else { survivors == old survivors }
 
-  best = survivors.min_by(survivor => survivor.cost) else return
-  if best.trail.size <= max_provisional_steps { return }
+  best = survivors.min_by(survivor => survivor.cost) else return false
+  if best.trail.size <= max_provisional_steps { return false }
+  count = survivors.size
   overdue = backlog.first_steps(map, best.trail, best.trail.size - max_provisional_steps)
   for at, survivor in take replace(edit survivors, []) {
     invariant survivors
@@ -524,4 +555,6 @@ fn drop_overdue_rivals(map: StreetMap, backlog: Backlog, edit survivors: List<Su
 
     if backlog.begins_with(map, survivor.trail, overdue) { survivors.push(survivor) }
   }
+
+  survivors.size < count
 }
