@@ -18,7 +18,8 @@ The demo makes up four journeys, plays them over one connection, and prints line
 `ferry confirmed: The Circus (then perhaps South Parade)`. Each van has a wild reading, which gets a
 line such as `van-1 skipped point 16, at (175, 470)`. Open the picture in a browser to watch the
 routes grow, and the skipped readings be crossed out. `--journeys` and `--seed` make up others. The
-town is in src/town.stet.
+town is in src/town.stet. If the server says `goodbye`, the demo exits with 1, after a line on
+standard error such as `error: the server hung up: the server is full`.
 
 The server has no sign-in or encryption, and saves nothing. It takes one connection for each 128 MB
 of memory, so eight on a gigabyte, and tells any further client that it's full.

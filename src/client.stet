@@ -1,5 +1,7 @@
 // A client that sends several tracks over one connection, a few points of each at a time.
 import json
+import printf
+import system
 import server/listener
 import ./geometry { Point }
 import ./protocol { Call, JourneyName, Open, Points, Reply, Request, RouteStep, Update }
@@ -15,6 +17,15 @@ pub data Track { name: JourneyName, points: List<Point>, max_skips: MaxSkips = 0
 pub data Recording { track: Track, updates: List<Update> = [], route: List<RouteStep> = [] }
 
 pub data UnexpectedReply { line: Text }
+
+// The server said goodbye.
+pub data HungUp { reason: Text }
+
+pub HungUp is Shown {
+  fn text(self) -> LogLine {
+    "the server hung up: {system.unquoted_line(printf.replace_control_chars(@reason))}"
+  }
+}
 
 pub fn fetch_streets(edit connection: listener.Connection) -> List<Street> {
   reply = ask(edit connection, :map)
@@ -62,7 +73,9 @@ pub fn play(
 
 pub fn ask(edit connection: listener.Connection, request: Request) -> Reply {
   connection.send(json.encode(request) + "\n")
-  json.decode<Reply>(connection.read_line(max_reply_size))
+  reply = json.decode<Reply>(connection.read_line(max_reply_size))
+  if reply is :goodbye(goodbye) { fail HungUp { reason: goodbye.reason } }
+  reply
 }
 
 fn unexpected(reply: Reply) -> UnexpectedReply { UnexpectedReply { line: json.encode(reply) } }

@@ -8,7 +8,7 @@ import tasks
 import server/listener
 import /src/client
 import /src/geometry { Point }
-import /src/protocol { Goodbye, Open, Points, Update }
+import /src/protocol { Open, Points, Update }
 import /src/route { MaxSkips }
 
 const client_count = 12
@@ -69,8 +69,10 @@ fn count_served<E>(
   sockets = List.filled_by(client_count, _ => net.connect("127.0.0.1", port))
   were_served = tasks.map_index(client_count, i => {
     var connection = listener.wrap_outgoing(sockets[i].id(), 60s)
-    greeting = client.ask(edit connection, :map)
-    if greeting == :goodbye(Goodbye { reason: "the server is full" }) { return false }
+    _ = client.ask(edit connection, :map) catch client.HungUp { reason: "the server is full" } {
+      return false
+    }
+
     visit(edit connection)
     true
   })
