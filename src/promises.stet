@@ -17,7 +17,6 @@ pub proof fn updates_add_up(
     and tells(after, [], after.journey.confirmed, told + update.confirmed)
 
   was = before.journey
-  journey.confirmed_is_sound(was)
   slides.later_points_move_nothing(was.map.value, was.points, batch.points, was.confirmed)
   if reply is :update(update) {
     parts_add_up(
@@ -105,6 +104,7 @@ pub proof fn unforced_route_is_cheapest(
   claim bill(map, ended.points, ended.confirmed + ended.unconfirmed()) is some(ours)
     and if bill(map, ended.points, rival) is some(other) { ours.total <= other.total }
 
+  // No round was forced, and without one the matcher's route is the cheapest.
   no_rival_is_lost(states, batches, updates, updates.size)
   journey.final_route_is_cheapest(ended, rival)
 }
