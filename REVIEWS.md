@@ -1,5 +1,8 @@
 # Reviews
 
+The owner has decided on the gaps below. A bad value, a resent point, a worthless reading and a long
+wait now have the rules in README.md, and the rest are accepted.
+
 ## 2027-01-08, at 0b59650 (precise matches)
 
 **No bug found.** Every answer agreed with SPEC.md, README.md and NOTES.md. I tried these on the
