@@ -4,7 +4,7 @@ import net
 import tasks
 import server/listener
 import ./calls { Calls }
-import ./protocol { Goodbye, JourneyName, Refused, Reply, Request, journey_named_in, max_line_size }
+import ./protocol { Goodbye, Refused, Reply, Request, journey_named_in, max_line_size }
 import ./streets { StreetMap }
 
 // A journey usually takes a few kilobytes. But one that lingers at a large junction, where rivals
