@@ -4,6 +4,7 @@ import json
 import random
 import tasks
 import server/scenarios { checkpoint, close, send_sigterm, wait, write_bytes }
+import ./client
 import ./geometry { Point, Position }
 import ./protocol { Block, Call, Open, Points, Reply, Request, RouteStep, Town, Update }
 import ./route { MaxSkips }
@@ -84,6 +85,15 @@ const van_opened: Text = `{"type":"opened","journey":"van"}`
 
 fn van_points(points: Str) -> Text {
   `{"type":"points","journey":"van","points":[` + points + `]}`
+}
+
+fn points_request(points: [Point], journey: Str = "van") -> Text {
+  json.encode(Request.points(Points { journey, points }))
+}
+
+// Adds a field to a request. Its value is JSON already, and may be a bad one.
+fn with_field(request: Str, name: Str, value: Str) -> Text {
+  request.trim_suffix("}") + ",{json.quote(name)}:{value}" + "}"
 }
 
 fn van_refused(reason: Str) -> Text {
@@ -187,37 +197,31 @@ test "a bad point is a bad request" with scenarios {
   })
 }
 
+// All that was confirmed for a journey, and all of its strays.
+data Outcome { route: List<RouteStep> = [], strays: List<Size> = [] }
+
 // Sends all of the tracks on one connection, taking turns with `batch_size` points of each, and
-// returns everything that was confirmed for each of them.
-fn final_routes(
+// then finishes them.
+fn play_tracks(
   connection: Str,
   tracks: [List<Point>],
   batch_size: Int,
   max_skips: MaxSkips = 0,
   precise: Bool = false,
-) -> List<List<RouteStep>> {
-  var requests =
-    List.filled_by(tracks.size, i => Request.open(Open { journey: "{i}", max_skips, precise }))
+) -> List<Outcome> {
+  for i in 0..tracks.size { open_journey(connection, "{i}", max_skips, precise) }
+  var outcomes = List.filled(tracks.size, Outcome {})
   for start in 0..(tracks.map(track => track.size).max() else 0) by batch_size {
     for i, track in tracks {
       if start >= track.size { continue }
-      points = copy track[start..].first_items(batch_size)
-      requests.push(:points(Points { journey: "{i}", points }))
+      update = update_for(connection, track[start..].first_items(batch_size), "{i}")
+      outcomes[i].route += update.confirmed
+      outcomes[i].strays += update.strays
     }
   }
 
-  requests += List.filled_by(tracks.size, i => Request.finish(Call { journey: "{i}" }))
-  var routes = Map<Text, List<RouteStep>>()
-  for request in requests {
-    match json.decode<Reply>(ask(connection, json.encode(request))) {
-      :opened(call) => routes[call.journey] = []
-      :update(update) => routes[update.journey] += update.confirmed
-      :finished(end) => routes[end.journey] += end.confirmed
-      :map(_) | :refused(_) | :goodbye(_) => panic("an unexpected reply")
-    }
-  }
-
-  routes.values()
+  for i in 0..tracks.size { outcomes[i].route += rest_of(connection, "{i}") }
+  outcomes
 }
 
 // The clients all use the same names for their journeys.
@@ -228,9 +232,9 @@ test "clients that interleave and split journeys get the routes that each has al
   receiver = trips.Receiver { seconds_between_points: 10 }
   tracks = List.filled_by(3, _ => trips.drive(map, edit rng, receiver).points)
   with_server(() => {
-    alone = tracks.flat_map(track => final_routes("alone", [track], track.size))
+    alone = tracks.flat_map(track => play_tracks("alone", [track], track.size))
     together = simulate(only: [], () => tasks.map_index(3, i => {
-      final_routes("client-{i}", tracks[i..] + tracks[..i], 1 + 2 * i)
+      play_tracks("client-{i}", tracks[i..] + tracks[..i], 1 + 2 * i)
     }))
 
     for i in 0..3 { expect together[i] == alone[i..] + alone[..i] }
@@ -255,12 +259,13 @@ test "clients that use one name at once each get their own street" with scenario
 test "a long message gets the same route as short ones, and all of its strays" with scenarios {
   parked = List.filled_by(400, t => Point { t, x: 460, y: if t % 150 == 0 { 200 } else { 10 } })
   with_server(() => {
-    routes = final_routes("a", [parked], 400)
-    expect routes == final_routes("a", [parked], 7)
-    expect routes[0].filter_map(step => if step is :matched(found) { found.point } else { none })
+    outcomes = play_tracks("a", [parked], 400)
+    expect outcomes == play_tracks("a", [parked], 7)
+    steps = outcomes[0].route
+    expect steps.filter_map(step => if step is :matched(found) { found.point } else { none })
       == List.filled_by(400, i => Size(i)).filter(i => i % 150 != 0)
     expect ask("a", open_van) == van_opened
-    reply = ask("a", json.encode(Request.points(Points { journey: "van", points: parked })))
+    reply = ask("a", points_request(parked))
     expect reply.ends_with(`"strays":[0,150,300],"forced":true}`)
   })
 }
@@ -312,9 +317,9 @@ test "even a reversed or shuffled track gets a route that can be driven" with sc
   rng.shuffle(edit shuffled)
   with_server(() => {
     for (max_skips, precise) in [(MaxSkips(0), false), (3, false), (0, true), (3, true)] {
-      for steps in final_routes("a", [forward, backward, shuffled], 7, max_skips, precise) {
-        expect not steps.is_empty()
-        expect_drivable(steps)
+      for outcome in play_tracks("a", [forward, backward, shuffled], 7, max_skips, precise) {
+        expect not outcome.route.is_empty()
+        expect_drivable(outcome.route)
       }
     }
   })
@@ -326,18 +331,14 @@ fn each_second(first: Int, last: Int, x: Int, y: Int) -> List<Point> {
   List.filled_by(last - first + 1, i => Point { t: first + i, x, y })
 }
 
-// Returns a new journey's final route, which has to be the same however its points are split.
-fn route_for(
-  points: List<Point>,
-  max_skips: MaxSkips = 0,
-  precise: Bool = false,
-) -> List<RouteStep> {
-  routes = final_routes("a", [points], points.size, max_skips, precise)
+// Returns a new journey's outcome, which has to be the same however its points are split.
+fn outcome_for(points: List<Point>, max_skips: MaxSkips = 0, precise: Bool = false) -> Outcome {
+  outcomes = play_tracks("a", [points], points.size, max_skips, precise)
   for batch_size in [1, 7] {
-    expect final_routes("a", [points], batch_size, max_skips, precise) == routes
+    expect play_tracks("a", [points], batch_size, max_skips, precise) == outcomes
   }
 
-  routes[0]
+  outcomes[0]
 }
 
 // Lists the streets and the breaks.
@@ -353,10 +354,12 @@ fn matches_of(steps: [RouteStep]) -> List<Position> {
   steps.filter_map(step => if step is :matched(found) { found.at } else { none })
 }
 
+fn xs_of(steps: [RouteStep]) -> List<Int> { matches_of(steps).map(at => Int(at.x)) }
+
 test "a stop whose readings drift backward makes no U-turn" with scenarios {
   stop = each_second(6, 45, 85, 0) + each_second(46, 85, 65, 0)
   with_server(() => {
-    steps = route_for(reading(0, 25, 0) + stop + reading(90, 115, 0))
+    steps = outcome_for(reading(0, 25, 0) + stop + reading(90, 115, 0)).route
     expect blocks_of(steps) == ["Harbor Road 0,0 to 130,0"]
     expect matches_of(steps)[1..=80] == List.filled(80, Position { x: 85, y: 0 })
   })
@@ -365,7 +368,7 @@ test "a stop whose readings drift backward makes no U-turn" with scenarios {
 test "a stop on a one-way street makes no break" with scenarios {
   stop = each_second(6, 65, 85, 110) + each_second(66, 125, 65, 110)
   with_server(() => {
-    steps = route_for(reading(0, 25, 110) + stop + reading(130, 115, 110))
+    steps = outcome_for(reading(0, 25, 110) + stop + reading(130, 115, 110)).route
     expect blocks_of(steps) == ["Baker Street 0,110 to 130,110"]
     expect matches_of(steps)[1..=120] == List.filled(120, Position { x: 85, y: 110 })
   })
@@ -374,18 +377,20 @@ test "a stop on a one-way street makes no break" with scenarios {
 test "a stop at a junction doesn't go up the side street" with scenarios {
   stop = each_second(6, 35, 245, 0) + each_second(36, 55, 250, 24)
   with_server(() => {
-    steps = route_for(reading(0, 185, 0) + stop + reading(62, 305, 4))
+    steps = outcome_for(reading(0, 185, 0) + stop + reading(62, 305, 4)).route
     expect blocks_of(steps) == ["Harbor Road 130,0 to 250,0", "Harbor Road 250,0 to 380,10"]
     expect matches_of(steps)[1..=50] == List.filled(50, Position { x: 245, y: 0 })
   })
 }
 
 // Drives to (85, 0) on Harbor Road by t = 6, has these points, and drives on along the same block.
-// Returns each match's x.
-fn matched_xs(between: List<Point>) -> List<Int> {
-  steps = route_for(reading(0, 25, 0) + reading(6, 85, 0) + between + reading(30, 115, 0))
-  expect blocks_of(steps) == ["Harbor Road 0,0 to 130,0"]
-  matches_of(steps).map(at => Int(at.x))
+// Returns each match's x. Just the points at y = 230 have to be skipped.
+fn matched_xs(between: List<Point>, max_skips: MaxSkips = 0) -> List<Int> {
+  points = reading(0, 25, 0) + reading(6, 85, 0) + between + reading(30, 115, 0)
+  steps = outcome_for(points, max_skips).route
+  expect blocks_of(steps) == [harbor]
+  expect client.skipped_points(steps).map(i => points[i]) == between.filter(point => point.y == 230)
+  xs_of(steps)
 }
 
 fn copies(count: Int, x: Int) -> List<Point> { List.filled(count, Point { t: 26, x, y: 0 }) }
@@ -424,31 +429,26 @@ fn rated(t: Int, x: Int, y: Int, accuracy: Int) -> List<Point> { [Point { t, x, 
 test "of two points that disagree, the more accurate one decides" with scenarios {
   (first, second, x) = each((10, 10, 75), (10, 30, 85), (30, 10, 65), (50, 100, 75))
   with_server(() => {
-    steps = route_for(
-      reading(0, 25, 0) + rated(6, 85, 0, first) + rated(7, 65, 0, second) + reading(30, 115, 0)
-    )
+    rivals = rated(6, 85, 0, first) + rated(7, 65, 0, second)
+    steps = outcome_for(reading(0, 25, 0) + rivals + reading(30, 115, 0)).route
     expect blocks_of(steps) == ["Harbor Road 0,0 to 130,0"]
-    expect matches_of(steps).map(at => Int(at.x)) == [25, x, x, 115]
+    expect xs_of(steps) == [25, x, x, 115]
   })
-}
-
-fn open_van_with(max_skips: Str) -> Text {
-  open_van.replace("}", `,"max_skips":` + max_skips + "}")
 }
 
 test "max_skips is a whole number from 0 to 3, and only an open has it" with scenarios {
   request = each(
-    open_van_with("4"),
-    open_van_with("-1"),
-    open_van_with(`"1"`),
-    open_van_with("1.0"),
-    open_van_with("null"),
-    open_van_with("1").replace("open", "finish"),
+    with_field(open_van, "max_skips", "4"),
+    with_field(open_van, "max_skips", "-1"),
+    with_field(open_van, "max_skips", `"1"`),
+    with_field(open_van, "max_skips", "1.0"),
+    with_field(open_van, "max_skips", "null"),
+    with_field(finish_van, "max_skips", "1"),
   )
   with_server(() => {
     expect detail_for("a", request).contains("max_skips")
     for max_skips in 0..=3 {
-      expect ask("{max_skips}", open_van_with("{max_skips}")) == van_opened
+      expect ask("{max_skips}", with_field(open_van, "max_skips", "{max_skips}")) == van_opened
     }
   })
 }
@@ -473,8 +473,14 @@ fn outline(points: [Point], steps: [RouteStep]) -> Text {
     .join("; ")
 }
 
-fn outline_for(points: List<Point>, max_skips: MaxSkips) -> Text {
-  outline(points, route_for(points, max_skips))
+// Writes out a new journey's final route, and then its strays if it has any.
+fn outline_for(points: List<Point>, max_skips: MaxSkips = 0, precise: Bool = false) -> Text {
+  Outcome { route, strays } = outcome_for(points, max_skips, precise)
+  if strays.is_empty() {
+    outline(points, route)
+  } else {
+    "{outline(points, route)}; strays {strays}"
+  }
 }
 
 const harbor: Text = "Harbor Road 0,0 to 130,0"
@@ -488,8 +494,9 @@ test "a wild reading is skipped, ahead of the street that leads to the next matc
     expect outline_for(points, 0)
       == "{harbor}; 0; 1; BREAK; Baker Street 0,110 to 130,110; 2; BREAK; {rest}"
 
-    message = json.encode(Request.points(Points { journey: "van", points }))
-    expect ask("a", "{open_van}\n{message}") == ask("b", "{open_van_with("0")}\n{message}")
+    message = points_request(points)
+    open_with_zero = with_field(open_van, "max_skips", "0")
+    expect ask("a", "{open_van}\n{message}") == ask("b", "{open_with_zero}\n{message}")
   })
 }
 
@@ -499,9 +506,8 @@ test "a later point takes back provisional skips" with scenarios {
   points = along_harbor + track([(4, 55, 230), (5, 65, 230), (6, 75, 230), (7, 85, 230)])
   doubted = "{harbor}; 0; 1; 2; 3; skip 4; skip 5; skip 6"
   with_server(() => {
-    expect ask("b", open_van_with("3")) == van_opened
-    message = json.encode(Request.points(Points { journey: "van", points: points[..7] }))
-    :update(update) = json.decode<Reply>(ask("b", message)) else panic("no update")
+    open_journey("b", max_skips: 3)
+    update = update_for("b", points[..7])
     expect outline(points, update.confirmed + update.provisional) == doubted
     expect not update.confirmed.any(step => step is :skipped(_))
 
@@ -515,9 +521,9 @@ test "a stray neither adds to a row of skips nor ends one" with scenarios {
     + track([(4, 65, 230), (5, 65, -200), (6, 75, 230)])
     + track([(7, 85, 0), (8, 95, 0), (9, 105, 0), (10, 115, 0)])
   with_server(() => {
-    expect outline_for(points, 2) == "{harbor}; 0; 1; 2; 3; skip 4; skip 6; 7; 8; 9; 10"
+    expect outline_for(points, 2) == "{harbor}; 0; 1; 2; 3; skip 4; skip 6; 7; 8; 9; 10; strays [5]"
     expect outline_for(points, 1)
-      == "{harbor}; 0; 1; 2; 3; BREAK; {market}; 4; 6; BREAK; {harbor}; 7; 8; 9; 10"
+      == "{harbor}; 0; 1; 2; 3; BREAK; {market}; 4; 6; BREAK; {harbor}; 7; 8; 9; 10; strays [5]"
   })
 }
 
@@ -537,7 +543,7 @@ test "a route may begin with a skip" with scenarios {
 // Returns the update and the last reply for a journey that may skip its one point, which is south
 // of (65, 0). `fields` is the rest of the point.
 fn replies_for_one_point(fields: Str) -> (Text, Text) {
-  expect ask("a", open_van_with("1")) == van_opened
+  open_journey("a", max_skips: 1)
   (ask("a", van_points(`{"t":0,"x":65,` + fields + "}")), ask("a", finish_van))
 }
 
@@ -563,22 +569,12 @@ test "a lone point is skipped if matching it costs over 2,000" with scenarios {
   })
 }
 
-// This is `matched_xs` for a journey that has to skip its one point at y = 230, and no other.
-fn matched_xs_around_skip(between: List<Point>) -> List<Int> {
-  points = reading(0, 25, 0) + reading(6, 85, 0) + between + reading(30, 115, 0)
-  steps = route_for(points, 1)
-  expect blocks_of(steps) == [harbor]
-  expect steps.filter_map(step => if step is :skipped(skip) { points[skip.point].y } else { none })
-    == [230]
-  matches_of(steps).map(at => Int(at.x))
-}
-
 test "a standing point stays across a skip, which counts among the last 60 points" with scenarios {
   ending = track([(26, 65, 230), (26, 65, 0)])
   with_server(() => {
-    expect matched_xs_around_skip(track([(25, 65, 230), (26, 65, 0)])) == [25, 85, 85, 115]
-    expect matched_xs_around_skip(copies(58, 80) + ending) == all_at(85, 60)
-    expect matched_xs_around_skip(copies(59, 80) + ending) == all_at(75, 61)
+    expect matched_xs(track([(25, 65, 230), (26, 65, 0)]), max_skips: 1) == [25, 85, 85, 115]
+    expect matched_xs(copies(58, 80) + ending, max_skips: 1) == all_at(85, 60)
+    expect matched_xs(copies(59, 80) + ending, max_skips: 1) == all_at(75, 61)
   })
 }
 
@@ -595,28 +591,25 @@ test "a skip can cut a real detour, or drop the few points beyond a real break" 
   })
 }
 
-fn open_van_as(precise: Str) -> Text { open_van.replace("}", `,"precise":` + precise + "}") }
-
 test "precise is true or false, and only an open has it" with scenarios {
   request = each(
-    open_van_as("1"),
-    open_van_as(`"true"`),
-    open_van_as("null"),
-    open_van_as("true").replace("open", "finish"),
+    with_field(open_van, "precise", "1"),
+    with_field(open_van, "precise", `"true"`),
+    with_field(open_van, "precise", "null"),
+    with_field(finish_van, "precise", "true"),
   )
   with_server(() => {
     expect detail_for("a", request).contains("precise")
-    for precise in ["true", "false"] { expect ask(precise, open_van_as(precise)) == van_opened }
+    for precise in ["true", "false"] {
+      expect ask(precise, with_field(open_van, "precise", precise)) == van_opened
+    }
   })
 }
 
-fn precise_outline(points: List<Point>, max_skips: MaxSkips = 0) -> Text {
-  outline(points, route_for(points, max_skips, precise: true))
-}
-
-fn update_for(connection: Str, journey: Str, points: [Point]) -> Update {
-  reply = ask(connection, json.encode(Request.points(Points { journey, points })))
+fn update_for(connection: Str, points: [Point], journey: Str = "van") -> Update {
+  reply = ask(connection, points_request(points, journey))
   :update(update) = json.decode<Reply>(reply) else panic("no update")
+  expect update.journey == journey
   update
 }
 
@@ -625,35 +618,35 @@ const walk: List<Point> =
 
 test "a precise journey's matches slide toward their readings" with scenarios {
   with_server(() => {
-    expect precise_outline(walk)
+    expect outline_for(walk, precise: true)
       == "{harbor}; 0 at 21,0; 1 at 23,0; 2 at 26,0; 3; 4 at 32,0; 5 at 38,0"
   })
 }
 
 test "another journey stays at its spots, beside a precise one" with scenarios {
-  open_other = each(open_van, open_van_as("false")).replace("van", "other")
+  open_other = each(open_van, with_field(open_van, "precise", "false")).replace("van", "other")
   with_server(() => {
-    expect ask("a", open_van_as("true")) == van_opened
+    open_journey("a", precise: true)
     expect ask("a", open_van) == van_refused("already_open")
     expect ask("a", open_other).contains("opened")
     for (name, xs) in [("other", [25, 25, 25, 25, 35, 35]), ("van", [21, 23, 26, 29, 32, 38])] {
-      update = update_for("a", name, walk)
-      expect matches_of(update.confirmed + update.provisional).map(at => Int(at.x)) == xs
+      update = update_for("a", walk, name)
+      expect xs_of(update.confirmed + update.provisional) == xs
     }
 
     // The name doesn't stay precise.
     expect ask("a", finish_van).contains("finished")
     expect ask("a", open_van) == van_opened
-    expect matches_of(update_for("a", "van", walk[..1]).provisional) == [Position { x: 25, y: 0 }]
+    expect matches_of(update_for("a", walk[..1]).provisional) == [Position { x: 25, y: 0 }]
   })
 }
 
 test "a match slides at most 5 meters from its spot, provisional or not" with scenarios {
   points = track([(0, 22, 0), (0, 73, 0)])
   with_server(() => {
-    expect precise_outline(points) == "{harbor}; 0; 1 at 70,0"
-    expect ask("b", open_van_as("true")) == van_opened
-    expect outline(points, update_for("b", "van", points).provisional) == "{harbor}; 0; 1 at 70,0"
+    expect outline_for(points, precise: true) == "{harbor}; 0; 1 at 70,0"
+    open_journey("b", precise: true)
+    expect outline(points, update_for("b", points).provisional) == "{harbor}; 0; 1 at 70,0"
   })
 }
 
@@ -661,11 +654,9 @@ test "a match slides no further than its block's corner, and starts afresh after
     with scenarios {
   points = track([(0, 376, -24), (4, 383, -66), (20, 420, -150), (40, 455, -244), (44, 462, -268)])
   with_server(() => {
-    expect precise_outline(points)
+    expect outline_for(points, precise: true)
       == "Ferry Pier 380,10 to 380,-60; 0 at 380,-24; 1 at 380,-60; BREAK; "
-        + "Island Pier 460,-230 to 460,-280; 3 at 460,-244; 4 at 460,-268"
-    expect ask("b", open_van_as("true")) == van_opened
-    expect update_for("b", "van", points).strays == [2]
+        + "Island Pier 460,-230 to 460,-280; 3 at 460,-244; 4 at 460,-268; strays [2]"
   })
 }
 
@@ -674,16 +665,17 @@ test "each match slides toward its own reading, after a skip or a stray and at a
   points = track([(0, 82, 2), (1, 65, 110), (2, 65, -200), (3, 112, -3), (5, 141, 4)])
     + rated(7, 168, 0, 30)
   with_server(() => {
-    expect precise_outline(points, 1)
-      == "{harbor}; 0 at 82,0; skip 1; 3 at 112,0; Harbor Road 130,0 to 250,0; 4 at 141,0; 5"
+    expect outline_for(points, 1, precise: true)
+      == "{harbor}; 0 at 82,0; skip 1; 3 at 112,0; "
+        + "Harbor Road 130,0 to 250,0; 4 at 141,0; 5; strays [2]"
   })
 }
 
 test "a place is rounded north from a half, and the first of two wins a tie" with scenarios {
   with_server(() => {
-    expect precise_outline(track([(0, 166, 112), (2, 190, 120), (4, 214, 110)]))
+    expect outline_for(track([(0, 166, 112), (2, 190, 120), (4, 214, 110)]), precise: true)
       == "Baker Street 130,110 to 250,115; 0; 1 at 190,113; 2 at 213,113"
-    expect precise_outline(track([(0, 810, 452), (2, 821, 440)]))
+    expect outline_for(track([(0, 810, 452), (2, 821, 440)]), precise: true)
       == "Depot Lane 800,460 to 830,430; 0 at 809,451; 1 at 820,440"
   })
 }
@@ -691,18 +683,23 @@ test "a place is rounded north from a half, and the first of two wins a tie" wit
 test "a precise match waits for a reading that's behind the last match, even across a skip"
     with scenarios {
   with_server(() => {
-    expect precise_outline(track([(0, 28, 0), (1, 22, 0), (2, 29, 0), (3, 45, 0)]))
+    expect outline_for(track([(0, 28, 0), (1, 22, 0), (2, 29, 0), (3, 45, 0)]), precise: true)
       == "{harbor}; 0; 1 at 28,0; 2; 3"
-    expect precise_outline(track([(0, 15, 0), (1, 28, 0), (2, 65, 230), (3, 22, 0), (4, 45, 0)]), 1)
-      == "{harbor}; 0; 1; skip 2; 3 at 28,0; 4"
+    across_skip = track([(0, 15, 0), (1, 28, 0), (2, 65, 230), (3, 22, 0), (4, 45, 0)])
+    expect outline_for(across_skip, 1, precise: true) == "{harbor}; 0; 1; skip 2; 3 at 28,0; 4"
 
     // Here the first match is confirmed before the readings that it holds back have arrived.
-    steps = route_for(reading(0, 28, 110) + each_second(1, 300, 22, 110), precise: true)
+    steps = outcome_for(reading(0, 28, 110) + each_second(1, 300, 22, 110), precise: true).route
     expect matches_of(steps) == List.filled(301, Position { x: 28, y: 110 })
   })
 }
 
-fn open_journey(connection: Str, journey: Str, max_skips: MaxSkips = 0, precise: Bool = false) {
+fn open_journey(
+  connection: Str,
+  journey: Str = "van",
+  max_skips: MaxSkips = 0,
+  precise: Bool = false,
+) {
   reply = ask(connection, json.encode(Request.open(Open { journey, max_skips, precise })))
   expect json.decode<Reply>(reply) == :opened(Call { journey })
 }
@@ -710,6 +707,7 @@ fn open_journey(connection: Str, journey: Str, max_skips: MaxSkips = 0, precise:
 fn rest_of(connection: Str, journey: Str) -> List<RouteStep> {
   reply = ask(connection, json.encode(Request.finish(Call { journey })))
   :finished(end) = json.decode<Reply>(reply) else panic("not finished")
+  expect end.journey == journey
   end.confirmed
 }
 
@@ -726,12 +724,12 @@ test "one bad value is refused, and its journey and the others carry on" with sc
   others = track([(0, 25, 0), (1, 35, 0)])
   with_server(() => {
     for journey in ["van", "other"] { open_journey("a", journey) }
-    early = update_for("a", "other", others[..1]).confirmed
+    early = update_for("a", others[..1], "other").confirmed
     bad_points = van_points(`{"t":0,"x":25,"y":0},{"t":1,"x":35,"y":0,"accuracy":4.5}`)
     expect detail_for("a", bad_points).contains("accuracy")
 
-    van = update_for("a", "van", vans).confirmed
-    later = update_for("a", "other", others[1..]).confirmed
+    van = update_for("a", vans).confirmed
+    later = update_for("a", others[1..], "other").confirmed
     expect outline(vans, van + rest_of("a", "van")) == "{harbor}; 0; 1"
     expect outline(others, early + later + rest_of("a", "other")) == "{harbor}; 0; 1"
   })
@@ -739,10 +737,10 @@ test "one bad value is refused, and its journey and the others carry on" with sc
 
 test "a bad request is refused as that, even if its journey isn't open" with scenarios {
   with_server(() => {
-    expect detail_for("a", open_van_with("4")).contains("max_skips")
-    expect detail_for("a", open_van_as("null")).contains("precise")
+    expect detail_for("a", with_field(open_van, "max_skips", "4")).contains("max_skips")
+    expect detail_for("a", with_field(open_van, "precise", "null")).contains("precise")
     expect detail_for("a", van_points(`{"t":0,"x":3.0,"y":0}`)).contains("points[0].x")
-    expect detail_for("a", finish_van.replace("}", `,"zoom":2}`)).contains("zoom")
+    expect detail_for("a", with_field(finish_van, "zoom", "2")).contains("zoom")
     expect ask("a", finish_van) == van_refused("not_open")
   })
 }
@@ -840,48 +838,33 @@ test "a bad line that isn't a request for a journey gets a goodbye" with scenari
   })
 }
 
-// Returns a new journey's strays, and the outline of its final route.
-fn outcome_for(
-  points: List<Point>,
-  max_skips: MaxSkips = 0,
-  precise: Bool = false,
-) -> (List<Size>, Text) {
-  open_journey("a", "van", max_skips, precise)
-  update = update_for("a", "van", points)
-  steps = update.confirmed + rest_of("a", "van")
-  expect steps == route_for(points, max_skips, precise)
-  (update.strays, outline(points, steps))
-}
-
 const short_drive: List<Point> = track([(0, 25, 0), (1, 35, 0), (2, 45, 0)])
 
 test "points that are sent twice are strays, unless their time is the last one's" with scenarios {
   with_server(() => {
-    expect outcome_for(short_drive + short_drive + reading(3, 55, 0), each(0, 3))
-      == ([3, 4], "{harbor}; 0; 1; 2; 5; 6")
+    expect outline_for(short_drive + short_drive + reading(3, 55, 0), each(0, 3))
+      == "{harbor}; 0; 1; 2; 5; 6; strays [3, 4]"
   })
 }
 
 test "a resent point has the same time and position, at any accuracy" with scenarios {
   with_server(() => {
-    expect outcome_for(short_drive + rated(1, 35, 0, 20)) == ([3], "{harbor}; 0; 1; 2")
+    expect outline_for(short_drive + rated(1, 35, 0, 20)) == "{harbor}; 0; 1; 2; strays [3]"
     for other in [reading(1, 36, 0), reading(1, 35, 1)] {
-      expect outcome_for(short_drive + other)
-        == ([], "{harbor}; 0; 1; 2; BREAK; {harbor}; 3 at 35,0")
+      expect outline_for(short_drive + other) == "{harbor}; 0; 1; 2; BREAK; {harbor}; 3 at 35,0"
     }
 
-    expect outcome_for(short_drive + reading(0, 35, 0))
-      == ([], "{harbor}; 0; 1; 2; BREAK; {harbor}; 3")
+    expect outline_for(short_drive + reading(0, 35, 0)) == "{harbor}; 0; 1; 2; BREAK; {harbor}; 3"
   })
 }
 
 test "only the last 60 points that weren't strays are known when they're resent" with scenarios {
   first = reading(0, 25, 0)
   with_server(() => {
-    (strays, whole) = outcome_for(first + each_second(1, 59, 35, 0) + first + first)
-    expect strays == [60, 61] and not whole.contains("BREAK")
-    (no_strays, broken) = outcome_for(first + each_second(1, 60, 35, 0) + first)
-    expect no_strays.is_empty() and broken.ends_with("60; BREAK; {harbor}; 61")
+    whole = outline_for(first + each_second(1, 59, 35, 0) + first + first)
+    expect whole.ends_with("; strays [60, 61]") and not whole.contains("BREAK")
+    broken = outline_for(first + each_second(1, 60, 35, 0) + first)
+    expect broken.ends_with("60; BREAK; {harbor}; 61")
   })
 }
 
@@ -893,12 +876,12 @@ test "a point with an accuracy of over 100 is a stray" with scenarios {
   max_skips: MaxSkips = each(0, 3)
   with_server(() => {
     for accuracy in [101, 5_000, Int.max_value()] {
-      expect outcome_for(walk_with_jump(accuracy), max_skips)
-        == ([2], "West Street 0,0 to 0,110; 0; 1; 3; 4")
+      expect outline_for(walk_with_jump(accuracy), max_skips)
+        == "West Street 0,0 to 0,110; 0; 1; 3; 4; strays [2]"
     }
 
-    (strays, believed) = outcome_for(walk_with_jump(100), max_skips)
-    expect strays.is_empty() and believed.contains("; 2; ")
+    believed = outline_for(walk_with_jump(100), max_skips)
+    expect believed.contains("; 2; ") and not believed.contains("strays")
   })
 }
 
@@ -906,31 +889,27 @@ test "a precise journey's matches slide to their own readings, past every kind o
     with scenarios {
   points = walk[..2] + walk[..1] + rated(2, 90, 0, 101) + track([(3, 29, 0), (4, 38, 1)])
   with_server(() => {
-    expect outcome_for(points, precise: true)
-      == ([2, 3], "{harbor}; 0 at 21,0; 1 at 23,0; 4; 5 at 38,0")
+    expect outline_for(points, precise: true)
+      == "{harbor}; 0 at 21,0; 1 at 23,0; 4; 5 at 38,0; strays [2, 3]"
   })
-}
-
-fn reply_to_points(connection: Str, points: [Point]) -> Text {
-  ask(connection, json.encode(Request.points(Points { journey: "van", points })))
 }
 
 test "an update says that it's forced if a long wait confirmed a guess" with scenarios {
   parked = each_second(0, 255, 95, 0)
   westward = List.filled_by(8, i => Point { t: 256 + i, x: 85 - 10 * i, y: 0 })
   with_server(() => {
-    open_journey("a", "van")
-    expect reply_to_points("a", parked[..255]).ends_with(`"strays":[]}`)
-    reply = reply_to_points("a", parked[255..])
+    open_journey("a")
+    expect ask("a", points_request(parked[..255])).ends_with(`"strays":[]}`)
+    reply = ask("a", points_request(parked[255..]))
     expect reply.ends_with(`"strays":[],"forced":true}`)
     :update(update) = json.decode<Reply>(reply) else panic("no update")
     expect blocks_of(update.confirmed) == [harbor] and matches_of(update.confirmed).size == 254
     expect update.provisional is [:matched(_), :matched(_)]
-    expect reply_to_points("a", []).ends_with(`"strays":[]}`)
-    expect reply_to_points("a", westward).ends_with(`"strays":[]}`)
+    expect ask("a", points_request([])).ends_with(`"strays":[]}`)
+    expect ask("a", points_request(westward)).ends_with(`"strays":[]}`)
 
-    open_journey("b", "van")
-    expect reply_to_points("b", parked + westward).ends_with(`"forced":true}`)
+    open_journey("b")
+    expect ask("b", points_request(parked + westward)).ends_with(`"forced":true}`)
     for connection in ["a", "b"] { expect not ask(connection, finish_van).contains("forced") }
   })
 }
