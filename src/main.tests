@@ -8,16 +8,19 @@ import ./client
 import ./geometry { Point, Position }
 import ./protocol { Block, Call, Open, Points, Reply, Request, RouteStep, Town, Update }
 import ./route { MaxSkips }
+import ./scenes/request_helpers {
+  ask, finish_van, open_journey, open_van, points_request, rest_of, send, update_for, van_opened,
+  van_points, van_refused, with_field,
+}
+import ./scenes/track_helpers {
+  blocks_of, each_second, harbor, matches_of, outcome_for, outline, outline_for, play_tracks, rated,
+  reading, track, xs_of,
+}
 import ./town
 import ./trips
 
 fn with_server(scenario: fn()) {
   scenarios.run(main, settings: ["--listen", "127.0.0.1:8090"], scenario)
-}
-
-// Sends text on the named connection, which stays open, and returns what arrives within a second.
-fn send(connection: Str, text: Str) -> Text {
-  write_bytes(connection, text, 1s).bytes().utf8_lossy()
 }
 
 fn receive(connection: Str) -> Text { send(connection, "") }
@@ -74,30 +77,6 @@ test "a shutdown doesn't wait for an idle client" with scenarios {
     elapsed_ms = checkpoint().at - since.at
     expect elapsed_ms < 3000
   })
-}
-
-// Sends one request, and returns its reply without the line's end.
-fn ask(connection: Str, request: Str) -> Text { send(connection, "{request}\n").trim() }
-
-const open_van: Text = `{"type":"open","journey":"van"}`
-const finish_van: Text = `{"type":"finish","journey":"van"}`
-const van_opened: Text = `{"type":"opened","journey":"van"}`
-
-fn van_points(points: Str) -> Text {
-  `{"type":"points","journey":"van","points":[` + points + `]}`
-}
-
-fn points_request(points: [Point], journey: Str = "van") -> Text {
-  json.encode(Request.points(Points { journey, points }))
-}
-
-// Adds a field to a request. Its value is JSON already, and may be a bad one.
-fn with_field(request: Str, name: Str, value: Str) -> Text {
-  request.trim_suffix("}") + ",{json.quote(name)}:{value}" + "}"
-}
-
-fn van_refused(reason: Str) -> Text {
-  `{"type":"refused","journey":"van","reason":"` + reason + `"}`
 }
 
 test "a journey gets a provisional route, then confirmations, then the rest" with scenarios {
@@ -195,33 +174,6 @@ test "a bad point is a bad request" with scenarios {
     )
     expect detail_for("a", request).contains("points[0].")
   })
-}
-
-// All that was confirmed for a journey, and all of its strays.
-data Outcome { route: List<RouteStep> = [], strays: List<Size> = [] }
-
-// Sends all of the tracks on one connection, taking turns with `batch_size` points of each, and
-// then finishes them.
-fn play_tracks(
-  connection: Str,
-  tracks: [List<Point>],
-  batch_size: Int,
-  max_skips: MaxSkips = 0,
-  precise: Bool = false,
-) -> List<Outcome> {
-  for i in 0..tracks.size { open_journey(connection, "{i}", max_skips, precise) }
-  var outcomes = List.filled(tracks.size, Outcome {})
-  for start in 0..(tracks.map(track => track.size).max() else 0) by batch_size {
-    for i, track in tracks {
-      if start >= track.size { continue }
-      update = update_for(connection, track[start..].first_items(batch_size), "{i}")
-      outcomes[i].route += update.confirmed
-      outcomes[i].strays += update.strays
-    }
-  }
-
-  for i in 0..tracks.size { outcomes[i].route += rest_of(connection, "{i}") }
-  outcomes
 }
 
 // The clients all use the same names for their journeys.
@@ -325,37 +277,6 @@ test "even a reversed or shuffled track gets a route that can be driven" with sc
   })
 }
 
-fn reading(t: Int, x: Int, y: Int) -> List<Point> { [Point { t, x, y }] }
-
-fn each_second(first: Int, last: Int, x: Int, y: Int) -> List<Point> {
-  List.filled_by(last - first + 1, i => Point { t: first + i, x, y })
-}
-
-// Returns a new journey's outcome, which has to be the same however its points are split.
-fn outcome_for(points: List<Point>, max_skips: MaxSkips = 0, precise: Bool = false) -> Outcome {
-  outcomes = play_tracks("a", [points], points.size, max_skips, precise)
-  for batch_size in [1, 7] {
-    expect play_tracks("a", [points], batch_size, max_skips, precise) == outcomes
-  }
-
-  outcomes[0]
-}
-
-// Lists the streets and the breaks.
-fn blocks_of(steps: [RouteStep]) -> List<Text> {
-  steps.filter_map(step => match step {
-    :street(Block { name, from, to }) => "{name} {from.x},{from.y} to {to.x},{to.y}"
-    :matched(_) | :skipped(_) => none
-    :break_off => "BREAK"
-  })
-}
-
-fn matches_of(steps: [RouteStep]) -> List<Position> {
-  steps.filter_map(step => if step is :matched(found) { found.at } else { none })
-}
-
-fn xs_of(steps: [RouteStep]) -> List<Int> { matches_of(steps).map(at => Int(at.x)) }
-
 test "a stop whose readings drift backward makes no U-turn" with scenarios {
   stop = each_second(6, 45, 85, 0) + each_second(46, 85, 65, 0)
   with_server(() => {
@@ -424,8 +345,6 @@ test "a standing point pays 10 more to stay than at its nearest spot, and may mo
   })
 }
 
-fn rated(t: Int, x: Int, y: Int, accuracy: Int) -> List<Point> { [Point { t, x, y, accuracy }] }
-
 test "of two points that disagree, the more accurate one decides" with scenarios {
   (first, second, x) = each((10, 10, 75), (10, 30, 85), (30, 10, 65), (50, 100, 75))
   with_server(() => {
@@ -453,37 +372,6 @@ test "max_skips is a whole number from 0 to 3, and only an open has it" with sce
   })
 }
 
-fn track(points: [(Int, Int, Int)]) -> List<Point> { points.map(((t, x, y)) => Point { t, x, y }) }
-
-// Writes out a route, with just the number of each point that's matched at its own position.
-fn outline(points: [Point], steps: [RouteStep]) -> Text {
-  steps
-    .map(step => match step {
-      :matched(found) => {
-        point = points[found.point]
-        if point.position() == found.at {
-          "{found.point}"
-        } else {
-          "{found.point} at {found.at.x},{found.at.y}"
-        }
-      }
-      :skipped(skip) => "skip {skip.point}"
-      :street(_) | :break_off => blocks_of([step]).join("")
-    })
-    .join("; ")
-}
-
-// Writes out a new journey's final route, and then its strays if it has any.
-fn outline_for(points: List<Point>, max_skips: MaxSkips = 0, precise: Bool = false) -> Text {
-  Outcome { route, strays } = outcome_for(points, max_skips, precise)
-  if strays.is_empty() {
-    outline(points, route)
-  } else {
-    "{outline(points, route)}; strays {strays}"
-  }
-}
-
-const harbor: Text = "Harbor Road 0,0 to 130,0"
 const market: Text = "Market Street 0,230 to 130,230"
 
 test "a wild reading is skipped, ahead of the street that leads to the next match" with scenarios {
@@ -606,13 +494,6 @@ test "precise is true or false, and only an open has it" with scenarios {
   })
 }
 
-fn update_for(connection: Str, points: [Point], journey: Str = "van") -> Update {
-  reply = ask(connection, points_request(points, journey))
-  :update(update) = json.decode<Reply>(reply) else panic("no update")
-  expect update.journey == journey
-  update
-}
-
 const walk: List<Point> =
   track([(0, 21, 3), (1, 23, -2), (2, 26, 4), (3, 29, 0), (4, 32, 1), (5, 38, -3)])
 
@@ -692,23 +573,6 @@ test "a precise match waits for a reading that's behind the last match, even acr
     steps = outcome_for(reading(0, 28, 110) + each_second(1, 300, 22, 110), precise: true).route
     expect matches_of(steps) == List.filled(301, Position { x: 28, y: 110 })
   })
-}
-
-fn open_journey(
-  connection: Str,
-  journey: Str = "van",
-  max_skips: MaxSkips = 0,
-  precise: Bool = false,
-) {
-  reply = ask(connection, json.encode(Request.open(Open { journey, max_skips, precise })))
-  expect json.decode<Reply>(reply) == :opened(Call { journey })
-}
-
-fn rest_of(connection: Str, journey: Str) -> List<RouteStep> {
-  reply = ask(connection, json.encode(Request.finish(Call { journey })))
-  :finished(end) = json.decode<Reply>(reply) else panic("not finished")
-  expect end.journey == journey
-  end.confirmed
 }
 
 // Sends a line that has to be refused as a bad request for the journey, and returns the detail.
