@@ -14,6 +14,7 @@ pub fn send(connection: Str, text: Str) -> Text {
 // Sends one request, and returns its reply without the line's end.
 pub fn ask(connection: Str, request: Str) -> Text { send(connection, "{request}\n").trim() }
 
+pub const map_request: Text = `{"type":"map"}` + "\n"
 pub const open_van: Text = `{"type":"open","journey":"van"}`
 pub const finish_van: Text = `{"type":"finish","journey":"van"}`
 pub const van_opened: Text = `{"type":"opened","journey":"van"}`
