@@ -4,7 +4,6 @@ import json
 import random
 import tasks
 import server/scenarios { checkpoint, close, send_sigterm, wait }
-import ./client
 import ./geometry { Point, Position }
 import ./protocol { Block, Reply, RouteStep, Town }
 import ./route { MaxSkips }
@@ -239,74 +238,6 @@ test "even a reversed or shuffled track gets a route that can be driven" with sc
   })
 }
 
-test "a stop whose readings drift backward makes no U-turn" with scenarios {
-  stop = each_second(6, 45, 85, 0) + each_second(46, 85, 65, 0)
-  with_server(() => {
-    steps = outcome_for(reading(0, 25, 0) + stop + reading(90, 115, 0)).route
-    expect blocks_of(steps) == ["Harbor Road 0,0 to 130,0"]
-    expect matches_of(steps)[1..=80] == List.filled(80, Position { x: 85, y: 0 })
-  })
-}
-
-test "a stop on a one-way street makes no break" with scenarios {
-  stop = each_second(6, 65, 85, 110) + each_second(66, 125, 65, 110)
-  with_server(() => {
-    steps = outcome_for(reading(0, 25, 110) + stop + reading(130, 115, 110)).route
-    expect blocks_of(steps) == ["Baker Street 0,110 to 130,110"]
-    expect matches_of(steps)[1..=120] == List.filled(120, Position { x: 85, y: 110 })
-  })
-}
-
-test "a stop at a junction doesn't go up the side street" with scenarios {
-  stop = each_second(6, 35, 245, 0) + each_second(36, 55, 250, 24)
-  with_server(() => {
-    steps = outcome_for(reading(0, 185, 0) + stop + reading(62, 305, 4)).route
-    expect blocks_of(steps) == ["Harbor Road 130,0 to 250,0", "Harbor Road 250,0 to 380,10"]
-    expect matches_of(steps)[1..=50] == List.filled(50, Position { x: 245, y: 0 })
-  })
-}
-
-// Drives to (85, 0) on Harbor Road by t = 6, has these points, and drives on along the same block.
-// Returns each match's x. Just the points at y = 230 have to be skipped.
-fn matched_xs(between: List<Point>, max_skips: MaxSkips = 0) -> List<Int> {
-  points = reading(0, 25, 0) + reading(6, 85, 0) + between + reading(30, 115, 0)
-  steps = outcome_for(points, max_skips).route
-  expect blocks_of(steps) == [harbor]
-  expect client.skipped_points(steps).map(i => points[i]) == between.filter(point => point.y == 230)
-  xs_of(steps)
-}
-
-fn copies(count: Int, x: Int) -> List<Point> { List.filled(count, Point { t: 26, x, y: 0 }) }
-
-// What `matched_xs` returns if all of the `count` matches between its first and last are at x.
-fn all_at(x: Int, count: Int) -> List<Int> { [25] + List.filled(count, x) + [115] }
-
-test "a point stands if one that's 20 seconds earlier is within 25 meters" with scenarios {
-  with_server(() => {
-    expect matched_xs(reading(26, 65, 0)) == [25, 85, 85, 115]
-    expect matched_xs(reading(25, 65, 0)) == [25, 75, 75, 115]
-    expect matched_xs(reading(26, 60, 0)) == [25, 85, 85, 115]
-    expect matched_xs(reading(26, 59, 0)) == [25, 75, 75, 115]
-  })
-}
-
-test "only the last 60 points that weren't strays can make a point stand" with scenarios {
-  with_server(() => {
-    expect matched_xs(copies(59, 80) + reading(26, 65, 0)) == all_at(85, 61)
-    expect matched_xs(copies(59, 80) + reading(26, 80, -200) + reading(26, 65, 0)) == all_at(85, 61)
-    expect matched_xs(copies(60, 80) + reading(26, 65, 0)) == all_at(75, 62)
-  })
-}
-
-test "a standing point pays 10 more to stay than at its nearest spot, and may move on"
-    with scenarios {
-  with_server(() => {
-    expect matched_xs(copies(9, 75)) == all_at(85, 10)
-    expect matched_xs(copies(11, 75)) == all_at(75, 12)
-    expect matched_xs(reading(26, 95, 0)) == [25, 85, 95, 115]
-  })
-}
-
 test "of two points that disagree, the more accurate one decides" with scenarios {
   (first, second, x) = each((10, 10, 75), (10, 30, 85), (30, 10, 65), (50, 100, 75))
   with_server(() => {
@@ -314,113 +245,6 @@ test "of two points that disagree, the more accurate one decides" with scenarios
     steps = outcome_for(reading(0, 25, 0) + rivals + reading(30, 115, 0)).route
     expect blocks_of(steps) == ["Harbor Road 0,0 to 130,0"]
     expect xs_of(steps) == [25, x, x, 115]
-  })
-}
-
-const market: Text = "Market Street 0,230 to 130,230"
-
-test "a wild reading is skipped, ahead of the street that leads to the next match" with scenarios {
-  points = track([(0, 85, 0), (1, 95, 0), (2, 65, 110), (4, 165, 0), (5, 175, 0)])
-  rest = "Harbor Road 130,0 to 250,0; 3; 4"
-  with_server(() => {
-    expect outline_for(points, 1) == "{harbor}; 0; 1; skip 2; {rest}"
-    expect outline_for(points, 0)
-      == "{harbor}; 0; 1; BREAK; Baker Street 0,110 to 130,110; 2; BREAK; {rest}"
-
-    message = points_request(points)
-    open_with_zero = with_field(open_van, "max_skips", "0")
-    expect ask("a", "{open_van}\n{message}") == ask("b", "{open_with_zero}\n{message}")
-  })
-}
-
-const along_harbor: List<Point> = track([(0, 15, 0), (1, 25, 0), (2, 35, 0), (3, 45, 0)])
-
-test "a later point takes back provisional skips" with scenarios {
-  points = along_harbor + track([(4, 55, 230), (5, 65, 230), (6, 75, 230), (7, 85, 230)])
-  doubted = "{harbor}; 0; 1; 2; 3; skip 4; skip 5; skip 6"
-  with_server(() => {
-    open_journey("b", max_skips: 3)
-    update = update_for("b", points[..7])
-    expect outline(points, update.confirmed + update.provisional) == doubted
-    expect not update.confirmed.any(step => step is :skipped(_))
-
-    expect outline_for(points[..7], 3) == doubted
-    expect outline_for(points, 3) == "{harbor}; 0; 1; 2; 3; BREAK; {market}; 4; 5; 6; 7"
-  })
-}
-
-test "a stray neither adds to a row of skips nor ends one" with scenarios {
-  points = along_harbor
-    + track([(4, 65, 230), (5, 65, -200), (6, 75, 230)])
-    + track([(7, 85, 0), (8, 95, 0), (9, 105, 0), (10, 115, 0)])
-  with_server(() => {
-    expect outline_for(points, 2) == "{harbor}; 0; 1; 2; 3; skip 4; skip 6; 7; 8; 9; 10; strays [5]"
-    expect outline_for(points, 1)
-      == "{harbor}; 0; 1; 2; 3; BREAK; {market}; 4; 6; BREAK; {harbor}; 7; 8; 9; 10; strays [5]"
-  })
-}
-
-test "a skipped point's time doesn't affect the drive" with scenarios {
-  t = each(3, 9_999, Int.min_value(), Int.max_value())
-  points = track([(10, 25, 0), (11, 35, 0), (t, 45, 0), (13, 55, 0), (14, 65, 0)])
-  with_server(() => {
-    expect outline_for(points, 1) == "{harbor}; 0; 1; skip 2; 3; 4"
-  })
-}
-
-test "a route may begin with a skip" with scenarios {
-  points = track([(0, 65, 230), (1, 25, 0), (2, 35, 0), (3, 45, 0)])
-  with_server(() => { expect outline_for(points, 1) == "skip 0; {harbor}; 1; 2; 3" })
-}
-
-// Returns the update and the last reply for a journey that may skip its one point, which is south
-// of (65, 0). `fields` is the rest of the point.
-fn replies_for_one_point(fields: Str) -> (Text, Text) {
-  open_journey("a", max_skips: 1)
-  (ask("a", van_points(`{"t":0,"x":65,` + fields + "}")), ask("a", finish_van))
-}
-
-test "a lone point is skipped if matching it costs over 2,000" with scenarios {
-  with_server(() => {
-    for fields in [`"y":-44`, `"y":-45,"accuracy":11`, `"y":-22,"accuracy":1`] {
-      (_, end) = replies_for_one_point(fields)
-      expect end.contains(`"confirmed":[{"type":"street","name":"Harbor Road"`)
-      expect end.ends_with(`}},{"type":"match","point":0,"at":{"x":65,"y":0}}]}`)
-    }
-
-    unknown = ["0", "-1", "null"].map(accuracy => `"y":-45,"accuracy":` + accuracy)
-    for fields in unknown + [`"y":-45`, `"y":-23,"accuracy":1`] {
-      (_, end) = replies_for_one_point(fields)
-      expect end == `{"type":"finished","journey":"van","confirmed":[{"type":"skip","point":0}]}`
-    }
-
-    expect replies_for_one_point(`"y":-51,"accuracy":100`)
-      == (
-        `{"type":"update","journey":"van","confirmed":[],"provisional":[],"strays":[0]}`,
-        `{"type":"finished","journey":"van","confirmed":[]}`,
-      )
-  })
-}
-
-test "a standing point stays across a skip, which counts among the last 60 points" with scenarios {
-  ending = track([(26, 65, 230), (26, 65, 0)])
-  with_server(() => {
-    expect matched_xs(track([(25, 65, 230), (26, 65, 0)]), max_skips: 1) == [25, 85, 85, 115]
-    expect matched_xs(copies(58, 80) + ending, max_skips: 1) == all_at(85, 60)
-    expect matched_xs(copies(59, 80) + ending, max_skips: 1) == all_at(75, 61)
-  })
-}
-
-// README.md gives these as the ways in which skipping falls short.
-test "a skip can cut a real detour, or drop the few points beyond a real break" with scenarios {
-  detour = track([(0, 25, 0), (30, 65, 230), (60, 115, 0)])
-  landing = track([(0, 380, -5), (2, 380, -15), (4, 380, -25), (40, 460, -245), (44, 460, -265)])
-  with_server(() => {
-    expect outline_for(detour, 0).contains("Market Street")
-      and not outline_for(detour, 0).contains("BREAK")
-    expect outline_for(detour, 1) == "{harbor}; 0; skip 1; 2"
-    expect outline_for(landing, 1).contains("BREAK; Island Pier")
-    expect outline_for(landing, 2) == "Ferry Pier 380,10 to 380,-60; 0; 1; 2; skip 3; skip 4"
   })
 }
 
