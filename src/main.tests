@@ -2,10 +2,11 @@
 // race can be repeated. This file has those about a connection itself, and scenes/ has the others,
 // in a file for each subject.
 import json
-import server/scenarios { checkpoint, send_sigterm, wait }
+import server/scenarios { checkpoint, send_sigterm, wait, write_bytes }
 import ./protocol { Reply, Town }
+import ./scenes/request_helpers { map_request, open_journey, send, update_for }
+import ./scenes/track_helpers { harbor, outline, reading }
 import ./town
-import ./scenes/request_helpers { map_request, send }
 
 pub fn with_server(scenario: fn()) {
   scenarios.run(main, settings: ["--listen", "127.0.0.1:8090"], scenario)
@@ -38,6 +39,25 @@ test "a silent client is told why it's dropped" with scenarios {
     expect send("a", map_request) != ""
     wait(61s)
     expect receive("a") == goodbye("the connection was silent for too long")
+  })
+}
+
+test "a message with no points keeps a connection alive, and silence ends its journeys"
+    with scenarios {
+  points = reading(0, 25, 0)
+  with_server(() => {
+    open_journey("a", "a")
+    update = update_for("a", points, "a")
+    expect update.confirmed.is_empty() and outline(points, update.provisional) == "{harbor}; 0"
+    for _ in 0..2 {
+      wait(40s)
+      expect update_for("a", [], "a") == update
+    }
+
+    wait(61s)
+    rest = write_bytes("a", "", 1s)
+    expect rest.bytes().utf8_lossy() == goodbye("the connection was silent for too long")
+    expect rest.is_closed()
   })
 }
 

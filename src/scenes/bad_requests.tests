@@ -116,6 +116,18 @@ test "a bad request is refused as that, even if its journey isn't open" with sce
   })
 }
 
+test "a bad open is refused as that, even if its name is taken or the connection is full"
+    with scenarios {
+  with_server(() => {
+    for i in 0..100 { open_journey("a", "{i}") }
+    for (name, reason) in [("0", "already_open"), ("new", "too_many_journeys")] {
+      request = open_van.replace("van", name)
+      expect detail_for("a", with_field(request, "max_skips", "4"), name).contains("max_skips")
+      expect ask("a", request) == van_refused(reason).replace("van", name)
+    }
+  })
+}
+
 test "one bad value is refused, and its journey and the others carry on" with scenarios {
   vans = track([(2, 45, 0), (3, 55, 0)])
   others = track([(0, 25, 0), (1, 35, 0)])

@@ -98,3 +98,13 @@ test "a precise match waits for a reading that's behind the last match, even acr
     expect matches_of(steps) == List.filled(301, Position { x: 28, y: 110 })
   })
 }
+
+test "one poor reading holds back the precise matches after it" with scenarios {
+  points = reading(0, 61, 0)
+    + rated(1, 100, 0, 50)
+    + track([(2, 62, 0), (3, 63, 0), (4, 64, 0), (5, 65, 0), (9, 105, 0)])
+  with_server(() => {
+    expect outline_for(points, precise: true)
+      == "{harbor}; 0; 1 at 70,0; 2 at 70,0; 3 at 70,0; 4 at 70,0; 5 at 70,0; 6"
+  })
+}

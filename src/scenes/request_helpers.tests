@@ -1,5 +1,4 @@
-// Helpers that write requests, send them and read their replies. Most are for a journey named
-// "van".
+// Helpers that write requests, mostly for the journey "van", send them and read their replies.
 import json
 import server/scenarios { write_bytes }
 import ../geometry { Point }

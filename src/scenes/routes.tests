@@ -11,7 +11,8 @@ import ../town
 import ../trips
 import ./request_helpers { ask, finish_van, open_journey, open_van, points_request, van_opened }
 import ./track_helpers {
-  blocks_of, each_second, harbor, matches_of, outcome_for, play_tracks, rated, reading, xs_of,
+  Outcome, baker, blocks_of, each_second, harbor, matches_of, outcome_for, outline_for, play_tracks,
+  rated, reading, xs_of,
 }
 
 fn is_allowed_by_the_town(block: Block) -> Bool {
@@ -74,8 +75,34 @@ test "of two points that disagree, the more accurate one decides" with scenarios
   with_server(() => {
     rivals = rated(6, 85, 0, first) + rated(7, 65, 0, second)
     steps = outcome_for(reading(0, 25, 0) + rivals + reading(30, 115, 0)).route
-    expect blocks_of(steps) == ["Harbor Road 0,0 to 130,0"]
+    expect blocks_of(steps) == [harbor]
     expect xs_of(steps) == [25, x, x, 115]
+  })
+}
+
+test "a walk against a one-way street can invent a lap" with scenarios {
+  points = List.filled_by(12, i => Point { t: 10 * i, x: 120 - 10 * i, y: 110 })
+  lap: List<Text> = [
+    baker,
+    "Mill Lane 130,110 to 130,230",
+    "Market Street 130,230 to 0,230",
+    "West Street 0,230 to 0,110",
+    baker,
+  ]
+  with_server(() => {
+    Outcome { route, strays } = outcome_for(points)
+    expect blocks_of(route) == lap and strays.is_empty()
+  })
+}
+
+test "the speed limit's extra second is given again for each point" with scenarios {
+  points = List.filled_by(11, i => Point { t: 0, x: 0, y: 5 + 30 * i })
+  with_server(() => {
+    expect outline_for(points)
+      == "West Street 0,0 to 0,110; 0; 1; 2; 3; West Street 0,110 to 0,230; 4; 5; 6; 7; "
+        + "West Street 0,230 to 0,340; 8; 9; 10"
+    Outcome { route, strays } = outcome_for([points[0], points[10]])
+    expect blocks_of(route).count(block => block == "BREAK") == 1 and strays.is_empty()
   })
 }
 

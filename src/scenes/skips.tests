@@ -5,7 +5,7 @@ import ../main { with_server }
 import ./request_helpers {
   ask, finish_van, open_journey, open_van, points_request, update_for, van_points, with_field,
 }
-import ./track_helpers { harbor, outline, outline_for, track }
+import ./track_helpers { baker, harbor, outline, outline_for, track }
 
 const market: Text = "Market Street 0,230 to 130,230"
 const along_harbor: List<Point> = track([(0, 15, 0), (1, 25, 0), (2, 35, 0), (3, 45, 0)])
@@ -15,8 +15,7 @@ test "a wild reading is skipped, ahead of the street that leads to the next matc
   rest = "Harbor Road 130,0 to 250,0; 3; 4"
   with_server(() => {
     expect outline_for(points, 1) == "{harbor}; 0; 1; skip 2; {rest}"
-    expect outline_for(points, 0)
-      == "{harbor}; 0; 1; BREAK; Baker Street 0,110 to 130,110; 2; BREAK; {rest}"
+    expect outline_for(points, 0) == "{harbor}; 0; 1; BREAK; {baker}; 2; BREAK; {rest}"
 
     message = points_request(points)
     open_with_zero = with_field(open_van, "max_skips", "0")

@@ -5,14 +5,15 @@ import ../geometry { Point, Position }
 import ../main { with_server }
 import ../route { MaxSkips }
 import ./track_helpers {
-  blocks_of, each_second, harbor, matches_of, outcome_for, reading, track, xs_of,
+  baker, blocks_of, each_second, harbor, matches_of, outcome_for, outline_for, reading, track,
+  xs_of,
 }
 
 test "a stop whose readings drift backward makes no U-turn" with scenarios {
   stop = each_second(6, 45, 85, 0) + each_second(46, 85, 65, 0)
   with_server(() => {
     steps = outcome_for(reading(0, 25, 0) + stop + reading(90, 115, 0)).route
-    expect blocks_of(steps) == ["Harbor Road 0,0 to 130,0"]
+    expect blocks_of(steps) == [harbor]
     expect matches_of(steps)[1..=80] == List.filled(80, Position { x: 85, y: 0 })
   })
 }
@@ -21,7 +22,7 @@ test "a stop on a one-way street makes no break" with scenarios {
   stop = each_second(6, 65, 85, 110) + each_second(66, 125, 65, 110)
   with_server(() => {
     steps = outcome_for(reading(0, 25, 110) + stop + reading(130, 115, 110)).route
-    expect blocks_of(steps) == ["Baker Street 0,110 to 130,110"]
+    expect blocks_of(steps) == [baker]
     expect matches_of(steps)[1..=120] == List.filled(120, Position { x: 85, y: 110 })
   })
 }
@@ -82,5 +83,15 @@ test "a standing point stays across a skip, which counts among the last 60 point
     expect matched_xs(track([(25, 65, 230), (26, 65, 0)]), max_skips: 1) == [25, 85, 85, 115]
     expect matched_xs(copies(58, 80) + ending, max_skips: 1) == all_at(85, 60)
     expect matched_xs(copies(59, 80) + ending, max_skips: 1) == all_at(75, 61)
+  })
+}
+
+test "a steady walk at a meter a second counts as a stop, and one at two doesn't" with scenarios {
+  slow = List.filled_by(9, i => Point { t: 10 * i, x: 95 + 10 * i, y: 0 })
+  brisk = slow.map(point => Point { ..point, t: point.t / 2 })
+  with_server(() => {
+    expect outline_for(slow)
+      == "{harbor}; 0; 1; 2; 3; 4 at 125,0; 5 at 125,0; 6 at 125,0; 7 at 125,0; 8 at 125,0"
+    expect outline_for(brisk) == "{harbor}; 0; 1; 2; 3; Harbor Road 130,0 to 250,0; 4; 5; 6; 7; 8"
   })
 }

@@ -82,8 +82,9 @@ pub fn outline(points: [Point], steps: [RouteStep]) -> Text {
     .join("; ")
 }
 
-// The block that most of the tracks are on, as an outline gives it.
+// The blocks that most of the tracks are on, as an outline gives them.
 pub const harbor: Text = "Harbor Road 0,0 to 130,0"
+pub const baker: Text = "Baker Street 0,110 to 130,110"
 
 // Lists the streets and the breaks.
 pub fn blocks_of(steps: [RouteStep]) -> List<Text> {
