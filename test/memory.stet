@@ -1,15 +1,13 @@
 // Checks that a server has the memory for all of the clients that it lets in, even if each sends
-// the heaviest journeys that we know. The program's path is in PROGRAM, and a free port is in PORT.
+// the heaviest journeys that we know.
 import exec
-import json
-import net
-import settings
 import tasks
 import server/listener
 import /src/client
 import /src/geometry { Point }
-import /src/protocol { Open, Points, Update }
+import /src/protocol { Open }
 import /src/route { MaxSkips }
+import ./harness { connect, connection_on, machine_with, send_points, start_server, town_crossings }
 
 const client_count = 12
 
@@ -54,21 +52,12 @@ fn count_served<E>(
   cores: Literal,
   visit: concurrent fn(edit listener.Connection) fails E,
 ) -> Int {
-  program = Env.get("PROGRAM") else panic("PROGRAM isn't set")
-  port = settings.port("PORT") else panic("PORT isn't set")
-  command = exec.any_program(program, ["--listen", "127.0.0.1:{port}"])
-  machine: List<exec.EnvVar> = [
-    exec.EnvVar { name: "STET_MEMORY", value: "{memory}" },
-    exec.EnvVar { name: "STET_CORES", value: "{cores}" },
-  ]
-  start = exec.Start { output: :pipe, error: :inherit, settings: machine }
-  :started(server) = exec.start(command, start) else panic("the server didn't start")
-  if Exec.stream(server, :output)?.next() is none { panic("the server didn't start") }
+  server = start_server(machine_with(memory, cores))
 
   // They all stay open until the end.
-  sockets = List.filled_by(client_count, _ => net.connect("127.0.0.1", port))
+  sockets = List.filled_by(client_count, _ => connect())
   were_served = tasks.map_index(client_count, i => {
-    var connection = listener.wrap_outgoing(sockets[i].id(), 60s)
+    var connection = connection_on(sockets[i])
     _ = client.ask(edit connection, :map) catch client.HungUp { reason: "the server is full" } {
       return false
     }
@@ -108,10 +97,7 @@ fn fill_connection(edit connection: listener.Connection, load: Load) {
     }
   }
 
-  // Crossing the town with each point makes the longest reply.
-  crossings =
-    List.filled_by(2_400, i => Point { t: 1_000 + 40 * i, x: i % 2 * 800, y: i % 2 * 460 })
-  _ = send_points(edit connection, "0", crossings)
+  _ = send_points(edit connection, "0", town_crossings(2_400, start_time: 1_000))
 }
 
 // These jump around the junction where six blocks meet, four to a second, so that none is standing.
@@ -132,10 +118,4 @@ fn parked_points(x: Int, count: Size) -> List<Point> {
 fn hopping_points() -> List<Point> {
   lap = [(670, 132), (250, 230), (820, 289), (380, 10)]
   List.filled_by(254, t => Point { t, x: lap[t % 4].0, y: lap[t % 4].1, accuracy: 36 })
-}
-
-fn send_points(edit connection: listener.Connection, journey: Str, points: [Point]) -> Update {
-  reply = client.ask(edit connection, :points(Points { journey, points }))
-  :update(update) = reply else panic("no update: {json.encode(reply)}")
-  update
 }

@@ -1,34 +1,25 @@
 // Checks the built server for what a simulation can't show: real sockets, speed and memory.
-// The program's path is in PROGRAM, and a free port is in PORT.
 import exec
-import json
-import net
 import random
-import settings
 import tasks
 import unix
 import server/listener
 import /src/client { Track }
 import /src/geometry { Point }
-import /src/protocol { Call, Open, Points, RouteStep, Update }
+import /src/protocol { Call, Open, RouteStep }
 import /src/route { MaxSkips }
 import /src/streets { StreetMap }
 import /src/town
 import /src/trips
+import ./harness { connect, connection_on, send_points, start_server, town_crossings }
 
 fn main() {
-  program = Env.get("PROGRAM") else panic("PROGRAM isn't set")
-  port = settings.port("PORT") else panic("PORT isn't set")
-  command = exec.any_program(program, ["--listen", "127.0.0.1:{port}"])
-  :started(server) = exec.start(command, exec.Start { output: :pipe, error: :inherit })
-    else panic("the server didn't start")
-  if Exec.stream(server, :output)?.next() is none { panic("the server didn't start") }
-
-  play_the_demo(port)
-  play_many_journeys(port)
+  server = start_server()
+  play_the_demo()
+  play_many_journeys()
   for precise in [false, true] {
-    send_the_largest_requests(port, max_skips: 0, precise: precise)
-    send_the_largest_requests(port, max_skips: 3, precise: precise)
+    send_the_largest_requests(max_skips: 0, precise: precise)
+    send_the_largest_requests(max_skips: 3, precise: precise)
   }
 
   // On Windows, :term is a kill.
@@ -38,9 +29,9 @@ fn main() {
   }
 }
 
-fn play_the_demo(port: net.Port) {
-  socket = net.connect("127.0.0.1", port)
-  var connection = listener.wrap_outgoing(socket.id(), 60s)
+fn play_the_demo() {
+  socket = connect()
+  var connection = connection_on(socket)
   map = StreetMap(client.fetch_streets(edit connection))
   var rng = random.new(1), lines = List<Text>()
   ferry = Track { name: "ferry", points: trips.ferry_ride(map, edit rng).points }
@@ -62,14 +53,14 @@ fn play_the_demo(port: net.Port) {
 }
 
 // Eight clients each play the same 100 journeys, all at once.
-fn play_many_journeys(port: net.Port) {
+fn play_many_journeys() {
   map = StreetMap(town.all_streets)
   var rng = random.new(2)
   tracks =
     List.filled_by(100, i => Track { name: "{i}", points: trips.drive(map, edit rng).points })
   routes = tasks.map_index(8, _ => {
-    socket = net.connect("127.0.0.1", port)
-    var connection = listener.wrap_outgoing(socket.id(), 60s)
+    socket = connect()
+    var connection = connection_on(socket)
     client.play(edit connection, tracks, _ => {}).map(recording => recording.route)
   })
 
@@ -81,9 +72,9 @@ fn play_many_journeys(port: net.Port) {
 
 // A full connection's journeys are all parked where six streets meet and rivals tie. Then one fills
 // a line, and one crosses the town with each point, which makes the longest reply.
-fn send_the_largest_requests(port: net.Port, max_skips: MaxSkips, precise: Bool) {
-  socket = net.connect("127.0.0.1", port)
-  var connection = listener.wrap_outgoing(socket.id(), 60s)
+fn send_the_largest_requests(max_skips: MaxSkips, precise: Bool) {
+  socket = connect()
+  var connection = connection_on(socket)
   parked = List.filled(2_728, Point { t: 0, x: 655, y: 150 })  // These just fit in a line.
   for i in 0..100 {
     _ = client.ask(edit connection, :open(Open { journey: "{i}", max_skips, precise }))
@@ -96,7 +87,7 @@ fn send_the_largest_requests(port: net.Port, max_skips: MaxSkips, precise: Bool)
 
   _ = client.ask(edit connection, :finish(Call { journey: "0" }))
   _ = client.ask(edit connection, :open(Open { journey: "0", max_skips, precise }))
-  crossings = List.filled_by(2_500, i => Point { t: 40 * i, x: i % 2 * 800, y: i % 2 * 460 })
+  crossings = town_crossings(2_500)
   update = send_points(edit connection, "0", crossings)
   steps = update.confirmed + update.provisional
   skips = client.skipped_points(steps).size
@@ -107,12 +98,6 @@ fn send_the_largest_requests(port: net.Port, max_skips: MaxSkips, precise: Bool)
 fn expect_all_matched(edit connection: listener.Connection, journey: Str, points: [Point]) {
   update = send_points(edit connection, journey, points)
   if match_count(update.confirmed + update.provisional) != points.size { panic("a point was lost") }
-}
-
-fn send_points(edit connection: listener.Connection, journey: Str, points: [Point]) -> Update {
-  reply = client.ask(edit connection, :points(Points { journey, points }))
-  :update(update) = reply else panic("no update: {json.encode(reply)}")
-  update
 }
 
 fn match_count(steps: [RouteStep]) -> Int { steps.count(step => step is :matched(_)) }

@@ -1,15 +1,14 @@
 // Checks that on one core, long requests don't hold up another client. It goes by the order of the
-// replies, and not by how long they take. The program's path is in PROGRAM, and a free port is in
-// PORT.
+// replies, and not by how long they take.
 import exec
 import json
 import net
-import settings
 import tasks
 import server/listener
 import /src/client
 import /src/geometry { Point }
 import /src/protocol { Open, Points, Request }
+import ./harness { connect, connection_on, machine_with, start_server }
 
 const busy_clients = 7
 const lines_each = 10
@@ -33,21 +32,11 @@ fn Tally.longest_run(self) -> Int { @longest }
 shared port Replies = Tally { add_map, add_update, are_all_in, longest_run }
 
 fn main() {
-  program = Env.get("PROGRAM") else panic("PROGRAM isn't set")
-  port = settings.port("PORT") else panic("PORT isn't set")
-  command = exec.any_program(program, ["--listen", "127.0.0.1:{port}"])
-  machine: List<exec.EnvVar> = [
-    exec.EnvVar { name: "STET_MEMORY", value: "1G" },
-    exec.EnvVar { name: "STET_CORES", value: "1" },
-  ]
-  start = exec.Start { output: :pipe, error: :inherit, settings: machine }
-  :started(server) = exec.start(command, start) else panic("the server didn't start")
-  if Exec.stream(server, :output)?.next() is none { panic("the server didn't start") }
-
+  server = start_server(machine_with(memory: "1G", cores: "1"))
   with Replies = Tally {} {
     _ = tasks.all(
-      () => tasks.map_index(busy_clients, _ => keep_the_server_busy(port)),
-      () => keep_asking_for_the_map(port),
+      () => tasks.map_index(busy_clients, _ => keep_the_server_busy()),
+      () => keep_asking_for_the_map(),
     )
 
     // A client that waited for a line to be done would get about one map for each update.
@@ -58,9 +47,9 @@ fn main() {
   _ = exec.stop(server, :term, 10s)
 }
 
-fn keep_the_server_busy(port: net.Port) {
-  socket = net.connect("127.0.0.1", port)
-  var connection = listener.wrap_outgoing(socket.id(), 60s)
+fn keep_the_server_busy() {
+  socket = connect()
+  var connection = connection_on(socket)
   _ = client.ask(edit connection, :open(Open { journey: "van" }))
   _ = tasks.all(() => read_updates(edit connection), () => send_long_lines(socket))
 }
@@ -68,7 +57,7 @@ fn keep_the_server_busy(port: net.Port) {
 fn send_long_lines(socket: net.Conn) {
   points = List.filled(2_500, Point { t: 0, x: 670, y: 150 })
   line = json.encode(Request.points(Points { journey: "van", points })) + "\n"
-  var connection = listener.wrap_outgoing(socket.id(), 60s)
+  var connection = connection_on(socket)
   connection.send(line.repeat(lines_each))
   connection.flush()
 }
@@ -80,9 +69,9 @@ fn read_updates(edit connection: listener.Connection) {
   }
 }
 
-fn keep_asking_for_the_map(port: net.Port) {
-  socket = net.connect("127.0.0.1", port)
-  var connection = listener.wrap_outgoing(socket.id(), 60s)
+fn keep_asking_for_the_map() {
+  socket = connect()
+  var connection = connection_on(socket)
   while not Replies.are_all_in() {
     _ = client.fetch_streets(edit connection)
     Replies.add_map()
