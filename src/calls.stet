@@ -1,14 +1,15 @@
 // The journeys that are open on one connection, and the reply to each request.
 import tasks
 import ./geometry { Point }
-import ./journey { Journey, Progress, strays_among }
+import ./journey { Journey, Progress }
 import ./protocol { Block, Call, Finished, Match, Open, Points, Refusal, Refused }
 import ./protocol { Reply, Request, RouteStep, Skip, Town, Update, JourneyName }
 import ./replies { answers_finish, answers_open, answers_points, as_shown, is_update, shows, tells }
 import ./route { Step }
 import ./slider { Slider }
-import ./streets { StreetMap }
 import ./slides
+import ./strays { kept_indexes, strays_among, strays_in_parts }
+import ./streets { StreetMap }
 
 pub const max_journeys = 100
 
@@ -136,8 +137,8 @@ proof fn slider_moves_on(was: Journey, now: Journey, points: [Point]) {
   claim slides.last_place(map, now.points, was.confirmed)
     == slides.last_place(map, was.points, was.confirmed)
   claim route.is_legal(map, now.confirmed)
-  claim route.points_in(now.confirmed).is_prefix_of(journey.kept_indexes(map, now.points))
-  claim journey.kept_indexes(map, now.points).size - route.points_in(now.confirmed).size <= 256
+  claim route.points_in(now.confirmed).is_prefix_of(kept_indexes(map, now.points))
+  claim kept_indexes(map, now.points).size - route.points_in(now.confirmed).size <= 256
 
   journey.confirmed_is_sound(now)
   slides.later_points_move_nothing(map, was.points, points, was.confirmed)
@@ -171,7 +172,7 @@ fn add_in_turns(edit open: Journey, points: [Point]) -> Progress {
 
     spec earlier = open.points
     progress = open.add_points(turn)
-    proof journey.strays_in_parts(open.map.value, earlier, turn, (old open.points).size)
+    proof strays_in_parts(open.map.value, earlier, turn, (old open.points).size)
     total.confirmed += progress.confirmed
     total.strays += progress.strays
     total.is_forced = total.is_forced or progress.is_forced

@@ -5,7 +5,7 @@ import ./geometry { Point }
 import ./prices { stands }
 import ./route { MaxSkips, Step, is_legal, longest_row, points_in }
 import ./standing
-import ./strays { is_ignored, is_stray, last_kept }
+import ./strays { is_resent, is_stray, is_worthless, kept_indexes, last_kept, strays_among }
 import ./streets { StreetMap }
 import ./trail { Backlog }
 import ./viterbi {
@@ -32,7 +32,7 @@ pub type Journey {
   // Every possible route can be driven, from the start of what's confirmed to its own end, and
   // has no more skips in a row than are allowed.
   claim are_legal(@map.value, @max_skips, @confirmed, @survivors)
-  // Each of them matches or skips every point that's near a street, once and in order.
+  // Each of them matches or skips every point that isn't a stray, once and in order.
   claim every survivor in @survivors {
     points_in(@confirmed + survivor.steps()) == kept_indexes(@map.value, @points)
   }
@@ -64,33 +64,6 @@ pub type Journey {
     confirmed: @confirmed,
     forced_rounds: @forced_rounds,
   }
-
-// The indexes of the points that aren't strays.
-pub spec fn kept_indexes(map: StreetMap, points: [Point]) -> [Int] {
-  claim every index in result { 0 <= index < points.size }
-
-  point = points.last() else return []
-  before = kept_indexes(map, points[..points.size - 1])
-  if is_stray(map, points[..points.size - 1], point) { before } else { before + [points.size - 1] }
-}
-
-// The indexes of the strays, from the point at `first` on.
-pub spec fn strays_among(map: StreetMap, points: [Point], first: Int) -> [Int] {
-  if points.size <= max(first, 0) { return [] }
-  last = points.size - 1
-  before = strays_among(map, points[..last], first)
-  if is_stray(map, points[..last], points[last]) { before + [last] } else { before }
-}
-
-pub proof fn strays_in_parts(map: StreetMap, earlier: [Point], later: [Point], first: Int) {
-  require 0 <= first <= earlier.size
-  claim strays_among(map, earlier + later, first)
-    == strays_among(map, earlier, first) + strays_among(map, earlier + later, earlier.size)
-
-  if later.size > 0 {
-    strays_in_parts(map, earlier, later[..later.size - 1], first)
-  }
-}
 
 spec data Replay {
   backlog: Backlog,
@@ -224,7 +197,7 @@ fn Journey.add_point(edit self, point: Point, edit progress: Progress) {
   is_standing = standing.is_standing(@recent, point)
   prove is_stray(@map.value, @points, point)
     or is_standing == stands(@map.value, @points + [point], index)
-  outcome = if is_ignored(@recent, point) {
+  outcome = if is_worthless(point) or is_resent(@recent, point) {
     none
   } else {
     play_round(@map.value, @backlog, @survivors, @max_skips, point, is_standing, index)
@@ -249,7 +222,7 @@ fn Journey.add_point(edit self, point: Point, edit progress: Progress) {
   )
   @backlog = backlog
   @survivors = survivors
-  standing.remember(edit @recent, point)
+  strays.remember(edit @recent, point)
   @confirmed = proof_only(@confirmed + agreed)
   progress.confirmed.append(agreed)
 }

@@ -4,10 +4,11 @@ part promises, positions
 import ./bills { bill }
 import ./calls { OpenJourney }
 import ./geometry { Point, Position, are_in_order }
-import ./journey { Journey, kept_indexes, strays_among }
+import ./journey { Journey }
 import ./protocol { Block, Match, Open, Points, Refusal, Reply, RouteStep, Skip, Update }
 import ./route { Step, is_legal, longest_row, points_in }
 import ./slides { Course, course_of, is_placed, last_place }
+import ./strays { kept_indexes, strays_among }
 import ./streets { Street, StreetMap }
 
 // Whether `shown` is what a journey's client has to be told of the steps that follow `passed`.

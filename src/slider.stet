@@ -1,13 +1,13 @@
 // Slides a precise journey's matches from their spots toward their readings. It only follows the
 // matcher's steps, so it can't affect a route.
 import ./geometry { Point, Position }
-import ./journey { Journey, kept_indexes, strays_among }
+import ./journey { Journey }
 import ./places { nearest_place }
 import ./protocol { Match, RouteStep }
 import ./replies { are_placed, resembles }
 import ./route { Step, is_legal, points_in }
 import ./slides { are_known, last_place }
-import ./strays { is_stray }
+import ./strays { is_stray, kept_indexes, strays_among, strays_are_listed }
 import ./streets { StreetMap }
 
 // What it takes to carry on from partway along a route.
@@ -69,15 +69,6 @@ pub fn Slider.remember(
     if left_out.has(first + i) { continue }
     @readings.push(point.position() else panic("a point off the map isn't a stray"))
   }
-}
-
-proof fn strays_are_listed(map: StreetMap, points: [Point], first: Size) {
-  claim every index: Int {
-    strays_among(map, points, first).has(index)
-      == (first <= index < points.size and is_stray(map, points[..index], points[index]))
-  }
-
-  if points.size > 0 { strays_are_listed(map, points[..points.size - 1], first) }
 }
 
 // Moves the matches in `shown`, which describes the route's next steps. Returns the slider for the

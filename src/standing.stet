@@ -2,17 +2,10 @@
 import ./geometry { Point }
 import ./prices { shows_standing }
 
-const remembered_points = 60
 const max_drift = 25  // meters
 const min_seconds = 20
 
-// `recent` is the latest points that weren't strays, whether matched or skipped, with the oldest
-// first.
-pub fn remember(edit recent: List<Point>, point: Point) {
-  recent.push(point)
-  if recent.size > remembered_points { recent.remove(0) }
-}
-
+// `recent` is the points that `strays.remember` has kept.
 pub fn is_standing(recent: [Point], point: Point) -> Bool {
   proved require every earlier in recent { earlier.position() is not none }
   claim if point.position() is not none {

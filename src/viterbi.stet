@@ -8,6 +8,7 @@ import ./legs { Choice, is_possible, leg_for, leg_of }
 import ./prices { is_cheapest, is_fair, is_priced, price_between, price_of_leg, price_of_restart }
 import ./route { MaxSkips, Step, last_move, last_row, points_in }
 import ./scoring
+import ./strays { is_off_streets }
 import ./streets { SpotId, StreetMap }
 import ./trail { Backlog, Trail, last_spot }
 
@@ -117,10 +118,6 @@ pub spec fn are_held(map: StreetMap, backlog: Backlog, survivors: [Survivor]) ->
 pub spec fn is_held(map: StreetMap, backlog: Backlog, survivor: Survivor) -> Bool {
   backlog.holds(map, survivor.trail)
     and last_spot(backlog.from, survivor.trail.choices) == survivor.ending.latest?.spot
-}
-
-pub spec fn is_off_streets(map: StreetMap, point: Point) -> Bool {
-  point.position() is none or not map.has_spot_near(point.x, point.y, 50)
 }
 
 // Whether a whole route ends as `ending` says.
