@@ -229,7 +229,7 @@ The rule falls short in these ways:
 ## What's proved, and what's tested
 
 These are proved of the replies on a connection, for any map and any requests (src/calls.stet,
-src/replies.stet, src/promises.stet and src/positions.stet):
+src/replies.stet, src/promises.stet and src/precise_promises.stet):
 
 - An update's confirmed steps are just those that come after the ones already sent, so none is
   revised or repeated. Its provisional steps, or a `finished` reply's, are the rest of the best
@@ -250,7 +250,7 @@ src/replies.stet, src/promises.stet and src/positions.stet):
 - `precise` changes nothing but the `at` of matches. Without it, each match is at its spot.
 - With it, each match is at a place on its block, within 5 meters of its spot, and never behind the
   match before it on that block. Of those places it's the nearest to its own reading, and in a tie
-  the first (src/slides.stet). "Behind" goes by the route's direction, which may not be the
+  the first (src/precise_spec.stet). "Behind" goes by the route's direction, which may not be the
   traveler's. So a match can stand still while perfect readings move.
 - Between requests, a precise journey keeps at most 256 extra readings.
 - A request changes no journey but the one that it names, and a refused one changes none. One that

@@ -2,12 +2,12 @@
 import tasks
 import ./geometry { Point }
 import ./journey { Journey, Progress }
+import ./precise_spec
 import ./protocol { Block, Call, Finished, Match, Open, Points, Refusal, Refused }
 import ./protocol { Reply, Request, RouteStep, Skip, Town, Update, JourneyName }
 import ./replies { answers_finish, answers_open, answers_points, as_shown, is_update, shows, tells }
 import ./route { Step }
 import ./slider { Slider }
-import ./slides
 import ./strays { kept_indexes, strays_among, strays_in_parts }
 import ./streets { StreetMap }
 
@@ -134,14 +134,14 @@ proof fn slider_moves_on(was: Journey, now: Journey, points: [Point]) {
   require identical(now.map, was.map), now.points == was.points + points
 
   spec map = now.map.value
-  claim slides.last_place(map, now.points, was.confirmed)
-    == slides.last_place(map, was.points, was.confirmed)
+  claim precise_spec.last_place(map, now.points, was.confirmed)
+    == precise_spec.last_place(map, was.points, was.confirmed)
   claim route.is_legal(map, now.confirmed)
   claim route.points_in(now.confirmed).is_prefix_of(kept_indexes(map, now.points))
   claim kept_indexes(map, now.points).size - route.points_in(now.confirmed).size <= 256
 
   journey.confirmed_is_sound(now)
-  slides.later_points_move_nothing(map, was.points, points, was.confirmed)
+  precise_spec.later_points_move_nothing(map, was.points, points, was.confirmed)
 }
 
 fn OpenJourney.provisional(self) -> List<RouteStep> {

@@ -17,7 +17,7 @@ pub proof fn updates_add_up(
     and tells(after, [], after.journey.confirmed, told + update.confirmed)
 
   was = before.journey
-  slides.later_points_move_nothing(was.map.value, was.points, batch.points, was.confirmed)
+  precise_spec.later_points_move_nothing(was.map.value, was.points, batch.points, was.confirmed)
   if reply is :update(update) {
     parts_add_up(
       after,

@@ -1,13 +1,13 @@
 // What the replies have to say about a journey. None of this runs.
-part promises, positions
+part promises, precise_promises
 
 import ./bills { bill }
 import ./calls { OpenJourney }
 import ./geometry { Point, Position, are_in_order }
 import ./journey { Journey }
+import ./precise_spec { Course, course_of, is_placed, last_place }
 import ./protocol { Block, Match, Open, Points, Refusal, Reply, RouteStep, Skip, Update }
 import ./route { Step, is_legal, longest_row, points_in }
-import ./slides { Course, course_of, is_placed, last_place }
 import ./strays { kept_indexes, strays_among }
 import ./streets { Street, StreetMap }
 

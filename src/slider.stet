@@ -1,12 +1,12 @@
 // Slides a precise journey's matches from their spots toward their readings. It only follows the
-// matcher's steps, so it can't affect a route.
+// matcher's steps, so it can't affect a route. precise_spec.stet states the rule that it follows.
 import ./geometry { Point, Position }
 import ./journey { Journey }
-import ./places { nearest_place }
+import ./place_finder { nearest_place }
+import ./precise_spec { are_known, last_place }
 import ./protocol { Match, RouteStep }
 import ./replies { are_placed, resembles }
 import ./route { Step, is_legal, points_in }
-import ./slides { are_known, last_place }
 import ./strays { is_stray, kept_indexes, strays_among, strays_are_listed }
 import ./streets { StreetMap }
 
@@ -129,7 +129,7 @@ proof fn step_is_ready(map: StreetMap, points: [Point], passed: [Step], steps: [
 
   claim if steps[i] is :matched(index, id) {
     id < map.spots.size
-      and slides.next_place(
+      and precise_spec.next_place(
         map,
         id,
         points.get(index),
@@ -142,5 +142,5 @@ proof fn step_is_ready(map: StreetMap, points: [Point], passed: [Step], steps: [
   route.points_in_parts(so_far, steps[i + 1..])
   route.points_in_parts(passed, steps[..i + 1])
   prove kept_readings(map, points).size == kept_indexes(map, points).size
-  slides.match_has_place(map, points, so_far)
+  precise_spec.match_has_place(map, points, so_far)
 }

@@ -1,7 +1,7 @@
-// A lane that's L meters long has L + 1 places, numbered from 0 at its start. A precise journey's
-// matches are at these.
+// Finds the place for one match of a precise journey. A lane that's L meters long has L + 1 places,
+// numbered from 0 at its start.
 import ./geometry { Position }
-import ./slides { Course, course_of }
+import ./precise_spec { Course, course_of }
 import ./streets { LaneId, Spot, StreetMap }
 
 const max_slide = 5  // meters
@@ -32,7 +32,7 @@ pub fn nearest_place(map: StreetMap, spot: Spot, reading: Position, earliest: Si
   prove every number in 0..lane.length + 1 {
     if course.is_close(number, spot.position) { spot.offset - 10 <= number <= spot.offset + 10 }
   } by {
-    slides.close_places(map, spot, number)
+    precise_spec.close_places(map, spot, number)
   }
 
   var nearest: Place? = none
@@ -44,7 +44,7 @@ pub fn nearest_place(map: StreetMap, spot: Spot, reading: Position, earliest: Si
       every other in first..number { not course.is_close(other, spot.position) }
     }
 
-    proof slides.part_way_is_place(start, end, number, lane.length)
+    proof precise_spec.part_way_is_place(start, end, number, lane.length)
     position = start.part_way_to(end, number, lane.length)
     if position.squared_distance(spot.position) > max_slide * max_slide { continue }
     if nearest is some(best)

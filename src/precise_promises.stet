@@ -1,4 +1,4 @@
-// NOTES.md's rules about where matches are, in a client's terms. None of this runs.
+// NOTES.md's rules about precise matches, in a client's terms. None of this runs.
 part of replies
 
 // Each match is at a place on the block that the client was last told of, within 5 meters of its
@@ -87,7 +87,7 @@ pub spec fn last_match(steps: [RouteStep]) -> Position? {
 }
 
 proof fn placed_are_sound(map: StreetMap, points: [Point], steps: [Step], shown: [RouteStep]) {
-  require is_legal(map, steps), slides.are_known(points, steps)
+  require is_legal(map, steps), precise_spec.are_known(points, steps)
   require resembles(map, steps, shown), are_placed(map, points, [], steps, shown)
   claim every end in 0..=steps.size { ends_at_nearest(map, points, steps[..end], shown[..end]) }
   claim moves_forward(shown)
@@ -102,7 +102,7 @@ proof fn placed_are_sound(map: StreetMap, points: [Point], steps: [Step], shown:
   if last < 0 { return }
   placed_are_sound(map, points, steps[..last], shown[..last])
   legal_is_joined_up(map, steps, shown)
-  slides.match_has_place(map, points, steps)
+  precise_spec.match_has_place(map, points, steps)
   if steps[last] is :matched(_, id)
       and shown[last] is :matched(found)
       and course_of(map, map.spots[id]) is some(course) {
@@ -110,7 +110,7 @@ proof fn placed_are_sound(map: StreetMap, points: [Point], steps: [Step], shown:
     prove course.length == course.from.distance(course.to)
     if last_match(shown[..last]) is some(previous) {
       earliest = last_place(map, points, steps[..last])
-      slides.places_are_in_order(
+      precise_spec.places_are_in_order(
         course,
         earliest,
         last_place(map, points, steps),

@@ -1,5 +1,5 @@
 // README.md's rule for precise matches, written out again for the claims. None of this runs, and it
-// mustn't share places.stet's constants or arithmetic, or one slip would change both.
+// mustn't share place_finder.stet's constants or arithmetic, or one slip would change both.
 import ./geometry { Point, Position, are_in_order, is_rounded }
 import ./route { Step, is_legal, last_move, points_in }
 import ./streets { Spot, StreetMap }
