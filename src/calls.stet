@@ -5,7 +5,10 @@ import ./journey { Journey, Progress }
 import ./precise_spec
 import ./protocol { Block, Call, Finished, Match, Open, Points, Refusal, Refused }
 import ./protocol { Reply, Request, RouteStep, Skip, Town, Update, JourneyName }
-import ./replies { answers_finish, answers_open, answers_points, as_shown, is_update, shows, tells }
+import ./replies {
+  answers_finish, answers_open, answers_points, as_shown, is_update, describes_at_spots,
+  describes_as_asked,
+}
 import ./route { Step }
 import ./slider { Slider }
 import ./strays { kept_indexes, strays_among, strays_in_parts }
@@ -145,7 +148,7 @@ proof fn slider_moves_on(was: Journey, now: Journey, points: [Point]) {
 }
 
 fn OpenJourney.provisional(self) -> List<RouteStep> {
-  claim tells(self, @journey.confirmed, @journey.unconfirmed(), result)
+  claim describes_as_asked(self, @journey.confirmed, @journey.unconfirmed(), result)
 
   steps = @journey.provisional()
   var shown = describe(@journey.map.value, steps)
@@ -194,7 +197,7 @@ fn refusal(name: JourneyName, reason: Refusal) -> Reply {
 fn describe(map: StreetMap, steps: [Step]) -> List<RouteStep> {
   proved require every step in steps { as_shown(map, step) is not none }
   claim never panics
-  claim shows(map, steps, result)
+  claim describes_at_spots(map, steps, result)
 
   steps.map(step => describe_step(map, step))
 }

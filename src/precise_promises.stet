@@ -5,7 +5,7 @@ part of replies
 // spot. No such place that isn't behind the match before it is nearer to the reading, or as near
 // and earlier.
 pub proof fn precise_matches_are_nearest(open: OpenJourney, told: [RouteStep], rest: [RouteStep]) {
-  require is_shown(open, told, rest), open.is_precise()
+  require is_up_to_date(open, told, rest), open.is_precise()
 
   spec journey = open.journey
   spec steps = journey.confirmed + journey.unconfirmed()
@@ -18,7 +18,7 @@ pub proof fn precise_matches_are_nearest(open: OpenJourney, told: [RouteStep], r
 
 // No match is behind the one before it on its block, whether or not there are skips between them.
 pub proof fn precise_matches_move_forward(open: OpenJourney, told: [RouteStep], rest: [RouteStep]) {
-  require is_shown(open, told, rest), open.is_precise()
+  require is_up_to_date(open, told, rest), open.is_precise()
   claim moves_forward(told + rest)
 
   journey = open.journey
@@ -39,7 +39,7 @@ pub proof fn precise_changes_only_at(
   b_told: [RouteStep],
   b_rest: [RouteStep],
 ) {
-  require is_shown(a, a_told, a_rest), is_shown(b, b_told, b_rest)
+  require is_up_to_date(a, a_told, a_rest), is_up_to_date(b, b_told, b_rest)
   require have_same_input(a.journey, b.journey)
   claim a_told.size == b_told.size and every i, step in a_told { are_alike(step, b_told[i]) }
   claim a_rest.size == b_rest.size and every i, step in a_rest { are_alike(step, b_rest[i]) }
@@ -88,7 +88,7 @@ pub spec fn last_match(steps: [RouteStep]) -> Position? {
 
 proof fn placed_are_sound(map: StreetMap, points: [Point], steps: [Step], shown: [RouteStep]) {
   require is_legal(map, steps), precise_spec.are_known(points, steps)
-  require resembles(map, steps, shown), are_placed(map, points, [], steps, shown)
+  require describes_ignoring_at(map, steps, shown), are_placed(map, points, [], steps, shown)
   claim every end in 0..=steps.size { ends_at_nearest(map, points, steps[..end], shown[..end]) }
   claim moves_forward(shown)
   claim if last_match(shown) is some(at) {

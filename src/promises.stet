@@ -12,9 +12,9 @@ pub proof fn updates_add_up(
   told: [RouteStep],
 ) {
   require answers_points(batch, before, after, reply),
-    tells(before, [], before.journey.confirmed, told)
+    describes_as_asked(before, [], before.journey.confirmed, told)
   claim reply is :update(update)
-    and tells(after, [], after.journey.confirmed, told + update.confirmed)
+    and describes_as_asked(after, [], after.journey.confirmed, told + update.confirmed)
 
   was = before.journey
   precise_spec.later_points_move_nothing(was.map.value, was.points, batch.points, was.confirmed)
@@ -33,7 +33,7 @@ pub proof fn updates_add_up(
 pub proof fn route_is_sound(open: OpenJourney, told: [RouteStep], rest: [RouteStep]) {
   spec journey = open.journey
 
-  require is_shown(open, told, rest)
+  require is_up_to_date(open, told, rest)
 
   claim is_joined_up(told + rest)
   claim every step in told + rest {
@@ -53,7 +53,7 @@ pub proof fn route_is_sound(open: OpenJourney, told: [RouteStep], rest: [RouteSt
 pub proof fn skips_are_limited(open: OpenJourney, told: [RouteStep], rest: [RouteStep]) {
   spec journey = open.journey
 
-  require is_shown(open, told, rest)
+  require is_up_to_date(open, told, rest)
 
   claim every end in 0..=told.size + rest.size {
     has_short_rows((told + rest)[..end], journey.max_skips)
@@ -81,7 +81,7 @@ pub proof fn replies_ignore_splitting(
   b_told: [RouteStep],
   b_rest: [RouteStep],
 ) {
-  require is_shown(a, a_told, a_rest), is_shown(b, b_told, b_rest)
+  require is_up_to_date(a, a_told, a_rest), is_up_to_date(b, b_told, b_rest)
   require have_same_input(a.journey, b.journey), a.is_precise() == b.is_precise()
   claim a_told == b_told and a_rest == b_rest
 }
@@ -105,7 +105,7 @@ pub proof fn unforced_route_is_cheapest(
     and if bill(map, ended.points, rival) is some(other) { ours.total <= other.total }
 
   // No round was forced, and without one the matcher's route is the cheapest.
-  no_rival_is_lost(states, batches, updates, updates.size)
+  no_round_is_forced(states, batches, updates, updates.size)
   journey.final_route_is_cheapest(ended, rival)
 }
 
@@ -119,20 +119,22 @@ pub spec fn is_never_forced(states: [OpenJourney], batches: [Points], updates: [
     }
 }
 
-proof fn no_rival_is_lost(states: [OpenJourney], batches: [Points], updates: [Update], at: Int) {
+proof fn no_round_is_forced(states: [OpenJourney], batches: [Points], updates: [Update], at: Int) {
   require is_never_forced(states, batches, updates), 0 <= at < states.size
   claim states[at].journey.forced_rounds == 0
 
-  if at > 0 { no_rival_is_lost(states, batches, updates, at - 1) }
+  if at > 0 { no_round_is_forced(states, batches, updates, at - 1) }
 }
 
 pub spec fn have_same_input(a: Journey, b: Journey) -> Bool {
   identical(a.map, b.map) and a.max_skips == b.max_skips and a.points == b.points
 }
 
-pub spec fn is_shown(open: OpenJourney, told: [RouteStep], rest: [RouteStep]) -> Bool {
-  tells(open, [], open.journey.confirmed, told)
-    and tells(open, open.journey.confirmed, open.journey.unconfirmed(), rest)
+// Whether a client has the whole of a journey's route: `told` is what's confirmed, and `rest` is
+// what follows that.
+pub spec fn is_up_to_date(open: OpenJourney, told: [RouteStep], rest: [RouteStep]) -> Bool {
+  describes_as_asked(open, [], open.journey.confirmed, told)
+    and describes_as_asked(open, open.journey.confirmed, open.journey.unconfirmed(), rest)
 }
 
 // The block that the vehicle is on after some steps. There's none at first, or after a break.
@@ -184,12 +186,12 @@ proof fn parts_add_up(
   told: [RouteStep],
   shown: [RouteStep],
 ) {
-  require tells(open, [], passed, told), tells(open, passed, steps, shown)
-  claim tells(open, [], passed + steps, told + shown)
+  require describes_as_asked(open, [], passed, told), describes_as_asked(open, passed, steps, shown)
+  claim describes_as_asked(open, [], passed + steps, told + shown)
 }
 
 proof fn legal_is_joined_up(map: StreetMap, steps: [Step], shown: [RouteStep]) {
-  require is_legal(map, steps), resembles(map, steps, shown)
+  require is_legal(map, steps), describes_ignoring_at(map, steps, shown)
   claim is_joined_up(shown)
   claim match route.last_move(steps) else :break_off {
     :enter(lane) => is_block_of(map, lane, current_block(shown))
@@ -211,7 +213,7 @@ spec fn is_block_of(map: StreetMap, id: Int, current: Block?) -> Bool {
 }
 
 proof fn points_are_shown(map: StreetMap, steps: [Step], shown: [RouteStep]) {
-  require resembles(map, steps, shown)
+  require describes_ignoring_at(map, steps, shown)
   claim listed_points(shown) == points_in(steps)
 
   if steps.size > 0 {
@@ -220,7 +222,7 @@ proof fn points_are_shown(map: StreetMap, steps: [Step], shown: [RouteStep]) {
 }
 
 proof fn rows_are_shown(map: StreetMap, steps: [Step], shown: [RouteStep]) {
-  require resembles(map, steps, shown)
+  require describes_ignoring_at(map, steps, shown)
   claim has_short_rows(shown, route.last_row(steps))
   claim every end in 0..=shown.size { has_short_rows(shown[..end], route.longest_row(steps)) }
 

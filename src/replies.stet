@@ -12,23 +12,29 @@ import ./strays { kept_indexes, strays_among }
 import ./streets { Street, StreetMap }
 
 // Whether `shown` is what a journey's client has to be told of the steps that follow `passed`.
-pub spec fn tells(open: OpenJourney, passed: [Step], steps: [Step], shown: [RouteStep]) -> Bool {
+// Where it has to put the matches depends on whether the journey's `open` asked for `precise`.
+pub spec fn describes_as_asked(
+  open: OpenJourney,
+  passed: [Step],
+  steps: [Step],
+  shown: [RouteStep],
+) -> Bool {
   map = open.journey.map.value
-  resembles(map, steps, shown)
+  describes_ignoring_at(map, steps, shown)
     and if open.is_precise() {
       are_placed(map, open.journey.points, passed, steps, shown)
     } else {
-      shows(map, steps, shown)
+      describes_at_spots(map, steps, shown)
     }
 }
 
 // Whether `shown` says just what the steps do, in a client's terms, with each match at its spot.
-pub spec fn shows(map: StreetMap, steps: [Step], shown: [RouteStep]) -> Bool {
+pub spec fn describes_at_spots(map: StreetMap, steps: [Step], shown: [RouteStep]) -> Bool {
   shown.size == steps.size and every i, step in steps { as_shown(map, step) == shown[i] }
 }
 
-// This is `shows`, wherever the matches are.
-pub spec fn resembles(map: StreetMap, steps: [Step], shown: [RouteStep]) -> Bool {
+// Whether `shown` says just what the steps do, in a client's terms, wherever it puts the matches.
+pub spec fn describes_ignoring_at(map: StreetMap, steps: [Step], shown: [RouteStep]) -> Bool {
   shown.size == steps.size and every i, step in steps {
     as_shown(map, step) is some(plain) and are_alike(plain, shown[i])
   }
@@ -116,8 +122,13 @@ pub spec fn is_update(
     and now.max_skips == was.max_skips
     and now.points == was.points + batch.points
     and was.confirmed.is_prefix_of(now.confirmed)
-    and tells(after, was.confirmed, now.confirmed[was.confirmed.size..], update.confirmed)
-    and tells(after, now.confirmed, now.unconfirmed(), update.provisional)
+    and describes_as_asked(
+      after,
+      was.confirmed,
+      now.confirmed[was.confirmed.size..],
+      update.confirmed,
+    )
+    and describes_as_asked(after, now.confirmed, now.unconfirmed(), update.provisional)
     and update.strays.map(index => Int(index)) == strays_among(map, now.points, was.points.size)
     and update.forced == (now.forced_rounds != was.forced_rounds)
 }
@@ -132,7 +143,7 @@ pub spec fn answers_finish(
   after is none
     and reply is :finished(end)
     and end.journey == name
-    and tells(was, was.journey.confirmed, was.journey.unconfirmed(), end.confirmed)
+    and describes_as_asked(was, was.journey.confirmed, was.journey.unconfirmed(), end.confirmed)
 }
 
 spec fn refuses(

@@ -5,7 +5,7 @@ import ./journey { Journey }
 import ./place_finder { nearest_place }
 import ./precise_spec { are_known, last_place }
 import ./protocol { Match, RouteStep }
-import ./replies { are_placed, resembles }
+import ./replies { are_placed, describes_ignoring_at }
 import ./route { Step, is_legal, points_in }
 import ./strays { is_stray, kept_indexes, strays_among, strays_are_listed }
 import ./streets { StreetMap }
@@ -81,11 +81,11 @@ pub fn Slider.slide(
   points: ProofOnly<List<Point>>,
   passed: ProofOnly<List<Step>>,
 ) -> Slider {
-  proved require @is_after(map, points, passed), resembles(map, steps, shown)
+  proved require @is_after(map, points, passed), describes_ignoring_at(map, steps, shown)
   proved require is_legal(map, passed + steps),
     points_in(passed + steps).is_prefix_of(kept_indexes(map, points))
   claim never panics
-  claim resembles(map, steps, shown) and are_placed(map, points, passed, steps, shown)
+  claim describes_ignoring_at(map, steps, shown) and are_placed(map, points, passed, steps, shown)
   claim result.is_after(map, points, passed + steps)
 
   var used = 0, earliest = @earliest
@@ -94,7 +94,7 @@ pub fn Slider.slide(
     invariant earliest == last_place(map, points, passed + steps[..i])
 
     // The matches so far are in their places, and nothing else has changed.
-    invariant resembles(map, steps, shown)
+    invariant describes_ignoring_at(map, steps, shown)
       and are_placed(map, points, passed, steps[..i], shown[..i])
 
     proof step_is_ready(map, points, passed, steps, i)
