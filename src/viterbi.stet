@@ -1,7 +1,7 @@
 // One round of the Viterbi algorithm. For each spot that's near the latest point, the cheapest
 // route that ends there survives, and so does each earlier survivor that may skip the point. Every
 // later route extends one of those, so the steps that they all begin with are certain.
-part agreement, arrivals
+part agreement, arrivals, round_spec
 
 import ./geometry { Point }
 import ./legs { Choice, is_possible, leg_for, leg_of }
@@ -97,151 +97,6 @@ pub fn play_round(
   Round { backlog: next_backlog, survivors: next, agreed, cost, is_forced }
 }
 
-// Whether the survivors are in bounds, and their costs are relative to the best one's.
-pub spec fn are_sound(map: StreetMap, max_skips: Int, survivors: [Survivor]) -> Bool {
-  (any survivor in survivors { survivor.cost == 0 })
-    and every survivor in survivors { is_in_bounds(map, max_skips, survivor) }
-}
-
-// A match costs at most a break and the worst closeness more than the best route.
-pub spec fn is_in_bounds(map: StreetMap, max_skips: Int, survivor: Survivor) -> Bool {
-  survivor.ending.skips <= max_skips
-    and survivor.cost <= 20_000 + 2_000 * survivor.ending.skips
-    and if survivor.ending.latest is some(visit) { visit.spot < map.spots.size }
-}
-
-pub spec fn are_held(map: StreetMap, backlog: Backlog, survivors: [Survivor]) -> Bool {
-  every survivor in survivors { is_held(map, backlog, survivor) }
-}
-
-// Whether a survivor's choices stand for its steps, and lead to its ending.
-pub spec fn is_held(map: StreetMap, backlog: Backlog, survivor: Survivor) -> Bool {
-  backlog.holds(map, survivor.trail)
-    and last_spot(backlog.from, survivor.trail.choices) == survivor.ending.latest?.spot
-}
-
-// Whether a whole route ends as `ending` says.
-pub spec fn has_ending(steps: [Step], ending: Ending) -> Bool {
-  last_row(steps) == ending.skips
-    and if ending.latest is some(visit) {
-      route.ends_at(steps, visit.spot)
-    } else {
-      last_move(steps) is none
-    }
-}
-
-// Whether `steps` are the whole of one survivor's, followed by a legal leg for the point at
-// `index`.
-pub spec fn carries_on(
-  map: StreetMap,
-  survivors: [Survivor],
-  steps: [Step],
-  ending: Ending,
-  index: Size,
-) -> Bool {
-  any parent in survivors {
-    parent.steps().is_prefix_of(steps)
-      and is_leg(map, parent.ending, steps[parent.steps().size..], ending, index)
-  }
-}
-
-// Whether the steps lead legally from one ending to the other, and match or skip just the point at
-// `index`.
-pub spec fn is_leg(map: StreetMap, from: Ending, leg: [Step], to: Ending, index: Size) -> Bool {
-  if to.skips > 0 { return leg == [:skipped(index)] and is_one_skip_on(from, to) }
-  visit = to.latest else return false
-  previous: Step = if from.latest is some(start) { :matched(0, start.spot) } else { :break_off }
-  route.can_continue(map, previous, leg)
-    and leg.last() == :matched(index, visit.spot)
-    and points_in(leg) == [Int(index)]
-}
-
-pub spec fn is_one_skip_on(from: Ending, to: Ending) -> Bool {
-  to.latest == from.latest and to.skips == from.skips + 1
-}
-
-// Whether a round has dropped no possibility.
-pub spec fn keeps_all(
-  map: StreetMap,
-  parents: [Survivor],
-  max_skips: Int,
-  point: Point,
-  round: Round,
-) -> Bool {
-  covers(map, round.survivors, point) and has_skips(parents, max_skips, round.survivors, round.cost)
-}
-
-// Whether each parent that may skip the point has a survivor that does. `spent` has been taken off
-// the survivors' costs.
-pub spec fn has_skips(
-  parents: [Survivor],
-  max_skips: Int,
-  survivors: [Survivor],
-  spent: Int,
-) -> Bool {
-  every parent in parents {
-    if parent.ending.skips < max_skips {
-      any survivor in survivors {
-        is_one_skip_on(parent.ending, survivor.ending)
-          and spent + survivor.cost == parent.cost + 2_000
-      }
-    }
-  }
-}
-
-// Whether each spot that's near the point has a survivor.
-pub spec fn covers(map: StreetMap, survivors: [Survivor], point: Point) -> Bool {
-  every spot in 0..map.spots.size {
-    if map.is_near(spot, point.x, point.y, 50) {
-      any survivor in survivors { survivor.ending == Ending.at(spot, point.t) }
-    }
-  }
-}
-
-// Whether there's no step that all of the survivors begin with.
-pub spec fn disagree_at_once(survivors: [Survivor]) -> Bool {
-  any survivor in survivors {
-    survivor.steps().size == 0 or survivor.steps().first() != survivors[0].steps().first()
-  }
-}
-
-// The steps of the cheapest survivor, which in a tie is the first.
-pub spec fn best_steps(survivors: [Survivor]) -> [Step] {
-  best = survivors.min_by(survivor => survivor.cost) else return []
-  best.steps()
-}
-
-// The candidates that dispute none of the best route's steps, apart from its last 256.
-spec fn within_limit(candidates: [Survivor]) -> [Survivor] {
-  best = best_steps(candidates)
-  candidates.filter(rival => best[..max(best.size - 256, 0)].is_prefix_of(rival.steps()))
-}
-
-// Whether `rests` are the same routes as `wholes`, with `agreed` and `cost` taken off each.
-spec fn are_rests(agreed: [Step], cost: Int, rests: [Survivor], wholes: [Survivor]) -> Bool {
-  rests.size == wholes.size and every i, rest in rests {
-    agreed + rest.steps() == wholes[i].steps()
-      and rest.ending == wholes[i].ending
-      and cost + rest.cost == wholes[i].cost
-  }
-}
-
-// Once no route disputes the best one's overdue steps, those are among the steps that are agreed.
-proof fn overdue_steps_are_agreed(
-  agreed: [Step],
-  cost: Int,
-  rests: [Survivor],
-  wholes: [Survivor],
-) {
-  spec best = best_steps(wholes)
-
-  require are_rests(agreed, cost, rests, wholes), disagree_at_once(rests)
-  require every whole in wholes { best[..max(best.size - 256, 0)].is_prefix_of(whole.steps()) }
-
-  claim agreed + best_steps(rests) == best
-  claim agreed.size >= best.size - 256
-}
-
 // The matches come first, so that one wins a tie with a skip.
 fn next_survivors(
   map: StreetMap,
@@ -295,41 +150,6 @@ fn next_survivors(
   }
 
   next
-}
-
-// Whether a route is a survivor's with a legal leg added, at its true price, and if that's a match,
-// no other gets to its spot for less.
-spec fn is_child(
-  map: StreetMap,
-  parents: [Survivor],
-  point: Point,
-  is_standing: Bool,
-  index: Size,
-  steps: [Step],
-  ending: Ending,
-  cost: Int,
-) -> Bool {
-  carries_on(map, parents, steps, ending, index)
-    and is_priced(map, parents, point, is_standing, index, steps, ending, cost)
-    and (ending.skips > 0 or is_cheapest(map, parents, point, is_standing, ending, cost))
-}
-
-proof fn leg_makes_child(
-  map: StreetMap,
-  parents: [Survivor],
-  parent: Survivor,
-  leg: [Step],
-  ending: Ending,
-  point: Point,
-  is_standing: Bool,
-  index: Size,
-  cost: Int,
-) {
-  require parents.has(parent), is_leg(map, parent.ending, leg, ending, index)
-  require price_of_leg(map, parent.ending, leg, ending, point, is_standing, index)
-    == cost - parent.cost
-  claim carries_on(map, parents, parent.steps() + leg, ending, index)
-  claim is_priced(map, parents, point, is_standing, index, parent.steps() + leg, ending, cost)
 }
 
 // Only the differences matter, and this keeps costs small however long the journey is.
