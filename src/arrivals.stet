@@ -10,13 +10,13 @@ fn match_point(
   is_standing: Bool,
   index: Size,
 ) -> List<Survivor> {
-  proved require are_sound(map, 3, survivors)
+  proved require are_fit_parents(map, survivors)
   proved require are_held(map, backlog, survivors), backlog.points.size <= 256
   claim never panics
   claim result.is_empty() == is_off_streets(map, point)
   claim result.is_empty() or covers(map, result, point)
   claim every survivor in result {
-    is_in_bounds(map, 0, survivor)
+    is_match_in_bounds(map, survivor)
       and is_held(map, backlog.with_point(index), survivor)
       and is_child(
         map,
@@ -66,14 +66,14 @@ fn survivor_at(
   spot: SpotId,
   match_cost: MatchCost,
 ) -> Survivor {
-  proved require are_sound(map, 3, survivors)
+  proved require are_fit_parents(map, survivors)
   proved require are_held(map, backlog, survivors), backlog.points.size <= 256
   proved require map.is_near(spot, point.x, point.y, 50), match_cost.moving <= 10_000
   proved require match_cost.moving == prices.price_of_match(map, map.spots[spot], point, false)
   proved require match_cost.staying
     == prices.price_of_match(map, map.spots[spot], point, is_standing)
   claim never panics
-  claim result.ending == Ending.at(spot, point.t) and is_in_bounds(map, 0, result)
+  claim result.ending == Ending.at(spot, point.t) and is_match_in_bounds(map, result)
   claim is_held(map, backlog.with_point(index), result)
   claim is_child(
     map,
@@ -112,7 +112,7 @@ fn cheapest_arrival(
   spot: SpotId,
   match_cost: MatchCost,
 ) -> Arrival {
-  proved require are_sound(map, 3, survivors), spot < map.spots.size, match_cost.moving <= 10_000
+  proved require are_fit_parents(map, survivors), spot < map.spots.size, match_cost.moving <= 10_000
   claim never panics
   claim result.cost <= 10_000 + match_cost.moving
   claim survivors.get(result.parent) is some(parent)

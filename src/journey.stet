@@ -312,7 +312,6 @@ proof fn leg_stays_legal(
   claim points_in(steps + leg) == points_in(steps) + [Int(index)]
 
   if to.skips == 0 {
-    previous: Step = if from.latest is some(start) { :matched(0, start.spot) } else { :break_off }
-    route.moves_stay_legal(map, steps, previous, leg)
+    route.moves_stay_legal(map, steps, from.previous_step(), leg)
   }
 }

@@ -1,7 +1,7 @@
 // A route makes one choice for each point that isn't a stray, and each choice stands for a leg of
 // one or more steps.
 import ./prices { is_drive, is_shortest }
-import ./route { Step, can_continue, points_in }
+import ./route { Step, any_match_at, can_continue, points_in }
 import ./scoring
 import ./streets { SpotId, StreetMap, max_spots }
 
@@ -48,7 +48,7 @@ pub fn leg_of(map: StreetMap, from: SpotId?, choice: Choice, index: Size) -> Lis
     } else if from is some(start) {
       is_drive(result, spot, index)
         and is_shortest(map, start, result, spot)
-        and can_continue(map, :matched(0, start), result)
+        and can_continue(map, any_match_at(start), result)
     } else {
       is_drive(result, spot, index) and can_continue(map, :break_off, result)
     }
@@ -83,7 +83,7 @@ pub proof fn legs_part(map: StreetMap, from: SpotId?, a: Choice, b: Choice, inde
 fn drive(map: StreetMap, from: SpotId, to: SpotId, index: Size) -> List<Step> {
   proved require has_way(map, from, to)
   claim never panics
-  claim can_continue(map, :matched(0, from), result)
+  claim can_continue(map, any_match_at(from), result)
   claim points_in(result) == [Int(index)]
   claim is_drive(result, to, index) and is_shortest(map, from, result, to)
 

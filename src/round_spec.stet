@@ -15,6 +15,17 @@ pub spec fn is_in_bounds(map: StreetMap, max_skips: Int, survivor: Survivor) -> 
     and if survivor.ending.latest is some(visit) { visit.spot < map.spots.size }
 }
 
+// A route that ends with a match has no skips after it, whatever its journey allows.
+spec fn is_match_in_bounds(map: StreetMap, survivor: Survivor) -> Bool {
+  is_in_bounds(map, max_skips: 0, survivor: survivor)
+}
+
+// The search for an arrival isn't told its journey's limit on skips. So it only asks for the bounds
+// that go with the highest limit, which every journey's survivors are within.
+spec fn are_fit_parents(map: StreetMap, survivors: [Survivor]) -> Bool {
+  are_sound(map, max_skips: 3, survivors: survivors)
+}
+
 pub spec fn are_held(map: StreetMap, backlog: Backlog, survivors: [Survivor]) -> Bool {
   every survivor in survivors { is_held(map, backlog, survivor) }
 }
@@ -55,10 +66,14 @@ pub spec fn carries_on(
 pub spec fn is_leg(map: StreetMap, from: Ending, leg: [Step], to: Ending, index: Size) -> Bool {
   if to.skips > 0 { return leg == [:skipped(index)] and is_one_skip_on(from, to) }
   visit = to.latest else return false
-  previous: Step = if from.latest is some(start) { :matched(0, start.spot) } else { :break_off }
-  route.can_continue(map, previous, leg)
+  route.can_continue(map, from.previous_step(), leg)
     and leg.last() == :matched(index, visit.spot)
     and points_in(leg) == [Int(index)]
+}
+
+// The step that a leg from this ending has to follow. A route starts as it does after a break.
+pub spec fn Ending.previous_step(self) -> Step {
+  if @latest is some(visit) { route.any_match_at(visit.spot) } else { :break_off }
 }
 
 pub spec fn is_one_skip_on(from: Ending, to: Ending) -> Bool {

@@ -86,11 +86,14 @@ pub spec fn may_follow(map: StreetMap, previous: Step, next: Step) -> Bool {
   }
 }
 
+// What may follow a match doesn't depend on which point it's for, so point 0 stands in for any.
+pub spec fn any_match_at(spot: SpotId) -> Step { :matched(0, spot) }
+
 // Steps that have no skip, and can follow a legal route, keep it legal and make no row longer.
 pub proof fn moves_stay_legal(map: StreetMap, steps: [Step], previous: Step, moves: [Step]) {
   require is_legal(map, steps), can_continue(map, previous, moves)
   require match last_move(steps) else :break_off {
-    :matched(_, spot) => previous == :matched(0, spot)
+    :matched(_, spot) => previous == any_match_at(spot)
     other => previous == other
   }
 
