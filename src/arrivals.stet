@@ -6,30 +6,20 @@ fn match_point(
   map: StreetMap,
   backlog: Backlog,
   survivors: [Survivor],
-  point: Point,
-  is_standing: Bool,
-  index: Size,
+  observation: Observation,
 ) -> List<Survivor> {
   proved require are_fit_parents(map, survivors)
   proved require are_held(map, backlog, survivors), backlog.points.size <= 256
   claim never panics
-  claim result.is_empty() == is_off_streets(map, point)
-  claim result.is_empty() or covers(map, result, point)
+  claim result.is_empty() == is_off_streets(map, observation.point)
+  claim result.is_empty() or covers(map, result, observation.point)
   claim every survivor in result {
     is_match_in_bounds(map, survivor)
-      and is_held(map, backlog.with_point(index), survivor)
-      and is_child(
-        map,
-        survivors,
-        point,
-        is_standing,
-        index,
-        survivor.steps(),
-        survivor.ending,
-        survivor.cost,
-      )
+      and is_held(map, backlog.with_point(observation.index), survivor)
+      and is_child(map, survivors, observation, survivor)
   }
 
+  Observation { point, is_standing, .. } = observation
   position = point.position() else return []
   near = map.spots_near(position, scoring.search_radius)
   accuracy = scoring.accuracy_of(point)
@@ -45,12 +35,8 @@ fn match_point(
     staying = if is_standing { scoring.standing_cost(moving, lowest) } else { moving }
     prove moving == prices.price_of_match(map, map.spots[spot], point, false)
     prove staying == prices.price_of_match(map, map.spots[spot], point, is_standing)
-    next.push(
-      survivor_at(map, backlog, survivors, point, proof_only(is_standing), index, spot, MatchCost {
-        moving,
-        staying,
-      })
-    )
+    match_cost = MatchCost { moving, staying }
+    next.push(survivor_at(map, backlog, survivors, observation, spot, match_cost))
   }
 
   next
@@ -60,40 +46,28 @@ fn survivor_at(
   map: StreetMap,
   backlog: Backlog,
   survivors: [Survivor],
-  point: Point,
-  is_standing: ProofOnly<Bool>,
-  index: Size,
+  observation: Observation,
   spot: SpotId,
   match_cost: MatchCost,
 ) -> Survivor {
+  spec point = observation.point
   proved require are_fit_parents(map, survivors)
   proved require are_held(map, backlog, survivors), backlog.points.size <= 256
   proved require map.is_near(spot, point.x, point.y, 50), match_cost.moving <= 10_000
   proved require match_cost.moving == prices.price_of_match(map, map.spots[spot], point, false)
   proved require match_cost.staying
-    == prices.price_of_match(map, map.spots[spot], point, is_standing)
+    == prices.price_of_match(map, map.spots[spot], point, observation.is_standing)
   claim never panics
   claim result.ending == Ending.at(spot, point.t) and is_match_in_bounds(map, result)
-  claim is_held(map, backlog.with_point(index), result)
-  claim is_child(
-    map,
-    survivors,
-    point,
-    is_standing,
-    index,
-    result.steps(),
-    result.ending,
-    result.cost,
-  )
+  claim is_held(map, backlog.with_point(observation.index), result)
+  claim is_child(map, survivors, observation, result)
 
-  arrival = cheapest_arrival(map, survivors, point.t, spot, match_cost)
+  arrival = cheapest_arrival(map, survivors, observation.point.t, spot, match_cost)
   parent = survivors[arrival.parent]
-  trail = backlog.extend(map, parent.trail, arrival.choice, index)
-  ending = Ending.at(spot, point.t)
-  spec leg = leg_for(map, parent.ending.latest?.spot, arrival.choice, index)
-  proof leg_makes_child(
-    map, survivors, parent, leg, ending, point, is_standing, index, arrival.cost,
-  )
+  trail = backlog.extend(map, parent.trail, arrival.choice, observation.index)
+  ending = Ending.at(spot, observation.point.t)
+  spec leg = leg_for(map, parent.ending.latest?.spot, arrival.choice, observation.index)
+  proof leg_makes_child(map, survivors, parent, leg, ending, observation, arrival.cost)
   Survivor { ending, cost: arrival.cost, trail }
 }
 

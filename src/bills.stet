@@ -2,7 +2,7 @@
 // cheapest. None of this runs.
 import ./geometry { Point }
 import ./prices {
-  is_drive, is_fair, is_priced, price_between, price_of_leg, price_of_match, stands,
+  is_drive, is_fair, is_priced, observation_at, price_between, price_of_leg, price_of_match, stands,
 }
 import ./route { Step, ends_at, last_row, longest_row, points_in }
 import ./streets { SpotId, StreetMap }
@@ -146,8 +146,7 @@ proof fn leg_is_billed(
 ) {
   require index < points.size, has_ending(steps, from)
   require bill(map, points, steps) == Bill { total, latest: from.latest }
-  require price_of_leg(map, from, leg, to, points[index], stands(map, points, index), index)
-    == price
+  require price_of_leg(map, from, leg, to, observation_at(map, points, index)) == price
   claim bill(map, points, steps + leg) == Bill { total: total + price, latest: to.latest }
 
   if leg != [:skipped(index)] and to.latest is some(Visit { spot, .. }) {
@@ -172,10 +171,10 @@ pub proof fn round_is_billed(
 ) {
   require index < points.size, are_billed(map, points, confirmed, parents, lead)
   require every parent in parents { has_ending(confirmed + parent.steps(), parent.ending) }
-  require is_fair(map, parents, points[index], stands(map, points, index), index, round)
+  require is_fair(map, parents, observation_at(map, points, index), round)
   claim are_billed(map, points, confirmed + round.agreed, round.survivors, lead.after(round))
 
-  point = points[index]
+  observation = observation_at(map, points, index)
   prove every survivor in round.survivors {
     bill(map, points, confirmed + round.agreed + survivor.steps())
       == Bill { total: lead.cost + round.cost + survivor.cost, latest: survivor.ending.latest }
@@ -189,9 +188,7 @@ pub proof fn round_is_billed(
           parent.ending,
           steps[parent.steps().size..],
           survivor.ending,
-          point,
-          stands(map, points, index),
-          index,
+          observation,
         ) == cost - parent.cost
     ) is some(parent) {
       leg = steps[parent.steps().size..]
@@ -225,7 +222,7 @@ proof fn rival_gains_nothing(
 ) {
   require index < points.size, are_unbeaten(map, points, indexes, max_skips, parents, lead)
   require keeps_all(map, parents, max_skips, points[index], round)
-  require is_fair(map, parents, points[index], stands(map, points, index), index, round)
+  require is_fair(map, parents, observation_at(map, points, index), round)
   require points_in(rival) == indexes + [Int(index)], longest_row(rival) <= max_skips
   claim if bill(map, points, rival) is some(other) {
     do_as_well(round.survivors, lead.after(round), other, last_row(rival))
@@ -258,7 +255,7 @@ pub proof fn round_is_unbeaten(
   round: Round,
 ) {
   require index < points.size
-  require is_fair(map, parents, points[index], stands(map, points, index), index, round)
+  require is_fair(map, parents, observation_at(map, points, index), round)
 
   spec next = lead.after(round)
   spec applies = are_unbeaten(map, points, indexes, max_skips, parents, lead)

@@ -2,15 +2,15 @@
 // the journey is.
 import ./bills { Lead, Rival, are_billed, are_unbeaten, bill }
 import ./geometry { Point }
-import ./prices { stands }
+import ./prices { observation_at }
 import ./route { MaxSkips, Step, is_legal, longest_row, points_in }
 import ./standing
 import ./strays { is_resent, is_stray, is_worthless, kept_indexes, last_kept, strays_among }
 import ./streets { StreetMap }
 import ./trail { Backlog }
 import ./viterbi {
-  Ending, Round, Survivor, are_held, are_sound, best_steps, carries_on, disagree_at_once,
-  has_ending, is_leg, play_round,
+  Ending, Observation, Round, Survivor, are_held, are_sound, best_steps, carries_on,
+  disagree_at_once, has_ending, is_leg, play_round,
 }
 
 // It would take a century of matching to reach this limit, which is that of a list.
@@ -86,10 +86,9 @@ spec fn replay(map: StreetMap, max_skips: MaxSkips, points: [Point]) -> Replay {
     and are_held(map, before.backlog, before.survivors)
     and before.backlog.points.size <= 256
   if not can_play { return before }  // This never happens.
-  index = points.size - 1
-  is_standing = stands(map, points, index)
-  round = play_round(map, before.backlog, before.survivors, max_skips, point, is_standing, index)
-    else return before
+  observation = observation_at(map, points, points.size - 1)
+  round =
+    play_round(map, before.backlog, before.survivors, max_skips, observation) else return before
   Replay {
     backlog: round.backlog,
     survivors: round.survivors,
@@ -194,13 +193,13 @@ fn Journey.add_point(edit self, point: Point, edit progress: Progress) {
     @map.value, @points, point, indexes, @max_skips, @confirmed, @survivors, @lead,
   )
   index = @point_count
-  is_standing = standing.is_standing(@recent, point)
+  observation = Observation { point, index, is_standing: standing.is_standing(@recent, point) }
   prove is_stray(@map.value, @points, point)
-    or is_standing == stands(@map.value, @points + [point], index)
+    or observation == observation_at(@map.value, @points + [point], index)
   outcome = if is_worthless(point) or is_resent(@recent, point) {
     none
   } else {
-    play_round(@map.value, @backlog, @survivors, @max_skips, point, is_standing, index)
+    play_round(@map.value, @backlog, @survivors, @max_skips, observation)
   }
 
   @point_count = PointCount.of(index + 1) else too_many_points()

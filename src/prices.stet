@@ -4,13 +4,20 @@ import ./geometry { Point }
 import ./route { Step }
 import ./strays { last_kept }
 import ./streets { Spot, SpotId, StreetMap }
-import ./viterbi { Ending, Round, Survivor, is_one_skip_on }
+import ./viterbi { Ending, Observation, Round, Survivor, is_one_skip_on }
 
 // Whether the point at `index` is standing, given all of its journey's points.
 pub spec fn stands(map: StreetMap, points: [Point], index: Int) -> Bool {
   opaque
   point = points.get(index) else return false
   any earlier in last_kept(map, points[..index]) { shows_standing(earlier, point) }
+}
+
+// The point at `index`, as its round has to see it.
+pub spec fn observation_at(map: StreetMap, points: [Point], index: Size) -> Observation {
+  require index < points.size
+
+  Observation { point: points[index], index, is_standing: stands(map, points, index) }
 }
 
 pub spec fn shows_standing(earlier: Point, point: Point) -> Bool {
@@ -106,17 +113,15 @@ pub spec fn price_of_restart(ending: Ending) -> Int {
 pub spec fn is_fair(
   map: StreetMap,
   parents: [Survivor],
-  point: Point,
-  is_standing: Bool,
-  index: Size,
+  observation: Observation,
   round: Round,
 ) -> Bool {
   every survivor in round.survivors {
     steps = round.agreed + survivor.steps()
     cost = round.cost + survivor.cost
-    is_priced(map, parents, point, is_standing, index, steps, survivor.ending, cost)
+    is_priced(map, parents, observation, steps, survivor.ending, cost)
       and (survivor.ending.skips > 0
-        or is_cheapest(map, parents, point, is_standing, survivor.ending, cost))
+        or is_cheapest(map, parents, observation, survivor.ending, cost))
   }
 }
 
@@ -124,9 +129,7 @@ pub spec fn is_fair(
 pub spec fn is_priced(
   map: StreetMap,
   survivors: [Survivor],
-  point: Point,
-  is_standing: Bool,
-  index: Size,
+  observation: Observation,
   steps: [Step],
   ending: Ending,
   cost: Int,
@@ -134,15 +137,8 @@ pub spec fn is_priced(
   opaque
   any parent in survivors {
     parent.steps().is_prefix_of(steps)
-      and price_of_leg(
-        map,
-        parent.ending,
-        steps[parent.steps().size..],
-        ending,
-        point,
-        is_standing,
-        index,
-      ) == cost - parent.cost
+      and price_of_leg(map, parent.ending, steps[parent.steps().size..], ending, observation)
+        == cost - parent.cost
   }
 }
 
@@ -153,10 +149,9 @@ pub spec fn price_of_leg(
   from: Ending,
   leg: [Step],
   to: Ending,
-  point: Point,
-  is_standing: Bool,
-  index: Size,
+  observation: Observation,
 ) -> Int? {
+  Observation { point, index, is_standing } = observation
   if leg == [:skipped(index)] {
     return if is_one_skip_on(from, to) { 2_000 } else { none }
   }
@@ -199,12 +194,12 @@ pub spec fn is_drive(steps: [Step], spot: SpotId, index: Size) -> Bool {
 pub spec fn is_cheapest(
   map: StreetMap,
   survivors: [Survivor],
-  point: Point,
-  is_standing: Bool,
+  observation: Observation,
   ending: Ending,
   cost: Int,
 ) -> Bool {
   opaque
+  Observation { point, is_standing, .. } = observation
   spot = ending.latest?.spot else return false
   found = map.spots.get(spot) else return false
   every parent in survivors {

@@ -85,16 +85,13 @@ pub spec fn is_one_skip_on(from: Ending, to: Ending) -> Bool {
 spec fn is_child(
   map: StreetMap,
   parents: [Survivor],
-  point: Point,
-  is_standing: Bool,
-  index: Size,
-  steps: [Step],
-  ending: Ending,
-  cost: Int,
+  observation: Observation,
+  child: Survivor,
 ) -> Bool {
-  carries_on(map, parents, steps, ending, index)
-    and is_priced(map, parents, point, is_standing, index, steps, ending, cost)
-    and (ending.skips > 0 or is_cheapest(map, parents, point, is_standing, ending, cost))
+  Survivor { ending, cost, .. } = child
+  carries_on(map, parents, child.steps(), ending, observation.index)
+    and is_priced(map, parents, observation, child.steps(), ending, cost)
+    and (ending.skips > 0 or is_cheapest(map, parents, observation, ending, cost))
 }
 
 proof fn leg_makes_child(
@@ -103,16 +100,13 @@ proof fn leg_makes_child(
   parent: Survivor,
   leg: [Step],
   ending: Ending,
-  point: Point,
-  is_standing: Bool,
-  index: Size,
+  observation: Observation,
   cost: Int,
 ) {
-  require parents.has(parent), is_leg(map, parent.ending, leg, ending, index)
-  require price_of_leg(map, parent.ending, leg, ending, point, is_standing, index)
-    == cost - parent.cost
-  claim carries_on(map, parents, parent.steps() + leg, ending, index)
-  claim is_priced(map, parents, point, is_standing, index, parent.steps() + leg, ending, cost)
+  require parents.has(parent), is_leg(map, parent.ending, leg, ending, observation.index)
+  require price_of_leg(map, parent.ending, leg, ending, observation) == cost - parent.cost
+  claim carries_on(map, parents, parent.steps() + leg, ending, observation.index)
+  claim is_priced(map, parents, observation, parent.steps() + leg, ending, cost)
 }
 
 // Whether a round has dropped no possibility.

@@ -15,6 +15,9 @@ import ./trail { Backlog, Trail, last_spot }
 // Rivals can tie forever, as when a vehicle is parked, and this bounds the memory that they take.
 const max_provisional_steps = 256
 
+// A point as a round sees it. `index` is its number in its journey.
+pub data Observation { point: Point, index: Size, is_standing: Bool }
+
 pub data Visit { spot: SpotId, time: Int }
 
 // All that the way on from a route depends on: its last match, if it has one, and how many points
@@ -45,9 +48,7 @@ pub fn play_round(
   backlog: Backlog,
   survivors: [Survivor],
   max_skips: MaxSkips,
-  point: Point,
-  is_standing: Bool,
-  index: Size,
+  observation: Observation,
 ) -> Round? {
   proved require are_sound(map, max_skips, survivors)
   proved require are_held(map, backlog, survivors), backlog.points.size <= 256
@@ -60,16 +61,22 @@ pub fn play_round(
   // anything.
   claim if result is some(round) {
     every survivor in round.survivors {
-      carries_on(map, survivors, round.agreed + survivor.steps(), survivor.ending, index)
+      carries_on(
+        map,
+        survivors,
+        round.agreed + survivor.steps(),
+        survivor.ending,
+        observation.index,
+      )
     }
   }
 
   claim if result is some(round) { disagree_at_once(round.survivors) }
-  claim (result is none) == is_off_streets(map, point)
+  claim (result is none) == is_off_streets(map, observation.point)
 
   // Only the limit on provisional steps ends a possibility, and the best route keeps within it.
   claim if result is some(round) {
-    candidates = next_survivors(map, backlog, survivors, max_skips, point, is_standing, index)
+    candidates = next_survivors(map, backlog, survivors, max_skips, observation)
     are_rests(round.agreed, round.cost, round.survivors, within_limit(candidates))
       and round.is_forced == (round.survivors.size < candidates.size)
   }
@@ -79,16 +86,16 @@ pub fn play_round(
     if round.is_forced {
       round.agreed.size + best_steps(round.survivors).size > 256
     } else {
-      keeps_all(map, survivors, max_skips, point, round)
+      keeps_all(map, survivors, max_skips, observation.point, round)
     }
   }
 
   // Each new route costs what README.md says, and no other gets to its spot for less.
-  claim if result is some(round) { is_fair(map, survivors, point, is_standing, index, round) }
+  claim if result is some(round) { is_fair(map, survivors, observation, round) }
 
-  var next = next_survivors(map, backlog, survivors, max_skips, point, is_standing, index)
+  var next = next_survivors(map, backlog, survivors, max_skips, observation)
   if next.is_empty() { return none }
-  var next_backlog = backlog.with_point(index)
+  var next_backlog = backlog.with_point(observation.index)
   is_forced = drop_overdue_rivals(map, next_backlog, edit next)
   spec wholes = next
   cost = take_lowest_cost(edit next)
@@ -103,47 +110,34 @@ fn next_survivors(
   backlog: Backlog,
   survivors: [Survivor],
   max_skips: MaxSkips,
-  point: Point,
-  is_standing: Bool,
-  index: Size,
+  observation: Observation,
 ) -> List<Survivor> {
   proved require are_sound(map, max_skips, survivors)
   proved require are_held(map, backlog, survivors), backlog.points.size <= 256
   claim never panics
-  claim result.is_empty() == is_off_streets(map, point)
+  claim result.is_empty() == is_off_streets(map, observation.point)
   claim result.is_empty()
-    or (covers(map, result, point) and has_skips(survivors, max_skips, result, 0))
+    or (covers(map, result, observation.point) and has_skips(survivors, max_skips, result, 0))
   claim every survivor in result {
     is_in_bounds(map, max_skips, survivor)
-      and is_held(map, backlog.with_point(index), survivor)
-      and is_child(
-        map,
-        survivors,
-        point,
-        is_standing,
-        index,
-        survivor.steps(),
-        survivor.ending,
-        survivor.cost,
-      )
+      and is_held(map, backlog.with_point(observation.index), survivor)
+      and is_child(map, survivors, observation, survivor)
   }
 
-  var next = match_point(map, backlog, survivors, point, is_standing, index)
+  var next = match_point(map, backlog, survivors, observation)
   if next.is_empty() { return next }  // A stray is never skipped.
   for parent in survivors {
     if parent.ending.skips >= max_skips { continue }
     ending = Ending { ..parent.ending, skips: parent.ending.skips + 1 }
     cost = parent.cost + scoring.skip_cost
-    trail = backlog.extend(map, parent.trail, Choice.skip(), index)
+    trail = backlog.extend(map, parent.trail, Choice.skip(), observation.index)
     proof leg_makes_child(
       map,
       survivors,
       parent,
-      [:skipped(index)],
+      [:skipped(observation.index)],
       ending,
-      point,
-      is_standing,
-      index,
+      observation,
       cost,
     )
     next.push(Survivor { ending, cost, trail })
