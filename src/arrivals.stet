@@ -7,12 +7,12 @@ fn match_point(
   backlog: Backlog,
   survivors: [Survivor],
   observation: Observation,
+  near: [SpotId],
 ) -> List<Survivor> {
-  proved require are_fit_parents(map, survivors)
+  proved require are_fit_parents(map, survivors), are_spots_for(map, near, observation.point)
   proved require are_held(map, backlog, survivors), backlog.points.size <= 256
   claim never panics
-  claim result.is_empty() == is_off_streets(map, observation.point)
-  claim result.is_empty() or covers(map, result, observation.point)
+  claim not result.is_empty() and covers(map, result, observation.point)
   claim every survivor in result {
     is_match_in_bounds(map, survivor)
       and is_held(map, backlog.with_point(observation.index), survivor)
@@ -20,10 +20,10 @@ fn match_point(
   }
 
   Observation { point, is_standing, .. } = observation
-  position = point.position() else return []
-  near = map.spots_near(position, scoring.search_radius)
+  position = point.position() else panic("a point off the map isn't a stray")
   accuracy = scoring.accuracy_of(point)
-  nearest = near.min_by(spot => map.spots[spot].position.squared_distance(position)) else return []
+  nearest = near.min_by(spot => map.spots[spot].position.squared_distance(position))
+    else panic("a point off the streets isn't a stray")
   prove prices.nearest_square(map.spots, point)
     == map.spots[nearest].squared_distance_to(point.x, point.y)
   lowest = scoring.closeness_cost(map.spots[nearest], position, accuracy)

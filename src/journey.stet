@@ -2,15 +2,15 @@
 // the journey is.
 import ./bills { Lead, Rival, are_billed, are_unbeaten, bill }
 import ./geometry { Point }
-import ./prices { observation_at }
+import ./prices { is_fair, observation_at }
 import ./route { MaxSkips, Step, is_legal, longest_row, points_in }
-import ./standing
-import ./strays { is_resent, is_stray, is_worthless, kept_indexes, last_kept, strays_among }
-import ./streets { StreetMap }
+import ./standing { is_standing }
+import ./strays { is_stray, kept_indexes, last_kept, spots_unless_stray, strays_among }
+import ./streets { SpotId, StreetMap }
 import ./trail { Backlog }
 import ./viterbi {
   Ending, Observation, Round, Survivor, are_held, are_sound, best_steps, carries_on,
-  disagree_at_once, has_ending, is_leg, play_round,
+  disagree_at_once, has_ending, is_leg, keeps_all, play_round,
 }
 
 // It would take a century of matching to reach this limit, which is that of a list.
@@ -81,14 +81,14 @@ spec fn replay(map: StreetMap, max_skips: MaxSkips, points: [Point]) -> Replay {
   }
 
   before = replay(map, max_skips, points[..points.size - 1])
-  if is_stray(map, points[..points.size - 1], point) { return before }
+  near =
+    spots_unless_stray(map, last_kept(map, points[..points.size - 1]), point) else return before
   can_play = are_sound(map, max_skips, before.survivors)
     and are_held(map, before.backlog, before.survivors)
     and before.backlog.points.size <= 256
   if not can_play { return before }  // This never happens.
   observation = observation_at(map, points, points.size - 1)
-  round =
-    play_round(map, before.backlog, before.survivors, max_skips, observation) else return before
+  round = play_round(map, before.backlog, before.survivors, max_skips, observation, near)
   Replay {
     backlog: round.backlog,
     survivors: round.survivors,
@@ -188,43 +188,51 @@ fn Journey.add_point(edit self, point: Point, edit progress: Progress) {
   claim @forced_rounds == old @forced_rounds
     or @confirmed.size - (old @confirmed).size + best_steps(@survivors).size > 256
 
-  spec indexes = kept_indexes(@map.value, @points)
-  proof bills.new_point_changes_no_bill(
-    @map.value, @points, point, indexes, @max_skips, @confirmed, @survivors, @lead,
-  )
-  index = @point_count
-  observation = Observation { point, index, is_standing: standing.is_standing(@recent, point) }
-  prove is_stray(@map.value, @points, point)
-    or observation == observation_at(@map.value, @points + [point], index)
-  outcome = if is_worthless(point) or is_resent(@recent, point) {
-    none
+  if spots_unless_stray(@map.value, @recent, point) is some(near) {
+    @add_kept_point(point, near, edit progress)
   } else {
-    play_round(@map.value, @backlog, @survivors, @max_skips, observation)
+    @add_stray(point, edit progress)
   }
+}
 
-  @point_count = PointCount.of(index + 1) else too_many_points()
+fn Journey.add_stray(edit self, point: Point, edit progress: Progress) {
+  proved require is_stray(@map.value, @points, point)
+
+  proof point_changes_no_bill(self, point)
+  progress.strays.push(@point_count)
+  @point_count = one_more(@point_count)
   @points = proof_only(@points + [point])
-  round = take outcome else return progress.strays.push(index)
-  proof bills.round_is_billed(@map.value, @points, @confirmed, @survivors, @lead, index, round)
-  proof bills.round_is_unbeaten(
-    @map.value, @points, indexes, @max_skips, @survivors, @lead, index, round,
-  )
-  if round.is_forced {
-    @forced_rounds = proof_only(@forced_rounds + 1)
-    progress.is_forced = true
-  }
+}
 
+// Plays the round for a point that isn't a stray. `near` is the spots that it may be matched to.
+fn Journey.add_kept_point(edit self, point: Point, near: [SpotId], edit progress: Progress) {
+  proved require spots_unless_stray(@map.value, @recent, point) is some(spots) and spots == near
+  claim @forced_rounds >= old @forced_rounds
+    and progress.is_forced == (old progress.is_forced or @forced_rounds > old @forced_rounds)
+  claim @forced_rounds == old @forced_rounds
+    or @confirmed.size - (old @confirmed).size + best_steps(@survivors).size > 256
+
+  observation = Observation { point, index: @point_count, is_standing: is_standing(@recent, point) }
+  round = play_round(@map.value, @backlog, @survivors, @max_skips, observation, near)
+  @point_count = one_more(@point_count)
+  proof round_is_replayed(old self, observation, near, round)
+  proof round_carries_on(old self, observation, round)
+
+  // Only claims have these.
+  @points = proof_only(@points + [point])
+  @confirmed = proof_only(@confirmed + round.agreed)
+  @forced_rounds = proof_only(@forced_rounds + if round.is_forced { 1 } else { 0 })
   @lead = proof_only(@lead.after(round))
-  Round { backlog, survivors, agreed, .. } = take round
-  proof round_stays_legal(
-    @map.value, @max_skips, @confirmed, @survivors, agreed, survivors, indexes, index,
-  )
+
+  Round { backlog, survivors, agreed, is_forced, .. } = take round
   @backlog = backlog
   @survivors = survivors
   strays.remember(edit @recent, point)
-  @confirmed = proof_only(@confirmed + agreed)
   progress.confirmed.append(agreed)
+  progress.is_forced = progress.is_forced or is_forced
 }
+
+fn one_more(count: PointCount) -> PointCount { PointCount.of(count + 1) else too_many_points() }
 
 // This is the one panic that the claims allow.
 pub fn too_many_points() -> never { panic("a journey has too many points") }
@@ -256,6 +264,74 @@ pub proof fn confirmed_is_sound(journey: Journey) {
 
   route.start_is_legal(journey.map.value, journey.confirmed, journey.unconfirmed())
   route.points_are_few(journey.unconfirmed())
+}
+
+// A point that no route has got to yet changes nothing that's claimed of the routes' costs.
+proof fn point_changes_no_bill(was: Journey, point: Point) {
+  spec map = was.map.value
+  spec indexes = kept_indexes(map, was.points)
+  claim are_billed(map, was.points + [point], was.confirmed, was.survivors, was.lead)
+  claim was.forced_rounds > 0
+    or are_unbeaten(map, was.points + [point], indexes, was.max_skips, was.survivors, was.lead)
+
+  bills.new_point_changes_no_bill(
+    map, was.points, point, indexes, was.max_skips, was.confirmed, was.survivors, was.lead,
+  )
+}
+
+// Playing a journey's points again from the start would end with this same round.
+proof fn round_is_replayed(was: Journey, observation: Observation, near: [SpotId], round: Round) {
+  spec map = was.map.value
+  spec points = was.points + [observation.point]
+
+  require was.point_count < Size.max_items()
+  require spots_unless_stray(map, was.recent, observation.point) is some(spots) and spots == near
+  require observation == observation_at(map, points, was.point_count)
+  require round == play_round(map, was.backlog, was.survivors, was.max_skips, observation, near)
+
+  claim replay(map, was.max_skips, points) == Replay {
+    backlog: round.backlog,
+    survivors: round.survivors,
+    confirmed: was.confirmed + round.agreed,
+    forced_rounds: was.forced_rounds + if round.is_forced { 1 } else { 0 },
+  }
+}
+
+// What `play_round` claims is enough to keep a journey's routes legal, whole and rightly priced.
+proof fn round_carries_on(was: Journey, observation: Observation, round: Round) {
+  spec map = was.map.value
+  spec index = was.point_count
+  spec points = was.points + [observation.point]
+  spec confirmed = was.confirmed + round.agreed
+  spec indexes = kept_indexes(map, was.points)
+  spec lead = was.lead.after(round)
+
+  require observation == observation_at(map, points, index)
+  require are_sound(map, was.max_skips, round.survivors)
+  require is_fair(map, was.survivors, observation, round)
+  require round.is_forced or keeps_all(map, was.survivors, was.max_skips, observation.point, round)
+  require every survivor in round.survivors {
+    carries_on(map, was.survivors, round.agreed + survivor.steps(), survivor.ending, index)
+  }
+
+  claim are_legal(map, was.max_skips, confirmed, round.survivors)
+  claim every survivor in round.survivors {
+    points_in(confirmed + survivor.steps()) == indexes + [Int(index)]
+  }
+
+  claim are_billed(map, points, confirmed, round.survivors, lead)
+  claim was.forced_rounds > 0
+    or round.is_forced
+    or are_unbeaten(map, points, indexes + [Int(index)], was.max_skips, round.survivors, lead)
+
+  point_changes_no_bill(was, observation.point)
+  bills.round_is_billed(map, points, was.confirmed, was.survivors, was.lead, index, round)
+  bills.round_is_unbeaten(
+    map, points, indexes, was.max_skips, was.survivors, was.lead, index, round,
+  )
+  round_stays_legal(
+    map, was.max_skips, was.confirmed, was.survivors, round.agreed, round.survivors, indexes, index,
+  )
 }
 
 proof fn round_stays_legal(

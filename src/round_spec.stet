@@ -36,6 +36,16 @@ pub spec fn is_held(map: StreetMap, backlog: Backlog, survivor: Survivor) -> Boo
     and last_spot(backlog.from, survivor.trail.choices) == survivor.ending.latest?.spot
 }
 
+// Whether these are just the spots that a point may be matched to, and there's at least one.
+pub spec fn are_spots_for(map: StreetMap, near: [SpotId], point: Point) -> Bool {
+  point.position() is not none
+    and near.size > 0
+    and (every spot in near { map.is_near(spot, point.x, point.y, 50) })
+    and every spot in 0..map.spots.size {
+      if map.is_near(spot, point.x, point.y, 50) { near.has(spot) }
+    }
+}
+
 // Whether a whole route ends as `ending` says.
 pub spec fn has_ending(steps: [Step], ending: Ending) -> Bool {
   last_row(steps) == ending.skips

@@ -1,7 +1,9 @@
 // A stray is a point that a journey numbers, and otherwise leaves out. It's off the streets, says
 // that it's worthless, or is resent.
 import ./geometry { Point }
-import ./streets { StreetMap }
+import ./scoring
+import ./streets { SpotId, StreetMap }
+import ./viterbi { are_spots_for }
 
 const max_accuracy = 100  // meters
 const remembered_points = 60
@@ -9,17 +11,32 @@ const remembered_points = 60
 // `recent` is a journey's latest points that weren't strays, whether matched or skipped, with the
 // oldest first. Two rules look back over them: the one for resends, and standing.stet's.
 pub fn remember(edit recent: List<Point>, point: Point) {
+  proved require recent.size <= 60
+  claim recent == (old recent)[max((old recent).size - 59, 0)..] + [point]
+
   recent.push(point)
   if recent.size > remembered_points { recent.remove(0) }
 }
 
-pub fn is_worthless(point: Point) -> Bool {
+// Returns the spots that a point may be matched to, or none if it's a stray of any kind.
+pub fn spots_unless_stray(map: StreetMap, recent: [Point], point: Point) -> List<SpotId>? {
+  claim never panics
+  claim terminates
+  claim (result is none) == is_stray_after(map, recent, point)
+  claim if result is some(near) { are_spots_for(map, near, point) }
+
+  if is_worthless(point) or is_resent(recent, point) { return none }
+  near = map.spots_near(try point.position(), scoring.search_radius)
+  if near.is_empty() { none } else { near }
+}
+
+fn is_worthless(point: Point) -> Bool {
   claim result == is_worthless_spec(point)
 
   point.accuracy is some(meters) and meters > max_accuracy
 }
 
-pub fn is_resent(recent: [Point], point: Point) -> Bool {
+fn is_resent(recent: [Point], point: Point) -> Bool {
   claim result == is_resent_spec(recent, point)
 
   latest = recent.last() else return false
@@ -52,7 +69,7 @@ spec fn is_stray_after(map: StreetMap, recent: [Point], point: Point) -> Bool {
   is_off_streets(map, point) or is_worthless_spec(point) or is_resent_spec(recent, point)
 }
 
-pub spec fn is_off_streets(map: StreetMap, point: Point) -> Bool {
+spec fn is_off_streets(map: StreetMap, point: Point) -> Bool {
   point.position() is none or not map.has_spot_near(point.x, point.y, 50)
 }
 

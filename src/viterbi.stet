@@ -8,14 +8,13 @@ import ./legs { Choice, is_possible, leg_for, leg_of }
 import ./prices { is_cheapest, is_fair, is_priced, price_between, price_of_leg, price_of_restart }
 import ./route { MaxSkips, Step, last_move, last_row, points_in }
 import ./scoring
-import ./strays { is_off_streets }
 import ./streets { SpotId, StreetMap }
 import ./trail { Backlog, Trail, last_spot }
 
 // Rivals can tie forever, as when a vehicle is parked, and this bounds the memory that they take.
 const max_provisional_steps = 256
 
-// A point as a round sees it. `index` is its number in its journey.
+// A point that isn't a stray, as a round sees it. `index` is its number in its journey.
 pub data Observation { point: Point, index: Size, is_standing: Bool }
 
 pub data Visit { spot: SpotId, time: Int }
@@ -42,59 +41,45 @@ pub data Round {
   is_forced: Bool,
 }
 
-// Works out all that one point changes. Returns none if no street is near it.
+// Works out all that one point changes. `near` is the spots that it may be matched to.
 pub fn play_round(
   map: StreetMap,
   backlog: Backlog,
   survivors: [Survivor],
   max_skips: MaxSkips,
   observation: Observation,
-) -> Round? {
-  proved require are_sound(map, max_skips, survivors)
+  near: [SpotId],
+) -> Round {
+  proved require are_sound(map, max_skips, survivors), are_spots_for(map, near, observation.point)
   proved require are_held(map, backlog, survivors), backlog.points.size <= 256
   claim never panics
   claim terminates
-  claim if result is some(round) { are_sound(map, max_skips, round.survivors) }
-  claim if result is some(round) { are_held(map, round.backlog, round.survivors) }
+  claim are_sound(map, max_skips, result.survivors)
+  claim are_held(map, result.backlog, result.survivors)
 
   // Each new route is an old one with a legal drive, a break or a skip added, so none revises
   // anything.
-  claim if result is some(round) {
-    every survivor in round.survivors {
-      carries_on(
-        map,
-        survivors,
-        round.agreed + survivor.steps(),
-        survivor.ending,
-        observation.index,
-      )
-    }
+  claim every survivor in result.survivors {
+    carries_on(map, survivors, result.agreed + survivor.steps(), survivor.ending, observation.index)
   }
 
-  claim if result is some(round) { disagree_at_once(round.survivors) }
-  claim (result is none) == is_off_streets(map, observation.point)
+  claim disagree_at_once(result.survivors)
 
   // Only the limit on provisional steps ends a possibility, and the best route keeps within it.
-  claim if result is some(round) {
-    candidates = next_survivors(map, backlog, survivors, max_skips, observation)
-    are_rests(round.agreed, round.cost, round.survivors, within_limit(candidates))
-      and round.is_forced == (round.survivors.size < candidates.size)
-  }
-
-  claim if result is some(round) { best_steps(round.survivors).size <= 256 }
-  claim if result is some(round) {
-    if round.is_forced {
-      round.agreed.size + best_steps(round.survivors).size > 256
-    } else {
-      keeps_all(map, survivors, max_skips, observation.point, round)
-    }
+  spec candidates = next_survivors(map, backlog, survivors, max_skips, observation, near)
+  claim are_rests(result.agreed, result.cost, result.survivors, within_limit(candidates))
+    and result.is_forced == (result.survivors.size < candidates.size)
+  claim best_steps(result.survivors).size <= 256
+  claim if result.is_forced {
+    result.agreed.size + best_steps(result.survivors).size > 256
+  } else {
+    keeps_all(map, survivors, max_skips, observation.point, result)
   }
 
   // Each new route costs what README.md says, and no other gets to its spot for less.
-  claim if result is some(round) { is_fair(map, survivors, observation, round) }
+  claim is_fair(map, survivors, observation, result)
 
-  var next = next_survivors(map, backlog, survivors, max_skips, observation)
-  if next.is_empty() { return none }
+  var next = next_survivors(map, backlog, survivors, max_skips, observation, near)
   var next_backlog = backlog.with_point(observation.index)
   is_forced = drop_overdue_rivals(map, next_backlog, edit next)
   spec wholes = next
@@ -111,21 +96,20 @@ fn next_survivors(
   survivors: [Survivor],
   max_skips: MaxSkips,
   observation: Observation,
+  near: [SpotId],
 ) -> List<Survivor> {
-  proved require are_sound(map, max_skips, survivors)
+  proved require are_sound(map, max_skips, survivors), are_spots_for(map, near, observation.point)
   proved require are_held(map, backlog, survivors), backlog.points.size <= 256
   claim never panics
-  claim result.is_empty() == is_off_streets(map, observation.point)
-  claim result.is_empty()
-    or (covers(map, result, observation.point) and has_skips(survivors, max_skips, result, 0))
+  claim not result.is_empty()
+  claim covers(map, result, observation.point) and has_skips(survivors, max_skips, result, 0)
   claim every survivor in result {
     is_in_bounds(map, max_skips, survivor)
       and is_held(map, backlog.with_point(observation.index), survivor)
       and is_child(map, survivors, observation, survivor)
   }
 
-  var next = match_point(map, backlog, survivors, observation)
-  if next.is_empty() { return next }  // A stray is never skipped.
+  var next = match_point(map, backlog, survivors, observation, near)
   for parent in survivors {
     if parent.ending.skips >= max_skips { continue }
     ending = Ending { ..parent.ending, skips: parent.ending.skips + 1 }
