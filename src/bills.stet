@@ -2,7 +2,7 @@
 // cheapest. None of this runs.
 import ./geometry { Point }
 import ./prices {
-  is_drive, is_fair, is_priced, observation_at, price_between, price_of_leg, price_of_match, stands,
+  is_drive, is_fair, observation_at, price_between, price_of_leg, price_of_match, stands,
 }
 import ./route { Step, ends_at, last_row, longest_row, points_in }
 import ./streets { SpotId, StreetMap }

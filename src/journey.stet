@@ -2,7 +2,7 @@
 // the journey is.
 part journey_lemmas
 
-import ./bills { Lead, Rival, are_billed, are_unbeaten, bill }
+import ./bills { Lead, are_billed, are_unbeaten, bill }
 import ./geometry { Point }
 import ./prices { is_fair, observation_at }
 import ./route { MaxSkips, Step, is_legal, longest_row, points_in }
@@ -82,14 +82,14 @@ spec fn replay(map: StreetMap, max_skips: MaxSkips, points: [Point]) -> Replay {
     forced_rounds: 0,
   }
 
-  before = replay(map, max_skips, points[..points.size - 1])
-  near =
-    spots_unless_stray(map, last_kept(map, points[..points.size - 1]), point) else return before
+  earlier = points[..points.size - 1]
+  before = replay(map, max_skips, earlier)
+  near = spots_unless_stray(map, last_kept(map, earlier), point) else return before
   can_play = are_sound(map, max_skips, before.survivors)
     and are_held(map, before.backlog, before.survivors)
     and before.backlog.points.size <= 256
   if not can_play { return before }  // This never happens.
-  observation = observation_at(map, points, points.size - 1)
+  observation = observation_at(map, points, earlier.size)
   round = play_round(map, before.backlog, before.survivors, max_skips, observation, near)
   Replay {
     backlog: round.backlog,
@@ -200,7 +200,7 @@ fn Journey.add_point(edit self, point: Point, edit progress: Progress) {
 fn Journey.add_stray(edit self, point: Point, edit progress: Progress) {
   proved require is_stray(@map.value, @points, point)
 
-  proof point_changes_no_bill(self, point)
+  proof journey_keeps_its_bills(self, point)
   progress.strays.push(@point_count)
   @point_count = one_more(@point_count)
   @points = proof_only(@points + [point])
@@ -218,7 +218,7 @@ fn Journey.add_kept_point(edit self, point: Point, near: [SpotId], edit progress
   round = play_round(@map.value, @backlog, @survivors, @max_skips, observation, near)
   @point_count = one_more(@point_count)
   proof round_is_replayed(old self, observation, near, round)
-  proof round_carries_on(old self, observation, round)
+  proof round_keeps_routes_sound(old self, observation, round)
 
   // Only claims have these.
   @points = proof_only(@points + [point])

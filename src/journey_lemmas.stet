@@ -2,7 +2,7 @@
 part of journey
 
 // A point that no route has got to yet changes nothing that's claimed of the routes' costs.
-proof fn point_changes_no_bill(was: Journey, point: Point) {
+proof fn journey_keeps_its_bills(was: Journey, point: Point) {
   spec map = was.map.value
   spec indexes = kept_indexes(map, was.points)
   claim are_billed(map, was.points + [point], was.confirmed, was.survivors, was.lead)
@@ -33,7 +33,7 @@ proof fn round_is_replayed(was: Journey, observation: Observation, near: [SpotId
 }
 
 // What `play_round` claims is enough to keep a journey's routes legal, whole and rightly priced.
-proof fn round_carries_on(was: Journey, observation: Observation, round: Round) {
+proof fn round_keeps_routes_sound(was: Journey, observation: Observation, round: Round) {
   spec map = was.map.value
   spec index = was.point_count
   spec points = was.points + [observation.point]
@@ -59,7 +59,7 @@ proof fn round_carries_on(was: Journey, observation: Observation, round: Round) 
     or round.is_forced
     or are_unbeaten(map, points, indexes + [Int(index)], was.max_skips, round.survivors, lead)
 
-  point_changes_no_bill(was, observation.point)
+  journey_keeps_its_bills(was, observation.point)
   bills.round_is_billed(map, points, was.confirmed, was.survivors, was.lead, index, round)
   bills.round_is_unbeaten(
     map, points, indexes, was.max_skips, was.survivors, was.lead, index, round,

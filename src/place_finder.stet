@@ -2,7 +2,7 @@
 // numbered from 0 at its start.
 import ./geometry { Position }
 import ./precise_spec { Course, course_of }
-import ./streets { LaneId, Spot, StreetMap }
+import ./streets { Spot, StreetMap }
 
 const max_slide = 5  // meters
 

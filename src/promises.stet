@@ -104,8 +104,10 @@ pub proof fn unforced_route_is_cheapest(
   claim bill(map, ended.points, ended.confirmed + ended.unconfirmed()) is some(ours)
     and if bill(map, ended.points, rival) is some(other) { ours.total <= other.total }
 
-  // No round was forced, and without one the matcher's route is the cheapest.
+  // No update was forced, so no round was.
   no_round_is_forced(states, batches, updates, updates.size)
+
+  // Without a forced round, the matcher's route is the cheapest.
   journey.final_route_is_cheapest(ended, rival)
 }
 

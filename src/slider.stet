@@ -3,7 +3,7 @@
 import ./geometry { Point, Position }
 import ./journey { Journey }
 import ./place_finder { nearest_place }
-import ./precise_spec { are_known, last_place }
+import ./precise_spec { last_place }
 import ./protocol { Match, RouteStep }
 import ./replies { are_placed, describes_ignoring_at }
 import ./route { Step, is_legal, points_in }
