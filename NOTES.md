@@ -22,28 +22,14 @@ None.
 12. A refused request changes no journey, even the one that it names, and my connection carries on.
 
 ## Other rules
-- When the provisional route would pass 256 steps, the possibilities that disagree with its oldest
-  steps stop surviving, and the rest then agree. No point is refused for that, but after a long tie
-  it can confirm the wrong street. Park for 300 points at (815, 375), between Station Road and Depot
-  Lane, and then drive down Depot Lane: Station Road is confirmed. After 200, it's just Depot Lane.
-- `forced` only says that a route was dropped. The one that's confirmed may still be right.
-- A vehicle that turns around in mid-block and leaves the block before its next point is judged as
-  if it had driven to the far end. That can invent blocks or, at high speed, cause a break.
 - Matching a point whose time is earlier than the last matched point's takes a break. Equal times
   are fine. A skipped point's time only matters for standing and resends, where it counts as a
   matched point's does.
-- A wild reading that lands near some other street is matched there, with a detour or breaks, unless
-  the journey may skip it and that's cheaper.
 - A route begins and ends partway along its first and last blocks, though a precise match can be
   right on a corner. Where the only step between two matches is the reverse of the first one's
   block, the vehicle turned around somewhere on that block. Any other block is driven to its end
   before the next is entered, unless there's a break.
-- A journey ends with its connection, and can't be resumed. Its name can be used again once it has
-  finished.
-- A nearly idle connection takes as much room as a busy one, so eight of them can fill a server that
-  has a gigabyte.
-- An unknown field, or a number with a point or an exponent (even `3.0`), makes a line a bad
-  request. Its `detail` tells of just one fault, even if it has several.
+- A journey's name can be used again once it has finished.
+- An unknown field makes a line a bad request. A bad request's `detail` tells of just one fault,
+  even if it has several.
 - A last line that has no line ending gets no reply.
-- A connection that's silent for a minute, or open during a shutdown, gets a `goodbye` and is
-  closed, even if it has open journeys.

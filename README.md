@@ -21,9 +21,6 @@ routes grow, and the skipped readings be crossed out. `--journeys` and `--seed` 
 town is in src/town.stet. If the server says `goodbye`, the demo exits with 1, after a line on
 standard error such as `error: the server hung up: the server is full`.
 
-The server has no sign-in or encryption, and saves nothing. It takes one connection for each 128 MB
-of memory, so eight on a gigabyte, and tells any further client that it's full.
-
 ## The protocol
 
 Each message is one line of JSON, and each request gets one reply, in order. You needn't wait for a
@@ -72,8 +69,7 @@ or `finish`, but is wrong in some other way. It comes ahead of the other reasons
     < {"type":"refused","journey":"van","reason":"bad_request","detail":"\"points[0].accuracy\": must be a whole number"}
 
 Any other line that isn't a request gets a `goodbye` with a `reason`, and the connection closes. One
-that repeats a field, or nests too deeply to read, may get either reply. A line may have 64 KiB, a
-name 64 bytes, and a connection 100 open journeys.
+that repeats a field, or nests too deeply to read, may get either reply.
 
 ### Strays
 
@@ -83,14 +79,13 @@ A stray gets a number, and changes nothing else in its journey. A point is a str
 - Its `accuracy` is over 100.
 - It's resent. That is, it has the `t`, `x` and `y` of one of its journey's last 60 points that
   weren't strays, and its time is earlier than that of the last of those. Its `accuracy` makes no
-  difference to that. So a copy of the latest point isn't a stray, and a resend of more than 60
-  points can still make a break.
+  difference to that. So a copy of the latest point isn't a stray.
 
 ### Forced updates
 
 At most 256 steps are provisional. When a long tie would pass that, as it can while a vehicle is
-parked, the routes that dispute the best one's oldest steps are dropped. What's then confirmed is a
-guess, and may be followed by a U-turn or a break that never happened.
+parked, the routes that dispute the best one's oldest steps are dropped. No point is refused for
+that, but what's then confirmed is a guess, which may be right or wrong.
 
 An update has `"forced":true` if that limit dropped a surviving route at any of its message's
 points. Otherwise the field is left out, and no other reply has it. If none of a journey's updates
@@ -98,8 +93,9 @@ was forced, its final route is the cheapest.
 
 ### Precise matches
 
-`precise` is true or false, and false if it's left out. Any other value is a bad request. In a
-precise journey, each match's `at` slides along its block, from its spot toward its point's reading.
+`precise` is true or false, and false if it's left out. Any other value, even null, is a bad
+request. In a precise journey, each match's `at` slides along its block, from its spot toward its
+point's reading.
 
 - A block that's L meters long, rounded down, has L + 1 **places**, evenly spaced from its `from`
   corner to its `to` corner, both included. Each is rounded to the nearest whole meters, with halves
@@ -120,8 +116,7 @@ Without `precise`, all three of this walker's matches would be at the spot (25, 
     > {"type":"points","journey":"walk","points":[{"t":0,"x":21,"y":3},{"t":1,"x":23,"y":-2},{"t":2,"x":26,"y":4}]}
     < {"type":"update","journey":"walk","confirmed":[],"provisional":[{"type":"street","name":"Harbor Road","from":{"x":0,"y":0},"to":{"x":130,"y":0}},{"type":"match","point":0,"at":{"x":21,"y":0}},{"type":"match","point":1,"at":{"x":23,"y":0}},{"type":"match","point":2,"at":{"x":26,"y":0}}],"strays":[]}
 
-If the next reading were (24, 0), its match would wait at (26, 0). So noisy readings still make a
-slow journey pause now and then, and a stopped one creeps up to 5 meters past its spot.
+If the next reading were (24, 0), its match would wait at (26, 0).
 
 ## Scoring
 
@@ -154,8 +149,9 @@ meters for a match, nor the 25 for standing.
 
 ### Skips
 
-`max_skips` is a whole number from 0 to 3, and 0 if it's left out. Any other value is a bad request.
-The journey's route may skip a point instead of matching it, but never more than that many in a row.
+`max_skips` is a whole number from 0 to 3, and 0 if it's left out. Any other value, even null, is a
+bad request. The journey's route may skip a point instead of matching it, but never more than that
+many in a row.
 
 - Only a match ends a row. A route may begin or end with skips, or have nothing else.
 - A stray is never skipped, and neither adds to a row nor ends one.
@@ -182,17 +178,6 @@ have 10 meters of noise.
 | 20 meters of noise | a false U-turn | 50% | 21% |
 | The same, with an `accuracy` of 20 | a false U-turn | 30% | 8% |
 
-Skipping falls short in these ways:
-
-- With points 30 seconds apart, it can cut a real detour. If a van drives around a block and has
-  only one reading there, skipping that is cheaper than the drive.
-- It can drop a journey's few points before or after a real break, since even three skips cost less
-  than a break. With `max_skips` 2, a ferry ride that ends two points after landing never lands.
-- A U-turn costs less than a skip. So a wild reading that a vehicle had time to drive to can still
-  be matched, with a false U-turn.
-- Confirmations come a few points later, and with `max_skips` 3 a point takes two or three times the
-  work.
-
 ### Stops
 
 A point is **standing** if any of its journey's last 60 points before it is both within 25 meters of
@@ -213,18 +198,78 @@ noise. Drifting noise keeps 95% of its error from one second to the next.
 | 1 minute | drifting | 26% | 7% |
 | 10 minutes | drifting | 95% | 29% |
 
-The rule falls short in these ways:
+## Limits
 
-- It doesn't help in a stop's first 20 seconds. At four points a second or more it doesn't help at
-  all, since 60 points then span less than 20 seconds.
+### What a tracker has to do
+
+- It has to round its fractions. One number with a decimal point or an exponent, even `3.0`, gets
+  its whole message refused.
+- It has to send something within each minute, and a `points` request with no points will do. A
+  connection that's silent for a minute gets a `goodbye` and is closed, even if it has open
+  journeys.
+- It has to keep its connection. A journey ends with its connection, and can't be resumed.
+- It may send 64 KiB in a line, use 64 bytes in a name, and have 100 journeys open on a connection.
+- It should resend no more than 60 points at once. A longer resend is believed, and can make a
+  break.
+
+### The server
+
+- It knows one made-up town, has no sign-in or encryption, and saves nothing. A shutdown gives each
+  connection a `goodbye`, and ends its journeys.
+- It takes one connection for each 128 MB of memory, and tells any further client that it's full. A
+  nearly idle connection takes as much room as a busy one, so eight can fill a gigabyte.
+
+### Any route
+
+- Walkers are held to a vehicle's rules. So walking against a one-way street can invent a lap around
+  the block, with no break to warn of it.
+- The speed limit's extra second is given again for each point. Eleven points that have the same
+  time can cover 300 meters with no break.
+- A vehicle that turns around in mid-block, and leaves the block before its next point, is judged as
+  if it had driven to the far end. That can invent blocks or, at high speed, cause a break.
+- A wild reading that lands near some other street is matched there, with a detour or breaks, unless
+  the journey may skip it and that's cheaper.
+
+### Stops and slow travel
+
+- Steady travel at 1.2 meters a second or less counts as a stop. So does a walk there and back, or
+  any other return to a place within 60 points. A match can then wait at a corner, a real turn or a
+  few meters up a side street can be missed, and the route can end about 50 meters short.
+- The rule for stops doesn't help in a stop's first 20 seconds. At four points a second or more it
+  doesn't help at all, since 60 points then span less than 20 seconds.
 - Each point that stays can pay 10 extra, which adds up. Readings that settle behind a vehicle for
   over 300 points outweigh two U-turns.
 - A reading that's over 25 meters from all the earlier ones pays in full, and one that's over 50
   from the vehicle's spot can't be matched there.
-- Rival routes stay close in cost, so a stop's matches can be slow to be confirmed. In a long one,
-  the limit of 256 provisional steps can confirm the wrong spot, and a U-turn or a break may follow.
-- A short, slow drive looks like a stop, and so does coming back to a place within 60 points. Its
-  matches can lag behind, and a real turn or a few meters up a side street can be missed.
+- Rival routes stay close in cost, so a stop's matches can be slow to be confirmed. In a long one, a
+  forced update can confirm the wrong spot or street, and a U-turn or a break that never happened
+  may follow. Park for 300 points at (815, 375), between Station Road and Depot Lane, and then drive
+  down Depot Lane: Station Road is confirmed. After 200 points, the route is just Depot Lane.
+
+### Journeys that may skip
+
+- With points 30 seconds apart, a skip can cut a real detour. If a van drives around a block and has
+  only one reading there, skipping that is cheaper than the drive.
+- Skips can drop a journey's few points before or after a real break, since even three cost less
+  than a break. With `max_skips` 2, a ferry ride that ends two points after landing never lands.
+- A U-turn costs less than a skip. So a wild reading that a vehicle had time to drive to can still
+  be matched, with a false U-turn.
+- Confirmations come a few points later, and with `max_skips` 3 a point takes two or three times the
+  work.
+
+### Precise journeys
+
+- `precise` only helps with good readings. On made-up walks with 3 meters of noise, its matches
+  averaged 2.1 meters from the truth, against 2.9 without it. With 10 meters of noise, it was 9.1
+  against 7.5.
+- A precise match never moves backward, so it can stay put after one poor reading that's ahead of
+  the traveler. Noise makes a slow journey pause now and then, and a stopped one creeps up to 5
+  meters past its spot.
+- It can also stay put while the route faces the wrong way, even with perfect readings. A walk west
+  from (69, 0) to (61, 0) has all of its matches at (69, 0), because the route faces east until a
+  second spot says otherwise.
+- A precise match can be 5 meters from its spot, so a speed that's worked out from two of them can
+  be over the speed limit.
 
 ## What's proved, and what's tested
 
@@ -250,8 +295,8 @@ src/replies.stet, src/promises.stet and src/precise_promises.stet):
 - `precise` changes nothing but the `at` of matches. Without it, each match is at its spot.
 - With it, each match is at a place on its block, within 5 meters of its spot, and never behind the
   match before it on that block. Of those places it's the nearest to its own reading, and in a tie
-  the first (src/precise_spec.stet). "Behind" goes by the route's direction, which may not be the
-  traveler's. So a match can stand still while perfect readings move.
+  the first (src/precise_spec.stet). "Behind" goes by the route's direction, which may not be
+  the traveler's.
 - Between requests, a precise journey keeps at most 256 extra readings.
 - A request changes no journey but the one that it names, and a refused one changes none. One that
   isn't a bad request is refused in just the other three cases above.
@@ -272,8 +317,8 @@ src/viterbi.stet):
 - Each surviving route is stored, with no loss, as at most 256 choices of a match or a skip
   (src/trail.stet).
 - Every drive from one spot to the next is within the speed limit and takes the shortest legal way
-  from the end of its first block, and matches never move backward along a block. A precise match
-  can be 5 meters from its spot, so a speed worked out from two of those can be over the limit.
+  from the end of its first block, and matches never move backward along a block. That goes
+  by the matches' spots.
 - The map has each block in each of its legal directions, with the right length. Streets meet where
   they share a corner, and a way is found whenever there is one (src/streets.stet and
   src/ways.stet).
@@ -297,7 +342,8 @@ These are only tested:
   98% of the blocks are right, and on average fewer than five points are waiting to be confirmed.
   Those trips never stop or turn around. On others, at least 90% of one-minute and ten-minute stops
   add no wrong block. The demo's vans skip their wild readings. The tables under "Skips" and "Stops"
-  were measured once, on 300 to 1,000 trips a row, and aren't tests.
+  were measured once, on 300 to 1,000 trips a row, and aren't tests. Nor are the figures for walks
+  under "Precise journeys".
 - Which lines count as requests, including the values of `max_skips` and `precise`, the names in the
   JSON, and the goodbyes. So are which bad lines are refused instead, and their `detail`.
 - That connections don't affect each other. They share only the map, which can't change, and tests

@@ -90,7 +90,7 @@ test "a lone point is skipped if matching it costs over 2,000" with scenarios {
   })
 }
 
-// README.md gives these as the ways in which skipping falls short.
+// README.md gives these under "Limits".
 test "a skip can cut a real detour, or drop the few points beyond a real break" with scenarios {
   detour = track([(0, 25, 0), (30, 65, 230), (60, 115, 0)])
   landing = track([(0, 380, -5), (2, 380, -15), (4, 380, -25), (40, 460, -245), (44, 460, -265)])
