@@ -1,25 +1,64 @@
 # Snapping tracks to streets
 
-A TCP server that matches noisy location tracks to the streets of a made-up town. Many journeys
-share one connection. For each, the server keeps several possible routes with the Viterbi algorithm,
-sends the best as provisional, and confirms a stretch once all of them agree on it.
+This is a TCP server that turns wobbly location readings into sensible street routes. It's a
+demonstration, so its streets are those of one made-up town. You send it a journey's points as they
+come, and it tells you which streets the journey took. Many journeys can share one connection.
+
+For each journey, the server keeps several possible routes with the Viterbi algorithm. It sends the
+best as provisional, and confirms a stretch once all of them agree on it. A confirmed stretch is
+never revised. "Limits" says where the routes can be wrong, and the last section says what's proved.
 
 ## Running it
 
+Build the server and start it:
+
     stet build
-    stet build src/demo.stet -o tmp/demo
     tmp/main --listen 127.0.0.1:7070
 
-Then, in another terminal:
+It prints `listening on 127.0.0.1:7070`. Leave it running, and use another terminal for the rest.
 
+### Sending a track of your own
+
+A client writes lines of JSON, and reads a line for each. These commands need bash. They open a
+journey, send it two points that are eight seconds apart, and finish it:
+
+    exec 3<>/dev/tcp/127.0.0.1/7070
+    printf '%s\n' >&3 \
+      '{"type":"open","journey":"mine"}' \
+      '{"type":"points","journey":"mine","points":[{"t":0,"x":84,"y":6},{"t":8,"x":137,"y":46}]}' \
+      '{"type":"finish","journey":"mine"}'
+    head -n 3 <&3
+    exec 3>&-
+
+They print the three replies:
+
+    {"type":"opened","journey":"mine"}
+    {"type":"update","journey":"mine","confirmed":[{"type":"street","name":"Harbor Road","from":{"x":0,"y":0},"to":{"x":130,"y":0}},{"type":"match","point":0,"at":{"x":85,"y":0}}],"provisional":[{"type":"street","name":"Mill Lane","from":{"x":130,"y":0},"to":{"x":130,"y":110}},{"type":"match","point":1,"at":{"x":130,"y":45}}],"strays":[]}
+    {"type":"finished","journey":"mine","confirmed":[{"type":"street","name":"Mill Lane","from":{"x":130,"y":0},"to":{"x":130,"y":110}},{"type":"match","point":1,"at":{"x":130,"y":45}}]}
+
+So the journey went along Harbor Road and turned up Mill Lane, which was only provisional until the
+finish. Your own points have to be near the town's streets. Those are listed in src/town.stet, and
+in the reply to `{"type":"map"}`.
+
+### Watching the demo
+
+The demo makes up a ferry ride and three vans' journeys, and plays them over one connection:
+
+    stet build src/demo.stet -o tmp/demo
     tmp/demo --server 127.0.0.1:7070 --picture tmp/journeys.svg
 
-The demo makes up four journeys, plays them over one connection, and prints lines such as
-`ferry confirmed: The Circus (then perhaps South Parade)`. Each van has a wild reading, which gets a
-line such as `van-1 skipped point 16, at (175, 470)`. Open the picture in a browser to watch the
-routes grow, and the skipped readings be crossed out. `--journeys` and `--seed` make up others. The
-town is in src/town.stet. If the server says `goodbye`, the demo exits with 1, after a line on
-standard error such as `error: the server hung up: the server is full`.
+What it prints begins with these lines:
+
+    ferry confirmed: Market Street
+    van-1 confirmed: Park Road
+    van-2 confirmed: West Street
+    van-3 confirmed: Market Street
+    ferry confirmed: The Circus (then perhaps South Parade)
+
+Each van has a wild reading, which gets a line such as `van-1 skipped point 16, at (175, 470)`. Open
+the picture in a browser to watch the routes grow, and the skipped readings be crossed out.
+`--journeys` and `--seed` make up other journeys. If the server says `goodbye`, the demo exits with
+1, after a line on standard error such as `error: the server hung up: the server is full`.
 
 ## The protocol
 
@@ -233,8 +272,9 @@ noise. Drifting noise keeps 95% of its error from one second to the next.
 ### Stops and slow travel
 
 - Steady travel at 1.2 meters a second or less counts as a stop. So does a walk there and back, or
-  any other return to a place within 60 points. A match can then wait at a corner, a real turn or a
-  few meters up a side street can be missed, and the route can end about 50 meters short.
+  any other return to a place after 20 seconds and within 60 points. A match can then wait at a
+  corner, a real turn or a few meters up a side street can be missed, and the route can end about 50
+  meters short.
 - The rule for stops doesn't help in a stop's first 20 seconds. At four points a second or more it
   doesn't help at all, since 60 points then span less than 20 seconds.
 - Each point that stays can pay 10 extra, which adds up. Readings that settle behind a vehicle for
@@ -273,8 +313,26 @@ noise. Drifting noise keeps 95% of its error from one second to the next.
 
 ## What's proved, and what's tested
 
-These are proved of the replies on a connection, for any map and any requests (src/calls.stet,
-src/replies.stet, src/promises.stet and src/precise_promises.stet):
+You can rely on these, which are proved for any points that you send:
+
+- What's confirmed is never revised.
+- Your route's streets join up, in legal directions, unless it shows a break.
+- Each of your points is matched, skipped or listed as a stray, exactly once.
+- You get the same route however you split your points into messages.
+- Unless an update said `forced`, your final route is the cheapest at the prices under "Scoring".
+- A request changes no journey but its own, and a refused one changes none.
+
+The cheapest route needn't be the one that was really taken, and how good the routes are is only
+tested. It's also only tested that requests are read correctly, that connections don't affect each
+other, and that journeys fit in memory. The proofs assume that memory and time don't run out.
+
+`stet prove --thorough` checks the proofs, and `stet test --thorough --scripts` runs the tests. The
+rest of this section gives the details.
+
+### Proved of the replies
+
+These hold on a connection, for any map and any requests (src/calls.stet, src/replies.stet,
+src/promises.stet and src/precise_promises.stet):
 
 - An update's confirmed steps are just those that come after the ones already sent, so none is
   revised or repeated. Its provisional steps, or a `finished` reply's, are the rest of the best
@@ -295,8 +353,8 @@ src/replies.stet, src/promises.stet and src/precise_promises.stet):
 - `precise` changes nothing but the `at` of matches. Without it, each match is at its spot.
 - With it, each match is at a place on its block, within 5 meters of its spot, and never behind the
   match before it on that block. Of those places it's the nearest to its own reading, and in a tie
-  the first (src/precise_spec.stet). "Behind" goes by the route's direction, which may not be
-  the traveler's.
+  the first (src/precise_spec.stet). "Behind" goes by the route's direction, which may not be the
+  traveler's.
 - Between requests, a precise journey keeps at most 256 extra readings.
 - A request changes no journey but the one that it names, and a refused one changes none. One that
   isn't a bad request is refused in just the other three cases above.
@@ -305,7 +363,9 @@ src/replies.stet, src/promises.stet and src/precise_promises.stet):
   (src/talk.stet and src/protocol.stet). A minute's silence or a shutdown counts as a failure to
   read, even if journeys are open.
 
-These are proved of the matcher, whose steps those replies show (src/journey.stet and
+### Proved of the matcher
+
+These hold of the matcher, whose steps those replies show (src/journey.stet, src/strays.stet and
 src/viterbi.stet):
 
 - The steps that are confirmed are exactly those that all of the surviving routes begin with.
@@ -317,8 +377,8 @@ src/viterbi.stet):
 - Each surviving route is stored, with no loss, as at most 256 choices of a match or a skip
   (src/trail.stet).
 - Every drive from one spot to the next is within the speed limit and takes the shortest legal way
-  from the end of its first block, and matches never move backward along a block. That goes
-  by the matches' spots.
+  from the end of its first block, and matches never move backward along a block. That goes by the
+  matches' spots.
 - The map has each block in each of its legal directions, with the right length. Streets meet where
   they share a corner, and a way is found whenever there is one (src/streets.stet and
   src/ways.stet).
@@ -326,12 +386,19 @@ src/viterbi.stet):
   moves a spot by at most 2 meters in each coordinate.
 - Matching always ends, and working out a reply never panics, unless a journey passes 2^48 points.
 
-The proofs assume that memory and time don't run out. A connection that passes its limit on either
-is ended with its journeys, and gets no `goodbye`. Its limit on memory is proved to be no more than
-is set aside for it. Some claims, such as the one about splitting, run parts of the matcher again,
-and they assume that those parts return.
+### Where the proofs stop
 
-These are only tested:
+A connection that passes its limit on memory or time is ended with its journeys, and gets no
+`goodbye`. Its limit on memory is proved to be no more than is set aside for it. Some claims, such
+as the one about splitting, run parts of the matcher again, and they assume that those parts return.
+
+Building the map isn't proved to succeed, but the town's is built before the server listens. There,
+and in the code that reads and writes a connection, what isn't proved safe is checked at run time. A
+failure on a connection would end only that one.
+
+### Only tested
+
+These have tests, and no proofs:
 
 - That spots are evenly spread and never on a junction, and that the town's streets join up.
 - That strays only renumber the rest of a route, since a point's number affects nothing else
@@ -356,9 +423,6 @@ These are only tested:
   heaviest 100 that we know take about 35 MB (test/memory.stet).
 - The limits on lines and names, the shutdown, the largest requests and the demo.
 
-A plain model checks the cheapest route a second way, on random maps that include long detours.
-Another works out a precise journey's replies from those of one that isn't (src/slider.tests).
-
-Building the map isn't proved to succeed, but the town's is built before the server listens. There,
-and in the code that reads and writes a connection, what isn't proved safe is checked at run time. A
-failure on a connection would end only that one.
+Two proved rules are tested as well. A plain model checks the cheapest route, on random maps that
+include long detours (src/model.tests). Another works out a precise journey's replies from those of
+one that isn't (src/slider.tests).
