@@ -1,5 +1,4 @@
 // A map of streets, and the shortest legal ways across it.
-import hint
 import json { Json }
 import ./geometry { Position, are_in_order, max_parts }
 import ./ways { Ways, are_shortest, shortest_ways, way_between }
@@ -372,9 +371,10 @@ pub fn StreetMap.spots_near(self, position: Position, radius: u16) -> List<SpotI
     if @is_near(id, position.x, position.y, radius) { result.has(id) }
   }
 
-  hint.no_inline()  // This scan measured 8% slower when it was inlined in a journey's loop.
   var near = List<SpotId>()
   for id, spot in @spots {
+    // This passes over most of a town without any multiplying.
+    if not position.x - radius <= spot.position.x <= position.x + radius { continue }
     if spot.position.squared_distance(position) <= Int(radius) * radius { near.push(id) }
   }
 
